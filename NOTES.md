@@ -1,0 +1,52 @@
+# Notes
+
+## Open questions
+SPEC.md doesn't settle these. Each says what the app does until the owner decides otherwise.
+
+- **Does a claim on a place ever lapse?** No. A sweep is marked as running long after an hour, and a clerk can take the place back. A timer could send two people to one place.
+- **Should urgent items jump the ranking?** No. They're marked, and they only break ties, since the brief ranks by the searches that a sweep would advance.
+- **How long are guests' details kept?** For good. Nothing is erased when a report is closed.
+- **How is the clerk told?** In the app, by a count in the menu, a notice and a list at the desk. No mail is sent for it.
+
+## Rules that must always hold
+
+### Who may do what
+- Nobody sees anything without being invited and signing in.
+- An **attendant** sees the board and the items, claims a place, reports finds, and finishes or leaves their own sweep.
+- A **clerk** can do that too. Only a clerk records, edits, closes or reopens a report, keeps the list of places, or takes a place back from someone. Clerks invite attendants and disable them.
+- A **manager** can do all that a clerk can, and gives out roles.
+- An attendant never learns whose an item is, or how to reach them.
+
+### Sweeps
+- Each place has one searcher at a time.
+- Each searcher has one place at a time.
+- Whoever claims a place gets one list, of every missing item that still needs a search there.
+- A list never grows. An item that's reported later needs a search of its own.
+- A sweep counts only for items on the list that its searcher received.
+- A sweep counts only once its searcher has finished it. One that's left or taken back counts for nothing.
+- A sweep that began before an item was last seen doesn't count for that item.
+- Nobody starts or finishes a sweep in someone else's name, and a sweep that has ended never changes.
+
+### Items
+- Finding an item takes it off every other place's list.
+- An item that's found can't be found again by someone else, and nobody reports a find in someone else's name.
+- If an item was taken off a list during a sweep, that sweep never counts for it, even if the item turns out to be missing after all.
+- The clerk is told that every likely place has been tried just when each of them has a sweep that counts.
+- No report is closed as "not found" while a likely place is still untried.
+- Every item has at least one likely place, and wasn't last seen in the future.
+- No report is ever deleted, and its history is never rewritten.
+
+### The board
+- Free places are ranked by how many open searches a sweep would advance, with the most first.
+
+## Other rules that a user would notice
+- Ties on the board go to the place with more urgent items, then to the one whose oldest report has waited longest, and then by name.
+- A place with nothing to look for can't be claimed.
+- Anyone can report a missing item found in any place, whether or not it's on their list.
+- A finder can undo a find until their sweep ends. After that only a clerk can reopen the search.
+- When a find turns out to be the wrong item, the sweep that made it doesn't count for that item. Earlier sweeps still do.
+- A clerk can ask for another look in one place or in all of them. Sweeps so far, including one that's under way, then stop counting for that item.
+- Editing an item's name or description asks for another look everywhere, unless the clerk says that it's a small correction.
+- Disabling someone frees the place that they were searching.
+- A retired place can't be added to a report, but stays on the board while an item still needs it.
+- No two places have the same name, whatever their capitals.
