@@ -49,4 +49,4 @@ SPEC.md doesn't settle these. Each says what the app does until the owner decide
 - Editing an item's name or description asks for another look everywhere, unless the clerk says that it's a small correction.
 - Disabling someone frees the place that they were searching.
 - A retired place can't be added to a report, but stays on the board while an item still needs it.
-- No two places have the same name, whatever their capitals.
+- No two places have the same name, whatever their capitals or spacing.

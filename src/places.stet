@@ -1,0 +1,29 @@
+// The resort's list of places, which clerks keep.
+import calls
+import server/backend { Staff, Tx, User }
+import ./place { name_key, Place, PlaceDetails }
+import ./state { State }
+
+pub data ListedPlace { key id: Text, details: PlaceDetails, is_retired: Bool }
+
+// In order of name.
+export query list(_user: User, db: State) -> List<ListedPlace> {
+  db.places
+    .all_by(it => it.name)
+    .to_list()
+    .map(((id, place)) => ListedPlace { id, details: place.details, is_retired: place.is_retired })
+}
+
+export mutation add(_: Staff, edit db: State, edit tx: Tx, details: PlaceDetails) -> Text {
+  id = tx.new_id()
+  check_name_is_free(db, id, details.name)
+  db.places.insert(id, Place { details })
+  id
+}
+
+fn check_name_is_free(db: State, id: Str, name: Str) {
+  (other_id, other) = db.places.find(it => it.name, name_key(name)) else return
+  if other_id != id {
+    fail calls.invalid("There's already a place called {other.details.name}.", field: "name")
+  }
+}
