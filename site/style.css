@@ -49,3 +49,6 @@ fieldset[name=code] { display: contents }
 }
 .picture svg { width: 1.25rem; height: 1.25rem }
 .place-picture { background: var(--selected); color: var(--primary-text) }
+
+/* Places */
+.retired > .picture, .retired strong { opacity: 0.55 }

@@ -1,6 +1,7 @@
 // The resort's list of places, which clerks keep.
-import calls
+import calls { Edit }
 import server/backend { Staff, Tx, User }
+import ./access
 import ./place { name_key, Place, PlaceDetails }
 import ./state { State }
 
@@ -19,6 +20,23 @@ export mutation add(_: Staff, edit db: State, edit tx: Tx, details: PlaceDetails
   check_name_is_free(db, id, details.name)
   db.places.insert(id, Place { details })
   id
+}
+
+export mutation update(
+  _: Staff,
+  edit db: State,
+  id: Text,
+  change: Edit<PlaceDetails>,
+) -> PlaceDetails {
+  var place = access.place(db, id)
+  place.details = change.over(place.details)
+  check_name_is_free(db, id, place.details.name)
+  db.places.put(id, place)
+  place.details
+}
+
+export mutation set_retired(_: Staff, edit db: State, id: Text, is_retired: Bool) {
+  db.places.put(id, Place { ..access.place(db, id), is_retired })
 }
 
 fn check_name_is_free(db: State, id: Str, name: Str) {

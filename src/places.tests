@@ -21,9 +21,32 @@ test "a clerk adds places, which are listed by name" with test_tabs {
   })
 }
 
-test "an attendant can't add a place" {
+test "a clerk renames a place, but not to another's name, and retires it" with test_tabs {
   play(() => {
-    expect joined("ann").send(Server.places.add(PlaceDetails { name: "Spa" })) fails e
-      and e.kind is :forbidden
+    clerk = signed_in("admin")
+    for name in ["Gym", "Spa"] { _ = clerk.send(Server.places.add(PlaceDetails { name })) }
+    tab = clerk.open_tab("/")
+    tab.click("Edit Gym")
+    tab.type(css("dialog input"), "spa")
+    tab.click("Save")
+    expect tab.is_visible("There's already a place called Spa.")
+    tab.type(css("dialog input"), "Tennis courts")
+    tab.click("Save")
+    expect tab.texts(css(".places strong")) == ["Spa", "Tennis courts"]
+
+    tab.click("Retire Spa")
+    expect tab.texts(css(".retired strong")) == ["Spa"]
+    tab.click("Bring back Spa")
+    expect tab.count(css(".retired")) == 0
+  })
+}
+
+test "an attendant can't add, edit or retire a place" {
+  play(() => {
+    (ann, spa) = (joined("ann"), PlaceDetails { name: "Spa" })
+    id = signed_in("admin").send(Server.places.add(spa))
+    expect ann.send(Server.places.add(spa)) fails e and e.kind is :forbidden
+    expect ann.send(Server.places.update(id, Edit.of(spa, spa))) fails e and e.kind is :forbidden
+    expect ann.send(Server.places.set_retired(id, true)) fails e and e.kind is :forbidden
   })
 }

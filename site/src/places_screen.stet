@@ -1,5 +1,6 @@
 // The clerk's list of places.
 import editing { Draft }
+import widgets/dialog
 import ../../share/kinds { PlaceKind }
 import ../../src/place { PlaceDetails }
 import ../../src/places { ListedPlace }
@@ -29,10 +30,50 @@ view PlacesScreen() at "/" in Shell {
 }
 
 view PlaceRow(listed: ListedPlace) {
-  <li>
+  live name = listed.details.name
+  live verb = if listed.is_retired { "Bring back" } else { "Retire" }
+  var is_editing = false
+
+  <li class.retired={listed.is_retired}>
     <PlacePicture kind={listed.details.kind}/>
-    <div><strong>{listed.details.name}</strong><small>{listed.details.tips}</small></div>
+    <div><strong>{@name}</strong><small>{listed.details.tips}</small></div>
+    if listed.is_retired { <span class="badge">"Retired"</span> }
+    <button class="ghost small" aria-label="Edit {@name}" on.click={@is_editing = true}>
+      "Edit"
+    </button>
+    <button
+      class="ghost small"
+      aria-label="{@verb} {@name}"
+      on.click={await Server.places.set_retired(listed.id, not listed.is_retired)}
+    >
+      {@verb}
+    </button>
+    if @is_editing {
+      <PlaceEditor listed={listed} on.close={@is_editing = false}/>
+    }
   </li>
+}
+
+view PlaceEditor(listed: ListedPlace, on.close) {
+  var draft = Draft.of(listed.details)
+
+  <dialog.Dialog aria-label="Edit a place" on.close={on.close()}>
+    <form
+      edits={edit @draft}
+      key={listed.id}
+      on.submit={
+        await Server.places.update(listed.id, form)
+        on.close()
+      }
+    >
+      <h2>"Edit a place"</h2>
+      <PlaceFields details={edit @draft}/>
+      <footer>
+        <button type="button" on.click={on.close()}>"Cancel"</button>
+        <button class="primary">"Save"</button>
+      </footer>
+    </form>
+  </dialog.Dialog>
 }
 
 view NewPlaceForm() {
