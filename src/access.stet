@@ -2,6 +2,8 @@
 // them all. What's only for clerks is in an export that takes `Staff`.
 import calls
 import server/backend { User }
+import server/private_rows { Private }
+import ./item { Item, Owner, SavedOwner }
 import ./place { Place }
 import ./roles { Role }
 import ./state { State }
@@ -12,4 +14,24 @@ pub fn is_manager(user: User) -> Bool { user.role >= Role.manager.rank() }
 
 pub fn place(db: State, id: Str) -> Place {
   db.places.get(id) else fail calls.not_found("There's no such place.")
+}
+
+pub fn item(db: State, number: Int) -> Item {
+  db.items.get(number) else fail calls.not_found("There's no item with that number.")
+}
+
+// Guests' details belong to the desk as a whole, and not to the clerk who took them down.
+const desk = "desk"
+
+pub fn for_clerks(take details: Owner) -> Private<SavedOwner> {
+  Private(desk, SavedOwner { owner: details })
+}
+
+// The only way to see whose an item is. `rank` is the caller's, and an attendant gets none.
+pub fn owner(db: State, rank: Int, number: Int) -> Owner? {
+  claim if roles.with_rank(rank) is :attendant { result is none }
+
+  if rank < Role.clerk.rank() { return none }
+  stored = try db.owners.get(number)
+  stored.read(private_rows.read_as(desk))?.owner
 }

@@ -3,11 +3,15 @@ import server/scenarios { anonymous }
 import server/two_worlds
 import ./account { joined, signed_in }
 import ./main { play }
+import ./item { Owner }
 import ./people { invited }
+import ./place { PlaceDetails }
+import ./reports { Entry }
+import ./resort { entry_for, open_resort }
+import ./places
 
 // This fails if a user can see or change what's another's, or use what's only for staff. It finds
-// each export by itself, so keep it when you replace the example. If the app is meant to share
-// something, list that here.
+// each export by itself.
 test "each route keeps users apart" with scenarios {
   set_time_limit(5m)
   access_test.run(play, set_up_users, [
@@ -31,6 +35,21 @@ test "only clerks can tell what an attendant's email address is" with scenarios 
   })
 }
 
+test "nothing that an attendant reads or does tells them whose an item is" with scenarios {
+  set_time_limit(5m)
+  two_worlds.run(play, worlds => {
+    resort = open_resort()
+    hat = entry_for("Hat", [resort.pool])
+    other_owner = Owner { name: "Mr Lind", room: "7", contact: "555 0100", notes: "A red lining" }
+    _ = worlds.secretly_either(
+      owner: resort.cleo,
+      outsiders: [resort.ann, anonymous()],
+      () => resort.cleo.post_call(Server.reports.add(hat)),
+      () => resort.cleo.post_call(Server.reports.add(Entry { ..hat, owner: other_owner })),
+    )
+  })
+}
+
 // List what a lower role may use after `except`, so that a route that's added later is refused too.
 const only_for_managers = """
   /_calls/people/* except /_calls/people/list /_calls/people/invite /_calls/people/withdraw
@@ -44,10 +63,16 @@ fn set_up_users(name: Str) -> Customer {
   expect signed_out.post("/_calls/sign_out", "").status() == 204
   ((clerk, _), (leaver, leaver_id)) =
     (invited("clerk-{name}", :clerk), invited("left-{name}", :clerk))
+  pool = clerk.send(Server.places.add(PlaceDetails { name: "{name} pool" }))
+  hat = clerk.send(Server.reports.add(entry_for("{name} hat", [pool])))
+  _ = clerk.send(Server.reports.entry(hat))
   Customer {
     people: [user],
     staff: [copy admin, copy clerk],  // They may see every user's data.
-    staff_only: ["/_calls/people/*", "/_calls/places/* except /_calls/places/list"],
+    staff_only: [
+      "/_calls/people/* /_calls/reports/*",
+      "/_calls/places/* except /_calls/places/list",
+    ],
     refused: [(signed_out, "/_calls/account/me"), (clerk, only_for_managers)],
     leavers: [(leaver, admin.new_call(Server.people.set_disabled(leaver_id, true)))],
   }

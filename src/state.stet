@@ -3,8 +3,10 @@
 part rules
 
 import server/members
+import server/private_rows { Private }
 import server/saved_state
 import server/store
+import ./item { Item, SavedOwner }
 import ./place { name_key, Place }
 import ./roles { Role }
 
@@ -15,6 +17,8 @@ pub type State {
   // By user id. Show these to others, and not email addresses.
   pub names: store.Table<Text, UserName> = store.Table(),
   pub places: store.Table<Text, Place, store.InMemory, PlaceIndexes> = store.Table(),  // by id
+  pub items: store.Table<Int, Item> = store.Table(),  // by number, from 1
+  pub owners: store.Table<Int, Private<SavedOwner>> = store.Table(),  // by the item's number
 }
 
 pub State is store.Tables

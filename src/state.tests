@@ -1,12 +1,21 @@
 // These tests break each rule in rules.stet on purpose. The mutations never do, so nothing else
 // would notice if a rule were weakened or removed.
+import ./access
+import ./item { Owner, Report }
 import ./place { PlaceDetails }
 
 // Cleo is a clerk, and Ann and Bo are attendants.
 fn sample_state() -> State {
   var sample = State {}
   for id in ["pool", "spa"] { sample.places.insert(id, place_called(id)) }
+  for number in 1..=2 { sample.items.insert(number, item_called("Hat")) }
   sample
+}
+
+const now = Moment.epoch() + 10h
+
+fn item_called(name: Str, last_seen: Moment = now - 5h) -> Item {
+  Item { report: Report { name, last_seen, place_ids: ["pool", "spa"] }, reported_at: now - 4h }
 }
 
 fn place_called(name: Str) -> Place { Place { details: PlaceDetails { name } } }
@@ -15,7 +24,7 @@ fn place_called(name: Str) -> Place { Place { details: PlaceDetails { name } } }
 fn broken_rule(user_id: Str, make_edit: fn(edit State)) -> Text? {
   before = sample_state()
   role = if user_id == "cleo" { Role.clerk } else { Role.attendant }
-  var after = copy before, tx = saved_state.fake_tx(user_id, Moment.epoch() + 10h, role.rank())
+  var after = copy before, tx = saved_state.fake_tx(user_id, now, role.rank())
   make_edit(edit after)
   saved_state.run_rules(before, after, edit tx)
   tx.broken_rule.map(error => Text(error.text()))
@@ -32,4 +41,19 @@ test "only a clerk changes places, and none is deleted" {
   expect broken_rule("cleo", db => db.places.put("gym", place_called("Gym"))) is none
   expect broken_rule("ann", db => db.places.put(each("gym", "spa"), place_called("Gym"))) == rule
   expect broken_rule("cleo", db => db.places.remove("spa")) == rule
+}
+
+test "only a clerk writes a report, and none is deleted" {
+  rule = "only a clerk writes a report, and none is deleted"
+  expect broken_rule("cleo", db => db.items.put(each(2, 3), item_called("Key"))) is none
+  expect broken_rule("ann", db => db.items.put(each(2, 3), item_called("Key"))) == rule
+  expect broken_rule("ann", db => db.owners.put(1, access.for_clerks(Owner { name: "Ann" })))
+    == rule
+  expect broken_rule("cleo", db => db.items.remove(2)) == rule
+}
+
+test "nothing was last seen in the future" {
+  expect broken_rule("cleo", db => db.items.put(2, item_called("Key", now))) is none
+  expect broken_rule("cleo", db => db.items.put(each(2, 3), item_called("Key", now + 1ms)))
+    == "nothing was last seen in the future"
 }

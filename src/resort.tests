@@ -1,0 +1,43 @@
+// A small resort for scenes to start from.
+import server/scenarios { TestClient }
+import ./account { joined }
+import ./item { Owner, Report }
+import ./people { invited }
+import ./place { PlaceDetails }
+import ./reports { Entry }
+import ./places
+
+// Cleo is the clerk, and Ann and Bo are attendants. The rest are the ids of places.
+pub data Resort {
+  cleo: TestClient,
+  ann: TestClient,
+  bo: TestClient,
+  pool: Text,
+  spa: Text,
+  beach: Text,
+}
+
+pub fn open_resort() -> Resort {
+  cleo = invited("Cleo", :clerk).0
+  Resort {
+    cleo,
+    ann: joined("Ann"),
+    bo: joined("Bo"),
+    pool: cleo.send(Server.places.add(PlaceDetails { name: "Pool deck" })),
+    spa: cleo.send(Server.places.add(PlaceDetails { name: "Spa" })),
+    beach: cleo.send(Server.places.add(PlaceDetails { name: "Beach" })),
+  }
+}
+
+// An entry for something that was last seen an hour ago.
+pub fn entry_for(name: Str, place_ids: List<Text>, is_urgent: Bool = false) -> Entry {
+  Entry {
+    report: Report { name, is_urgent, last_seen: Clock.now() - 1h, place_ids },
+    owner: Owner { name: "Mrs Okafor", room: "214" },
+  }
+}
+
+// Has Cleo record a missing item, and returns its number.
+pub fn Resort.lose(self, name: Str, place_ids: List<Text>, is_urgent: Bool = false) -> Int {
+  @cleo.send(Server.reports.add(entry_for(name, place_ids, is_urgent)))
+}
