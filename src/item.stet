@@ -18,7 +18,23 @@ pub data Report {
   place_ids: LikelyPlaces,
 }
 
-pub data Item { report: Report, reported_at: Moment }
+// `sweep_id` is the finder's sweep, if they were searching that place. `spot` says just where it was.
+pub data Find { place_id: Text, spot: Note, finder_id: Text, sweep_id: Text?, at: Moment }
+
+// A report is `withdrawn` if its owner no longer needs a search, as when they find it themselves.
+pub type Status = missing | found(Find) | returned(Find) | not_found | withdrawn
+
+pub data Item {
+  report: Report,
+  reported_at: Moment,
+  status: Status = :missing,
+
+  // The ids of sweeps that had the item on their lists but mustn't count for it, because it was
+  // taken off partway through or a clerk has asked for another look.
+  set_aside: List<Text> = [],
+}
+
+pub fn Item.is_missing(self) -> Bool { @status is :missing }
 
 pub type OwnerName = Text
   where not it.is_blank() and it.char_count() <= 100, "Enter a name of up to 100 characters."

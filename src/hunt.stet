@@ -1,0 +1,73 @@
+// Works out where an item has been looked for. Nothing here is saved: it all follows from the item
+// and the sweeps, so a corrected report can't leave a place marked as tried by mistake.
+import ./item { Item }
+import ./sweep { Sweep }
+
+// An item, and the sweeps that have had it on their lists, by id.
+pub data Hunt { number: Int, item: Item, sweeps: Map<Text, Sweep> }
+
+// Whether this sweep counts for the item, or will if it's finished.
+pub fn Hunt.is_covered_by(self, id: Str, sweep: Sweep) -> Bool {
+  @was_listed(id, sweep) and sweep.started_at >= @item.report.last_seen
+}
+
+// Whether this sweep's searcher should be looking for the item now.
+pub fn Hunt.is_on_list(self, id: Str, sweep: Sweep) -> Bool {
+  // Finding an item takes it off every list, and no list gains an item.
+  claim if result { @item.status is :missing and sweep.list.has(@number) }
+
+  @item.is_missing() and sweep.is_underway() and @was_listed(id, sweep)
+}
+
+fn Hunt.was_listed(self, id: Str, sweep: Sweep) -> Bool {
+  sweep.list.has(@number) and not @item.set_aside.has(id)
+}
+
+pub fn Hunt.has_tried(self, place_id: Str) -> Bool {
+  claim result == any id, sweep in @sweeps {
+    sweep.place_id == place_id
+      and sweep.end?.outcome == :finished
+      and sweep.list.has(@number)
+      and sweep.started_at >= @item.report.last_seen
+      and not @item.set_aside.has(id)
+  }
+
+  @sweeps.any((id, sweep) => {
+    sweep.place_id == place_id and sweep.is_finished() and @is_covered_by(id, sweep)
+  })
+}
+
+// Whether the item has an open search in this place.
+pub fn Hunt.needs(self, place_id: Str) -> Bool {
+  claim result
+    == (@item.status is :missing
+      and @item.report.place_ids.has(place_id)
+      and not @has_tried(place_id))
+
+  @item.is_missing() and @item.report.place_ids.has(place_id) and not @has_tried(place_id)
+}
+
+// Whether the item is still missing after every likely place has been tried.
+pub fn Hunt.is_exhausted(self) -> Bool {
+  claim result
+    == (@item.status is :missing and every place in @item.report.place_ids { @has_tried(place) })
+
+  // A guest is never told that we've looked everywhere when nobody has looked at all.
+  claim if result {
+    any _, sweep in @sweeps { sweep.end is not none and sweep.list.has(@number) }
+  }
+
+  // A missing item is never forgotten: either the clerk is told, or some place is still asked for.
+  claim if @item.status is :missing and not result {
+    any place in @item.report.place_ids { @needs(place) }
+  }
+
+  @item.is_missing() and @item.report.place_ids.all(place => @has_tried(place))
+}
+
+// Whether someone is in this place now, on a sweep that will count for the item.
+pub fn Hunt.is_being_searched(self, place_id: Str) -> Bool {
+  @sweeps.any((id, sweep) => {
+    sweep.place_id == place_id and sweep.is_underway() and @is_covered_by(id, sweep)
+  })
+}
