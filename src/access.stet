@@ -7,6 +7,7 @@ import ./item { Item, Owner, SavedOwner }
 import ./place { Place }
 import ./roles { Role }
 import ./state { State }
+import ./sweep { Sweep }
 
 pub fn is_clerk(user: User) -> Bool { user.role >= Role.clerk.rank() }
 
@@ -18,6 +19,17 @@ pub fn place(db: State, id: Str) -> Place {
 
 pub fn item(db: State, number: Int) -> Item {
   db.items.get(number) else fail calls.not_found("There's no item with that number.")
+}
+
+pub fn sweep(db: State, id: Str) -> Sweep {
+  db.sweeps.get(id) else fail calls.not_found("There's no such sweep.")
+}
+
+// Not even a clerk can vouch for a search that someone else made.
+pub fn own_sweep(db: State, user_id: Str, id: Str) -> Sweep {
+  saved = sweep(db, id)
+  if saved.searcher_id != user_id { fail calls.forbidden("That isn't your sweep.") }
+  saved
 }
 
 // Guests' details belong to the desk as a whole, and not to the clerk who took them down.

@@ -70,7 +70,7 @@ fn set_up_users(name: Str) -> Customer {
     people: [user],
     staff: [copy admin, copy clerk],  // They may see every user's data.
     staff_only: [
-      "/_calls/people/* /_calls/reports/*",
+      "/_calls/people/* /_calls/reports/* /_calls/sweeps/take_back",
       "/_calls/places/* except /_calls/places/list",
     ],
     refused: [(signed_out, "/_calls/account/me"), (clerk, only_for_managers)],

@@ -18,7 +18,8 @@ pub data Report {
   place_ids: LikelyPlaces,
 }
 
-// `sweep_id` is the finder's sweep, if they were searching that place. `spot` says just where it was.
+// `sweep_id` is the finder's sweep, if they were searching that place. `spot` says just where it
+// was.
 pub data Find { place_id: Text, spot: Note, finder_id: Text, sweep_id: Text?, at: Moment }
 
 // A report is `withdrawn` if its owner no longer needs a search, as when they find it themselves.

@@ -10,7 +10,7 @@ pub State is saved_state.Stored {
 
   fn rules(before: State, after: State, edit tx: saved_state.Tx) {
     // A new table won't compile until it's listed here.
-    State { names, places, items, owners } = after
+    State { names, places, items, owners, sweeps } = after
     is_clerk = tx.role >= Role.clerk.rank()
 
     only_own_name = names.all_changes(before.names, (member_id, _, _) => member_id == tx.user_id)
@@ -33,5 +33,65 @@ pub State is saved_state.Stored {
       items.all_new_values(before.items, item => item.report.last_seen, at => at <= tx.now)
     kept_past = tx.keeps_rule("nothing was last seen in the future", seen_in_past)
     proved require kept_past
+
+    starts_are_honest = sweeps.all_changes(before.sweeps, (_, old_sweep, new_sweep) => {
+      if old_sweep is not none { return true }
+      new_sweep is some(sweep)
+        and sweep.is_underway()
+        and sweep.searcher_id == tx.user_id
+        and sweep.started_at == tx.now
+        and sweep.list == hunts.list_for(before, sweep.place_id)
+    })
+
+    kept_starts =
+      tx.keeps_rule("whoever claims a place gets all of its open searches", starts_are_honest)
+    proved require kept_starts
+
+    only_ends_are_added = sweeps.all_changes(before.sweeps, (_, old_sweep, new_sweep) => {
+      was = old_sweep else return true
+      was.is_underway() and new_sweep is some(sweep) and sweep == Sweep { ..was, end: sweep.end }
+    })
+
+    kept_lists =
+      tx.keeps_rule("a sweep's list never changes, and it ends only once", only_ends_are_added)
+    proved require kept_lists
+
+    ends_are_allowed = sweeps.all_new_values(
+      before.sweeps,
+      sweep => (sweep.end?.outcome, sweep.searcher_id),
+      ((outcome, searcher_id)) => match outcome {
+        none => true
+        some(:finished) | some(:left) => searcher_id == tx.user_id
+        some(:taken_back) => is_clerk
+      },
+    )
+    kept_ends = tx.keeps_rule(
+      "only its searcher finishes a sweep, and only a clerk takes one back",
+      ends_are_allowed,
+    )
+    proved require kept_ends
+  }
+
+  // These hold for all the rows, so a new release also tests them before it starts.
+  fn invariants(before: State, after: State, edit checks: saved_state.Checks) {
+    State { sweeps, .. } = after
+
+    one_in_each_place = sweeps.all_changes(before.sweeps, (_, _, new_sweep) => {
+      sweep = new_sweep else return true
+      not sweep.is_underway() or sweeps.count_by(it => it.underway_in, sweep.place_id) <= 1
+    })
+
+    kept_one_searcher =
+      checks.keeps_rule("each place has one searcher at a time", one_in_each_place)
+    proved require kept_one_searcher
+
+    one_for_each_searcher = sweeps.all_changes(before.sweeps, (_, _, new_sweep) => {
+      sweep = new_sweep else return true
+      not sweep.is_underway() or sweeps.count_by(it => it.underway_by, sweep.searcher_id) <= 1
+    })
+
+    kept_one_place =
+      checks.keeps_rule("each searcher has one place at a time", one_for_each_searcher)
+    proved require kept_one_place
   }
 }

@@ -8,7 +8,9 @@ import server/saved_state
 import server/store
 import ./item { Item, SavedOwner }
 import ./place { name_key, Place }
+import ./hunts
 import ./roles { Role }
+import ./sweep { Sweep }
 
 pub type UserName = Text
   where not it.is_blank() and it.char_count() <= 100, "Enter a name of up to 100 characters."
@@ -17,8 +19,10 @@ pub type State {
   // By user id. Show these to others, and not email addresses.
   pub names: store.Table<Text, UserName> = store.Table(),
   pub places: store.Table<Text, Place, store.InMemory, PlaceIndexes> = store.Table(),  // by id
-  pub items: store.Table<Int, Item> = store.Table(),  // by number, from 1
+  // by number, from 1
+  pub items: store.Table<Int, Item, store.InMemory, ItemIndexes> = store.Table(),
   pub owners: store.Table<Int, Private<SavedOwner>> = store.Table(),  // by the item's number
+  pub sweeps: store.Table<Text, Sweep, store.InMemory, SweepIndexes> = store.Table(),  // by id
 }
 
 pub State is store.Tables
@@ -28,6 +32,32 @@ pub data PlaceIndexes { name: store.Index<Text> }
 pub PlaceIndexes is store.Indexes<Text, Place> {
   // Two places with one name could each have a searcher.
   fn add_keys(edit self, _id: Text, place: Place) { @name.add_unique(name_key(place.details.name)) }
+}
+
+pub data ItemIndexes { missing: store.Index<Bool> }
+
+pub ItemIndexes is store.Indexes<Int, Item> {
+  fn add_keys(edit self, _number: Int, item: Item) { @missing.add(item.is_missing()) }
+}
+
+pub data SweepIndexes {
+  listed: store.Index<Int>,        // each item on its list
+  underway_in: store.Index<Text>,  // its place, until it ends
+  underway_by: store.Index<Text>,  // its searcher, until it ends
+}
+
+pub SweepIndexes is store.Indexes<Text, Sweep> {
+  fn add_keys(edit self, _id: Text, sweep: Sweep) {
+    claim every number: Int {
+      @listed.has(number) == ((old @listed).has(number) or sweep.list.has(number))
+    }
+
+    for number in sweep.list { @listed.add(number) }
+    if sweep.is_underway() {
+      @underway_in.add(sweep.place_id)
+      @underway_by.add(sweep.searcher_id)
+    }
+  }
 }
 
 pub const database = saved_state.Database<State>.new()

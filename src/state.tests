@@ -3,13 +3,24 @@
 import ./access
 import ./item { Owner, Report }
 import ./place { PlaceDetails }
+import ./sweep { End, Outcome }
 
-// Cleo is a clerk, and Ann and Bo are attendants.
+// Cleo is a clerk, and Ann and Bo are attendants. Two items may be at the pool or the spa, and Ann
+// is searching the pool.
 fn sample_state() -> State {
   var sample = State {}
   for id in ["pool", "spa"] { sample.places.insert(id, place_called(id)) }
   for number in 1..=2 { sample.items.insert(number, item_called("Hat")) }
+  sample.sweeps.insert("anns", Sweep { ..sweep_of("pool", "ann"), started_at: now - 1h })
   sample
+}
+
+fn sweep_of(place_id: Str, searcher_id: Str, list: List<Int> = [1, 2]) -> Sweep {
+  Sweep { place_id, searcher_id, started_at: now, list }
+}
+
+fn end_anns_sweep(edit db: State, outcome: Outcome) {
+  _ = db.sweeps.update("anns", sweep => { sweep.end = End { outcome, at: now } })
 }
 
 const now = Moment.epoch() + 10h
@@ -21,8 +32,8 @@ fn item_called(name: Str, last_seen: Moment = now - 5h) -> Item {
 fn place_called(name: Str) -> Place { Place { details: PlaceDetails { name } } }
 
 // Returns the name of the rule that stops `user_id` from making this edit, if one does.
-fn broken_rule(user_id: Str, make_edit: fn(edit State)) -> Text? {
-  before = sample_state()
+fn broken_rule(user_id: Str, from: State? = none, make_edit: fn(edit State)) -> Text? {
+  before = from else sample_state()
   role = if user_id == "cleo" { Role.clerk } else { Role.attendant }
   var after = copy before, tx = saved_state.fake_tx(user_id, now, role.rank())
   make_edit(edit after)
@@ -56,4 +67,43 @@ test "nothing was last seen in the future" {
   expect broken_rule("cleo", db => db.items.put(2, item_called("Key", now))) is none
   expect broken_rule("cleo", db => db.items.put(each(2, 3), item_called("Key", now + 1ms)))
     == "nothing was last seen in the future"
+}
+
+test "whoever claims a place gets all of its open searches" {
+  expect broken_rule("bo", db => db.sweeps.put("new", sweep_of("spa", "bo"))) is none
+  bad = each(
+    sweep_of("spa", "di"),
+    sweep_of("spa", "bo", [1]),
+    sweep_of("spa", "bo", [1, 2, 3]),
+    Sweep { ..sweep_of("spa", "bo"), started_at: now + 1h },
+    Sweep { ..sweep_of("spa", "bo"), end: End { outcome: :finished, at: now } },
+  )
+  expect broken_rule("bo", db => db.sweeps.put("new", bad))
+    == "whoever claims a place gets all of its open searches"
+}
+
+test "a sweep's list never changes, and it ends only once" {
+  rule = "a sweep's list never changes, and it ends only once"
+  expect broken_rule("ann", db => _ = db.sweeps.update("anns", sweep => sweep.list.push(3))) == rule
+  expect broken_rule("ann", db => db.sweeps.remove("anns")) == rule
+
+  var left = sample_state()
+  end_anns_sweep(edit left, :left)
+  expect broken_rule("ann", from: left, db => end_anns_sweep(edit db, :finished)) == rule
+}
+
+test "only its searcher finishes a sweep, and only a clerk takes one back" {
+  rule = "only its searcher finishes a sweep, and only a clerk takes one back"
+  outcome = each(Outcome.finished, Outcome.left)
+  expect broken_rule("ann", db => end_anns_sweep(edit db, outcome)) is none
+  expect broken_rule(each("bo", "cleo"), db => end_anns_sweep(edit db, outcome)) == rule
+  expect broken_rule("cleo", db => end_anns_sweep(edit db, :taken_back)) is none
+  expect broken_rule("bo", db => end_anns_sweep(edit db, :taken_back)) == rule
+}
+
+test "each place has one searcher at a time, and each searcher one place" {
+  expect broken_rule("bo", db => db.sweeps.put("new", sweep_of("pool", "bo")))
+    == "each place has one searcher at a time"
+  expect broken_rule("ann", db => db.sweeps.put("new", sweep_of("spa", "ann")))
+    == "each searcher has one place at a time"
 }
