@@ -49,6 +49,36 @@ fieldset[name=code] { display: contents }
 }
 .picture svg { width: 1.25rem; height: 1.25rem }
 .place-picture { background: var(--selected); color: var(--primary-text) }
+.item-picture { border-radius: 50%; background: var(--secondary); color: var(--foreground) }
+main > header.titled { display: flex; flex-wrap: wrap; align-items: center; gap: 0.75rem 1rem }
+.titled > .picture { width: 3.25rem; height: 3.25rem }
+.titled > .picture svg { width: 1.625rem; height: 1.625rem }
+.titled > hgroup { flex: 1 1 12rem; min-width: 0 }
+h1, h2, strong, dd, small, .description { overflow-wrap: anywhere }
+h2 > small { margin-inline-start: 0.625rem; font: 400 0.8125rem var(--font-sans) }
+h2 > small > svg { margin-inline-end: 0.25rem; vertical-align: -0.125em }
+.description { max-width: 42rem; white-space: pre-line }
+
+/* Reports */
+.report { max-width: 46rem }
+.field-pair { display: grid; gap: 1rem; align-items: start }
+@media (min-width: 40rem) { .field-pair { grid-template-columns: 3fr 2fr } }
+.last-seen { align-items: end }
+.place-choices { display: flex; flex-wrap: wrap; gap: 0.5rem }
+.place-choices > label {
+  display: flex;
+  align-items: center;
+  gap: 0.5rem;
+  padding: 0.5rem 0.75rem;
+  border: 1px solid var(--border);
+  border-radius: var(--radius);
+  cursor: pointer;
+}
+.place-choices > label:has(:checked) { border-color: var(--primary); background: var(--selected) }
+.owner dl { display: grid; grid-template-columns: 1fr; gap: 0.75rem }
+.owner dl > div { display: block }
+.owner dt { color: var(--muted-foreground); font-size: 0.8125rem }
+.owner dd { margin: 0; white-space: pre-line }
 
 /* Places */
 .retired > .picture, .retired strong { opacity: 0.55 }

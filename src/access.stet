@@ -3,6 +3,8 @@
 import calls
 import server/backend { User }
 import server/private_rows { Private }
+import ./hunt { Hunt }
+import ./hunts
 import ./item { Item, Owner, SavedOwner }
 import ./place { Place }
 import ./roles { Role }
@@ -20,6 +22,8 @@ pub fn place(db: State, id: Str) -> Place {
 pub fn item(db: State, number: Int) -> Item {
   db.items.get(number) else fail calls.not_found("There's no item with that number.")
 }
+
+pub fn hunt(db: State, number: Int) -> Hunt { hunts.of(db, number, item(db, number)) }
 
 pub fn sweep(db: State, id: Str) -> Sweep {
   db.sweeps.get(id) else fail calls.not_found("There's no such sweep.")

@@ -1,5 +1,6 @@
 // Works out where an item has been looked for. Nothing here is saved: it all follows from the item
 // and the sweeps, so a corrected report can't leave a place marked as tried by mistake.
+import ../share/stage { Stage }
 import ./item { Item }
 import ./sweep { Sweep }
 
@@ -9,6 +10,10 @@ pub data Hunt { number: Int, item: Item, sweeps: Map<Text, Sweep> }
 // Whether this sweep counts for the item, or will if it's finished.
 pub fn Hunt.is_covered_by(self, id: Str, sweep: Sweep) -> Bool {
   @was_listed(id, sweep) and sweep.started_at >= @item.report.last_seen
+}
+
+pub fn Hunt.counts(self, id: Str, sweep: Sweep) -> Bool {
+  sweep.is_finished() and @is_covered_by(id, sweep)
 }
 
 // Whether this sweep's searcher should be looking for the item now.
@@ -32,9 +37,7 @@ pub fn Hunt.has_tried(self, place_id: Str) -> Bool {
       and not @item.set_aside.has(id)
   }
 
-  @sweeps.any((id, sweep) => {
-    sweep.place_id == place_id and sweep.is_finished() and @is_covered_by(id, sweep)
-  })
+  @sweeps.any((id, sweep) => sweep.place_id == place_id and @counts(id, sweep))
 }
 
 // Whether the item has an open search in this place.
@@ -70,4 +73,16 @@ pub fn Hunt.is_being_searched(self, place_id: Str) -> Bool {
   @sweeps.any((id, sweep) => {
     sweep.place_id == place_id and sweep.is_underway() and @is_covered_by(id, sweep)
   })
+}
+
+pub fn Hunt.stage(self) -> Stage {
+  claim (result is :exhausted) == @is_exhausted()
+
+  match @item.status {
+    :missing => if @is_exhausted() { :exhausted } else { :searching }
+    :found(_) => :found
+    :returned(_) => :returned
+    :not_found => :not_found
+    :withdrawn => :withdrawn
+  }
 }

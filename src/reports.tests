@@ -1,4 +1,5 @@
-import server/scenarios { kill, start }
+import test_tabs { css }
+import server/scenarios { becomes_true, kill, start }
 import ./main { play }
 import ./resort { entry_for, open_resort }
 import ./places
@@ -42,5 +43,30 @@ test "an attendant can't record an item, or read its entry" {
     adding = Server.reports.add(entry_for("Key", [resort.pool]))
     expect resort.ann.send(adding) fails e and e.kind is :forbidden
     expect resort.ann.send(Server.reports.entry(hat)) fails e and e.kind is :forbidden
+  })
+}
+
+test "the form explains each mistake, and then saves the report once" with test_tabs {
+  play(() => {
+    resort = open_resort()
+    resort.cleo.send(Server.places.set_retired(resort.beach, true))
+    tab = resort.cleo.open_tab("/report")
+    expect tab.texts(css(".place-choices label")) == ["Pool deck", "Spa"]
+    tab.type("Item", "Straw hat")
+    tab.type("Owner", "Mr Lind")
+    tab.type("Last seen", "2027-03-02T09:00")
+    tab.click("Start the search")
+    expect tab.is_visible("Choose at least one place that the owner visited.")
+    tab.click("Spa")
+    tab.click("Start the search")
+    expect tab.is_visible("That time hasn't come yet.")
+
+    tab.click("3 hours ago")
+    expect tab.value("Last seen") == "2027-03-01T06:00"
+    tab.set_network(:lost_reply(1))
+    tab.click("Start the search")
+    expect becomes_true(30s, () => tab.address() == "/items/1")
+    expect tab.texts(css(".likely-places strong")) == ["Spa"] and tab.is_visible("Mr Lind")
+    expect resort.lose("Key", [resort.pool]) == 2
   })
 }

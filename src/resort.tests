@@ -6,6 +6,7 @@ import ./people { invited }
 import ./place { PlaceDetails }
 import ./reports { Entry }
 import ./places
+import ./sweeps
 
 // Cleo is the clerk, and Ann and Bo are attendants. The rest are the ids of places.
 pub data Resort {
@@ -40,4 +41,9 @@ pub fn entry_for(name: Str, place_ids: List<Text>, is_urgent: Bool = false) -> E
 // Has Cleo record a missing item, and returns its number.
 pub fn Resort.lose(self, name: Str, place_ids: List<Text>, is_urgent: Bool = false) -> Int {
   @cleo.send(Server.reports.add(entry_for(name, place_ids, is_urgent)))
+}
+
+// Has Ann search a place from start to finish, and find nothing.
+pub fn Resort.sweep(self, place_id: Str) {
+  @ann.send(Server.sweeps.finish(@ann.send(Server.sweeps.start(place_id)), ""))
 }

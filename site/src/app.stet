@@ -4,8 +4,10 @@ import calls { CallError }
 import site
 import ./layout { Doorway, Layout }
 import ./account_screen
+import ./item_screen
 import ./people_screen
 import ./places_screen
+import ./report_screens
 import ./reset_screens
 import ./sign_in { SignInForm }
 

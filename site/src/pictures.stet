@@ -1,10 +1,18 @@
-// The small pictures that make places easy to tell apart at a glance.
+// The small pictures that make places and items easy to tell apart at a glance.
 import icons { Icon }
-import ../../share/kinds { PlaceKind }
+import ../../share/kinds { ItemKind, PlaceKind }
 
 pub view PlacePicture(kind: PlaceKind) {
-  <span class="picture place-picture"><Icon name={place_icon(kind)}/></span>
+  <span class="picture place-picture"><PlaceIcon kind={kind}/></span>
 }
+
+pub view PlaceIcon(kind: PlaceKind) { <Icon name={place_icon(kind)}/> }
+
+pub view ItemPicture(kind: ItemKind) {
+  <span class="picture item-picture"><ItemIcon kind={kind}/></span>
+}
+
+pub view ItemIcon(kind: ItemKind) { <Icon name={item_icon(kind)}/> }
 
 table place_icon(kind: PlaceKind) -> icons.Drawing {
   :pool      => icons.waves_ladder
@@ -18,4 +26,19 @@ table place_icon(kind: PlaceKind) -> icons.Drawing {
   :lounge    => icons.sofa
   :transport => icons.bus
   :other     => icons.map_pin
+}
+
+table item_icon(kind: ItemKind) -> icons.Drawing {
+  :phone     => icons.smartphone
+  :wallet    => icons.wallet
+  :keys      => icons.key_round
+  :documents => icons.id_card
+  :jewelry   => icons.gem
+  :glasses   => icons.glasses
+  :clothing  => icons.shirt
+  :bag       => icons.backpack
+  :toy       => icons.rabbit
+  :book      => icons.book_open
+  :medicine  => icons.pill
+  :other     => icons.tag
 }

@@ -1,0 +1,75 @@
+// One item, and where it has been looked for.
+import icons { Icon }
+import locale
+import ../../src/item { Owner }
+import ../../src/items
+import ../../src/summaries { LikelyPlace }
+import ./labels { Ago, StageBadge, UrgentBadge }
+import ./pictures { ItemPicture, PlacePicture }
+import ./shell { Shell }
+
+view ItemScreen(number: Int) at "/items/{number}" in Shell {
+  live page = await Server.items.one(number)
+  live item = @page.item
+  live tried = @page.places.count(likely => likely.progress is :tried(_))
+
+  <title>"#{number} {@item.name}"</title>
+  <header class="titled">
+    <ItemPicture kind={@item.kind}/>
+    <hgroup>
+      <h1>{@item.name}</h1>
+      <p>"#{number} · Last seen {locale.date_time(@item.last_seen)}"</p>
+    </hgroup>
+    <div class="row"><UrgentBadge item={@item}/><StageBadge stage={@item.stage}/></div>
+  </header>
+  if not @item.description.is_blank() { <p class="description">{@item.description}</p> }
+  <div class="with-aside">
+    <div class="stack">
+      <h2>"Likely places" <small class="muted">"{@tried} of {@page.places.size} tried"</small></h2>
+      <ul class="list likely-places">
+        for likely in @page.places key likely.place.id { <LikelyPlaceRow likely={likely}/> }
+      </ul>
+    </div>
+    if @page.owner is some(owner) { <OwnerCard owner={owner}/> }
+  </div>
+}
+
+view LikelyPlaceRow(likely: LikelyPlace) {
+  <li>
+    <PlacePicture kind={likely.place.kind}/>
+    <div>
+      <strong>{likely.place.name}</strong>
+      <small>
+        match likely.progress {
+          :untried => "Not searched yet"
+          :left_out(sweep) => "Needs the next sweep, since {sweep.searcher}'s doesn't cover it"
+          :being_searched(sweep) => "{sweep.searcher} is searching now"
+          :tried(sweep) => {
+            "Searched by {sweep.searcher} "
+            <Ago at={sweep.end?.at else sweep.started_at}/>
+          }
+        }
+      </small>
+    </div>
+    if likely.progress is :tried(_) {
+      <span class="badge"><Icon name={icons.check}/>"Not there"</span>
+    }
+  </li>
+}
+
+view OwnerCard(owner: Owner) {
+  <aside class="card stack owner">
+    <h2>"Owner" <small class="muted"><Icon name={icons.lock}/>"Clerks only"</small></h2>
+    <dl>
+      for (label, text) in [
+        ("Name", owner.name),
+        ("Room", owner.room),
+        ("Contact", owner.contact),
+        ("Notes", owner.notes),
+      ]
+          key label {
+        if not text.is_blank() { <div><dt>{label}</dt><dd>{text}</dd></div> }
+      }
+    </dl>
+  </aside>
+}

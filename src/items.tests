@@ -1,0 +1,38 @@
+import test_tabs { css }
+import server/scenarios { wait }
+import ./main { play }
+import ./resort { open_resort }
+import ./sweeps
+
+with scenarios
+
+test "an item's page says how far each likely place has got" with test_tabs {
+  play(() => {
+    resort = open_resort()
+    _ = resort.lose("Key", [resort.spa])
+    _ = resort.bo.send(Server.sweeps.start(resort.spa))
+    hat = resort.lose("Hat", [resort.pool, resort.spa, resort.beach])
+    resort.sweep(resort.pool)
+    wait(10m)
+    _ = resort.ann.send(Server.sweeps.start(resort.beach))
+
+    tab = resort.cleo.open_tab("/items/{hat}")
+    expect tab.texts(css(".likely-places strong")) == ["Beach", "Pool deck", "Spa"]
+    expect tab.texts(css(".likely-places small")) == [
+      "Ann is searching now",
+      "Searched by Ann 10 minutes ago",
+      "Needs the next sweep, since Bo's doesn't cover it",
+    ]
+    expect tab.is_visible("1 of 3 tried") and tab.texts(css(".stage")) == ["Searching"]
+  })
+}
+
+test "a clerk sees the owner, and an attendant isn't sent them" with test_tabs {
+  play(() => {
+    resort = open_resort()
+    address = "/items/{resort.lose("Hat", [resort.pool])}"
+    expect resort.cleo.open_tab(address).texts(css(".owner dd")) == ["Mrs Okafor", "214"]
+    tab = resort.ann.open_tab(address)
+    expect tab.is_visible("Hat") and not tab.received_text().contains("Okafor")
+  })
+}

@@ -1,0 +1,90 @@
+// What the page is told about a place, an item or a sweep. Anyone who is signed in may see all of
+// it, so nothing about an owner belongs here.
+import ../share/kinds { ItemKind, PlaceKind }
+import ../share/stage { Stage }
+import ./account { name_of }
+import ./hunt { Hunt }
+import ./hunts
+import ./place { name_key }
+import ./state { State }
+import ./sweep { End, Sweep }
+
+pub data PlaceSummary { key id: Text, name: Text, kind: PlaceKind }
+
+pub fn place(db: State, id: Str) -> PlaceSummary {
+  details = db.places.get(id)?.details else panic("places are never deleted")
+  PlaceSummary { id, name: details.name, kind: details.kind }
+}
+
+pub data ItemSummary {
+  key number: Int,
+  name: Text,
+  kind: ItemKind,
+  description: Text,
+  is_urgent: Bool,
+  last_seen: Moment,
+  reported_at: Moment,
+  stage: Stage,
+}
+
+pub fn item(hunt: Hunt) -> ItemSummary {
+  report = hunt.item.report
+  ItemSummary {
+    number: hunt.number,
+    name: report.name,
+    kind: report.kind,
+    description: report.description,
+    is_urgent: report.is_urgent,
+    last_seen: report.last_seen,
+    reported_at: hunt.item.reported_at,
+    stage: hunt.stage(),
+  }
+}
+
+pub data SweepSummary {
+  key id: Text,
+  place: PlaceSummary,
+  searcher: Text,
+  started_at: Moment,
+  end: End?,
+}
+
+pub fn sweep(db: State, id: Str, saved: Sweep) -> SweepSummary {
+  SweepSummary {
+    id,
+    place: place(db, saved.place_id),
+    searcher: name_of(db, saved.searcher_id),
+    started_at: saved.started_at,
+    end: saved.end,
+  }
+}
+
+// `left_out` is for a place where someone is on a sweep that won't count for the item.
+pub type Progress =
+  | untried
+  | left_out(SweepSummary)
+  | being_searched(SweepSummary)
+  | tried(SweepSummary)
+
+pub data LikelyPlace { place: PlaceSummary, progress: Progress }
+
+// In order of name.
+pub fn likely_places(db: State, hunt: Hunt) -> List<LikelyPlace> {
+  places = hunt.item.report.place_ids.map(id => LikelyPlace {
+    place: place(db, id),
+    progress: progress(db, hunt, id),
+  })
+
+  places.sorted_by(likely => name_key(likely.place.name))
+}
+
+fn progress(db: State, hunt: Hunt, place_id: Str) -> Progress {
+  for id, saved in hunt.sweeps {
+    if saved.place_id == place_id and hunt.counts(id, saved) { return :tried(sweep(db, id, saved)) }
+  }
+
+  if not hunt.needs(place_id) { return :untried }
+  (id, saved) = hunts.sweep_in(db, place_id) else return :untried
+  underway = sweep(db, id, saved)
+  if hunt.is_being_searched(place_id) { :being_searched(underway) } else { :left_out(underway) }
+}
