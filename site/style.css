@@ -58,6 +58,48 @@ h1, h2, strong, dd, small, .description { overflow-wrap: anywhere }
 h2 > small { margin-inline-start: 0.625rem; font: 400 0.8125rem var(--font-sans) }
 h2 > small > svg { margin-inline-end: 0.25rem; vertical-align: -0.125em }
 .description { max-width: 42rem; white-space: pre-line }
+.chips { display: flex; flex-wrap: wrap; gap: 0.375rem; margin: 0; padding: 0; list-style: none }
+.chips > li, .chips a { display: inline-flex; align-items: center; gap: 0.375rem; color: inherit; text-decoration: none }
+.chips > li { padding: 0.25rem 0.625rem; border-radius: 1rem; background: var(--secondary); font-size: 0.8125rem; overflow-wrap: anywhere }
+.chips > li:has(a:hover) { background: var(--accent) }
+.chips > .urgent { background: var(--destructive-soft); color: var(--destructive) }
+aside h2 { font-size: 1rem }
+
+/* The board */
+.own-sweep {
+  display: flex;
+  flex-wrap: wrap;
+  align-items: center;
+  gap: 0.75rem;
+  padding: 1rem;
+  border-radius: var(--radius);
+  background: var(--selected);
+}
+.own-sweep > div { display: grid; flex: 1 1 10rem }
+.own-sweep > .picture { background: var(--card) }
+.ranking { display: grid; gap: 0.75rem; margin: 0; padding: 0; list-style: none }
+.ranking > li { display: grid; grid-template-columns: 4.5rem minmax(0, 1fr) auto; gap: 0.625rem 1rem; align-items: center; margin: 0 }
+.ranking h2 { display: flex; align-items: center; gap: 0.5rem }
+.ranking h2 svg { color: var(--primary-text) }
+.ranking .chips { grid-column: 2 / -1 }
+.searches {
+  display: grid;
+  grid-row: span 2;
+  align-self: start;
+  justify-items: center;
+  padding-block: 0.625rem;
+  border-radius: var(--radius);
+  background: var(--selected);
+  color: var(--primary-text);
+  font-size: 0.75rem;
+}
+.searches strong { font-size: 1.875rem; line-height: 1.1 }
+.ranking > :first-child .searches { background: var(--primary); color: var(--primary-foreground) }
+@media (max-width: 40rem) {
+  .ranking > li { grid-template-columns: 4rem minmax(0, 1fr) auto; column-gap: 0.75rem }
+  .searches { grid-row: auto; padding-block: 0.375rem }
+  .ranking .chips { grid-column: 1 / -1 }
+}
 
 /* Reports */
 .report { max-width: 46rem }

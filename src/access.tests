@@ -69,10 +69,7 @@ fn set_up_users(name: Str) -> Customer {
   Customer {
     people: [user],
     staff: [copy admin, copy clerk],  // They may see every user's data.
-    staff_only: [
-      "/_calls/people/* /_calls/reports/* /_calls/sweeps/take_back",
-      "/_calls/places/* except /_calls/places/list",
-    ],
+    staff_only: ["/_calls/people/* /_calls/reports/* /_calls/sweeps/take_back", "/_calls/places/*"],
     refused: [(signed_out, "/_calls/account/me"), (clerk, only_for_managers)],
     leavers: [(leaver, admin.new_call(Server.people.set_disabled(leaver_id, true)))],
   }

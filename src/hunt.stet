@@ -75,6 +75,11 @@ pub fn Hunt.is_being_searched(self, place_id: Str) -> Bool {
   })
 }
 
+// Whether the item needs a sweep of this place that nobody has begun.
+pub fn Hunt.awaits_sweep_of(self, place_id: Str) -> Bool {
+  @needs(place_id) and not @is_being_searched(place_id)
+}
+
 pub fn Hunt.stage(self) -> Stage {
   claim (result is :exhausted) == @is_exhausted()
 

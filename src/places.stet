@@ -1,6 +1,6 @@
 // The resort's list of places, which clerks keep.
 import calls { Edit }
-import server/backend { Staff, Tx, User }
+import server/backend { Staff, Tx }
 import ./access
 import ./place { name_key, Place, PlaceDetails }
 import ./state { State }
@@ -8,7 +8,7 @@ import ./state { State }
 pub data ListedPlace { key id: Text, details: PlaceDetails, is_retired: Bool }
 
 // In order of name.
-export query list(_user: User, db: State) -> List<ListedPlace> {
+export query list(_: Staff, db: State) -> List<ListedPlace> {
   db.places
     .all_by(it => it.name)
     .to_list()

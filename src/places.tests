@@ -7,7 +7,7 @@ with scenarios
 
 test "a clerk adds places, which are listed by name" with test_tabs {
   play(() => {
-    tab = signed_in("admin").open_tab("/")
+    tab = signed_in("admin").open_tab("/places")
     expect tab.is_visible("There are no places yet.")
     for name in ["Spa", "beach", "Pool deck"] {
       tab.type("Name", name)
@@ -25,7 +25,7 @@ test "a clerk renames a place, but not to another's name, and retires it" with t
   play(() => {
     clerk = signed_in("admin")
     for name in ["Gym", "Spa"] { _ = clerk.send(Server.places.add(PlaceDetails { name })) }
-    tab = clerk.open_tab("/")
+    tab = clerk.open_tab("/places")
     tab.click("Edit Gym")
     tab.type(css("dialog input"), "spa")
     tab.click("Save")

@@ -4,6 +4,7 @@ import calls { CallError }
 import site
 import ./layout { Doorway, Layout }
 import ./account_screen
+import ./board_screen
 import ./item_screen
 import ./people_screen
 import ./places_screen

@@ -8,7 +8,7 @@ import ./layout { Field }
 import ./pictures { PlacePicture }
 import ./shell { Shell }
 
-view PlacesScreen() at "/" in Shell {
+view PlacesScreen() at "/places" in Shell {
   live all = await Server.places.list()
 
   <title>"Places"</title>

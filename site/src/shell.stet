@@ -15,8 +15,11 @@ pub view Shell(children: view()) in Layout {
     <header>
       <a class="brand" href="/"><Icon name={icons.scan_search}/>"One Sweep"</a>
       <nav>
+        <a href="/" aria-current={current_if("")}><Icon name={icons.list_ordered}/>"Board"</a>
         if @me.is_clerk {
-          <a href="/" aria-current={current_if("")}><Icon name={icons.map_pin}/>"Places"</a>
+          <a href="/places" aria-current={current_if("places")}>
+            <Icon name={icons.map_pin}/>"Places"
+          </a>
           <a href="/people" aria-current={current_if("people")}>
             <Icon name={icons.users}/>"People"
           </a>
