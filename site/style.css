@@ -101,6 +101,15 @@ aside h2 { font-size: 1rem }
   .ranking .chips { grid-column: 1 / -1 }
 }
 
+/* A sweep */
+.sweep { max-width: 46rem; --gap: 1rem }
+.sweep > ul:empty { display: none }
+.tips { display: flex; gap: 0.5rem; color: var(--muted-foreground); white-space: pre-line }
+.tips > svg { flex: none; margin-top: 0.2em; color: var(--warning) }
+.to-find { display: grid; gap: 0.625rem; margin: 0; padding: 0; list-style: none }
+.to-find > li { display: grid; grid-template-columns: auto minmax(0, 1fr) auto; gap: 0.875rem; align-items: center; margin: 0; padding: 0.875rem 1rem }
+.to-find strong { font-size: 1.0625rem }
+
 /* Reports */
 .report { max-width: 46rem }
 .field-pair { display: grid; gap: 1rem; align-items: start }

@@ -10,6 +10,7 @@ import ./places
 import ./reports
 import ./reset
 import ./state { database }
+import ./sweep_lists
 import ./sweeps
 
 // To keep one user from filling the server, add `calls_per_tenant` (`stet doc OVERLOAD`).
@@ -28,6 +29,7 @@ pub fn add(edit router: backend.Router) {
   places.add_routes(edit router)
   reports.add_routes(edit router)
   reset.add_routes(edit router)
+  sweep_lists.add_routes(edit router)
   sweeps.add_routes(edit router)
   backend.add_sign_out(edit router, database)
   router.background(() => account_mail.send_codes(database))

@@ -4,7 +4,7 @@ import icons { Icon }
 import router
 import ../../src/account
 import ../../src/board { RankedPlace, Underway }
-import ./labels { Ago }
+import ./labels { Ago, RunningLongBadge }
 import ./pictures { ItemIcon, PlaceIcon, PlacePicture }
 import ./shell { Shell }
 import ../../src/sweeps
@@ -126,6 +126,7 @@ view UnderwayRow(underway: Underway) {
         "{underway.to_find} on the list"
         if underway.later > 0 { ", {underway.later} for the next sweep" }
       </small>
+      <RunningLongBadge sweep={@sweep}/>
     </div>
   </li>
 }

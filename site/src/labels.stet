@@ -1,7 +1,7 @@
 // Small labels that several screens use.
 import widgets/relative_time { RelativeTime }
 import ../../share/stage { Stage }
-import ../../src/summaries { ItemSummary }
+import ../../src/summaries { ItemSummary, SweepSummary }
 
 pub view StageBadge(stage: Stage) {
   <span class="badge stage {stage.tone}">{stage.label}</span>
@@ -15,3 +15,21 @@ pub view UrgentBadge(item: ItemSummary) {
 }
 
 pub view Ago(at: Moment) { <RelativeTime at={at} is_past={true}/> }
+
+// After this long, a searcher may have forgotten that they hold the place.
+const long_sweep = 1h
+
+pub view RunningLongBadge(sweep: SweepSummary) {
+  var now = Clock.now()
+
+  task keep_time {
+    loop {
+      await sleep(30s)
+      @now = Clock.now()
+    }
+  }
+
+  if sweep.end is none and @now - sweep.started_at >= long_sweep {
+    <span class="badge warning">"Running long"</span>
+  }
+}

@@ -1,0 +1,111 @@
+// One sweep. Its searcher works from this screen, usually on a phone.
+import icons { Icon }
+import router
+import widgets/dialog
+import ../../src/summaries { SweepSummary }
+import ../../src/sweep { End }
+import ../../src/sweep_lists { SweepPage }
+import ../../src/sweeps
+import ./labels { Ago, RunningLongBadge }
+import ./pictures { PlacePicture }
+import ./shell { Shell }
+import ./sweep_lines { SettledLine, ToFindLine }
+
+view SweepScreen(id: Text) at "/sweeps/{id}" in Shell {
+  live page = await Server.sweep_lists.one(id)
+  live sweep = @page.sweep
+  live to_find = @page.lines.filter(line => line.mark is :to_find)
+  live settled = @page.lines.filter(line => line.mark is not :to_find)
+
+  <title>"Sweep of {@sweep.place.name}"</title>
+  <header class="titled">
+    <PlacePicture kind={@sweep.place.kind}/>
+    <hgroup>
+      <h1>{@sweep.place.name}</h1>
+      <p>"Claimed by {@sweep.searcher} " <Ago at={@sweep.started_at}/></p>
+    </hgroup>
+    <RunningLongBadge sweep={@sweep}/>
+    if @page.may_take_back { <TakeBackButton sweep={@sweep}/> }
+  </header>
+  <div class="stack sweep">
+    if @sweep.end is some(end) {
+      <Ending page={@page} end={end}/>
+    } else {
+      if not @page.tips.is_blank() {
+        <p class="tips"><Icon name={icons.lightbulb}/>{@page.tips}</p>
+      }
+      <h2>"{@to_find.size.with_noun("item", "items")} to look for"</h2>
+      <ul class="to-find">
+        for line in @to_find key line.item.number { <ToFindLine item={line.item}/> }
+      </ul>
+    }
+    <ul class="list settled">
+      for line in @settled key line.item.number { <SettledLine line={line}/> }
+    </ul>
+    if @sweep.end is none and @page.later > 0 {
+      <p class="alert later">
+        "This sweep won't count for {@page.later.with_noun("later report", "later reports")}. {@sweep.place.name} will go back on the board."
+      </p>
+    }
+    if @sweep.end is none and @page.is_mine { <FinishForm id={id} unfound={@to_find.size}/> }
+  </div>
+}
+
+view FinishForm(id: Str, unfound: Int) {
+  fn leave() {
+    question = "Leave without finishing?"
+    detail = "The place goes back on the board, and this sweep won't count as a search. Your finds are kept."
+    if not await dialog.confirm(question, detail, accept: "Leave it") { return }
+    await Server.sweeps.leave(id)
+    router.push("/")
+  }
+
+  <form class="card" on.submit={await Server.sweeps.finish(id, form)}>
+    <div>
+      <label>"A note for the desk, if you have one" <textarea name="note"></textarea></label>
+    </div>
+    if unfound > 0 {
+      <p class="muted">
+        "Finishing tells the desk that you looked for {unfound.with_noun("item", "items")} here without luck."
+      </p>
+    }
+    <footer>
+      <button type="button" class="ghost" on.click={await leave()}>"Leave unfinished"</button>
+      <button class="primary"><Icon name={icons.check}/>"Finish sweep"</button>
+    </footer>
+  </form>
+}
+
+view TakeBackButton(sweep: SweepSummary) {
+  <button
+    on.click={
+      question = "Take {sweep.place.name} back from {sweep.searcher}?"
+      detail = "Someone else can then claim it, and this sweep won't count as a search."
+      if await dialog.confirm(question, detail, accept: "Take it back") {
+        await Server.sweeps.take_back(sweep.id)
+      }
+    }
+  >
+    "Take back"
+  </button>
+}
+
+view Ending(page: SweepPage, end: End) {
+  <div class="card stack ending" role="status">
+    <h2>
+      match end.outcome {
+        :finished => "Sweep finished"
+        :left => "Left unfinished"
+        :taken_back => "Taken back by a clerk"
+      }
+      <small class="muted"><Ago at={end.at}/></small>
+    </h2>
+    if not end.note.is_blank() { <p class="description">"“{end.note}”"</p> }
+    if page.later > 0 {
+      <p>
+        "{page.sweep.place.name} still has {page.later.with_noun("open search", "open searches")}."
+      </p>
+    }
+    <div class="row"><a class="button primary" href="/">"Back to the board"</a></div>
+  </div>
+}

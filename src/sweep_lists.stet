@@ -1,0 +1,59 @@
+// A sweep's list, as its searcher and everyone else see it.
+import server/backend { User }
+import ./access
+import ./hunt { Hunt }
+import ./hunts
+import ./state { State }
+import ./summaries { ItemSummary, SweepSummary }
+import ./sweep { Sweep }
+
+// What has become of an item on the list. The first two are for a sweep that's under way, and the
+// others for one that has ended.
+pub type Mark = to_find | taken_off(reason: Text) | not_there | not_counted
+
+pub data Line { item: ItemSummary, mark: Mark }
+
+// `later` counts the searches in this place that still need a sweep of their own.
+pub data SweepPage {
+  sweep: SweepSummary,
+  tips: Text,
+  lines: List<Line>,
+  later: Int,
+  is_mine: Bool,
+  may_take_back: Bool,
+}
+
+export query one(user: User, db: State, id: Text) -> SweepPage {
+  sweep = access.sweep(db, id)
+  lines = sweep.list.map(number => {
+    hunt = access.hunt(db, number)
+    Line { item: summaries.item(hunt), mark: mark(db, hunt, id, sweep) }
+  })
+
+  is_mine = sweep.searcher_id == user.id
+  SweepPage {
+    sweep: summaries.sweep(db, id, sweep),
+    tips: access.place(db, sweep.place_id).details.tips,
+    lines: lines.sorted_by(line => not line.item.is_urgent),
+    later: hunts.open(db).count(hunt => hunt.awaits_sweep_of(sweep.place_id)),
+    is_mine,
+    may_take_back: sweep.is_underway() and not is_mine and access.is_clerk(user),
+  }
+}
+
+fn mark(db: State, hunt: Hunt, id: Str, sweep: Sweep) -> Mark {
+  claim (result is :to_find) == hunt.is_on_list(id, sweep)
+  claim if result is :not_there { hunt.counts(id, sweep) }
+
+  if hunt.is_on_list(id, sweep) { return :to_find }
+  if sweep.is_underway() { return :taken_off(reason_taken_off(db, hunt)) }
+  if hunt.counts(id, sweep) { :not_there } else { :not_counted }
+}
+
+fn reason_taken_off(db: State, hunt: Hunt) -> Text {
+  match hunt.item.status {
+    :found(find) | :returned(find) => "Found in {summaries.place(db, find.place_id).name}"
+    :not_found | :withdrawn => "The report was closed"
+    :missing => "It will be on a later list"
+  }
+}

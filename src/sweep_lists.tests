@@ -1,0 +1,91 @@
+import test_tabs { BrowserTab, css }
+import server/scenarios { becomes_true, wait }
+import ./main { play }
+import ./resort { open_resort }
+import ./sweeps
+
+with scenarios, test_tabs
+
+pub fn to_find(tab: BrowserTab) -> List<Text> { tab.texts(css(".to-find strong")) }
+
+// Each line that's no longer to be looked for, as its name and then what became of it.
+pub fn settled(tab: BrowserTab) -> List<Text> { tab.texts(css(".settled a, .settled small")) }
+
+test "a searcher gets one list, which a later report doesn't join" {
+  play(() => {
+    resort = open_resort()
+    _ = resort.lose("Hat", [resort.pool, resort.spa])
+    _ = resort.lose("Key", [resort.spa])
+    _ = resort.lose("Inhaler", [resort.pool], is_urgent: true)
+    tab = resort.ann.open_tab("/")
+    tab.click("Claim Pool deck")
+    expect to_find(tab) == ["Inhaler", "Hat"] and tab.is_visible("2 items to look for")
+
+    _ = resort.lose("Book", [resort.pool])
+    warning = "This sweep won't count for 1 later report. Pool deck will go back on the board."
+    expect becomes_true(15s, () => tab.is_visible(warning))
+    expect to_find(tab) == ["Inhaler", "Hat"]
+
+    tab.type("A note for the desk, if you have one", "The towel hut was locked")
+    tab.click("Finish sweep")
+    expect settled(tab)
+      == ["Inhaler", "Looked for, and not there", "Hat", "Looked for, and not there"]
+    expect tab.is_visible("“The towel hut was locked”")
+      and tab.is_visible("Pool deck still has 1 open search.")
+    tab.click("Back to the board")
+    tab.click("Claim Pool deck")
+    expect to_find(tab) == ["Book"]
+  })
+}
+
+test "a claim and a finish each happen once, whatever the network does" {
+  play(() => {
+    resort = open_resort()
+    _ = resort.lose("Hat", [resort.pool])
+    tab = resort.ann.open_tab("/")
+    tab.set_network(each(:lost_request(1), :lost_reply(1), :repeat(5s)), only: "sweeps/start")
+    tab.click("Claim Pool deck")
+    expect becomes_true(45s, () => to_find(tab) == ["Hat"])
+    tab.set_network(each(:lost_request(1), :lost_reply(1), :repeat(5s)), only: "sweeps/finish")
+    tab.click("Finish sweep")
+    wait(45s)
+    expect settled(tab) == ["Hat", "Looked for, and not there"]
+    expect not tab.screen().contains("already")
+  })
+}
+
+test "a sweep that's left puts its place back on the board" {
+  play(() => {
+    resort = open_resort()
+    _ = resort.lose("Hat", [resort.pool])
+    tab = resort.ann.open_tab("/")
+    tab.click("Claim Pool deck")
+    tab.click("Leave unfinished")
+    tab.click("Leave it")
+    expect tab.address() == "/" and tab.texts(css(".ranking .searches")) == ["1 search"]
+  })
+}
+
+test "a clerk takes back a sweep that's running long, and its searcher is told" {
+  play(() => {
+    resort = open_resort()
+    _ = resort.lose("Hat", [resort.pool])
+    address = "/sweeps/{resort.ann.send(Server.sweeps.start(resort.pool))}"
+    bo = resort.bo.open_tab(address)
+    expect to_find(bo) == ["Hat"] and bo.count(css("main button")) == 0
+    bo.close()
+
+    wait(58m)
+    cleo = resort.cleo.open_tab("/")
+    expect not cleo.is_visible("Running long")
+    wait(3m)
+    expect cleo.is_visible("Running long")
+    ann = resort.ann.open_tab(address)
+    cleo.click("Pool deck")
+    cleo.click("Take back")
+    cleo.click("Take it back")
+    expect becomes_true(15s, () => settled(ann) == ["Hat", "This sweep doesn't count for it"])
+    expect ann.has_text(css(".ending"), "Taken back by a clerk")
+      and not ann.is_visible("Finish sweep")
+  })
+}
