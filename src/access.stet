@@ -36,6 +36,12 @@ pub fn own_sweep(db: State, user_id: Str, id: Str) -> Sweep {
   saved
 }
 
+pub fn may_undo_find(db: State, user_id: Str, found: Item) -> Bool {
+  :found(find) = found.status else return false
+  sweep_id = find.sweep_id else return false
+  find.finder_id == user_id and db.sweeps.get(sweep_id) is some(own) and own.is_underway()
+}
+
 // Guests' details belong to the desk as a whole, and not to the clerk who took them down.
 const desk = "desk"
 

@@ -1,7 +1,7 @@
 // Works out where an item has been looked for. Nothing here is saved: it all follows from the item
 // and the sweeps, so a corrected report can't leave a place marked as tried by mistake.
 import ../share/stage { Stage }
-import ./item { Item }
+import ./item { Item, Status }
 import ./sweep { Sweep }
 
 // An item, and the sweeps that have had it on their lists, by id.
@@ -90,4 +90,22 @@ pub fn Hunt.stage(self) -> Stage {
     :not_found => :not_found
     :withdrawn => :withdrawn
   }
+}
+
+// The item once its search has stopped. It drops off the lists that people are holding, so their
+// sweeps mustn't count if it's ever missing again. A finder's own sweep is left for them to undo.
+pub fn Hunt.called_off(self, status: Status) -> Item {
+  var item = Item { ..@item, status }
+  finders_sweep = item.find()?.sweep_id
+  for id, sweep in @sweeps {
+    invariant identical(item, Item { ..@item, status, set_aside: item.set_aside })
+    invariant every earlier in @item.set_aside { item.set_aside.has(earlier) }
+    invariant every done, it in @sweeps {
+      _rest.has(done) or not it.is_underway() or finders_sweep == done or item.set_aside.has(done)
+    }
+
+    if sweep.is_underway() and finders_sweep != id { item.set_sweep_aside(id) }
+  }
+
+  item
 }

@@ -47,3 +47,14 @@ pub data Owner { name: OwnerName, room: ShortText = "", contact: ShortText = "",
 
 // The saved row is a type of its own, so that a field that's added to it isn't sent to the page.
 pub data SavedOwner { owner: Owner }
+
+pub fn Item.find(self) -> Find? {
+  match @status {
+    :found(find) | :returned(find) => find
+    :missing | :not_found | :withdrawn => none
+  }
+}
+
+pub fn Item.set_sweep_aside(edit self, id: Str) {
+  if not @set_aside.has(id) { @set_aside.push(id) }
+}

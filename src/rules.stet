@@ -34,6 +34,42 @@ pub State is saved_state.Stored {
     kept_past = tx.keeps_rule("nothing was last seen in the future", seen_in_past)
     proved require kept_past
 
+    finds_are_honest = items.all_changes(before.items, (_, old_item, new_item) => {
+      find = new_item?.find() else return true
+      old_item?.find() == find or (old_item?.status == :missing and find.finder_id == tx.user_id)
+    })
+
+    kept_finds =
+      tx.keeps_rule("only a missing item is found, and in its finder's own name", finds_are_honest)
+    proved require kept_finds
+
+    only_finds_or_undoes = items.all_changes(before.items, (_, old_item, new_item) => {
+      match (old_item?.status, new_item?.status) {
+        (some(:missing), some(:found(_))) => true
+        (some(:found(find)), some(:missing)) => find.finder_id == tx.user_id
+        (old_status, new_status) => old_status == new_status
+      }
+    })
+
+    kept_closing =
+      tx.keeps_rule("only a clerk closes or reopens a report", is_clerk or only_finds_or_undoes)
+    proved require kept_closing
+
+    gaps_are_remembered = items.all_changes(before.items, (number, old_item, new_item) => {
+      (some(was), some(item)) = (old_item, new_item) else return true
+      if not was.set_aside.all(id => item.set_aside.has(id)) { return false }
+      if not was.is_missing() or item.is_missing() { return true }
+      hunts.of(before, number, was).sweeps.all((id, sweep) => {
+        not sweep.is_underway() or item.set_aside.has(id) or item.find()?.sweep_id == id
+      })
+    })
+
+    kept_gaps = tx.keeps_rule(
+      "a sweep never counts for an item that was taken off its list",
+      gaps_are_remembered,
+    )
+    proved require kept_gaps
+
     starts_are_honest = sweeps.all_changes(before.sweeps, (_, old_sweep, new_sweep) => {
       if old_sweep is not none { return true }
       new_sweep is some(sweep)

@@ -1,7 +1,7 @@
 // These tests break each rule in rules.stet on purpose. The mutations never do, so nothing else
 // would notice if a rule were weakened or removed.
 import ./access
-import ./item { Owner, Report }
+import ./item { Find, Owner, Report, Status }
 import ./place { PlaceDetails }
 import ./sweep { End, Outcome }
 
@@ -106,4 +106,40 @@ test "each place has one searcher at a time, and each searcher one place" {
     == "each place has one searcher at a time"
   expect broken_rule("ann", db => db.sweeps.put("new", sweep_of("spa", "ann")))
     == "each searcher has one place at a time"
+}
+
+fn found_by(finder_id: Str) -> Status {
+  :found(Find { place_id: "spa", spot: "", finder_id, sweep_id: none, at: now })
+}
+
+fn set_status(edit db: State, status: Status, set_aside: List<Text> = ["anns"]) {
+  db.items.put(1, Item { ..item_called("Hat"), status, set_aside })
+}
+
+fn found_by_bo() -> State {
+  var sample = sample_state()
+  set_status(edit sample, found_by("bo"))
+  sample
+}
+
+test "only a missing item is found, and in its finder's own name" {
+  rule = "only a missing item is found, and in its finder's own name"
+  expect broken_rule("bo", db => set_status(edit db, found_by("bo"))) is none
+  expect broken_rule("bo", db => set_status(edit db, found_by("ann"))) == rule
+  expect broken_rule("cleo", from: found_by_bo(), db => set_status(edit db, found_by("cleo")))
+    == rule
+}
+
+test "only a clerk closes or reopens a report" {
+  rule = "only a clerk closes or reopens a report"
+  expect broken_rule("cleo", db => set_status(edit db, :withdrawn)) is none
+  expect broken_rule("ann", db => set_status(edit db, :withdrawn)) == rule
+  expect broken_rule("ann", from: found_by_bo(), db => set_status(edit db, :missing)) == rule
+}
+
+test "a sweep never counts for an item that was taken off its list" {
+  rule = "a sweep never counts for an item that was taken off its list"
+  expect broken_rule("cleo", db => set_status(edit db, each(found_by("cleo"), :withdrawn), []))
+    == rule
+  expect broken_rule("cleo", from: found_by_bo(), db => set_status(edit db, :missing, [])) == rule
 }

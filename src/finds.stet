@@ -1,0 +1,43 @@
+// Reporting that an item has been found, which anyone may do.
+import calls
+import server/backend { Tx }
+import ./access
+import ./account { name_of }
+import ./hunts
+import ./item { Find, Item }
+import ./place { Note }
+import ./state { State }
+
+// The item needn't be on the finder's list, since things turn up where nobody expected them.
+export mutation report(edit db: State, edit tx: Tx, number: Int, place_id: Text, spot: Note) {
+  hunt = access.hunt(db, number)
+  _ = access.place(db, place_id)
+  if not hunt.item.is_missing() { fail calls.invalid(why_not_missing(db, hunt.item)) }
+
+  sweep_id = own_sweep_in(db, tx.user_id, place_id)
+  find = Find { place_id, spot, finder_id: tx.user_id, sweep_id, at: tx.now }
+  db.items.put(number, hunt.called_off(:found(find)))
+}
+
+// For a slip of the thumb. The item goes back on the finder's list, but not on anyone else's.
+export mutation undo(edit db: State, edit tx: Tx, number: Int) {
+  item = access.item(db, number)
+  if not access.may_undo_find(db, tx.user_id, item) {
+    fail calls.forbidden(
+      "Only its finder can undo a find, and only during their sweep. Ask a clerk."
+    )
+  }
+
+  db.items.put(number, Item { ..item, status: :missing })
+}
+
+fn own_sweep_in(db: State, searcher_id: Str, place_id: Str) -> Text? {
+  (id, sweep) = try hunts.sweep_by(db, searcher_id)
+  if sweep.place_id == place_id { id } else { none }
+}
+
+fn why_not_missing(db: State, item: Item) -> Text {
+  find = item.find() else return "That report has been closed. Take what you found to the desk."
+  place = access.place(db, find.place_id).details.name
+  "{name_of(db, find.finder_id)} already found that in {place}. Take yours to the desk as well."
+}

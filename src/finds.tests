@@ -1,0 +1,80 @@
+import tasks
+import server/scenarios { TestClient }
+import ./items
+import ./main { play }
+import ./resort { open_resort }
+import ./sweep_lists
+import ./sweeps
+
+with scenarios
+
+fn to_find(client: TestClient, sweep_id: Str) -> List<Text> {
+  lines = client.send(Server.sweep_lists.one(sweep_id)).lines
+  lines.filter(line => line.mark is :to_find).map(line => copy line.item.name)
+}
+
+test "a find takes the item off every other list, and off the lists still to come" {
+  play(() => {
+    resort = open_resort()
+    everywhere: List<Text> = [resort.pool, resort.spa, resort.beach]
+    (hat, _) = (resort.lose("Hat", everywhere), resort.lose("Key", everywhere))
+    pool = resort.ann.send(Server.sweeps.start(resort.pool))
+    spa = resort.bo.send(Server.sweeps.start(resort.spa))
+    resort.ann.send(Server.finds.report(hat, resort.pool, "Under a lounger"))
+    beach = resort.cleo.send(Server.sweeps.start(resort.beach))
+    for id in [pool, spa, beach] { expect to_find(resort.bo, id) == ["Key"] }
+  })
+}
+
+test "of two people who report one item at once, the second is told of the first" {
+  play(() => {
+    resort = open_resort()
+    hat = resort.lose("Hat", [resort.pool])
+    crew = [copy resort.ann, copy resort.bo]
+    simulate(only: [], () => {
+      replies = tasks.map_index(2, i => crew[i].post_call(Server.finds.report(hat, resort.spa, "")))
+      expect replies.count(reply => reply.status() == 200) == 1
+      expect replies.count(reply => reply.contains("already found that in Spa.")) == 1
+    })
+  })
+}
+
+test "an undone find is back on the finder's list, but a sweep that lost it doesn't count" {
+  play(() => {
+    resort = open_resort()
+    hat = resort.lose("Hat", [resort.pool, resort.spa])
+    pool = resort.ann.send(Server.sweeps.start(resort.pool))
+    spa = resort.bo.send(Server.sweeps.start(resort.spa))
+    resort.ann.send(Server.finds.report(hat, resort.pool, ""))
+    resort.ann.send(Server.finds.undo(hat))
+    expect to_find(resort.ann, pool) == ["Hat"] and to_find(resort.bo, spa).is_empty()
+
+    resort.ann.send(Server.sweeps.finish(pool, ""))
+    resort.bo.send(Server.sweeps.finish(spa, ""))
+    places = resort.cleo.send(Server.items.one(hat)).places
+    expect places.map(likely => likely.progress is :tried(_)) == [true, false]
+  })
+}
+
+test "only its finder can undo a find, and only during their sweep" {
+  play(() => {
+    resort = open_resort()
+    (hat, key) = (resort.lose("Hat", [resort.pool]), resort.lose("Key", [resort.pool]))
+    pool = resort.ann.send(Server.sweeps.start(resort.pool))
+    resort.ann.send(Server.finds.report(hat, resort.pool, ""))
+    resort.ann.send(Server.finds.report(key, resort.spa, ""))
+    expect resort.bo.send(Server.finds.undo(hat)) fails e and e.kind is :forbidden
+    expect resort.ann.send(Server.finds.undo(key)) fails e and e.kind is :forbidden
+    resort.ann.send(Server.sweeps.finish(pool, ""))
+    expect resort.ann.send(Server.finds.undo(hat)) fails e and e.kind is :forbidden
+  })
+}
+
+test "a find has to be of a real item, in a real place" {
+  play(() => {
+    resort = open_resort()
+    hat = resort.lose("Hat", [resort.pool])
+    expect resort.ann.send(Server.finds.report(2, resort.pool, "")) fails e and e.kind is :not_found
+    expect resort.ann.send(Server.finds.report(hat, "attic", "")) fails e and e.kind is :not_found
+  })
+}
