@@ -8,9 +8,10 @@ import server/saved_state
 import server/store
 import ./item { Item, SavedOwner }
 import ./place { name_key, Place }
-import ./hunts
+import ./item_rules
 import ./roles { Role }
 import ./sweep { Sweep }
+import ./sweep_rules
 
 pub type UserName = Text
   where not it.is_blank() and it.char_count() <= 100, "Enter a name of up to 100 characters."

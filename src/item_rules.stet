@@ -1,0 +1,45 @@
+// How a change may treat items. rules.stet names each of these, and runs it after every change.
+import ./hunts
+import ./state { State }
+
+pub fn reports_are_kept(before: State, after: State, is_clerk: Bool) -> Bool {
+  reports_stay = after.items.all_changes(before.items, (_, old_item, new_item) => {
+    new_item is some(item) and (is_clerk or old_item?.report == item.report)
+  })
+
+  reports_stay and after.owners.all_changes(before.owners, (_, _, _) => is_clerk)
+}
+
+pub fn were_seen_by(before: State, after: State, now: Moment) -> Bool {
+  after.items.all_new_values(before.items, item => item.report.last_seen, at => at <= now)
+}
+
+pub fn finds_are_honest(before: State, after: State, user_id: Str) -> Bool {
+  after.items.all_changes(before.items, (_, old_item, new_item) => {
+    find = new_item?.find() else return true
+    old_item?.find() == find or (old_item?.status == :missing and find.finder_id == user_id)
+  })
+}
+
+pub fn only_finds_or_undoes(before: State, after: State, user_id: Str) -> Bool {
+  after.items.all_changes(before.items, (_, old_item, new_item) => {
+    match (old_item?.status, new_item?.status) {
+      (some(:missing), some(:found(_))) => true
+      (some(:found(find)), some(:missing)) => find.finder_id == user_id
+      (old_status, new_status) => old_status == new_status
+    }
+  })
+}
+
+// When an item stops being missing, everyone else's sweep that's under way is set aside for it, and
+// a sweep that has been set aside stays that way.
+pub fn gaps_are_remembered(before: State, after: State) -> Bool {
+  after.items.all_changes(before.items, (number, old_item, new_item) => {
+    (some(was), some(item)) = (old_item, new_item) else return true
+    if not was.set_aside.all(id => item.set_aside.has(id)) { return false }
+    if not was.is_missing() or item.is_missing() { return true }
+    hunts.of(before, number, was).sweeps.all((id, sweep) => {
+      not sweep.is_underway() or item.set_aside.has(id) or item.find()?.sweep_id == id
+    })
+  })
+}
