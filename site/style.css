@@ -109,8 +109,10 @@ aside h2 { font-size: 1rem }
 .to-find { display: grid; gap: 0.625rem; margin: 0; padding: 0; list-style: none }
 .to-find > li { display: grid; grid-template-columns: auto minmax(0, 1fr) auto; gap: 0.875rem; align-items: center; margin: 0; padding: 0.875rem 1rem }
 .to-find strong { font-size: 1.0625rem }
+.settled .found > .picture { background: var(--success-soft); color: var(--success) }
 
 /* Reports */
+.actions:empty { display: none }
 .report { max-width: 46rem }
 .field-pair { display: grid; gap: 1rem; align-items: start }
 @media (min-width: 40rem) { .field-pair { grid-template-columns: 3fr 2fr } }

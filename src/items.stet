@@ -3,16 +3,24 @@ import server/backend { User }
 import ./access
 import ./item { Owner }
 import ./state { State }
-import ./summaries { ItemSummary, LikelyPlace }
+import ./summaries { FindSummary, ItemSummary, LikelyPlace, PlaceSummary }
 
-// `owner` is none for an attendant.
-pub data ItemPage { item: ItemSummary, places: List<LikelyPlace>, owner: Owner? }
+// `owner` is none for an attendant. `all_places` are those that a find can be reported in.
+pub data ItemPage {
+  item: ItemSummary,
+  places: List<LikelyPlace>,
+  find: FindSummary?,
+  owner: Owner?,
+  all_places: List<PlaceSummary>,
+}
 
 export query one(user: User, db: State, number: Int) -> ItemPage {
   hunt = access.hunt(db, number)
   ItemPage {
     item: summaries.item(hunt),
     places: summaries.likely_places(db, hunt),
+    find: hunt.item.find().map(find => summaries.find(db, find)),
     owner: access.owner(db, user.role, number),
+    all_places: db.places.all_by(it => it.name).keys().map(id => summaries.place(db, id)),
   }
 }

@@ -35,10 +35,16 @@ pub PlaceIndexes is store.Indexes<Text, Place> {
   fn add_keys(edit self, _id: Text, place: Place) { @name.add_unique(name_key(place.details.name)) }
 }
 
-pub data ItemIndexes { missing: store.Index<Bool> }
+pub data ItemIndexes {
+  missing: store.Index<Bool>,
+  found_on: store.Index<Text>,  // the sweep that found it
+}
 
 pub ItemIndexes is store.Indexes<Int, Item> {
-  fn add_keys(edit self, _number: Int, item: Item) { @missing.add(item.is_missing()) }
+  fn add_keys(edit self, _number: Int, item: Item) {
+    @missing.add(item.is_missing())
+    if item.find()?.sweep_id is some(id) { @found_on.add(id) }
+  }
 }
 
 pub data SweepIndexes {

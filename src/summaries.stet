@@ -5,6 +5,7 @@ import ../share/stage { Stage }
 import ./account { name_of }
 import ./hunt { Hunt }
 import ./hunts
+import ./item { Find }
 import ./place { name_key }
 import ./state { State }
 import ./sweep { End, Sweep }
@@ -59,12 +60,24 @@ pub fn sweep(db: State, id: Str, saved: Sweep) -> SweepSummary {
   }
 }
 
+pub data FindSummary { place: Text, spot: Text, finder: Text, at: Moment }
+
+pub fn find(db: State, saved: Find) -> FindSummary {
+  FindSummary {
+    place: place(db, saved.place_id).name,
+    spot: saved.spot,
+    finder: name_of(db, saved.finder_id),
+    at: saved.at,
+  }
+}
+
 // `left_out` is for a place where someone is on a sweep that won't count for the item.
 pub type Progress =
   | untried
   | left_out(SweepSummary)
   | being_searched(SweepSummary)
   | tried(SweepSummary)
+  | found_here
 
 pub data LikelyPlace { place: PlaceSummary, progress: Progress }
 
@@ -79,6 +92,7 @@ pub fn likely_places(db: State, hunt: Hunt) -> List<LikelyPlace> {
 }
 
 fn progress(db: State, hunt: Hunt, place_id: Str) -> Progress {
+  if hunt.item.find()?.place_id == place_id { return :found_here }
   for id, saved in hunt.sweeps {
     if saved.place_id == place_id and hunt.counts(id, saved) { return :tried(sweep(db, id, saved)) }
   }

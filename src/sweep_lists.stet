@@ -7,9 +7,13 @@ import ./state { State }
 import ./summaries { ItemSummary, SweepSummary }
 import ./sweep { Sweep }
 
-// What has become of an item on the list. The first two are for a sweep that's under way, and the
-// others for one that has ended.
-pub type Mark = to_find | taken_off(reason: Text) | not_there | not_counted
+// What has become of an item on the list.
+pub type Mark =
+  | to_find
+  | found_here(spot: Text, may_undo: Bool)
+  | taken_off(reason: Text)  // only while the sweep is under way
+  | not_there                // only once it has ended, like the next
+  | not_counted
 
 pub data Line { item: ItemSummary, mark: Mark }
 
@@ -25,9 +29,11 @@ pub data SweepPage {
 
 export query one(user: User, db: State, id: Text) -> SweepPage {
   sweep = access.sweep(db, id)
-  lines = sweep.list.map(number => {
+  lucky_finds =
+    db.items.all_with_key(it => it.found_on, id).keys().filter(it => not sweep.list.has(it))
+  lines = (sweep.list + lucky_finds).map(number => {
     hunt = access.hunt(db, number)
-    Line { item: summaries.item(hunt), mark: mark(db, hunt, id, sweep) }
+    Line { item: summaries.item(hunt), mark: mark(db, user, hunt, id, sweep) }
   })
 
   is_mine = sweep.searcher_id == user.id
@@ -41,11 +47,15 @@ export query one(user: User, db: State, id: Text) -> SweepPage {
   }
 }
 
-fn mark(db: State, hunt: Hunt, id: Str, sweep: Sweep) -> Mark {
+fn mark(db: State, user: User, hunt: Hunt, id: Str, sweep: Sweep) -> Mark {
   claim (result is :to_find) == hunt.is_on_list(id, sweep)
   claim if result is :not_there { hunt.counts(id, sweep) }
 
   if hunt.is_on_list(id, sweep) { return :to_find }
+  if hunt.item.find() is some(find) and find.sweep_id == id {
+    return :found_here(find.spot, access.may_undo_find(db, user.id, hunt.item))
+  }
+
   if sweep.is_underway() { return :taken_off(reason_taken_off(db, hunt)) }
   if hunt.counts(id, sweep) { :not_there } else { :not_counted }
 }

@@ -89,3 +89,46 @@ test "a clerk takes back a sweep that's running long, and its searcher is told" 
       and not ann.is_visible("Finish sweep")
   })
 }
+
+test "a find leaves the other searcher's list as they watch, and its finder can undo it" {
+  play(() => {
+    resort = open_resort()
+    for name in ["Hat", "Key"] { _ = resort.lose(name, [resort.pool, resort.spa]) }
+    (ann, bo) = (resort.ann.open_tab("/"), resort.bo.open_tab("/"))
+    ann.click("Claim Pool deck")
+    bo.click("Claim Spa")
+    ann.click("Found Hat")
+    ann.type("Where exactly?", "On the bar")
+    ann.click("Report found")
+    expect to_find(ann) == ["Key"] and settled(ann) == ["Hat", "Found here: “On the bar”"]
+    expect ann.is_visible("Well spotted! Take it to the desk, tagged #1.")
+    expect becomes_true(15s, () => to_find(bo) == ["Key"])
+    expect settled(bo) == ["Hat", "Off the list. Found in Pool deck."]
+    expect not bo.is_visible("Undo finding Hat")
+
+    ann.click("Undo finding Hat")
+    expect to_find(ann) == ["Hat", "Key"]
+    expect becomes_true(
+      15s,
+      () => settled(bo) == ["Hat", "Off the list. It will be on a later list."],
+    )
+  })
+}
+
+test "a searcher reports something that wasn't on their list, from the item's page" {
+  play(() => {
+    resort = open_resort()
+    _ = resort.lose("Hat", [resort.pool])
+    key = resort.lose("Key", [resort.spa])
+    sweep = resort.ann.send(Server.sweeps.start(resort.pool))
+    tab = resort.ann.open_tab("/items/{key}")
+    tab.click("It's been found")
+    tab.type("Place", "Pool deck")
+    tab.click("Report found")
+    expect tab.has_text(css(".find"), "Found by Ann in Pool deck")
+      and tab.texts(css(".stage")) == ["Found"]
+    expect not tab.is_visible("It's been found")
+    tab.visit("/sweeps/{sweep}")
+    expect to_find(tab) == ["Hat"] and settled(tab) == ["Key", "Found here"]
+  })
+}

@@ -4,14 +4,16 @@ import locale
 import ../../src/item { Owner }
 import ../../src/items
 import ../../src/summaries { LikelyPlace }
-import ./labels { Ago, StageBadge, UrgentBadge }
+import ./find_dialog { FindDialog }
+import ./labels { Ago, FindText, StageBadge, UrgentBadge }
 import ./pictures { ItemPicture, PlacePicture }
 import ./shell { Shell }
 
 view ItemScreen(number: Int) at "/items/{number}" in Shell {
   live page = await Server.items.one(number)
   live item = @page.item
-  live tried = @page.places.count(likely => likely.progress is :tried(_))
+  live tried = @page.places.count(likely => likely.progress is :tried(_) | :found_here)
+  var is_reporting_find = false
 
   <title>"#{number} {@item.name}"</title>
   <header class="titled">
@@ -23,6 +25,19 @@ view ItemScreen(number: Int) at "/items/{number}" in Shell {
     <div class="row"><UrgentBadge item={@item}/><StageBadge stage={@item.stage}/></div>
   </header>
   if not @item.description.is_blank() { <p class="description">{@item.description}</p> }
+  if @page.find is some(find) {
+    <p class="alert success find"><span><FindText find={find}/></span></p>
+  }
+  <div class="row actions">
+    if @item.stage is :searching | :exhausted {
+      <button on.click={@is_reporting_find = true}>
+        <Icon name={icons.search_check}/>"It's been found"
+      </button>
+      if @is_reporting_find {
+        <FindDialog item={@item} places={@page.all_places} on.close={@is_reporting_find = false}/>
+      }
+    }
+  </div>
   <div class="with-aside">
     <div class="stack">
       <h2>"Likely places" <small class="muted">"{@tried} of {@page.places.size} tried"</small></h2>
@@ -41,7 +56,8 @@ view LikelyPlaceRow(likely: LikelyPlace) {
       <strong>{likely.place.name}</strong>
       <small>
         match likely.progress {
-          :untried => "Not searched yet"
+          :untried => "Not searched"
+          :found_here => "Found here"
           :left_out(sweep) => "Needs the next sweep, since {sweep.searcher}'s doesn't cover it"
           :being_searched(sweep) => "{sweep.searcher} is searching now"
           :tried(sweep) => {

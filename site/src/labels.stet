@@ -1,7 +1,7 @@
 // Small labels that several screens use.
 import widgets/relative_time { RelativeTime }
 import ../../share/stage { Stage }
-import ../../src/summaries { ItemSummary, SweepSummary }
+import ../../src/summaries { FindSummary, ItemSummary, SweepSummary }
 
 pub view StageBadge(stage: Stage) {
   <span class="badge stage {stage.tone}">{stage.label}</span>
@@ -15,6 +15,12 @@ pub view UrgentBadge(item: ItemSummary) {
 }
 
 pub view Ago(at: Moment) { <RelativeTime at={at} is_past={true}/> }
+
+pub view FindText(find: FindSummary) {
+  "Found by {find.finder} in {find.place} "
+  <Ago at={find.at}/>
+  if not find.spot.is_blank() { ": “{find.spot}”" }
+}
 
 // After this long, a searcher may have forgotten that they hold the place.
 const long_sweep = 1h

@@ -1,10 +1,14 @@
 // The lines of a sweep's list.
-import ../../src/summaries { ItemSummary }
+import ../../src/finds
+import ../../src/summaries { ItemSummary, PlaceSummary }
 import ../../src/sweep_lists { Line }
+import ./find_dialog { FindDialog }
 import ./labels { Ago, UrgentBadge }
 import ./pictures { ItemPicture }
 
-pub view ToFindLine(item: ItemSummary) {
+pub view ToFindLine(item: ItemSummary, place: PlaceSummary, is_mine: Bool) {
+  var is_reporting = false
+
   <li class="card">
     <ItemPicture kind={item.kind}/>
     <div>
@@ -12,23 +16,43 @@ pub view ToFindLine(item: ItemSummary) {
       if not item.description.is_blank() { <p class="description">{item.description}</p> }
       <small class="muted">"#{item.number} · Last seen " <Ago at={item.last_seen}/></small>
     </div>
+    if is_mine {
+      <button aria-label="Found {item.name}" on.click={@is_reporting = true}>"Found it"</button>
+    }
+    if @is_reporting {
+      <FindDialog item={item} places={[place]} on.close={@is_reporting = false}/>
+    }
   </li>
 }
 
 // An item that nobody needs to look for on this sweep any more.
 pub view SettledLine(line: Line) {
-  <li>
+  <li class.found={line.mark is :found_here(_, _)}>
     <ItemPicture kind={line.item.kind}/>
     <div>
       <a href="/items/{line.item.number}">{line.item.name}</a>
       <small>
         match line.mark {
           :to_find => ""
+          :found_here(spot, _) => if spot.is_blank() {
+            "Found here"
+          } else {
+            "Found here: “{spot}”"
+          }
           :taken_off(reason) => "Off the list. {reason}."
           :not_there => "Looked for, and not there"
           :not_counted => "This sweep doesn't count for it"
         }
       </small>
     </div>
+    if line.mark is :found_here(_, true) {
+      <button
+        class="ghost small"
+        aria-label="Undo finding {line.item.name}"
+        on.click={await Server.finds.undo(line.item.number)}
+      >
+        "Undo"
+      </button>
+    }
   </li>
 }

@@ -36,7 +36,9 @@ view SweepScreen(id: Text) at "/sweeps/{id}" in Shell {
       }
       <h2>"{@to_find.size.with_noun("item", "items")} to look for"</h2>
       <ul class="to-find">
-        for line in @to_find key line.item.number { <ToFindLine item={line.item}/> }
+        for line in @to_find key line.item.number {
+          <ToFindLine item={line.item} place={@sweep.place} is_mine={@page.is_mine}/>
+        }
       </ul>
     }
     <ul class="list settled">
