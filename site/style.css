@@ -128,6 +128,19 @@ aside h2 { font-size: 1rem }
   cursor: pointer;
 }
 .place-choices > label:has(:checked) { border-color: var(--primary); background: var(--selected) }
+.history { margin: 0; padding: 0; list-style: none }
+.history > li { position: relative; margin: 0 0 0 0.3125rem; padding: 0 0 1rem 1.25rem; border-inline-start: 2px solid var(--border) }
+.history > li:last-child { border-color: transparent }
+.history > li::before {
+  content: "";
+  position: absolute;
+  inset: 0.3em auto auto -0.4375rem;
+  width: 0.75rem;
+  height: 0.75rem;
+  border: 2px solid var(--primary);
+  border-radius: 50%;
+  background: var(--background);
+}
 .owner dl { display: grid; grid-template-columns: 1fr; gap: 0.75rem }
 .owner dl > div { display: block }
 .owner dt { color: var(--muted-foreground); font-size: 0.8125rem }

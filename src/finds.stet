@@ -3,6 +3,7 @@ import calls
 import server/backend { Tx }
 import ./access
 import ./account { name_of }
+import ./history
 import ./hunts
 import ./item { Find, Item }
 import ./place { Note }
@@ -16,7 +17,7 @@ export mutation report(edit db: State, edit tx: Tx, number: Int, place_id: Text,
 
   sweep_id = own_sweep_in(db, tx.user_id, place_id)
   find = Find { place_id, spot, finder_id: tx.user_id, sweep_id, at: tx.now }
-  db.items.put(number, hunt.called_off(:found(find)))
+  history.save(edit db, tx, number, hunt.called_off(:found(find)), :found(find))
 }
 
 // For a slip of the thumb. The item goes back on the finder's list, but not on anyone else's.
@@ -28,7 +29,7 @@ export mutation undo(edit db: State, edit tx: Tx, number: Int) {
     )
   }
 
-  db.items.put(number, Item { ..item, status: :missing })
+  history.save(edit db, tx, number, Item { ..item, status: :missing }, :find_undone)
 }
 
 fn own_sweep_in(db: State, searcher_id: Str, place_id: Str) -> Text? {

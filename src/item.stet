@@ -37,17 +37,6 @@ pub data Item {
 
 pub fn Item.is_missing(self) -> Bool { @status is :missing }
 
-pub type OwnerName = Text
-  where not it.is_blank() and it.char_count() <= 100, "Enter a name of up to 100 characters."
-
-pub type ShortText = Text where it.char_count() <= 100, "Keep this to 100 characters."
-
-// Only clerks may see this. `notes` suits whatever would show that someone is the real owner.
-pub data Owner { name: OwnerName, room: ShortText = "", contact: ShortText = "", notes: Note = "" }
-
-// The saved row is a type of its own, so that a field that's added to it isn't sent to the page.
-pub data SavedOwner { owner: Owner }
-
 pub fn Item.find(self) -> Find? {
   match @status {
     :found(find) | :returned(find) => find
@@ -58,3 +47,19 @@ pub fn Item.find(self) -> Find? {
 pub fn Item.set_sweep_aside(edit self, id: Str) {
   if not @set_aside.has(id) { @set_aside.push(id) }
 }
+
+pub type Happening = reported | found(Find) | find_undone
+
+// One line of an item's history.
+pub data Event { what: Happening, user_id: Text, at: Moment }
+
+pub type OwnerName = Text
+  where not it.is_blank() and it.char_count() <= 100, "Enter a name of up to 100 characters."
+
+pub type ShortText = Text where it.char_count() <= 100, "Keep this to 100 characters."
+
+// Only clerks may see this. `notes` suits whatever would show that someone is the real owner.
+pub data Owner { name: OwnerName, room: ShortText = "", contact: ShortText = "", notes: Note = "" }
+
+// The saved row is a type of its own, so that a field that's added to it isn't sent to the page.
+pub data SavedOwner { owner: Owner }

@@ -43,3 +43,13 @@ pub fn gaps_are_remembered(before: State, after: State) -> Bool {
     })
   })
 }
+
+pub fn history_only_grows(before: State, after: State, user_id: Str) -> Bool {
+  is_recorded = after.items.all_changes(before.items, (number, _, _) => {
+    after.events.count_under(number) > before.events.count_under(number)
+  })
+
+  is_recorded and after.events.all_changes(before.events, (_, old_event, new_event) => {
+    old_event is none and new_event?.user_id == user_id
+  })
+}

@@ -1,6 +1,7 @@
 // All that's known about one item.
 import server/backend { User }
 import ./access
+import ./history { Story }
 import ./item { Owner }
 import ./state { State }
 import ./summaries { FindSummary, ItemSummary, LikelyPlace, PlaceSummary }
@@ -10,6 +11,7 @@ pub data ItemPage {
   item: ItemSummary,
   places: List<LikelyPlace>,
   find: FindSummary?,
+  history: List<Story>,
   owner: Owner?,
   all_places: List<PlaceSummary>,
 }
@@ -20,6 +22,7 @@ export query one(user: User, db: State, number: Int) -> ItemPage {
     item: summaries.item(hunt),
     places: summaries.likely_places(db, hunt),
     find: hunt.item.find().map(find => summaries.find(db, find)),
+    history: history.of(db, hunt),
     owner: access.owner(db, user.role, number),
     all_places: db.places.all_by(it => it.name).keys().map(id => summaries.place(db, id)),
   }

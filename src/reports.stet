@@ -2,6 +2,7 @@
 import calls
 import server/backend { Staff, Tx }
 import ./access
+import ./history
 import ./item { Item, Owner, Report }
 import ./state { State }
 
@@ -12,7 +13,7 @@ pub data Entry { report: Report, owner: Owner }
 export mutation add(_: Staff, edit db: State, edit tx: Tx, entry: Entry) -> Int {
   check_report(db, entry.report, tx.now)
   number = db.items.size() + 1
-  db.items.insert(number, Item { report: entry.report, reported_at: tx.now })
+  history.add(edit db, tx, number, Item { report: entry.report, reported_at: tx.now })
   db.owners.put(number, access.for_clerks(entry.owner))
   number
 }

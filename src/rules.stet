@@ -10,7 +10,7 @@ pub State is saved_state.Stored {
 
   fn rules(before: State, after: State, edit tx: saved_state.Tx) {
     // A new table won't compile until it's listed here.
-    State { names, places, items: _, owners: _, sweeps: _ } = after
+    State { names, places, items: _, owners: _, events: _, sweeps: _ } = after
     is_clerk = tx.role >= Role.clerk.rank()
 
     only_own_name = names.all_changes(before.names, (member_id, _, _) => member_id == tx.user_id)
@@ -50,6 +50,12 @@ pub State is saved_state.Stored {
       item_rules.gaps_are_remembered(before, after),
     )
     proved require kept_gaps
+
+    kept_history = tx.keeps_rule(
+      "each change to an item is added to its history",
+      item_rules.history_only_grows(before, after, tx.user_id),
+    )
+    proved require kept_history
 
     kept_starts = tx.keeps_rule(
       "whoever claims a place gets all of its open searches",

@@ -6,7 +6,7 @@ import server/members
 import server/private_rows { Private }
 import server/saved_state
 import server/store
-import ./item { Item, SavedOwner }
+import ./item { Event, Item, SavedOwner }
 import ./place { name_key, Place }
 import ./item_rules
 import ./roles { Role }
@@ -23,6 +23,7 @@ pub type State {
   // by number, from 1
   pub items: store.Table<Int, Item, store.InMemory, ItemIndexes> = store.Table(),
   pub owners: store.Table<Int, Private<SavedOwner>> = store.Table(),  // by the item's number
+  pub events: store.Table<(Int, Int), Event> = store.Table(),  // by that, and then in order
   pub sweeps: store.Table<Text, Sweep, store.InMemory, SweepIndexes> = store.Table(),  // by id
 }
 

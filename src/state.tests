@@ -11,9 +11,12 @@ fn sample_state() -> State {
   var sample = State {}
   for id in ["pool", "spa"] { sample.places.insert(id, place_called(id)) }
   for number in 1..=2 { sample.items.insert(number, item_called("Hat")) }
+  sample.events.insert((1, 0), event_by("cleo"))
   sample.sweeps.insert("anns", Sweep { ..sweep_of("pool", "ann"), started_at: now - 1h })
   sample
 }
+
+fn event_by(user_id: Str) -> Event { Event { what: :reported, user_id, at: now } }
 
 fn sweep_of(place_id: Str, searcher_id: Str, list: List<Int> = [1, 2]) -> Sweep {
   Sweep { place_id, searcher_id, started_at: now, list }
@@ -32,11 +35,20 @@ fn item_called(name: Str, last_seen: Moment = now - 5h) -> Item {
 fn place_called(name: Str) -> Place { Place { details: PlaceDetails { name } } }
 
 // Returns the name of the rule that stops `user_id` from making this edit, if one does.
-fn broken_rule(user_id: Str, from: State? = none, make_edit: fn(edit State)) -> Text? {
+fn broken_rule(
+  user_id: Str,
+  from: State? = none,
+  adds_history: Bool = true,
+  make_edit: fn(edit State),
+) -> Text? {
   before = from else sample_state()
   role = if user_id == "cleo" { Role.clerk } else { Role.attendant }
   var after = copy before, tx = saved_state.fake_tx(user_id, now, role.rank())
   make_edit(edit after)
+  if adds_history {
+    for number in 1..=3 { after.events.put((number, 1), event_by(user_id)) }
+  }
+
   saved_state.run_rules(before, after, edit tx)
   tx.broken_rule.map(error => Text(error.text()))
 }
@@ -142,4 +154,12 @@ test "a sweep never counts for an item that was taken off its list" {
   expect broken_rule("cleo", db => set_status(edit db, each(found_by("cleo"), :withdrawn), []))
     == rule
   expect broken_rule("cleo", from: found_by_bo(), db => set_status(edit db, :missing, [])) == rule
+}
+
+test "each change to an item is added to its history" {
+  rule = "each change to an item is added to its history"
+  expect broken_rule("cleo", adds_history: false, db => set_status(edit db, :withdrawn)) == rule
+  expect broken_rule("cleo", db => db.events.remove((1, 0))) == rule
+  expect broken_rule("ann", db => db.events.put((1, 0), event_by("ann"))) == rule
+  expect broken_rule("ann", db => db.events.put((1, 2), event_by("bo"))) == rule
 }

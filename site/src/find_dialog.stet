@@ -7,6 +7,7 @@ import ./layout { Field }
 // Asks where an item was found. If there's just one of `places`, it only asks for the spot.
 pub view FindDialog(item: ItemSummary, places: [PlaceSummary], on.close) {
   <dialog.Dialog aria-label="Report a find" on.close={on.close()}>
+    // allow(unchecked-edit): A find is new, so this form replaces nothing.
     <form
       on.submit={
         await Server.finds.report(item.number, form)

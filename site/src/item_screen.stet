@@ -1,6 +1,7 @@
 // One item, and where it has been looked for.
 import icons { Icon }
 import locale
+import ../../src/history { Story }
 import ../../src/item { Owner }
 import ../../src/items
 import ../../src/summaries { LikelyPlace }
@@ -44,6 +45,7 @@ view ItemScreen(number: Int) at "/items/{number}" in Shell {
       <ul class="list likely-places">
         for likely in @page.places key likely.place.id { <LikelyPlaceRow likely={likely}/> }
       </ul>
+      <History stories={@page.history}/>
     </div>
     if @page.owner is some(owner) { <OwnerCard owner={owner}/> }
   </div>
@@ -71,6 +73,19 @@ view LikelyPlaceRow(likely: LikelyPlace) {
       <span class="badge"><Icon name={icons.check}/>"Not there"</span>
     }
   </li>
+}
+
+view History(stories: [Story]) {
+  <h2>"History"</h2>
+  <ol class="history">
+    for i, story in stories key i {
+      <li>
+        <p>{story.text}</p>
+        if not story.note.is_blank() { <p class="description muted">"“{story.note}”"</p> }
+        <small class="muted">{locale.date_time(story.at)}</small>
+      </li>
+    }
+  </ol>
 }
 
 view OwnerCard(owner: Owner) {

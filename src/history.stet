@@ -1,0 +1,64 @@
+// Each item's history, which answers a guest who asks what has been done.
+import server/backend { Tx }
+import ./account { name_of }
+import ./hunt { Hunt }
+import ./item { Event, Happening, Item }
+import ./state { State }
+import ./summaries
+import ./sweep { Sweep }
+
+pub fn add(edit db: State, tx: Tx, number: Int, take item: Item) {
+  db.items.insert(number, item)
+  record(edit db, tx, number, :reported)
+}
+
+// Saves a change to an item, along with who made it and what it was.
+pub fn save(edit db: State, tx: Tx, number: Int, take item: Item, take what: Happening) {
+  db.items.put(number, item)
+  record(edit db, tx, number, what)
+}
+
+fn record(edit db: State, tx: Tx, number: Int, take what: Happening) {
+  position = db.events.count_under(number)
+  db.events.insert((number, position), Event { what, user_id: tx.user_id, at: tx.now })
+}
+
+// `note` is in the person's own words, and may be blank.
+pub data Story { at: Moment, text: Text, note: Text = "" }
+
+// The item's events, and the sweeps that have ended with it on their lists. The newest is first.
+pub fn of(db: State, hunt: Hunt) -> List<Story> {
+  var stories = db.events.all().under(hunt.number).values().map(event => event_story(db, event))
+  for id, sweep in hunt.sweeps {
+    if sweep_story(db, hunt, id, sweep) is some(story) { stories.push(story) }
+  }
+
+  stories.sorted_by(story => story.at).reversed()
+}
+
+fn event_story(db: State, event: Event) -> Story {
+  deed: Text = match event.what {
+    :reported => "took the report"
+    :found(find) => "found it in {summaries.place(db, find.place_id).name}"
+    :find_undone => "undid the find"
+  }
+
+  note = if event.what is :found(find) { find.spot } else { "" }
+  Story { at: event.at, text: "{name_of(db, event.user_id)} {deed}", note }
+}
+
+fn sweep_story(db: State, hunt: Hunt, id: Str, sweep: Sweep) -> Story? {
+  end = try sweep.end
+  if hunt.item.find()?.sweep_id == id { return none }
+
+  (searcher, place) = (name_of(db, sweep.searcher_id), summaries.place(db, sweep.place_id).name)
+  text: Text = if hunt.counts(id, sweep) {
+    "{searcher} searched {place} without finding it"
+  } else if sweep.is_finished() {
+    "{searcher} finished a sweep of {place}, which doesn't count for it"
+  } else {
+    "{searcher}'s sweep of {place} wasn't finished"
+  }
+
+  Story { at: end.at, text, note: end.note }
+}
