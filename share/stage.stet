@@ -5,6 +5,7 @@ pub table Stage | label: Str          | tone: Literal {
   exhausted     | "Every place tried" | "warning"
   found         | "Found"             | "success"
   returned      | "Returned"          | ""
+  uncollected   | "Never collected"   | ""
   not_found     | "Not found"         | ""
   withdrawn     | "Withdrawn"         | ""
 }

@@ -1,7 +1,9 @@
+import calls { Seen }
 import server/access_test { Customer }
-import server/scenarios { anonymous }
+import server/scenarios { TestClient, anonymous }
 import server/two_worlds
 import ./account { joined, signed_in }
+import ./decisions { Standing }
 import ./main { play }
 import ./item { Owner }
 import ./people { invited }
@@ -32,6 +34,7 @@ test "only clerks can tell what an attendant's email address is" with scenarios 
       () => admin.post_call(Server.people.invite("Ann", "ann@example.com", :attendant)),
       () => admin.post_call(Server.people.invite("Ann", "amy@example.com", :attendant)),
     )
+    try_decisions([bo, anonymous()])
   })
 }
 
@@ -47,7 +50,19 @@ test "nothing that an attendant reads or does tells them whose an item is" with 
       () => resort.cleo.post_call(Server.reports.add(hat)),
       () => resort.cleo.post_call(Server.reports.add(Entry { ..hat, owner: other_owner })),
     )
+    try_decisions([resort.ann, anonymous()])
   })
+}
+
+// two_worlds can't make up a Seen, so the scenes send these calls themselves.
+fn try_decisions(outsiders: [TestClient]) {
+  seen = Seen.of(Standing { number: 1, stage: :searching, events: 1 })
+  for outsider in outsiders {
+    _ = outsider.post_call(Server.decisions.close(seen, :withdrawn))
+    _ = outsider.post_call(Server.decisions.reopen(seen))
+    _ = outsider.post_call(Server.decisions.reject_find(seen))
+    _ = outsider.post_call(Server.decisions.look_again(seen, none))
+  }
 }
 
 // List what a lower role may use after `except`, so that a route that's added later is refused too.
@@ -69,7 +84,11 @@ fn set_up_users(name: Str) -> Customer {
   Customer {
     people: [user],
     staff: [copy admin, copy clerk],  // They may see every user's data.
-    staff_only: ["/_calls/people/* /_calls/reports/* /_calls/sweeps/take_back", "/_calls/places/*"],
+    staff_only: [
+      "/_calls/decisions/*",
+      "/_calls/people/* /_calls/reports/* /_calls/sweeps/take_back",
+      "/_calls/places/*",
+    ],
     refused: [(signed_out, "/_calls/account/me"), (clerk, only_for_managers)],
     leavers: [(leaver, admin.new_call(Server.people.set_disabled(leaver_id, true)))],
   }

@@ -41,6 +41,14 @@ fn event_story(db: State, event: Event) -> Story {
     :reported => "took the report"
     :found(find) => "found it in {summaries.place(db, find.place_id).name}"
     :find_undone => "undid the find"
+    :find_rejected => "said that it was the wrong item"
+    :another_look(none) => "asked for another look everywhere"
+    :another_look(some(id)) => "asked for another look in {summaries.place(db, id).name}"
+    :closed(:returned) => "returned it to its owner"
+    :closed(:uncollected) => "closed the report, since nobody collected it"
+    :closed(:not_found) => "closed the report as not found"
+    :closed(:withdrawn) => "withdrew the report"
+    :reopened => "reopened the report"
   }
 
   note = if event.what is :found(find) { find.spot } else { "" }

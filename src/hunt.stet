@@ -87,6 +87,7 @@ pub fn Hunt.stage(self) -> Stage {
     :missing => if @is_exhausted() { :exhausted } else { :searching }
     :found(_) => :found
     :returned(_) => :returned
+    :uncollected(_) => :uncollected
     :not_found => :not_found
     :withdrawn => :withdrawn
   }
@@ -105,6 +106,19 @@ pub fn Hunt.called_off(self, status: Status) -> Item {
     }
 
     if sweep.is_underway() and finders_sweep != id { item.set_sweep_aside(id) }
+  }
+
+  item
+}
+
+// The item with its sweeps so far set aside, in one place or else in all of them.
+pub fn Hunt.starting_over(self, place_id: Text?) -> Item {
+  var item = @item
+  for id, sweep in @sweeps {
+    invariant identical(item, Item { ..@item, set_aside: item.set_aside })
+    invariant every earlier in @item.set_aside { item.set_aside.has(earlier) }
+
+    if place_id is none or place_id == sweep.place_id { item.set_sweep_aside(id) }
   }
 
   item

@@ -23,7 +23,7 @@ pub data Report {
 pub data Find { place_id: Text, spot: Note, finder_id: Text, sweep_id: Text?, at: Moment }
 
 // A report is `withdrawn` if its owner no longer needs a search, as when they find it themselves.
-pub type Status = missing | found(Find) | returned(Find) | not_found | withdrawn
+pub type Status = missing | found(Find) | returned(Find) | uncollected(Find) | not_found | withdrawn
 
 pub data Item {
   report: Report,
@@ -39,7 +39,7 @@ pub fn Item.is_missing(self) -> Bool { @status is :missing }
 
 pub fn Item.find(self) -> Find? {
   match @status {
-    :found(find) | :returned(find) => find
+    :found(find) | :returned(find) | :uncollected(find) => find
     :missing | :not_found | :withdrawn => none
   }
 }
@@ -48,7 +48,16 @@ pub fn Item.set_sweep_aside(edit self, id: Str) {
   if not @set_aside.has(id) { @set_aside.push(id) }
 }
 
-pub type Happening = reported | found(Find) | find_undone
+pub type Closing = returned | uncollected | not_found | withdrawn
+
+pub type Happening =
+  | reported
+  | found(Find)
+  | find_undone
+  | find_rejected
+  | another_look(place_id: Text?)
+  | closed(Closing)
+  | reopened
 
 // One line of an item's history.
 pub data Event { what: Happening, user_id: Text, at: Moment }

@@ -44,6 +44,24 @@ pub fn gaps_are_remembered(before: State, after: State) -> Bool {
   })
 }
 
+// The one exception is a find that's undone while its sweep goes on.
+pub fn wrong_finds_dont_count(before: State, after: State) -> Bool {
+  after.items.all_changes(before.items, (_, old_item, new_item) => {
+    (some(was), some(item)) = (old_item, new_item) else return true
+    id = was.find()?.sweep_id else return true
+    item.find() == was.find()
+      or item.set_aside.has(id)
+      or (item.is_missing() and after.sweeps.get(id) is some(sweep) and sweep.is_underway())
+  })
+}
+
+pub fn gives_up_last(before: State, after: State) -> Bool {
+  after.items.all_changes(before.items, (number, old_item, new_item) => {
+    if new_item?.status != :not_found or old_item?.status == :not_found { return true }
+    old_item is some(was) and hunts.of(before, number, was).is_exhausted()
+  })
+}
+
 pub fn history_only_grows(before: State, after: State, user_id: Str) -> Bool {
   is_recorded = after.items.all_changes(before.items, (number, _, _) => {
     after.events.count_under(number) > before.events.count_under(number)

@@ -1,6 +1,7 @@
 // All that's known about one item.
 import server/backend { User }
 import ./access
+import ./decisions { Standing }
 import ./history { Story }
 import ./item { Owner }
 import ./state { State }
@@ -9,6 +10,7 @@ import ./summaries { FindSummary, ItemSummary, LikelyPlace, PlaceSummary }
 // `owner` is none for an attendant. `all_places` are those that a find can be reported in.
 pub data ItemPage {
   item: ItemSummary,
+  standing: Standing,
   places: List<LikelyPlace>,
   find: FindSummary?,
   history: List<Story>,
@@ -20,6 +22,7 @@ export query one(user: User, db: State, number: Int) -> ItemPage {
   hunt = access.hunt(db, number)
   ItemPage {
     item: summaries.item(hunt),
+    standing: decisions.standing(db, hunt),
     places: summaries.likely_places(db, hunt),
     find: hunt.item.find().map(find => summaries.find(db, find)),
     history: history.of(db, hunt),

@@ -7,6 +7,7 @@ import ./place { PlaceDetails }
 import ./reports { Entry }
 import ./places
 import ./sweeps
+import ./board
 
 // Cleo is the clerk, and Ann and Bo are attendants. The rest are the ids of places.
 pub data Resort {
@@ -46,4 +47,9 @@ pub fn Resort.lose(self, name: Str, place_ids: List<Text>, is_urgent: Bool = fal
 // Has Ann search a place from start to finish, and find nothing.
 pub fn Resort.sweep(self, place_id: Str) {
   @ann.send(Server.sweeps.finish(@ann.send(Server.sweeps.start(place_id)), ""))
+}
+
+// The names of the places that are ranked on the board.
+pub fn Resort.waiting_places(self) -> List<Text> {
+  @ann.send(Server.board.current()).ranked.map(ranked => copy ranked.place.name)
 }

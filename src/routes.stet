@@ -4,6 +4,7 @@ import server/http
 import ./account
 import ./account_mail
 import ./board
+import ./decisions
 import ./finds
 import ./items
 import ./people
@@ -25,6 +26,7 @@ pub fn config() -> http.Config {
 pub fn add(edit router: backend.Router) {
   account.add_routes(edit router)
   board.add_routes(edit router)
+  decisions.add_routes(edit router)
   finds.add_routes(edit router)
   items.add_routes(edit router)
   people.add_routes(edit router)

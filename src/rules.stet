@@ -51,6 +51,18 @@ pub State is saved_state.Stored {
     )
     proved require kept_gaps
 
+    kept_wrong_finds = tx.keeps_rule(
+      "a sweep that found the wrong item doesn't count for it",
+      item_rules.wrong_finds_dont_count(before, after),
+    )
+    proved require kept_wrong_finds
+
+    kept_giving_up = tx.keeps_rule(
+      "nothing is closed as not found while a likely place is untried",
+      item_rules.gives_up_last(before, after),
+    )
+    proved require kept_giving_up
+
     kept_history = tx.keeps_rule(
       "each change to an item is added to its history",
       item_rules.history_only_grows(before, after, tx.user_id),

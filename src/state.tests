@@ -120,8 +120,8 @@ test "each place has one searcher at a time, and each searcher one place" {
     == "each searcher has one place at a time"
 }
 
-fn found_by(finder_id: Str) -> Status {
-  :found(Find { place_id: "spa", spot: "", finder_id, sweep_id: none, at: now })
+fn found_by(finder_id: Str, sweep_id: Text? = none) -> Status {
+  :found(Find { place_id: "spa", spot: "", finder_id, sweep_id, at: now })
 }
 
 fn set_status(edit db: State, status: Status, set_aside: List<Text> = ["anns"]) {
@@ -162,4 +162,27 @@ test "each change to an item is added to its history" {
   expect broken_rule("cleo", db => db.events.remove((1, 0))) == rule
   expect broken_rule("ann", db => db.events.put((1, 0), event_by("ann"))) == rule
   expect broken_rule("ann", db => db.events.put((1, 2), event_by("bo"))) == rule
+}
+
+test "a sweep that found the wrong item doesn't count for it" {
+  var found = sample_state()
+  set_status(edit found, found_by("ann", "anns"), [])
+  expect broken_rule("ann", from: copy found, db => set_status(edit db, :missing, [])) is none
+  end_anns_sweep(edit found, :finished)
+  expect broken_rule("cleo", from: copy found, db => set_status(edit db, :missing)) is none
+  expect broken_rule("cleo", from: found, db => set_status(edit db, :missing, []))
+    == "a sweep that found the wrong item doesn't count for it"
+}
+
+test "nothing is closed as not found while a likely place is untried" {
+  var swept = sample_state()
+  end_anns_sweep(edit swept, :finished)
+  expect broken_rule("cleo", from: copy swept, db => set_status(edit db, :not_found))
+    == "nothing is closed as not found while a likely place is untried"
+  swept.sweeps.insert("bos", Sweep {
+    ..sweep_of("spa", "bo"),
+    end: End { outcome: :finished, at: now },
+  })
+
+  expect broken_rule("cleo", from: swept, db => set_status(edit db, :not_found)) is none
 }

@@ -62,7 +62,8 @@ fn mark(db: State, user: User, hunt: Hunt, id: Str, sweep: Sweep) -> Mark {
 
 fn reason_taken_off(db: State, hunt: Hunt) -> Text {
   match hunt.item.status {
-    :found(find) | :returned(find) => "Found in {summaries.place(db, find.place_id).name}"
+    :found(find) | :returned(find) | :uncollected(find) =>
+      "Found in {summaries.place(db, find.place_id).name}"
     :not_found | :withdrawn => "The report was closed"
     :missing => "It will be on a later list"
   }

@@ -1,0 +1,121 @@
+import server/scenarios
+import ./finds
+import ./items
+import ./main { play }
+import ./resort { open_resort, Resort }
+import ./sweeps
+
+with scenarios
+
+fn seen(resort: Resort, number: Int) -> Seen<Standing> {
+  Seen.of(resort.cleo.send(Server.items.one(number)).standing)
+}
+
+fn stage(resort: Resort, number: Int) -> Stage { seen(resort, number).value.stage }
+
+fn close_as(resort: Resort, number: Int, closing: Closing) {
+  resort.cleo.send(Server.decisions.close(seen(resort, number), closing))
+}
+
+test "a report is only closed as not found once every likely place has been tried" {
+  play(() => {
+    resort = open_resort()
+    hat = resort.lose("Hat", [resort.pool, resort.spa])
+    resort.sweep(resort.pool)
+    spa = resort.bo.send(Server.sweeps.start(resort.spa))
+    expect close_as(resort, hat, :not_found) fails e
+      and e.message == "Some of its likely places haven't been tried yet."
+    resort.bo.send(Server.sweeps.finish(spa, ""))
+    close_as(resort, hat, :not_found)
+    expect resort.ann.send(Server.finds.report(hat, resort.pool, "")) fails e
+      and e.message == "That report has been closed. Take what you found to the desk."
+    resort.cleo.send(Server.decisions.reopen(seen(resort, hat)))
+    expect stage(resort, hat) is :exhausted
+  })
+}
+
+test "only what has been found is returned, and reopening puts it back at the desk" {
+  play(() => {
+    resort = open_resort()
+    (hat, closing) =
+      (resort.lose("Hat", [resort.pool]), each(Closing.returned, Closing.uncollected))
+    expect close_as(resort, hat, closing) fails e
+      and e.message == "That item isn't waiting for its owner."
+    resort.ann.send(Server.finds.report(hat, resort.pool, ""))
+    expect close_as(resort, hat, :withdrawn) fails e
+      and e.message == "That item is no longer missing."
+    close_as(resort, hat, closing)
+    expect stage(resort, hat).name == closing.name
+    resort.cleo.send(Server.decisions.reopen(seen(resort, hat)))
+    expect stage(resort, hat) is :found
+  })
+}
+
+test "after a wrong find, earlier sweeps still count, but the finder's doesn't" {
+  play(() => {
+    resort = open_resort()
+    hat = resort.lose("Hat", [resort.pool, resort.spa])
+    resort.sweep(resort.pool)
+    spa = resort.bo.send(Server.sweeps.start(resort.spa))
+    resort.bo.send(Server.finds.report(hat, resort.spa, ""))
+    is_rejected_first = each(true, false)
+    if not is_rejected_first { resort.bo.send(Server.sweeps.finish(spa, "")) }
+    resort.cleo.send(Server.decisions.reject_find(seen(resort, hat)))
+    if is_rejected_first { resort.bo.send(Server.sweeps.finish(spa, "")) }
+    expect resort.waiting_places() == ["Spa"]
+  })
+}
+
+test "a sweep that was under way when a report was withdrawn doesn't count once it's reopened" {
+  play(() => {
+    resort = open_resort()
+    hat = resort.lose("Hat", [resort.pool])
+    pool = resort.bo.send(Server.sweeps.start(resort.pool))
+    close_as(resort, hat, :withdrawn)
+    resort.bo.send(Server.sweeps.finish(pool, ""))
+    resort.cleo.send(Server.decisions.reopen(seen(resort, hat)))
+    expect resort.waiting_places() == ["Pool deck"]
+  })
+}
+
+test "another look covers one place or all, and leaves other items alone" {
+  play(() => {
+    resort = open_resort()
+    (hat, key) = (resort.lose("Hat", [resort.pool, resort.spa]), resort.lose("Key", [resort.pool]))
+    for place in [copy resort.pool, copy resort.spa] { resort.sweep(place) }
+    resort.cleo.send(Server.decisions.look_again(seen(resort, hat), resort.pool))
+    expect resort.waiting_places() == ["Pool deck"] and stage(resort, key) is :exhausted
+    resort.cleo.send(Server.decisions.look_again(seen(resort, hat), none))
+    expect resort.waiting_places() == ["Pool deck", "Spa"]
+    expect resort.cleo.send(Server.decisions.look_again(seen(resort, hat), resort.beach)) fails e
+      and e.message == "That isn't one of the item's likely places."
+  })
+}
+
+test "a clerk who is looking at an old find can't return a newer one" {
+  play(() => {
+    resort = open_resort()
+    hat = resort.lose("Hat", [resort.pool])
+    resort.ann.send(Server.finds.report(hat, resort.pool, ""))
+    first_find = seen(resort, hat)
+    resort.cleo.send(Server.decisions.reject_find(first_find))
+    resort.bo.send(Server.finds.report(hat, resort.spa, ""))
+    expect resort.cleo.send(Server.decisions.close(first_find, :returned)) fails e
+      and e.code == "changed_elsewhere"
+  })
+}
+
+test "an attendant can't make any of the clerk's decisions" {
+  play(() => {
+    resort = open_resort()
+    hat = seen(resort, resort.lose("Hat", [resort.pool]))
+    for call in [
+      Server.decisions.close(hat, :withdrawn),
+      Server.decisions.reopen(hat),
+      Server.decisions.reject_find(hat),
+      Server.decisions.look_again(hat, none),
+    ] {
+      expect resort.ann.send(call) fails e and e.kind is :forbidden
+    }
+  })
+}
