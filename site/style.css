@@ -63,6 +63,14 @@ h2 > small > svg { margin-inline-end: 0.25rem; vertical-align: -0.125em }
 .chips > li { padding: 0.25rem 0.625rem; border-radius: 1rem; background: var(--secondary); font-size: 0.8125rem; overflow-wrap: anywhere }
 .chips > li:has(a:hover) { background: var(--accent) }
 .chips > .urgent { background: var(--destructive-soft); color: var(--destructive) }
+.item-cards { display: grid; gap: 0.625rem; margin: 0; padding: 0; list-style: none }
+.item-cards > li { display: flex; flex-wrap: wrap; gap: 0.75rem 0.875rem; align-items: center; margin: 0; padding: 0.875rem 1rem }
+.item-cards > li > .picture + div { flex: 1 1 9rem; min-width: 0 }
+.item-cards > li > .row { margin-inline-start: auto }
+.item-cards strong { font-size: 1.0625rem }
+.item-cards a, .list a { color: inherit; text-decoration: none }
+.item-cards a:hover, .list a:hover { text-decoration: underline }
+.nothing { padding: 1rem; border: 1px dashed var(--border); border-radius: var(--radius); color: var(--muted-foreground) }
 aside h2 { font-size: 1rem }
 
 /* The board */
@@ -106,9 +114,6 @@ aside h2 { font-size: 1rem }
 .sweep > ul:empty { display: none }
 .tips { display: flex; gap: 0.5rem; color: var(--muted-foreground); white-space: pre-line }
 .tips > svg { flex: none; margin-top: 0.2em; color: var(--warning) }
-.to-find { display: grid; gap: 0.625rem; margin: 0; padding: 0; list-style: none }
-.to-find > li { display: grid; grid-template-columns: auto minmax(0, 1fr) auto; gap: 0.875rem; align-items: center; margin: 0; padding: 0.875rem 1rem }
-.to-find strong { font-size: 1.0625rem }
 .settled .found > .picture { background: var(--success-soft); color: var(--success) }
 
 /* Reports */

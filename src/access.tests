@@ -85,7 +85,7 @@ fn set_up_users(name: Str) -> Customer {
     people: [user],
     staff: [copy admin, copy clerk],  // They may see every user's data.
     staff_only: [
-      "/_calls/decisions/*",
+      "/_calls/decisions/* /_calls/desk/current",
       "/_calls/people/* /_calls/reports/* /_calls/sweeps/take_back",
       "/_calls/places/*",
     ],

@@ -30,6 +30,11 @@ pub fn open(db: State) -> List<Hunt> {
   missing.map(((number, item)) => of(db, number, item))
 }
 
+// The same for each item that has been found and not yet returned, with the earliest find first.
+pub fn awaiting_owner(db: State) -> List<Hunt> {
+  db.items.all_by(it => it.awaiting_owner).to_list().map(((number, item)) => of(db, number, item))
+}
+
 // Whether this item has an open search in this place.
 pub fn is_needed(db: State, number: Int, place_id: Str) -> Bool {
   db.items.get(number) is some(item) and of(db, number, item).needs(place_id)

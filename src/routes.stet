@@ -5,6 +5,7 @@ import ./account
 import ./account_mail
 import ./board
 import ./decisions
+import ./desk
 import ./finds
 import ./items
 import ./people
@@ -27,6 +28,7 @@ pub fn add(edit router: backend.Router) {
   account.add_routes(edit router)
   board.add_routes(edit router)
   decisions.add_routes(edit router)
+  desk.add_routes(edit router)
   finds.add_routes(edit router)
   items.add_routes(edit router)
   people.add_routes(edit router)

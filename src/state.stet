@@ -38,12 +38,14 @@ pub PlaceIndexes is store.Indexes<Text, Place> {
 
 pub data ItemIndexes {
   missing: store.Index<Bool>,
-  found_on: store.Index<Text>,  // the sweep that found it
+  awaiting_owner: store.Index<Moment>,  // when it was found, until its report is closed
+  found_on: store.Index<Text>,          // the sweep that found it
 }
 
 pub ItemIndexes is store.Indexes<Int, Item> {
   fn add_keys(edit self, _number: Int, item: Item) {
     @missing.add(item.is_missing())
+    if item.status is :found(find) { @awaiting_owner.add(find.at) }
     if item.find()?.sweep_id is some(id) { @found_on.add(id) }
   }
 }
@@ -52,6 +54,7 @@ pub data SweepIndexes {
   listed: store.Index<Int>,        // each item on its list
   underway_in: store.Index<Text>,  // its place, until it ends
   underway_by: store.Index<Text>,  // its searcher, until it ends
+  ended: store.Index<Moment>,
 }
 
 pub SweepIndexes is store.Indexes<Text, Sweep> {
@@ -61,7 +64,9 @@ pub SweepIndexes is store.Indexes<Text, Sweep> {
     }
 
     for number in sweep.list { @listed.add(number) }
-    if sweep.is_underway() {
+    if sweep.end is some(end) {
+      @ended.add(end.at)
+    } else {
       @underway_in.add(sweep.place_id)
       @underway_by.add(sweep.searcher_id)
     }

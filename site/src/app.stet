@@ -5,6 +5,7 @@ import site
 import ./layout { Doorway, Layout }
 import ./account_screen
 import ./board_screen
+import ./desk_screen
 import ./item_screen
 import ./people_screen
 import ./places_screen

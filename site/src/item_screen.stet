@@ -1,19 +1,25 @@
 // One item, and where it has been looked for.
+import calls
 import icons { Icon }
 import locale
+import ../../src/account
+import ../../src/decisions { Standing }
 import ../../src/history { Story }
 import ../../src/item { Owner }
 import ../../src/items
 import ../../src/summaries { LikelyPlace }
+import ./decision_buttons { DecisionButtons }
 import ./find_dialog { FindDialog }
 import ./labels { Ago, FindText, StageBadge, UrgentBadge }
 import ./pictures { ItemPicture, PlacePicture }
 import ./shell { Shell }
 
 view ItemScreen(number: Int) at "/items/{number}" in Shell {
+  live me = await Server.account.me()
   live page = await Server.items.one(number)
   live item = @page.item
   live tried = @page.places.count(likely => likely.progress is :tried(_) | :found_here)
+  live is_missing = @item.stage is :searching | :exhausted
   var is_reporting_find = false
 
   <title>"#{number} {@item.name}"</title>
@@ -30,7 +36,7 @@ view ItemScreen(number: Int) at "/items/{number}" in Shell {
     <p class="alert success find"><span><FindText find={find}/></span></p>
   }
   <div class="row actions">
-    if @item.stage is :searching | :exhausted {
+    if @is_missing {
       <button on.click={@is_reporting_find = true}>
         <Icon name={icons.search_check}/>"It's been found"
       </button>
@@ -38,12 +44,21 @@ view ItemScreen(number: Int) at "/items/{number}" in Shell {
         <FindDialog item={@item} places={@page.all_places} on.close={@is_reporting_find = false}/>
       }
     }
+    if @me.is_clerk {
+      <DecisionButtons standing={@page.standing} name={@item.name}/>
+    }
   </div>
   <div class="with-aside">
     <div class="stack">
       <h2>"Likely places" <small class="muted">"{@tried} of {@page.places.size} tried"</small></h2>
       <ul class="list likely-places">
-        for likely in @page.places key likely.place.id { <LikelyPlaceRow likely={likely}/> }
+        for likely in @page.places key likely.place.id {
+          <LikelyPlaceRow
+            likely={likely}
+            standing={@page.standing}
+            may_repeat={@me.is_clerk and @is_missing}
+          />
+        }
       </ul>
       <History stories={@page.history}/>
     </div>
@@ -51,7 +66,9 @@ view ItemScreen(number: Int) at "/items/{number}" in Shell {
   </div>
 }
 
-view LikelyPlaceRow(likely: LikelyPlace) {
+view LikelyPlaceRow(likely: LikelyPlace, standing: Standing, may_repeat: Bool) {
+  live decision = calls.deciding_on(standing)
+
   <li>
     <PlacePicture kind={likely.place.kind}/>
     <div>
@@ -70,6 +87,15 @@ view LikelyPlaceRow(likely: LikelyPlace) {
       </small>
     </div>
     if likely.progress is :tried(_) {
+      if may_repeat {
+        <button
+          class="ghost small"
+          aria-label="Look again in {likely.place.name}"
+          on.click={await Server.decisions.look_again(@decision.seen, likely.place.id)}
+        >
+          "Look again"
+        </button>
+      }
       <span class="badge"><Icon name={icons.check}/>"Not there"</span>
     }
   </li>

@@ -3,10 +3,13 @@ import avatar { Avatar }
 import icons { Icon }
 import router
 import ../../src/account
+import ../../src/desk
+import ./desk_link { DeskLink }
 import ./layout { Layout }
 
 pub view Shell(children: view()) in Layout {
   live me = await Server.account.me()
+  live alerts = await Server.desk.alerts()
 
   // Keeps each screen up to date with what everyone else is doing.
   task live { await Server.follow_changes() }
@@ -17,6 +20,7 @@ pub view Shell(children: view()) in Layout {
       <nav>
         <a href="/" aria-current={current_if("")}><Icon name={icons.list_ordered}/>"Board"</a>
         if @me.is_clerk {
+          <DeskLink alerts={@alerts} aria-current={current_if("desk")}/>
           <a href="/places" aria-current={current_if("places")}>
             <Icon name={icons.map_pin}/>"Places"
           </a>

@@ -35,7 +35,7 @@ view SweepScreen(id: Text) at "/sweeps/{id}" in Shell {
         <p class="tips"><Icon name={icons.lightbulb}/>{@page.tips}</p>
       }
       <h2>"{@to_find.size.with_noun("item", "items")} to look for"</h2>
-      <ul class="to-find">
+      <ul class="item-cards to-find">
         for line in @to_find key line.item.number {
           <ToFindLine item={line.item} place={@sweep.place} is_mine={@page.is_mine}/>
         }

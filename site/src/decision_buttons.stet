@@ -1,0 +1,83 @@
+// What a clerk can decide about an item. Each button passes the item as it was shown, so a decision
+// that's made from an old screen is stopped.
+import calls
+import icons { Icon }
+import widgets/dialog
+import widgets/menus { Menu, MenuItem }
+import widgets/toasts
+import ../../src/decisions { Standing }
+import ../../src/item { Closing }
+
+pub view DecisionButtons(standing: Standing, name: Str) {
+  live decision = calls.deciding_on(standing)
+
+  action close(closing: Closing, news: Text) {
+    skip if running
+
+    await Server.decisions.close(@decision.seen, closing)
+    toasts.show(news, kind: :success)
+  }
+
+  action reject_find() {
+    skip if running
+
+    detail = "The search for it will start again, in the places that haven't been tried."
+    if await dialog.confirm("Is this the wrong item?", detail, accept: "Keep searching") {
+      await Server.decisions.reject_find(@decision.seen)
+    }
+  }
+
+  action look_again() {
+    skip if running
+
+    detail = "The sweeps so far will stop counting for {name}, and each of its places will go back on the board."
+    if await dialog.confirm("Search every place again?", detail, accept: "Search again") {
+      await Server.decisions.look_again(@decision.seen, none)
+    }
+  }
+
+  match standing.stage {
+    :found => {
+      <button
+        aria-label="Return {name}"
+        on.click={close(:returned, "{name} is back with its owner.")}
+      >
+        "Returned to owner"
+      </button>
+      <More name={name}>
+        <MenuItem on.click={reject_find()}>"It's the wrong item"</MenuItem>
+        <MenuItem on.click={close(:uncollected, "The report on {name} is closed.")}>
+          "Nobody collected it"
+        </MenuItem>
+      </More>
+    }
+    :searching | :exhausted => {
+      if standing.stage is :exhausted {
+        <button
+          aria-label="Close {name} as not found"
+          on.click={close(:not_found, "The report on {name} is closed.")}
+        >
+          "Close as not found"
+        </button>
+      }
+      <More name={name}>
+        <MenuItem on.click={look_again()}>"Search every place again"</MenuItem>
+        <MenuItem on.click={close(:withdrawn, "The report on {name} is withdrawn.")}>
+          "Withdraw the report"
+        </MenuItem>
+      </More>
+    }
+    :returned | :uncollected | :not_found | :withdrawn => {
+      <button aria-label="Reopen {name}" on.click={await Server.decisions.reopen(@decision.seen)}>
+        "Reopen"
+      </button>
+    }
+  }
+}
+
+view More(name: Str, children: view()) {
+  <Menu class="ghost icon" aria-label="More for {name}">
+    view label() { <Icon name={icons.ellipsis}/> }
+    children()
+  </Menu>
+}

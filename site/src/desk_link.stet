@@ -1,0 +1,37 @@
+import icons { Icon }
+import widgets/toasts
+import ../../src/desk { Alert }
+
+// The menu's link to the desk. It counts what's waiting there, and announces each new arrival on
+// whichever screen the clerk has open.
+pub view DeskLink(alerts: List<Alert>, ...a) {
+  var known = alerts
+
+  task announce {
+    restart on alerts
+
+    for alert in alerts {
+      if not @known.has(alert) { announce_one(alert) }
+    }
+
+    @known = alerts
+  }
+
+  <a href="/desk" ...>
+    <Icon name={icons.concierge_bell}/>
+    "Desk"
+    if not alerts.is_empty() { <span class="badge warning waiting">"{alerts.size}"</span> }
+  </a>
+}
+
+fn announce_one(alert: Alert) {
+  if alert.stage is :exhausted {
+    toasts.show(
+      "Every likely place has been tried for {alert.name}.",
+      kind: :warning,
+      duration: 10s,
+    )
+  } else {
+    toasts.show("{alert.name} has been found.", kind: :success, duration: 10s)
+  }
+}

@@ -1,0 +1,71 @@
+// What's waiting for the clerk.
+import server/backend { Staff, User }
+import ../share/stage { Stage }
+import ./access
+import ./decisions { Standing }
+import ./hunt { Hunt }
+import ./hunts
+import ./item { Owner }
+import ./state { State }
+import ./summaries { FindSummary, ItemSummary, LikelyPlace, SweepSummary }
+
+pub data DeskItem {
+  item: ItemSummary,
+  standing: Standing,
+  owner: Owner?,
+  places: List<LikelyPlace>,
+  find: FindSummary?,
+}
+
+pub data LatestSweep { sweep: SweepSummary, listed: Int, found: Int }
+
+// `searching` counts the missing items that still have a place to try.
+pub data Desk {
+  exhausted: List<DeskItem>,
+  found: List<DeskItem>,
+  searching: Int,
+  latest_sweeps: List<LatestSweep>,
+}
+
+const latest_count = 8
+
+export query current(staff: Staff, db: State) -> Desk {
+  open = hunts.open(db)
+  exhausted = open.filter(hunt => hunt.is_exhausted())
+  latest = db.sweeps.all_by(it => it.ended).reversed().limit(latest_count).to_list()
+  Desk {
+    exhausted: exhausted.map(hunt => desk_item(db, staff, hunt)),
+    found: hunts.awaiting_owner(db).map(hunt => desk_item(db, staff, hunt)),
+    searching: open.size - exhausted.size,
+    latest_sweeps: latest.map(((id, sweep)) => LatestSweep {
+      sweep: summaries.sweep(db, id, sweep),
+      listed: sweep.list.size,
+      found: db.items.count_by(it => it.found_on, id),
+    }),
+  }
+}
+
+fn desk_item(db: State, staff: Staff, hunt: Hunt) -> DeskItem {
+  DeskItem {
+    item: summaries.item(hunt),
+    standing: decisions.standing(db, hunt),
+    owner: access.owner(db, staff.role, hunt.number),
+    places: summaries.likely_places(db, hunt),
+    find: hunt.item.find().map(find => summaries.find(db, find)),
+  }
+}
+
+pub data Alert { number: Int, name: Text, stage: Stage }
+
+// One for each item on the desk's two lists. Every screen asks, so an attendant gets an empty list
+// and not a refusal.
+export query alerts(user: User, db: State) -> List<Alert> {
+  if not access.is_clerk(user) { return [] }
+
+  waiting = hunts.open(db).filter(hunt => hunt.is_exhausted()) + hunts.awaiting_owner(db)
+  waiting.map(hunt => Alert {
+    number: hunt.number,
+    name: hunt.item.report.name,
+    stage: hunt.stage(),
+  })
+}
