@@ -31,12 +31,13 @@
 fieldset[name=code] { display: contents }
 
 /* The frame */
+.shell nav .waiting { background: var(--destructive-fill); color: var(--destructive-foreground); border-radius: 1rem; font-weight: 600 }
 .me { flex-wrap: nowrap }
 .me > a { display: flex; align-items: center; gap: 0.5rem; min-width: 0; color: inherit; text-decoration: none }
 .me small { display: block; color: var(--muted-foreground); text-transform: capitalize }
 
 /* Parts that several screens use */
-.with-aside { display: grid; grid-template-columns: minmax(0, 1fr); gap: 2rem; align-items: start }
+.with-aside { display: grid; grid-template-columns: minmax(0, 1fr); gap: 2rem; align-items: start; margin-top: 1.5rem }
 @media (min-width: 68rem) { .with-aside { grid-template-columns: minmax(0, 1fr) 19rem } }
 .short-form { max-width: 26rem }
 .picture {
@@ -49,11 +50,22 @@ fieldset[name=code] { display: contents }
 }
 .picture svg { width: 1.25rem; height: 1.25rem }
 .place-picture { background: var(--selected); color: var(--primary-text) }
-.item-picture { border-radius: 50%; background: var(--secondary); color: var(--foreground) }
+.item-picture { border-radius: 50% }
+.tint-1 { background: var(--tint-1); color: var(--ink-1) }
+.tint-2 { background: var(--tint-2); color: var(--ink-2) }
+.tint-3 { background: var(--tint-3); color: var(--ink-3) }
+.tint-4 { background: var(--tint-4); color: var(--ink-4) }
+.tint-5 { background: var(--tint-5); color: var(--ink-5) }
+.tint-6 { background: var(--tint-6); color: var(--ink-6) }
+.list > li { column-gap: 0.75rem }
+.stack > :is(h2, hgroup) + :is(.list, p) { margin-top: -0.5rem }
+.stack > :is(ul, div, p) + :is(h2, hgroup) { margin-top: 0.75rem }
+p.alert { max-width: none }
 main > header.titled { display: flex; flex-wrap: wrap; align-items: center; gap: 0.75rem 1rem }
 .titled > .picture { width: 3.25rem; height: 3.25rem }
 .titled > .picture svg { width: 1.625rem; height: 1.625rem }
-.titled > hgroup { flex: 1 1 12rem; min-width: 0 }
+.titled > hgroup { flex: 1 1 14rem; min-width: 0 }
+h1 > .badge { margin-inline-start: 0.625rem; font-family: var(--font-sans); letter-spacing: 0; vertical-align: middle }
 h1, h2, strong, dd, small, .description { overflow-wrap: anywhere }
 h2 > small { margin-inline-start: 0.625rem; font: 400 0.8125rem var(--font-sans) }
 h2 > small > svg { margin-inline-end: 0.25rem; vertical-align: -0.125em }
@@ -65,7 +77,8 @@ h2 > small > svg { margin-inline-end: 0.25rem; vertical-align: -0.125em }
 .chips > .urgent { background: var(--destructive-soft); color: var(--destructive) }
 .item-cards { display: grid; gap: 0.625rem; margin: 0; padding: 0; list-style: none }
 .item-cards > li { display: flex; flex-wrap: wrap; gap: 0.75rem 0.875rem; align-items: center; margin: 0; padding: 0.875rem 1rem }
-.item-cards > li > .picture + div { flex: 1 1 9rem; min-width: 0 }
+.item-cards > li > .picture + div { display: grid; flex: 1 1 9rem; gap: 0.125rem; min-width: 0 }
+.item-cards p, .history p { margin: 0 }
 .item-cards > li > .row { margin-inline-start: auto }
 .item-cards strong { font-size: 1.0625rem }
 .item-cards a, .list a { color: inherit; text-decoration: none }
@@ -89,6 +102,8 @@ aside h2 { font-size: 1rem }
 .ranking > li { display: grid; grid-template-columns: 4.5rem minmax(0, 1fr) auto; gap: 0.625rem 1rem; align-items: center; margin: 0 }
 .ranking h2 { display: flex; align-items: center; gap: 0.5rem }
 .ranking h2 svg { color: var(--primary-text) }
+.ranking hgroup p { margin: 0; font-size: 0.8125rem }
+.ranking .last-hope { color: var(--warning) }
 .ranking .chips { grid-column: 2 / -1 }
 .searches {
   display: grid;
@@ -115,6 +130,15 @@ aside h2 { font-size: 1rem }
 .tips { display: flex; gap: 0.5rem; color: var(--muted-foreground); white-space: pre-line }
 .tips > svg { flex: none; margin-top: 0.2em; color: var(--warning) }
 .settled .found > .picture { background: var(--success-soft); color: var(--success) }
+
+/* The desk */
+.tallies { grid-template-columns: repeat(3, minmax(0, 1fr)); gap: 0.75rem }
+.tallies > div { display: grid; align-content: space-between; padding: 0.875rem 1rem; border: 0; border-radius: var(--radius) }
+.tallies :is(dt, dd) { color: inherit }
+.tallies > :nth-child(1) { background: var(--selected); color: var(--primary-text) }
+.tallies > :nth-child(2) { background: var(--warning-soft); color: var(--warning) }
+.tallies > :nth-child(3) { background: var(--success-soft); color: var(--success) }
+.searcher-note { color: var(--warning) }
 
 /* Reports */
 .actions:empty { display: none }

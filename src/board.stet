@@ -12,6 +12,7 @@ pub data RankedPlace {
   place: PlaceSummary,
   searches: Int,
   last_hopes: Int,
+  last_swept: Moment?,
   preview: List<ItemSummary>,
 }
 
@@ -47,6 +48,7 @@ fn ranked_place(db: State, prospect: Prospect, open: [Hunt]) -> RankedPlace {
     place: summaries.place(db, prospect.place_id),
     searches: prospect.numbers.size,
     last_hopes: needy.count(hunt => hunt.item.report.place_ids.count(id => hunt.needs(id)) == 1),
+    last_swept: hunts.last_swept(db, prospect.place_id),
     preview,
   }
 }

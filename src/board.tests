@@ -21,14 +21,14 @@ test "places are ranked by their open searches, which a sweep uses up" {
     tab = resort.bo.open_tab("/")
     expect order(tab) == ["Spa", "Pool deck", "Beach"]
     expect counts(tab) == ["3 searches", "2 searches", "1 search"]
-    expect tab.count(css(".ranking hgroup p")) == 0
+    expect tab.count(css(".last-hope")) == 0
 
     resort.sweep(resort.spa)
     _ = resort.lose("Doll", [resort.spa, resort.pool])
     expect becomes_true(15s, () => counts(tab) == ["3 searches", "1 search", "1 search"])
     expect order(tab) == ["Pool deck", "Beach", "Spa"]
     expect tab.texts(css(".ranking .chips li")) == ["Key", "Book", "Doll", "Hat Urgent", "Doll"]
-    expect tab.texts(css(".ranking hgroup p"))
+    expect tab.texts(css(".last-hope"))
       == ["The last place to try for 2 items", "The last place to try for 1 item"]
   })
 }
@@ -59,7 +59,9 @@ test "a claimed place leaves the ranking, and shows what its sweep won't cover" 
     expect bo.texts(css(".underway .counts")) == ["2 on the list, 1 for the next sweep"]
     expect bo.is_visible("Claim Spa") and not bo.is_visible("Open my list")
     expect ann.is_visible("You're searching Pool deck") and ann.is_visible("2 items to look for")
-    expect not ann.is_visible("Claim Spa")
+    expect not ann.is_visible("Claim Spa") and not bo.is_visible("My list")
+    ann.click("My list")
+    expect ann.texts(css(".to-find strong")) == ["Hat", "Key"]
   })
 }
 

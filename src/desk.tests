@@ -48,6 +48,8 @@ test "the desk counts each stage, and lists the latest sweeps with their notes" 
     expect figures(tab) == ["3", "2", "1"] and tab.texts(css("nav .waiting")) == ["3"]
     expect tab.count(css(".toast")) == 0
     expect tab.texts(css(".exhausted strong")) == ["Hat", "Book"]
+    expect tab.texts(css(".searcher-note"))
+      == ["Ann, in Pool deck: “Very busy”", "Ann, in Pool deck: “Very busy”"]
     expect tab.texts(css(".found .outcome")) == ["Found by Ann in Pool deck now: “By the steps”"]
     expect tab.texts(css(".latest strong, .latest .counts, .latest p")) == [
       "Pool deck",

@@ -55,3 +55,9 @@ pub fn sweep_in(db: State, place_id: Str) -> (Text, Sweep)? {
 pub fn sweep_by(db: State, searcher_id: Str) -> (Text, Sweep)? {
   db.sweeps.all_with_key(it => it.underway_by, searcher_id).to_list().first()
 }
+
+// When a sweep of this place was last finished.
+pub fn last_swept(db: State, place_id: Str) -> Moment? {
+  latest = db.sweeps.all_by(it => it.finished_in).under(place_id).reversed().limit(1).values()
+  latest.first()?.end?.at
+}

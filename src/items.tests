@@ -33,6 +33,6 @@ test "a clerk sees the owner, and an attendant isn't sent them" with test_tabs {
     address = "/items/{resort.lose("Hat", [resort.pool])}"
     expect resort.cleo.open_tab(address).texts(css(".owner dd")) == ["Mrs Okafor", "214"]
     tab = resort.ann.open_tab(address)
-    expect tab.is_visible("Hat") and not tab.received_text().contains("Okafor")
+    expect tab.has_text(css("h1"), "Hat") and not tab.received_text().contains("Okafor")
   })
 }

@@ -1,6 +1,8 @@
 // Scenes run the real main on a simulated network, disk and clock.
+import test_tabs { css }
 import server/scenarios
 import ./account { joined }  // so that stet eval has it
+import ./busy_morning { busy_morning }
 
 // Starts the server and runs a scene. Put any settings that the server needs here, as in "LIMIT=5".
 pub fn play(scene: fn()) {
@@ -13,4 +15,17 @@ pub fn play(scene: fn()) {
   ]
 
   scenarios.run(main, settings: settings, scene)
+}
+
+test "on a busy morning, the board and the desk add up" with scenarios, test_tabs {
+  play(() => {
+    tab = busy_morning().clerk.open_tab("/")
+    expect tab.texts(css(".ranking h2")) == ["Terrace restaurant", "Kids' club", "Spa", "Lobby"]
+    expect tab.texts(css(".searches strong")) == ["5", "2", "1", "1"]
+    expect tab.texts(css(".underway .counts"))
+      == ["1 on the list, 1 for the next sweep", "4 on the list, 1 for the next sweep"]
+    expect tab.texts(css(".last-swept")) == ["Last swept 1 hour ago", "Last swept 1 hour ago"]
+    tab.visit("/desk")
+    expect tab.texts(css(".stats dd")) == ["5", "1", "1"]
+  })
 }

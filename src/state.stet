@@ -55,6 +55,7 @@ pub data SweepIndexes {
   underway_in: store.Index<Text>,  // its place, until it ends
   underway_by: store.Index<Text>,  // its searcher, until it ends
   ended: store.Index<Moment>,
+  finished_in: store.Index<(Text, Moment)>,
 }
 
 pub SweepIndexes is store.Indexes<Text, Sweep> {
@@ -66,6 +67,7 @@ pub SweepIndexes is store.Indexes<Text, Sweep> {
     for number in sweep.list { @listed.add(number) }
     if sweep.end is some(end) {
       @ended.add(end.at)
+      if sweep.is_finished() { @finished_in.add((sweep.place_id, end.at)) }
     } else {
       @underway_in.add(sweep.place_id)
       @underway_by.add(sweep.searcher_id)

@@ -27,6 +27,9 @@ pub data SweepPage {
   may_take_back: Bool,
 }
 
+// The id of the caller's own sweep, while it's under way.
+export query mine(user: User, db: State) -> Text? { hunts.sweep_by(db, user.id)?.0 }
+
 export query one(user: User, db: State, id: Text) -> SweepPage {
   sweep = access.sweep(db, id)
   lucky_finds =

@@ -84,8 +84,11 @@ view RankedCard(ranked: RankedPlace, is_first: Bool, may_claim: Bool) {
     <hgroup>
       <h2><PlaceIcon kind={@place.kind}/>{@place.name}</h2>
       if ranked.last_hopes > 0 {
-        <p>"The last place to try for {ranked.last_hopes.with_noun("item", "items")}"</p>
+        <p class="last-hope">
+          "The last place to try for {ranked.last_hopes.with_noun("item", "items")}"
+        </p>
       }
+      if ranked.last_swept is some(at) { <p class="last-swept">"Last swept " <Ago at={at}/></p> }
     </hgroup>
     if may_claim {
       <button

@@ -20,7 +20,7 @@ pub view DeskLink(alerts: List<Alert>, ...a) {
   <a href="/desk" ...>
     <Icon name={icons.concierge_bell}/>
     "Desk"
-    if not alerts.is_empty() { <span class="badge warning waiting">"{alerts.size}"</span> }
+    if not alerts.is_empty() { <span class="badge waiting">"{alerts.size}"</span> }
   </a>
 }
 

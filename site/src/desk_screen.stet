@@ -3,6 +3,7 @@ import icons { Icon }
 import locale
 import ../../src/desk { DeskItem, LatestSweep }
 import ../../src/item { Owner }
+import ../../src/summaries { LikelyPlace }
 import ./decision_buttons { DecisionButtons }
 import ./labels { Ago, FindText, UrgentBadge }
 import ./pictures { ItemPicture }
@@ -16,7 +17,7 @@ view DeskScreen() at "/desk" in Shell {
     <h1>"Lost property desk"</h1>
     <a class="button primary" href="/report"><Icon name={icons.plus}/>"Report an item"</a>
   </header>
-  <dl class="stats">
+  <dl class="stats tallies">
     <div><dt>"Still searching"</dt><dd>"{@now.searching}"</dd></div>
     <div><dt>"Every place tried"</dt><dd>"{@now.exhausted.size}"</dd></div>
     <div><dt>"Waiting for the owner"</dt><dd>"{@now.found.size}"</dd></div>
@@ -66,12 +67,22 @@ view DeskCard(waiting: DeskItem) {
           "Not in {locale.list(waiting.places.map(it => copy it.place.name), :disjunction)}"
         }
       </p>
+      if waiting.find is none {
+        for likely in waiting.places key likely.place.id { <SearcherNote likely={likely}/> }
+      }
       if waiting.owner is some(owner) {
         <small class="muted">"#{@item.number} · {how_to_reach(owner)}"</small>
       }
     </div>
     <div class="row"><DecisionButtons standing={waiting.standing} name={@item.name}/></div>
   </li>
+}
+
+// A note such as "The sauna was locked" may be a reason to look again.
+view SearcherNote(likely: LikelyPlace) {
+  if likely.progress is :tried(sweep) and sweep.end is some(end) and not end.note.is_blank() {
+    <p class="searcher-note">"{sweep.searcher}, in {likely.place.name}: “{end.note}”"</p>
+  }
 }
 
 fn how_to_reach(owner: Owner) -> Text {

@@ -26,28 +26,27 @@ view ItemScreen(number: Int) at "/items/{number}" in Shell {
   <header class="titled">
     <ItemPicture kind={@item.kind}/>
     <hgroup>
-      <h1>{@item.name}</h1>
+      <h1>{@item.name} <StageBadge stage={@item.stage}/><UrgentBadge item={@item}/></h1>
       <p>"#{number} · Last seen {locale.date_time(@item.last_seen)}"</p>
     </hgroup>
-    <div class="row"><UrgentBadge item={@item}/><StageBadge stage={@item.stage}/></div>
+    <div class="row actions">
+      if @is_missing {
+        <button on.click={@is_reporting_find = true}>
+          <Icon name={icons.search_check}/>"It's been found"
+        </button>
+        if @is_reporting_find {
+          <FindDialog item={@item} places={@page.all_places} on.close={@is_reporting_find = false}/>
+        }
+      }
+      if @me.is_clerk {
+        <DecisionButtons standing={@page.standing} name={@item.name}/>
+      }
+    </div>
   </header>
   if not @item.description.is_blank() { <p class="description">{@item.description}</p> }
   if @page.find is some(find) {
     <p class="alert success find"><span><FindText find={find}/></span></p>
   }
-  <div class="row actions">
-    if @is_missing {
-      <button on.click={@is_reporting_find = true}>
-        <Icon name={icons.search_check}/>"It's been found"
-      </button>
-      if @is_reporting_find {
-        <FindDialog item={@item} places={@page.all_places} on.close={@is_reporting_find = false}/>
-      }
-    }
-    if @me.is_clerk {
-      <DecisionButtons standing={@page.standing} name={@item.name}/>
-    }
-  </div>
   <div class="with-aside">
     <div class="stack">
       <h2>"Likely places" <small class="muted">"{@tried} of {@page.places.size} tried"</small></h2>
@@ -86,17 +85,22 @@ view LikelyPlaceRow(likely: LikelyPlace, standing: Standing, may_repeat: Bool) {
         }
       </small>
     </div>
-    if likely.progress is :tried(_) {
-      if may_repeat {
-        <button
-          class="ghost small"
-          aria-label="Look again in {likely.place.name}"
-          on.click={await Server.decisions.look_again(@decision.seen, likely.place.id)}
-        >
-          "Look again"
-        </button>
-      }
-      <span class="badge"><Icon name={icons.check}/>"Not there"</span>
+    if may_repeat and likely.progress is :tried(_) {
+      <button
+        class="ghost small"
+        aria-label="Look again in {likely.place.name}"
+        on.click={await Server.decisions.look_again(@decision.seen, likely.place.id)}
+      >
+        "Look again"
+      </button>
+    }
+    match likely.progress {
+      :tried(_) => <span class="badge"><Icon name={icons.x}/>"Not there"</span>
+      :being_searched(_) => <span class="badge primary">
+        <Icon name={icons.search}/>"Searching"
+      </span>
+      :found_here => <span class="badge success"><Icon name={icons.check}/>"Found"</span>
+      :untried | :left_out(_) => {}
     }
   </li>
 }

@@ -9,7 +9,7 @@ pub view PlacePicture(kind: PlaceKind) {
 pub view PlaceIcon(kind: PlaceKind) { <Icon name={place_icon(kind)}/> }
 
 pub view ItemPicture(kind: ItemKind) {
-  <span class="picture item-picture"><ItemIcon kind={kind}/></span>
+  <span class="picture item-picture tint-{Int(kind) % 6 + 1}"><ItemIcon kind={kind}/></span>
 }
 
 pub view ItemIcon(kind: ItemKind) { <Icon name={item_icon(kind)}/> }

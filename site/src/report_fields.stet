@@ -58,7 +58,7 @@ pub view WhereFields(edit report: Draft<Report>, places: [ListedPlace]) {
       }
     </div>
     <fieldset name="report.place_ids">
-      <legend>"Places the owner has been since"</legend>
+      <legend>"Places the owner visited"</legend>
       <div class="place-choices">
         for place in places {
           <label>

@@ -4,11 +4,13 @@ import icons { Icon }
 import router
 import ../../src/account
 import ../../src/desk
+import ../../src/sweep_lists
 import ./desk_link { DeskLink }
 import ./layout { Layout }
 
 pub view Shell(children: view()) in Layout {
   live me = await Server.account.me()
+  live my_sweep = await Server.sweep_lists.mine()
   live alerts = await Server.desk.alerts()
 
   // Keeps each screen up to date with what everyone else is doing.
@@ -19,6 +21,11 @@ pub view Shell(children: view()) in Layout {
       <a class="brand" href="/"><Icon name={icons.scan_search}/>"One Sweep"</a>
       <nav>
         <a href="/" aria-current={current_if("")}><Icon name={icons.list_ordered}/>"Board"</a>
+        if @my_sweep is some(id) {
+          <a href="/sweeps/{id}" aria-current={if router.segments().last() == id { "page" }}>
+            <Icon name={icons.clipboard_list}/>"My list"
+          </a>
+        }
         if @me.is_clerk {
           <DeskLink alerts={@alerts} aria-current={current_if("desk")}/>
           <a href="/places" aria-current={current_if("places")}>
