@@ -47,7 +47,7 @@ SPEC.md doesn't settle these. Each says what the app does until the owner decide
 - When a find turns out to be the wrong item, the sweep that made it doesn't count for that item. Earlier sweeps still do.
 - A clerk can ask for another look in one place or in all of them. Sweeps so far, including one that's under way, then stop counting for that item.
 - Editing an item's name or description asks for another look everywhere, unless the clerk says that it's a small correction.
-- A found item stays at the desk until a clerk marks it returned, never collected or the wrong item. Reopening a closed report puts it back as it was.
+- A found item stays at the desk until a clerk marks it returned, never collected or the wrong item. A closed report can't be edited, and reopening it puts it back as it was.
 - Disabling someone frees the place that they were searching.
 - A retired place can't be added to a report, but stays on the board while an item still needs it.
 - No two places have the same name, whatever their capitals or spacing.

@@ -39,6 +39,8 @@ pub fn of(db: State, hunt: Hunt) -> List<Story> {
 fn event_story(db: State, event: Event) -> Story {
   deed: Text = match event.what {
     :reported => "took the report"
+    :edited(false) => "edited the report"
+    :edited(true) => "changed what to look for, so every place needed a new search"
     :found(find) => "found it in {summaries.place(db, find.place_id).name}"
     :find_undone => "undid the find"
     :find_rejected => "said that it was the wrong item"

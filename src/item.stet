@@ -18,6 +18,10 @@ pub data Report {
   place_ids: LikelyPlaces,
 }
 
+pub fn Report.looks_like(self, other: Report) -> Bool {
+  @name == other.name and @description == other.description
+}
+
 // `sweep_id` is the finder's sweep, if they were searching that place. `spot` says just where it
 // was.
 pub data Find { place_id: Text, spot: Note, finder_id: Text, sweep_id: Text?, at: Moment }
@@ -37,6 +41,8 @@ pub data Item {
 
 pub fn Item.is_missing(self) -> Bool { @status is :missing }
 
+pub fn Item.is_closed(self) -> Bool { @status is not :missing | :found(_) }
+
 pub fn Item.find(self) -> Find? {
   match @status {
     :found(find) | :returned(find) | :uncollected(find) => find
@@ -52,6 +58,7 @@ pub type Closing = returned | uncollected | not_found | withdrawn
 
 pub type Happening =
   | reported
+  | edited(starts_over: Bool)
   | found(Find)
   | find_undone
   | find_rejected

@@ -57,8 +57,10 @@ pub fn wrong_finds_dont_count(before: State, after: State) -> Bool {
 
 pub fn gives_up_last(before: State, after: State) -> Bool {
   after.items.all_changes(before.items, (number, old_item, new_item) => {
-    if new_item?.status != :not_found or old_item?.status == :not_found { return true }
-    old_item is some(was) and hunts.of(before, number, was).is_exhausted()
+    if new_item?.status != :not_found { return true }
+    old_item is some(was)
+      and new_item?.report == was.report
+      and hunts.of(before, number, was).is_exhausted()
   })
 }
 

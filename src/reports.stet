@@ -1,5 +1,5 @@
 // Recording what's missing, which is the clerk's job.
-import calls
+import calls { Edit }
 import server/backend { Staff, Tx }
 import ./access
 import ./history
@@ -11,20 +11,50 @@ pub data Entry { report: Report, owner: Owner }
 
 // Returns the item's number, which is short enough to write on a tag.
 export mutation add(_: Staff, edit db: State, edit tx: Tx, entry: Entry) -> Int {
-  check_report(db, entry.report, tx.now)
+  check_report(db, entry.report, tx.now, already_chosen: [])
   number = db.items.size() + 1
   history.add(edit db, tx, number, Item { report: entry.report, reported_at: tx.now })
   db.owners.put(number, access.for_clerks(entry.owner))
   number
 }
 
-export query entry(staff: Staff, db: State, number: Int) -> Entry {
+export query entry(staff: Staff, db: State, number: Int) -> Entry { saved_entry(db, staff, number) }
+
+// People who had the old name or description were looking for something else. So a change to either
+// starts the search over, unless the clerk says that it `is_correction`.
+export mutation update(
+  staff: Staff,
+  edit db: State,
+  edit tx: Tx,
+  number: Int,
+  change: Edit<Entry>,
+  is_correction: Bool,
+) -> Entry {
+  hunt = access.hunt(db, number)
+  if hunt.item.is_closed() {
+    fail calls.invalid("That report is closed. Reopen it to edit it.")
+  }
+
+  saved = saved_entry(db, staff, number)
+  edited = change.over(saved)
+  if edited == saved { return edited }
+  check_report(db, edited.report, tx.now, already_chosen: saved.report.place_ids)
+
+  starts_over = not is_correction and not edited.report.looks_like(saved.report)
+  item = if starts_over { hunt.starting_over(none) } else { copy hunt.item }
+  history.save(edit db, tx, number, Item { ..item, report: edited.report }, :edited(starts_over))
+  db.owners.put(number, access.for_clerks(edited.owner))
+  edited
+}
+
+fn saved_entry(db: State, staff: Staff, number: Int) -> Entry {
   report = access.item(db, number).report
   owner = access.owner(db, staff.role, number) else panic("every item has an owner")
   Entry { report, owner }
 }
 
-fn check_report(db: State, report: Report, now: Moment) {
+// A report may keep a place that has been retired since it was chosen.
+fn check_report(db: State, report: Report, now: Moment, already_chosen: [Text]) {
   if report.last_seen > now {
     fail calls.invalid("That time hasn't come yet.", field: "report.last_seen")
   }
@@ -35,6 +65,8 @@ fn check_report(db: State, report: Report, now: Moment) {
 
   for id in report.place_ids {
     place = access.place(db, id)
-    if place.is_retired { fail calls.invalid("{place.details.name} has been retired.") }
+    if place.is_retired and not already_chosen.has(id) {
+      fail calls.invalid("{place.details.name} has been retired.")
+    }
   }
 }

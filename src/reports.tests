@@ -1,8 +1,12 @@
+import calls { Seen }
 import test_tabs { css }
-import server/scenarios { becomes_true, kill, start }
+import server/scenarios { becomes_true, kill, start, wait }
 import ./main { play }
 import ./resort { entry_for, open_resort }
 import ./places
+import ./sweeps
+import ./items
+import ./decisions
 
 with scenarios
 
@@ -68,5 +72,77 @@ test "the form explains each mistake, and then saves the report once" with test_
     expect becomes_true(30s, () => tab.address() == "/items/1")
     expect tab.texts(css(".likely-places strong")) == ["Spa"] and tab.is_visible("Mr Lind")
     expect resort.lose("Key", [resort.pool]) == 2
+  })
+}
+
+test "adding a place to an item that had run out of them asks for that place alone" with test_tabs {
+  play(() => {
+    resort = open_resort()
+    _ = resort.lose("Hat", [resort.pool])
+    resort.sweep(resort.pool)
+    resort.cleo.send(Server.places.set_retired(resort.pool, true))
+    tab = resort.cleo.open_tab("/desk")
+    tab.click("Add places for Hat")
+    tab.click("Beach")
+    tab.click("Save")
+    expect tab.is_visible("1 of 2 tried") and resort.waiting_places() == ["Beach"]
+    expect tab.count(css("nav .waiting")) == 0
+  })
+}
+
+test "a new description starts the search over, unless it's a small correction" with test_tabs {
+  play(() => {
+    resort = open_resort()
+    _ = resort.lose("Hat", [resort.pool, resort.spa])
+    resort.sweep(resort.pool)
+    spa = resort.bo.send(Server.sweeps.start(resort.spa))
+    tab = resort.cleo.open_tab("/items/1/edit")
+    correction = "It's a small correction, so keep the searches so far"
+    expect not tab.is_visible(correction)
+    tab.type(each("Item", "What it looks like"), "A red cap")
+    is_correction = each(true, false)
+    if is_correction { tab.click(correction) }
+    tab.click("Save")
+    expect tab.address() == "/items/1"
+    resort.bo.send(Server.sweeps.finish(spa, ""))
+    expect resort.waiting_places().size == if is_correction { 0 } else { 2 }
+  })
+}
+
+test "if the owner saw it after a sweep began, that place needs another, but not a later one" {
+  play(() => {
+    resort = open_resort()
+    hat = resort.lose("Hat", [resort.pool, resort.spa])
+    pool = resort.bo.send(Server.sweeps.start(resort.pool))
+    wait(10m)
+    seen_again = Clock.now()
+    wait(10m)
+    resort.bo.send(Server.sweeps.finish(pool, ""))
+    resort.sweep(resort.spa)
+
+    was = resort.cleo.send(Server.reports.entry(hat))
+    later = Entry { ..was, report: Report { ..was.report, last_seen: seen_again } }
+    _ = resort.cleo.send(Server.reports.update(hat, Edit.of(was, later), false))
+    expect resort.waiting_places() == ["Pool deck"]
+  })
+}
+
+test "an edit is refused if it's from an attendant, from an old form, or of a closed report" {
+  play(() => {
+    resort = open_resort()
+    hat = resort.lose("Hat", [resort.pool])
+    was = resort.cleo.send(Server.reports.entry(hat))
+    lind = Entry { ..was, owner: Owner { name: "Lind" } }
+    moss = Entry { ..was, owner: Owner { name: "Moss" } }
+    expect resort.ann.send(Server.reports.update(hat, Edit.of(was, lind), false)) fails e
+      and e.kind is :forbidden
+    _ = resort.cleo.send(Server.reports.update(hat, Edit.of(was, lind), false))
+    expect resort.cleo.send(Server.reports.update(hat, Edit.of(was, moss), false)) fails e
+      and e.code == "changed_elsewhere"
+
+    seen = Seen.of(resort.cleo.send(Server.items.one(hat)).standing)
+    resort.cleo.send(Server.decisions.close(seen, :withdrawn))
+    expect resort.cleo.send(Server.reports.update(hat, Edit.of(lind, moss), false)) fails e
+      and e.message == "That report is closed. Reopen it to edit it."
   })
 }

@@ -74,7 +74,18 @@ view DeskCard(waiting: DeskItem) {
         <small class="muted">"#{@item.number} · {how_to_reach(owner)}"</small>
       }
     </div>
-    <div class="row"><DecisionButtons standing={waiting.standing} name={@item.name}/></div>
+    <div class="row">
+      if waiting.find is none {
+        <a
+          class="button"
+          href="/items/{@item.number}/edit"
+          aria-label="Add places for {@item.name}"
+        >
+          "Add places"
+        </a>
+      }
+      <DecisionButtons standing={waiting.standing} name={@item.name}/>
+    </div>
   </li>
 }
 

@@ -39,6 +39,9 @@ view ItemScreen(number: Int) at "/items/{number}" in Shell {
         }
       }
       if @me.is_clerk {
+        if @is_missing or @item.stage is :found {
+          <a class="button" href="/items/{number}/edit"><Icon name={icons.pencil}/>"Edit"</a>
+        }
         <DecisionButtons standing={@page.standing} name={@item.name}/>
       }
     </div>
