@@ -175,5 +175,11 @@ aside h2 { font-size: 1rem }
 .owner dt { color: var(--muted-foreground); font-size: 0.8125rem }
 .owner dd { margin: 0; white-space: pre-line }
 
+/* Tables */
+.named, .tried { display: inline-flex; align-items: center; gap: 0.625rem }
+.named > .picture { width: 2rem; height: 2rem }
+.named > .picture svg { width: 1rem; height: 1rem }
+.tried > progress { width: 4rem }
+
 /* Places */
 .retired > .picture, .retired strong { opacity: 0.55 }

@@ -10,6 +10,7 @@ import ./finds
 import ./items
 import ./people
 import ./places
+import ./register
 import ./reports
 import ./reset
 import ./state { database }
@@ -33,6 +34,7 @@ pub fn add(edit router: backend.Router) {
   items.add_routes(edit router)
   people.add_routes(edit router)
   places.add_routes(edit router)
+  register.add_routes(edit router)
   reports.add_routes(edit router)
   reset.add_routes(edit router)
   sweep_lists.add_routes(edit router)

@@ -9,6 +9,7 @@ import ./desk_screen
 import ./item_screen
 import ./people_screen
 import ./places_screen
+import ./register_screen
 import ./report_screens
 import ./sweep_screen
 import ./reset_screens

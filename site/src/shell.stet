@@ -28,6 +28,9 @@ pub view Shell(children: view()) in Layout {
         }
         if @me.is_clerk {
           <DeskLink alerts={@alerts} aria-current={current_if("desk")}/>
+        }
+        <a href="/items" aria-current={current_if("items")}><Icon name={icons.tags}/>"Items"</a>
+        if @me.is_clerk {
           <a href="/places" aria-current={current_if("places")}>
             <Icon name={icons.map_pin}/>"Places"
           </a>

@@ -49,7 +49,13 @@ view SweepScreen(id: Text) at "/sweeps/{id}" in Shell {
         "This sweep won't count for {@page.later.with_noun("later report", "later reports")}. {@sweep.place.name} will go back on the board."
       </p>
     }
-    if @sweep.end is none and @page.is_mine { <FinishForm id={id} unfound={@to_find.size}/> }
+    if @sweep.end is none and @page.is_mine {
+      <p class="muted">
+        "Found something that isn't on your list? "
+        <a href="/items?filter=stage:searching,stage:exhausted">"Look it up"</a>
+      </p>
+      <FinishForm id={id} unfound={@to_find.size}/>
+    }
   </div>
 }
 

@@ -1,0 +1,60 @@
+import test_tabs { BrowserTab, css }
+import server/scenarios { wait }
+import ./finds
+import ./main { play }
+import ./resort { open_resort }
+
+with scenarios, test_tabs
+
+fn names(tab: BrowserTab) -> List<Text> { tab.texts(css("tbody .row-link")) }
+
+test "the table shows each item's progress, and can be sorted and filtered" {
+  play(() => {
+    resort = open_resort()
+    tab = resort.cleo.open_tab("/items")
+    expect tab.is_visible("Nothing has been reported missing.")
+    _ = resort.lose("hat", [resort.pool, resort.spa, resort.beach])
+    _ = resort.lose("Key", [resort.pool])
+    book = resort.lose("Book", [resort.spa])
+    resort.sweep(resort.pool)
+    resort.bo.send(Server.finds.report(book, resort.beach, ""))
+
+    tab.reload()
+    expect names(tab) == ["Book", "Key", "hat"]
+    expect tab.texts(css("tbody .stage")) == ["Found", "Every place tried", "Searching"]
+    expect tab.texts(css("tbody .tried")) == ["0 of 1", "1 of 1", "1 of 3"]
+    tab.visit("/items?sort=name")
+    expect names(tab) == ["Book", "hat", "Key"]
+    tab.visit("/items?filter=stage:searching,stage:exhausted&sort=stage")
+    expect names(tab) == ["hat", "Key"]
+  })
+}
+
+test "anyone can search by name or tag, but only a clerk by owner" {
+  play(() => {
+    resort = open_resort()
+    for name in ["Straw hat", "Café key"] { _ = resort.lose(name, [resort.pool]) }
+    (cleo, ann) = (resort.cleo.open_tab("/items"), resort.ann.open_tab("/items"))
+    expect search(ann, "KEY cafe") == ["Café key"] and search(ann, "#1") == ["Straw hat"]
+    expect search(cleo, "okafor hat") == ["Straw hat"]
+      and cleo.has_text(css("tbody"), "Mrs Okafor · 214")
+    expect search(ann, each("okafor", "214")).is_empty()
+  })
+}
+
+fn search(tab: BrowserTab, words: Str) -> List<Text> {
+  tab.type(css("input[type=search]"), words)
+  wait(2s)
+  names(tab)
+}
+
+test "the second page starts where the first one ends" {
+  play(() => {
+    resort = open_resort()
+    for n in 1..=27 { _ = resort.lose("Sock {n}", [resort.pool]) }
+    tab = resort.ann.open_tab("/items")
+    expect names(tab).size == 25 and names(tab).last() == "Sock 3"
+    tab.visit("/items?page=2")
+    expect names(tab) == ["Sock 2", "Sock 1"]
+  })
+}
