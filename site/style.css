@@ -39,6 +39,8 @@ fieldset[name=code] { display: contents }
 /* Parts that several screens use */
 .with-aside { display: grid; grid-template-columns: minmax(0, 1fr); gap: 2rem; align-items: start; margin-top: 1.5rem }
 @media (min-width: 68rem) { .with-aside { grid-template-columns: minmax(0, 1fr) 19rem } }
+.refusal { max-width: 32rem; margin: 15vh auto 0 }
+.refusal h1 { font-size: 1.375rem }
 .short-form { max-width: 26rem }
 .picture {
   display: inline-grid;
@@ -58,6 +60,8 @@ fieldset[name=code] { display: contents }
 .tint-5 { background: var(--tint-5); color: var(--ink-5) }
 .tint-6 { background: var(--tint-6); color: var(--ink-6) }
 .list > li { column-gap: 0.75rem }
+.list > li > .badge { align-self: center }
+.list > li small { white-space: normal }
 .stack > :is(h2, hgroup) + :is(.list, p) { margin-top: -0.5rem }
 .stack > :is(ul, div, p) + :is(h2, hgroup) { margin-top: 0.75rem }
 p.alert { max-width: none }
@@ -129,7 +133,9 @@ aside h2 { font-size: 1rem }
 .sweep > ul:empty { display: none }
 .tips { display: flex; gap: 0.5rem; color: var(--muted-foreground); white-space: pre-line }
 .tips > svg { flex: none; margin-top: 0.2em; color: var(--warning) }
-.settled .found > .picture { background: var(--success-soft); color: var(--success) }
+.settled > li:not(.found) > .picture { background: var(--secondary); color: var(--muted-foreground) }
+.settled > .found a { font-weight: 600 }
+.settled > .found small { color: var(--success) }
 
 /* The desk */
 .tallies { grid-template-columns: repeat(3, minmax(0, 1fr)); gap: 0.75rem }

@@ -1,8 +1,9 @@
 // Scenes run the real main on a simulated network, disk and clock.
-import test_tabs { css }
-import server/scenarios
-import ./account { joined }  // so that stet eval has it
+import test_tabs { css, open_tab }
+import server/scenarios { anonymous }
+import ./account { joined }
 import ./busy_morning { busy_morning }
+import ./sweeps
 
 // Starts the server and runs a scene. Put any settings that the server needs here, as in "LIMIT=5".
 pub fn play(scene: fn()) {
@@ -27,5 +28,27 @@ test "on a busy morning, the board and the desk add up" with scenarios, test_tab
     expect tab.texts(css(".last-swept")) == ["Last swept 1 hour ago", "Last swept 1 hour ago"]
     tab.visit("/desk")
     expect tab.texts(css(".stats dd")) == ["5", "1", "1"]
+  })
+}
+
+test "an attendant isn't offered the clerk's screens, and is refused if they go there"
+    with scenarios, test_tabs {
+  play(() => {
+    tab = joined("ann").open_tab("/")
+    expect tab.texts(css("nav a")) == ["Board", "Items"] and not tab.is_visible("Report an item")
+    tab.visit(each("/desk", "/report", "/items/1/edit", "/places", "/people"))
+    expect tab.is_visible("You don't have permission to do that.")
+  })
+}
+
+test "a stranger gets the sign-in form, and no data" with scenarios, test_tabs {
+  play(() => {
+    morning = busy_morning()
+    tab = open_tab(each("/", "/items", "/items/1", "/sweeps/{morning.mayas_sweep}"))
+    expect tab.is_visible("Staff sign-in") and not tab.is_visible("Create an account")
+    expect not tab.received_text().contains("sunglasses")
+      and not tab.received_text().contains("Pool deck")
+    finishing = Server.sweeps.finish(morning.mayas_sweep, "")
+    expect anonymous().send(finishing) fails e and e.kind is :signed_out
   })
 }

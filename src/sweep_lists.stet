@@ -25,6 +25,7 @@ pub data SweepPage {
   later: Int,
   is_mine: Bool,
   may_take_back: Bool,
+  may_sweep_again: Bool,
 }
 
 // The id of the caller's own sweep, while it's under way.
@@ -39,14 +40,17 @@ export query one(user: User, db: State, id: Text) -> SweepPage {
     Line { item: summaries.item(hunt), mark: mark(db, user, hunt, id, sweep) }
   })
 
+  later = hunts.open(db).count(hunt => hunt.awaits_sweep_of(sweep.place_id))
+  both_are_free = hunts.sweep_in(db, sweep.place_id) is none and hunts.sweep_by(db, user.id) is none
   is_mine = sweep.searcher_id == user.id
   SweepPage {
     sweep: summaries.sweep(db, id, sweep),
     tips: access.place(db, sweep.place_id).details.tips,
     lines: lines.sorted_by(line => not line.item.is_urgent),
-    later: hunts.open(db).count(hunt => hunt.awaits_sweep_of(sweep.place_id)),
+    later,
     is_mine,
     may_take_back: sweep.is_underway() and not is_mine and access.is_clerk(user),
+    may_sweep_again: is_mine and later > 0 and both_are_free,
   }
 }
 

@@ -32,9 +32,16 @@ test "a searcher gets one list, which a later report doesn't join" {
       == ["Inhaler", "Looked for, and not there", "Hat", "Looked for, and not there"]
     expect tab.is_visible("“The towel hut was locked”")
       and tab.is_visible("Pool deck still has 1 open search.")
-    tab.click("Back to the board")
-    tab.click("Claim Pool deck")
+    if each(true, false) {
+      tab.click("Sweep it again")
+    } else {
+      tab.click("Back to the board")
+      tab.click("Claim Pool deck")
+    }
+
     expect to_find(tab) == ["Book"]
+    tab.click("Finish sweep")
+    expect not tab.is_visible("Sweep it again")
   })
 }
 

@@ -1,6 +1,7 @@
 // The page. Each screen is a view with an address. To add one, write it in a file of its own and
 // import that file here.
 import calls { CallError }
+import icons { Icon }
 import site
 import ./layout { Doorway, Layout }
 import ./account_screen
@@ -25,11 +26,10 @@ view ErrorPage(error: CallError) at else in Layout {
   if error.kind is :signed_out and not Server.session_ended {
     <Doorway><SignInForm/></Doorway>
   } else {
-    <Doorway>
-      <div class="card stack">
-        <h1>{error.message}</h1>
-        <a href="/">"Go to the board"</a>
-      </div>
-    </Doorway>
+    <div class="empty refusal">
+      <Icon name={icons.signpost}/>
+      <h1>{error.message}</h1>
+      <a class="button" href="/">"Go to the board"</a>
+    </div>
   }
 }

@@ -1,13 +1,12 @@
 // The first screen: where to sweep next, and who is searching where.
 import avatar { Avatar }
 import icons { Icon }
-import router
 import ../../src/account
 import ../../src/board { RankedPlace, Underway }
+import ./claim_button { ClaimButton }
 import ./labels { Ago, RunningLongBadge }
 import ./pictures { ItemIcon, PlaceIcon, PlacePicture }
 import ./shell { Shell }
-import ../../src/sweeps
 
 view BoardScreen() at "/" in Shell {
   live me = await Server.account.me()
@@ -91,16 +90,9 @@ view RankedCard(ranked: RankedPlace, is_first: Bool, may_claim: Bool) {
       if ranked.last_swept is some(at) { <p class="last-swept">"Last swept " <Ago at={at}/></p> }
     </hgroup>
     if may_claim {
-      <button
-        class.primary={is_first}
-        aria-label="Claim {@place.name}"
-        on.click={
-          id = await Server.sweeps.start(@place.id)
-          router.push("/sweeps/{id}")
-        }
-      >
+      <ClaimButton place_id={@place.id} class.primary={is_first} aria-label="Claim {@place.name}">
         "Claim"
-      </button>
+      </ClaimButton>
     }
     <ul class="chips">
       for item in ranked.preview {

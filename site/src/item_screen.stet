@@ -98,7 +98,9 @@ view LikelyPlaceRow(likely: LikelyPlace, standing: Standing, may_repeat: Bool) {
       </button>
     }
     match likely.progress {
-      :tried(_) => <span class="badge"><Icon name={icons.x}/>"Not there"</span>
+      :tried(_) => <span class="badge" class.wide-only={may_repeat}>
+        <Icon name={icons.x}/>"Not there"
+      </span>
       :being_searched(_) => <span class="badge primary">
         <Icon name={icons.search}/>"Searching"
       </span>

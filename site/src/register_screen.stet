@@ -62,9 +62,9 @@ fn columns(is_clerk: Bool) -> List<Column> {
   stages = Stage.all.map(stage => FilterOption { value: stage.name, label: stage.label })
   all: List<Column> = [
     data_table.column("name", "Item", cell_class: "wrap"),
-    data_table.column("number", "Tag"),
-    data_table.column("stage", "Status", options: stages),
-    data_table.column("tried", "Places tried", sortable: false),
+    data_table.column("number", "Tag", cell_class: "wide-only"),
+    data_table.column("stage", "Status", options: stages, cell_class: "card-top"),
+    data_table.column("tried", "Places tried", sortable: false, cell_class: "wide-only"),
     data_table.column("last_seen", "Last seen"),
     data_table.column("owner", "Owner", cell_class: "wrap"),
   ]

@@ -6,6 +6,7 @@ import ../../src/summaries { SweepSummary }
 import ../../src/sweep { End }
 import ../../src/sweep_lists { SweepPage }
 import ../../src/sweeps
+import ./claim_button { ClaimButton }
 import ./labels { Ago, RunningLongBadge }
 import ./pictures { PlacePicture }
 import ./shell { Shell }
@@ -114,6 +115,11 @@ view Ending(page: SweepPage, end: End) {
         "{page.sweep.place.name} still has {page.later.with_noun("open search", "open searches")}."
       </p>
     }
-    <div class="row"><a class="button primary" href="/">"Back to the board"</a></div>
+    <div class="row">
+      <a class="button primary" href="/">"Back to the board"</a>
+      if page.may_sweep_again {
+        <ClaimButton place_id={page.sweep.place.id}>"Sweep it again"</ClaimButton>
+      }
+    </div>
   </div>
 }
