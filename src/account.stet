@@ -1,6 +1,6 @@
 // Joining, signing in, and a user's own account.
-import calls
-import server/backend { Password, Session, User }
+import calls { Edit }
+import server/backend { Password, Session, Tx, User }
 import ../share/joining { anyone_may_join }
 import ./access
 import ./account_mail
@@ -11,16 +11,27 @@ pub type UserName = state.UserName
 
 pub fn name_of(db: State, user_id: Str) -> Text { db.names.get(user_id) else "" }
 
+fn own_name(db: State, user_id: Str) -> UserName {
+  db.names.get(user_id) else panic("every account is made with a name")
+}
+
 // Who is signed in, and which screens the page should offer them.
-pub data Me { name: Text, role: Role, is_clerk: Bool, is_manager: Bool }
+pub data Me { name: UserName, role: Role, is_clerk: Bool, is_manager: Bool }
 
 export query me(user: User, db: State) -> Me {
   Me {
-    name: name_of(db, user.id),
+    name: own_name(db, user.id),
     role: roles.with_rank(user.role),
     is_clerk: access.is_clerk(user),
     is_manager: access.is_manager(user),
   }
+}
+
+// Others see this name on the board. The first manager has none of their own until they set it.
+export mutation rename(edit db: State, edit tx: Tx, change: Edit<UserName>) -> UserName {
+  name = change.over(own_name(db, tx.user_id))
+  db.names.put(tx.user_id, name)
+  name
 }
 
 // The page calls this twice: the first call mails a code, and the second brings it. Without that, a
