@@ -78,3 +78,20 @@ test "a find has to be of a real item, in a real place" {
     expect resort.ann.send(Server.finds.report(hat, "attic", "")) fails e and e.kind is :not_found
   })
 }
+
+test "a find and the change to other lists are saved together, whatever crashes" {
+  play(() => {
+    resort = open_resort()
+    hat = resort.lose("Hat", [resort.pool, resort.spa])
+    spa = resort.bo.send(Server.sweeps.start(resort.spa))
+    same_call = resort.ann.with_header("idempotency-key", "hat")
+    finding = Server.finds.report(hat, resort.pool, "")
+    _ = simulate(() => same_call.post_call(finding))
+    is_found = resort.cleo.send(Server.items.one(hat)).find is not none
+    expect to_find(resort.bo, spa).is_empty() == is_found
+
+    same_call.send(finding)
+    expect resort.cleo.send(Server.items.one(hat)).history.map(story => copy story.text)
+      == ["Ann found it in Pool deck", "Cleo took the report"]
+  })
+}

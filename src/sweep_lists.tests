@@ -3,6 +3,7 @@ import server/scenarios { becomes_true, wait }
 import ./main { play }
 import ./resort { open_resort }
 import ./sweeps
+import ./finds
 
 with scenarios, test_tabs
 
@@ -137,5 +138,31 @@ test "a searcher reports something that wasn't on their list, from the item's pa
     expect not tab.is_visible("It's been found")
     tab.visit("/sweeps/{sweep}")
     expect to_find(tab) == ["Hat"] and settled(tab) == ["Key", "Found here"]
+  })
+}
+
+test "a searcher whose screen is behind learns that the item was found, or the place taken back" {
+  play(() => {
+    resort = open_resort()
+    hat = resort.lose("Hat", [resort.pool])
+    id = resort.ann.send(Server.sweeps.start(resort.pool))
+    tab = resort.ann.open_tab("/sweeps/{id}")
+    tab.click("Found Hat")
+    tab.set_network(:late_request(2s))
+    tab.click("Report found")
+    resort.bo.send(Server.finds.report(hat, resort.spa, ""))
+    expect becomes_true(
+      10s,
+      () => tab.is_visible("Bo already found that in Spa. Take yours to the desk as well."),
+    )
+
+    wait(10s)
+    tab.set_network(:late_request(2s))
+    tab.click("Finish sweep")
+    resort.cleo.send(Server.sweeps.take_back(id))
+    expect becomes_true(
+      10s,
+      () => tab.is_visible("A clerk has taken that place back, so the sweep can't count."),
+    )
   })
 }

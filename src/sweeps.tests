@@ -3,7 +3,9 @@ import server/scenarios { TestClient, kill, start }
 import ./account { joined, signed_in }
 import ./main { play }
 import ./people { invited }
-import ./resort { open_resort }
+import ./resort { entry_for, open_resort }
+import ./reports
+import ./sweep_lists
 
 with scenarios
 
@@ -80,5 +82,40 @@ test "disabling someone frees their place" {
     _ = claim_of(di, resort.pool)
     resort.cleo.send(Server.people.set_disabled(di_id, true))
     _ = claim_of(resort.ann, resort.pool)
+  })
+}
+
+test "if a sweep is finished and taken back at once, it counts just if the finish was accepted" {
+  play(() => {
+    resort = open_resort()
+    _ = resort.lose("Hat", [resort.pool])
+    id = claim_of(resort.ann, resort.pool)
+    attempts = [
+      resort.ann.new_call(Server.sweeps.finish(id, "")),
+      resort.cleo.new_call(Server.sweeps.take_back(id)),
+    ]
+    simulate(only: [], () => {
+      accepted = tasks.map_index(2, i => attempts[i].send().status() == 200)
+      expect accepted[0] != accepted[1]
+      expect resort.waiting_places().is_empty() == accepted[0]
+    })
+  })
+}
+
+test "an item that's reported as a place is claimed is either on the list or left for the next" {
+  play(() => {
+    resort = open_resort()
+    _ = resort.lose("Hat", [resort.pool])
+    attempts = [
+      resort.ann.new_call(Server.sweeps.start(resort.pool)),
+      resort.cleo.new_call(Server.reports.add(entry_for("Key", [resort.pool]))),
+    ]
+    simulate(only: [], () => {
+      _ = tasks.map_index(2, i => attempts[i].send())
+      id = resort.ann.send(Server.sweep_lists.mine()) else panic("the claim was refused")
+      was_listed = resort.ann.send(Server.sweep_lists.one(id)).lines.size == 2
+      resort.ann.send(Server.sweeps.finish(id, ""))
+      expect resort.waiting_places().is_empty() == was_listed
+    })
   })
 }
