@@ -1,10 +1,13 @@
+import calls { Seen }
 import test_tabs { BrowserTab, css }
-import server/scenarios { becomes_true }
+import server/scenarios { becomes_true, wait }
 import ./account { signed_in }
 import ./main { play }
 import ./resort { open_resort }
 import ./sweeps
 import ./places
+import ./items
+import ./decisions
 
 with scenarios, test_tabs
 
@@ -103,5 +106,32 @@ test "a retired place stays on the board only while an item needs it" {
     tab = resort.bo.open_tab("/")
     expect tab.is_visible("No place is waiting for a sweep.")
     expect tab.texts(css(".clear li")) == ["Beach", "Pool deck"]
+  })
+}
+
+test "a place was last swept when its newest finished sweep ended" {
+  play(() => {
+    resort = open_resort()
+    for name in ["Hat", "Key"] {
+      _ = resort.lose(name, [resort.pool])
+      resort.sweep(resort.pool)
+      wait(20m)
+    }
+
+    _ = resort.lose("Book", [resort.pool])
+    resort.bo.send(Server.sweeps.leave(resort.bo.send(Server.sweeps.start(resort.pool))))
+    expect resort.ann.open_tab("/").texts(css(".last-swept")) == ["Last swept 20 minutes ago"]
+  })
+}
+
+test "a sweep's count leaves out an item that has been taken off its list" {
+  play(() => {
+    resort = open_resort()
+    for name in ["Hat", "Key"] { _ = resort.lose(name, [resort.pool]) }
+    _ = resort.bo.send(Server.sweeps.start(resort.pool))
+    seen = Seen.of(resort.cleo.send(Server.items.one(1)).standing)
+    resort.cleo.send(Server.decisions.look_again(seen, none))
+    expect resort.ann.open_tab("/").texts(css(".underway .counts"))
+      == ["1 on the list, 1 for the next sweep"]
   })
 }

@@ -3,6 +3,7 @@ import server/scenarios { wait }
 import ./main { play }
 import ./resort { open_resort }
 import ./sweeps
+import ./finds
 
 with scenarios
 
@@ -34,5 +35,18 @@ test "a clerk sees the owner, and an attendant isn't sent them" with test_tabs {
     expect resort.cleo.open_tab(address).texts(css(".owner dd")) == ["Mrs Okafor", "214"]
     tab = resort.ann.open_tab(address)
     expect tab.has_text(css("h1"), "Hat") and not tab.received_text().contains("Okafor")
+  })
+}
+
+test "the place where an item turned up says so, though its sweep was finished" with test_tabs {
+  play(() => {
+    resort = open_resort()
+    hat = resort.lose("Hat", [resort.pool, resort.spa])
+    pool = resort.ann.send(Server.sweeps.start(resort.pool))
+    resort.ann.send(Server.finds.report(hat, resort.pool, ""))
+    resort.ann.send(Server.sweeps.finish(pool, ""))
+    tab = resort.cleo.open_tab("/items/{hat}")
+    expect tab.texts(css(".likely-places small")) == ["Found here", "Not searched"]
+    expect tab.has_text(css(".titled"), "#1 · Last seen Mar 1, 2027, 8:00")
   })
 }

@@ -1,8 +1,10 @@
 import test_tabs { BrowserTab, css }
 import server/scenarios { wait }
 import ./finds
+import ./item { Owner }
 import ./main { play }
-import ./resort { open_resort }
+import ./resort { entry_for, open_resort }
+import ./reports
 
 with scenarios, test_tabs
 
@@ -56,5 +58,25 @@ test "the second page starts where the first one ends" {
     expect names(tab).size == 25 and names(tab).last() == "Sock 3"
     tab.visit("/items?page=2")
     expect names(tab) == ["Sock 2", "Sock 1"]
+  })
+}
+
+test "the table sorts by owner and by when things were last seen" {
+  play(() => {
+    resort = open_resort()
+    for (name, owner, ago) in [("Hat", "moss", 1h), ("Key", "Zhou", 3h), ("Book", "Lind", 2h)] {
+      var entry = entry_for(name, [resort.pool])
+      entry.owner = Owner { name: owner }
+      entry.report.last_seen = Clock.now() - ago
+      _ = resort.cleo.send(Server.reports.add(entry))
+    }
+
+    resort.bo.send(Server.finds.report(1, resort.pool, ""))
+    tab = resort.cleo.open_tab("/items?sort=owner")
+    expect names(tab) == ["Book", "Hat", "Key"]
+    expect tab.texts(css("tbody .tried")) == ["0 of 1", "1 of 1", "0 of 1"]
+    tab.visit("/items?sort=-last_seen")
+    expect names(tab) == ["Hat", "Book", "Key"]
+    expect tab.has_text(css("tbody tr:last-child"), "Mar 1, 2027, 6:00")
   })
 }

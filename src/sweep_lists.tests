@@ -109,6 +109,8 @@ test "a find leaves the other searcher's list as they watch, and its finder can 
     ann.type("Where exactly?", "On the bar")
     ann.click("Report found")
     expect to_find(ann) == ["Key"] and settled(ann) == ["Hat", "Found here: “On the bar”"]
+    expect ann.texts(css(".to-find small")) == ["#2 · Last seen 1 hour ago"]
+    expect ann.is_visible("Finishing tells the desk that you looked for 1 item here without luck.")
     expect ann.is_visible("Well spotted! Take it to the desk, tagged #1.")
     expect becomes_true(15s, () => to_find(bo) == ["Key"])
     expect settled(bo) == ["Hat", "Off the list. Found in Pool deck."]
