@@ -103,3 +103,14 @@ test "a clerk asks for another look in one place, and then in all" {
     expect resort.waiting_places().is_empty() and tab.texts(css(".stage")) == ["Withdrawn"]
   })
 }
+
+test "correcting an item's name doesn't announce it again" {
+  play(() => {
+    resort = open_resort()
+    resort.ann.send(Server.finds.report(resort.lose("Hta", [resort.pool]), resort.pool, ""))
+    tab = resort.cleo.open_tab("/items/1/edit")
+    tab.type("Item", "Hat")
+    tab.click("Save")
+    expect tab.has_text(css("h1"), "Hat") and tab.count(css(".toast")) == 0
+  })
+}

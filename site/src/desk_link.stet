@@ -11,7 +11,8 @@ pub view DeskLink(alerts: List<Alert>, ...a) {
     restart on alerts
 
     for alert in alerts {
-      if not @known.has(alert) { announce_one(alert) }
+      is_known = @known.any(it => it.number == alert.number and it.stage == alert.stage)
+      if not is_known { announce_one(alert) }
     }
 
     @known = alerts
