@@ -31,13 +31,31 @@
 fieldset[name=code] { display: contents }
 
 /* The frame */
-.shell nav .waiting { background: var(--destructive-fill); color: var(--destructive-foreground); border-radius: 1rem; font-weight: 600 }
+.shell nav .waiting {
+  background: var(--destructive-fill);
+  color: var(--destructive-foreground);
+  border-radius: 1rem;
+  font-weight: 600;
+}
 .me { flex-wrap: nowrap }
-.me > a { display: flex; align-items: center; gap: 0.5rem; min-width: 0; color: inherit; text-decoration: none }
+.me > a {
+  display: flex;
+  align-items: center;
+  gap: 0.5rem;
+  min-width: 0;
+  color: inherit;
+  text-decoration: none;
+}
 .me small { display: block; color: var(--muted-foreground); text-transform: capitalize }
 
 /* Parts that several screens use */
-.with-aside { display: grid; grid-template-columns: minmax(0, 1fr); gap: 2rem; align-items: start; margin-top: 1.5rem }
+.with-aside {
+  display: grid;
+  grid-template-columns: minmax(0, 1fr);
+  gap: 2rem;
+  align-items: start;
+  margin-top: 1.5rem;
+}
 @media (min-width: 68rem) { .with-aside { grid-template-columns: minmax(0, 1fr) 19rem } }
 .refusal { max-width: 32rem; margin: 15vh auto 0 }
 .refusal h1 { font-size: 1.375rem }
@@ -69,25 +87,54 @@ main > header.titled { display: flex; flex-wrap: wrap; align-items: center; gap:
 .titled > .picture { width: 3.25rem; height: 3.25rem }
 .titled > .picture svg { width: 1.625rem; height: 1.625rem }
 .titled > hgroup { flex: 1 1 14rem; min-width: 0 }
-h1 > .badge { margin-inline-start: 0.625rem; font-family: var(--font-sans); letter-spacing: 0; vertical-align: middle }
+h1 > .badge {
+  margin-inline-start: 0.625rem;
+  font-family: var(--font-sans);
+  letter-spacing: 0;
+  vertical-align: middle;
+}
 h1, h2, strong, dd, small, .description { overflow-wrap: anywhere }
 h2 > small { margin-inline-start: 0.625rem; font: 400 0.8125rem var(--font-sans) }
 h2 > small > svg { margin-inline-end: 0.25rem; vertical-align: -0.125em }
 .description { max-width: 42rem; white-space: pre-line }
 .chips { display: flex; flex-wrap: wrap; gap: 0.375rem; margin: 0; padding: 0; list-style: none }
-.chips > li, .chips a { display: inline-flex; align-items: center; gap: 0.375rem; color: inherit; text-decoration: none }
-.chips > li { padding: 0.25rem 0.625rem; border-radius: 1rem; background: var(--secondary); font-size: 0.8125rem; overflow-wrap: anywhere }
+.chips > li, .chips a {
+  display: inline-flex;
+  align-items: center;
+  gap: 0.375rem;
+  color: inherit;
+  text-decoration: none;
+}
+.chips > li {
+  padding: 0.25rem 0.625rem;
+  border-radius: 1rem;
+  background: var(--secondary);
+  font-size: 0.8125rem;
+  overflow-wrap: anywhere;
+}
 .chips > li:has(a:hover) { background: var(--accent) }
 .chips > .urgent { background: var(--destructive-soft); color: var(--destructive) }
 .item-cards { display: grid; gap: 0.625rem; margin: 0; padding: 0; list-style: none }
-.item-cards > li { display: flex; flex-wrap: wrap; gap: 0.75rem 0.875rem; align-items: center; margin: 0; padding: 0.875rem 1rem }
+.item-cards > li {
+  display: flex;
+  flex-wrap: wrap;
+  gap: 0.75rem 0.875rem;
+  align-items: center;
+  margin: 0;
+  padding: 0.875rem 1rem;
+}
 .item-cards > li > .picture + div { display: grid; flex: 1 1 9rem; gap: 0.125rem; min-width: 0 }
 .item-cards p, .history p { margin: 0 }
 .item-cards > li > .row { margin-inline-start: auto }
 .item-cards strong { font-size: 1.0625rem }
 .item-cards a, .list a { color: inherit; text-decoration: none }
 .item-cards a:hover, .list a:hover { text-decoration: underline }
-.nothing { padding: 1rem; border: 1px dashed var(--border); border-radius: var(--radius); color: var(--muted-foreground) }
+.nothing {
+  padding: 1rem;
+  border: 1px dashed var(--border);
+  border-radius: var(--radius);
+  color: var(--muted-foreground);
+}
 aside h2 { font-size: 1rem }
 
 /* The board */
@@ -103,7 +150,13 @@ aside h2 { font-size: 1rem }
 .own-sweep > div { display: grid; flex: 1 1 10rem }
 .own-sweep > .picture { background: var(--card) }
 .ranking { display: grid; gap: 0.75rem; margin: 0; padding: 0; list-style: none }
-.ranking > li { display: grid; grid-template-columns: 4.5rem minmax(0, 1fr) auto; gap: 0.625rem 1rem; align-items: center; margin: 0 }
+.ranking > li {
+  display: grid;
+  grid-template-columns: 4.5rem minmax(0, 1fr) auto;
+  gap: 0.625rem 1rem;
+  align-items: center;
+  margin: 0;
+}
 .ranking h2 { display: flex; align-items: center; gap: 0.5rem }
 .ranking h2 svg { color: var(--primary-text) }
 .ranking hgroup p { margin: 0; font-size: 0.8125rem }
@@ -133,13 +186,22 @@ aside h2 { font-size: 1rem }
 .sweep > ul:empty { display: none }
 .tips { display: flex; gap: 0.5rem; color: var(--muted-foreground); white-space: pre-line }
 .tips > svg { flex: none; margin-top: 0.2em; color: var(--warning) }
-.settled > li:not(.found) > .picture { background: var(--secondary); color: var(--muted-foreground) }
+.settled > li:not(.found) > .picture {
+  background: var(--secondary);
+  color: var(--muted-foreground);
+}
 .settled > .found a { font-weight: 600 }
 .settled > .found small { color: var(--success) }
 
 /* The desk */
 .tallies { grid-template-columns: repeat(3, minmax(0, 1fr)); gap: 0.75rem }
-.tallies > div { display: grid; align-content: space-between; padding: 0.875rem 1rem; border: 0; border-radius: var(--radius) }
+.tallies > div {
+  display: grid;
+  align-content: space-between;
+  padding: 0.875rem 1rem;
+  border: 0;
+  border-radius: var(--radius);
+}
 .tallies :is(dt, dd) { color: inherit }
 .tallies > :nth-child(1) { background: var(--selected); color: var(--primary-text) }
 .tallies > :nth-child(2) { background: var(--warning-soft); color: var(--warning) }
@@ -164,7 +226,12 @@ aside h2 { font-size: 1rem }
 }
 .place-choices > label:has(:checked) { border-color: var(--primary); background: var(--selected) }
 .history { margin: 0; padding: 0; list-style: none }
-.history > li { position: relative; margin: 0 0 0 0.3125rem; padding: 0 0 1rem 1.25rem; border-inline-start: 2px solid var(--border) }
+.history > li {
+  position: relative;
+  margin: 0 0 0 0.3125rem;
+  padding: 0 0 1rem 1.25rem;
+  border-inline-start: 2px solid var(--border);
+}
 .history > li:last-child { border-color: transparent }
 .history > li::before {
   content: "";

@@ -21,6 +21,11 @@ pub fn Hunt.is_on_list(self, id: Str, sweep: Sweep) -> Bool {
   // Finding an item takes it off every list, and no list gains an item.
   claim if result { @item.status is :missing and sweep.list.has(@number) }
 
+  // Nothing else takes it off, unless the sweep is set aside for it.
+  claim if @item.status is :missing and sweep.end is none and sweep.list.has(@number) {
+    result or @item.set_aside.has(id)
+  }
+
   @item.is_missing() and sweep.is_underway() and @was_listed(id, sweep)
 }
 
