@@ -64,6 +64,11 @@ pub SweepIndexes is store.Indexes<Text, Sweep> {
       @listed.has(number) == ((old @listed).has(number) or sweep.list.has(number))
     }
 
+    // The rules count a place's searchers by these indexes, so they mustn't miss a sweep.
+    claim if sweep.end is none {
+      @underway_in.has(sweep.place_id) and @underway_by.has(sweep.searcher_id)
+    }
+
     for number in sweep.list { @listed.add(number) }
     if sweep.end is some(end) {
       @ended.add(end.at)

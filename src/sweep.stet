@@ -15,11 +15,6 @@ pub data Sweep {
   end: End? = none,
 }
 
-pub fn Sweep.is_underway(self) -> Bool {
-  // The rules and the mutations both call this, so only this claim would notice a mistake in it.
-  claim result == (@end is none)
-
-  @end is none
-}
+pub fn Sweep.is_underway(self) -> Bool { @end is none }
 
 pub fn Sweep.is_finished(self) -> Bool { @end is some(end) and end.outcome is :finished }
