@@ -30,11 +30,11 @@ SPEC.md doesn't settle these. Each says what the app does until the owner decide
 ### Items
 - Finding an item takes it off every other place's list.
 - An item that's found can't be found again by someone else, and nobody reports a find in someone else's name.
-- If an item was taken off a list during a sweep, that sweep never counts for it, even if the item turns out to be missing after all.
+- If an item was taken off a list during a sweep, that sweep never counts for it, even if the item turns out to be missing after all. The exception is a finder who undoes their own find.
 - The clerk is told that every likely place has been tried just when each of them has a sweep that counts.
 - No report is closed as "not found" while a likely place is still untried.
 - Every item has at least one likely place, and wasn't last seen in the future.
-- No report is ever deleted, and its history is never rewritten.
+- No report is ever deleted, and nobody can erase or alter the record of who did what to it.
 
 ### The board
 - Free places are ranked by how many open searches a sweep would advance, with the most first.
@@ -48,6 +48,7 @@ SPEC.md doesn't settle these. Each says what the app does until the owner decide
 - A clerk can ask for another look in one place or in all of them. Sweeps so far, including one that's under way, then stop counting for that item.
 - Editing an item's name or description asks for another look everywhere, unless the clerk says that it's a small correction.
 - A found item stays at the desk until a clerk marks it returned, never collected or the wrong item. A closed report can't be edited, and reopening it puts it back as it was.
+- Removing a place from a report doesn't take the item off a list that someone already holds.
 - Disabling someone frees the place that they were searching.
 - A retired place can't be added to a report, but stays on the board while an item still needs it.
 - No two places have the same name, whatever their capitals or spacing.
