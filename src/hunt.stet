@@ -101,13 +101,21 @@ pub fn Hunt.stage(self) -> Stage {
 // The item once its search has stopped. It drops off the lists that people are holding, so their
 // sweeps mustn't count if it's ever missing again. A finder's own sweep is left for them to undo.
 pub fn Hunt.called_off(self, status: Status) -> Item {
+  claim identical(result, Item { ..@item, status, set_aside: result.set_aside })
+  claim every id: Text {
+    result.set_aside.has(id)
+      == (@item.set_aside.has(id)
+        or (@sweeps.get(id) is some(sweep) and sweep.end is none and result.find()?.sweep_id != id))
+  }
+
   var item = Item { ..@item, status }
   finders_sweep = item.find()?.sweep_id
   for id, sweep in @sweeps {
     invariant identical(item, Item { ..@item, status, set_aside: item.set_aside })
-    invariant every earlier in @item.set_aside { item.set_aside.has(earlier) }
-    invariant every done, it in @sweeps {
-      _rest.has(done) or not it.is_underway() or finders_sweep == done or item.set_aside.has(done)
+    invariant every other: Text {
+      is_interrupted = @sweeps.get(other) is some(it) and it.end is none and finders_sweep != other
+      item.set_aside.has(other)
+        == (@item.set_aside.has(other) or (is_interrupted and not _rest.has(other)))
     }
 
     if sweep.is_underway() and finders_sweep != id { item.set_sweep_aside(id) }
@@ -118,10 +126,27 @@ pub fn Hunt.called_off(self, status: Status) -> Item {
 
 // The item with its sweeps so far set aside, in one place or else in all of them.
 pub fn Hunt.starting_over(self, place_id: Text?) -> Item {
+  claim identical(result, Item { ..@item, set_aside: result.set_aside })
+  claim every id: Text {
+    result.set_aside.has(id)
+      == (@item.set_aside.has(id)
+        or (@sweeps.get(id) is some(sweep) and (place_id is none or place_id == sweep.place_id)))
+  }
+
+  // Wherever another look was asked for, there will be one, and no other place loses its search.
+  claim every place: Text {
+    (Hunt { ..self, item: result }).has_tried(place)
+      == (@has_tried(place) and place_id is some(asked) and asked != place)
+  }
+
   var item = @item
   for id, sweep in @sweeps {
     invariant identical(item, Item { ..@item, set_aside: item.set_aside })
-    invariant every earlier in @item.set_aside { item.set_aside.has(earlier) }
+    invariant every other: Text {
+      is_there = @sweeps.get(other) is some(it) and (place_id is none or place_id == it.place_id)
+      item.set_aside.has(other)
+        == (@item.set_aside.has(other) or (is_there and not _rest.has(other)))
+    }
 
     if place_id is none or place_id == sweep.place_id { item.set_sweep_aside(id) }
   }

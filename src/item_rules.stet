@@ -1,5 +1,6 @@
 // How a change may treat items. rules.stet names each of these, and runs it after every change.
 import ./hunts
+import ./item { Item }
 import ./state { State }
 
 pub fn reports_are_kept(before: State, after: State, is_clerk: Bool) -> Bool {
@@ -8,6 +9,22 @@ pub fn reports_are_kept(before: State, after: State, is_clerk: Bool) -> Bool {
   })
 
   reports_stay and after.owners.all_changes(before.owners, (_, _, _) => is_clerk)
+}
+
+// All that can happen to a closed report is that it's put back as it was.
+pub fn closed_reports_only_reopen(before: State, after: State) -> Bool {
+  items_stay = after.items.all_changes(before.items, (_, old_item, new_item) => {
+    was = old_item else return true
+    match was.status {
+      :missing | :found(_) => true
+      :returned(find) | :uncollected(find) => new_item == Item { ..was, status: :found(find) }
+      :not_found | :withdrawn => new_item == Item { ..was, status: :missing }
+    }
+  })
+
+  items_stay and after.owners.all_changes(before.owners, (number, _, _) => {
+    before.items.get(number)?.is_closed() != true
+  })
 }
 
 pub fn were_seen_by(before: State, after: State, now: Moment) -> Bool {
@@ -28,6 +45,18 @@ pub fn only_finds_or_undoes(before: State, after: State, user_id: Str) -> Bool {
       (some(:found(find)), some(:missing)) => find.finder_id == user_id
       (old_status, new_status) => old_status == new_status
     }
+  })
+}
+
+// Setting a sweep aside is how another look is asked for. A find does it too, but only to the
+// sweeps that it interrupts.
+pub fn asks_for_no_other_look(before: State, after: State) -> Bool {
+  after.items.all_changes(before.items, (_, old_item, new_item) => {
+    (some(was), some(item)) = (old_item, new_item) else return true
+    is_find = was.is_missing() and item.status is :found(_)
+    item.set_aside.all(id => {
+      was.set_aside.has(id) or (is_find and before.sweeps.get(id)?.is_underway() == true)
+    })
   })
 }
 

@@ -27,6 +27,12 @@ pub State is saved_state.Stored {
     )
     proved require kept_reports
 
+    kept_closed = tx.keeps_rule(
+      "a closed report can only be put back as it was",
+      item_rules.closed_reports_only_reopen(before, after),
+    )
+    proved require kept_closed
+
     kept_past = tx.keeps_rule(
       "nothing was last seen in the future",
       item_rules.were_seen_by(before, after, tx.now),
@@ -44,6 +50,12 @@ pub State is saved_state.Stored {
       is_clerk or item_rules.only_finds_or_undoes(before, after, tx.user_id),
     )
     proved require kept_closing
+
+    kept_looks = tx.keeps_rule(
+      "only a clerk asks for another look",
+      is_clerk or item_rules.asks_for_no_other_look(before, after),
+    )
+    proved require kept_looks
 
     kept_gaps = tx.keeps_rule(
       "a sweep never counts for an item that was taken off its list",

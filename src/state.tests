@@ -186,3 +186,36 @@ test "nothing is closed as not found while a likely place is untried" {
 
   expect broken_rule("cleo", from: swept, db => set_status(edit db, :not_found)) is none
 }
+
+test "only a clerk asks for another look" {
+  rule = "only a clerk asks for another look"
+  expect broken_rule("cleo", db => set_status(edit db, :missing)) is none
+  expect broken_rule(each("ann", "bo"), db => set_status(edit db, :missing)) == rule
+
+  // A find can't be used to cancel a sweep that has been finished.
+  var swept = sample_state()
+  end_anns_sweep(edit swept, :finished)
+  expect broken_rule("bo", from: copy swept, db => set_status(edit db, found_by("bo"), [])) is none
+  expect broken_rule("bo", from: swept, db => set_status(edit db, found_by("bo"))) == rule
+}
+
+test "a closed report can only be put back as it was" {
+  rule = "a closed report can only be put back as it was"
+  :found(find) = found_by("bo") else panic("that's a find")
+  (closed, reopened, other) = each(
+    (Status.returned(find), Status.found(find), Status.missing),
+    (Status.uncollected(find), Status.found(find), Status.returned(find)),
+    (Status.withdrawn, Status.missing, Status.not_found),
+    (Status.not_found, Status.missing, Status.withdrawn),
+  )
+  var sample = sample_state()
+  set_status(edit sample, closed)
+  expect broken_rule("cleo", from: copy sample, db => set_status(edit db, reopened)) is none
+  expect broken_rule("cleo", from: copy sample, db => set_status(edit db, other)) == rule
+
+  renamed = Item { ..item_called("Cap"), status: each(closed, reopened), set_aside: ["anns"] }
+  expect broken_rule("cleo", from: copy sample, db => db.items.put(1, renamed)) == rule
+  lind = access.for_clerks(Owner { name: "Lind" })
+  expect broken_rule("cleo", from: copy sample, db => db.owners.put(2, lind)) is none
+  expect broken_rule("cleo", from: sample, db => db.owners.put(1, lind)) == rule
+}
