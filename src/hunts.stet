@@ -49,10 +49,30 @@ pub fn list_for(db: State, place_id: Str) -> List<Int> {
 }
 
 pub fn sweep_in(db: State, place_id: Str) -> (Text, Sweep)? {
+  claim if result is some((id, sweep)) {
+    db.sweeps.row(id) == sweep and sweep.end is none and sweep.place_id == place_id
+  }
+
+  claim every id: Text {
+    if db.sweeps.row(id) is some(sweep) and sweep.end is none and sweep.place_id == place_id {
+      result is not none
+    }
+  }
+
   db.sweeps.all_with_key(it => it.underway_in, place_id).to_list().first()
 }
 
 pub fn sweep_by(db: State, searcher_id: Str) -> (Text, Sweep)? {
+  claim if result is some((id, sweep)) {
+    db.sweeps.row(id) == sweep and sweep.end is none and sweep.searcher_id == searcher_id
+  }
+
+  claim every id: Text {
+    if db.sweeps.row(id) is some(sweep) and sweep.end is none and sweep.searcher_id == searcher_id {
+      result is not none
+    }
+  }
+
   db.sweeps.all_with_key(it => it.underway_by, searcher_id).to_list().first()
 }
 

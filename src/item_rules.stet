@@ -38,11 +38,27 @@ pub fn finds_are_honest(before: State, after: State, user_id: Str) -> Bool {
   })
 }
 
+// A find's sweep isn't set aside, and lets the find be undone, so it mustn't be just any sweep.
+pub fn finds_name_own_sweep(before: State, after: State) -> Bool {
+  after.items.all_changes(before.items, (_, old_item, new_item) => {
+    find = new_item?.find() else return true
+    id = find.sweep_id else return true
+    old_item?.find() == find
+      or (before.sweeps.get(id) is some(sweep)
+        and sweep.is_underway()
+        and sweep.searcher_id == find.finder_id
+        and sweep.place_id == find.place_id)
+  })
+}
+
+// A find can be undone by its finder, until their sweep ends.
 pub fn only_finds_or_undoes(before: State, after: State, user_id: Str) -> Bool {
   after.items.all_changes(before.items, (_, old_item, new_item) => {
     match (old_item?.status, new_item?.status) {
       (some(:missing), some(:found(_))) => true
       (some(:found(find)), some(:missing)) => find.finder_id == user_id
+        and find.sweep_id is some(id)
+        and before.sweeps.get(id)?.is_underway() == true
       (old_status, new_status) => old_status == new_status
     }
   })

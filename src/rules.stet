@@ -45,6 +45,12 @@ pub State is saved_state.Stored {
     )
     proved require kept_finds
 
+    kept_find_sweeps = tx.keeps_rule(
+      "a find only belongs to its finder's sweep of that place",
+      item_rules.finds_name_own_sweep(before, after),
+    )
+    proved require kept_find_sweeps
+
     kept_closing = tx.keeps_rule(
       "only a clerk closes or reopens a report",
       is_clerk or item_rules.only_finds_or_undoes(before, after, tx.user_id),
@@ -89,7 +95,7 @@ pub State is saved_state.Stored {
 
     kept_lists = tx.keeps_rule(
       "a sweep's list never changes, and it ends only once",
-      sweep_rules.only_ends_are_added(before, after),
+      sweep_rules.only_ends_are_added(before, after, tx.now),
     )
     proved require kept_lists
 

@@ -64,9 +64,15 @@ pub SweepIndexes is store.Indexes<Text, Sweep> {
       @listed.has(number) == ((old @listed).has(number) or sweep.list.has(number))
     }
 
-    // The rules count a place's searchers by these indexes, so they mustn't miss a sweep.
-    claim if sweep.end is none {
-      @underway_in.has(sweep.place_id) and @underway_by.has(sweep.searcher_id)
+    // The rules and the board find searchers by these, so they have just the sweeps under way.
+    claim every id: Text {
+      @underway_in.has(id)
+        == ((old @underway_in).has(id) or (sweep.end is none and sweep.place_id == id))
+    }
+
+    claim every id: Text {
+      @underway_by.has(id)
+        == ((old @underway_by).has(id) or (sweep.end is none and sweep.searcher_id == id))
     }
 
     for number in sweep.list { @listed.add(number) }

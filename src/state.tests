@@ -99,6 +99,10 @@ test "a sweep's list never changes, and it ends only once" {
   expect broken_rule("ann", db => _ = db.sweeps.update("anns", sweep => sweep.list.push(3))) == rule
   expect broken_rule("ann", db => db.sweeps.remove("anns")) == rule
 
+  backdated = End { outcome: :finished, at: now - 1m }
+  expect broken_rule("ann", db => _ = db.sweeps.update("anns", it => { it.end = backdated }))
+    == rule
+
   var left = sample_state()
   end_anns_sweep(edit left, :left)
   expect broken_rule("ann", from: left, db => end_anns_sweep(edit db, :finished)) == rule
@@ -120,8 +124,8 @@ test "each place has one searcher at a time, and each searcher one place" {
     == "each searcher has one place at a time"
 }
 
-fn found_by(finder_id: Str, sweep_id: Text? = none) -> Status {
-  :found(Find { place_id: "spa", spot: "", finder_id, sweep_id, at: now })
+fn found_by(finder_id: Str, sweep_id: Text? = none, place_id: Str = "spa") -> Status {
+  :found(Find { place_id, spot: "", finder_id, sweep_id, at: now })
 }
 
 fn set_status(edit db: State, status: Status, set_aside: List<Text> = ["anns"]) {
@@ -140,6 +144,29 @@ test "only a missing item is found, and in its finder's own name" {
   expect broken_rule("bo", db => set_status(edit db, found_by("ann"))) == rule
   expect broken_rule("cleo", from: found_by_bo(), db => set_status(edit db, found_by("cleo")))
     == rule
+}
+
+test "a find only belongs to its finder's sweep of that place" {
+  rule = "a find only belongs to its finder's sweep of that place"
+  at_the_pool = found_by("ann", "anns", "pool")
+  expect broken_rule("ann", db => set_status(edit db, at_the_pool, [])) is none
+  expect broken_rule("ann", db => set_status(edit db, found_by("ann", "anns", "spa"), [])) == rule
+  expect broken_rule("bo", db => set_status(edit db, found_by("bo", "anns", "pool"), [])) == rule
+
+  var swept = sample_state()
+  end_anns_sweep(edit swept, :finished)
+  expect broken_rule("ann", from: swept, db => set_status(edit db, at_the_pool, [])) == rule
+}
+
+test "only a clerk undoes a find that has no sweep under way" {
+  rule = "only a clerk closes or reopens a report"
+  expect broken_rule("bo", from: found_by_bo(), db => set_status(edit db, :missing)) == rule
+
+  var found = sample_state()
+  set_status(edit found, found_by("ann", "anns", "pool"), [])
+  expect broken_rule("bo", from: copy found, db => set_status(edit db, :missing, [])) == rule
+  end_anns_sweep(edit found, :finished)
+  expect broken_rule("ann", from: found, db => set_status(edit db, :missing, [])) == rule
 }
 
 test "only a clerk closes or reopens a report" {

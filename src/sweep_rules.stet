@@ -14,10 +14,13 @@ pub fn starts_are_honest(before: State, after: State, user_id: Str, now: Moment)
   })
 }
 
-pub fn only_ends_are_added(before: State, after: State) -> Bool {
+pub fn only_ends_are_added(before: State, after: State, now: Moment) -> Bool {
   after.sweeps.all_changes(before.sweeps, (_, old_sweep, new_sweep) => {
     was = old_sweep else return true
-    was.is_underway() and new_sweep is some(sweep) and sweep == Sweep { ..was, end: sweep.end }
+    was.is_underway()
+      and new_sweep is some(sweep)
+      and sweep == Sweep { ..was, end: sweep.end }
+      and sweep.end?.at == now
   })
 }
 
