@@ -6,6 +6,8 @@ import ./decisions { Standing }
 import ./hunt { Hunt }
 import ./hunts
 import ./item { Owner }
+import ./meaning
+import ./roles
 import ./state { State }
 import ./summaries { FindSummary, ItemSummary, LikelyPlace, SweepSummary }
 
@@ -30,8 +32,19 @@ pub data Desk {
 const latest_count = 8
 
 export query current(staff: Staff, db: State) -> Desk {
+  claim succeeds and every number: Int {
+    result.exhausted.any(it => it.item.number == number) == meaning.has_run_out(db, number)
+  }
+
+  claim succeeds and every number: Int {
+    result.found.any(it => it.item.number == number) == meaning.awaits_owner(db, number)
+  }
+
+  claim succeeds and result.exhausted.all_distinct(it => it.item.number)
+  claim succeeds and result.found.all_distinct(it => it.item.number)
+
   open = hunts.open(db)
-  exhausted = open.filter(hunt => hunt.is_exhausted())
+  exhausted = hunts.exhausted(db, open)
   latest = db.sweeps.all_by(it => it.ended).reversed().limit(latest_count).to_list()
   Desk {
     exhausted: exhausted.map(hunt => desk_item(db, staff, hunt)),
@@ -60,9 +73,24 @@ pub data Alert { number: Int, name: Text, stage: Stage }
 // One for each item on the desk's two lists. Every screen asks, so an attendant gets an empty list
 // and not a refusal.
 export query alerts(user: User, db: State) -> List<Alert> {
+  claim if roles.with_rank(user.role) is :attendant { succeeds and result.is_empty() }
+  claim succeeds and every it in result {
+    (it.stage is :exhausted and meaning.has_run_out(db, it.number))
+      or (it.stage is :found and meaning.awaits_owner(db, it.number))
+  }
+
+  claim succeeds and every number: Int {
+    if roles.with_rank(user.role) is not :attendant
+        and (meaning.has_run_out(db, number) or meaning.awaits_owner(db, number)) {
+      any it in result { it.number == number }
+    }
+  }
+
+  claim succeeds and result.all_distinct(it => it.number)
+
   if not access.is_clerk(user) { return [] }
 
-  waiting = hunts.open(db).filter(hunt => hunt.is_exhausted()) + hunts.awaiting_owner(db)
+  waiting = hunts.exhausted(db, hunts.open(db)) + hunts.awaiting_owner(db)
   waiting.map(hunt => Alert {
     number: hunt.number,
     name: hunt.item.report.name,

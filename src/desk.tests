@@ -114,3 +114,18 @@ test "correcting an item's name doesn't announce it again" {
     expect tab.has_text(css("h1"), "Hat") and tab.count(css(".toast")) == 0
   })
 }
+
+test "the earliest find is first at the desk, and a returned item isn't there" {
+  play(() => {
+    resort = open_resort()
+    for name in ["Hat", "Key", "Book", "Doll"] { _ = resort.lose(name, [resort.pool]) }
+    for number in [2, 4, 3, 1] {
+      resort.ann.send(Server.finds.report(number, resort.pool, ""))
+      wait(1m)
+    }
+
+    tab = resort.cleo.open_tab("/desk")
+    tab.click("Return Doll")
+    expect tab.texts(css(".found strong")) == ["Key", "Book", "Hat"]
+  })
+}

@@ -1,48 +1,110 @@
 // Reads hunts and sweeps from the store.
 import ./hunt { Hunt }
 import ./item { Item }
+import ./meaning
 import ./state { State }
 import ./sweep { Sweep }
 
-pub fn of(db: State, number: Int, take item: Item) -> Hunt {
-  claim result.number == number and identical(result.item, item)
-  claim every id, sweep in result.sweeps { db.sweeps.row(id) == sweep }
-  claim every id: Text {
-    if db.sweeps.row(id) is some(sweep) and sweep.list.has(number) { result.sweeps.has(id) }
+// Whether this hunt has only saved sweeps, and every one that had its item on the list.
+spec fn has_its_sweeps(db: State, hunt: Hunt) -> Bool {
+  (every id, sweep in hunt.sweeps { db.sweeps.row(id) == sweep }) and every id: Text {
+    if db.sweeps.row(id) is some(sweep) and sweep.list.has(hunt.number) { hunt.sweeps.has(id) }
   }
+}
+
+// Whether this hunt has the saved item, and all of its sweeps.
+pub spec fn is_whole(db: State, hunt: Hunt) -> Bool {
+  identical(db.items.row(hunt.number), some(hunt.item)) and has_its_sweeps(db, hunt)
+}
+
+// A whole hunt gives the answers that the saved rows do.
+pub proof fn answers_rightly(db: State, hunt: Hunt) {
+  require is_whole(db, hunt)
+
+  claim every id: Text {
+    hunt.has_tried(id) == meaning.is_tried(db, hunt.number, hunt.item, id)
+  }
+
+  claim every id: Text {
+    hunt.needs(id) == meaning.has_open_search(db, hunt.number, id)
+  }
+
+  claim hunt.is_exhausted() == meaning.has_run_out(db, hunt.number)
+}
+
+pub fn of(db: State, number: Int, take item: Item) -> Hunt {
+  claim result.number == number and identical(result.item, item) and has_its_sweeps(db, result)
 
   Hunt { number, item, sweeps: db.sweeps.all_with_key(it => it.listed, number).to_map() }
 }
 
-// A hunt for each item that's missing, oldest first.
-pub fn open(db: State) -> List<Hunt> {
-  claim every hunt in result {
-    db.items.row(hunt.number) == hunt.item and hunt.item.status is :missing
-  }
-
-  claim every number: Int {
-    if db.items.row(number)?.status == :missing {
-      any hunt in result { hunt.number == number }
+// Whether these are one whole hunt for each item that's missing, oldest first.
+pub spec fn are_all_open(db: State, open: [Hunt]) -> Bool {
+  (every hunt in open { is_whole(db, hunt) and hunt.item.status is :missing })
+    and open.all_distinct(hunt => hunt.number)
+    and (every i in 1..open.size { open[i - 1].number < open[i].number })
+    and every number: Int {
+      if meaning.is_missing(db, number) {
+        any hunt in open { hunt.number == number }
+      }
     }
-  }
+}
+
+pub fn open(db: State) -> List<Hunt> {
+  claim are_all_open(db, result)
 
   missing = db.items.all_with_key(it => it.missing, true).to_list()
   missing.map(((number, item)) => of(db, number, item))
 }
 
+// Those of the open hunts that have run out of places.
+pub fn exhausted(db: State, open: [Hunt]) -> List<Hunt> {
+  proved require are_all_open(db, open)
+  claim every hunt in result { hunt.is_exhausted() and meaning.has_run_out(db, hunt.number) }
+  claim result.all_distinct(hunt => hunt.number)
+  claim every number: Int {
+    if meaning.has_run_out(db, number) {
+      any hunt in result { hunt.number == number }
+    }
+  }
+
+  prove every hunt in open { hunt.is_exhausted() == meaning.has_run_out(db, hunt.number) } by {
+    answers_rightly(db, hunt)
+  }
+
+  open.filter(hunt => hunt.is_exhausted())
+}
+
 // The same for each item that has been found and not yet returned, with the earliest find first.
 pub fn awaiting_owner(db: State) -> List<Hunt> {
-  db.items.all_by(it => it.awaiting_owner).to_list().map(((number, item)) => of(db, number, item))
+  claim every hunt in result { is_whole(db, hunt) and hunt.item.status is :found(_) }
+  claim result.all_distinct(hunt => hunt.number)
+  claim every number: Int {
+    if meaning.awaits_owner(db, number) {
+      any hunt in result { hunt.number == number }
+    }
+  }
+
+  found = db.items.all_with_key(it => it.awaiting_owner, true).to_list()
+  found
+    .map(((number, item)) => of(db, number, item))
+    .sorted_by(hunt => hunt.item.find()?.at else hunt.item.reported_at)
 }
 
 // Whether this item has an open search in this place.
 pub fn is_needed(db: State, number: Int, place_id: Str) -> Bool {
+  claim result == meaning.has_open_search(db, number, place_id)
+
   db.items.get(number) is some(item) and of(db, number, item).needs(place_id)
 }
 
 // The list that someone would receive if they claimed this place now.
 pub fn list_for(db: State, place_id: Str) -> List<Int> {
-  claim every number: Int { result.has(number) == is_needed(db, number, place_id) }
+  claim every number: Int {
+    result.has(number) == meaning.has_open_search(db, number, place_id)
+  }
+
+  claim result.all_distinct(number => number)
 
   missing = db.items.all_with_key(it => it.missing, true).keys()
   missing.filter(number => is_needed(db, number, place_id))

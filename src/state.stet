@@ -38,14 +38,14 @@ pub PlaceIndexes is store.Indexes<Text, Place> {
 
 pub data ItemIndexes {
   missing: store.Index<Bool>,
-  awaiting_owner: store.Index<Moment>,  // when it was found, until its report is closed
-  found_on: store.Index<Text>,          // the sweep that found it
+  awaiting_owner: store.Index<Bool>,
+  found_on: store.Index<Text>,  // the sweep that found it
 }
 
 pub ItemIndexes is store.Indexes<Int, Item> {
   fn add_keys(edit self, _number: Int, item: Item) {
     @missing.add(item.is_missing())
-    if item.status is :found(find) { @awaiting_owner.add(find.at) }
+    if item.status is :found(_) { @awaiting_owner.add(true) }
     if item.find()?.sweep_id is some(id) { @found_on.add(id) }
   }
 }

@@ -1,0 +1,36 @@
+// What the words in NOTES.md mean, in terms of the saved rows alone. The queries' claims are stated
+// in these, so don't call a Hunt or an index from here, or one slip would change both.
+import ./item { Item }
+import ./state { State }
+
+pub spec fn is_missing(db: State, number: Int) -> Bool { db.items.row(number)?.status == :missing }
+
+// Whether this place has a sweep that counts for the item.
+pub spec fn is_tried(db: State, number: Int, item: Item, place_id: Str) -> Bool {
+  any id: Text {
+    db.sweeps.row(id) is some(sweep)
+      and sweep.place_id == place_id
+      and sweep.end?.outcome == :finished
+      and sweep.list.has(number)
+      and sweep.started_at >= item.report.last_seen
+      and not item.set_aside.has(id)
+  }
+}
+
+pub spec fn has_open_search(db: State, number: Int, place_id: Str) -> Bool {
+  db.items.row(number) is some(item)
+    and item.status is :missing
+    and item.report.place_ids.has(place_id)
+    and not is_tried(db, number, item, place_id)
+}
+
+// Whether the item is still missing after every likely place has been tried.
+pub spec fn has_run_out(db: State, number: Int) -> Bool {
+  db.items.row(number) is some(item)
+    and item.status is :missing
+    and every place_id in item.report.place_ids { is_tried(db, number, item, place_id) }
+}
+
+pub spec fn awaits_owner(db: State, number: Int) -> Bool {
+  db.items.row(number) is some(item) and item.status is :found(_)
+}
