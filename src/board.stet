@@ -2,6 +2,8 @@
 import server/backend { User }
 import ./hunt { Hunt }
 import ./hunts
+import ./meaning
+import ./place { name_key }
 import ./ranking { Prospect }
 import ./state { State }
 import ./summaries { ItemSummary, PlaceSummary, SweepSummary }
@@ -26,8 +28,40 @@ pub data Board { ranked: List<RankedPlace>, underway: List<Underway>, clear: Lis
 const preview_size = 6
 
 export query current(user: User, db: State) -> Board {
+  claim succeeds and every it in result.ranked {
+    meaning.is_free(db, it.place.id)
+      and 0 < it.searches == meaning.open_searches(db, it.place.id).size
+  }
+
+  claim succeeds and every i in 1..result.ranked.size {
+    result.ranked[i - 1].searches >= result.ranked[i].searches
+  }
+
+  claim succeeds and result.ranked.all_distinct(it => it.place.id)
+
+  // No search is stranded in a free place that the board leaves out, or shows as clear.
+  claim succeeds and every id: Text, number: Int {
+    if meaning.is_free(db, id) and meaning.has_open_search(db, number, id) {
+      result.ranked.any(it => it.place.id == id) and not result.clear.any(it => it.id == id)
+    }
+  }
+
   open = hunts.open(db)
-  free_ids = db.places.all_by(it => it.name).keys().filter(id => hunts.sweep_in(db, id) is none)
+  free_ids = free_places(db)
+  prove every id in free_ids {
+    open.count(hunt => hunt.needs(id)) == meaning.open_searches(db, id).size
+  } by {
+    hunts.counts_rightly(db, open, id)
+  }
+
+  prove every hunt in open {
+    every id: Text {
+      hunt.needs(id) == meaning.has_open_search(db, hunt.number, id)
+    }
+  } by {
+    hunts.answers_rightly(db, hunt)
+  }
+
   prospects = ranking.rank(free_ids, open)
   clear_ids = free_ids.filter(id => {
     db.places.get(id)?.is_retired == false and not prospects.any(it => it.place_id == id)
@@ -38,6 +72,15 @@ export query current(user: User, db: State) -> Board {
     underway: underway(db, user.id, open),
     clear: clear_ids.map(id => summaries.place(db, id)),
   }
+}
+
+// In order of name.
+fn free_places(db: State) -> List<Text> {
+  claim every id: Text { result.has(id) == meaning.is_free(db, id) }
+  claim result.all_distinct(id => id)
+
+  free_ids = db.places.all().keys().filter(id => hunts.sweep_in(db, id) is none)
+  free_ids.sorted_by(id => name_key(summaries.place(db, id).name))
 }
 
 fn ranked_place(db: State, prospect: Prospect, open: [Hunt]) -> RankedPlace {

@@ -41,8 +41,9 @@ pub fn of(db: State, number: Int, take item: Item) -> Hunt {
 // Whether these are one whole hunt for each item that's missing, oldest first.
 pub spec fn are_all_open(db: State, open: [Hunt]) -> Bool {
   (every hunt in open { is_whole(db, hunt) and hunt.item.status is :missing })
-    and open.all_distinct(hunt => hunt.number)
-    and (every i in 1..open.size { open[i - 1].number < open[i].number })
+    and (every j in 0..open.size {
+      every i in 0..j { open[i].number < open[j].number }
+    })
     and every number: Int {
       if meaning.is_missing(db, number) {
         any hunt in open { hunt.number == number }
@@ -55,6 +56,27 @@ pub fn open(db: State) -> List<Hunt> {
 
   missing = db.items.all_with_key(it => it.missing, true).to_list()
   missing.map(((number, item)) => of(db, number, item))
+}
+
+// Counting the open hunts that need a place counts each of its open searches once.
+pub proof fn counts_rightly(db: State, open: [Hunt], place_id: Str) {
+  require are_all_open(db, open)
+
+  claim open.count(hunt => hunt.needs(place_id)) == meaning.open_searches(db, place_id).size
+
+  prove every hunt in open {
+    hunt.needs(place_id) == meaning.has_open_search(db, hunt.number, place_id)
+  } by {
+    answers_rightly(db, hunt)
+  }
+
+  needy = open.filter(hunt => hunt.needs(place_id)).map(hunt => hunt.number)
+  searches = meaning.open_searches(db, place_id)
+  prove every number in needy { searches.has(number) }
+  prove every number in searches { needy.has(number) }
+  prove needy.strictly_sorted((a, b) => a < b)
+  prove searches.strictly_sorted((a, b) => a < b)
+  same_members_sorted(needy, searches, (a, b) => a < b)
 }
 
 // Those of the open hunts that have run out of places.

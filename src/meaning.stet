@@ -34,3 +34,15 @@ pub spec fn has_run_out(db: State, number: Int) -> Bool {
 pub spec fn awaits_owner(db: State, number: Int) -> Bool {
   db.items.row(number) is some(item) and item.status is :found(_)
 }
+
+// The items that have an open search in this place, oldest first.
+pub spec fn open_searches(db: State, place_id: Str) -> [Int] {
+  db.items.entries().map(row => row.0).filter(number => has_open_search(db, number, place_id))
+}
+
+// Whether this is one of the resort's places, and nobody is searching it.
+pub spec fn is_free(db: State, place_id: Str) -> Bool {
+  db.places.row(place_id) is not none and every id: Text {
+    if db.sweeps.row(id) is some(sweep) and sweep.end is none { sweep.place_id != place_id }
+  }
+}

@@ -8,6 +8,7 @@ pub data Prospect { place_id: Text, numbers: List<Int>, urgent: Size }
 // `open` has the oldest report first. Places that tie in every way stay in the order given.
 pub fn rank(place_ids: [Text], open: [Hunt]) -> List<Prospect> {
   claim every i in 1..result.size { result[i - 1].numbers.size >= result[i].numbers.size }
+  claim if place_ids.all_distinct(id => id) { result.all_distinct(it => it.place_id) }
   claim every it in result {
     place_ids.has(it.place_id)
       and it.numbers.size == open.count(hunt => hunt.needs(it.place_id))
