@@ -27,6 +27,15 @@ pub fn closed_reports_only_reopen(before: State, after: State) -> Bool {
   })
 }
 
+// A search in a place that doesn't exist would be on no board, and could never run out.
+pub fn places_are_real(before: State, after: State) -> Bool {
+  after.items.all_new_values(
+    before.items,
+    item => item.report.place_ids,
+    ids => { ids.all(id => after.places.has(id)) },
+  )
+}
+
 pub fn were_seen_by(before: State, after: State, now: Moment) -> Bool {
   after.items.all_new_values(before.items, item => item.report.last_seen, at => at <= now)
 }

@@ -4,6 +4,7 @@ import ./access
 import ./decisions { Standing }
 import ./history { Story }
 import ./item { Owner }
+import ./meaning
 import ./state { State }
 import ./summaries { FindSummary, ItemSummary, LikelyPlace, PlaceSummary }
 
@@ -19,6 +20,18 @@ pub data ItemPage {
 }
 
 export query one(user: User, db: State, number: Int) -> ItemPage {
+  claim succeeds == (db.items.row(number) is not none)
+  claim if succeeds {
+    (result.item.stage is :exhausted) == meaning.has_run_out(db, number)
+  }
+
+  // A guest is never told that a place has been searched when no sweep of it counts.
+  claim if succeeds and db.items.row(number) is some(item) {
+    every it in result.places {
+      if it.progress is :tried(_) { meaning.is_tried(db, number, item, it.place.id) }
+    }
+  }
+
   hunt = access.hunt(db, number)
   ItemPage {
     item: summaries.item(hunt),

@@ -46,3 +46,13 @@ pub spec fn is_free(db: State, place_id: Str) -> Bool {
     if db.sweeps.row(id) is some(sweep) and sweep.end is none { sweep.place_id != place_id }
   }
 }
+
+// Whether this sweep's searcher should be looking for the item now.
+pub spec fn is_on_list(db: State, number: Int, sweep_id: Str) -> Bool {
+  db.sweeps.row(sweep_id) is some(sweep)
+    and db.items.row(number) is some(item)
+    and sweep.end is none
+    and sweep.list.has(number)
+    and item.status is :missing
+    and not item.set_aside.has(sweep_id)
+}

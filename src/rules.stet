@@ -119,5 +119,11 @@ pub State is saved_state.Stored {
       sweep_rules.one_for_each_searcher(before, after),
     )
     proved require kept_one_place
+
+    kept_real_places = checks.keeps_rule(
+      "each likely place is one of the resort's",
+      item_rules.places_are_real(before, after),
+    )
+    proved require kept_real_places
   }
 }

@@ -246,3 +246,10 @@ test "a closed report can only be put back as it was" {
   expect broken_rule("cleo", from: copy sample, db => db.owners.put(2, lind)) is none
   expect broken_rule("cleo", from: sample, db => db.owners.put(1, lind)) == rule
 }
+
+test "each likely place is one of the resort's" {
+  var hat = item_called("Hat")
+  hat.report.place_ids = ["pool", "attic"]
+  expect broken_rule("cleo", db => db.items.put(each(2, 3), hat))
+    == "each likely place is one of the resort's"
+}

@@ -92,6 +92,9 @@ pub fn likely_places(db: State, hunt: Hunt) -> List<LikelyPlace> {
 }
 
 fn progress(db: State, hunt: Hunt, place_id: Str) -> Progress {
+  claim (result is :tried(_))
+    == (hunt.has_tried(place_id) and hunt.item.find()?.place_id != place_id)
+
   if hunt.item.find()?.place_id == place_id { return :found_here }
   for id, saved in hunt.sweeps {
     if saved.place_id == place_id and hunt.counts(id, saved) { return :tried(sweep(db, id, saved)) }

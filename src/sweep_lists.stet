@@ -3,6 +3,7 @@ import server/backend { User }
 import ./access
 import ./hunt { Hunt }
 import ./hunts
+import ./meaning
 import ./state { State }
 import ./summaries { ItemSummary, SweepSummary }
 import ./sweep { Sweep }
@@ -32,14 +33,17 @@ pub data SweepPage {
 export query mine(user: User, db: State) -> Text? { hunts.sweep_by(db, user.id)?.0 }
 
 export query one(user: User, db: State, id: Text) -> SweepPage {
+  claim if succeeds {
+    every number: Int {
+      result.lines.any(it => it.item.number == number and it.mark is :to_find)
+        == meaning.is_on_list(db, number, id)
+    }
+  }
+
   sweep = access.sweep(db, id)
   lucky_finds =
     db.items.all_with_key(it => it.found_on, id).keys().filter(it => not sweep.list.has(it))
-  lines = (sweep.list + lucky_finds).map(number => {
-    hunt = access.hunt(db, number)
-    Line { item: summaries.item(hunt), mark: mark(db, user, hunt, id, sweep) }
-  })
-
+  lines = (sweep.list + lucky_finds).map(number => line_for(db, user, number, id, sweep))
   later = hunts.open(db).count(hunt => hunt.awaits_sweep_of(sweep.place_id))
   both_are_free = hunts.sweep_in(db, sweep.place_id) is none and hunts.sweep_by(db, user.id) is none
   is_mine = sweep.searcher_id == user.id
@@ -52,6 +56,16 @@ export query one(user: User, db: State, id: Text) -> SweepPage {
     may_take_back: sweep.is_underway() and not is_mine and access.is_clerk(user),
     may_sweep_again: is_mine and later > 0 and both_are_free,
   }
+}
+
+fn line_for(db: State, user: User, number: Int, id: Str, sweep: Sweep) -> Line {
+  claim if succeeds { result.item.number == number }
+  claim if succeeds and db.sweeps.row(id) == sweep {
+    (result.mark is :to_find) == meaning.is_on_list(db, number, id)
+  }
+
+  hunt = access.hunt(db, number)
+  Line { item: summaries.item(hunt), mark: mark(db, user, hunt, id, sweep) }
 }
 
 fn mark(db: State, user: User, hunt: Hunt, id: Str, sweep: Sweep) -> Mark {
