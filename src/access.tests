@@ -1,7 +1,8 @@
-import calls { Seen }
+import calls { Edit, Seen }
 import server/access_test { Customer }
-import server/scenarios { TestClient, anonymous }
+import server/scenarios { Reply, TestClient, anonymous }
 import server/two_worlds
+import ../share/stage { Stage }
 import ./account { joined, signed_in }
 import ./decisions { Standing }
 import ./main { play }
@@ -9,8 +10,10 @@ import ./item { Owner }
 import ./people { invited }
 import ./place { PlaceDetails }
 import ./reports { Entry }
-import ./resort { entry_for, open_resort }
+import ./resort { entry_for, open_resort, Resort }
 import ./places
+import ./finds
+import ./sweeps
 
 // This fails if a user can see or change what's another's, or use what's only for staff. It finds
 // each export by itself.
@@ -52,6 +55,79 @@ test "nothing that an attendant reads or does tells them whose an item is" with 
     )
     try_decisions([resort.ann, anonymous()])
   })
+}
+
+test "nor does anything that's said of an item later in its life" with scenarios {
+  set_time_limit(5m)
+  two_worlds.run(play, worlds => {
+    resort = open_resort()
+
+    // One guest has lost everything, or else each item has its own, in another order.
+    _ = worlds.secretly_either(
+      owner: resort.cleo,
+      outsiders: [resort.ann, resort.bo, anonymous()],
+      () => report_items(resort, _ => Owner { name: "Mrs Okafor", room: "214" }),
+      () => report_items(resort, n => Owner {
+        name: "Mr Lind {9 - n}",
+        room: "{n}",
+        contact: "555 010{n}",
+        notes: "A red lining",
+      }),
+    )
+    take_items_through_every_stage(resort)
+    try_decisions([resort.ann, anonymous()])
+  })
+}
+
+// Items 1 to 9 may be at the pool, and the last three at the spa too.
+fn report_items(resort: Resort, owner_of: fn(Int) -> Owner) -> Reply {
+  for n in 1..=9 {
+    place_ids: List<Text> = if n < 7 { [resort.pool] } else { [resort.pool, resort.spa] }
+    entry = Entry { ..entry_for("Hat {n}", place_ids), owner: owner_of(n) }
+    _ = resort.cleo.send(Server.reports.add(entry))
+  }
+
+  resort.cleo.post_call(Server.reports.entry(1))
+}
+
+// This leaves an item at each stage, and each kind of line in some history. Ann ends in the middle
+// of a sweep, with a find that she can still undo.
+fn take_items_through_every_stage(resort: Resort) {
+  (cleo, ann, bo) = (resort.cleo, resort.ann, resort.bo)
+  was = cleo.send(Server.reports.entry(7))
+  var renamed = copy was
+  renamed.report.name = "Cap"
+  _ = cleo.send(Server.reports.update(7, Edit.of(was, renamed), false))
+  var moved = copy renamed
+  moved.owner.room += "b"
+  _ = cleo.send(Server.reports.update(7, Edit.of(renamed, moved), false))
+
+  bo.send(Server.sweeps.leave(bo.send(Server.sweeps.start(resort.pool))))
+  pool = bo.send(Server.sweeps.start(resort.pool))
+  for n in 1..=4 { bo.send(Server.finds.report(n, resort.pool, "On a lounger")) }
+  bo.send(Server.finds.undo(4))
+  bo.send(Server.sweeps.finish(pool, "Very busy"))
+
+  cleo.send(Server.decisions.close(resort.seen(1), :returned))
+  cleo.send(Server.decisions.close(resort.seen(2), :uncollected))
+  cleo.send(Server.decisions.reject_find(resort.seen(3)))
+  cleo.send(Server.decisions.close(resort.seen(5), :not_found))
+  cleo.send(Server.decisions.close(resort.seen(6), :withdrawn))
+  cleo.send(Server.decisions.reopen(resort.seen(6)))
+  cleo.send(Server.decisions.close(resort.seen(6), :withdrawn))
+  cleo.send(Server.decisions.look_again(resort.seen(7), resort.pool))
+  cleo.send(Server.decisions.look_again(resort.seen(7), none))
+
+  _ = ann.send(Server.sweeps.start(resort.spa))
+  ann.send(Server.finds.report(8, resort.spa, "In the sauna"))
+  bo.send(Server.finds.report(9, resort.beach, ""))
+  stages = List.filled_by(9, i => resort.seen(i + 1).value.stage)
+  expect Stage.all.all(stage => stages.has(stage))
+
+  // A refusal names what stands in the way, so ask for one about each item that isn't missing.
+  for n in [1, 2, 5, 6, 8, 9] {
+    expect ann.send(Server.finds.report(n, resort.spa, "")) fails _
+  }
 }
 
 // two_worlds can't make up a Seen, so the scenes send these calls themselves.

@@ -1,20 +1,15 @@
 import server/scenarios
 import ./finds
-import ./items
 import ./main { play }
 import ./resort { open_resort, Resort }
 import ./sweeps
 
 with scenarios
 
-fn seen(resort: Resort, number: Int) -> Seen<Standing> {
-  Seen.of(resort.cleo.send(Server.items.one(number)).standing)
-}
-
-fn stage(resort: Resort, number: Int) -> Stage { seen(resort, number).value.stage }
+fn stage(resort: Resort, number: Int) -> Stage { resort.seen(number).value.stage }
 
 fn close_as(resort: Resort, number: Int, closing: Closing) {
-  resort.cleo.send(Server.decisions.close(seen(resort, number), closing))
+  resort.cleo.send(Server.decisions.close(resort.seen(number), closing))
 }
 
 test "a report is only closed as not found once every likely place has been tried" {
@@ -29,7 +24,7 @@ test "a report is only closed as not found once every likely place has been trie
     close_as(resort, hat, :not_found)
     expect resort.ann.send(Server.finds.report(hat, resort.pool, "")) fails e
       and e.message == "That report has been closed. Take what you found to the desk."
-    resort.cleo.send(Server.decisions.reopen(seen(resort, hat)))
+    resort.cleo.send(Server.decisions.reopen(resort.seen(hat)))
     expect stage(resort, hat) is :exhausted
   })
 }
@@ -46,7 +41,7 @@ test "only what has been found is returned, and reopening puts it back at the de
       and e.message == "That item is no longer missing."
     close_as(resort, hat, closing)
     expect stage(resort, hat).name == closing.name
-    resort.cleo.send(Server.decisions.reopen(seen(resort, hat)))
+    resort.cleo.send(Server.decisions.reopen(resort.seen(hat)))
     expect stage(resort, hat) is :found
   })
 }
@@ -60,7 +55,7 @@ test "after a wrong find, earlier sweeps still count, but the finder's doesn't" 
     resort.bo.send(Server.finds.report(hat, resort.spa, ""))
     is_rejected_first = each(true, false)
     if not is_rejected_first { resort.bo.send(Server.sweeps.finish(spa, "")) }
-    resort.cleo.send(Server.decisions.reject_find(seen(resort, hat)))
+    resort.cleo.send(Server.decisions.reject_find(resort.seen(hat)))
     if is_rejected_first { resort.bo.send(Server.sweeps.finish(spa, "")) }
     expect resort.waiting_places() == ["Spa"]
   })
@@ -73,7 +68,7 @@ test "a sweep that was under way when a report was withdrawn doesn't count once 
     pool = resort.bo.send(Server.sweeps.start(resort.pool))
     close_as(resort, hat, :withdrawn)
     resort.bo.send(Server.sweeps.finish(pool, ""))
-    resort.cleo.send(Server.decisions.reopen(seen(resort, hat)))
+    resort.cleo.send(Server.decisions.reopen(resort.seen(hat)))
     expect resort.waiting_places() == ["Pool deck"]
   })
 }
@@ -83,11 +78,11 @@ test "another look covers one place or all, and leaves other items alone" {
     resort = open_resort()
     (hat, key) = (resort.lose("Hat", [resort.pool, resort.spa]), resort.lose("Key", [resort.pool]))
     for place in [copy resort.pool, copy resort.spa] { resort.sweep(place) }
-    resort.cleo.send(Server.decisions.look_again(seen(resort, hat), resort.pool))
+    resort.cleo.send(Server.decisions.look_again(resort.seen(hat), resort.pool))
     expect resort.waiting_places() == ["Pool deck"] and stage(resort, key) is :exhausted
-    resort.cleo.send(Server.decisions.look_again(seen(resort, hat), none))
+    resort.cleo.send(Server.decisions.look_again(resort.seen(hat), none))
     expect resort.waiting_places() == ["Pool deck", "Spa"]
-    expect resort.cleo.send(Server.decisions.look_again(seen(resort, hat), resort.beach)) fails e
+    expect resort.cleo.send(Server.decisions.look_again(resort.seen(hat), resort.beach)) fails e
       and e.message == "That isn't one of the item's likely places."
   })
 }
@@ -97,7 +92,7 @@ test "a clerk who is looking at an old find can't return a newer one" {
     resort = open_resort()
     hat = resort.lose("Hat", [resort.pool])
     resort.ann.send(Server.finds.report(hat, resort.pool, ""))
-    first_find = seen(resort, hat)
+    first_find = resort.seen(hat)
     resort.cleo.send(Server.decisions.reject_find(first_find))
     resort.bo.send(Server.finds.report(hat, resort.spa, ""))
     expect resort.cleo.send(Server.decisions.close(first_find, :returned)) fails e
@@ -108,7 +103,7 @@ test "a clerk who is looking at an old find can't return a newer one" {
 test "an attendant can't make any of the clerk's decisions" {
   play(() => {
     resort = open_resort()
-    hat = seen(resort, resort.lose("Hat", [resort.pool]))
+    hat = resort.seen(resort.lose("Hat", [resort.pool]))
     for call in [
       Server.decisions.close(hat, :withdrawn),
       Server.decisions.reopen(hat),

@@ -8,7 +8,6 @@ import ./board
 import ./decisions { Standing }
 import ./desk
 import ./finds
-import ./items
 import ./main { play }
 import ./reports
 import ./resort { open_resort, Resort }
@@ -60,9 +59,7 @@ fn World.needy(self, place: Str) -> List<Int> {
   needy
 }
 
-fn World.seen(self, i: Int) -> Seen<Standing> {
-  Seen.of(@resort.cleo.send(Server.items.one(i + 1)).standing)
-}
+fn World.seen(self, i: Int) -> Seen<Standing> { @resort.seen(i + 1) }
 
 // Sends a call, expects it to be accepted just if the model allows it, and returns whether it was.
 fn attempt(client: TestClient, call: ExportCall<()>, is_allowed: Bool) -> Bool {

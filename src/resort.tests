@@ -1,6 +1,9 @@
 // A small resort for scenes to start from.
+import calls { Seen }
 import server/scenarios { TestClient }
 import ./account { joined }
+import ./decisions { Standing }
+import ./items
 import ./item { Owner, Report }
 import ./people { invited }
 import ./place { PlaceDetails }
@@ -47,6 +50,11 @@ pub fn Resort.lose(self, name: Str, place_ids: List<Text>, is_urgent: Bool = fal
 // Has Ann search a place from start to finish, and find nothing.
 pub fn Resort.sweep(self, place_id: Str) {
   @ann.send(Server.sweeps.finish(@ann.send(Server.sweeps.start(place_id)), ""))
+}
+
+// An item as Cleo sees it now, for a decision about it.
+pub fn Resort.seen(self, number: Int) -> Seen<Standing> {
+  Seen.of(@cleo.send(Server.items.one(number)).standing)
 }
 
 // The names of the places that are ranked on the board.
