@@ -49,11 +49,12 @@ pub fn for_clerks(take details: Owner) -> Private<SavedOwner> {
   Private(desk, SavedOwner { owner: details })
 }
 
-// The only way to see whose an item is. `rank` is the caller's, and an attendant gets none.
-pub fn owner(db: State, rank: Int, number: Int) -> Owner? {
-  claim if roles.with_rank(rank) is :attendant { result is none }
+// The only way to see whose an item is. Only signing in makes a User, so no code can pass for a
+// clerk.
+pub fn owner(db: State, user: User, number: Int) -> Owner? {
+  claim if roles.with_rank(user.role) is :attendant { result is none }
 
-  if rank < Role.clerk.rank() { return none }
+  if not is_clerk(user) { return none }
   stored = try db.owners.get(number)
   stored.read(private_rows.read_as(desk))?.owner
 }

@@ -62,7 +62,7 @@ fn desk_item(db: State, staff: Staff, hunt: Hunt) -> DeskItem {
   DeskItem {
     item: summaries.item(hunt),
     standing: decisions.standing(db, hunt),
-    owner: access.owner(db, staff.role, hunt.number),
+    owner: access.owner(db, User.of_staff(staff), hunt.number),
     places: summaries.likely_places(db, hunt),
     find: hunt.item.find().map(find => summaries.find(db, find)),
   }

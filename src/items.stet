@@ -39,7 +39,7 @@ export query one(user: User, db: State, number: Int) -> ItemPage {
     places: summaries.likely_places(db, hunt),
     find: hunt.item.find().map(find => summaries.find(db, find)),
     history: history.of(db, hunt),
-    owner: access.owner(db, user.role, number),
+    owner: access.owner(db, user, number),
     all_places: db.places.all_by(it => it.name).keys().map(id => summaries.place(db, id)),
   }
 }

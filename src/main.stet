@@ -13,12 +13,27 @@ import server/http
 import server/private_rows
 import server/saved_state
 import ./access
+import ./desk
+import ./items
 import ./people
+import ./privacy
+import ./register
+import ./reports
 import ./routes
 import ./state { database }
 
 // Only access.owner can look at a guest's saved details.
 claim never uses private_rows.read_as except [access.owner]
+
+// Of the mutations, only the one that edits a report reads them, so no other can copy them into
+// something that attendants see.
+claim never uses access.owner except [
+  desk.current,
+  items.one,
+  register.page,
+  reports.entry,
+  reports.update,
+]
 
 fn main() {
   system.private_file_modes()  // so that this machine's other users can't read what it saves

@@ -17,7 +17,7 @@ pub Listing is fields.Fields
 
 export query page(user: User, db: State, query: Query) -> ServerPage<Listing> {
   (words, stages) = (query.search_words(), query.filter_values("stage"))
-  var found = db.items.all().map(row => listing(db, user, row.key(), row.value()))
+  var found = db.items.all().to_list().map(((number, item)) => listing(db, user, number, item))
   found.retain(it => (stages.is_empty() or stages.has(it.item.stage.name)) and has_words(it, words))
 
   order = query.order("-number")
@@ -36,7 +36,7 @@ export query page(user: User, db: State, query: Query) -> ServerPage<Listing> {
 fn listing(db: State, user: User, number: Int, take item: Item) -> Listing {
   hunt = hunts.of(db, number, item)
   place_ids = hunt.item.report.place_ids
-  owner = access.owner(db, user.role, number)
+  owner = access.owner(db, user, number)
   Listing {
     item: summaries.item(hunt),
     tried: place_ids.count(id => hunt.has_tried(id) or hunt.item.find()?.place_id == id),

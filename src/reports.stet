@@ -1,6 +1,6 @@
 // Recording what's missing, which is the clerk's job.
 import calls { Edit }
-import server/backend { Staff, Tx }
+import server/backend { Staff, Tx, User }
 import ./access
 import ./history
 import ./item { Item, Owner, Report }
@@ -11,6 +11,11 @@ pub data Entry { report: Report, owner: Owner }
 
 // Returns the item's number, which is short enough to write on a tag.
 export mutation add(_: Staff, edit db: State, edit tx: Tx, entry: Entry) -> Int {
+  // The item, which attendants see, has the report and nothing from the owner's part of the form.
+  claim if succeeds {
+    db.items.row(result) == Item { report: entry.report, reported_at: tx.now }
+  }
+
   check_report(db, entry.report, tx.now, already_chosen: [])
   number = db.items.size() + 1
   history.add(edit db, tx, number, Item { report: entry.report, reported_at: tx.now })
@@ -49,7 +54,7 @@ export mutation update(
 
 fn saved_entry(db: State, staff: Staff, number: Int) -> Entry {
   report = access.item(db, number).report
-  owner = access.owner(db, staff.role, number) else panic("every item has an owner")
+  owner = access.owner(db, User.of_staff(staff), number) else panic("every item has an owner")
   Entry { report, owner }
 }
 
