@@ -2,11 +2,11 @@
 import calls
 import server/backend { Tx }
 import ./access
-import ./account { name_of }
 import ./history
 import ./hunts
 import ./item { Find, Item }
 import ./place { Note }
+import ./signatures
 import ./state { State }
 
 // The item needn't be on the finder's list, since things turn up where nobody expected them.
@@ -16,7 +16,8 @@ export mutation report(edit db: State, edit tx: Tx, number: Int, place_id: Text,
   if not hunt.item.is_missing() { fail calls.invalid(why_not_missing(db, hunt.item)) }
 
   sweep_id = own_sweep_in(db, tx.user_id, place_id)
-  find = Find { place_id, spot, finder_id: tx.user_id, sweep_id, at: tx.now }
+  signature = signatures.current(db, tx.user_id, place_id)
+  find = Find { place_id, spot, finder_id: tx.user_id, sweep_id, at: tx.now, signature }
   history.save(edit db, tx, number, hunt.called_off(:found(find)), :found(find))
 }
 
@@ -39,6 +40,6 @@ fn own_sweep_in(db: State, searcher_id: Str, place_id: Str) -> Text? {
 
 fn why_not_missing(db: State, item: Item) -> Text {
   find = item.find() else return "That report has been closed. Take what you found to the desk."
-  place = access.place(db, find.place_id).details.name
-  "{name_of(db, find.finder_id)} already found that in {place}. Take yours to the desk as well."
+  signed = signatures.on_find(db, find)
+  "{signed.person} already found that in {signed.place}. Take yours to the desk as well."
 }

@@ -1,10 +1,10 @@
 // Each item's history, which answers a guest who asks what has been done.
 import server/backend { Tx }
-import ./account { name_of }
 import ./hunt { Hunt }
 import ./item { Event, Happening, Item }
+import ./signature { Signature }
+import ./signatures
 import ./state { State }
-import ./summaries
 import ./sweep { Sweep }
 
 pub fn add(edit db: State, tx: Tx, number: Int, take item: Item) {
@@ -20,7 +20,8 @@ pub fn save(edit db: State, tx: Tx, number: Int, take item: Item, take what: Hap
 
 fn record(edit db: State, tx: Tx, number: Int, take what: Happening) {
   position = db.events.count_under(number)
-  db.events.insert((number, position), Event { what, user_id: tx.user_id, at: tx.now })
+  signature = signatures.current(db, tx.user_id, what.place_id())
+  db.events.insert((number, position), Event { what, user_id: tx.user_id, at: tx.now, signature })
 }
 
 // `note` is in the person's own words, and may be blank.
@@ -37,15 +38,16 @@ pub fn of(db: State, hunt: Hunt) -> List<Story> {
 }
 
 fn event_story(db: State, event: Event) -> Story {
+  Signature { person, place } = signatures.on_event(db, event)
   deed: Text = match event.what {
     :reported => "took the report"
     :edited(false) => "edited the report"
     :edited(true) => "changed what to look for, so every place needed a new search"
-    :found(find) => "found it in {summaries.place(db, find.place_id).name}"
+    :found(_) => "found it in {place}"
     :find_undone => "undid the find"
     :find_rejected => "said that it was the wrong item"
     :another_look(none) => "asked for another look everywhere"
-    :another_look(some(id)) => "asked for another look in {summaries.place(db, id).name}"
+    :another_look(some(_)) => "asked for another look in {place}"
     :closed(:returned) => "returned it to its owner"
     :closed(:uncollected) => "closed the report, since nobody collected it"
     :closed(:not_found) => "closed the report as not found"
@@ -54,20 +56,20 @@ fn event_story(db: State, event: Event) -> Story {
   }
 
   note = if event.what is :found(find) { find.spot } else { "" }
-  Story { at: event.at, text: "{name_of(db, event.user_id)} {deed}", note }
+  Story { at: event.at, text: "{person} {deed}", note }
 }
 
 fn sweep_story(db: State, hunt: Hunt, id: Str, sweep: Sweep) -> Story? {
   end = try sweep.end
   if hunt.item.find()?.sweep_id == id { return none }
 
-  (searcher, place) = (name_of(db, sweep.searcher_id), summaries.place(db, sweep.place_id).name)
+  Signature { person, place } = signatures.on_sweep(db, sweep)
   text: Text = if hunt.counts(id, sweep) {
-    "{searcher} searched {place} without finding it"
+    "{person} searched {place} without finding it"
   } else if sweep.is_finished() {
-    "{searcher} finished a sweep of {place}, which doesn't count for it"
+    "{person} finished a sweep of {place}, which doesn't count for it"
   } else {
-    "{searcher}'s sweep of {place} wasn't finished"
+    "{person}'s sweep of {place} wasn't finished"
   }
 
   Story { at: end.at, text, note: end.note }

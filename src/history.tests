@@ -1,7 +1,12 @@
+import calls { Edit }
 import test_tabs { css }
 import server/scenarios { wait }
+import ./account
+import ./decisions
 import ./finds
 import ./main { play }
+import ./place { Place, PlaceDetails }
+import ./places
 import ./resort { open_resort }
 import ./sweeps
 
@@ -35,4 +40,44 @@ test "an item's history has its own events and sweeps, newest first" {
       "Cleo took the report",
     ]
   })
+}
+
+test "renaming a person or a place changes nothing that's said of what they did" {
+  play(() => {
+    resort = open_resort()
+    hat = resort.lose("Hat", [resort.pool, resort.spa])
+    resort.sweep(resort.pool)
+    wait(1m)
+    resort.cleo.send(Server.decisions.look_again(resort.seen(hat), resort.spa))
+    resort.ann.send(Server.finds.report(hat, resort.spa, ""))
+
+    _ = resort.ann.send(Server.account.rename(Edit.of("Ann", "Di")))
+    _ = resort.cleo.send(Server.account.rename(Edit.of("Cleo", "Ed")))
+    for (id, was, name) in [(resort.pool, "Pool deck", "Gym"), (resort.spa, "Spa", "Pool deck")] {
+      renaming = Edit.of(PlaceDetails { name: was }, PlaceDetails { name })
+      _ = resort.cleo.send(Server.places.update(id, renaming))
+    }
+
+    resort.cleo.send(Server.decisions.close(resort.seen(hat), :returned))
+    tab = resort.bo.open_tab("/items/{hat}")
+    expect tab.texts(css(".history p")) == [
+      "Ed returned it to its owner",
+      "Ann found it in Spa",
+      "Cleo asked for another look in Spa",
+      "Ann searched Pool deck without finding it",
+      "Cleo took the report",
+    ]
+    expect tab.has_text(css(".find"), "Found by Ann in Spa")
+    expect tab.has_text(css(".likely-places"), "Searched by Ann")
+    expect resort.bo.send(Server.finds.report(hat, resort.pool, "")) fails e
+      and e.message.starts_with("Ann already found that in Spa.")
+  })
+}
+
+test "a row that was saved before rows were signed goes by today's names" {
+  var db = State {}
+  db.names.insert("ann", "Ann")
+  db.places.insert("spa", Place { details: PlaceDetails { name: "Spa" } })
+  event = Event { what: :another_look("spa"), user_id: "ann", at: Moment.epoch() }
+  expect event_story(db, event).text == "Ann asked for another look in Spa"
 }

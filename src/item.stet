@@ -1,6 +1,7 @@
 // A missing item, and its owner.
 import ../share/kinds { ItemKind }
 import ./place { Note }
+import ./signature { Signature }
 
 pub type ItemName = Text
   where not it.is_blank() and it.char_count() <= 80, "Say what's missing, in up to 80 characters."
@@ -24,7 +25,14 @@ pub fn Report.looks_like(self, other: Report) -> Bool {
 
 // `sweep_id` is the finder's sweep, if they were searching that place. `spot` says just where it
 // was.
-pub data Find { place_id: Text, spot: Note, finder_id: Text, sweep_id: Text?, at: Moment }
+pub data Find {
+  place_id: Text,
+  spot: Note,
+  finder_id: Text,
+  sweep_id: Text?,
+  at: Moment,
+  signature: Signature? = none,
+}
 
 // A report is `withdrawn` if its owner no longer needs a search, as when they find it themselves.
 pub type Status = missing | found(Find) | returned(Find) | uncollected(Find) | not_found | withdrawn
@@ -66,8 +74,16 @@ pub type Happening =
   | closed(Closing)
   | reopened
 
+pub fn Happening.place_id(self) -> Text? {
+  match self {
+    :found(find) => find.place_id
+    :another_look(place_id) => place_id
+    :reported | :edited(_) | :find_undone | :find_rejected | :closed(_) | :reopened => none
+  }
+}
+
 // One line of an item's history.
-pub data Event { what: Happening, user_id: Text, at: Moment }
+pub data Event { what: Happening, user_id: Text, at: Moment, signature: Signature? = none }
 
 pub type OwnerName = Text
   where not it.is_blank() and it.char_count() <= 100, "Enter a name of up to 100 characters."

@@ -1,6 +1,6 @@
 // The rules about saved data. They run after every change, whichever mutation made it, and if one
 // is broken then nothing is saved. Each `proved require` has `stet prove` show that no mutation can
-// break that rule. The longer tests are in item_rules.stet and sweep_rules.stet.
+// break that rule. The longer tests are in the files whose names end in _rules.
 part of state
 
 pub State is saved_state.Stored {
@@ -104,6 +104,12 @@ pub State is saved_state.Stored {
       sweep_rules.ends_are_allowed(before, after, tx.user_id, is_clerk),
     )
     proved require kept_ends
+
+    kept_signatures = tx.keeps_rule(
+      "what's done is signed with the real names",
+      name_rules.signatures_are_real(before, after),
+    )
+    proved require kept_signatures
   }
 
   // These hold for all the rows, so a new release also tests them before it starts.

@@ -9,6 +9,7 @@ import server/store
 import ./item { Event, Item, SavedOwner }
 import ./place { name_key, Place }
 import ./item_rules
+import ./name_rules
 import ./roles { Role }
 import ./sweep { Sweep }
 import ./sweep_rules

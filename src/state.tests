@@ -3,12 +3,14 @@
 import ./access
 import ./item { Find, Owner, Report, Status }
 import ./place { PlaceDetails }
+import ./signature { Signature }
 import ./sweep { End, Outcome }
 
 // Cleo is a clerk, and Ann and Bo are attendants. Two items may be at the pool or the spa, and Ann
 // is searching the pool.
 fn sample_state() -> State {
   var sample = State {}
+  for id in ["ann", "bo", "cleo"] { sample.names.insert(id, id) }
   for id in ["pool", "spa"] { sample.places.insert(id, place_called(id)) }
   for number in 1..=2 { sample.items.insert(number, item_called("Hat")) }
   sample.events.insert((1, 0), event_by("cleo"))
@@ -16,10 +18,13 @@ fn sample_state() -> State {
   sample
 }
 
-fn event_by(user_id: Str) -> Event { Event { what: :reported, user_id, at: now } }
+fn event_by(user_id: Str) -> Event {
+  Event { what: :reported, user_id, at: now, signature: Signature { person: user_id } }
+}
 
 fn sweep_of(place_id: Str, searcher_id: Str, list: List<Int> = [1, 2]) -> Sweep {
-  Sweep { place_id, searcher_id, started_at: now, list }
+  signature = Signature { person: searcher_id, place: place_id }
+  Sweep { place_id, searcher_id, started_at: now, list, signature }
 }
 
 fn end_anns_sweep(edit db: State, outcome: Outcome) {
@@ -125,7 +130,8 @@ test "each place has one searcher at a time, and each searcher one place" {
 }
 
 fn found_by(finder_id: Str, sweep_id: Text? = none, place_id: Str = "spa") -> Status {
-  :found(Find { place_id, spot: "", finder_id, sweep_id, at: now })
+  signature = Signature { person: finder_id, place: place_id }
+  :found(Find { place_id, spot: "", finder_id, sweep_id, at: now, signature })
 }
 
 fn set_status(edit db: State, status: Status, set_aside: List<Text> = ["anns"]) {
@@ -252,4 +258,16 @@ test "each likely place is one of the resort's" {
   hat.report.place_ids = ["pool", "attic"]
   expect broken_rule("cleo", db => db.items.put(each(2, 3), hat))
     == "each likely place is one of the resort's"
+}
+
+test "what's done is signed with the real names" {
+  rule = "what's done is signed with the real names"
+  signature: Signature? =
+    each(none, Signature { person: "ann", place: "spa" }, Signature { person: "bo", place: "pool" })
+  sweep = Sweep { ..sweep_of("spa", "bo"), signature }
+  expect broken_rule("bo", db => db.sweeps.put("new", sweep)) == rule
+  :found(find) = found_by("bo") else panic("that's a find")
+  expect broken_rule("bo", db => set_status(edit db, :found(Find { ..find, signature }))) == rule
+  event = Event { ..event_by("bo"), what: :found(find), signature }
+  expect broken_rule("bo", db => db.events.put((1, 2), event)) == rule
 }

@@ -2,11 +2,11 @@
 // it, so nothing about an owner belongs here.
 import ../share/kinds { ItemKind, PlaceKind }
 import ../share/stage { Stage }
-import ./account { name_of }
 import ./hunt { Hunt }
 import ./hunts
 import ./item { Find }
 import ./place { name_key }
+import ./signatures
 import ./state { State }
 import ./sweep { End, Sweep }
 
@@ -51,10 +51,12 @@ pub data SweepSummary {
 }
 
 pub fn sweep(db: State, id: Str, saved: Sweep) -> SweepSummary {
+  claim if saved.signature is some(signed) { result.searcher == signed.person }
+
   SweepSummary {
     id,
     place: place(db, saved.place_id),
-    searcher: name_of(db, saved.searcher_id),
+    searcher: signatures.on_sweep(db, saved).person,
     started_at: saved.started_at,
     end: saved.end,
   }
@@ -63,12 +65,10 @@ pub fn sweep(db: State, id: Str, saved: Sweep) -> SweepSummary {
 pub data FindSummary { place: Text, spot: Text, finder: Text, at: Moment }
 
 pub fn find(db: State, saved: Find) -> FindSummary {
-  FindSummary {
-    place: place(db, saved.place_id).name,
-    spot: saved.spot,
-    finder: name_of(db, saved.finder_id),
-    at: saved.at,
-  }
+  claim if saved.signature is some(it) { result.finder == it.person and result.place == it.place }
+
+  signed = signatures.on_find(db, saved)
+  FindSummary { place: signed.place, spot: saved.spot, finder: signed.person, at: saved.at }
 }
 
 // `left_out` is for a place where someone is on a sweep that won't count for the item.

@@ -1,5 +1,6 @@
 // One person's search of one place.
 import ./place { Note }
+import ./signature { Signature }
 
 // A sweep is `left` by its searcher, or `taken_back` by a clerk.
 pub type Outcome = finished | left | taken_back
@@ -13,6 +14,7 @@ pub data Sweep {
   started_at: Moment,
   list: List<Int>,
   end: End? = none,
+  signature: Signature? = none,
 }
 
 pub fn Sweep.is_underway(self) -> Bool { @end is none }

@@ -2,9 +2,9 @@
 import calls
 import server/backend { Staff, Tx }
 import ./access
-import ./account { name_of }
 import ./hunts
 import ./place { Note }
+import ./signatures
 import ./state { State }
 import ./sweep { End, Outcome, Sweep }
 
@@ -18,7 +18,9 @@ export mutation start(edit db: State, edit tx: Tx, place_id: Text) -> Text {
   }
 
   id = tx.new_id()
-  db.sweeps.insert(id, Sweep { place_id, searcher_id: tx.user_id, started_at: tx.now, list })
+  signature = signatures.current(db, tx.user_id, place_id)
+  sweep = Sweep { place_id, searcher_id: tx.user_id, started_at: tx.now, list, signature }
+  db.sweeps.insert(id, sweep)
   id
 }
 
@@ -30,7 +32,7 @@ fn check_both_are_free(db: State, searcher_id: Str, place_id: Str) {
 
   if hunts.sweep_in(db, place_id) is some((_, other)) {
     name = access.place(db, place_id).details.name
-    fail calls.invalid("{name_of(db, other.searcher_id)} is already searching {name}.")
+    fail calls.invalid("{signatures.on_sweep(db, other).person} is already searching {name}.")
   }
 }
 

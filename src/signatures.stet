@@ -1,0 +1,33 @@
+// Signs each event, find and sweep as it's saved, and reads those names back.
+import ./item { Event, Find }
+import ./signature { Signature }
+import ./state { State }
+import ./sweep { Sweep }
+
+// The names as they are now.
+pub fn current(db: State, user_id: Str, place_id: Text?) -> Signature {
+  claim if db.names.row(user_id) is some(name) { result.person == name }
+  claim if place_id is some(id) and db.places.row(id) is some(place) {
+    result.place == place.details.name
+  }
+
+  place = if place_id is some(id) { db.places.get(id) } else { none }
+  Signature { person: db.names.get(user_id) else "", place: place?.details.name else "" }
+}
+
+pub fn on_event(db: State, event: Event) -> Signature {
+  to_show(db, event.signature, event.user_id, event.what.place_id())
+}
+
+pub fn on_find(db: State, find: Find) -> Signature {
+  to_show(db, find.signature, find.finder_id, find.place_id)
+}
+
+pub fn on_sweep(db: State, sweep: Sweep) -> Signature {
+  to_show(db, sweep.signature, sweep.searcher_id, sweep.place_id)
+}
+
+// A row that was saved before rows were signed only has its ids to go by.
+fn to_show(db: State, saved: Signature?, user_id: Str, place_id: Text?) -> Signature {
+  saved else current(db, user_id, place_id)
+}
