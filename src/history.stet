@@ -5,7 +5,7 @@ import ./item { Event, Happening, Item }
 import ./signature { Signature }
 import ./signatures
 import ./state { State }
-import ./sweep { Sweep }
+import ./sweep { End, Sweep }
 
 pub fn add(edit db: State, tx: Tx, number: Int, take item: Item) {
   db.items.insert(number, item)
@@ -24,20 +24,65 @@ fn record(edit db: State, tx: Tx, number: Int, take what: Happening) {
   db.events.insert((number, position), Event { what, user_id: tx.user_id, at: tx.now, signature })
 }
 
-// `note` is in the person's own words, and may be blank.
-pub data Story { at: Moment, text: Text, note: Text = "" }
+// What a finished sweep means for the item today. Another look or a wrong find can change that.
+pub type Verdict = not_there | not_counted
+
+// Only `verdict` ever changes. `note` is in the person's own words, and may be blank.
+pub data Story { at: Moment, text: Text, note: Text = "", verdict: Verdict? = none }
 
 // The item's events, and the sweeps that have ended with it on their lists. The newest is first.
 pub fn of(db: State, hunt: Hunt) -> List<Story> {
+  // Nothing that was done is left out.
+  claim every position: Int {
+    if db.events.row((hunt.number, position)) is some(event) { result.has(event_story(db, event)) }
+  }
+
+  claim every id, sweep in hunt.sweeps {
+    if sweep.end is some(end) { result.has(sweep_story(db, hunt, id, sweep, end)) }
+  }
+
   var stories = db.events.all().under(hunt.number).values().map(event => event_story(db, event))
+  spec event_stories = stories
   for id, sweep in hunt.sweeps {
-    if sweep_story(db, hunt, id, sweep) is some(story) { stories.push(story) }
+    invariant every story in event_stories { stories.has(story) }
+    invariant every done, it in hunt.sweeps {
+      if not _rest.has(done) and it.end is some(end) {
+        stories.has(sweep_story(db, hunt, done, it, end))
+      }
+    }
+
+    if sweep.end is some(end) { stories.push(sweep_story(db, hunt, id, sweep, end)) }
   }
 
   stories.sorted_by(story => story.at).reversed()
 }
 
+// A signed event's line depends on that event alone, which the rules keep from changing.
+pub proof fn an_events_line_is_fixed(event: Event, db: State, later_db: State) {
+  require event.signature is not none
+
+  claim event_story(db, event) == event_story(later_db, event)
+}
+
+// The same goes for a sweep that has ended, whatever happens to the item.
+pub proof fn a_sweeps_line_is_fixed(
+  id: Str,
+  sweep: Sweep,
+  end: End,
+  db: State,
+  hunt: Hunt,
+  later_db: State,
+  later_hunt: Hunt,
+) {
+  require sweep.signature is not none
+
+  spec later = sweep_story(later_db, later_hunt, id, sweep, end)
+  claim later == Story { ..sweep_story(db, hunt, id, sweep, end), verdict: later.verdict }
+}
+
 fn event_story(db: State, event: Event) -> Story {
+  claim if event.signature is some(signed) { result.text.starts_with(signed.person) }
+
   Signature { person, place } = signatures.on_event(db, event)
   deed: Text = match event.what {
     :reported => "took the report"
@@ -59,18 +104,21 @@ fn event_story(db: State, event: Event) -> Story {
   Story { at: event.at, text: "{person} {deed}", note }
 }
 
-fn sweep_story(db: State, hunt: Hunt, id: Str, sweep: Sweep) -> Story? {
-  end = try sweep.end
-  if hunt.item.find()?.sweep_id == id { return none }
+fn sweep_story(db: State, hunt: Hunt, id: Str, sweep: Sweep, end: End) -> Story {
+  claim if sweep.signature is some(signed) { result.text.starts_with(signed.person) }
+  claim if result.verdict == :not_there { hunt.counts(id, sweep) }
 
   Signature { person, place } = signatures.on_sweep(db, sweep)
-  text: Text = if hunt.counts(id, sweep) {
-    "{person} searched {place} without finding it"
-  } else if sweep.is_finished() {
-    "{person} finished a sweep of {place}, which doesn't count for it"
+  text: Text = if sweep.is_finished() {
+    "{person} finished a sweep of {place}"
   } else {
     "{person}'s sweep of {place} wasn't finished"
   }
 
-  Story { at: end.at, text, note: end.note }
+  Story { at: end.at, text, note: end.note, verdict: verdict(hunt, id, sweep) }
+}
+
+fn verdict(hunt: Hunt, id: Str, sweep: Sweep) -> Verdict? {
+  if not sweep.is_finished() or hunt.item.find()?.sweep_id == id { return none }
+  if hunt.counts(id, sweep) { :not_there } else { :not_counted }
 }

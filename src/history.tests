@@ -4,6 +4,7 @@ import server/scenarios { wait }
 import ./account
 import ./decisions
 import ./finds
+import ./items
 import ./main { play }
 import ./place { Place, PlaceDetails }
 import ./places
@@ -27,18 +28,44 @@ test "an item's history has its own events and sweeps, newest first" {
     resort.ann.send(Server.finds.report(hat, resort.spa, "In the sauna"))
     wait(1m)
     resort.ann.send(Server.sweeps.finish(spa, ""))
+    wait(1m)
     resort.bo.send(Server.sweeps.finish(beach, "High tide"))
 
     tab = resort.cleo.open_tab("/items/{hat}")
     expect tab.texts(css(".history p")) == [
-      "Bo finished a sweep of Beach, which doesn't count for it",
+      "Bo finished a sweep of Beach",
+      "That sweep doesn't count for it.",
       "“High tide”",
+      "Ann finished a sweep of Spa",
       "Ann found it in Spa",
       "“In the sauna”",
-      "Ann searched Pool deck without finding it",
+      "Ann finished a sweep of Pool deck",
+      "It wasn't there.",
       "Bo's sweep of Pool deck wasn't finished",
       "Cleo took the report",
     ]
+  })
+}
+
+test "another look or a wrong find changes what a sweep counts for, but not who did what" {
+  play(() => {
+    resort = open_resort()
+    hat = resort.lose("Hat", [resort.pool, resort.spa])
+    resort.sweep(resort.pool)
+    spa = resort.bo.send(Server.sweeps.start(resort.spa))
+    wait(1m)
+    resort.bo.send(Server.finds.report(hat, resort.spa, ""))
+    wait(1m)
+    resort.bo.send(Server.sweeps.finish(spa, ""))
+    was = resort.ann.send(Server.items.one(hat)).history
+    expect was.map(story => story.verdict) == [none, none, some(:not_there), none]
+
+    wait(1m)
+    resort.cleo.send(Server.decisions.reject_find(resort.seen(hat)))
+    resort.cleo.send(Server.decisions.look_again(resort.seen(hat), resort.pool))
+    since = resort.ann.send(Server.items.one(hat)).history[2..]
+    expect since.map(story => (story.at, story.text)) == was.map(story => (story.at, story.text))
+    expect since.map(story => story.verdict) == [some(:not_counted), none, some(:not_counted), none]
   })
 }
 
@@ -64,7 +91,8 @@ test "renaming a person or a place changes nothing that's said of what they did"
       "Ed returned it to its owner",
       "Ann found it in Spa",
       "Cleo asked for another look in Spa",
-      "Ann searched Pool deck without finding it",
+      "Ann finished a sweep of Pool deck",
+      "It wasn't there.",
       "Cleo took the report",
     ]
     expect tab.has_text(css(".find"), "Found by Ann in Spa")

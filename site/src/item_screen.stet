@@ -116,6 +116,11 @@ view History(stories: [Story]) {
     for i, story in stories key i {
       <li>
         <p>{story.text}</p>
+        match story.verdict {
+          some(:not_there) => <p class="muted">"It wasn't there."</p>
+          some(:not_counted) => <p class="muted">"That sweep doesn't count for it."</p>
+          none => {}
+        }
         if not story.note.is_blank() { <p class="description muted">"“{story.note}”"</p> }
         <small class="muted">{locale.date_time(story.at)}</small>
       </li>
