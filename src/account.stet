@@ -1,9 +1,11 @@
 // Joining, signing in, and a user's own account.
 import calls { Edit }
+import error
 import server/backend { Password, Session, Tx, User }
 import ../share/joining { anyone_may_join }
 import ./access
 import ./account_mail
+import ./names
 import ./roles { Role }
 import ./state { database, State }
 
@@ -30,7 +32,7 @@ export query me(user: User, db: State) -> Me {
 // Others see this name on the board. The first manager has none of their own until they set it.
 export mutation rename(edit db: State, edit tx: Tx, change: Edit<UserName>) -> UserName {
   name = change.over(own_name(db, tx.user_id))
-  db.names.put(tx.user_id, name)
+  names.set(edit db, tx.user_id, name)
   name
 }
 
@@ -50,7 +52,7 @@ export mutation join(
   if not anyone_may_join { fail calls.forbidden("You need an invitation to join.") }
   account_mail.check_can_send()
   backend.sign_up_with_code(edit session, email, password, code, database, (draft, user) => {
-    draft.state.names.insert(user.id, name)
+    names.set(edit draft.state, user.id, name) catch _ { fail error.conflict(code: "bad_name") }
   })
 }
 

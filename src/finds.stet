@@ -16,7 +16,7 @@ export mutation report(edit db: State, edit tx: Tx, number: Int, place_id: Text,
   if not hunt.item.is_missing() { fail calls.invalid(why_not_missing(db, hunt.item)) }
 
   sweep_id = own_sweep_in(db, tx.user_id, place_id)
-  signature = signatures.current(db, tx.user_id, place_id)
+  signature = signatures.sign(edit db, tx.user_id, place_id)
   find = Find { place_id, spot, finder_id: tx.user_id, sweep_id, at: tx.now, signature }
   history.save(edit db, tx, number, hunt.called_off(:found(find)), :found(find))
 }

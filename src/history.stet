@@ -20,7 +20,7 @@ pub fn save(edit db: State, tx: Tx, number: Int, take item: Item, take what: Hap
 
 fn record(edit db: State, tx: Tx, number: Int, take what: Happening) {
   position = db.events.count_under(number)
-  signature = signatures.current(db, tx.user_id, what.place_id())
+  signature = signatures.sign(edit db, tx.user_id, what.place_id())
   db.events.insert((number, position), Event { what, user_id: tx.user_id, at: tx.now, signature })
 }
 

@@ -1,4 +1,5 @@
 // How a change may treat the names that people read. rules.stet names each of these.
+import ./signature { person_key }
 import ./signatures
 import ./state { State }
 
@@ -21,4 +22,27 @@ pub fn signatures_are_real(before: State, after: State) -> Bool {
   })
 
   events_are_signed and finds_are_signed and sweeps_are_signed
+}
+
+pub fn names_arent_shared(before: State, after: State) -> Bool {
+  after.names.all_changes(before.names, (id, old_name, new_name) => {
+    key = person_key(new_name else return true)
+    if old_name is some(was) and person_key(was) == key { return true }
+    after.names.count_by(it => it.alike, key) <= 1
+      and (before.signers.get(key) is none or before.signers.get(key) == id)
+  })
+}
+
+// A find comes with an event, so it needs no test of its own.
+pub fn signers_are_remembered(before: State, after: State, user_id: Str) -> Bool {
+  own_key = person_key(before.names.get(user_id) else "")
+  only_own_is_added = after.signers.all_changes(before.signers, (key, old_id, new_id) => {
+    old_id is none and new_id == user_id and key == own_key
+  })
+
+  signs_nothing = after.events.all_changes(
+    before.events,
+    (_, old_event, _) => old_event is not none,
+  ) and after.sweeps.all_changes(before.sweeps, (_, old_sweep, _) => old_sweep is not none)
+  only_own_is_added and (signs_nothing or after.signers.has(own_key))
 }

@@ -11,6 +11,7 @@ import server/password_reset
 import ./account
 import ./account { UserName }
 import ./account_mail
+import ./names
 import ./roles
 import ./roles { Role }
 import ./state { database, State }
@@ -24,7 +25,7 @@ pub fn add_first_admin() {
     "ADMIN_PASSWORD",
     database,
     Role.manager.rank(),
-    (draft, admin) => { draft.state.names.insert(admin.id, "Manager") },
+    (draft, admin) => { names.set_for_new_manager(edit draft.state, admin.id) },
   )
 }
 
@@ -70,7 +71,7 @@ Invitation is backend.Change {
     if @role is not :attendant { roles.check_at_least(staff.role, :manager) }
     member = password_reset.invite(edit tx, @email, members.as_staff(staff), database)
     members.set_role(edit tx, member.id, @role.rank(), members.as_staff(staff), database)
-    db.names.put(member.id, @name)
+    names.set(edit db, member.id, @name)
   }
 }
 

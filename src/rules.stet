@@ -10,7 +10,7 @@ pub State is saved_state.Stored {
 
   fn rules(before: State, after: State, edit tx: saved_state.Tx) {
     // A new table won't compile until it's listed here.
-    State { names, places, items: _, owners: _, events: _, sweeps: _ } = after
+    State { names, signers: _, places, items: _, owners: _, events: _, sweeps: _ } = after
     is_clerk = tx.role >= Role.clerk.rank()
 
     only_own_name = names.all_changes(before.names, (member_id, _, _) => member_id == tx.user_id)
@@ -110,6 +110,18 @@ pub State is saved_state.Stored {
       name_rules.signatures_are_real(before, after),
     )
     proved require kept_signatures
+
+    kept_signers = tx.keeps_rule(
+      "a name that has signed something stays its signer's",
+      name_rules.signers_are_remembered(before, after, tx.user_id),
+    )
+    proved require kept_signers
+
+    kept_names = tx.keeps_rule(
+      "nobody takes a name that someone else has, or has signed with",
+      name_rules.names_arent_shared(before, after),
+    )
+    proved require kept_names
   }
 
   // These hold for all the rows, so a new release also tests them before it starts.

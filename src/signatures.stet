@@ -1,12 +1,20 @@
 // Signs each event, find and sweep as it's saved, and reads those names back.
 import ./item { Event, Find }
-import ./signature { Signature }
+import ./signature { person_key, Signature }
 import ./state { State }
 import ./sweep { Sweep }
 
+// Returns the signature for a new row. The name is then this person's for good, even if they take
+// another.
+pub fn sign(edit db: State, user_id: Str, place_id: Text?) -> Signature {
+  key = person_key(db.names.get(user_id) else "")
+  if not db.signers.has(key) { db.signers.put(key, user_id) }
+  current(db, user_id, place_id)
+}
+
 // The names as they are now.
 pub fn current(db: State, user_id: Str, place_id: Text?) -> Signature {
-  claim if db.names.row(user_id) is some(name) { result.person == name }
+  claim result.person == (db.names.row(user_id) else "")
   claim if place_id is some(id) and db.places.row(id) is some(place) {
     result.place == place.details.name
   }

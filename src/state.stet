@@ -11,6 +11,7 @@ import ./place { name_key, Place }
 import ./item_rules
 import ./name_rules
 import ./roles { Role }
+import ./signature { person_key }
 import ./sweep { Sweep }
 import ./sweep_rules
 
@@ -19,7 +20,9 @@ pub type UserName = Text
 
 pub type State {
   // By user id. Show these to others, and not email addresses.
-  pub names: store.Table<Text, UserName> = store.Table(),
+  pub names: store.Table<Text, UserName, store.InMemory, NameIndexes> = store.Table(),
+  // The user id of whoever first signed anything with a name, by its `person_key`.
+  pub signers: store.Table<Text, Text> = store.Table(),
   pub places: store.Table<Text, Place, store.InMemory, PlaceIndexes> = store.Table(),  // by id
   // by number, from 1
   pub items: store.Table<Int, Item, store.InMemory, ItemIndexes> = store.Table(),
@@ -29,6 +32,13 @@ pub type State {
 }
 
 pub State is store.Tables
+
+pub data NameIndexes { alike: store.Index<Text> }
+
+pub NameIndexes is store.Indexes<Text, UserName> {
+  // This isn't unique, since an earlier release let people share a name, and they'd stop a start.
+  fn add_keys(edit self, _id: Text, name: UserName) { @alike.add(person_key(name)) }
+}
 
 pub data PlaceIndexes { name: store.Index<Text> }
 

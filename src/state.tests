@@ -10,7 +10,11 @@ import ./sweep { End, Outcome }
 // is searching the pool.
 fn sample_state() -> State {
   var sample = State {}
-  for id in ["ann", "bo", "cleo"] { sample.names.insert(id, id) }
+  for id in ["ann", "bo", "cleo"] {
+    sample.names.insert(id, id)
+    sample.signers.insert(id, id)
+  }
+
   for id in ["pool", "spa"] { sample.places.insert(id, place_called(id)) }
   for number in 1..=2 { sample.items.insert(number, item_called("Hat")) }
   sample.events.insert((1, 0), event_by("cleo"))
@@ -270,4 +274,33 @@ test "what's done is signed with the real names" {
   expect broken_rule("bo", db => set_status(edit db, :found(Find { ..find, signature }))) == rule
   event = Event { ..event_by("bo"), what: :found(find), signature }
   expect broken_rule("bo", db => db.events.put((1, 2), event)) == rule
+}
+
+test "nobody takes a name that someone else has, or has signed with" {
+  rule = "nobody takes a name that someone else has, or has signed with"
+  var sample = sample_state()
+  sample.names.put("bo", "Robert")
+  expect broken_rule("bo", from: copy sample, adds_history: false, db => db.names.put("bo", "Bo"))
+    is none
+  taken: UserName = each("Bo", "ROBERT")
+  expect broken_rule(each("ann", "cleo"), from: sample, db => db.names.put("ann", taken)) == rule
+}
+
+test "a name that has signed something stays its signer's" {
+  rule = "a name that has signed something stays its signer's"
+  expect broken_rule("cleo", db => db.signers.remove("bo")) == rule
+  expect broken_rule("ann", db => db.signers.put(each("bo", "di"), "ann")) == rule
+
+  var renamed = sample_state()
+  renamed.names.put("bo", "di")
+  sweep = Sweep { ..sweep_of("spa", "bo"), signature: Signature { person: "di", place: "spa" } }
+  expect broken_rule(
+    "bo",
+    from: copy renamed,
+    adds_history: false,
+    db => db.sweeps.put("new", sweep),
+  ) == rule
+  event = Event { ..event_by("bo"), signature: Signature { person: "di" } }
+  expect broken_rule("bo", from: renamed, adds_history: false, db => db.events.put((1, 1), event))
+    == rule
 }

@@ -18,7 +18,7 @@ export mutation start(edit db: State, edit tx: Tx, place_id: Text) -> Text {
   }
 
   id = tx.new_id()
-  signature = signatures.current(db, tx.user_id, place_id)
+  signature = signatures.sign(edit db, tx.user_id, place_id)
   sweep = Sweep { place_id, searcher_id: tx.user_id, started_at: tx.now, list, signature }
   db.sweeps.insert(id, sweep)
   id

@@ -1,0 +1,105 @@
+import calls { Edit }
+import tasks
+import test_tabs
+import server/scenarios { TestClient, kill, start }
+import ./account { signed_in }
+import ./finds
+import ./items
+import ./main { play }
+import ./people
+import ./resort { open_resort }
+import ./sweeps
+
+with scenarios
+
+const taken = "Someone else goes by that name, or used to. Add an initial or a surname."
+
+fn rename(client: TestClient, name: UserName) {
+  _ = client.send(Server.account.rename(Edit.of(client.send(Server.account.me()).name, name)))
+}
+
+test "Ann can't pass as Bo, either before she finds something or afterward" with test_tabs {
+  play(() => {
+    resort = open_resort()
+    hat = resort.lose("Hat", [resort.spa])
+    for name in ["Bo", " bo", "B.O.", "Bo\u{200b}"] {
+      expect rename(resort.ann, name) fails e and e.message == taken
+    }
+
+    expect rename(resort.ann, "\u{202e}oB\u{202c}") fails e
+      and e.message == "A name can't be written backward."
+    expect rename(resort.ann, "\u{3164}.") fails e
+      and e.message == "A name needs a letter or a digit."
+    resort.ann.send(Server.finds.report(hat, resort.spa, ""))
+    tab = resort.ann.open_tab("/account")
+    tab.type("Your name on the board", "Bo")
+    tab.click("Change name")
+    expect tab.is_visible(taken)
+    expect resort.cleo.send(Server.items.one(hat)).history[0].text == "Ann found it in Spa"
+  })
+}
+
+test "a name that's in the record stays with its person, who can go back to it" {
+  play(() => {
+    resort = open_resort()
+    hat = resort.lose("Hat", [resort.spa])
+    if each(true, false) {
+      resort.bo.send(Server.finds.report(hat, resort.spa, ""))
+    } else {
+      _ = resort.bo.send(Server.sweeps.start(resort.spa))
+    }
+
+    rename(resort.bo, "Robert")
+    expect rename(resort.ann, "Bo") fails e and e.message == taken
+    inviting = Server.people.invite("Bo", "other@example.com", :attendant)
+    expect resort.cleo.send(inviting) fails e and e.message == taken
+    rename(resort.bo, "BO")
+    rename(resort.bo, "Bo")
+    rename(resort.ann, "Robert")
+  })
+}
+
+test "an invitation holds its name until it's withdrawn, and can be sent again" {
+  play(() => {
+    manager = signed_in("admin")
+    for _ in 0..2 {
+      manager.send(Server.people.invite("Di", "id@example.com", :attendant))
+    }
+
+    corrected = Server.people.invite("Di", "di@example.com", :attendant)
+    expect manager.send(corrected) fails e and e.message == taken
+    mistakes = manager.send(Server.people.list()).filter(person => person.is_invited)
+    expect mistakes.map(person => copy person.email) == ["id@example.com"]
+    manager.send(Server.people.withdraw(mistakes[0].id))
+    manager.send(corrected)
+  })
+}
+
+test "of two people who take one name at once, just one gets it" {
+  play(() => {
+    resort = open_resort()
+    attempts = [
+      resort.ann.new_call(Server.account.rename(Edit.of("Ann", "Di"))),
+      resort.bo.new_call(Server.account.rename(Edit.of("Bo", "Di"))),
+    ]
+    simulate(only: [], () => {
+      replies = tasks.map_index(2, i => attempts[i].send())
+      expect replies.count(reply => reply.status() == 200) == 1
+      expect replies.count(reply => reply.contains(taken)) == 1
+    })
+  })
+}
+
+test "the name with the longest key can still sign a find" {
+  play(() => {
+    resort = open_resort()
+    rename(resort.ann, "\u{fdfa}".repeat(100))
+    resort.ann.send(Server.finds.report(resort.lose("Hat", [resort.spa]), resort.spa, ""))
+  })
+}
+
+test "a second manager from the settings gets a name of their own" {
+  var db = State {}
+  for id in ["a", "b", "c"] { set_for_new_manager(edit db, id) }
+  expect db.names.all().values() == ["Manager", "Manager 2", "Manager 3"]
+}
