@@ -117,13 +117,3 @@ pub fn gives_up_last(before: State, after: State) -> Bool {
       and hunts.of(before, number, was).is_exhausted()
   })
 }
-
-pub fn history_only_grows(before: State, after: State, user_id: Str) -> Bool {
-  is_recorded = after.items.all_changes(before.items, (number, _, _) => {
-    after.events.count_under(number) > before.events.count_under(number)
-  })
-
-  is_recorded and after.events.all_changes(before.events, (_, old_event, new_event) => {
-    old_event is none and new_event?.user_id == user_id
-  })
-}

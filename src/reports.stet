@@ -4,6 +4,7 @@ import server/backend { Staff, Tx, User }
 import ./access
 import ./history
 import ./item { Item, Owner, Report }
+import ./meaning
 import ./state { State }
 
 // All that's on the clerk's form.
@@ -35,6 +36,22 @@ export mutation update(
   change: Edit<Entry>,
   is_correction: Bool,
 ) -> Entry {
+  // What's saved is the report that the clerk gets back.
+  claim if succeeds { db.items.row(number)?.report == result.report }
+
+  // A new name or description leaves no place tried, and nothing else sets a sweep aside.
+  claim if succeeds
+      and (old db).items.row(number) is some(was)
+      and db.items.row(number) is some(item) {
+    is_same =
+      item.report.name == was.report.name and item.report.description == was.report.description
+    if is_correction or is_same {
+      item.set_aside == was.set_aside
+    } else {
+      every place_id: Text { not meaning.is_tried(db, number, item, place_id) }
+    }
+  }
+
   hunt = access.hunt(db, number)
   if hunt.item.is_closed() {
     fail calls.invalid("That report is closed. Reopen it to edit it.")

@@ -83,7 +83,7 @@ pub State is saved_state.Stored {
 
     kept_history = tx.keeps_rule(
       "each change to an item is added to its history",
-      item_rules.history_only_grows(before, after, tx.user_id),
+      history_rules.only_grows(before, after, tx.user_id),
     )
     proved require kept_history
 
@@ -122,6 +122,12 @@ pub State is saved_state.Stored {
       name_rules.names_arent_shared(before, after),
     )
     proved require kept_names
+
+    kept_truth = tx.keeps_rule(
+      "an item's history says what was really done",
+      history_rules.is_true(before, after, tx.now),
+    )
+    proved require kept_truth
   }
 
   // These hold for all the rows, so a new release also tests them before it starts.

@@ -8,6 +8,7 @@ import server/saved_state
 import server/store
 import ./item { Event, Item, SavedOwner }
 import ./place { name_key, Place }
+import ./history_rules
 import ./item_rules
 import ./name_rules
 import ./roles { Role }

@@ -1,7 +1,7 @@
 // These tests break each rule in rules.stet on purpose. The mutations never do, so nothing else
 // would notice if a rule were weakened or removed.
 import ./access
-import ./item { Find, Owner, Report, Status }
+import ./item { Find, Happening, Owner, Report, Status }
 import ./place { PlaceDetails }
 import ./signature { Signature }
 import ./sweep { End, Outcome }
@@ -22,8 +22,9 @@ fn sample_state() -> State {
   sample
 }
 
-fn event_by(user_id: Str) -> Event {
-  Event { what: :reported, user_id, at: now, signature: Signature { person: user_id } }
+fn event_by(user_id: Str, what: Happening = :reported) -> Event {
+  signature = Signature { person: user_id, place: what.place_id() else "" }
+  Event { what, user_id, at: now, signature }
 }
 
 fn sweep_of(place_id: Str, searcher_id: Str, list: List<Int> = [1, 2]) -> Sweep {
@@ -38,7 +39,7 @@ fn end_anns_sweep(edit db: State, outcome: Outcome) {
 const now = Moment.epoch() + 10h
 
 fn item_called(name: Str, last_seen: Moment = now - 5h) -> Item {
-  Item { report: Report { name, last_seen, place_ids: ["pool", "spa"] }, reported_at: now - 4h }
+  Item { report: Report { name, last_seen, place_ids: ["pool", "spa"] }, reported_at: now }
 }
 
 fn place_called(name: Str) -> Place { Place { details: PlaceDetails { name } } }
@@ -55,11 +56,29 @@ fn broken_rule(
   var after = copy before, tx = saved_state.fake_tx(user_id, now, role.rank())
   make_edit(edit after)
   if adds_history {
-    for number in 1..=3 { after.events.put((number, 1), event_by(user_id)) }
+    for number in 1..=3 { add_true_event(before, edit after, user_id, number) }
   }
 
   saved_state.run_rules(before, after, edit tx)
   tx.broken_rule.map(error => Text(error.text()))
+}
+
+// Records a change to this item, if there was one.
+fn add_true_event(before: State, edit after: State, user_id: Str, number: Int) {
+  (was, some(item)) = (before.items.get(number), after.items.get(number)) else return
+  if was == item { return }
+  what: Happening = match (was?.status, item.status) {
+    (none, _) => :reported
+    (some(:missing), :found(find)) => :found(find)
+    (some(:missing), :missing) if was?.report == item.report => :another_look(none)
+    (some(:missing), :missing) => :edited(false)
+    (some(:missing), :not_found) => :closed(:not_found)
+    (some(:missing), _) => :closed(:withdrawn)
+    (some(:found(find)), _) => if find.finder_id == user_id { :find_undone } else { :find_rejected }
+    else => :reopened
+  }
+
+  after.events.put((number, before.events.count_under(number)), event_by(user_id, what))
 }
 
 test "only a clerk can set someone else's name" {
@@ -280,8 +299,7 @@ test "nobody takes a name that someone else has, or has signed with" {
   rule = "nobody takes a name that someone else has, or has signed with"
   var sample = sample_state()
   sample.names.put("bo", "Robert")
-  expect broken_rule("bo", from: copy sample, adds_history: false, db => db.names.put("bo", "Bo"))
-    is none
+  expect broken_rule("bo", from: copy sample, db => db.names.put("bo", "Bo")) is none
   taken: UserName = each("Bo", "ROBERT")
   expect broken_rule(each("ann", "cleo"), from: sample, db => db.names.put("ann", taken)) == rule
 }
@@ -303,4 +321,54 @@ test "a name that has signed something stays its signer's" {
   event = Event { ..event_by("bo"), signature: Signature { person: "di" } }
   expect broken_rule("bo", from: renamed, adds_history: false, db => db.events.put((1, 1), event))
     == rule
+}
+
+test "an item's history says what was really done" {
+  rule = "an item's history says what was really done"
+  withdrawn = event_by("cleo", :closed(:withdrawn))
+  expect broken_by_withdrawing(1, withdrawn) is none
+  expect broken_by_withdrawing(each(-1, 2), withdrawn) == rule
+  expect broken_by_withdrawing(1, Event { ..withdrawn, at: now - 1h }) == rule
+}
+
+test "an event can't tell of something else, or of nothing" {
+  rule = "an item's history says what was really done"
+  :found(find) = found_by("cleo") else panic("that's a find")
+  what: Happening = each(
+    :reported,
+    :found(find),
+    :find_undone,
+    :find_rejected,
+    :another_look(none),
+    :edited(true),
+    :closed(:not_found),
+    :closed(:returned),
+    :reopened,
+  )
+  event = event_by("cleo", what)
+  expect broken_by_withdrawing(1, event) == rule
+  expect broken_rule("cleo", db => db.events.put((1, 1), event)) == rule
+}
+
+test "another look sets aside the sweeps that its event says, and a small correction none" {
+  rule = "an item's history says what was really done"
+  (what, is_true) = each(
+    (Happening.another_look("pool"), true),
+    (Happening.edited(true), true),
+    (Happening.another_look("spa"), false),
+    (Happening.edited(false), false),
+  )
+  broken = broken_rule("cleo", adds_history: false, db => {
+    set_status(edit db, :missing, ["anns"])
+    db.events.put((1, 1), event_by("cleo", what))
+  })
+
+  expect broken == if is_true { none } else { some(rule) }
+}
+
+fn broken_by_withdrawing(position: Int, event: Event) -> Text? {
+  broken_rule("cleo", adds_history: false, db => {
+    set_status(edit db, :withdrawn)
+    db.events.put((1, position), event)
+  })
 }

@@ -1,0 +1,57 @@
+// How a change has to be recorded. rules.stet names each of these, and runs it after every change.
+import ./hunts
+import ./item { Event, Item }
+import ./state { State }
+
+pub fn only_grows(before: State, after: State, user_id: Str) -> Bool {
+  is_recorded = after.items.all_changes(before.items, (number, _, _) => {
+    after.events.count_under(number) > before.events.count_under(number)
+  })
+
+  is_recorded and after.events.all_changes(before.events, (_, old_event, new_event) => {
+    old_event is none and new_event?.user_id == user_id
+  })
+}
+
+// A new event comes next in its item's history, has the real time, and says what was done.
+pub fn is_true(before: State, after: State, now: Moment) -> Bool {
+  after.events.all_changes(before.events, ((number, position), _, new_event) => {
+    event = new_event else return true
+    item = after.items.get(number) else return false
+    position == before.events.count_under(number)
+      and event.at == now
+      and describes(before, event, number, item)
+  })
+}
+
+fn describes(before: State, event: Event, number: Int, item: Item) -> Bool {
+  was = before.items.get(number)
+    else return event.what is :reported
+      and item == Item { report: item.report, reported_at: event.at }
+
+  if item.reported_at != was.reported_at { return false }
+  if item.report != was.report and event.what is not :edited(_) { return false }
+  match (event.what, was.status) {
+    (:edited(false), _) => item.status == was.status and item.set_aside == was.set_aside
+    (:edited(true), _) => item.status == was.status and starts_over(before, number, was, item, none)
+    (:another_look(place_id), :missing) =>
+      item.is_missing() and starts_over(before, number, was, item, place_id)
+    (:found(find), :missing) => item.status == :found(find) and find.at == event.at
+    (:find_undone, :found(find)) => item.is_missing() and find.finder_id == event.user_id
+    (:find_rejected, :found(_)) => item.is_missing()
+    (:closed(:returned), :found(find)) => item.status == :returned(find)
+    (:closed(:uncollected), :found(find)) => item.status == :uncollected(find)
+    (:closed(:not_found), :missing) => item.status is :not_found
+    (:closed(:withdrawn), :missing) => item.status is :withdrawn
+    (:reopened, _) => was.is_closed() and not item.is_closed()
+    else => false
+  }
+}
+
+// Whether just the item's sweeps of this place, or of every place, have now been set aside.
+fn starts_over(before: State, number: Int, was: Item, item: Item, place_id: Text?) -> Bool {
+  hunts.of(before, number, was).sweeps.all((id, sweep) => {
+    item.set_aside.has(id)
+      == (was.set_aside.has(id) or place_id is none or place_id == sweep.place_id)
+  })
+}
