@@ -41,6 +41,19 @@ test "only clerks can tell what an attendant's email address is" with scenarios 
   })
 }
 
+test "someone who isn't signed in can't tell that anything has been reported" with scenarios {
+  set_time_limit(5m)
+  two_worlds.run(play, worlds => {
+    resort = open_resort()
+    _ = worlds.secretly(owner: resort.cleo, outsiders: [anonymous()], () => {
+      _ = resort.lose("Hat", [resort.pool, resort.spa])
+      resort.ann.post_call(Server.sweeps.start(resort.pool))
+    })
+
+    try_decisions([anonymous()])
+  })
+}
+
 test "nothing that an attendant reads or does tells them whose an item is" with scenarios {
   set_time_limit(5m)
   two_worlds.run(play, worlds => {

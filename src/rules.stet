@@ -14,7 +14,9 @@ pub State is saved_state.Stored {
     is_clerk = tx.role >= Role.clerk.rank()
 
     only_own_name = names.all_changes(before.names, (member_id, _, _) => member_id == tx.user_id)
-    tx.guard_rule("only a clerk can set someone else's name", only_own_name or is_clerk)
+    kept_own_name =
+      tx.keeps_rule("only a clerk can set someone else's name", only_own_name or is_clerk)
+    proved require kept_own_name
 
     places_are_kept =
       places.all_changes(before.places, (_, _, place) => is_clerk and place is not none)
