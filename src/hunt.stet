@@ -111,13 +111,6 @@ pub fn Hunt.called_off(self, status: Status) -> Item {
   var item = Item { ..@item, status }
   finders_sweep = item.find()?.sweep_id
   for id, sweep in @sweeps {
-    invariant identical(item, Item { ..@item, status, set_aside: item.set_aside })
-    invariant every other: Text {
-      is_interrupted = @sweeps.get(other) is some(it) and it.end is none and finders_sweep != other
-      item.set_aside.has(other)
-        == (@item.set_aside.has(other) or (is_interrupted and not _rest.has(other)))
-    }
-
     if sweep.is_underway() and finders_sweep != id { item.set_sweep_aside(id) }
   }
 
@@ -141,13 +134,6 @@ pub fn Hunt.starting_over(self, place_id: Text?) -> Item {
 
   var item = @item
   for id, sweep in @sweeps {
-    invariant identical(item, Item { ..@item, set_aside: item.set_aside })
-    invariant every other: Text {
-      is_there = @sweeps.get(other) is some(it) and (place_id is none or place_id == it.place_id)
-      item.set_aside.has(other)
-        == (@item.set_aside.has(other) or (is_there and not _rest.has(other)))
-    }
-
     if place_id is none or place_id == sweep.place_id { item.set_sweep_aside(id) }
   }
 

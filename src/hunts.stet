@@ -70,6 +70,7 @@ pub proof fn counts_rightly(db: State, open: [Hunt], place_id: Str) {
     answers_rightly(db, hunt)
   }
 
+  // Both lists have the same numbers, in order and without repeats, so they're the same list.
   needy = open.filter(hunt => hunt.needs(place_id)).map(hunt => hunt.number)
   searches = meaning.open_searches(db, place_id)
   prove every number in needy { searches.has(number) }

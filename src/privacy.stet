@@ -51,5 +51,8 @@ pub fn owner_changes_no_reply(
   before = outcome(() => reply(db, user, question))
   db.owners.put(number, access.for_clerks(other_owner))
   after = outcome(() => reply(db, user, question))
+
+  // The proof is quicker one query at a time.
+  prove identical(before, after) by { cases question }
   proof_only(identical(before, after))
 }
