@@ -31,6 +31,10 @@ fn describes(before: State, event: Event, number: Int, item: Item) -> Bool {
 
   if item.reported_at != was.reported_at { return false }
   if item.report != was.report and event.what is not :edited(_) { return false }
+  if event.what is not :edited(_) | :another_look(_) and loses_a_search(before, was, item) {
+    return false
+  }
+
   match (event.what, was.status) {
     (:edited(false), _) => item.status == was.status and item.set_aside == was.set_aside
     (:edited(true), _) => item.status == was.status and starts_over(before, number, was, item, none)
@@ -46,6 +50,15 @@ fn describes(before: State, event: Event, number: Int, item: Item) -> Bool {
     (:reopened, _) => was.is_closed() and not item.is_closed()
     else => false
   }
+}
+
+// Whether a sweep that had ended has been set aside, other than one that made a wrong find.
+fn loses_a_search(before: State, was: Item, item: Item) -> Bool {
+  item.set_aside.any(id => {
+    not was.set_aside.has(id)
+      and was.find()?.sweep_id != id
+      and before.sweeps.get(id)?.is_underway() != true
+  })
 }
 
 // Whether just the item's sweeps of this place, or of every place, have now been set aside.

@@ -3,6 +3,7 @@ import server/backend { User }
 import ./access
 import ./decisions { Standing }
 import ./history { Story }
+import ./hunts
 import ./item { Owner }
 import ./meaning
 import ./state { State }
@@ -23,6 +24,10 @@ export query one(user: User, db: State, number: Int) -> ItemPage {
   claim succeeds == (db.items.row(number) is not none)
   claim if succeeds {
     (result.item.stage is :exhausted) == meaning.has_run_out(db, number)
+  }
+
+  claim if succeeds and db.items.row(number) is some(item) {
+    result.history == history.of(db, hunts.of(db, number, item))
   }
 
   // A guest is never told that a place has been searched when no sweep of it counts.

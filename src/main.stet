@@ -25,8 +25,7 @@ import ./state { database }
 // Only access.owner can look at a guest's saved details.
 claim never uses private_rows.read_as except [access.owner]
 
-// Of the mutations, only the one that edits a report reads them, so no other can copy them into
-// something that attendants see.
+// Before you add to these, make sure that it can't copy them into something that attendants see.
 claim never uses access.owner except [
   desk.current,
   items.one,

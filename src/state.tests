@@ -240,7 +240,7 @@ test "nothing is closed as not found while a likely place is untried" {
     end: End { outcome: :finished, at: now },
   })
 
-  expect broken_rule("cleo", from: swept, db => set_status(edit db, :not_found)) is none
+  expect broken_rule("cleo", from: swept, db => set_status(edit db, :not_found, [])) is none
 }
 
 test "only a clerk asks for another look" {
@@ -364,6 +364,16 @@ test "another look sets aside the sweeps that its event says, and a small correc
   })
 
   expect broken == if is_true { none } else { some(rule) }
+}
+
+test "closing a report or rejecting a find doesn't cancel an earlier search" {
+  rule = "an item's history says what was really done"
+  var swept = sample_state()
+  end_anns_sweep(edit swept, :finished)
+  expect broken_rule("cleo", from: copy swept, db => set_status(edit db, :withdrawn)) == rule
+  set_status(edit swept, found_by("bo"), [])
+  expect broken_rule("cleo", from: copy swept, db => set_status(edit db, :missing, [])) is none
+  expect broken_rule("cleo", from: swept, db => set_status(edit db, :missing)) == rule
 }
 
 fn broken_by_withdrawing(position: Int, event: Event) -> Text? {
