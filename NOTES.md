@@ -6,6 +6,7 @@ SPEC.md doesn't settle these. Each says what the app does until the owner decide
 - **Does a claim on a place ever lapse?** No. A sweep is marked as running long after an hour, and a clerk can take the place back. A timer could send two people to one place.
 - **Should urgent items jump the ranking?** No. They're marked, and they only break ties, since the brief ranks by the searches that a sweep would advance.
 - **How long are guests' details kept?** For good. Nothing is erased when a report is closed.
+- **Can two people go by one name?** No. A second Maria adds an initial, even if the first has left, since histories tell people apart by name. Any who already shared a name keep it.
 - **How is the clerk told?** In the app, by a count in the menu, a notice and a list at the desk. No mail is sent for it.
 
 ## Rules that must always hold
@@ -13,7 +14,7 @@ SPEC.md doesn't settle these. Each says what the app does until the owner decide
 ### Who may do what
 - Nobody sees anything without being invited and signing in.
 - An **attendant** sees the board and the items, claims a place, reports finds, and finishes or leaves their own sweep.
-- A **clerk** can do that too. Only a clerk records, edits, closes or reopens a report, keeps the list of places, or takes a place back from someone. Clerks invite attendants and disable them.
+- A **clerk** can do that too. Only a clerk records, edits, closes or reopens a report, asks for another look, keeps the list of places, or takes a place back from someone. Clerks invite attendants and disable them.
 - A **manager** can do all that a clerk can, and gives out roles.
 - An attendant never learns whose an item is, or how to reach them.
 
@@ -34,7 +35,9 @@ SPEC.md doesn't settle these. Each says what the app does until the owner decide
 - The clerk is told that every likely place has been tried just when each of them has a sweep that counts.
 - No report is closed as "not found" while a likely place is still untried.
 - Every item has at least one likely place, and wasn't last seen in the future.
-- No report is ever deleted, and nobody can erase or alter the record of who did what to it.
+- No report is ever deleted, and nobody can erase or alter the record of who did what to it. Its lines keep the names that people and places had at the time.
+- A closed report can't be edited, and reopening it puts it back as it was.
+- Nobody takes a name that someone else has, or has done anything under, whatever its capitals, spacing or punctuation.
 
 ### The board
 - Free places are ranked by how many open searches a sweep would advance, with the most first.
@@ -47,7 +50,10 @@ SPEC.md doesn't settle these. Each says what the app does until the owner decide
 - When a find turns out to be the wrong item, the sweep that made it doesn't count for that item. Earlier sweeps still do.
 - A clerk can ask for another look in one place or in all of them. Sweeps so far, including one that's under way, then stop counting for that item.
 - Editing an item's name or description asks for another look everywhere, unless the clerk says that it's a small correction.
-- A found item stays at the desk until a clerk marks it returned, never collected or the wrong item. A closed report can't be edited, and reopening it puts it back as it was.
+- A found item stays at the desk until a clerk marks it returned, never collected or the wrong item.
+- A history lists each sweep that has ended, and says beside a finished one whether it counts for the item today.
+- People can change their own name, and go back to an old one. A name needs a letter or a digit, and can't have the mark that makes text run backward.
+- A manager who is added by ADMIN_EMAIL is called Manager, or else Manager 2 and so on.
 - Removing a place from a report doesn't take the item off a list that someone already holds.
 - Disabling someone frees the place that they were searching.
 - A retired place can't be added to a report, but stays on the board while an item still needs it.

@@ -12,30 +12,47 @@ Open http://127.0.0.1:8081 and sign in as that manager. List the resort's places
     stet accept                                                # after a saved type changes
 
 ## What's proved
-For every mutation, including any that's added later (src/rules.stet):
+Every proof takes the word of Stet's store and its sign-in, and none covers the page.
+
+### Changes
+These hold for every mutation, including any that's added later (src/rules.stet). Each is also checked as a change is saved. They don't say that a valid call is accepted, and they take rows from an earlier release as they are.
 - Each place has one searcher at a time, and each searcher one place.
 - Whoever claims a place gets exactly the missing items that still need a search there. That list never changes, and a sweep ends only once.
-- Only its searcher finishes a sweep. Only a clerk takes one back, writes or closes a report, or changes the places.
-- Only a missing item can be found, and only in its finder's own name.
+- Only its searcher finishes a sweep. Only a clerk takes one back, writes, closes or reopens a report, asks for another look, changes the places, or sets someone else's name.
+- A report only names places that exist, and nothing was last seen in the future.
+- Only a missing item can be found, and only in its finder's own name. An attendant can only undo their own find, while its sweep goes on.
 - If an item is found or closed during a sweep, that sweep never counts for it should it be missing again. The exception is a find that's undone while its own sweep goes on.
-- No report is closed as not found while a likely place is untried.
-- No report is deleted, and each change to an item adds an event that can't be altered. That the event describes the change rightly is only tested.
+- Another look sets aside just the item's sweeps of the place that its event names, or of every place. A finished sweep is only ever set aside by that, by an edit, or for making a wrong find.
+- No report is closed as not found while a likely place is untried. A closed report and its owner's details can't be edited, and reopening puts it back as it was.
+- No report is deleted. Each change to an item adds an event, which says what was done, by whom and when, and can't be altered.
+- Each event, find and sweep is saved with the names that its person and its place had then.
+- Nobody takes a name that someone else has, or has signed anything with. Which spellings count as one name is only tested, and a letter from another alphabet that only looks alike makes a different name.
 
-For the functions that decide (src/hunt.stet, hunts.stet and ranking.stet):
-- A place has been tried for an item just when a sweep of it was finished, had the item on its list, began no earlier than the item was last seen, and hasn't been set aside for it.
-- An item that's no longer missing is on nobody's list.
-- A missing item has run out of places just when every likely one has been tried. Until then, some place still needs a search for it.
-- Of the places that it's given, the ranking has each one with an open search, counts those rightly, and puts the most first.
-- Saved details of an owner can only be read through one function, which gives nothing for an attendant's rank.
+### Replies
+These are about what the queries return for any saved rows. src/meaning.stet defines their words from the rows alone. A place has been *tried* for an item when a sweep of it was finished, had the item on its list, began no earlier than the item was last seen, and hasn't been set aside for it.
+- The board ranks just the free places that have an open search, each once, with the right count and the most first. It never shows one of those as clear.
+- The desk and a clerk's alerts have just the missing items whose likely places have all been tried, and the found ones that are waiting, each once. Until a missing item is there, some place still has an open search for it.
+- A sweep's page asks for an item just when the sweep is under way, the item was on its list and is still missing, and the sweep hasn't been set aside for it. So a find takes it off every list.
+- An item's page says "every place tried" just when that's so, and never calls a place searched that hasn't been tried.
+- A history has a line for each event and each sweep that has ended. A line begins with the name that was saved, and nothing that happens later changes it. Whether a sweep still counts is shown beside its line, and can change. Rows from before names were saved go by today's names.
+- A new item is saved with just the report that was entered, and nothing about its owner. An edit of its name or description leaves no place tried, unless it's a small correction, and no other edit sets a sweep aside.
+
+### Guests' details
+- Changing an item's owner makes no difference to an attendant's board, alerts, item pages, sweep pages or table of items, or to a refusal of one (src/privacy.stet). That doesn't cover how long a reply takes, or a query that's added later.
+- Saved details can only be read through one function, which needs a signed-in clerk. It's only called by the desk, an item's page, the table of items, and reading or editing a report.
 
 ## What's only tested
-- All that the page shows, and the queries that gather it, including the desk's lists and notices, which places the board treats as free, and how it breaks ties.
-- That valid calls are accepted and saved as they were asked for, and that asking for another look or changing a description sets the right sweeps aside. src/model.tests compares most of that with a plain model, over random runs.
-- That each query passes its caller's real rank, so that an attendant learns nothing about owners. src/access.tests compares their replies for two different owners. Attendants do see whatever is typed into an item's name or description.
+- All that the page shows, including the desk's notices, and the wording of each line in a history.
+- The rest of each reply, such as how the board breaks ties, its sweeps under way, its previews, the desk's other figures, and searching and sorting the table of items.
+- That valid calls are accepted, and that finds, sweeps and decisions are saved as they were asked for. src/model.tests compares most of that with a plain model, over random runs.
+- That nothing else tells an attendant whose an item is, such as a mutation's reply. src/access.tests compares all that they're sent for two sets of owners, with an item at every stage. Attendants do see whatever is typed into an item's name or description.
+- That someone who isn't signed in learns nothing, who may invite, disable or promote whom, and that disabling someone frees their place.
 - Signing in, races, lost replies and crashes. test/seasons.py times the built server with 5,500 reports, 500 of them open.
 
+That no two places have the same name is checked by the store at each change, and tested.
+
 ## Reading the code
-The server is in src/. Start with item.stet and sweep.stet for what's saved, hunt.stet for what counts as a search, and rules.stet. The page is in site/, with a file for each screen. `busy_morning()`, in src/busy_morning.tests, fills a simulated resort for taking screenshots with `stet eval src/main.stet`.
+The server is in src/. Start with item.stet and sweep.stet for what's saved, hunt.stet for what counts as a search, meaning.stet for the words that the claims use, and rules.stet. The page is in site/, with a file for each screen. `busy_morning()`, in src/busy_morning.tests, fills a simulated resort for taking screenshots with `stet eval src/main.stet`.
 
 The page uses Stet's look, data tables, dialogs, menus, toasts, icons, avatars and relative times. It leaves out two parts that might have fit. An item's places are checkboxes and not a MultiSelect, since a clerk reads them all out to jog the guest's memory. There are no uploads, since a report has no photo. The ranking and the other short lists are cards and not tables, since their order is fixed.
 
