@@ -11,48 +11,55 @@ import ./roles
 import ./state { State }
 import ./sweep_lists
 
-// Each query about items that an attendant may call. Add a case for any new one.
-pub type Question = board | alerts | item(number: Int) | register(Query) | sweep(id: Text)
+type Outcome<T, E> = replied(T) | refused(E)
 
-type Reply =
-  | board(board.Board)
-  | alerts(List<desk.Alert>)
-  | item(items.ItemPage)
-  | register(data_table.ServerPage<register.Listing>)
-  | sweep(sweep_lists.SweepPage)
-
-type Outcome<E> = replied(Reply) | refused(E)
-
-fn reply(db: State, user: User, question: Question) -> Reply {
-  match question {
-    :board => :board(board.current(user, db))
-    :alerts => :alerts(desk.alerts(user, db))
-    :item(number) => :item(items.one(user, db, number))
-    :register(query) => :register(register.page(user, db, query))
-    :sweep(id) => :sweep(sweep_lists.one(user, db, id))
-  }
+fn outcome<T: Owned, E: Owned>(db: State, ask: fn(State) -> T fails E) -> Outcome<T, E> {
+  :replied(ask(db) catch refusal { return :refused(refusal) })
 }
 
-fn outcome<E>(ask: fn() -> Reply fails E) -> Outcome<E> {
-  :replied(ask() catch refusal { return :refused(refusal) })
-}
+// Who is asking, and any item that might have had any other owner.
+pub data Trial { user: User, number: Int, other_owner: Owner }
 
-// Giving any item another owner makes no difference to an attendant's reply, or to their refusal.
-pub fn owner_changes_no_reply(
+// Whether the other owner makes no difference to an attendant's reply, or to their refusal.
+fn hides_owner<T: Owned, E: Owned>(
   edit db: State,
-  user: User,
-  question: Question,
-  number: Int,
-  other_owner: Owner,
+  trial: Trial,
+  ask: fn(State) -> T fails E,
 ) -> ProofOnly<Bool> fails nothing {
+  if roles.with_rank(trial.user.role) is not :attendant { return proof_only(true) }
+  before = outcome(db, ask)
+  db.owners.put(trial.number, access.for_clerks(trial.other_owner))
+  after = outcome(db, ask)
+  proof_only(identical(before, after))
+}
+
+// There's one of these for each query about items that an attendant may call.
+pub fn for_board(edit db: State, trial: Trial) -> ProofOnly<Bool> fails nothing {
   claim result
 
-  if roles.with_rank(user.role) is not :attendant { return proof_only(true) }
-  before = outcome(() => reply(db, user, question))
-  db.owners.put(number, access.for_clerks(other_owner))
-  after = outcome(() => reply(db, user, question))
+  hides_owner(edit db, trial, state => board.current(trial.user, state))
+}
 
-  // The proof is quicker one query at a time.
-  prove identical(before, after) by { cases question }
-  proof_only(identical(before, after))
+pub fn for_alerts(edit db: State, trial: Trial) -> ProofOnly<Bool> fails nothing {
+  claim result
+
+  hides_owner(edit db, trial, state => desk.alerts(trial.user, state))
+}
+
+pub fn for_item_page(edit db: State, trial: Trial, number: Int) -> ProofOnly<Bool> fails nothing {
+  claim result
+
+  hides_owner(edit db, trial, state => items.one(trial.user, state, number))
+}
+
+pub fn for_register(edit db: State, trial: Trial, query: Query) -> ProofOnly<Bool> fails nothing {
+  claim result
+
+  hides_owner(edit db, trial, state => register.page(trial.user, state, query))
+}
+
+pub fn for_sweep_page(edit db: State, trial: Trial, id: Text) -> ProofOnly<Bool> fails nothing {
+  claim result
+
+  hides_owner(edit db, trial, state => sweep_lists.one(trial.user, state, id))
 }
