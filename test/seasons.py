@@ -8,6 +8,7 @@ import tempfile
 import time
 
 PLACES, CLOSED_ITEMS, OPEN_ITEMS, ITEMS_A_DAY = 30, 5000, 500, 20
+LEFT_SWEEPS = 150
 SLOWEST_SECONDS = 2
 PORT = int(os.environ["PORT"])
 
@@ -68,6 +69,8 @@ def timed(client, export, **arguments):
 def check(client, places):
     for place in places[1:]:
         client.call("sweeps/finish", id=client.call("sweeps/start", place_id=place), note="")
+    for _ in range(LEFT_SWEEPS):
+        client.call("sweeps/leave", id=client.call("sweeps/start", place_id=places[0]))
     board = timed(client, "board/current")
     assert [ranked["searches"] for ranked in board["ranked"]] == [OPEN_ITEMS]
     sweep = timed(client, "sweeps/start", place_id=places[0])
