@@ -35,6 +35,11 @@ pub proof fn answers_rightly(db: State, hunt: Hunt) {
 pub fn of(db: State, number: Int, take item: Item) -> Hunt {
   claim result.number == number and identical(result.item, item) and has_its_sweeps(db, result)
 
+  // Anyone can claim and leave a place as often as they like, so that mustn't make a hunt bigger.
+  claim every id, _ in result.sweeps {
+    db.sweeps.row(id) is some(sweep) and (sweep.end is none or sweep.end?.outcome == :finished)
+  }
+
   Hunt { number, item, sweeps: db.sweeps.all_with_key(it => it.listed, number).to_map() }
 }
 

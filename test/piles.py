@@ -1,0 +1,72 @@
+#!/usr/bin/env python3
+"""Piles up each thing that can grow while reports are open, and checks that every screen loads."""
+from support.built_server import new_server
+
+LONGEST_NOTE = "\N{BEACH WITH UMBRELLA}" * 500
+
+
+def open_reports(client, count, places):
+    return [client.lose(places) for _ in range(count)]
+
+
+def long_lists(client, place):
+    others = client.add_places(4)
+    open_reports(client, 3000, [place, *others])
+    for other in others:
+        client.call("sweeps/finish", id=client.start(other), note="")
+    return 3000
+
+
+def unfinished_sweeps(client, place):
+    open_reports(client, 500, [place])
+    for _ in range(200):
+        client.call("sweeps/leave", id=client.start(place))
+        client.call("sweeps/take_back", id=client.start(place))
+    return 500
+
+
+def finished_sweeps(client, place):
+    others = client.add_places(100)
+    open_reports(client, 500, [place, *others])
+    for other in others:
+        client.call("sweeps/finish", id=client.start(other), note="")
+    return 500
+
+
+def second_looks(client, place):
+    numbers = open_reports(client, 1, [place])
+    for _ in range(300):
+        client.call("sweeps/finish", id=client.start(place), note=LONGEST_NOTE)
+        client.call("decisions/look_again", seen=client.standing(numbers[0]), place_id=None)
+    return 1
+
+
+def undone_finds(client, place):
+    numbers = open_reports(client, 500, [place])
+    sweep = client.start(place)
+    for _ in range(1000):
+        client.call("finds/report", number=numbers[0], place_id=place, spot=LONGEST_NOTE)
+        client.call("finds/undo", number=numbers[0])
+    client.call("sweeps/leave", id=sweep)
+    return 500
+
+
+def check_screens(client, place, searches):
+    """`place` is the only one that still has open searches, and is each item's last hope."""
+    assert [it["searches"] for it in client.timed("board/current")["ranked"]] == [searches]
+    sweep = client.timed("sweeps/start", place_id=place)
+    assert [it["to_find"] for it in client.timed("board/current")["underway"]] == [searches]
+    assert len(client.timed("sweep_lists/one", id=sweep)["lines"]) == searches
+    client.timed("finds/report", number=1, place_id=place, spot="")
+    client.timed("sweeps/finish", id=sweep, note="")
+    assert len(client.timed("desk/alerts")) == searches
+    assert len(client.timed("desk/current")["exhausted"]) == searches - 1
+    assert client.timed("items/one", number=1)["item"]["stage"] == "found"
+    assert client.timed("register/page", query={})["total"] == searches
+
+
+for pile_up in [long_lists, unfinished_sweeps, finished_sweeps, second_looks, undone_finds]:
+    print(f"With {pile_up.__name__}:")
+    with new_server() as boss:
+        pool = boss.call("places/add", details={"name": "Pool deck"})
+        check_screens(boss, pool, pile_up(boss, pool))

@@ -1,0 +1,78 @@
+"""Runs the built server for a script, and calls its exports as the page would."""
+import contextlib
+import http.client
+import json
+import os
+import subprocess
+import tempfile
+import time
+
+PORT = int(os.environ["PORT"])
+MANAGER, PASSWORD = "boss@example.com", "a-long-password"
+SLOWEST_SECONDS = 2
+
+
+class Client:
+    def __init__(self, email):
+        self.connection = http.client.HTTPConnection("127.0.0.1", PORT, timeout=30)
+        self.headers = {"content-type": "application/json", "origin": f"http://127.0.0.1:{PORT}"}
+        self.call("account/sign_in", email=email, password=PASSWORD)
+
+    def send(self, export, **arguments):
+        """Returns the reply's status and its value."""
+        self.connection.request("POST", f"/_calls/{export}", json.dumps(arguments), self.headers)
+        reply = self.connection.getresponse()
+        body = reply.read()
+        if cookie := reply.getheader("set-cookie"):
+            self.headers["cookie"] = cookie.split(";")[0]
+        return reply.status, json.loads(body) if body else None
+
+    def call(self, export, **arguments):
+        status, value = self.send(export, **arguments)
+        assert status < 300, f"{export} got {status}: {value}"
+        return value
+
+    def timed(self, export, **arguments):
+        started = time.monotonic()
+        value = self.call(export, **arguments)
+        seconds = time.monotonic() - started
+        print(f"{export} took {seconds * 1000:.0f} ms")
+        assert seconds < SLOWEST_SECONDS, f"{export} is too slow"
+        return value
+
+    def add_places(self, count):
+        return [self.call("places/add", details={"name": f"Place {n}"}) for n in range(count)]
+
+    def lose(self, place_ids):
+        report = {"name": "Sun hat", "last_seen": "2020-01-01T00:00:00Z", "place_ids": place_ids}
+        return self.call("reports/add", entry={"report": report, "owner": {"name": "A guest"}})
+
+    def start(self, place_id):
+        return self.call("sweeps/start", place_id=place_id)
+
+    def standing(self, number):
+        return self.call("items/one", number=number)["standing"]
+
+
+@contextlib.contextmanager
+def new_server():
+    """Starts a server that has no data, and gives its manager's client."""
+    settings = {"ADMIN_EMAIL": MANAGER, "ADMIN_PASSWORD": PASSWORD}
+    with tempfile.TemporaryDirectory() as folder:
+        server = subprocess.Popen(
+            [os.environ["PROGRAM"]], cwd=folder, env=os.environ | settings, stderr=subprocess.DEVNULL
+        )
+        try:
+            yield wait_for_manager()
+        finally:
+            server.terminate()
+            server.wait()
+
+
+def wait_for_manager():
+    for _ in range(300):
+        try:
+            return Client(MANAGER)
+        except ConnectionError:
+            time.sleep(0.1)
+    raise TimeoutError("The server didn't start.")
