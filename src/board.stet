@@ -103,7 +103,7 @@ fn underway(db: State, user_id: Str, open: [Hunt]) -> List<Underway> {
   sweeps.map(((id, sweep)) => Underway {
     sweep: summaries.sweep(db, id, sweep),
     is_mine: sweep.searcher_id == user_id,
-    to_find: open.count(hunt => hunt.is_on_list(id, sweep)),
+    to_find: open.count(hunt => hunt.is_on_list(id)),
     later: open.count(hunt => hunt.awaits_sweep_of(sweep.place_id)),
   })
 }

@@ -37,21 +37,26 @@ pub fn of(db: State, hunt: Hunt) -> List<Story> {
     if db.events.row((hunt.number, position)) is some(event) { result.has(event_story(db, event)) }
   }
 
-  claim every id, sweep in hunt.sweeps {
-    if sweep.end is some(end) { result.has(sweep_story(db, hunt, id, sweep, end)) }
+  claim every id: Text {
+    if db.sweeps.row(id) is some(sweep) and sweep.list.has(hunt.number) and sweep.end is some(end) {
+      result.has(sweep_story(db, hunt, id, sweep, end))
+    }
   }
 
   var stories = db.events.all().under(hunt.number).values().map(event => event_story(db, event))
   spec event_stories = stories
-  for id, sweep in hunt.sweeps {
+  ids = db.sweeps.all_with_key(it => it.listed, hunt.number).keys()
+  for done, id in ids {
     invariant every story in event_stories { stories.has(story) }
-    invariant every done, it in hunt.sweeps {
-      if not _rest.has(done) and it.end is some(end) {
-        stories.has(sweep_story(db, hunt, done, it, end))
+    invariant every i in 0..done {
+      if db.sweeps.row(ids[i]) is some(it) and it.end is some(end) {
+        stories.has(sweep_story(db, hunt, ids[i], it, end))
       }
     }
 
-    if sweep.end is some(end) { stories.push(sweep_story(db, hunt, id, sweep, end)) }
+    if db.sweeps.get(id) is some(sweep) and sweep.end is some(end) {
+      stories.push(sweep_story(db, hunt, id, sweep, end))
+    }
   }
 
   stories.sorted_by(story => story.at).reversed()
@@ -106,7 +111,7 @@ fn event_story(db: State, event: Event) -> Story {
 
 fn sweep_story(db: State, hunt: Hunt, id: Str, sweep: Sweep, end: End) -> Story {
   claim if sweep.signature is some(signed) { result.text.starts_with(signed.person) }
-  claim if result.verdict == :not_there { hunt.counts(id, sweep) }
+  claim if result.verdict == :not_there { hunt.counts(id) }
 
   Signature { person, place } = signatures.on_sweep(db, sweep)
   text: Text = if sweep.is_finished() {
@@ -120,5 +125,5 @@ fn sweep_story(db: State, hunt: Hunt, id: Str, sweep: Sweep, end: End) -> Story 
 
 fn verdict(hunt: Hunt, id: Str, sweep: Sweep) -> Verdict? {
   if not sweep.is_finished() or hunt.item.find()?.sweep_id == id { return none }
-  if hunt.counts(id, sweep) { :not_there } else { :not_counted }
+  if hunt.counts(id) { :not_there } else { :not_counted }
 }

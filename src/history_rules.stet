@@ -63,8 +63,8 @@ fn loses_a_search(before: State, was: Item, item: Item) -> Bool {
 
 // Whether just the item's sweeps of this place, or of every place, have now been set aside.
 fn starts_over(before: State, number: Int, was: Item, item: Item, place_id: Text?) -> Bool {
-  hunts.of(before, number, was).sweeps.all((id, sweep) => {
+  hunts.of(before, number, was).visits.all((id, visit) => {
     item.set_aside.has(id)
-      == (was.set_aside.has(id) or place_id is none or place_id == sweep.place_id)
+      == (was.set_aside.has(id) or place_id is none or place_id == visit.place_id)
   })
 }

@@ -2,47 +2,48 @@
 // and the sweeps, so a corrected report can't leave a place marked as tried by mistake.
 import ../share/stage { Stage }
 import ./item { Item, Status }
-import ./sweep { Sweep }
 
-// An item, and the sweeps that have had it on their lists, by id.
-pub data Hunt { number: Int, item: Item, sweeps: Map<Text, Sweep> }
+// A sweep that had an item on its list, and is finished or else still under way. Most queries hold
+// the visits of every missing item at once, so nothing that can be long belongs here, such as the
+// sweep's list or its note.
+pub data Visit { place_id: Text, started_at: Moment, is_finished: Bool }
 
-// Whether this sweep counts for the item, or will if it's finished.
-pub fn Hunt.is_covered_by(self, id: Str, sweep: Sweep) -> Bool {
-  @was_listed(id, sweep) and sweep.started_at >= @item.report.last_seen
+// An item, and its visits by the ids of their sweeps.
+pub data Hunt { number: Int, item: Item, visits: Map<Text, Visit> }
+
+// Whether this visit counts for the item, or will if it's finished.
+fn Hunt.is_covered_by(self, id: Str, visit: Visit) -> Bool {
+  not @item.set_aside.has(id) and visit.started_at >= @item.report.last_seen
 }
 
-pub fn Hunt.counts(self, id: Str, sweep: Sweep) -> Bool {
-  sweep.is_finished() and @is_covered_by(id, sweep)
+pub fn Hunt.counts(self, id: Str) -> Bool {
+  @visits.get(id) is some(visit) and visit.is_finished and @is_covered_by(id, visit)
 }
 
 // Whether this sweep's searcher should be looking for the item now.
-pub fn Hunt.is_on_list(self, id: Str, sweep: Sweep) -> Bool {
+pub fn Hunt.is_on_list(self, id: Str) -> Bool {
   // Finding an item takes it off every list, and no list gains an item.
-  claim if result { @item.status is :missing and sweep.list.has(@number) }
+  claim if result { @item.status is :missing and @visits.has(id) }
 
   // Nothing else takes it off, unless the sweep is set aside for it.
-  claim if @item.status is :missing and sweep.end is none and sweep.list.has(@number) {
+  claim if @item.status is :missing and @visits.get(id)?.is_finished == false {
     result or @item.set_aside.has(id)
   }
 
-  @item.is_missing() and sweep.is_underway() and @was_listed(id, sweep)
-}
-
-fn Hunt.was_listed(self, id: Str, sweep: Sweep) -> Bool {
-  sweep.list.has(@number) and not @item.set_aside.has(id)
+  @item.is_missing() and @visits.get(id)?.is_finished == false and not @item.set_aside.has(id)
 }
 
 pub fn Hunt.has_tried(self, place_id: Str) -> Bool {
-  claim result == any id, sweep in @sweeps {
-    sweep.place_id == place_id
-      and sweep.end?.outcome == :finished
-      and sweep.list.has(@number)
-      and sweep.started_at >= @item.report.last_seen
+  claim result == any id, visit in @visits {
+    visit.place_id == place_id
+      and visit.is_finished
+      and visit.started_at >= @item.report.last_seen
       and not @item.set_aside.has(id)
   }
 
-  @sweeps.any((id, sweep) => sweep.place_id == place_id and @counts(id, sweep))
+  @visits.any((id, visit) => {
+    visit.place_id == place_id and visit.is_finished and @is_covered_by(id, visit)
+  })
 }
 
 // Whether the item has an open search in this place.
@@ -62,7 +63,7 @@ pub fn Hunt.is_exhausted(self) -> Bool {
 
   // A guest is never told that we've looked everywhere when nobody has looked at all.
   claim if result {
-    any _, sweep in @sweeps { sweep.end is not none and sweep.list.has(@number) }
+    any _, visit in @visits { visit.is_finished }
   }
 
   // A missing item is never forgotten: either the clerk is told, or some place is still asked for.
@@ -75,8 +76,8 @@ pub fn Hunt.is_exhausted(self) -> Bool {
 
 // Whether someone is in this place now, on a sweep that will count for the item.
 pub fn Hunt.is_being_searched(self, place_id: Str) -> Bool {
-  @sweeps.any((id, sweep) => {
-    sweep.place_id == place_id and sweep.is_underway() and @is_covered_by(id, sweep)
+  @visits.any((id, visit) => {
+    visit.place_id == place_id and not visit.is_finished and @is_covered_by(id, visit)
   })
 }
 
@@ -105,13 +106,13 @@ pub fn Hunt.called_off(self, status: Status) -> Item {
   claim every id: Text {
     result.set_aside.has(id)
       == (@item.set_aside.has(id)
-        or (@sweeps.get(id) is some(sweep) and sweep.end is none and result.find()?.sweep_id != id))
+        or (@visits.get(id)?.is_finished == false and result.find()?.sweep_id != id))
   }
 
   var item = Item { ..@item, status }
   finders_sweep = item.find()?.sweep_id
-  for id, sweep in @sweeps {
-    if sweep.is_underway() and finders_sweep != id { item.set_sweep_aside(id) }
+  for id, visit in @visits {
+    if not visit.is_finished and finders_sweep != id { item.set_sweep_aside(id) }
   }
 
   item
@@ -123,7 +124,7 @@ pub fn Hunt.starting_over(self, place_id: Text?) -> Item {
   claim every id: Text {
     result.set_aside.has(id)
       == (@item.set_aside.has(id)
-        or (@sweeps.get(id) is some(sweep) and (place_id is none or place_id == sweep.place_id)))
+        or (@visits.get(id) is some(visit) and (place_id is none or place_id == visit.place_id)))
   }
 
   // Wherever another look was asked for, there will be one, and no other place loses its search.
@@ -133,8 +134,8 @@ pub fn Hunt.starting_over(self, place_id: Text?) -> Item {
   }
 
   var item = @item
-  for id, sweep in @sweeps {
-    if place_id is none or place_id == sweep.place_id { item.set_sweep_aside(id) }
+  for id, visit in @visits {
+    if place_id is none or place_id == visit.place_id { item.set_sweep_aside(id) }
   }
 
   item

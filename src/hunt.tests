@@ -1,14 +1,16 @@
+import ./hunts
 import ./item { Report }
-import ./sweep { End, Outcome }
+import ./state { State }
+import ./sweep { End, Outcome, Sweep }
 
 const noon = Moment.epoch() + 12h
 
 // Item 1 was last seen at noon, by someone who had been to the pool and the spa.
 fn hunt_after(sweeps: [Sweep]) -> Hunt {
   report = Report { name: "Hat", last_seen: noon, place_ids: ["pool", "spa"] }
-  var hunt = Hunt { number: 1, item: Item { report, reported_at: noon }, sweeps: Map() }
-  for sweep in sweeps { hunt.sweeps[sweep.place_id] = sweep }
-  hunt
+  var db = State {}
+  for sweep in sweeps { db.sweeps.insert(sweep.place_id, sweep) }
+  hunts.of(db, 1, Item { report, reported_at: noon })
 }
 
 fn swept(
@@ -48,13 +50,13 @@ test "a sweep that has been set aside doesn't count" {
   var hunt = hunt_after([swept("pool"), swept("spa", none)])
   hunt.item.set_aside = ["pool", "spa"]
   expect hunt.needs("pool") and not hunt.is_being_searched("spa")
-  expect not hunt.is_on_list("spa", swept("spa", none))
+  expect not hunt.is_on_list("spa")
 }
 
 test "an item that's no longer missing needs no search, and is on no list" {
   var hunt = hunt_after([swept("pool", none)])
-  expect hunt.is_on_list("pool", swept("pool", none))
+  expect hunt.is_on_list("pool")
   hunt.item.status = :withdrawn
-  expect not hunt.needs("spa") and not hunt.is_on_list("pool", swept("pool", none))
+  expect not hunt.needs("spa") and not hunt.is_on_list("pool")
   expect not hunt.is_exhausted()
 }

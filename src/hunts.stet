@@ -1,20 +1,30 @@
 // Reads hunts and sweeps from the store.
-import ./hunt { Hunt }
+import ./hunt { Hunt, Visit }
 import ./item { Item }
 import ./meaning
 import ./state { State }
 import ./sweep { Sweep }
 
-// Whether this hunt has only saved sweeps, and every one that had its item on the list.
-spec fn has_its_sweeps(db: State, hunt: Hunt) -> Bool {
-  (every id, sweep in hunt.sweeps { db.sweeps.row(id) == sweep }) and every id: Text {
-    if db.sweeps.row(id) is some(sweep) and sweep.list.has(hunt.number) { hunt.sweeps.has(id) }
+// Whether this hunt has a true visit for each sweep that had its item on the list, and no others.
+// Anyone can claim and leave a place as often as they like, so such a sweep mustn't be among them.
+spec fn has_its_visits(db: State, hunt: Hunt) -> Bool {
+  every id: Text {
+    if db.sweeps.row(id) is some(sweep)
+        and sweep.list.has(hunt.number)
+        and (sweep.end is none or sweep.end?.outcome == :finished) {
+      hunt.visits.get(id) is some(visit)
+        and visit.place_id == sweep.place_id
+        and visit.started_at == sweep.started_at
+        and visit.is_finished == (sweep.end is not none)
+    } else {
+      not hunt.visits.has(id)
+    }
   }
 }
 
-// Whether this hunt has the saved item, and all of its sweeps.
+// Whether this hunt has the saved item, and all of its visits.
 pub spec fn is_whole(db: State, hunt: Hunt) -> Bool {
-  identical(db.items.row(hunt.number), some(hunt.item)) and has_its_sweeps(db, hunt)
+  identical(db.items.row(hunt.number), some(hunt.item)) and has_its_visits(db, hunt)
 }
 
 // A whole hunt gives the answers that the saved rows do.
@@ -33,14 +43,18 @@ pub proof fn answers_rightly(db: State, hunt: Hunt) {
 }
 
 pub fn of(db: State, number: Int, take item: Item) -> Hunt {
-  claim result.number == number and identical(result.item, item) and has_its_sweeps(db, result)
+  claim result.number == number and identical(result.item, item) and has_its_visits(db, result)
 
-  // Anyone can claim and leave a place as often as they like, so that mustn't make a hunt bigger.
-  claim every id, _ in result.sweeps {
-    db.sweeps.row(id) is some(sweep) and (sweep.end is none or sweep.end?.outcome == :finished)
-  }
+  ids = db.sweeps.all_with_key(it => it.visited, number).keys()
+  Hunt { number, item, visits: Map.of(ids, id => (copy id, visit(db, id))) }
+}
 
-  Hunt { number, item, sweeps: db.sweeps.all_with_key(it => it.listed, number).to_map() }
+fn visit(db: State, id: Str) -> Visit {
+  db.sweeps.read(id, sweep => Visit {
+    place_id: sweep.place_id,
+    started_at: sweep.started_at,
+    is_finished: sweep.is_finished(),
+  }) else panic("an index only has saved rows")
 }
 
 // Whether these are one whole hunt for each item that's missing, oldest first.

@@ -92,8 +92,8 @@ pub fn gaps_are_remembered(before: State, after: State) -> Bool {
     (some(was), some(item)) = (old_item, new_item) else return true
     if not was.set_aside.all(id => item.set_aside.has(id)) { return false }
     if not was.is_missing() or item.is_missing() { return true }
-    hunts.of(before, number, was).sweeps.all((id, sweep) => {
-      not sweep.is_underway() or item.set_aside.has(id) or item.find()?.sweep_id == id
+    hunts.of(before, number, was).visits.all((id, visit) => {
+      visit.is_finished or item.set_aside.has(id) or item.find()?.sweep_id == id
     })
   })
 }

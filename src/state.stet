@@ -64,6 +64,7 @@ pub ItemIndexes is store.Indexes<Int, Item> {
 
 pub data SweepIndexes {
   listed: store.Index<Int>,        // each item on its list
+  visited: store.Index<Int>,       // the same, unless it was left or taken back
   underway_in: store.Index<Text>,  // its place, until it ends
   underway_by: store.Index<Text>,  // its searcher, until it ends
   ended: store.Index<Moment>,
@@ -74,6 +75,11 @@ pub SweepIndexes is store.Indexes<Text, Sweep> {
   fn add_keys(edit self, _id: Text, sweep: Sweep) {
     claim every number: Int {
       @listed.has(number) == ((old @listed).has(number) or sweep.list.has(number))
+    }
+
+    claim every number: Int {
+      @visited.has(number)
+        == ((old @visited).has(number) or (sweep.may_count() and sweep.list.has(number)))
     }
 
     // The rules and the board find searchers by these, so they have just the sweeps under way.
@@ -87,7 +93,11 @@ pub SweepIndexes is store.Indexes<Text, Sweep> {
         == ((old @underway_by).has(id) or (sweep.end is none and sweep.searcher_id == id))
     }
 
-    for number in sweep.list { @listed.add(number) }
+    for number in sweep.list {
+      @listed.add(number)
+      if sweep.may_count() { @visited.add(number) }
+    }
+
     if sweep.end is some(end) {
       @ended.add(end.at)
       if sweep.is_finished() { @finished_in.add((sweep.place_id, end.at)) }

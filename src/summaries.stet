@@ -96,8 +96,11 @@ fn progress(db: State, hunt: Hunt, place_id: Str) -> Progress {
     == (hunt.has_tried(place_id) and hunt.item.find()?.place_id != place_id)
 
   if hunt.item.find()?.place_id == place_id { return :found_here }
-  for id, saved in hunt.sweeps {
-    if saved.place_id == place_id and hunt.counts(id, saved) { return :tried(sweep(db, id, saved)) }
+  for id, visit in hunt.visits {
+    if visit.place_id == place_id and hunt.counts(id) {
+      tried = db.sweeps.read(id, saved => sweep(db, id, saved))
+      return :tried(tried else panic("sweeps are never deleted"))
+    }
   }
 
   if not hunt.needs(place_id) { return :untried }

@@ -20,3 +20,6 @@ pub data Sweep {
 pub fn Sweep.is_underway(self) -> Bool { @end is none }
 
 pub fn Sweep.is_finished(self) -> Bool { @end is some(end) and end.outcome is :finished }
+
+// A sweep that was left or taken back counts for nothing.
+pub fn Sweep.may_count(self) -> Bool { @is_underway() or @is_finished() }

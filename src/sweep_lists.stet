@@ -69,16 +69,16 @@ fn line_for(db: State, user: User, number: Int, id: Str, sweep: Sweep) -> Line {
 }
 
 fn mark(db: State, user: User, hunt: Hunt, id: Str, sweep: Sweep) -> Mark {
-  claim (result is :to_find) == hunt.is_on_list(id, sweep)
-  claim if result is :not_there { hunt.counts(id, sweep) }
+  claim (result is :to_find) == hunt.is_on_list(id)
+  claim if result is :not_there { hunt.counts(id) }
 
-  if hunt.is_on_list(id, sweep) { return :to_find }
+  if hunt.is_on_list(id) { return :to_find }
   if hunt.item.find() is some(find) and find.sweep_id == id {
     return :found_here(find.spot, access.may_undo_find(db, user.id, hunt.item))
   }
 
   if sweep.is_underway() { return :taken_off(reason_taken_off(db, hunt)) }
-  if hunt.counts(id, sweep) { :not_there } else { :not_counted }
+  if hunt.counts(id) { :not_there } else { :not_counted }
 }
 
 fn reason_taken_off(db: State, hunt: Hunt) -> Text {
