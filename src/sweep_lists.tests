@@ -74,6 +74,19 @@ test "a sweep that's left puts its place back on the board" {
   })
 }
 
+test "a searcher who leaves can tell the desk why" {
+  play(() => {
+    resort = open_resort()
+    _ = resort.lose("Hat", [resort.spa])
+    tab = resort.ann.open_tab("/")
+    tab.click("Claim Spa")
+    tab.type("A note for the desk, if you have one", "The sauna was locked")
+    tab.click("Leave unfinished")
+    tab.click("Leave it")
+    expect resort.cleo.open_tab("/desk").texts(css(".latest p")) == ["“The sauna was locked”"]
+  })
+}
+
 test "a clerk takes back a sweep that's running long, and its searcher is told" {
   play(() => {
     resort = open_resort()
