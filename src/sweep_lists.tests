@@ -87,6 +87,27 @@ test "a searcher who leaves can tell the desk why" {
   })
 }
 
+test "whichever of the form's buttons ends a sweep, its note is saved and shown" {
+  play(() => {
+    resort = open_resort()
+    hat = resort.lose("Hat", [resort.spa])
+    address = "/sweeps/{resort.ann.send(Server.sweeps.start(resort.spa))}"
+    tab = resort.ann.open_tab(address)
+    buttons = tab.texts(css("main form button"))
+    button = buttons[each(0..buttons.size)]
+    tab.type("A note for the desk, if you have one", "Too dark")
+    tab.click(button)
+    if tab.count(css("dialog")) > 0 { tab.click(tab.texts(css("dialog button")).last() else "") }
+    expect not tab.screen().contains("may not have been saved")
+
+    cleo = resort.cleo.open_tab("/")
+    for screen in ["/desk", "/items/{hat}", address] {
+      cleo.visit(screen)
+      expect cleo.is_visible("“Too dark”")
+    }
+  })
+}
+
 test "a clerk takes back a sweep that's running long, and its searcher is told" {
   play(() => {
     resort = open_resort()
