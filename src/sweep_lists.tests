@@ -82,6 +82,8 @@ test "a searcher who leaves can tell the desk why" {
     tab.click("Claim Spa")
     tab.type("A note for the desk, if you have one", "The sauna was locked")
     tab.click("Leave unfinished")
+    tab.click("Cancel")
+    tab.click("Leave unfinished")
     tab.click("Leave it")
     expect resort.cleo.open_tab("/desk").texts(css(".latest p")) == ["“The sauna was locked”"]
   })

@@ -45,8 +45,8 @@ export mutation finish(edit db: State, edit tx: Tx, id: Text, note: Note) {
 }
 
 // Frees the place without counting the sweep, as when its searcher is called away.
-export mutation leave(edit db: State, edit tx: Tx, id: Text) {
-  end(edit db, id, access.own_sweep(db, tx.user_id, id), End { outcome: :left, at: tx.now })
+export mutation leave(edit db: State, edit tx: Tx, id: Text, note: Note = "") {
+  end(edit db, id, access.own_sweep(db, tx.user_id, id), End { outcome: :left, at: tx.now, note })
 }
 
 // The same, for a clerk whose searcher has gone home and forgotten.

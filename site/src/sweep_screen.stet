@@ -2,6 +2,7 @@
 import icons { Icon }
 import router
 import widgets/dialog
+import ../../src/place { Note }
 import ../../src/summaries { SweepSummary }
 import ../../src/sweep { End }
 import ../../src/sweep_lists { SweepPage }
@@ -61,15 +62,17 @@ view SweepScreen(id: Text) at "/sweeps/{id}" in Shell {
 }
 
 view FinishForm(id: Str, unfound: Int) {
-  fn leave() {
+  fn end_sweep(note: Note, is_finished: Bool) {
+    if is_finished { return await Server.sweeps.finish(id, note) }
+
     question = "Leave without finishing?"
     detail = "The place goes back on the board, and this sweep won't count as a search. Your finds are kept."
     if not await dialog.confirm(question, detail, accept: "Leave it") { return }
-    await Server.sweeps.leave(id)
+    await Server.sweeps.leave(id, note)
     router.push("/")
   }
 
-  <form class="card" on.submit={await Server.sweeps.finish(id, form)}>
+  <form class="card" on.submit={await end_sweep(form)}>
     <div>
       <label>"A note for the desk, if you have one" <textarea name="note"></textarea></label>
     </div>
@@ -79,8 +82,8 @@ view FinishForm(id: Str, unfound: Int) {
       </p>
     }
     <footer>
-      <button type="button" class="ghost" on.click={await leave()}>"Leave unfinished"</button>
-      <button class="primary"><Icon name={icons.check}/>"Finish sweep"</button>
+      <button class="ghost" name="is_finished" value="false">"Leave unfinished"</button>
+      <button class="primary" name="is_finished" value="true"><Icon name={icons.check}/>"Finish sweep"</button>
     </footer>
   </form>
 }
