@@ -1,5 +1,7 @@
 import tasks
-import server/scenarios { TestClient }
+import test_tabs { css }
+import server/scenarios { TestClient, wait }
+import ./decisions
 import ./items
 import ./main { play }
 import ./resort { open_resort }
@@ -93,5 +95,22 @@ test "a find and the change to other lists are saved together, whatever crashes"
     same_call.send(finding)
     expect resort.cleo.send(Server.items.one(hat)).history.map(story => copy story.text)
       == ["Ann found it in Pool deck", "Cleo took the report"]
+  })
+}
+
+test "a find that's being typed is still reported if the clerk asks for another look"
+    with test_tabs {
+  play(() => {
+    resort = open_resort()
+    hat = resort.lose("Hat", [resort.pool])
+    tab = resort.ann.open_tab("/")
+    tab.click("Claim Pool deck")
+    tab.click("Found Hat")
+    tab.type("Where exactly?", "On the bar")
+    resort.cleo.send(Server.decisions.look_again(resort.seen(hat), none))
+    wait(15s)
+    expect tab.count(css("dialog")) == 1
+    tab.click("Report found")
+    expect resort.cleo.send(Server.items.one(hat)).find?.spot == "On the bar"
   })
 }
