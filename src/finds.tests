@@ -114,3 +114,37 @@ test "a find that's being typed is still reported if the clerk asks for another 
     expect resort.cleo.send(Server.items.one(hat)).find?.spot == "On the bar"
   })
 }
+
+type Interruption = another_look | taken_back | found | found_wrongly | withdrawn
+
+test "whatever others do, only its finder closes a find's dialog, and they get an answer"
+    with test_tabs {
+  play(() => {
+    resort = open_resort()
+    (cleo, hat) = (resort.cleo, resort.lose("Hat", [resort.pool]))
+    sweep = resort.ann.send(Server.sweeps.start(resort.pool))
+    is_on_list = each(true, false)
+    tab = resort.ann.open_tab(if is_on_list { "/sweeps/{sweep}" } else { "/items/{hat}" })
+    tab.click(if is_on_list { "Found Hat" } else { "It's been found" })
+    if not is_on_list { tab.type("Place", "Pool deck") }
+    tab.type("Where exactly?", "On the bar")
+
+    interruption = Interruption.all[each(0..Interruption.all.size)]
+    match interruption {
+      :another_look => cleo.send(Server.decisions.look_again(resort.seen(hat), none))
+      :taken_back => cleo.send(Server.sweeps.take_back(sweep))
+      :found | :found_wrongly => resort.bo.send(Server.finds.report(hat, resort.spa, ""))
+      :withdrawn => cleo.send(Server.decisions.close(resort.seen(hat), :withdrawn))
+    }
+
+    wait(15s)
+    expect tab.count(css("dialog")) == 1 and tab.value("Where exactly?") == "On the bar"
+    if interruption is :found_wrongly { cleo.send(Server.decisions.reject_find(resort.seen(hat))) }
+    tab.click("Report found")
+    expect tab.is_visible(match interruption {
+      :found => "Bo already found that in Spa. Take yours to the desk as well."
+      :withdrawn => "That report has been closed. Take what you found to the desk."
+      else => "Well spotted! Take it to the desk, tagged #1."
+    })
+  })
+}
