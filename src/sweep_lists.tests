@@ -195,6 +195,7 @@ test "a searcher whose screen is behind learns that the item was found, or the p
     )
 
     wait(10s)
+    tab.click("Cancel")
     tab.set_network(:late_request(2s))
     tab.click("Finish sweep")
     resort.cleo.send(Server.sweeps.take_back(id))

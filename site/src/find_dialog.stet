@@ -4,7 +4,8 @@ import ../../src/finds
 import ../../src/summaries { ItemSummary, PlaceSummary }
 import ./layout { Field }
 
-// Asks where an item was found. If there's just one of `places`, it only asks for the spot.
+// Asks where an item was found. If there's just one of `places`, it only asks for the spot. Its
+// finder is holding the item, so draw this where nobody else's change can take it away.
 pub view FindDialog(item: ItemSummary, places: [PlaceSummary], on.close) {
   <dialog.Dialog aria-label="Report a find" on.close={on.close()}>
     // allow(unchecked-edit): A find is new, so this form replaces nothing.

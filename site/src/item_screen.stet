@@ -34,9 +34,6 @@ view ItemScreen(number: Int) at "/items/{number}" in Shell {
         <button on.click={@is_reporting_find = true}>
           <Icon name={icons.search_check}/>"It's been found"
         </button>
-        if @is_reporting_find {
-          <FindDialog item={@item} places={@page.all_places} on.close={@is_reporting_find = false}/>
-        }
       }
       if @me.is_clerk {
         if @is_missing or @item.stage is :found {
@@ -46,6 +43,9 @@ view ItemScreen(number: Int) at "/items/{number}" in Shell {
       }
     </div>
   </header>
+  if @is_reporting_find {
+    <FindDialog item={@item} places={@page.all_places} on.close={@is_reporting_find = false}/>
+  }
   if not @item.description.is_blank() { <p class="description">{@item.description}</p> }
   if @page.find is some(find) {
     <p class="alert success find"><span><FindText find={find}/></span></p>

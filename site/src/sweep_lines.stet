@@ -1,14 +1,11 @@
 // The lines of a sweep's list.
 import ../../src/finds
-import ../../src/summaries { ItemSummary, PlaceSummary }
+import ../../src/summaries { ItemSummary }
 import ../../src/sweep_lists { Line }
-import ./find_dialog { FindDialog }
 import ./labels { Ago, UrgentBadge }
 import ./pictures { ItemPicture }
 
-pub view ToFindLine(item: ItemSummary, place: PlaceSummary, is_mine: Bool) {
-  var is_reporting = false
-
+pub view ToFindLine(item: ItemSummary, is_mine: Bool, on.find) {
   <li class="card">
     <ItemPicture kind={item.kind}/>
     <div>
@@ -17,10 +14,7 @@ pub view ToFindLine(item: ItemSummary, place: PlaceSummary, is_mine: Bool) {
       <small class="muted">"#{item.number} · Last seen " <Ago at={item.last_seen}/></small>
     </div>
     if is_mine {
-      <button aria-label="Found {item.name}" on.click={@is_reporting = true}>"Found it"</button>
-    }
-    if @is_reporting {
-      <FindDialog item={item} places={[place]} on.close={@is_reporting = false}/>
+      <button aria-label="Found {item.name}" on.click={on.find()}>"Found it"</button>
     }
   </li>
 }

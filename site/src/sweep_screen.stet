@@ -3,11 +3,12 @@ import icons { Icon }
 import router
 import widgets/dialog
 import ../../src/place { Note }
-import ../../src/summaries { SweepSummary }
+import ../../src/summaries { ItemSummary, SweepSummary }
 import ../../src/sweep { End }
 import ../../src/sweep_lists { SweepPage }
 import ../../src/sweeps
 import ./claim_button { ClaimButton }
+import ./find_dialog { FindDialog }
 import ./labels { Ago, RunningLongBadge }
 import ./pictures { PlacePicture }
 import ./shell { Shell }
@@ -18,6 +19,7 @@ view SweepScreen(id: Text) at "/sweeps/{id}" in Shell {
   live sweep = @page.sweep
   live to_find = @page.lines.filter(line => line.mark is :to_find)
   live settled = @page.lines.filter(line => line.mark is not :to_find)
+  var finding: ItemSummary? = none
 
   <title>"Sweep of {@sweep.place.name}"</title>
   <header class="titled">
@@ -39,7 +41,7 @@ view SweepScreen(id: Text) at "/sweeps/{id}" in Shell {
       <h2>"{@to_find.size.with_noun("item", "items")} to look for"</h2>
       <ul class="item-cards to-find">
         for line in @to_find key line.item.number {
-          <ToFindLine item={line.item} place={@sweep.place} is_mine={@page.is_mine}/>
+          <ToFindLine item={line.item} is_mine={@page.is_mine} on.find={@finding = line.item}/>
         }
       </ul>
     }
@@ -59,6 +61,9 @@ view SweepScreen(id: Text) at "/sweeps/{id}" in Shell {
       <FinishForm id={id} unfound={@to_find.size}/>
     }
   </div>
+  if @finding is some(item) {
+    <FindDialog item={item} places={[@sweep.place]} on.close={@finding = none}/>
+  }
 }
 
 view FinishForm(id: Str, unfound: Int) {
