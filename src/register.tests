@@ -80,3 +80,11 @@ test "the table sorts by owner and by when things were last seen" {
     expect tab.has_text(css("tbody tr:last-child"), "Mar 1, 2027, 6:00")
   })
 }
+
+test "searching for a tag finds that item, and not the later ones whose tags begin with it" {
+  play(() => {
+    resort = open_resort()
+    for n in 1..=12 { _ = resort.lose("Sock {n}", [resort.pool]) }
+    expect search(resort.cleo.open_tab("/items"), "#1") == ["Sock 1"]
+  })
+}
