@@ -88,3 +88,21 @@ test "searching for a tag finds that item, and not the later ones whose tags beg
     expect search(resort.cleo.open_tab("/items"), "#1") == ["Sock 1"]
   })
 }
+
+test "a tag matches its own item and no other" (number: u16, tag: u16) {
+  item = summaries.ItemSummary {
+    number,
+    name: "Shirt",
+    kind: :clothing,
+    description: "Has #70000 on the back",
+    is_urgent: false,
+    last_seen: Moment.epoch(),
+    reported_at: Moment.epoch(),
+    stage: :searching,
+  }
+
+  shirt = Listing { item, tried: 0, likely: 1, owner: "", room: "" }
+  other = each(Int(tag), Int(number) / 10, Int(number) * 10)
+  expect has_words(shirt, ["#{number}", "shirt"]) and has_words(shirt, ["#70000"])
+  expect has_words(shirt, ["#{other}"]) == (other == number or "70000".starts_with("{other}"))
+}
