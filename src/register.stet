@@ -50,6 +50,8 @@ fn has_words(it: Listing, words: [Text]) -> Bool {
   if words.is_empty() { return true }
 
   item = it.item
-  text = text_search.fold("#{item.number} {item.name} {item.description} {it.owner} {it.room}")
-  words.all(word => text.contains(word))
+  text = text_search.fold("{item.number} {item.name} {item.description} {it.owner} {it.room}")
+
+  // A tag has to match whole, or #12 would be buried under #120 and #1200.
+  words.all(word => word == "#{item.number}" or text.contains(word))
 }
