@@ -50,3 +50,12 @@ test "an attendant can't add, edit or retire a place" {
     expect ann.send(Server.places.set_retired(id, true)) fails e and e.kind is :forbidden
   })
 }
+
+test "Poolside can't be added beside Pool side" {
+  play(() => {
+    clerk = signed_in("admin")
+    _ = clerk.send(Server.places.add(PlaceDetails { name: "Pool side" }))
+    expect clerk.send(Server.places.add(PlaceDetails { name: "Poolside" })) fails e
+      and e.message == "There's already a place called Pool side."
+  })
+}
