@@ -59,3 +59,36 @@ test "Poolside can't be added beside Pool side" {
       and e.message == "There's already a place called Pool side."
   })
 }
+
+// None of these makes a name read differently.
+const fillers: List<Text> = [
+  " ",
+  "\u{a0}",
+  "\u{3000}",
+  "\u{200b}",
+  "\u{ad}",
+  "\u{2060}",
+  "\u{fe0f}",
+]
+
+test "no space or invisible mark, anywhere in a name, makes a new place" {
+  play(() => {
+    clerk = signed_in("admin")
+    gym = PlaceDetails { name: "Gym" }
+    gym_id = clerk.send(Server.places.add(gym))
+    _ = clerk.send(Server.places.add(PlaceDetails { name: "Bar 12" }))
+    refusal = "There's already a place called Bar 12."
+    for filler in fillers {
+      for at in 0..=5 {
+        twin = PlaceDetails { name: "{"BAR12"[..at]}{filler}{"BAR12"[at..]}" }
+        expect clerk.send(Server.places.add(twin)) fails e and e.message == refusal
+        expect clerk.send(Server.places.update(gym_id, Edit.of(gym, twin))) fails e
+          and e.message == refusal
+      }
+    }
+
+    // Punctuation can tell real places apart, and a place's own name can be respaced.
+    for name in ["Bar 1.2", "Bar -12"] { _ = clerk.send(Server.places.add(PlaceDetails { name })) }
+    _ = clerk.send(Server.places.update(gym_id, Edit.of(gym, PlaceDetails { name: "G Y M" })))
+  })
+}
