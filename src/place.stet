@@ -15,5 +15,12 @@ pub data PlaceDetails { name: PlaceName, kind: PlaceKind = :other, tips: Note = 
 // reports.
 pub data Place { details: PlaceDetails, is_retired: Bool = false }
 
-// Names that differ only in their capitals or spacing have the same key.
+// Puts names in order, whatever their capitals and however wide the gaps between their words.
 pub fn name_key(name: Str) -> Text { unicode.words(unicode.name_key(name)).join(" ") }
+
+// Names have the same key if they differ only in capitals, spacing or invisible marks. Punctuation
+// counts, since Floor -1 isn't Floor 1.
+pub fn alike_key(name: Str) -> Text {
+  plain = unicode.name_key(unicode.nfkc(name))
+  unicode.split_where(plain, c => c.is_space() or unicode.is_default_ignorable(c)).join("")
+}

@@ -2,7 +2,7 @@
 import calls { Edit }
 import server/backend { Staff, Tx }
 import ./access
-import ./place { name_key, Place, PlaceDetails }
+import ./place { alike_key, Place, PlaceDetails }
 import ./state { State }
 
 pub data ListedPlace { key id: Text, details: PlaceDetails, is_retired: Bool }
@@ -40,8 +40,12 @@ export mutation set_retired(_: Staff, edit db: State, id: Text, is_retired: Bool
 }
 
 fn check_name_is_free(db: State, id: Str, name: Str) {
-  (other_id, other) = db.places.find(it => it.name, name_key(name)) else return
-  if other_id != id {
-    fail calls.invalid("There's already a place called {other.details.name}.", field: "name")
+  // Twins from an earlier release can still be edited.
+  if db.places.get(id)?.details.name == name { return }
+
+  for (other_id, other) in db.places.all_with_key(it => it.alike, alike_key(name)).to_list() {
+    if other_id != id {
+      fail calls.invalid("There's already a place called {other.details.name}.", field: "name")
+    }
   }
 }

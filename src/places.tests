@@ -92,3 +92,13 @@ test "no space or invisible mark, anywhere in a name, makes a new place" {
     _ = clerk.send(Server.places.update(gym_id, Edit.of(gym, PlaceDetails { name: "G Y M" })))
   })
 }
+
+test "twins from an earlier release keep their names, and nothing joins them" {
+  var db = State {}
+  for name in ["Pool side", "Poolside"] {
+    db.places.insert(name, Place { details: PlaceDetails { name } })
+  }
+
+  check_name_is_free(db, "Poolside", "Poolside")
+  expect check_name_is_free(db, "new", "Pools ide") fails _
+}

@@ -7,7 +7,7 @@ import server/private_rows { Private }
 import server/saved_state
 import server/store
 import ./item { Event, Item, SavedOwner }
-import ./place { name_key, Place }
+import ./place { alike_key, name_key, Place }
 import ./history_rules
 import ./item_rules
 import ./name_rules
@@ -41,11 +41,15 @@ pub NameIndexes is store.Indexes<Text, UserName> {
   fn add_keys(edit self, _id: Text, name: UserName) { @alike.add(person_key(name)) }
 }
 
-pub data PlaceIndexes { name: store.Index<Text> }
+pub data PlaceIndexes { name: store.Index<Text>, alike: store.Index<Text> }
 
 pub PlaceIndexes is store.Indexes<Text, Place> {
-  // Two places with one name could each have a searcher.
-  fn add_keys(edit self, _id: Text, place: Place) { @name.add_unique(name_key(place.details.name)) }
+  // Two places with one name could each have a searcher. `alike` isn't unique, since an earlier
+  // release let such twins in, and they'd stop a start.
+  fn add_keys(edit self, _id: Text, place: Place) {
+    @name.add_unique(name_key(place.details.name))
+    @alike.add(alike_key(place.details.name))
+  }
 }
 
 pub data ItemIndexes {
