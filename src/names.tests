@@ -103,3 +103,11 @@ test "a second manager from the settings gets a name of their own" {
   for id in ["a", "b", "c"] { set_for_new_manager(edit db, id) }
   expect db.names.all().values() == ["Manager", "Manager 2", "Manager 3"]
 }
+
+test "Ann can't pass as Bo by having the letters of oB drawn from right to left" {
+  play(() => {
+    resort = open_resort()
+    expect rename(resort.ann, "\u{202b}o\u{200f}B\u{202c}") fails e
+      and e.message == "A name can't be written backward."
+  })
+}
