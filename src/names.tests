@@ -1,6 +1,7 @@
 import calls { Edit }
 import tasks
 import test_tabs
+import unicode
 import server/scenarios { TestClient, kill, start }
 import ./account { signed_in }
 import ./finds
@@ -110,4 +111,14 @@ test "Ann can't pass as Bo by having the letters of oB drawn from right to left"
     expect rename(resort.ann, "\u{202b}o\u{200f}B\u{202c}") fails e
       and e.message == "A name can't be written backward."
   })
+}
+
+test "a name can't have any of Unicode's direction marks, but can be in a right-to-left script" {
+  var db = State {}
+  ranges = unicode.property_ranges("Bidi_Control") else panic("Unicode has that property")
+  for i in 0..ranges.size by 2 {
+    for code in ranges[i]..=ranges[i + 1] { expect set(edit db, "ann", "o{Char(code)}B") fails _ }
+  }
+
+  for name in ["أحمد", "שרה", "علی\u{200c}رضا"] { set(edit db, "ann", name) }
 }
