@@ -55,18 +55,23 @@ class Client:
 
 
 @contextlib.contextmanager
-def new_server():
-    """Starts a server that has no data, and gives its manager's client."""
+def server_in(folder):
+    """Starts a server on this folder's data, and gives its manager's client."""
     settings = {"ADMIN_EMAIL": MANAGER, "ADMIN_PASSWORD": PASSWORD}
-    with tempfile.TemporaryDirectory() as folder:
-        server = subprocess.Popen(
-            [os.environ["PROGRAM"]], cwd=folder, env=os.environ | settings, stderr=subprocess.DEVNULL
-        )
-        try:
-            yield wait_for_manager()
-        finally:
-            server.terminate()
-            server.wait()
+    server = subprocess.Popen(
+        [os.environ["PROGRAM"]], cwd=folder, env=os.environ | settings, stderr=subprocess.DEVNULL
+    )
+    try:
+        yield wait_for_manager()
+    finally:
+        server.terminate()
+        server.wait()
+
+
+@contextlib.contextmanager
+def new_server():
+    with tempfile.TemporaryDirectory() as folder, server_in(folder) as manager:
+        yield manager
 
 
 def wait_for_manager():
