@@ -17,10 +17,41 @@ def rename(client, name):
     return client.send("account/rename", change=change)[0]
 
 
+def record(client):
+    """All that's said of who did what, and where."""
+    pages = [client.call("items/one", number=number) for number in range(1, 6)]
+    sweeps = client.call("desk/current")["latest_sweeps"] + client.call("board/current")["underway"]
+    return [(it["history"], it.get("find")) for it in pages], [it["sweep"]["searcher"] for it in sweeps]
+
+
+def rename_everything(boss):
+    people = [boss] + [Client(f"{name}@example.com") for name in ["ann", "bo", "vera"]]
+    for number, person in enumerate(people):
+        assert rename(person, f"Person {number}") == 200
+    for number, place in enumerate(boss.call("places/list")):
+        change = {"was": place["details"], "now": {"name": f"Place {number}"}}
+        boss.call("places/update", id=place["id"], change=change)
+
+
 with tempfile.TemporaryDirectory() as folder:
     with tarfile.open(pathlib.Path(__file__).parent / "support/first_release.tar.gz") as data:
         data.extractall(folder)
     with server_in(folder) as boss:
-        assert rename(Client("bo@example.com"), "Robert") == 200
+        at_first = record(boss)
+        rename_everything(boss)
         lines = [story["text"] for story in boss.call("items/one", number=1)["history"]]
+        assert record(boss) == at_first, "a rename changed the record"
         assert "Bo found it in Pool deck" in lines, lines
+
+    with server_in(folder) as boss:
+        assert record(boss) == at_first, "a restart changed the record"
+        ann, bo = Client("ann@example.com"), Client("bo@example.com")
+        for name in ["Manager", "Bo", "Вера"]:
+            assert rename(ann, name) == 400, f"Ann took the name {name}"
+        assert rename(bo, "Bo") == 200
+
+        # The old rows can still be worked on.
+        ann.call("finds/undo", number=4)
+        ann.call("sweeps/finish", id=ann.call("sweep_lists/mine"), note="")
+        boss.call("decisions/reopen", seen=boss.standing(2))
+        assert [it["number"] for it in boss.call("desk/alerts")] == [5, 1, 2]
