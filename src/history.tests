@@ -103,7 +103,7 @@ test "renaming a person or a place changes nothing that's said of what they did"
 }
 
 test "a row that was saved before rows were signed goes by today's names" {
-  var db = State {}
+  var db = State()
   db.names.insert("ann", "Ann")
   db.places.insert("spa", Place { details: PlaceDetails { name: "Spa" } })
   event = Event { what: :another_look("spa"), user_id: "ann", at: Moment.epoch() }

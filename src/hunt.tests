@@ -8,7 +8,7 @@ const noon = Moment.epoch() + 12h
 // Item 1 was last seen at noon, by someone who had been to the pool and the spa.
 fn hunt_after(sweeps: [Sweep]) -> Hunt {
   report = Report { name: "Hat", last_seen: noon, place_ids: ["pool", "spa"] }
-  var db = State {}
+  var db = State()
   for sweep in sweeps { db.sweeps.insert(sweep.place_id, sweep) }
   hunts.of(db, 1, Item { report, reported_at: noon })
 }

@@ -18,6 +18,7 @@ import ./items
 import ./people
 import ./privacy
 import ./register
+import ./repair
 import ./reports
 import ./routes
 import ./state { database }
@@ -34,6 +35,9 @@ claim never uses access.owner except [
   reports.update,
 ]
 
+// Nothing else can get round the rules.
+claim never uses state.State.mark_as_repair except [repair.run]
+
 fn main() {
   system.private_file_modes()  // so that this machine's other users can't read what it saves
   host = settings.host("HOST") else "127.0.0.1"
@@ -43,6 +47,7 @@ fn main() {
   with saved_state.Store = database.open(state.store_options) {
     // After a deploy, a returning visitor then downloads only what has changed in the scripts.
     earlier_pages.remember(edit page, database.upload_folder().path)
+    repair.run()
     people.add_first_admin()
 
     // Up to four cores serve requests. They share what's provided above, and each has its own

@@ -100,7 +100,7 @@ test "the name with the longest key can still sign a find" {
 }
 
 test "a second manager from the settings gets a name of their own" {
-  var db = State {}
+  var db = State()
   for id in ["a", "b", "c"] { set_for_new_manager(edit db, id) }
   expect db.names.all().values() == ["Manager", "Manager 2", "Manager 3"]
 }
@@ -114,7 +114,7 @@ test "Ann can't pass as Bo by having the letters of oB drawn from right to left"
 }
 
 test "a name can't have any of Unicode's direction marks, but can be in a right-to-left script" {
-  var db = State {}
+  var db = State()
   ranges = unicode.property_ranges("Bidi_Control") else panic("Unicode has that property")
   for i in 0..ranges.size by 2 {
     for code in ranges[i]..=ranges[i + 1] { expect set(edit db, "ann", "o{Char(code)}B") fails _ }

@@ -94,7 +94,7 @@ test "no space or invisible mark, anywhere in a name, makes a new place" {
 }
 
 test "twins from an earlier release keep their names, and nothing joins them" {
-  var db = State {}
+  var db = State()
   for name in ["Pool side", "Poolside"] {
     db.places.insert(name, Place { details: PlaceDetails { name } })
   }

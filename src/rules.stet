@@ -9,8 +9,11 @@ pub State is saved_state.Stored {
   staff_role = Role.clerk.rank()  // The lowest rank for an export that takes `Staff`.
 
   fn rules(before: State, after: State, edit tx: saved_state.Tx) {
+    if after.repairs > before.repairs { return }
+
     // A new table won't compile until it's listed here.
-    State { names, signers: _, places, items: _, owners: _, events: _, sweeps: _ } = after
+    State { names, signers: _, places, items: _, owners: _, events: _, sweeps: _, repairs: _ } =
+      after
     is_clerk = tx.role >= Role.clerk.rank()
 
     only_own_name = names.all_changes(before.names, (member_id, _, _) => member_id == tx.user_id)

@@ -35,7 +35,7 @@ pub fn on_sweep(db: State, sweep: Sweep) -> Signature {
   to_show(db, sweep.signature, sweep.searcher_id, sweep.place_id)
 }
 
-// A row that was saved before rows were signed only has its ids to go by.
+// A row from the first release only has its ids to go by, until repair.stet has signed it.
 fn to_show(db: State, saved: Signature?, user_id: Str, place_id: Text?) -> Signature {
   saved else current(db, user_id, place_id)
 }

@@ -30,9 +30,15 @@ pub type State {
   pub owners: store.Table<Int, Private<SavedOwner>> = store.Table(),  // by the item's number
   pub events: store.Table<(Int, Int), Event> = store.Table(),  // by that, and then in order
   pub sweeps: store.Table<Text, Sweep, store.InMemory, SweepIndexes> = store.Table(),  // by id
+  repairs: Int = 0,
 }
 
 pub State is store.Tables
+
+pub fn State.new() -> State { State {} }
+
+// Lets this change skip `State.rules`, though not the invariants. Only repair.stet may call it.
+pub fn State.mark_as_repair(edit self) { @repairs += 1 }
 
 pub data NameIndexes { alike: store.Index<Text> }
 

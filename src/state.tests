@@ -87,6 +87,19 @@ test "only a clerk can set someone else's name" {
     == "only a clerk can set someone else's name"
 }
 
+test "a repair skips the rules, but the change after it doesn't" {
+  expect broken_rule("bo", db => {
+    db.mark_as_repair()
+    db.names.put("ann", "Ann")
+  }) is none
+
+  var repaired = sample_state()
+  repaired.mark_as_repair()
+  rule = "only a clerk can set someone else's name"
+  expect broken_rule("bo", from: copy repaired, db => db.names.put("ann", "Ann")) == rule
+  expect broken_rule("bo", from: repaired, db => { db = State() }) == rule
+}
+
 test "only a clerk changes places, and none is deleted" {
   rule = "only a clerk changes places, and none is deleted"
   expect broken_rule("cleo", db => db.places.put("gym", place_called("Gym"))) is none

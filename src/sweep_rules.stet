@@ -37,15 +37,17 @@ pub fn ends_are_allowed(before: State, after: State, user_id: Str, is_clerk: Boo
 }
 
 pub fn one_in_each_place(before: State, after: State) -> Bool {
-  after.sweeps.all_changes(before.sweeps, (_, _, new_sweep) => {
-    sweep = new_sweep else return true
-    not sweep.is_underway() or after.sweeps.count_by(it => it.underway_in, sweep.place_id) <= 1
-  })
+  after.sweeps.all_new_values(
+    before.sweeps,
+    sweep => (sweep.is_underway(), sweep.place_id),
+    ((is_underway, id)) => not is_underway or after.sweeps.count_by(it => it.underway_in, id) <= 1,
+  )
 }
 
 pub fn one_for_each_searcher(before: State, after: State) -> Bool {
-  after.sweeps.all_changes(before.sweeps, (_, _, new_sweep) => {
-    sweep = new_sweep else return true
-    not sweep.is_underway() or after.sweeps.count_by(it => it.underway_by, sweep.searcher_id) <= 1
-  })
+  after.sweeps.all_new_values(
+    before.sweeps,
+    sweep => (sweep.is_underway(), sweep.searcher_id),
+    ((is_underway, id)) => not is_underway or after.sweeps.count_by(it => it.underway_by, id) <= 1,
+  )
 }

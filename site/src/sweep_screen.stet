@@ -88,7 +88,9 @@ view FinishForm(id: Str, unfound: Int) {
     }
     <footer>
       <button class="ghost" name="is_finished" value="false">"Leave unfinished"</button>
-      <button class="primary" name="is_finished" value="true"><Icon name={icons.check}/>"Finish sweep"</button>
+      <button class="primary" name="is_finished" value="true">
+        <Icon name={icons.check}/>"Finish sweep"
+      </button>
     </footer>
   </form>
 }

@@ -1,0 +1,82 @@
+// Brings rows from earlier releases up to date, as the server starts.
+import server/rules
+import ./item { Event, Find }
+import ./signature { person_key, Signature }
+import ./signatures
+import ./state { database, State }
+import ./sweep { Sweep }
+
+// The first release saved no names with its rows, so they get today's, which then stay.
+pub fn run() {
+  if is_up_to_date(database.state()) { return }
+  database.change(rules.no_caller(), (db, _) => {
+    db.mark_as_repair()
+    sign_events(edit db)
+    sign_sweeps(edit db)
+    sign_finds(edit db)
+  })
+}
+
+// A find comes with an event, so it needs no test of its own.
+fn is_up_to_date(db: State) -> Bool {
+  db.events.all().all(row => is_reserved(db, row.value().signature))
+    and db.sweeps.all().all(row => is_reserved(db, row.value().signature))
+}
+
+fn is_reserved(db: State, signature: Signature?) -> Bool {
+  signature is some(it) and db.signers.has(person_key(it.person))
+}
+
+fn sign_events(edit db: State) {
+  for (key, event) in db.events.all().to_list() {
+    signature = signatures.on_event(db, event)
+    reserve(edit db, signature, event.user_id)
+    what = if event.what is :found(find) { :found(signed(db, find)) } else { copy event.what }
+    db.events.put(key, Event { ..event, what, signature })
+  }
+}
+
+fn sign_sweeps(edit db: State) {
+  claim only_signatures_differ(old db, db)
+
+  for id in db.sweeps.all().keys() {
+    invariant only_signatures_differ(old db, db)
+
+    sweep = db.sweeps.get(id) else panic("none has been removed")
+    signature = signatures.on_sweep(db, sweep)
+    reserve(edit db, signature, sweep.searcher_id)
+    db.sweeps.put(id, Sweep { ..sweep, signature })
+  }
+}
+
+spec fn only_signatures_differ(before: State, after: State) -> Bool {
+  every id: Text {
+    if after.sweeps.row(id) is some(sweep) {
+      before.sweeps.row(id) is some(was) and was == Sweep { ..sweep, signature: was.signature }
+    }
+  }
+}
+
+fn sign_finds(edit db: State) {
+  for number in db.items.all().keys() {
+    var item = db.items.get(number) else panic("none has been removed")
+    item.status = match item.status {
+      :found(find) => :found(signed(db, find))
+      :returned(find) => :returned(signed(db, find))
+      :uncollected(find) => :uncollected(signed(db, find))
+      :missing | :not_found | :withdrawn => continue
+    }
+
+    db.items.put(number, item)
+  }
+}
+
+fn signed(db: State, find: Find) -> Find {
+  Find { ..find, signature: signatures.on_find(db, find) }
+}
+
+// A name that's in the record stays with whoever signed with it.
+fn reserve(edit db: State, signature: Signature, user_id: Str) {
+  key = person_key(signature.person)
+  if not db.signers.has(key) { db.signers.put(key, user_id) }
+}
