@@ -122,3 +122,9 @@ test "a name can't have any of Unicode's direction marks, but can be in a right-
 
   for name in ["أحمد", "שרה", "علی\u{200c}رضا"] { set(edit db, "ann", name) }
 }
+
+test "Ann can't pass as Bo by spelling it with a Cyrillic o" {
+  play(() => {
+    expect rename(open_resort().ann, "B\u{43e}") fails e and e.message == taken
+  })
+}
