@@ -128,3 +128,26 @@ test "Ann can't pass as Bo by spelling it with a Cyrillic o" {
     expect rename(open_resort().ann, "B\u{43e}") fails e and e.message == taken
   })
 }
+
+// Each Latin letter is followed by the Cyrillic and Greek ones that are drawn just like it.
+const twins = "AАΑ BВΒ CС EЕΕ HНΗ IІΙ JЈ KКΚ MМΜ NΝ OОΟ PРΡ SЅ TТΤ XХΧ YҮΥ ZΖ aа cс eе iі jј oоο pр sѕ xх yу ëё óό"
+
+test "no mix of look-alike letters makes a new name" (picks: List<(u8, u8)>) {
+  groups = twins.split(' ').list().map(group => group.chars.list())
+  var real = "D", fake = "D", db = State()
+  for (group, twin) in picks[..min(picks.size, 20)] {
+    letters = groups[Int(group) % groups.size]
+    real.push_char(letters[0])
+    fake.push_char(letters[Int(twin) % letters.size])
+  }
+
+  set(edit db, "bo", real)
+  expect not is_free_for(db, "ann", fake)
+}
+
+test "names that only sound alike are different" {
+  var db = State()
+  for name in ["Vera", "Вера", "Nina", "Нина", "Eleni", "Ελένη", "Zoe", "Zoë", "Ian", "Lan"] {
+    set(edit db, name, name)
+  }
+}
