@@ -148,6 +148,6 @@ test "no mix of look-alike letters makes a new name" (picks: List<(u8, u8)>) {
 test "names that only sound alike are different" {
   var db = State()
   for name in ["Vera", "Вера", "Nina", "Нина", "Eleni", "Ελένη", "Zoe", "Zoë", "Ian", "Lan"] {
-    set(edit db, name, name)
+    expect set(edit db, name, name) succeeds
   }
 }

@@ -1,6 +1,7 @@
 // A place where things get lost, such as the pool deck.
 import unicode
 import ../share/kinds { PlaceKind }
+import ./look_alikes { as_it_looks }
 
 // A form shows the message that follows each `where`.
 pub type PlaceName = Text
@@ -18,9 +19,10 @@ pub data Place { details: PlaceDetails, is_retired: Bool = false }
 // Puts names in order, whatever their capitals and however wide the gaps between their words.
 pub fn name_key(name: Str) -> Text { unicode.words(unicode.name_key(name)).join(" ") }
 
-// Names have the same key if they differ only in capitals, spacing or invisible marks. Punctuation
-// counts, since Floor -1 isn't Floor 1.
-pub fn alike_key(name: Str) -> Text {
-  plain = unicode.name_key(unicode.nfkc(name))
-  unicode.split_where(plain, c => c.is_space() or unicode.is_default_ignorable(c)).join("")
-}
+// Names have the same key if they differ only in capitals, spacing, invisible marks or look-alike
+// letters. Punctuation counts, since Floor -1 isn't Floor 1.
+pub fn alike_key(name: Str) -> Text { unicode.split_where(as_it_looks(name), is_unseen).join("") }
+
+fn is_unseen(c: Char) -> Bool { c.is_space() or unicode.is_default_ignorable(c) }
+
+expect alike_key("Block \u{410}") == alike_key("Block A")

@@ -6,7 +6,8 @@ import ./signatures
 import ./state { database, State }
 import ./sweep { Sweep }
 
-// The first release saved no names with its rows, so they get today's, which then stay.
+// The first release saved no names with its rows, so they get today's, which then stay. And a
+// name has to be reserved again whenever `person_key` changes.
 pub fn run() {
   if is_up_to_date(database.state()) { return }
   database.change(rules.no_caller(), (db, _) => {

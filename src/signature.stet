@@ -1,14 +1,15 @@
 // Who did something, and where, as people read it.
 import unicode
+import ./look_alikes { as_it_looks }
 
 // The names that a person and a place had when something was done. Either can be renamed later, and
 // that mustn't change what the record says. `place` is blank if it wasn't done in one place.
 pub data Signature { person: Text, place: Text = "" }
 
-// Names have the same key if they differ only in capitals, spacing, punctuation or invisible marks.
+// Names have the same key if they differ only in capitals, spacing, punctuation, invisible marks or
+// look-alike letters.
 pub fn person_key(name: Str) -> Text {
-  plain = unicode.name_key(unicode.nfkc(name))
-  unicode.split_where(plain, is_left_out).join("")
+  unicode.split_where(as_it_looks(name), is_left_out).join("")
 }
 
 fn is_left_out(c: Char) -> Bool {

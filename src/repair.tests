@@ -1,0 +1,20 @@
+import ./names
+
+test "a name that was reserved before look-alikes counted is reserved again, just once" {
+  var db = State()
+  db.names.insert("vera", "Vera")
+  db.signers.insert("вера", "vera")
+  signature = Signature { person: "Вера" }
+  db.events.insert((1, 0), Event {
+    what: :reported,
+    user_id: "vera",
+    at: Moment.epoch(),
+    signature,
+  })
+
+  expect not is_up_to_date(db)
+
+  sign_events(edit db)
+  expect is_up_to_date(db) and db.events.get((1, 0))?.signature == signature
+  expect names.is_free_for(db, "vera", "Вера") and not names.is_free_for(db, "ann", "Вера")
+}
