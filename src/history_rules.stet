@@ -42,7 +42,8 @@ fn describes(before: State, event: Event, number: Int, item: Item) -> Bool {
       item.is_missing() and starts_over(before, number, was, item, place_id)
     (:found(find), :missing) => item.status == :found(find) and find.at == event.at
     (:find_undone, :found(find)) => item.is_missing() and find.finder_id == event.user_id
-    (:find_rejected, :found(_)) => item.is_missing()
+    (:find_rejected, :found(find)) =>
+      item.is_missing() and (find.sweep_id.map(id => item.set_aside.has(id)) else true)
     (:closed(:returned), :found(find)) => item.status == :returned(find)
     (:closed(:uncollected), :found(find)) => item.status == :uncollected(find)
     (:closed(:not_found), :missing) => item.status is :not_found

@@ -395,3 +395,11 @@ fn broken_by_withdrawing(position: Int, event: Event) -> Text? {
     db.events.put((1, position), event)
   })
 }
+
+test "a clerk who turns down a find sets its sweep aside, even if that's still under way" {
+  var found = sample_state()
+  set_status(edit found, found_by("ann", "anns", "pool"), [])
+  expect broken_rule("cleo", from: copy found, db => set_status(edit db, :missing)) is none
+  expect broken_rule("cleo", from: found, db => set_status(edit db, :missing, []))
+    == "an item's history says what was really done"
+}
