@@ -13,6 +13,14 @@ pub fn only_grows(before: State, after: State, user_id: Str) -> Bool {
   })
 }
 
+// A guest's details are part of their report, though they're saved apart from it.
+pub fn owners_are_recorded(before: State, after: State) -> Bool {
+  after.owners.all_changes(before.owners, (number, old_owner, new_owner) => {
+    has_new_line = after.events.count_under(number) > before.events.count_under(number)
+    old_owner is none or (new_owner is not none and has_new_line)
+  })
+}
+
 // A new event comes next in its item's history, has the real time, and says what was done.
 pub fn is_true(before: State, after: State, now: Moment) -> Bool {
   after.events.all_changes(before.events, ((number, position), _, new_event) => {

@@ -92,6 +92,12 @@ pub State is saved_state.Stored {
     )
     proved require kept_history
 
+    kept_owners = tx.keeps_rule(
+      "an owner is never erased, or changed without a line in the history",
+      history_rules.owners_are_recorded(before, after),
+    )
+    proved require kept_owners
+
     kept_starts = tx.keeps_rule(
       "whoever claims a place gets all of its open searches",
       sweep_rules.starts_are_honest(before, after, tx.user_id, tx.now),

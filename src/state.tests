@@ -403,3 +403,21 @@ test "a clerk who turns down a find sets its sweep aside, even if that's still u
   expect broken_rule("cleo", from: found, db => set_status(edit db, :missing, []))
     == "an item's history says what was really done"
 }
+
+test "an owner is never erased, or changed without a line in the history" {
+  rule = "an owner is never erased, or changed without a line in the history"
+  var sample = sample_state()
+  sample.owners.put(1, access.for_clerks(Owner { name: "Okafor" }))
+  lind = access.for_clerks(Owner { name: "Lind" })
+  edited = event_by("cleo", :edited(false))
+  expect broken_rule("cleo", from: copy sample, db => {
+    db.owners.put(1, lind)
+    db.events.put((1, 1), edited)
+  }) is none
+
+  expect broken_rule("cleo", from: copy sample, db => db.owners.put(1, lind)) == rule
+  expect broken_rule("cleo", from: sample, db => {
+    db.owners.remove(1)
+    db.events.put((1, 1), edited)
+  }) == rule
+}
