@@ -1,6 +1,7 @@
 import tasks
 import server/scenarios { TestClient, kill, start }
 import ./account { joined, signed_in }
+import ./finds
 import ./main { play }
 import ./people { invited }
 import ./resort { entry_for, open_resort }
@@ -82,6 +83,29 @@ test "disabling someone frees their place" {
     _ = claim_of(di, resort.pool)
     resort.cleo.send(Server.people.set_disabled(di_id, true))
     _ = claim_of(resort.ann, resort.pool)
+  })
+}
+
+test "someone who was disabled can't use their old sweep, even if they're let back in" {
+  play(() => {
+    (resort, (di, di_id)) = (open_resort(), invited("Di"))
+    (hat, key) = (resort.lose("Hat", [resort.pool]), resort.lose("Key", [resort.pool]))
+    id = claim_of(di, resort.pool)
+    di.send(Server.finds.report(hat, resort.pool, ""))
+    resort.cleo.send(Server.people.set_disabled(di_id, true))
+    with_old_sweep = [Server.sweeps.finish(id, ""), Server.sweeps.leave(id), Server.finds.undo(hat)]
+    for call in with_old_sweep { expect di.send(call) fails e and e.kind is :signed_out }
+    expect di.send(Server.sweep_lists.one(id)) fails e and e.kind is :signed_out
+    expect di.send(Server.finds.report(key, resort.pool, "")) fails e and e.kind is :signed_out
+
+    resort.cleo.send(Server.people.set_disabled(di_id, false))
+    expect di.send(Server.sweep_lists.one(id)) fails e and e.kind is :signed_out
+    back = signed_in("Di")
+    for call in with_old_sweep {
+      expect back.send(call) fails e and e.kind is :invalid | :forbidden
+    }
+
+    expect resort.waiting_places() == ["Pool deck"]
   })
 }
 
