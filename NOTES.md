@@ -3,6 +3,14 @@
 ## Open questions
 SPEC.md doesn't settle these. Each says what the app does until the owner decides otherwise.
 
+The first five can let a guest be told that we've looked everywhere when we haven't, or put a find down to the wrong person, so please settle them before a release.
+
+- **Should a sweep still count after its searcher undoes a find?** It does, since that's meant for a slip of the thumb. But someone who picks up the wrong hat early on, and undoes it at the end, hasn't looked for the right one in between. It could stop counting after a few minutes, as it does when a clerk turns the find down.
+- **May a clerk drop an untried place from a report?** Yes, and the report can then be closed as "not found". Its history only says "edited the report". The same goes for moving "last seen" earlier, or calling a new description a small correction, both of which keep or bring back old sweeps. The history could say what was changed.
+- **Should old sweeps count when a withdrawn report is reopened?** They do, unless the clerk also changes "last seen". If the guest found the item and lost it again, they shouldn't. Reopening could ask which it was.
+- **Should attendants choose their own names?** They do, and no comparison catches every look-alike: "CIeo", with a capital I, is accepted beside Cleo, and so are twins from alphabets other than Greek and Cyrillic. Letting only clerks set names would end that.
+- **Should changing an item's kind start its search over?** It doesn't, since searchers only see the kind as a small picture.
+- **Should there be a limit on one person's calls?** There's none. Someone on the staff who scripted claims for long enough could fill the server's memory, since every sweep is kept. Each is in their name, and a clerk can disable them.
 - **Does a claim on a place ever lapse?** No. A sweep is marked as running long after an hour, and a clerk can take the place back. A timer could send two people to one place.
 - **Should urgent items jump the ranking?** No. They're marked, and they only break ties, since the brief ranks by the searches that a sweep would advance.
 - **How long are guests' details kept?** For good. Nothing is erased when a report is closed.
@@ -35,9 +43,9 @@ SPEC.md doesn't settle these. Each says what the app does until the owner decide
 - The clerk is told that every likely place has been tried just when each of them has a sweep that counts.
 - No report is closed as "not found" while a likely place is still untried.
 - Every item has at least one likely place, and wasn't last seen in the future.
-- No report is ever deleted, and nobody can erase or alter the record of who did what to it. Its lines keep the names that people and places had at the time.
+- No report is ever deleted, nor its owner's details, and nobody can erase or alter the record of who did what to it. Its lines keep the names that people and places had at the time.
 - A closed report can't be edited, and reopening it puts it back as it was.
-- Nobody takes a name that someone else has, or has done anything under, whatever its capitals, spacing or punctuation.
+- Nobody takes a name that someone else has, or has done anything under, whatever its capitals, spacing or punctuation, or its Greek and Cyrillic look-alikes.
 
 ### The board
 - Free places are ranked by how many open searches a sweep would advance, with the most first.
@@ -46,15 +54,18 @@ SPEC.md doesn't settle these. Each says what the app does until the owner decide
 - Ties on the board go to the place with more urgent items, then to the one whose oldest report has waited longest, and then by name.
 - A place with nothing to look for can't be claimed.
 - Anyone can report a missing item found in any place, whether or not it's on their list.
+- A searcher's note goes to the desk whether they finish the sweep or leave it.
+- A search of the items for a tag, such as #12, matches that whole tag. Plain digits match any part of one.
 - A finder can undo a find until their sweep ends. After that only a clerk can reopen the search.
 - When a find turns out to be the wrong item, the sweep that made it doesn't count for that item. Earlier sweeps still do.
 - A clerk can ask for another look in one place or in all of them. Sweeps so far, including one that's under way, then stop counting for that item.
 - Editing an item's name or description asks for another look everywhere, unless the clerk says that it's a small correction.
 - A found item stays at the desk until a clerk marks it returned, never collected or the wrong item.
 - A history lists each sweep that has ended, and says beside a finished one whether it counts for the item today.
-- People can change their own name, and go back to an old one. A name needs a letter or a digit, and can't have the mark that makes text run backward.
+- People can change their own name, and go back to an old one. A name needs a letter or a digit, and can't have the invisible marks that change the direction of text.
 - A manager who is added by ADMIN_EMAIL is called Manager, or else Manager 2 and so on.
 - Removing a place from a report doesn't take the item off a list that someone already holds.
 - Disabling someone frees the place that they were searching.
 - A retired place can't be added to a report, but stays on the board while an item still needs it.
-- No two places have the same name, whatever their capitals or spacing.
+- No two places have the same name, whatever their capitals, spacing, invisible marks or Greek and Cyrillic look-alikes. Punctuation counts. Any that were already alike keep their names.
+- What the first release recorded had no names saved with it, so it keeps those that people and places have when a later release first starts.

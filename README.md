@@ -12,21 +12,21 @@ Open http://127.0.0.1:8081 and sign in as that manager. List the resort's places
     stet accept                                                # after a saved type changes
 
 ## What's proved
-Every proof takes the word of Stet's store and its sign-in, and none covers the page.
+Every proof takes the word of Stet's store and its sign-in, and none covers the page, or a request's limits on time and memory.
 
 ### Changes
-These hold for every mutation, including any that's added later (src/rules.stet). Each is also checked as a change is saved. They don't say that a valid call is accepted, and they take rows from an earlier release as they are.
+These hold for every mutation, including any that's added later (src/rules.stet). Each is also checked as a change is saved. They don't say that a valid call is accepted, and they take rows from an earlier release as they are. One change is let off most of them: as the server starts, src/repair.stet adds names to any rows that have none, which is only tested.
 - Each place has one searcher at a time, and each searcher one place.
 - Whoever claims a place gets exactly the missing items that still need a search there. That list never changes, and a sweep ends only once.
 - Only its searcher finishes a sweep. Only a clerk takes one back, writes, closes or reopens a report, asks for another look, changes the places, or sets someone else's name.
 - A report only names places that exist, and nothing was last seen in the future.
 - Only a missing item can be found, and only in its finder's own name. An attendant can only undo their own find, while its sweep goes on.
-- If an item is found or closed during a sweep, that sweep never counts for it should it be missing again. The exception is a find that's undone while its own sweep goes on.
+- If an item is found or closed during a sweep, that sweep never counts for it should it be missing again. The exception is a find that its finder undoes while their sweep goes on.
 - Another look sets aside just the item's sweeps of the place that its event names, or of every place. A finished sweep is only ever set aside by that, by an edit, or for making a wrong find.
 - No report is closed as not found while a likely place is untried. A closed report and its owner's details can't be edited, and reopening puts it back as it was.
-- No report is deleted. Each change to an item adds an event, which says what was done, by whom and when, and can't be altered.
+- No report is deleted, nor its owner's details. Each change to either adds an event, which says what was done, by whom and when, and can't be altered.
 - Each event, find and sweep is saved with the names that its person and its place had then.
-- Nobody takes a name that someone else has, or has signed anything with. Which spellings count as one name is only tested, and a letter from another alphabet that only looks alike makes a different name.
+- Nobody takes a name that someone else has, or has signed anything with. Which spellings count as one name is only tested, and some that look alike still count as two (NOTES.md).
 
 ### Replies
 These are about what the queries return for any saved rows. src/meaning.stet defines their words from the rows alone. A place has been *tried* for an item when a sweep of it was finished, had the item on its list, began no earlier than the item was last seen, and hasn't been set aside for it.
@@ -34,7 +34,7 @@ These are about what the queries return for any saved rows. src/meaning.stet def
 - The desk and a clerk's alerts have just the missing items whose likely places have all been tried, and the found ones that are waiting, each once. Until a missing item is there, some place still has an open search for it.
 - A sweep's page asks for an item just when the sweep is under way, the item was on its list and is still missing, and the sweep hasn't been set aside for it. So a find takes it off every list.
 - An item's page says "every place tried" just when that's so, and never calls a place searched that hasn't been tried.
-- A history has a line for each event and each sweep that has ended. A line begins with the name that was saved, and nothing that happens later changes it. Whether a sweep still counts is shown beside its line, and can change. Rows from before names were saved go by today's names.
+- A history has a line for each event and each sweep that has ended. A line begins with the name that was saved, and nothing that happens later changes it. Whether a sweep still counts is shown beside its line, and can change.
 - A new item is saved with just the report that was entered, and nothing about its owner. An edit of its name or description leaves no place tried, unless it's a small correction, and no other edit sets a sweep aside.
 
 ### Guests' details
@@ -47,9 +47,9 @@ These are about what the queries return for any saved rows. src/meaning.stet def
 - That valid calls are accepted, and that finds, sweeps and decisions are saved as they were asked for. src/model.tests compares most of that with a plain model, over random runs.
 - That nothing else tells an attendant whose an item is, such as a mutation's reply. src/access.tests compares all that they're sent for two sets of owners, with an item at every stage. Attendants do see whatever is typed into an item's name or description.
 - That someone who isn't signed in learns nothing, who may invite, disable or promote whom, and that disabling someone frees their place.
-- Signing in, races, lost replies and crashes. test/seasons.py times the built server with 5,500 reports, 500 of them open.
+- Signing in, races, lost replies and crashes. test/seasons.py times the built server with 5,500 reports, 500 of them open, and test/piles.py with long lists and hundreds of sweeps of each item. test/upgrade.py starts it on data from the first release.
 
-That no two places have the same name is checked by the store at each change, and tested.
+That no two places have the same name, whatever its capitals, is checked by the store at each change. Refusing one that only looks the same, such as Poolside beside Pool side, is only tested.
 
 ## Reading the code
 The server is in src/. Start with item.stet and sweep.stet for what's saved, hunt.stet for what counts as a search, meaning.stet for the words that the claims use, and rules.stet. The page is in site/, with a file for each screen. `busy_morning()`, in src/busy_morning.tests, fills a simulated resort for taking screenshots with `stet eval src/main.stet`.
@@ -63,5 +63,6 @@ For a hosting service, run `stet release --verify --target x86_64-linux-gnu` and
 - HOST=0.0.0.0 serves other machines, and PORT is 8080 by default. HOSTS lists the names that people call it by, separated by commas, such as notes.example.com or a router's nas.lan or nas.fritz.box. The server refuses any other, apart from an address or a local name such as localhost.
 - STET_BEHIND_PROXY=https says that a proxy in front of it handles TLS. With no proxy, as on a local network, set it to `none`. Passwords and cookies then travel unencrypted.
 - DATA is the folder that it saves in, which has to be on a disk that lasts. After the first start, set DATA_THERE=1, so that it won't start empty if that disk is missing. Back it up with `out/backup --from FOLDER --to NEW_FOLDER`, and never with cp.
+- Take a backup before you upgrade, since an earlier release won't start on data that a later one has saved.
 - ADMIN_EMAIL and ADMIN_PASSWORD add a manager. Use an address that's yours, since its mail can reset the password. If no manager can sign in, a new address adds another.
 - SMTP is the mail relay's HOST:PORT, and SMTP_LOGIN is user:password@HOST if it needs a login. MAIL_FROM is the sender's address, and SITE_URL is where a mail's links lead.
