@@ -54,6 +54,7 @@ export query current(user: User, db: State) -> Board {
     hunts.counts_rightly(db, open, id)
   }
 
+  // The ranking asks the hunts, and they give the answers that the saved rows do.
   prove every hunt in open {
     every id: Text {
       hunt.needs(id) == meaning.has_open_search(db, hunt.number, id)

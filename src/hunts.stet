@@ -110,6 +110,7 @@ pub fn exhausted(db: State, open: [Hunt]) -> List<Hunt> {
     }
   }
 
+  // Each hunt is whole, so filtering by its answer is filtering by the saved rows.
   prove every hunt in open { hunt.is_exhausted() == meaning.has_run_out(db, hunt.number) } by {
     answers_rightly(db, hunt)
   }

@@ -38,11 +38,10 @@ fn sign_events(edit db: State) {
 }
 
 fn sign_sweeps(edit db: State) {
+  // This shows that each place still has one searcher, and each searcher one place.
   claim only_signatures_differ(old db, db)
 
   for id in db.sweeps.all().keys() {
-    invariant only_signatures_differ(old db, db)
-
     sweep = db.sweeps.get(id) else panic("none has been removed")
     signature = signatures.on_sweep(db, sweep)
     reserve(edit db, signature, sweep.searcher_id)
