@@ -1,10 +1,15 @@
 import tasks
 import test_tabs { css }
+import server/saved_state { fake_tx }
 import server/scenarios { TestClient, wait }
+import ./board
 import ./decisions
+import ./desk
+import ./item { Report }
 import ./items
 import ./main { play }
-import ./resort { open_resort }
+import ./place { Place, PlaceDetails }
+import ./resort { open_resort, Resort }
 import ./sweep_lists
 import ./sweeps
 
@@ -55,6 +60,83 @@ test "an undone find is back on the finder's list, but a sweep that lost it does
     resort.bo.send(Server.sweeps.finish(spa, ""))
     places = resort.cleo.send(Server.items.one(hat)).places
     expect places.map(likely => likely.progress is :tried(_)) == [true, false]
+  })
+}
+
+// Has Ann report an item found at the pool, and then undo that. Her calls add a few milliseconds.
+fn find_and_undo(resort: Resort, number: Int, delay: Duration) {
+  resort.ann.send(Server.finds.report(number, resort.pool, ""))
+  wait(delay)
+  resort.ann.send(Server.finds.undo(number))
+}
+
+// The names of the items that the desk lists as having had every place tried.
+fn exhausted(resort: Resort) -> List<Text> {
+  resort.cleo.send(Server.desk.current()).exhausted.map(it => copy it.item.name)
+}
+
+test "a sweep still counts if a find is undone within two minutes" {
+  play(() => {
+    resort = open_resort()
+    (hat, _) = (resort.lose("Hat", [resort.pool]), resort.lose("Book", [resort.pool]))
+    pool = resort.ann.send(Server.sweeps.start(resort.pool))
+    find_and_undo(resort, hat, 2m - 50ms)
+    expect to_find(resort.ann, pool) == ["Hat", "Book"]
+    resort.ann.send(Server.sweeps.finish(pool, ""))
+    expect exhausted(resort) == ["Hat", "Book"]
+  })
+}
+
+test "after a later undo, the sweep counts for the other items alone" with test_tabs {
+  play(() => {
+    resort = open_resort()
+    (hat, _) = (resort.lose("Hat", [resort.pool]), resort.lose("Book", [resort.pool]))
+    pool = resort.ann.send(Server.sweeps.start(resort.pool))
+    find_and_undo(resort, hat, 2m + 1s)
+    expect to_find(resort.ann, pool) == ["Book"]
+
+    resort.ann.send(Server.sweeps.finish(pool, ""))
+    expect exhausted(resort) == ["Book"]
+    expect resort.ann.send(Server.board.current()).ranked.map(it => (it.place.name, it.searches))
+      == [("Pool deck", 1)]
+    expect resort.cleo.open_tab("/items/{hat}").texts(css(".history p"))[..2]
+      == ["Ann finished a sweep of Pool deck", "That sweep doesn't count for it."]
+    expect resort.cleo.send(Server.decisions.close(resort.seen(hat), :not_found)) fails e
+      and e.message == "Some of its likely places haven't been tried yet."
+  })
+}
+
+// A scene can't time a call to the millisecond, so this gives each mutation its time.
+test "an undo after exactly two minutes is still a slip, and one a millisecond later isn't" {
+  (delay, counts) = each((2m, true), (2m + 1ms, false))
+  noon = Moment.epoch() + 12h
+  var db = State(), at_noon = fake_tx("ann", noon), later = fake_tx("ann", noon + delay)
+  db.places.insert("pool", Place { details: PlaceDetails { name: "Pool deck" } })
+  for i, name in ["Hat", "Book"] {
+    lost = Report { name, last_seen: noon, place_ids: ["pool"] }
+    db.items.insert(i + 1, Item { report: lost, reported_at: noon })
+  }
+
+  pool = sweeps.start(edit db, edit at_noon, "pool")
+  report(edit db, edit at_noon, 1, "pool", "")
+  undo(edit db, edit later, 1)
+  sweeps.finish(edit db, edit later, pool, "")
+  expect hunts.open(db).map(hunt => hunt.is_exhausted()) == [counts, true]
+}
+
+test "each undo is timed from its own find, and a quick one doesn't make up for a late one" {
+  play(() => {
+    resort = open_resort()
+    hat = resort.lose("Hat", [resort.pool])
+    pool = resort.ann.send(Server.sweeps.start(resort.pool))
+    (first_delay, second_delay, counts) = each((30s, 30s, true), (3m, 1s, false))
+    for delay in [first_delay, second_delay] {
+      wait(10m)
+      find_and_undo(resort, hat, delay)
+    }
+
+    resort.ann.send(Server.sweeps.finish(pool, ""))
+    expect exhausted(resort).has("Hat") == counts
   })
 }
 
