@@ -98,14 +98,15 @@ pub fn gaps_are_remembered(before: State, after: State) -> Bool {
   })
 }
 
-// The one exception is a find that's undone while its sweep goes on.
-pub fn wrong_finds_dont_count(before: State, after: State) -> Bool {
+// The one exception is a find that's undone within two minutes, while its sweep goes on.
+pub fn wrong_finds_dont_count(before: State, after: State, now: Moment) -> Bool {
   after.items.all_changes(before.items, (_, old_item, new_item) => {
     (some(was), some(item)) = (old_item, new_item) else return true
-    id = was.find()?.sweep_id else return true
-    item.find() == was.find()
+    find = was.find() else return true
+    id = find.sweep_id else return true
+    item.find() == find
       or item.set_aside.has(id)
-      or (item.is_missing() and after.sweeps.get(id) is some(sweep) and sweep.is_underway())
+      or (item.is_missing() and now - find.at <= 2m and after.sweeps.get(id) is some(sweep) and sweep.is_underway())
   })
 }
 

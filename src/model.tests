@@ -22,13 +22,16 @@ data Thing {
   seen: Moment,
 }
 
-// `looking` and `found` hold indexes of things.
+// A find that can still be undone. `was_looking` is false if an undo can't put it back on the list.
+data OwnFind { thing: Int, at: Moment, was_looking: Bool }
+
+// `looking` holds indexes of things.
 data Searcher {
   sweep_id: Text,
   place: Text,
   began: Moment,
   looking: List<Int>,
-  found: List<Int> = [],
+  found: List<OwnFind> = [],
 }
 
 // `searchers` are by their index in `crew`.
@@ -71,7 +74,7 @@ fn attempt(client: TestClient, call: ExportCall<()>, is_allowed: Bool) -> Bool {
 fn World.stop_looking_for(edit self, i: Int) {
   for _, edit searcher in @searchers {
     searcher.looking.retain(it => it != i)
-    searcher.found.retain(it => it != i)
+    searcher.found.retain(it => it.thing != i)
   }
 }
 
@@ -115,14 +118,17 @@ fn World.find(edit self, who: Int, i: Int) {
   was_looking = @searchers.get(who) is some(own) and own.looking.has(i)
   @stop_looking_for(i)
   @things[i].stage = :found
-  if was_looking and edit @searchers.get(who) is some(finder) { finder.found.push(i) }
+  if edit @searchers.get(who) is some(finder) {
+    finder.found.push(OwnFind { thing: i, at: Clock.now(), was_looking })
+  }
 }
 
-fn World.undo_last_find(edit self, who: Int) {
+fn World.undo_last_find(edit self, who: Int, pause: Duration) {
   edit searcher = @searchers.get(who) else return
-  i = searcher.found.pop() else return
+  OwnFind { thing: i, at, was_looking } = searcher.found.pop() else return
+  wait(pause)
   if not attempt(@crew[who], Server.finds.undo(i + 1), @things[i].stage is :found) { return }
-  searcher.looking.push(i)
+  if was_looking and Clock.now() - at <= 2m { searcher.looking.push(i) }
   @things[i].stage = :searching
 }
 
@@ -228,7 +234,7 @@ test "the board, the lists and the desk agree with a plain model" with scenarios
         7..=9 => world.end_sweep(who, is_finished: true)
         10 => world.end_sweep(who, is_finished: false)
         11 => world.find(who, i)
-        12 | 13 => world.undo_last_find(who)
+        12 | 13 => world.undo_last_find(who, pause: if coin { 1m } else { 3m })
         14 => world.reject_find(i)
         15 | 16 => world.close_or_reopen(i, gives_up: coin)
         17 => world.look_again(i, place)

@@ -76,7 +76,7 @@ pub State is saved_state.Stored {
 
     kept_wrong_finds = tx.keeps_rule(
       "a sweep that found the wrong item doesn't count for it",
-      item_rules.wrong_finds_dont_count(before, after),
+      item_rules.wrong_finds_dont_count(before, after, tx.now),
     )
     proved require kept_wrong_finds
 

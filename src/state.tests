@@ -165,9 +165,14 @@ test "each place has one searcher at a time, and each searcher one place" {
     == "each searcher has one place at a time"
 }
 
-fn found_by(finder_id: Str, sweep_id: Text? = none, place_id: Str = "spa") -> Status {
+fn found_by(
+  finder_id: Str,
+  sweep_id: Text? = none,
+  place_id: Str = "spa",
+  at: Moment = now,
+) -> Status {
   signature = Signature { person: finder_id, place: place_id }
-  :found(Find { place_id, spot: "", finder_id, sweep_id, at: now, signature })
+  :found(Find { place_id, spot: "", finder_id, sweep_id, at, signature })
 }
 
 fn set_status(edit db: State, status: Status, set_aside: List<Text> = ["anns"]) {
@@ -241,6 +246,18 @@ test "a sweep that found the wrong item doesn't count for it" {
   expect broken_rule("cleo", from: copy found, db => set_status(edit db, :missing)) is none
   expect broken_rule("cleo", from: found, db => set_status(edit db, :missing, []))
     == "a sweep that found the wrong item doesn't count for it"
+}
+
+test "a sweep only goes on counting if its find is undone within two minutes" {
+  (delay, is_allowed) = each((2m, true), (2m + 1ms, false))
+  var found = sample_state()
+  set_status(edit found, found_by("ann", "anns", "pool", at: now - delay), [])
+  expect broken_rule("ann", from: found, db => set_status(edit db, :missing, []))
+    == if is_allowed {
+      none
+    } else {
+      some("a sweep that found the wrong item doesn't count for it")
+    }
 }
 
 test "nothing is closed as not found while a likely place is untried" {
