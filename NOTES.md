@@ -3,9 +3,8 @@
 ## Open questions
 SPEC.md doesn't settle these. Each says what the app does until the owner decides otherwise.
 
-The first five can let a guest be told that we've looked everywhere when we haven't, or put a find down to the wrong person, so please settle them before a release.
+The first four can let a guest be told that we've looked everywhere when we haven't, or put a find down to the wrong person, so please settle them before a release.
 
-- **Should a sweep still count after its searcher undoes a find?** It does, since that's meant for a slip of the thumb. But someone who picks up the wrong hat early on, and undoes it at the end, hasn't looked for the right one in between. It could stop counting after a few minutes, as it does when a clerk turns the find down.
 - **May a clerk drop an untried place from a report?** Yes, and the report can then be closed as "not found". Its history only says "edited the report". The same goes for moving "last seen" earlier, or calling a new description a small correction, both of which keep or bring back old sweeps. The history could say what was changed.
 - **Should old sweeps count when a withdrawn report is reopened?** They do, unless the clerk also changes "last seen". If the guest found the item and lost it again, they shouldn't. Reopening could ask which it was.
 - **Should attendants choose their own names?** They do, and no comparison catches every look-alike: "CIeo", with a capital I, is accepted beside Cleo, and so are twins from alphabets other than Greek and Cyrillic. Letting only clerks set names would end that.
@@ -39,7 +38,8 @@ The first five can let a guest be told that we've looked everywhere when we have
 ### Items
 - Finding an item takes it off every other place's list.
 - An item that's found can't be found again by someone else, and nobody reports a find in someone else's name.
-- If an item was taken off a list during a sweep, that sweep never counts for it, even if the item turns out to be missing after all. The exception is a finder who undoes their own find.
+- If an item was taken off a list during a sweep, that sweep never counts for it, even if the item turns out to be missing after all. The exception is a finder who undoes their own find within two minutes.
+- A sweep never counts for an item after its searcher undoes a find of it more than two minutes late. Each undo is timed from its own find, by the server's clock, and a quick one never restores a sweep that has stopped counting.
 - The clerk is told that every likely place has been tried just when each of them has a sweep that counts.
 - No report is closed as "not found" while a likely place is still untried.
 - Every item has at least one likely place, and wasn't last seen in the future.
@@ -57,6 +57,7 @@ The first five can let a guest be told that we've looked everywhere when we have
 - A searcher's note goes to the desk whether they finish the sweep or leave it.
 - A search of the items for a tag, such as #12, matches that whole tag. Plain digits match any part of one.
 - A finder can undo a find until their sweep ends. After that only a clerk can reopen the search.
+- After a late undo the item is missing again, but stays off the finder's list. That list and the item's history both say why. Undos from before this rule came in still count as slips.
 - When a find turns out to be the wrong item, the sweep that made it doesn't count for that item. Earlier sweeps still do.
 - A clerk can ask for another look in one place or in all of them. Sweeps so far, including one that's under way, then stop counting for that item.
 - Editing an item's name or description asks for another look everywhere, unless the clerk says that it's a small correction.

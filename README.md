@@ -21,7 +21,7 @@ These hold for every mutation, including any that's added later (src/rules.stet)
 - Only its searcher finishes a sweep. Only a clerk takes one back, writes, closes or reopens a report, asks for another look, changes the places, or sets someone else's name.
 - A report only names places that exist, and nothing was last seen in the future.
 - Only a missing item can be found, and only in its finder's own name. An attendant can only undo their own find, while its sweep goes on.
-- If an item is found or closed during a sweep, that sweep never counts for it should it be missing again. The exception is a find that its finder undoes while their sweep goes on.
+- If an item is found or closed during a sweep, that sweep never counts for it should it be missing again. The exception is a find that its finder undoes within two minutes, while their sweep goes on. That sets no sweep aside, and brings none back.
 - Another look sets aside just the item's sweeps of the place that its event names, or of every place. A finished sweep is only ever set aside by that, by an edit, or for making a wrong find.
 - No report is closed as not found while a likely place is untried. A closed report and its owner's details can't be edited, and reopening puts it back as it was.
 - No report is deleted, nor its owner's details. Each change to either adds an event, which says what was done, by whom and when, and can't be altered.

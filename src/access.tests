@@ -1,6 +1,6 @@
 import calls { Edit, Seen }
 import server/access_test { Customer }
-import server/scenarios { Reply, TestClient, anonymous }
+import server/scenarios { Reply, TestClient, anonymous, wait }
 import server/two_worlds
 import ../share/stage { Stage }
 import ./account { joined, signed_in }
@@ -119,6 +119,9 @@ fn take_items_through_every_stage(resort: Resort) {
   pool = bo.send(Server.sweeps.start(resort.pool))
   for n in 1..=4 { bo.send(Server.finds.report(n, resort.pool, "On a lounger")) }
   bo.send(Server.finds.undo(4))
+  bo.send(Server.finds.report(7, resort.pool, ""))
+  wait(3m)
+  bo.send(Server.finds.undo(7))
   bo.send(Server.sweeps.finish(pool, "Very busy"))
 
   cleo.send(Server.decisions.close(resort.seen(1), :returned))

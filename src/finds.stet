@@ -4,7 +4,7 @@ import server/backend { Tx }
 import ./access
 import ./history
 import ./hunts
-import ./item { Find, Item }
+import ./item { Find, Happening, Item }
 import ./place { Note }
 import ./signatures
 import ./state { State }
@@ -21,16 +21,25 @@ export mutation report(edit db: State, edit tx: Tx, number: Int, place_id: Text,
   history.save(edit db, tx, number, hunt.called_off(:found(find)), :found(find))
 }
 
-// For a slip of the thumb. The item goes back on the finder's list, but not on anyone else's.
+const longest_slip = 2m
+
+// After a slip of the thumb, the item goes back on the finder's list, but not on anyone else's. Any
+// later, they've been searching without looking for it, so their sweep mustn't count.
 export mutation undo(edit db: State, edit tx: Tx, number: Int) {
-  item = access.item(db, number)
+  var item = access.item(db, number)
   if not access.may_undo_find(db, tx.user_id, item) {
     fail calls.forbidden(
       "Only its finder can undo a find, and only during their sweep. Ask a clerk."
     )
   }
 
-  history.save(edit db, tx, number, Item { ..item, status: :missing }, :find_undone)
+  var what = Happening.find_undone
+  if item.find() is some(find) and find.sweep_id is some(id) and tx.now - find.at > longest_slip {
+    item.set_sweep_aside(id)
+    what = :find_undone_late(id)
+  }
+
+  history.save(edit db, tx, number, Item { ..item, status: :missing }, what)
 }
 
 fn own_sweep_in(db: State, searcher_id: Str, place_id: Str) -> Text? {

@@ -99,8 +99,13 @@ test "after a later undo, the sweep counts for the other items alone" with test_
     expect exhausted(resort) == ["Book"]
     expect resort.ann.send(Server.board.current()).ranked.map(it => (it.place.name, it.searches))
       == [("Pool deck", 1)]
-    expect resort.cleo.open_tab("/items/{hat}").texts(css(".history p"))[..2]
-      == ["Ann finished a sweep of Pool deck", "That sweep doesn't count for it."]
+    expect resort.cleo.open_tab("/items/{hat}").texts(css(".history p")) == [
+      "Ann finished a sweep of Pool deck",
+      "That sweep doesn't count for it.",
+      "Ann undid the find too late for that sweep to count",
+      "Ann found it in Pool deck",
+      "Cleo took the report",
+    ]
     expect resort.cleo.send(Server.decisions.close(resort.seen(hat), :not_found)) fails e
       and e.message == "Some of its likely places haven't been tried yet."
   })

@@ -95,6 +95,7 @@ fn event_story(db: State, event: Event) -> Story {
     :edited(true) => "changed what to look for, so every place needed a new search"
     :found(_) => "found it in {place}"
     :find_undone => "undid the find"
+    :find_undone_late(_) => "undid the find too late for that sweep to count"
     :find_rejected => "said that it was the wrong item"
     :another_look(none) => "asked for another look everywhere"
     :another_look(some(_)) => "asked for another look in {place}"

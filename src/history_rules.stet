@@ -49,7 +49,12 @@ fn describes(before: State, event: Event, number: Int, item: Item) -> Bool {
     (:another_look(place_id), :missing) =>
       item.is_missing() and starts_over(before, number, was, item, place_id)
     (:found(find), :missing) => item.status == :found(find) and find.at == event.at
-    (:find_undone, :found(find)) => item.is_missing() and find.finder_id == event.user_id
+    (:find_undone, :found(find)) =>
+      item.is_missing() and find.finder_id == event.user_id and item.set_aside == was.set_aside
+    (:find_undone_late(id), :found(find)) => item.is_missing()
+      and find.finder_id == event.user_id
+      and find.sweep_id == id
+      and event.at - find.at > 2m
     (:find_rejected, :found(find)) =>
       item.is_missing() and (find.sweep_id.map(id => item.set_aside.has(id)) else true)
     (:closed(:returned), :found(find)) => item.status == :returned(find)

@@ -69,6 +69,7 @@ pub type Happening =
   | edited(starts_over: Bool)
   | found(Find)
   | find_undone
+  | find_undone_late(sweep_id: Text)
   | find_rejected
   | another_look(place_id: Text?)
   | closed(Closing)
@@ -78,7 +79,8 @@ pub fn Happening.place_id(self) -> Text? {
   match self {
     :found(find) => find.place_id
     :another_look(place_id) => place_id
-    :reported | :edited(_) | :find_undone | :find_rejected | :closed(_) | :reopened => none
+    :reported | :edited(_) | :closed(_) | :reopened => none
+    :find_undone | :find_undone_late(_) | :find_rejected => none
   }
 }
 

@@ -74,13 +74,16 @@ pub fn only_finds_or_undoes(before: State, after: State, user_id: Str) -> Bool {
 }
 
 // Setting a sweep aside is how another look is asked for. A find does it too, but only to the
-// sweeps that it interrupts.
-pub fn asks_for_no_other_look(before: State, after: State) -> Bool {
+// sweeps that it interrupts, and a late undo only to the sweep that made the find.
+pub fn asks_for_no_other_look(before: State, after: State, now: Moment) -> Bool {
   after.items.all_changes(before.items, (_, old_item, new_item) => {
     (some(was), some(item)) = (old_item, new_item) else return true
     is_find = was.is_missing() and item.status is :found(_)
+    is_late_undo = item.is_missing() and was.find() is some(find) and now - find.at > 2m
     item.set_aside.all(id => {
-      was.set_aside.has(id) or (is_find and before.sweeps.get(id)?.is_underway() == true)
+      was.set_aside.has(id)
+        or (is_find and before.sweeps.get(id)?.is_underway() == true)
+        or (is_late_undo and was.find()?.sweep_id == id)
     })
   })
 }
@@ -106,7 +109,10 @@ pub fn wrong_finds_dont_count(before: State, after: State, now: Moment) -> Bool 
     id = find.sweep_id else return true
     item.find() == find
       or item.set_aside.has(id)
-      or (item.is_missing() and now - find.at <= 2m and after.sweeps.get(id) is some(sweep) and sweep.is_underway())
+      or (item.is_missing()
+        and now - find.at <= 2m
+        and after.sweeps.get(id) is some(sweep)
+        and sweep.is_underway())
   })
 }
 

@@ -64,7 +64,7 @@ pub State is saved_state.Stored {
 
     kept_looks = tx.keeps_rule(
       "only a clerk asks for another look",
-      is_clerk or item_rules.asks_for_no_other_look(before, after),
+      is_clerk or item_rules.asks_for_no_other_look(before, after, tx.now),
     )
     proved require kept_looks
 

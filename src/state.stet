@@ -28,7 +28,8 @@ pub type State {
   // by number, from 1
   pub items: store.Table<Int, Item, store.InMemory, ItemIndexes> = store.Table(),
   pub owners: store.Table<Int, Private<SavedOwner>> = store.Table(),  // by the item's number
-  pub events: store.Table<(Int, Int), Event> = store.Table(),  // by that, and then in order
+  // by that, and then in order
+  pub events: store.Table<(Int, Int), Event, store.InMemory, EventIndexes> = store.Table(),
   pub sweeps: store.Table<Text, Sweep, store.InMemory, SweepIndexes> = store.Table(),  // by id
   repairs: Int = 0,
 }
@@ -69,6 +70,16 @@ pub ItemIndexes is store.Indexes<Int, Item> {
     @missing.add(item.is_missing())
     if item.status is :found(_) { @awaiting_owner.add(true) }
     if item.find()?.sweep_id is some(id) { @found_on.add(id) }
+  }
+}
+
+pub data EventIndexes {
+  undone_late: store.Index<(Int, Text)>,  // the item's number and the sweep's id
+}
+
+pub EventIndexes is store.Indexes<(Int, Int), Event> {
+  fn add_keys(edit self, key: (Int, Int), event: Event) {
+    if event.what is :find_undone_late(sweep_id) { @undone_late.add((key.0, sweep_id)) }
   }
 }
 

@@ -260,6 +260,28 @@ test "a sweep only goes on counting if its find is undone within two minutes" {
     }
 }
 
+test "a late undo sets aside just its own sweep, a slip sets none aside, and each says which it was" {
+  untrue = "an item's history says what was really done"
+  for_clerks = "only a clerk asks for another look"
+  late = Happening.find_undone_late("anns")
+  cases: List<(Duration, Happening, List<Text>, Text?)> = [
+    (3m, late, ["anns"], none),
+    (3m, late, ["anns", "bos"], for_clerks),
+    (3m, :find_undone_late("bos"), ["anns"], untrue),
+    (3m, :find_undone, ["anns"], untrue),
+    (2m, :find_undone, ["anns"], for_clerks),
+    (2m, late, [], untrue),
+  ]
+
+  (delay, what, set_aside, rule) = cases[each(0..cases.size)]
+  var found = sample_state()
+  set_status(edit found, found_by("ann", "anns", "pool", at: now - delay), [])
+  expect broken_rule("ann", from: found, adds_history: false, db => {
+    set_status(edit db, :missing, set_aside)
+    db.events.put((1, 1), event_by("ann", what))
+  }) == rule
+}
+
 test "nothing is closed as not found while a likely place is untried" {
   var swept = sample_state()
   end_anns_sweep(edit swept, :finished)
@@ -368,6 +390,7 @@ test "an event can't tell of something else, or of nothing" {
     :reported,
     :found(find),
     :find_undone,
+    :find_undone_late("anns"),
     :find_rejected,
     :another_look(none),
     :edited(true),

@@ -77,15 +77,17 @@ fn mark(db: State, user: User, hunt: Hunt, id: Str, sweep: Sweep) -> Mark {
     return :found_here(find.spot, access.may_undo_find(db, user.id, hunt.item))
   }
 
-  if sweep.is_underway() { return :taken_off(reason_taken_off(db, hunt)) }
+  if sweep.is_underway() { return :taken_off(reason_taken_off(db, hunt, id)) }
   if hunt.counts(id) { :not_there } else { :not_counted }
 }
 
-fn reason_taken_off(db: State, hunt: Hunt) -> Text {
+fn reason_taken_off(db: State, hunt: Hunt, sweep_id: Str) -> Text {
   match hunt.item.status {
     :found(find) | :returned(find) | :uncollected(find) =>
       "Found in {summaries.place(db, find.place_id).name}"
     :not_found | :withdrawn => "The report was closed"
+    :missing if db.events.count_by(it => it.undone_late, (hunt.number, sweep_id)) > 0 =>
+      "The find was undone after more than two minutes, so it needs another sweep"
     :missing => "It will be on a later list"
   }
 }

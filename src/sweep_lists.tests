@@ -4,6 +4,7 @@ import ./main { play }
 import ./resort { open_resort }
 import ./sweeps
 import ./finds
+import ./decisions
 
 with scenarios, test_tabs
 
@@ -158,6 +159,31 @@ test "a find leaves the other searcher's list as they watch, and its finder can 
       15s,
       () => settled(bo) == ["Hat", "Off the list. It will be on a later list."],
     )
+  })
+}
+
+test "a late undo leaves the item off its finder's list, which says why for as long as it lasts" {
+  play(() => {
+    resort = open_resort()
+    (hat, key) = (resort.lose("Hat", [resort.pool, resort.spa]), resort.lose("Key", [resort.pool]))
+    pool = resort.ann.send(Server.sweeps.start(resort.pool))
+    spa = resort.bo.send(Server.sweeps.start(resort.spa))
+    resort.ann.send(Server.finds.report(hat, resort.pool, ""))
+    ann = resort.ann.open_tab("/sweeps/{pool}")
+    wait(3m)
+    ann.click("Undo finding Hat")
+    why =
+      "Off the list. The find was undone after more than two minutes, so it needs another sweep."
+    expect to_find(ann) == ["Key"] and settled(ann) == ["Hat", why]
+
+    // A quick undo doesn't change that reason, and no other item or list is given it.
+    resort.ann.send(Server.finds.report(hat, resort.pool, ""))
+    resort.ann.send(Server.finds.undo(hat))
+    resort.cleo.send(Server.decisions.look_again(resort.seen(key), none))
+    ann.reload()
+    usual = "Off the list. It will be on a later list."
+    expect settled(ann) == ["Hat", why, "Key", usual]
+    expect settled(resort.bo.open_tab("/sweeps/{spa}")) == ["Hat", usual]
   })
 }
 
