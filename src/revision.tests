@@ -1,0 +1,105 @@
+import calls { Edit }
+import test_tabs { BrowserTab, css }
+import time
+import server/scenarios { kill, start, wait }
+import ./decisions
+import ./items
+import ./main { play }
+import ./place { PlaceDetails }
+import ./places
+import ./reports { Entry }
+import ./resort { entry_for, open_resort, Resort }
+import ./sweeps
+
+with scenarios, test_tabs
+
+// Has Cleo edit a report.
+fn revise(resort: Resort, number: Int, is_correction: Bool = false, make_edit: fn(edit Entry)) {
+  was = resort.cleo.send(Server.reports.entry(number))
+  var edited = copy was
+  make_edit(edit edited)
+  _ = resort.cleo.send(Server.reports.update(number, Edit.of(was, edited), is_correction))
+}
+
+// The lines of the history on an item's page, newest first.
+fn lines(tab: BrowserTab) -> List<Text> { tab.texts(css(".history p:first-child")) }
+
+test "an edit's line names the places that were added and dropped, and never changes" {
+  play(() => {
+    resort = open_resort()
+    gym = resort.cleo.send(Server.places.add(PlaceDetails { name: "Gym" }))
+    lobby = resort.cleo.send(Server.places.add(PlaceDetails { name: "Lobby" }))
+    hat = resort.lose("Hat", [resort.pool, resort.spa, gym])
+    resort.sweep(gym)
+    revise(resort, hat, entry => { entry.report.place_ids = [resort.pool, lobby] })
+    history: List<Text> = [
+      "Cleo added Lobby; dropped Spa untried; dropped Gym, which had been tried",
+      "Ann finished a sweep of Gym",
+      "Cleo took the report",
+    ]
+
+    expect lines(resort.ann.open_tab("/items/{hat}")) == history
+
+    renaming = Edit.of(PlaceDetails { name: "Spa" }, PlaceDetails { name: "Wellness" })
+    _ = resort.cleo.send(Server.places.update(resort.spa, renaming))
+    resort.cleo.send(Server.decisions.look_again(resort.seen(hat), none))
+    kill()
+    start([])
+    expect lines(resort.bo.open_tab("/items/{hat}"))[1..] == history
+  })
+}
+
+test "each move of last seen has a line with both times, by the reader's clock" {
+  play(() => {
+    resort = open_resort()
+    var entry = entry_for("Hat", [resort.spa])
+    entry.report.last_seen = time.parse("2027-03-01T09:00:00Z") else panic("that's a time")
+    hat = resort.cleo.send(Server.reports.add(entry))
+    wait(1h)
+    resort.sweep(resort.spa)
+    wait(2h)
+    tab = resort.cleo.open_tab("/items/{hat}")
+    for (at, stage) in [("11:00", "Searching"), ("09:00", "Every place tried")] {
+      tab.click("Edit")
+      tab.type("Last seen", "2027-03-01T{at}")
+      tab.click("Save")
+      expect tab.texts(css(".stage")) == [stage]
+    }
+
+    expect lines(tab)[..2] == [
+      "Cleo moved “last seen” from Mar 1, 2027, 11:00 AM to Mar 1, 2027, 9:00 AM",
+      "Cleo moved “last seen” from Mar 1, 2027, 9:00 AM to Mar 1, 2027, 11:00 AM",
+    ]
+
+    tab.set_time_zone("America/Jamaica")
+    tab.reload()
+    expect lines(tab)[0]
+      == "Cleo moved “last seen” from Mar 1, 2027, 6:00 AM to Mar 1, 2027, 4:00 AM"
+  })
+}
+
+test "a correction's line says that the sweeps were kept, and not what was corrected" {
+  play(() => {
+    resort = open_resort()
+    var entry = entry_for("Hat", [resort.pool, resort.spa])
+    entry.report.description = "Mrs Okafor's, straw"
+    hat = resort.cleo.send(Server.reports.add(entry))
+    resort.sweep(resort.pool)
+    spa = resort.ann.send(Server.sweeps.start(resort.spa))
+    cleo = resort.cleo.open_tab("/items/{hat}/edit")
+    cleo.type("What it looks like", "Straw")
+    cleo.click("It's a small correction, so keep the searches so far")
+    cleo.click("Save")
+    expect lines(cleo)[0]
+      == "Cleo made a small correction to the name or description, so the sweeps so far were kept"
+
+    ann = resort.ann.open_tab("/")
+    for screen in ["/items", "/items/{hat}", "/sweeps/{spa}"] { ann.visit(screen) }
+    expect ann.received_text().contains("Straw") and not ann.received_text().contains("Okafor")
+
+    cleo.click("Edit")
+    cleo.type("Room", "301")
+    cleo.click("Save")
+    expect lines(cleo)[0] == "Cleo edited the report"
+  })
+}
