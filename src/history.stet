@@ -91,7 +91,7 @@ fn event_story(db: State, event: Event) -> Story {
   Signature { person, place } = signatures.on_event(db, event)
   deed: Text = match event.what {
     :reported => "took the report"
-    :edited(false) => "edited the report"
+    :edited(false) | :revised(_) => "edited the report"
     :edited(true) => "changed what to look for, so every place needed a new search"
     :found(_) => "found it in {place}"
     :find_undone => "undid the find"

@@ -1,6 +1,7 @@
 // How a change has to be recorded. rules.stet names each of these, and runs it after every change.
 import ./hunts
-import ./item { Event, Item }
+import ./item { Event, Item, Report }
+import ./revision { Revision, TimeMove }
 import ./state { State }
 
 pub fn only_grows(before: State, after: State, user_id: Str) -> Bool {
@@ -21,6 +22,19 @@ pub fn owners_are_recorded(before: State, after: State) -> Bool {
   })
 }
 
+// Otherwise a report could be closed as not found, with no sign that a place was never searched.
+pub fn dropped_places_are_recorded(before: State, after: State) -> Bool {
+  after.items.all_changes(before.items, (number, old_item, new_item) => {
+    (some(was), some(item)) = (old_item, new_item) else return true
+    gone = was.report.place_ids.filter(id => not item.report.place_ids.has(id))
+    if gone.is_empty() { return true }
+    event = after.events.get((number, before.events.count_under(number))) else return false
+    :revised(revision) = event.what else return false
+    hunt = hunts.of(before, number, was)
+    revision.dropped.map(it => (copy it.id, it.was_tried)) == gone.map(id => (copy id, hunt.has_tried(id)))
+  })
+}
+
 // A new event comes next in its item's history, has the real time, and says what was done.
 pub fn is_true(before: State, after: State, now: Moment) -> Bool {
   after.events.all_changes(before.events, ((number, position), _, new_event) => {
@@ -38,14 +52,19 @@ fn describes(before: State, event: Event, number: Int, item: Item) -> Bool {
       and item == Item { report: item.report, reported_at: event.at }
 
   if item.reported_at != was.reported_at { return false }
-  if item.report != was.report and event.what is not :edited(_) { return false }
-  if event.what is not :edited(_) | :another_look(_) and loses_a_search(before, was, item) {
+  if item.report != was.report and event.what is not :revised(_) { return false }
+  if event.what is not :revised(_) | :another_look(_) and loses_a_search(before, was, item) {
     return false
   }
 
   match (event.what, was.status) {
-    (:edited(false), _) => item.status == was.status and item.set_aside == was.set_aside
-    (:edited(true), _) => item.status == was.status and starts_over(before, number, was, item, none)
+    (:revised(revision), _) => item.status == was.status
+      and tells_of_edit(before, revision, was.report, item.report)
+      and if revision.wording is :changed {
+        starts_over(before, number, was, item, none)
+      } else {
+        item.set_aside == was.set_aside
+      }
     (:another_look(place_id), :missing) =>
       item.is_missing() and starts_over(before, number, was, item, place_id)
     (:found(find), :missing) => item.status == :found(find) and find.at == event.at
@@ -64,6 +83,23 @@ fn describes(before: State, event: Event, number: Int, item: Item) -> Bool {
     (:reopened, _) => was.is_closed() and not item.is_closed()
     else => false
   }
+}
+
+// Whether a revision has each difference that bears on the search, and no others.
+fn tells_of_edit(before: State, revision: Revision, was: Report, report: Report) -> Bool {
+  moved = TimeMove { from: was.last_seen, to: report.last_seen }
+  (revision.wording is :same) == (report.name == was.name and report.description == was.description)
+    and revision.last_seen == (if moved.from == moved.to { none } else { some(moved) })
+    and revision.added.map(it => copy it.id) == report.place_ids.filter(id => not was.place_ids.has(id))
+    and revision.dropped.map(it => copy it.id) == was.place_ids.filter(id => not report.place_ids.has(id))
+    and revision.added.all(it => is_called(before, it.id, it.name))
+    and revision.dropped.all(it => is_called(before, it.id, it.name))
+}
+
+// Another rule makes sure that the place exists.
+fn is_called(db: State, place_id: Str, name: Str) -> Bool {
+  place = db.places.get(place_id) else return true
+  place.details.name == name
 }
 
 // Whether a sweep that had ended has been set aside, other than one that made a wrong find.

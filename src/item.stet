@@ -1,6 +1,7 @@
 // A missing item, and its owner.
 import ../share/kinds { ItemKind }
 import ./place { Note }
+import ./revision { Revision }
 import ./signature { Signature }
 
 pub type ItemName = Text
@@ -66,7 +67,8 @@ pub type Closing = returned | uncollected | not_found | withdrawn
 
 pub type Happening =
   | reported
-  | edited(starts_over: Bool)
+  | edited(starts_over: Bool)  // only from earlier releases, which saved no more about an edit
+  | revised(Revision)
   | found(Find)
   | find_undone
   | find_undone_late(sweep_id: Text)
@@ -79,7 +81,7 @@ pub fn Happening.place_id(self) -> Text? {
   match self {
     :found(find) => find.place_id
     :another_look(place_id) => place_id
-    :reported | :edited(_) | :closed(_) | :reopened => none
+    :reported | :edited(_) | :revised(_) | :closed(_) | :reopened => none
     :find_undone | :find_undone_late(_) | :find_rejected => none
   }
 }

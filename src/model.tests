@@ -8,6 +8,7 @@ import ./board
 import ./decisions { Standing }
 import ./desk
 import ./finds
+import ./items
 import ./main { play }
 import ./reports
 import ./resort { open_resort, Resort }
@@ -176,17 +177,71 @@ fn World.look_again(edit self, i: Int, place: Str) {
   }
 }
 
-fn World.edit_report(edit self, i: Int, likely: List<Text>, was_just_seen: Bool) {
+type Rewording = untouched | corrected | changed
+
+fn World.edit_report(
+  edit self,
+  i: Int,
+  likely: List<Text>,
+  was_just_seen: Bool,
+  rewording: Rewording,
+) {
   if @things[i].stage is :withdrawn | :not_found { return }
   was = @resort.cleo.send(Server.reports.entry(i + 1))
   var edited = copy was
   edited.report.place_ids = likely
+  edited.report.is_urgent = not was.report.is_urgent  // so that there's always something to save
+  if rewording is not :untouched { edited.report.description += "s" }
 
   // The server's time is in whole milliseconds, so the test's own can be just ahead of it.
   if was_just_seen { edited.report.last_seen = Clock.now() - 1ms }
-  _ = @resort.cleo.send(Server.reports.update(i + 1, Edit.of(was, edited), false))
+  _ = @resort.cleo.send(
+    Server.reports.update(i + 1, Edit.of(was, edited), rewording is not :changed)
+  )
+  expect @resort.ann.send(Server.items.one(i + 1)).history[0].text
+    == @line_for_edit(@things[i], likely, was_just_seen, rewording)
+
   @things[i].likely = likely
   @things[i].seen = edited.report.last_seen
+  if rewording is not :changed { return }
+  @things[i].tried.clear()
+  for _, edit searcher in @searchers {
+    searcher.looking.retain(it => it != i)
+    for edit find in searcher.found {
+      if find.thing == i { find.was_looking = false }
+    }
+  }
+}
+
+fn World.line_for_edit(
+  self,
+  thing: Thing,
+  likely: [Text],
+  was_just_seen: Bool,
+  rewording: Rewording,
+) -> Text {
+  var added = List<Text>(), dropped = List<Text>(), rest = List<Text>()
+  for i, name in ["Pool deck", "Spa", "Beach"] {
+    place = @places[i]
+    match (thing.likely.has(place), likely.has(place), thing.has_tried(place)) {
+      (false, true, _) => added.push("added {name}")
+      (true, false, true) => dropped.push("dropped {name}, which had been tried")
+      (true, false, false) => dropped.push("dropped {name} untried")
+      else => {}
+    }
+  }
+
+  match rewording {
+    :untouched => {}
+    :corrected => rest.push(
+      "made a small correction to the name or description, so the sweeps so far were kept"
+    )
+    :changed => rest.push("changed what to look for, so every place needed a new search")
+  }
+
+  if was_just_seen { rest.push("moved “last seen”") }
+  said = added + dropped + rest
+  if said.is_empty() { "Cleo edited the report" } else { "Cleo {said.join("; ")}" }
 }
 
 fn World.check_screens(self) {
@@ -238,7 +293,8 @@ test "the board, the lists and the desk agree with a plain model" with scenarios
         14 => world.reject_find(i)
         15 | 16 => world.close_or_reopen(i, gives_up: coin)
         17 => world.look_again(i, place)
-        else => world.edit_report(i, likely, was_just_seen: coin)
+        else =>
+          world.edit_report(i, likely, was_just_seen: coin, rewording: Rewording.all[rng.below(3)])
       }
 
       world.check_screens()

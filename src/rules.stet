@@ -98,6 +98,12 @@ pub State is saved_state.Stored {
     )
     proved require kept_owners
 
+    kept_drops = tx.keeps_rule(
+      "no place leaves a report without the history saying so, and whether it had been tried",
+      history_rules.dropped_places_are_recorded(before, after),
+    )
+    proved require kept_drops
+
     kept_starts = tx.keeps_rule(
       "whoever claims a place gets all of its open searches",
       sweep_rules.starts_are_honest(before, after, tx.user_id, tx.now),

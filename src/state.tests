@@ -3,6 +3,7 @@
 import ./access
 import ./item { Find, Happening, Owner, Report, Status }
 import ./place { PlaceDetails }
+import ./revision { AddedPlace, DroppedPlace, Revision, TimeMove }
 import ./signature { Signature }
 import ./sweep { End, Outcome }
 
@@ -71,7 +72,7 @@ fn add_true_event(before: State, edit after: State, user_id: Str, number: Int) {
     (none, _) => :reported
     (some(:missing), :found(find)) => :found(find)
     (some(:missing), :missing) if was?.report == item.report => :another_look(none)
-    (some(:missing), :missing) => :edited(false)
+    (some(:missing), :missing) => :revised(correction(was?.report else item.report, item.report))
     (some(:missing), :not_found) => :closed(:not_found)
     (some(:missing), _) => :closed(:withdrawn)
     (some(:found(find)), _) => if find.finder_id == user_id { :find_undone } else { :find_rejected }
@@ -79,6 +80,18 @@ fn add_true_event(before: State, edit after: State, user_id: Str, number: Int) {
   }
 
   after.events.put((number, before.events.count_under(number)), event_by(user_id, what))
+}
+
+// The true revision for an edit that drops no place and keeps the sweeps.
+fn correction(was: Report, report: Report) -> Revision {
+  moved = TimeMove { from: was.last_seen, to: report.last_seen }
+  Revision {
+    wording: if report.looks_like(was) { :same } else { :corrected },
+    added: report.place_ids
+      .filter(id => not was.place_ids.has(id))
+      .map(id => AddedPlace { id, name: id }),
+    last_seen: if moved.from != moved.to { moved } else { none },
+  }
 }
 
 test "only a clerk can set someone else's name" {
@@ -330,7 +343,7 @@ test "a closed report can only be put back as it was" {
 
 test "each likely place is one of the resort's" {
   var hat = item_called("Hat")
-  hat.report.place_ids = ["pool", "attic"]
+  hat.report.place_ids = ["pool", "spa", "attic"]
   expect broken_rule("cleo", db => db.items.put(each(2, 3), hat))
     == "each likely place is one of the resort's"
 }
@@ -394,6 +407,7 @@ test "an event can't tell of something else, or of nothing" {
     :find_rejected,
     :another_look(none),
     :edited(true),
+    :revised(Revision { wording: :changed }),
     :closed(:not_found),
     :closed(:returned),
     :reopened,
@@ -405,14 +419,15 @@ test "an event can't tell of something else, or of nothing" {
 
 test "another look sets aside the sweeps that its event says, and a small correction none" {
   rule = "an item's history says what was really done"
-  (what, is_true) = each(
-    (Happening.another_look("pool"), true),
-    (Happening.edited(true), true),
-    (Happening.another_look("spa"), false),
-    (Happening.edited(false), false),
+  (what, name, is_true) = each(
+    (Happening.another_look("pool"), "Hat", true),
+    (Happening.revised(Revision { wording: :changed }), "Cap", true),
+    (Happening.another_look("spa"), "Hat", false),
+    (Happening.revised(Revision { wording: :corrected }), "Cap", false),
+    (Happening.revised(Revision {}), "Hat", false),
   )
   broken = broken_rule("cleo", adds_history: false, db => {
-    set_status(edit db, :missing, ["anns"])
+    db.items.put(1, Item { ..item_called(name), set_aside: ["anns"] })
     db.events.put((1, 1), event_by("cleo", what))
   })
 
@@ -449,7 +464,7 @@ test "an owner is never erased, or changed without a line in the history" {
   var sample = sample_state()
   sample.owners.put(1, access.for_clerks(Owner { name: "Okafor" }))
   lind = access.for_clerks(Owner { name: "Lind" })
-  edited = event_by("cleo", :edited(false))
+  edited = event_by("cleo", :revised(Revision {}))
   expect broken_rule("cleo", from: copy sample, db => {
     db.owners.put(1, lind)
     db.events.put((1, 1), edited)
@@ -460,4 +475,62 @@ test "an owner is never erased, or changed without a line in the history" {
     db.owners.remove(1)
     db.events.put((1, 1), edited)
   }) == rule
+}
+
+// This edit renames the hat, moves "last seen" past the pool's only sweep, and swaps both of its
+// places for the gym. Returns the rule that's broken if its true revision is altered like this.
+fn broken_by_misreporting(alter: fn(edit Revision)) -> Text? {
+  var swept = sample_state()
+  end_anns_sweep(edit swept, :finished)
+  swept.places.insert("gym", place_called("Gym"))
+  var cap = item_called("Cap", last_seen: now)
+  cap.report.place_ids = ["gym"]
+  var revision = Revision {
+    wording: :corrected,
+    added: [AddedPlace { id: "gym", name: "Gym" }],
+    dropped: [
+      DroppedPlace { id: "pool", name: "pool", was_tried: true },
+      DroppedPlace { id: "spa", name: "spa", was_tried: false },
+    ],
+    last_seen: TimeMove { from: now - 5h, to: now },
+  }
+
+  alter(edit revision)
+  broken_rule("cleo", from: swept, adds_history: false, db => {
+    db.items.put(1, cap)
+    db.events.put((1, 1), event_by("cleo", :revised(revision)))
+  })
+}
+
+test "no place leaves a report without the history saying so, and whether it had been tried" {
+  rule = "no place leaves a report without the history saying so, and whether it had been tried"
+  expect broken_by_misreporting(_ => {}) is none
+  i = each(0, 1)
+  expect broken_by_misreporting(it => _ = it.dropped.remove(i)) == rule
+  expect broken_by_misreporting(it => { it.dropped[i].was_tried = not it.dropped[i].was_tried })
+    == rule
+}
+
+test "an edit's event has the real names and times, and leaves nothing out" {
+  rule = "an item's history says what was really done"
+  expect broken_by_misreporting(it => { it.dropped[1].name = "Gym" }) == rule
+  expect broken_by_misreporting(it => { it.added[0].name = "spa" }) == rule
+  expect broken_by_misreporting(it => it.added.clear()) == rule
+  expect broken_by_misreporting(it => { it.wording = :same }) == rule
+  expect broken_by_misreporting(it => { it.wording = :changed }) == rule
+  expect broken_by_misreporting(it => { it.last_seen = none }) == rule
+  expect broken_by_misreporting(it => { it.last_seen = TimeMove { from: now - 1h, to: now } })
+    == rule
+}
+
+test "an edit's event can't tell of a change that wasn't made, or be of the kind that says nothing" {
+  what: Happening = each(
+    :edited(false),
+    :revised(Revision { wording: :corrected }),
+    :revised(Revision { added: [AddedPlace { id: "spa", name: "spa" }] }),
+    :revised(Revision { dropped: [DroppedPlace { id: "spa", name: "spa", was_tried: false }] }),
+    :revised(Revision { last_seen: TimeMove { from: now - 5h, to: now - 5h } }),
+  )
+  expect broken_rule("cleo", db => db.events.put((1, 1), event_by("cleo", what)))
+    == "an item's history says what was really done"
 }
