@@ -3,9 +3,8 @@
 ## Open questions
 SPEC.md doesn't settle these. Each says what the app does until the owner decides otherwise.
 
-The first four can let a guest be told that we've looked everywhere when we haven't, or put a find down to the wrong person, so please settle them before a release.
+The first three can let a guest be told that we've looked everywhere when we haven't, or put a find down to the wrong person, so please settle them before a release.
 
-- **May a clerk drop an untried place from a report?** Yes, and the report can then be closed as "not found". Its history only says "edited the report". The same goes for moving "last seen" earlier, or calling a new description a small correction, both of which keep or bring back old sweeps. The history could say what was changed.
 - **Should old sweeps count when a withdrawn report is reopened?** They do, unless the clerk also changes "last seen". If the guest found the item and lost it again, they shouldn't. Reopening could ask which it was.
 - **Should attendants choose their own names?** They do, and no comparison catches every look-alike: "CIeo", with a capital I, is accepted beside Cleo, and so are twins from alphabets other than Greek and Cyrillic. Letting only clerks set names would end that.
 - **Should changing an item's kind start its search over?** It doesn't, since searchers only see the kind as a small picture.
@@ -44,6 +43,8 @@ The first four can let a guest be told that we've looked everywhere when we have
 - No report is closed as "not found" while a likely place is still untried.
 - Every item has at least one likely place, and wasn't last seen in the future.
 - No report is ever deleted, nor its owner's details, and nobody can erase or alter the record of who did what to it. Its lines keep the names that people and places had at the time.
+- No likely place leaves a report without the history saying so, and whether it had been tried.
+- A history never changes a line, quotes an item's name or description, or tells an attendant whose an item is.
 - A closed report can't be edited, and reopening it puts it back as it was.
 - Nobody takes a name that someone else has, or has done anything under, whatever its capitals, spacing or punctuation, or its Greek and Cyrillic look-alikes.
 
@@ -61,6 +62,8 @@ The first four can let a guest be told that we've looked everywhere when we have
 - When a find turns out to be the wrong item, the sweep that made it doesn't count for that item. Earlier sweeps still do.
 - A clerk can ask for another look in one place or in all of them. Sweeps so far, including one that's under way, then stop counting for that item.
 - Editing an item's name or description asks for another look everywhere, unless the clerk says that it's a small correction.
+- An edit's line names each place that was added or dropped, and says whether a dropped one had been tried just before. A sweep that's under way isn't a try, and nor is one that found the item, since it won't count if that find is wrong.
+- That line also gives the old and new "last seen", in the reader's time zone, and says whether a change of wording kept the sweeps or started the search over. Any other edit reads "edited the report", as do those from before these details were saved, unless they started the search over.
 - A found item stays at the desk until a clerk marks it returned, never collected or the wrong item.
 - A history lists each sweep that has ended, and says beside a finished one whether it counts for the item today.
 - People can change their own name, and go back to an old one. A name needs a letter or a digit, and can't have the invisible marks that change the direction of text.

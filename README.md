@@ -25,6 +25,7 @@ These hold for every mutation, including any that's added later (src/rules.stet)
 - Another look sets aside just the item's sweeps of the place that its event names, or of every place. A finished sweep is only ever set aside by that, by an edit, or for making a wrong find.
 - No report is closed as not found while a likely place is untried. A closed report and its owner's details can't be edited, and reopening puts it back as it was.
 - No report is deleted, nor its owner's details. Each change to either adds an event, which says what was done, by whom and when, and can't be altered.
+- An edit's event has just the places that were added and dropped, by their names then, and whether each dropped one had been tried, other than by a sweep that found the item. It has both times if "last seen" moved, and says whether a change of wording kept the sweeps. Putting all that into words is only tested.
 - Each event, find and sweep is saved with the names that its person and its place had then.
 - Nobody takes a name that someone else has, or has signed anything with. Which spellings count as one name is only tested, and some that look alike still count as two (NOTES.md).
 
@@ -47,7 +48,7 @@ These are about what the queries return for any saved rows. src/meaning.stet def
 - That valid calls are accepted, and that finds, sweeps and decisions are saved as they were asked for. src/model.tests compares most of that with a plain model, over random runs.
 - That nothing else tells an attendant whose an item is, such as a mutation's reply. src/access.tests compares all that they're sent for two sets of owners, with an item at every stage. Attendants do see whatever is typed into an item's name or description.
 - That someone who isn't signed in learns nothing, who may invite, disable or promote whom, and that disabling someone frees their place.
-- Signing in, races, lost replies and crashes. test/seasons.py times the built server with 5,500 reports, 500 of them open, and test/piles.py with long lists and hundreds of sweeps of each item. test/upgrade.py starts it on data from the first release.
+- Signing in, races, lost replies and crashes. test/seasons.py times the built server with 5,500 reports, 500 of them open, and test/piles.py with long lists, hundreds of sweeps of each item and hundreds of edits. test/upgrade.py starts it on data from the first release.
 
 That no two places have the same name, whatever its capitals, is checked by the store at each change. Refusing one that only looks the same, such as Poolside beside Pool side, is only tested.
 

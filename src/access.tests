@@ -114,6 +114,11 @@ fn take_items_through_every_stage(resort: Resort) {
   var moved = copy renamed
   moved.owner.room += "b"
   _ = cleo.send(Server.reports.update(7, Edit.of(renamed, moved), false))
+  var corrected = copy moved
+  corrected.report.description = "Straw"
+  corrected.report.last_seen -= 1h
+  corrected.report.place_ids = [resort.pool, resort.beach]
+  _ = cleo.send(Server.reports.update(7, Edit.of(moved, corrected), true))
 
   bo.send(Server.sweeps.leave(bo.send(Server.sweeps.start(resort.pool))))
   pool = bo.send(Server.sweeps.start(resort.pool))

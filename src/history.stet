@@ -2,6 +2,7 @@
 import server/backend { Tx }
 import ./hunt { Hunt }
 import ./item { Event, Happening, Item }
+import ./revision { Revision, TimeMove }
 import ./signature { Signature }
 import ./signatures
 import ./state { State }
@@ -27,8 +28,15 @@ fn record(edit db: State, tx: Tx, number: Int, take what: Happening) {
 // What a finished sweep means for the item today. Another look or a wrong find can change that.
 pub type Verdict = not_there | not_counted
 
-// Only `verdict` ever changes. `note` is in the person's own words, and may be blank.
-pub data Story { at: Moment, text: Text, note: Text = "", verdict: Verdict? = none }
+// Only `verdict` ever changes. `note` is in the person's own words, and may be blank. The page
+// ends the text with the times in `moved`, since only it knows the reader's time zone.
+pub data Story {
+  at: Moment,
+  text: Text,
+  moved: TimeMove? = none,
+  note: Text = "",
+  verdict: Verdict? = none,
+}
 
 // The item's events, and the sweeps that have ended with it on their lists. The newest is first.
 pub fn of(db: State, hunt: Hunt) -> List<Story> {
@@ -87,12 +95,14 @@ pub proof fn a_sweeps_line_is_fixed(
 
 fn event_story(db: State, event: Event) -> Story {
   claim if event.signature is some(signed) { result.text.starts_with(signed.person) }
+  claim if event.what is :revised(revision) { result.moved == revision.last_seen }
 
   Signature { person, place } = signatures.on_event(db, event)
   deed: Text = match event.what {
     :reported => "took the report"
-    :edited(false) | :revised(_) => "edited the report"
-    :edited(true) => "changed what to look for, so every place needed a new search"
+    :edited(false) => revision_deeds(Revision {})
+    :edited(true) => revision_deeds(Revision { wording: :changed })
+    :revised(revision) => revision_deeds(revision)
     :found(_) => "found it in {place}"
     :find_undone => "undid the find"
     :find_undone_late(_) => "undid the find too late for that sweep to count"
@@ -107,7 +117,33 @@ fn event_story(db: State, event: Event) -> Story {
   }
 
   note = if event.what is :found(find) { find.spot } else { "" }
-  Story { at: event.at, text: "{person} {deed}", note }
+  moved = if event.what is :revised(revision) { revision.last_seen } else { none }
+  Story { at: event.at, text: "{person} {deed}", moved, note }
+}
+
+fn revision_deeds(revision: Revision) -> Text {
+  var deeds = revision.added.map(place => "added {place.name}")
+  for place in revision.dropped {
+    deeds.push(
+      if place.was_tried {
+        "dropped {place.name}, which had been tried"
+      } else {
+        "dropped {place.name} untried"
+      }
+    )
+  }
+
+  match revision.wording {
+    :same => {}
+    :corrected => deeds.push(
+      "made a small correction to the name or description, so the sweeps so far were kept"
+    )
+    :changed => deeds.push("changed what to look for, so every place needed a new search")
+  }
+
+  // This comes last, since its times follow it.
+  if revision.last_seen is not none { deeds.push("moved “last seen”") }
+  if deeds.is_empty() { "edited the report" } else { deeds.join("; ") }
 }
 
 fn sweep_story(db: State, hunt: Hunt, id: Str, sweep: Sweep, end: End) -> Story {

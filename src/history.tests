@@ -109,3 +109,13 @@ test "a row that was saved before rows were signed goes by today's names" {
   event = Event { what: :another_look("spa"), user_id: "ann", at: Moment.epoch() }
   expect event_story(db, event).text == "Ann asked for another look in Spa"
 }
+
+test "an edit or an undo from an earlier release reads as it always did" {
+  (what, text) = each(
+    (Happening.edited(false), "Cleo edited the report"),
+    (Happening.edited(true), "Cleo changed what to look for, so every place needed a new search"),
+    (Happening.find_undone, "Cleo undid the find"),
+  )
+  (at, signature) = (Moment.epoch(), Signature { person: "Cleo" })
+  expect event_story(State(), Event { what, user_id: "cleo", at, signature }) == Story { at, text }
+}

@@ -31,7 +31,7 @@ pub fn dropped_places_are_recorded(before: State, after: State) -> Bool {
     event = after.events.get((number, before.events.count_under(number))) else return false
     :revised(revision) = event.what else return false
     hunt = hunts.of(before, number, was)
-    revision.dropped.map(it => (copy it.id, it.was_tried)) == gone.map(id => (copy id, hunt.has_tried(id)))
+    revision.dropped.map(it => (copy it.id, it.was_tried)) == gone.map(id => (copy id, hunt.has_tried_in_vain(id)))
   })
 }
 

@@ -46,6 +46,22 @@ pub fn Hunt.has_tried(self, place_id: Str) -> Bool {
   })
 }
 
+// Whether the place has been tried, leaving out a sweep that found the item. Its searcher stopped
+// looking, so it won't count if the item is ever missing again.
+pub fn Hunt.has_tried_in_vain(self, place_id: Str) -> Bool {
+  claim if @item.status is :missing { result == @has_tried(place_id) }
+  claim result == any id, visit in @visits {
+    visit.place_id == place_id
+      and visit.is_finished
+      and visit.started_at >= @item.report.last_seen
+      and not @item.set_aside.has(id)
+      and @item.find()?.sweep_id != id
+  }
+
+  finders_sweep = @item.find()?.sweep_id
+  @visits.any((id, visit) => visit.place_id == place_id and finders_sweep != id and @counts(id))
+}
+
 // Whether the item has an open search in this place.
 pub fn Hunt.needs(self, place_id: Str) -> Bool {
   claim result

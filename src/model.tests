@@ -190,7 +190,7 @@ fn World.edit_report(
   was = @resort.cleo.send(Server.reports.entry(i + 1))
   var edited = copy was
   edited.report.place_ids = likely
-  edited.report.is_urgent = not was.report.is_urgent  // so that there's always something to save
+  edited.owner.notes += "s"  // so that there's always something to save
   if rewording is not :untouched { edited.report.description += "s" }
 
   // The server's time is in whole milliseconds, so the test's own can be just ahead of it.

@@ -3,9 +3,12 @@ import calls { Edit }
 import server/backend { Staff, Tx, User }
 import ./access
 import ./history
+import ./hunt { Hunt }
 import ./item { Item, Owner, Report }
 import ./meaning
+import ./revision { AddedPlace, DroppedPlace, Revision, TimeMove }
 import ./state { State }
+import ./summaries
 
 // All that's on the clerk's form.
 pub data Entry { report: Report, owner: Owner }
@@ -62,11 +65,35 @@ export mutation update(
   if edited == saved { return edited }
   check_report(db, edited.report, tx.now, already_chosen: saved.report.place_ids)
 
-  starts_over = not is_correction and not edited.report.looks_like(saved.report)
-  item = if starts_over { hunt.starting_over(none) } else { copy hunt.item }
-  history.save(edit db, tx, number, Item { ..item, report: edited.report }, :edited(starts_over))
+  revision = revision_to(db, hunt, edited.report, is_correction)
+  item = if revision.wording is :changed { hunt.starting_over(none) } else { copy hunt.item }
+  history.save(edit db, tx, number, Item { ..item, report: edited.report }, :revised(revision))
   db.owners.put(number, access.for_clerks(edited.owner))
   edited
+}
+
+// What the history has to say if this hunt's report is replaced.
+fn revision_to(db: State, hunt: Hunt, report: Report, is_correction: Bool) -> Revision {
+  was = hunt.item.report
+  added = report.place_ids.filter(id => not was.place_ids.has(id))
+  dropped = was.place_ids.filter(id => not report.place_ids.has(id))
+  moved = TimeMove { from: was.last_seen, to: report.last_seen }
+  Revision {
+    wording: if report.looks_like(was) {
+      :same
+    } else if is_correction {
+      :corrected
+    } else {
+      :changed
+    },
+    added: added.map(id => AddedPlace { id, name: summaries.place(db, id).name }),
+    dropped: dropped.map(id => DroppedPlace {
+      id,
+      name: summaries.place(db, id).name,
+      was_tried: hunt.has_tried_in_vain(id),
+    }),
+    last_seen: if moved.from != moved.to { moved } else { none },
+  }
 }
 
 fn saved_entry(db: State, staff: Staff, number: Int) -> Entry {

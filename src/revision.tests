@@ -1,8 +1,10 @@
 import calls { Edit }
-import test_tabs { BrowserTab, css }
+import test_tabs { BrowserTab, css, open_blank_tab }
 import time
 import server/scenarios { kill, start, wait }
+import ./account { join_by_form }
 import ./decisions
+import ./finds
 import ./items
 import ./main { play }
 import ./place { PlaceDetails }
@@ -49,7 +51,7 @@ test "an edit's line names the places that were added and dropped, and never cha
   })
 }
 
-test "each move of last seen has a line with both times, by the reader's clock" {
+test "each move of last seen has a line with both times" {
   play(() => {
     resort = open_resort()
     var entry = entry_for("Hat", [resort.spa])
@@ -70,11 +72,20 @@ test "each move of last seen has a line with both times, by the reader's clock" 
       "Cleo moved “last seen” from Mar 1, 2027, 11:00 AM to Mar 1, 2027, 9:00 AM",
       "Cleo moved “last seen” from Mar 1, 2027, 9:00 AM to Mar 1, 2027, 11:00 AM",
     ]
+  })
+}
 
+test "those times are by the reader's clock" {
+  play(() => {
+    resort = open_resort()
+    hat = resort.lose("Hat", [resort.spa])
+    revise(resort, hat, entry => { entry.report.last_seen -= 4h })
+    tab = open_blank_tab()
     tab.set_time_zone("America/Jamaica")
-    tab.reload()
+    tab.visit("/items/{hat}")
+    join_by_form(tab, "Di")
     expect lines(tab)[0]
-      == "Cleo moved “last seen” from Mar 1, 2027, 6:00 AM to Mar 1, 2027, 4:00 AM"
+      == "Cleo moved “last seen” from Mar 1, 2027, 3:00 AM to Feb 28, 2027, 11:00 PM"
   })
 }
 
@@ -101,5 +112,55 @@ test "a correction's line says that the sweeps were kept, and not what was corre
     cleo.type("Room", "301")
     cleo.click("Save")
     expect lines(cleo)[0] == "Cleo edited the report"
+  })
+}
+
+test "a dropped place is tried or untried as it was before the rest of that edit" {
+  play(() => {
+    resort = open_resort()
+    hat = resort.lose("Hat", [resort.pool, resort.spa, resort.beach])
+    resort.sweep(resort.pool)
+    _ = resort.bo.send(Server.sweeps.start(resort.spa))
+    wait(1h)
+    revise(resort, hat, entry => {
+      entry.report.name = "Cap"
+      entry.report.last_seen = time.parse("2027-03-01T09:30:00Z") else panic("that's a time")
+      entry.report.place_ids = [resort.beach]
+    })
+
+    expect lines(resort.ann.open_tab("/items/{hat}"))[0].split_text("; ").list() == [
+      "Cleo dropped Pool deck, which had been tried",
+      "dropped Spa untried",
+      "changed what to look for, so every place needed a new search",
+      "moved “last seen” from Mar 1, 2027, 8:00 AM to Mar 1, 2027, 9:30 AM",
+    ]
+  })
+}
+
+test "putting the same places in another order, or changing the kind, is just an edit" {
+  play(() => {
+    resort = open_resort()
+    hat = resort.lose("Hat", [resort.pool, resort.spa])
+    revise(resort, hat, is_correction: each(true, false), entry => {
+      entry.report.place_ids.reverse()
+      entry.report.kind = :clothing
+    })
+
+    expect lines(resort.ann.open_tab("/items/{hat}"))[0] == "Cleo edited the report"
+  })
+}
+
+test "while a find waits at the desk, earlier sweeps are still tries, but the finder's isn't one" {
+  play(() => {
+    resort = open_resort()
+    gym = resort.cleo.send(Server.places.add(PlaceDetails { name: "Gym" }))
+    hat = resort.lose("Hat", [resort.pool, resort.spa, resort.beach, gym])
+    resort.sweep(resort.pool)
+    spa = resort.bo.send(Server.sweeps.start(resort.spa))
+    resort.bo.send(Server.finds.report(hat, resort.spa, ""))
+    resort.bo.send(Server.sweeps.finish(spa, ""))
+    revise(resort, hat, entry => { entry.report.place_ids = [gym] })
+    expect lines(resort.ann.open_tab("/items/{hat}"))[0]
+      == "Cleo dropped Pool deck, which had been tried; dropped Spa untried; dropped Beach untried"
   })
 }

@@ -51,6 +51,19 @@ def undone_finds(client, place):
     return 500
 
 
+def swapped_places(client, place):
+    halves = [
+        [client.call("places/add", details={"name": f"{LONGEST_NOTE[:56]} {half}{n:02}"}) for n in range(50)]
+        for half in "AB"
+    ]
+    numbers = open_reports(client, 1, [place])
+    for others in halves * 150 + [[]]:
+        was = client.call("reports/entry", number=numbers[0])
+        now = was | {"report": was["report"] | {"place_ids": [place, *others]}}
+        client.call("reports/update", number=numbers[0], change={"was": was, "now": now}, is_correction=False)
+    return 1
+
+
 def check_screens(client, place, searches):
     """`place` is the only one that still has open searches, and is each item's last hope."""
     assert [it["searches"] for it in client.timed("board/current")["ranked"]] == [searches]
@@ -65,7 +78,7 @@ def check_screens(client, place, searches):
     assert client.timed("register/page", query={})["total"] == searches
 
 
-for pile_up in [long_lists, unfinished_sweeps, finished_sweeps, second_looks, undone_finds]:
+for pile_up in [long_lists, unfinished_sweeps, finished_sweeps, second_looks, undone_finds, swapped_places]:
     print(f"With {pile_up.__name__}:")
     with new_server() as boss:
         pool = boss.call("places/add", details={"name": "Pool deck"})

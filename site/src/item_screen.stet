@@ -115,7 +115,12 @@ view History(stories: [Story]) {
   <ol class="history">
     for i, story in stories key i {
       <li>
-        <p>{story.text}</p>
+        <p>
+          {story.text}
+          if story.moved is some(moved) {
+            " from {locale.date_time(moved.from)} to {locale.date_time(moved.to)}"
+          }
+        </p>
         match story.verdict {
           some(:not_there) => <p class="muted">"It wasn't there."</p>
           some(:not_counted) => <p class="muted">"That sweep doesn't count for it."</p>
