@@ -1,5 +1,7 @@
+import test_tabs { css }
 import server/scenarios
 import ./finds
+import ./items
 import ./main { play }
 import ./resort { open_resort, Resort }
 import ./sweeps
@@ -112,5 +114,34 @@ test "an attendant can't make any of the clerk's decisions" {
     ] {
       expect resort.ann.send(call) fails e and e.kind is :forbidden
     }
+  })
+}
+
+const reopening_warning =
+  "Its earlier sweeps will still count. If Hat has been lost again, it needs a new report instead."
+
+test "a clerk is warned before reopening a withdrawn report, and may cancel or go ahead"
+    with test_tabs {
+  play(() => {
+    resort = open_resort()
+    hat = resort.lose("Hat", [resort.pool])
+    resort.sweep(resort.pool)
+    close_as(resort, hat, :withdrawn)
+    history = resort.cleo.send(Server.items.one(hat)).history
+    tab = resort.cleo.open_tab("/items/{hat}")
+    tab.click("Reopen Hat")
+    expect tab.is_visible(reopening_warning)
+    tab.click("Cancel")
+    expect tab.texts(css(".stage")) == ["Withdrawn"]
+    expect resort.cleo.send(Server.items.one(hat)).history == history
+
+    tab.click("Reopen Hat")
+    tab.click("Reopen it")
+    expect tab.texts(css(".stage")) == ["Every place tried"]
+    tab.visit("/desk")
+    tab.click("Close Hat as not found")
+    tab.visit("/items/{hat}")
+    tab.click("Reopen Hat")
+    expect tab.count(css("dialog")) == 0 and tab.texts(css(".stage")) == ["Every place tried"]
   })
 }
