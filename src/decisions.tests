@@ -1,5 +1,5 @@
 import test_tabs { css }
-import server/scenarios
+import server/scenarios { wait }
 import ./finds
 import ./items
 import ./main { play }
@@ -143,5 +143,47 @@ test "a clerk is warned before reopening a withdrawn report, and may cancel or g
     tab.visit("/items/{hat}")
     tab.click("Reopen Hat")
     expect tab.count(css("dialog")) == 0 and tab.texts(css(".stage")) == ["Every place tried"]
+  })
+}
+
+test "however a report was closed, reopening puts it back, and only asks first if it was withdrawn"
+    with test_tabs {
+  play(() => {
+    resort = open_resort()
+    hat = resort.lose("Hat", [resort.pool])
+    closing = Closing.all[each(0..Closing.all.size)]
+    if closing is :not_found or each(true, false) { resort.sweep(resort.pool) }
+    if closing is :returned | :uncollected {
+      resort.ann.send(Server.finds.report(hat, resort.spa, ""))
+    }
+
+    was = stage(resort, hat)
+    close_as(resort, hat, closing)
+
+    tab = resort.cleo.open_tab("/items/{hat}")
+    tab.click("Reopen Hat")
+    expect tab.is_visible(reopening_warning) == (closing is :withdrawn)
+    if closing is :withdrawn {
+      expect stage(resort, hat) is :withdrawn
+      tab.click("Reopen it")
+    }
+
+    expect stage(resort, hat) == was
+  })
+}
+
+test "a screen that's behind can't reopen a withdrawn report without the warning" with test_tabs {
+  play(() => {
+    resort = open_resort()
+    hat = resort.lose("Hat", [resort.pool])
+    resort.sweep(resort.pool)
+    close_as(resort, hat, :not_found)
+    tab = resort.cleo.open_tab("/items/{hat}")
+    tab.set_network(:late_request(2s))
+    tab.click("Reopen Hat")
+    resort.cleo.send(Server.decisions.reopen(resort.seen(hat)))
+    close_as(resort, hat, :withdrawn)
+    wait(15s)
+    expect stage(resort, hat) is :withdrawn and tab.texts(css(".stage")) == ["Withdrawn"]
   })
 }
