@@ -3,9 +3,8 @@
 ## Open questions
 SPEC.md doesn't settle these. Each says what the app does until the owner decides otherwise.
 
-The first three can let a guest be told that we've looked everywhere when we haven't, or put a find down to the wrong person, so please settle them before a release.
+The first two can let a guest be told that we've looked everywhere when we haven't, or put a find down to the wrong person, so please settle them before a release.
 
-- **Should old sweeps count when a withdrawn report is reopened?** They do, unless the clerk also changes "last seen". If the guest found the item and lost it again, they shouldn't. Reopening could ask which it was.
 - **Should attendants choose their own names?** They do, and no comparison catches every look-alike: "CIeo", with a capital I, is accepted beside Cleo, and so are twins from alphabets other than Greek and Cyrillic. Letting only clerks set names would end that.
 - **Should changing an item's kind start its search over?** It doesn't, since searchers only see the kind as a small picture.
 - **Should there be a limit on one person's calls?** There's none. Someone on the staff who scripted claims for long enough could fill the server's memory, since every sweep is kept. Each is in their name, and a clerk can disable them.
@@ -65,6 +64,7 @@ The first three can let a guest be told that we've looked everywhere when we hav
 - An edit's line names each place that was added or dropped, and says whether a dropped one had been tried just before. A sweep that's under way isn't a try, and nor is one that found the item, since it won't count if that find is wrong.
 - That line also gives the old and new "last seen", in the reader's time zone, and says whether a change of wording kept the sweeps or started the search over. Any other edit reads "edited the report", as do those from before these details were saved, unless they started the search over.
 - A found item stays at the desk until a clerk marks it returned, never collected or the wrong item.
+- Before a withdrawn report is reopened, the page warns that its earlier sweeps will still count, and that something lost again needs a new report. The clerk can go ahead or cancel. Other closed reports reopen at once.
 - A history lists each sweep that has ended, and says beside a finished one whether it counts for the item today.
 - People can change their own name, and go back to an old one. A name needs a letter or a digit, and can't have the invisible marks that change the direction of text.
 - A manager who is added by ADMIN_EMAIL is called Manager, or else Manager 2 and so on.

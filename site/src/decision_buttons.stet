@@ -36,6 +36,18 @@ pub view DecisionButtons(standing: Standing, name: Str) {
     }
   }
 
+  action reopen() {
+    skip if running
+
+    // An owner often withdraws a report because they've found the item, and may lose it again.
+    if standing.stage is :withdrawn {
+      detail = "Its earlier sweeps will still count. If {name} has been lost again, it needs a new report instead."
+      if not await dialog.confirm("Reopen this withdrawn report?", detail, accept: "Reopen it") { return }
+    }
+
+    await Server.decisions.reopen(@decision.seen)
+  }
+
   match standing.stage {
     :found => {
       <button
@@ -68,9 +80,7 @@ pub view DecisionButtons(standing: Standing, name: Str) {
       </More>
     }
     :returned | :uncollected | :not_found | :withdrawn => {
-      <button aria-label="Reopen {name}" on.click={await Server.decisions.reopen(@decision.seen)}>
-        "Reopen"
-      </button>
+      <button aria-label="Reopen {name}" on.click={reopen()}>"Reopen"</button>
     }
   }
 }
