@@ -1,18 +1,9 @@
 # Notes
 
 ## Open questions
-SPEC.md doesn't settle these. Each says what the app does until the owner decides otherwise.
+The owner hasn't settled this. It says what the app does until they decide otherwise.
 
-The first two can let a guest be told that we've looked everywhere when we haven't, or put a find down to the wrong person, so please settle them before a release.
-
-- **Should attendants choose their own names?** They do, and no comparison catches every look-alike: "CIeo", with a capital I, is accepted beside Cleo, and so are twins from alphabets other than Greek and Cyrillic. Letting only clerks set names would end that.
-- **Should changing an item's kind start its search over?** It doesn't, since searchers only see the kind as a small picture.
-- **Should there be a limit on one person's calls?** There's none. Someone on the staff who scripted claims for long enough could fill the server's memory, since every sweep is kept. Each is in their name, and a clerk can disable them.
-- **Does a claim on a place ever lapse?** No. A sweep is marked as running long after an hour, and a clerk can take the place back. A timer could send two people to one place.
-- **Should urgent items jump the ranking?** No. They're marked, and they only break ties, since the brief ranks by the searches that a sweep would advance.
-- **How long are guests' details kept?** For good. Nothing is erased when a report is closed.
-- **Can two people go by one name?** No. A second Maria adds an initial, even if the first has left, since histories tell people apart by name. Any who already shared a name keep it.
-- **How is the clerk told?** In the app, by a count in the menu, a notice and a list at the desk. No mail is sent for it.
+- **If a clerk drops the place where an item was found, while that find waits at the desk, had the place been tried?** The history says "untried", unless an earlier sweep of it counts. The finder stopped looking, so their sweep won't count if it's the wrong item, which is the only time that the line matters.
 
 ## Rules that must always hold
 
@@ -51,22 +42,27 @@ The first two can let a guest be told that we've looked everywhere when we haven
 - Free places are ranked by how many open searches a sweep would advance, with the most first.
 
 ## Other rules that a user would notice
-- Ties on the board go to the place with more urgent items, then to the one whose oldest report has waited longest, and then by name.
+- Ties on the board go to the place with more urgent items, then to the one whose oldest report has waited longest, and then by name. Urgency does no more than that.
 - A place with nothing to look for can't be claimed.
+- A claim never lapses. A sweep is marked as running long after an hour, and a clerk can take the place back.
+- The clerk is told in the app, by a count in the menu, a notice and a list at the desk. No mail is sent for it.
 - Anyone can report a missing item found in any place, whether or not it's on their list.
 - A searcher's note goes to the desk whether they finish the sweep or leave it.
 - A search of the items for a tag, such as #12, matches that whole tag. Plain digits match any part of one.
 - A finder can undo a find until their sweep ends. After that only a clerk can reopen the search.
-- After a late undo the item is missing again, but stays off the finder's list. That list and the item's history both say why. Undos from before this rule came in still count as slips.
+- After a late undo the item is missing again, but stays off the finder's list. That list and the item's history both say why. An undo that an earlier release recorded is a slip, however late it was.
 - When a find turns out to be the wrong item, the sweep that made it doesn't count for that item. Earlier sweeps still do.
 - A clerk can ask for another look in one place or in all of them. Sweeps so far, including one that's under way, then stop counting for that item.
-- Editing an item's name or description asks for another look everywhere, unless the clerk says that it's a small correction.
-- An edit's line names each place that was added or dropped, and says whether a dropped one had been tried just before. A sweep that's under way isn't a try, and nor is one that found the item, since it won't count if that find is wrong.
+- Editing an item's name or description asks for another look everywhere, unless the clerk says that it's a small correction. Changing its kind doesn't.
+- An edit's line names each place that was added or dropped, and says whether a dropped one had been tried just before. A sweep that's still under way isn't a try.
 - That line also gives the old and new "last seen", in the reader's time zone, and says whether a change of wording kept the sweeps or started the search over. Any other edit reads "edited the report", as do those from before these details were saved, unless they started the search over.
 - A found item stays at the desk until a clerk marks it returned, never collected or the wrong item.
 - Before a withdrawn report is reopened, the page warns that its earlier sweeps will still count, and that something lost again needs a new report. The clerk can go ahead or cancel. Other closed reports reopen at once.
 - A history lists each sweep that has ended, and says beside a finished one whether it counts for the item today.
-- People can change their own name, and go back to an old one. A name needs a letter or a digit, and can't have the invisible marks that change the direction of text.
+- Guests' details are kept for good, even after a report is closed.
+- There's no limit on one person's calls. Each sweep is kept, in its searcher's name, and a clerk can disable someone who piles them up.
+- No two people share a name, so a second Maria adds an initial, even if the first has left. Any who already shared one keep it. README.md gives the limit on look-alikes.
+- People choose their own name, and can change it or go back to an old one. A name needs a letter or a digit, and can't have the invisible marks that change the direction of text.
 - A manager who is added by ADMIN_EMAIL is called Manager, or else Manager 2 and so on.
 - Removing a place from a report doesn't take the item off a list that someone already holds.
 - Disabling someone frees the place that they were searching.

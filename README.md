@@ -11,6 +11,9 @@ Open http://127.0.0.1:8081 and sign in as that manager. List the resort's places
     stet prove --thorough && stet test --thorough --scripts    # all the checks
     stet accept                                                # after a saved type changes
 
+## Names that look alike
+People choose their own names, and no two may share one. Names count as the same if they differ only in capitals, spacing, punctuation, invisible marks, or Greek and Cyrillic letters that look Latin. No other look-alike is caught, so "CIeo", with a capital I, is accepted beside Cleo, and so are twins from other alphabets.
+
 ## What's proved
 Every proof takes the word of Stet's store and its sign-in, and none covers the page, or a request's limits on time and memory.
 
@@ -27,7 +30,7 @@ These hold for every mutation, including any that's added later (src/rules.stet)
 - No report is deleted, nor its owner's details. Each change to either adds an event, which says what was done, by whom and when, and can't be altered.
 - An edit's event has just the places that were added and dropped, by their names then, and whether each dropped one had been tried, other than by a sweep that found the item. It has both times if "last seen" moved, and says whether a change of wording kept the sweeps. Putting all that into words is only tested.
 - Each event, find and sweep is saved with the names that its person and its place had then.
-- Nobody takes a name that someone else has, or has signed anything with. Which spellings count as one name is only tested, and some that look alike still count as two (NOTES.md).
+- Nobody takes a name that someone else has, or has signed anything with. Which spellings count as one name is only tested, and some that look alike still count as two (see above).
 
 ### Replies
 These are about what the queries return for any saved rows. src/meaning.stet defines their words from the rows alone. A place has been *tried* for an item when a sweep of it was finished, had the item on its list, began no earlier than the item was last seen, and hasn't been set aside for it.
@@ -43,9 +46,10 @@ These are about what the queries return for any saved rows. src/meaning.stet def
 - Saved details can only be read through one function, which needs a signed-in clerk. It's only called by the desk, an item's page, the table of items, and reading or editing a report.
 
 ## What's only tested
-- All that the page shows, including the desk's notices, and the wording of each line in a history.
+- All that the page shows, including the desk's notices, the warning before a withdrawn report is reopened, why an item is off a list, and the wording of each line in a history.
 - The rest of each reply, such as how the board breaks ties, its sweeps under way, its previews, the desk's other figures, and searching and sorting the table of items.
 - That valid calls are accepted, and that finds, sweeps and decisions are saved as they were asked for. src/model.tests compares most of that with a plain model, over random runs.
+- That an edit's line never quotes the item's name or description.
 - That nothing else tells an attendant whose an item is, such as a mutation's reply. src/access.tests compares all that they're sent for two sets of owners, with an item at every stage. Attendants do see whatever is typed into an item's name or description.
 - That someone who isn't signed in learns nothing, who may invite, disable or promote whom, and that disabling someone frees their place.
 - Signing in, races, lost replies and crashes. test/seasons.py times the built server with 5,500 reports, 500 of them open, and test/piles.py with long lists, hundreds of sweeps of each item and hundreds of edits. test/upgrade.py starts it on data from the first release.
