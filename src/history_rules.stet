@@ -26,12 +26,13 @@ pub fn owners_are_recorded(before: State, after: State) -> Bool {
 pub fn dropped_places_are_recorded(before: State, after: State) -> Bool {
   after.items.all_changes(before.items, (number, old_item, new_item) => {
     (some(was), some(item)) = (old_item, new_item) else return true
-    gone = was.report.place_ids.filter(id => not item.report.place_ids.has(id))
+    gone = was.report.places_not_in(item.report)
     if gone.is_empty() { return true }
     event = after.events.get((number, before.events.count_under(number))) else return false
     :revised(revision) = event.what else return false
     hunt = hunts.of(before, number, was)
-    revision.dropped.map(it => (copy it.id, it.was_tried)) == gone.map(id => (copy id, hunt.has_tried_in_vain(id)))
+    revision.dropped.map(it => (copy it.id, it.was_tried))
+      == gone.map(id => (copy id, hunt.has_tried_in_vain(id)))
   })
 }
 
@@ -90,8 +91,8 @@ fn tells_of_edit(before: State, revision: Revision, was: Report, report: Report)
   moved = TimeMove { from: was.last_seen, to: report.last_seen }
   (revision.wording is :same) == (report.name == was.name and report.description == was.description)
     and revision.last_seen == (if moved.from == moved.to { none } else { some(moved) })
-    and revision.added.map(it => copy it.id) == report.place_ids.filter(id => not was.place_ids.has(id))
-    and revision.dropped.map(it => copy it.id) == was.place_ids.filter(id => not report.place_ids.has(id))
+    and revision.added.map(it => copy it.id) == report.places_not_in(was)
+    and revision.dropped.map(it => copy it.id) == was.places_not_in(report)
     and revision.added.all(it => is_called(before, it.id, it.name))
     and revision.dropped.all(it => is_called(before, it.id, it.name))
 }

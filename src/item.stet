@@ -24,6 +24,13 @@ pub fn Report.looks_like(self, other: Report) -> Bool {
   @name == other.name and @description == other.description
 }
 
+pub fn Report.places_not_in(self, other: Report) -> List<Text> {
+  claim result == @place_ids.filter(id => not other.place_ids.has(id))
+
+  others = Set.of(other.place_ids)
+  @place_ids.filter(id => not others.has(id))
+}
+
 // `sweep_id` is the finder's sweep, if they were searching that place. `spot` says just where it
 // was.
 pub data Find {

@@ -75,8 +75,7 @@ export mutation update(
 // What the history has to say if this hunt's report is replaced.
 fn revision_to(db: State, hunt: Hunt, report: Report, is_correction: Bool) -> Revision {
   was = hunt.item.report
-  added = report.place_ids.filter(id => not was.place_ids.has(id))
-  dropped = was.place_ids.filter(id => not report.place_ids.has(id))
+  (added, dropped) = (report.places_not_in(was), was.places_not_in(report))
   moved = TimeMove { from: was.last_seen, to: report.last_seen }
   Revision {
     wording: if report.looks_like(was) {

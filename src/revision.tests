@@ -5,7 +5,6 @@ import server/scenarios { kill, start, wait }
 import ./account { join_by_form }
 import ./decisions
 import ./finds
-import ./items
 import ./main { play }
 import ./place { PlaceDetails }
 import ./places

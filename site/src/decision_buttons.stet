@@ -42,7 +42,9 @@ pub view DecisionButtons(standing: Standing, name: Str) {
     // An owner often withdraws a report because they've found the item, and may lose it again.
     if standing.stage is :withdrawn {
       detail = "Its earlier sweeps will still count. If {name} has been lost again, it needs a new report instead."
-      if not await dialog.confirm("Reopen this withdrawn report?", detail, accept: "Reopen it") { return }
+      if not await dialog.confirm("Reopen this withdrawn report?", detail, accept: "Reopen it") {
+        return
+      }
     }
 
     await Server.decisions.reopen(@decision.seen)
