@@ -1,18 +1,20 @@
 # Notes
 
 ## Open questions
-The owner hasn't settled this. It says what the app does until they decide otherwise.
+The owner hasn't settled these. Each says what the app does until they decide otherwise.
 
-- **If a clerk drops the place where an item was found, while that find waits at the desk, had the place been tried?** The history says "untried", unless an earlier sweep of it counts. The finder stopped looking, so their sweep won't count if it's the wrong item, which is the only time that the line matters.
+- **May attendants read that a pair was ruled out?** They do, since everyone reads the same history. So they can tell afterward that a pair was suggested, though never that one is suggested now.
+- **Is a thing suggested for a report that was closed as not found after the thing was found?** It is, however much later. That can only happen if the thing was logged, edited or put back since, as when the paper book is copied in, and it's just when a guest was wrongly told "not found".
 
 ## Rules that must always hold
 
 ### Who may do what
 - Nobody sees anything without being invited and signing in.
-- An **attendant** sees the board and the items, claims a place, reports finds, and finishes or leaves their own sweep.
+- An **attendant** sees the board and the items, claims a place, reports finds, and finishes or leaves their own sweep. They also see the shelf, and log things.
 - A **clerk** can do that too. Only a clerk records, edits, closes or reopens a report, asks for another look, keeps the list of places, or takes a place back from someone. Clerks invite attendants and disable them.
+- Only a clerk sees suggestions, rules them out or matches a thing, or edits a thing, takes it off the shelf or puts it back.
 - A **manager** can do all that a clerk can, and gives out roles.
-- An attendant never learns whose an item is, or how to reach them.
+- An attendant never learns whose an item or a thing is, or how to reach them. So only clerks see the note that's left when a thing is taken off the shelf.
 
 ### Sweeps
 - Each place has one searcher at a time.
@@ -35,8 +37,23 @@ The owner hasn't settled this. It says what the app does until they decide other
 - No report is ever deleted, nor its owner's details, and nobody can erase or alter the record of who did what to it. Its lines keep the names that people and places had at the time.
 - No likely place leaves a report without the history saying so, and whether it had been tried.
 - A history never changes a line, quotes an item's name or description, or tells an attendant whose an item is.
-- A closed report can't be edited, and reopening it puts it back as it was.
+- A closed report can't be edited, and reopening it puts it back as it was. Matching a thing to one that was closed as not found reopens it and finds its item in one step.
 - Nobody takes a name that someone else has, or has done anything under, whatever its capitals, spacing or punctuation, or its Greek and Cyrillic look-alikes.
+
+### The shelf
+- Every thing was found in one of the resort's places, and not in the future. It can only be edited while it's on the shelf.
+- No thing is ever deleted, nor a clerk's note. Each change to a thing is added to its history, whose lines never change, keep the names that people and places had at the time, and never quote its name or description.
+- A thing on the shelf is suggested for a report just when all of these hold, and the pair isn't ruled out:
+  - The item is missing, or was last closed as not found at most 30 days before the thing was found.
+  - The thing was found no earlier than 24 hours before the item was last seen.
+  - At least two of these are true: their kinds are the same, their names share a word, and the thing was found in one of the likely places.
+- Suggestions change no list, sweep or ranking.
+- Nobody closes a report as not found, or disposes of a thing, while it has a suggestion.
+- A pair stays ruled out until the thing is edited, or an edit of the report starts its search over.
+- A thing is matched to at most one report, and a report to at most one thing.
+- Only a thing on the shelf is matched, and only to a report that's missing or closed as not found. A match is a find in the clerk's name. It's part of no sweep, and nobody can undo it.
+- A matched thing never leaves except with its report, or back to the shelf. If it's the wrong item it goes back, the pair is ruled out, and the item is missing.
+- Matching and ruling out go in both histories, by tag and number.
 
 ### The board
 - Free places are ranked by how many open searches a sweep would advance, with the most first.
@@ -54,7 +71,7 @@ The owner hasn't settled this. It says what the app does until they decide other
 - When a find turns out to be the wrong item, the sweep that made it doesn't count for that item. Earlier sweeps still do.
 - A clerk can ask for another look in one place or in all of them. Sweeps so far, including one that's under way, then stop counting for that item.
 - Editing an item's name or description asks for another look everywhere, unless the clerk says that it's a small correction. Changing its kind doesn't.
-- An edit's line names each place that was added or dropped, and says whether a dropped one had been tried just before. A sweep that's still under way isn't a try.
+- An edit's line names each place that was added or dropped, and says whether a dropped one had been tried just before. A sweep that's still under way isn't a try, and nor is the sweep that made a find which is waiting at the desk.
 - That line also gives the old and new "last seen", in the reader's time zone, and says whether a change of wording kept the sweeps or started the search over. Any other edit reads "edited the report", as do those from before these details were saved, unless they started the search over.
 - A found item stays at the desk until a clerk marks it returned, never collected or the wrong item.
 - Before a withdrawn report is reopened, the page warns that its earlier sweeps will still count, and that something lost again needs a new report. The clerk can go ahead or cancel. Other closed reports reopen at once.
@@ -69,3 +86,13 @@ The owner hasn't settled this. It says what the app does until they decide other
 - A retired place can't be added to a report, but stays on the board while an item still needs it.
 - No two places have the same name, whatever their capitals, spacing, invisible marks or Greek and Cyrillic look-alikes. Punctuation counts. Any that were already alike keep their names.
 - What the first release recorded had no names saved with it, so it keeps those that people and places have when a later release first starts.
+- A thing whose time is left blank was found now, by the server's clock. It can be logged in a retired place.
+- The shelf's table has the things on the shelf first, however it's sorted, and then the latest found. A search covers names, descriptions and places, and not clerks' notes. A tag such as H12 matches whole, and plain digits match any part of one.
+- A thing's history says whether an edit changed its name, kind or description, and gives the old and new place and time. A save that changes nothing isn't an edit.
+- The note on taking a thing off the shelf may be blank. A thing that has a suggestion can still be given to its owner, or marked as logged by mistake.
+- Suggestions with all three signs come first, and then the latest found or the oldest report. Things that were found at the same moment are in order of tag.
+- Asking for another look, putting a thing back and reopening a report all leave a pair ruled out. A clerk can still match it.
+- The desk lists each report that has a suggestion, and a notice says when one is added. A report that has also run out of places is in both lists, and counts once in the menu.
+- A thing that isn't suggested is matched from the report's page. A match's place is where the thing was found, and its time is when it was matched.
+- "Returned" and "never collected" close a matched thing with its report, and Reopen brings both back, still matched.
+- When a clerk turns down a find that wasn't a match, the page offers to log it, already ruled out for that report. The form starts with the report's kind, and the find's place and time.
