@@ -24,7 +24,7 @@ test "a searcher gets one list, which a later report doesn't join" {
     expect to_find(tab) == ["Inhaler", "Hat"] and tab.is_visible("2 items to look for")
 
     _ = resort.lose("Book", [resort.pool])
-    warning = "This sweep won't count for 1 later report. Pool deck will go back on the board."
+    warning = "This sweep won't count for 1 item. Pool deck will go back on the board."
     expect becomes_true(15s, () => tab.is_visible(warning))
     expect to_find(tab) == ["Inhaler", "Hat"]
 

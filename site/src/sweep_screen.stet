@@ -50,7 +50,7 @@ view SweepScreen(id: Text) at "/sweeps/{id}" in Shell {
     </ul>
     if @sweep.end is none and @page.later > 0 {
       <p class="alert later">
-        "This sweep won't count for {@page.later.with_noun("later report", "later reports")}. {@sweep.place.name} will go back on the board."
+        "This sweep won't count for {@page.later.with_noun("item", "items")}. {@sweep.place.name} will go back on the board."
       </p>
     }
     if @sweep.end is none and @page.is_mine {
