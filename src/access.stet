@@ -10,6 +10,7 @@ import ./place { Place }
 import ./roles { Role }
 import ./state { State }
 import ./sweep { Sweep }
+import ./thing { Thing }
 
 pub fn is_clerk(user: User) -> Bool { user.role >= Role.clerk.rank() }
 
@@ -24,6 +25,10 @@ pub fn item(db: State, number: Int) -> Item {
 }
 
 pub fn hunt(db: State, number: Int) -> Hunt { hunts.of(db, number, item(db, number)) }
+
+pub fn thing(db: State, tag: Int) -> Thing {
+  db.things.get(tag) else fail calls.not_found("There's no thing with that tag.")
+}
 
 pub fn sweep(db: State, id: Str) -> Sweep {
   db.sweeps.get(id) else fail calls.not_found("There's no such sweep.")

@@ -21,7 +21,12 @@ pub fn signatures_are_real(before: State, after: State) -> Bool {
     sweep.signature == signatures.current(before, sweep.searcher_id, sweep.place_id)
   })
 
-  events_are_signed and finds_are_signed and sweeps_are_signed
+  deeds_are_signed = after.thing_events.all_changes(before.thing_events, (_, old_event, new_event) => {
+    (none, some(event)) = (old_event, new_event) else return true
+    event.signature == signatures.current(before, event.user_id, event.what.place_id())
+  })
+
+  events_are_signed and finds_are_signed and sweeps_are_signed and deeds_are_signed
 }
 
 pub fn names_arent_shared(before: State, after: State) -> Bool {
@@ -40,9 +45,8 @@ pub fn signers_are_remembered(before: State, after: State, user_id: Str) -> Bool
     old_id is none and new_id == user_id and key == own_key
   })
 
-  signs_nothing = after.events.all_changes(
-    before.events,
-    (_, old_event, _) => old_event is not none,
-  ) and after.sweeps.all_changes(before.sweeps, (_, old_sweep, _) => old_sweep is not none)
+  signs_nothing = after.events.all_changes(before.events, (_, was, _) => was is not none)
+    and after.sweeps.all_changes(before.sweeps, (_, was, _) => was is not none)
+    and after.thing_events.all_changes(before.thing_events, (_, was, _) => was is not none)
   only_own_is_added and (signs_nothing or after.signers.has(own_key))
 }

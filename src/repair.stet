@@ -15,6 +15,7 @@ pub fn run() {
     sign_events(edit db)
     sign_sweeps(edit db)
     sign_finds(edit db)
+    reserve_shelf_names(edit db)
   })
 }
 
@@ -22,6 +23,7 @@ pub fn run() {
 fn is_up_to_date(db: State) -> Bool {
   db.events.all().all(row => is_reserved(db, row.value().signature))
     and db.sweeps.all().all(row => is_reserved(db, row.value().signature))
+    and db.thing_events.all().all(row => is_reserved(db, row.value().signature))
 }
 
 fn is_reserved(db: State, signature: Signature?) -> Bool {
@@ -69,6 +71,11 @@ fn sign_finds(edit db: State) {
 
     db.items.put(number, item)
   }
+}
+
+// A thing's events have always been signed.
+fn reserve_shelf_names(edit db: State) {
+  for event in db.thing_events.all().values() { reserve(edit db, event.signature, event.user_id) }
 }
 
 fn signed(db: State, find: Find) -> Find {

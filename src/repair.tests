@@ -1,4 +1,5 @@
 import ./names
+import ./thing { ThingEvent }
 
 test "a name that was reserved before look-alikes counted is reserved again, just once" {
   var db = State()
@@ -17,4 +18,19 @@ test "a name that was reserved before look-alikes counted is reserved again, jus
   sign_events(edit db)
   expect is_up_to_date(db) and db.events.get((1, 0))?.signature == signature
   expect names.is_free_for(db, "vera", "Вера") and not names.is_free_for(db, "ann", "Вера")
+}
+
+test "so is one that has only been used to log a thing" {
+  var db = State()
+  db.thing_events.insert((1, 0), ThingEvent {
+    what: :logged("pool"),
+    user_id: "vera",
+    at: Moment.epoch(),
+    signature: Signature { person: "Вера" },
+  })
+
+  expect not is_up_to_date(db)
+
+  reserve_shelf_names(edit db)
+  expect is_up_to_date(db) and not names.is_free_for(db, "ann", "Вера")
 }

@@ -1,6 +1,7 @@
 // A small resort for scenes to start from.
 import calls { Seen }
 import server/scenarios { TestClient }
+import ../share/kinds { ItemKind }
 import ./account { joined }
 import ./decisions { Standing }
 import ./items
@@ -11,6 +12,8 @@ import ./reports { Entry }
 import ./places
 import ./sweeps
 import ./board
+import ./shelf
+import ./things { NewThing }
 
 // Cleo is the clerk, and Ann and Bo are attendants. The rest are the ids of places.
 pub data Resort {
@@ -60,4 +63,20 @@ pub fn Resort.seen(self, number: Int) -> Seen<Standing> {
 // The names of the places that are ranked on the board.
 pub fn Resort.waiting_places(self) -> List<Text> {
   @ann.send(Server.board.current()).ranked.map(ranked => copy ranked.place.name)
+}
+
+// Has Ann log a thing, and returns its tag. It's a hat from the pool deck, unless it's said not to be.
+pub fn Resort.hand_in(
+  self,
+  name: Str = "Hat",
+  kind: ItemKind = :clothing,
+  place_id: Text? = none,
+  found_at: Moment? = none,
+) -> Int {
+  @ann.send(Server.things.log(NewThing { name, kind, place_id: place_id else @pool, found_at }))
+}
+
+// The lines of a thing's history, as Ann reads them.
+pub fn Resort.thing_history(self, tag: Int) -> List<Text> {
+  @ann.send(Server.shelf.one(tag)).history.map(story => copy story.text)
 }

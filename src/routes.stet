@@ -13,9 +13,11 @@ import ./places
 import ./register
 import ./reports
 import ./reset
+import ./shelf
 import ./state { database }
 import ./sweep_lists
 import ./sweeps
+import ./things
 
 // To keep one user from filling the server, add `calls_per_tenant` (`stet doc OVERLOAD`).
 pub fn config() -> http.Config {
@@ -37,8 +39,10 @@ pub fn add(edit router: backend.Router) {
   register.add_routes(edit router)
   reports.add_routes(edit router)
   reset.add_routes(edit router)
+  shelf.add_routes(edit router)
   sweep_lists.add_routes(edit router)
   sweeps.add_routes(edit router)
+  things.add_routes(edit router)
   backend.add_sign_out(edit router, database)
   router.background(() => account_mail.send_codes(database))
   router.background(() => account_mail.send_links(database))

@@ -12,8 +12,19 @@ pub State is saved_state.Stored {
     if after.repairs > before.repairs { return }
 
     // A new table won't compile until it's listed here.
-    State { names, signers: _, places, items: _, owners: _, events: _, sweeps: _, repairs: _ } =
-      after
+    State {
+      names,
+      signers: _,
+      places,
+      items: _,
+      owners: _,
+      events: _,
+      sweeps: _,
+      things: _,
+      thing_events: _,
+      repairs: _,
+    } = after
+
     is_clerk = tx.role >= Role.clerk.rank()
 
     only_own_name = names.all_changes(before.names, (member_id, _, _) => member_id == tx.user_id)
@@ -145,6 +156,30 @@ pub State is saved_state.Stored {
       history_rules.is_true(before, after, tx.now),
     )
     proved require kept_truth
+
+    kept_things = tx.keeps_rule(
+      "only a clerk changes a thing, and none is deleted",
+      thing_rules.things_are_kept(before, after, is_clerk),
+    )
+    proved require kept_things
+
+    kept_found_times = tx.keeps_rule(
+      "nothing was found in the future",
+      thing_rules.were_found_by(before, after, tx.now),
+    )
+    proved require kept_found_times
+
+    kept_thing_history = tx.keeps_rule(
+      "each change to a thing is added to its history",
+      thing_rules.history_only_grows(before, after, tx.user_id),
+    )
+    proved require kept_thing_history
+
+    kept_thing_truth = tx.keeps_rule(
+      "a thing's history says what was really done",
+      thing_rules.history_is_true(before, after, tx.now),
+    )
+    proved require kept_thing_truth
   }
 
   // These hold for all the rows, so a new release also tests them before it starts.
@@ -166,5 +201,11 @@ pub State is saved_state.Stored {
       item_rules.places_are_real(before, after),
     )
     proved require kept_real_places
+
+    kept_found_places = checks.keeps_rule(
+      "each thing was found in one of the resort's places",
+      thing_rules.places_are_real(before, after),
+    )
+    proved require kept_found_places
   }
 }

@@ -15,6 +15,8 @@ import ./roles { Role }
 import ./signature { person_key }
 import ./sweep { Sweep }
 import ./sweep_rules
+import ./thing { Thing, ThingEvent }
+import ./thing_rules
 
 pub type UserName = Text
   where not it.is_blank() and it.char_count() <= 100, "Enter a name of up to 100 characters."
@@ -31,6 +33,8 @@ pub type State {
   // by that, and then in order
   pub events: store.Table<(Int, Int), Event, store.InMemory, EventIndexes> = store.Table(),
   pub sweeps: store.Table<Text, Sweep, store.InMemory, SweepIndexes> = store.Table(),  // by id
+  pub things: store.Table<Int, Thing> = store.Table(),  // by tag, where 1 is H1
+  pub thing_events: store.Table<(Int, Int), ThingEvent> = store.Table(),  // by that, and in order
   repairs: Int = 0,
 }
 

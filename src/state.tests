@@ -9,7 +9,7 @@ import ./sweep { End, Outcome }
 
 // Cleo is a clerk, and Ann and Bo are attendants. Two items may be at the pool or the spa, and Ann
 // is searching the pool.
-fn sample_state() -> State {
+pub fn sample_state() -> State {
   var sample = State {}
   for id in ["ann", "bo", "cleo"] {
     sample.names.insert(id, id)
@@ -37,7 +37,7 @@ fn end_anns_sweep(edit db: State, outcome: Outcome) {
   _ = db.sweeps.update("anns", sweep => { sweep.end = End { outcome, at: now } })
 }
 
-const now = Moment.epoch() + 10h
+pub const now = Moment.epoch() + 10h
 
 fn item_called(name: Str, last_seen: Moment = now - 5h) -> Item {
   Item { report: Report { name, last_seen, place_ids: ["pool", "spa"] }, reported_at: now }
@@ -46,7 +46,7 @@ fn item_called(name: Str, last_seen: Moment = now - 5h) -> Item {
 fn place_called(name: Str) -> Place { Place { details: PlaceDetails { name } } }
 
 // Returns the name of the rule that stops `user_id` from making this edit, if one does.
-fn broken_rule(
+pub fn broken_rule(
   user_id: Str,
   from: State? = none,
   adds_history: Bool = true,

@@ -1,4 +1,4 @@
-// What the page is told about a place, an item or a sweep. Anyone who is signed in may see all of
+// What the page is told about a place, an item, a thing or a sweep. Anyone who is signed in may see all of
 // it, so nothing about an owner belongs here.
 import ../share/kinds { ItemKind, PlaceKind }
 import ../share/stage { Stage }
@@ -9,6 +9,7 @@ import ./place { name_key }
 import ./signatures
 import ./state { State }
 import ./sweep { End, Sweep }
+import ./thing { Thing }
 
 pub data PlaceSummary { key id: Text, name: Text, kind: PlaceKind }
 
@@ -39,6 +40,27 @@ pub fn item(hunt: Hunt) -> ItemSummary {
     last_seen: report.last_seen,
     reported_at: hunt.item.reported_at,
     stage: hunt.stage(),
+  }
+}
+
+pub data ThingSummary {
+  key tag: Int,
+  name: Text,
+  kind: ItemKind,
+  description: Text,
+  place: Text,
+  found_at: Moment,
+}
+
+pub fn thing(db: State, tag: Int, saved: Thing) -> ThingSummary {
+  details = saved.details
+  ThingSummary {
+    tag,
+    name: details.name,
+    kind: details.kind,
+    description: details.description,
+    place: place(db, details.place_id).name,
+    found_at: details.found_at,
   }
 }
 

@@ -1,0 +1,84 @@
+// These break each of the shelf's rules on purpose, as state.tests does with the rest.
+import ./signature { Signature }
+import ./state { broken_rule, now, sample_state }
+import ./thing { Deed, Details }
+
+pub fn hat(place_id: Str = "pool", found_at: Moment = now - 1h) -> Thing {
+  Thing { details: Details { name: "Hat", place_id, found_at } }
+}
+
+// The usual sample, with H1 on the shelf.
+pub fn with_hat() -> State {
+  var sample = sample_state()
+  save(edit sample, "ann", 1, hat(), :logged("pool"))
+  sample
+}
+
+fn deed_by(user_id: Str, what: Deed) -> ThingEvent {
+  signature = Signature { person: user_id, place: what.place_id() else "" }
+  ThingEvent { what, user_id, at: now, signature }
+}
+
+pub fn save(edit db: State, user_id: Str, tag: Int, thing: Thing, what: Deed) {
+  db.things.put(tag, thing)
+  db.thing_events.put((tag, db.thing_events.count_under(tag)), deed_by(user_id, what))
+}
+
+// Returns the rule that stops someone from saving H1 or H2 like this, if one does.
+fn broken_by_saving(user_id: Str, tag: Int, thing: Thing, what: Deed) -> Text? {
+  broken_rule(user_id, from: with_hat(), db => save(edit db, user_id, tag, thing, what))
+}
+
+test "only a clerk changes a thing, and none is deleted" {
+  rule = "only a clerk changes a thing, and none is deleted"
+  expect broken_by_saving("bo", 2, hat("spa"), :logged("spa")) is none
+  expect broken_by_saving("ann", 1, hat("spa"), :logged("spa")) == rule
+  expect broken_rule("cleo", from: with_hat(), db => db.things.remove(1)) == rule
+}
+
+test "nothing was found in the future, or outside the resort" {
+  expect broken_by_saving("bo", 2, hat(found_at: now), :logged("pool")) is none
+  expect broken_by_saving("bo", 2, hat(found_at: now + 1ms), :logged("pool"))
+    == "nothing was found in the future"
+  event = ThingEvent { ..deed_by("bo", :logged("attic")), signature: Signature { person: "bo" } }
+  expect broken_rule("bo", db => {
+    db.things.put(1, hat("attic"))
+    db.thing_events.put((1, 0), event)
+  }) == "each thing was found in one of the resort's places"
+}
+
+test "each change to a thing is added to its history" {
+  rule = "each change to a thing is added to its history"
+  expect broken_rule("cleo", from: with_hat(), db => db.things.put(each(1, 2), hat("spa"))) == rule
+  expect broken_rule("cleo", from: with_hat(), db => db.thing_events.remove((1, 0))) == rule
+  rewritten = deed_by("cleo", :logged("pool"))
+  expect broken_rule("cleo", from: with_hat(), db => db.thing_events.put((1, 0), rewritten)) == rule
+  expect broken_rule("cleo", db => save(edit db, "bo", 1, hat(), :logged("pool"))) == rule
+}
+
+test "a thing's event is in its place, at the real time, under the real names" {
+  (untrue, unsigned) =
+    ("a thing's history says what was really done", "what's done is signed with the real names")
+  logged = deed_by("bo", :logged("pool"))
+  cases: List<(Int, ThingEvent, Text?)> = [
+    (0, logged, none),
+    (1, logged, untrue),
+    (0, ThingEvent { ..logged, at: now - 1h }, untrue),
+    (0, deed_by("bo", :logged("spa")), untrue),
+    (0, ThingEvent { ..logged, signature: Signature { person: "ann", place: "pool" } }, unsigned),
+    (0, ThingEvent { ..logged, signature: Signature { person: "bo", place: "spa" } }, unsigned),
+  ]
+
+  (position, event, rule) = cases[each(0..cases.size)]
+  expect broken_rule("bo", db => {
+    db.things.put(1, hat())
+    db.thing_events.put((1, position), event)
+  }) == rule
+}
+
+test "whoever logs a thing keeps the name that they did it under" {
+  var unsigned = sample_state()
+  unsigned.signers.remove("bo")
+  expect broken_rule("bo", from: unsigned, db => save(edit db, "bo", 1, hat(), :logged("pool")))
+    == "a name that has signed something stays its signer's"
+}
