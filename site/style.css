@@ -248,6 +248,9 @@ aside h2 { font-size: 1rem }
 .owner dt { color: var(--muted-foreground); font-size: 0.8125rem }
 .owner dd { margin: 0; white-space: pre-line }
 
+/* The shelf */
+.thing { max-width: 46rem; margin-top: 1.5rem }
+
 /* Tables */
 .named, .tried { display: inline-flex; align-items: center; gap: 0.625rem }
 .named > .picture { width: 2rem; height: 2rem }

@@ -45,6 +45,6 @@ export query one(user: User, db: State, number: Int) -> ItemPage {
     find: hunt.item.find().map(find => summaries.find(db, find)),
     history: history.of(db, hunt),
     owner: access.owner(db, user, number),
-    all_places: db.places.all_by(it => it.name).keys().map(id => summaries.place(db, id)),
+    all_places: summaries.all_places(db),
   }
 }

@@ -1,10 +1,41 @@
 // What the page is told about the things that have been handed in.
+import text_search
+import extra/data_table { Query, ServerPage }
 import server/backend { User }
 import ./access
 import ./history { Story }
 import ./state { State }
-import ./summaries { ThingSummary }
+import ./summaries { PlaceSummary, ThingSummary }
 import ./thing_history
+
+// Every thing that has ever been logged, to search and sort a page at a time.
+export query page(_: User, db: State, query: Query) -> ServerPage<ThingSummary> {
+  words = query.search_words()
+  var found = db.things.all().to_list().map(((tag, thing)) => summaries.thing(db, tag, thing))
+  found.retain(it => has_words(it, words))
+
+  order = query.order("-found_at")
+  match order.field {
+    "name" => found.sort_by(it => text_search.fold(it.name))
+    "place" => found.sort_by(it => text_search.fold(it.place))
+    "found_at" => found.sort_by(it => it.found_at)
+    else => {}  // They're already in order of tag.
+  }
+
+  if order.is_descending { found.reverse() }
+  query.page_of(found)
+}
+
+fn has_words(it: ThingSummary, words: [Text]) -> Bool {
+  if words.is_empty() { return true }
+
+  // A tag has to match whole, or H12 would be buried under H120 and H1200.
+  text = text_search.fold("{it.tag} {it.name} {it.description} {it.place}")
+  words.all(word => word == "h{it.tag}" or text.contains(word))
+}
+
+// Where a thing can have been found, in order of name.
+export query places(_: User, db: State) -> List<PlaceSummary> { summaries.all_places(db) }
 
 pub data ThingPage { thing: ThingSummary, history: List<Story> }
 

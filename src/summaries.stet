@@ -1,5 +1,6 @@
 // What the page is told about a place, an item, a thing or a sweep. Anyone who is signed in may see all of
 // it, so nothing about an owner belongs here.
+import fields
 import ../share/kinds { ItemKind, PlaceKind }
 import ../share/stage { Stage }
 import ./hunt { Hunt }
@@ -16,6 +17,11 @@ pub data PlaceSummary { key id: Text, name: Text, kind: PlaceKind }
 pub fn place(db: State, id: Str) -> PlaceSummary {
   details = db.places.get(id)?.details else panic("places are never deleted")
   PlaceSummary { id, name: details.name, kind: details.kind }
+}
+
+// In order of name.
+pub fn all_places(db: State) -> List<PlaceSummary> {
+  db.places.all_by(it => it.name).keys().map(id => place(db, id))
 }
 
 pub data ItemSummary {
@@ -51,6 +57,8 @@ pub data ThingSummary {
   place: Text,
   found_at: Moment,
 }
+
+pub ThingSummary is fields.Fields
 
 pub fn thing(db: State, tag: Int, saved: Thing) -> ThingSummary {
   details = saved.details

@@ -117,7 +117,7 @@ test "a clerk takes back a sweep that's running long, and its searcher is told" 
     _ = resort.lose("Hat", [resort.pool])
     address = "/sweeps/{resort.ann.send(Server.sweeps.start(resort.pool))}"
     bo = resort.bo.open_tab(address)
-    expect to_find(bo) == ["Hat"] and bo.count(css("main button")) == 0
+    expect to_find(bo) == ["Hat"] and bo.texts(css("main button")) == ["Log a thing"]
     bo.close()
 
     wait(58m)

@@ -12,7 +12,9 @@ import ./people_screen
 import ./places_screen
 import ./register_screen
 import ./report_screens
+import ./shelf_screen
 import ./sweep_screen
+import ./thing_screen
 import ./reset_screens
 import ./sign_in { SignInForm }
 

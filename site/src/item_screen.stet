@@ -4,12 +4,12 @@ import icons { Icon }
 import locale
 import ../../src/account
 import ../../src/decisions { Standing }
-import ../../src/history { Story }
 import ../../src/item { Owner }
 import ../../src/items
 import ../../src/summaries { LikelyPlace }
 import ./decision_buttons { DecisionButtons }
 import ./find_dialog { FindDialog }
+import ./history_list { History }
 import ./labels { Ago, FindText, StageBadge, UrgentBadge }
 import ./pictures { ItemPicture, PlacePicture }
 import ./shell { Shell }
@@ -108,29 +108,6 @@ view LikelyPlaceRow(likely: LikelyPlace, standing: Standing, may_repeat: Bool) {
       :untried | :left_out(_) => {}
     }
   </li>
-}
-
-view History(stories: [Story]) {
-  <h2>"History"</h2>
-  <ol class="history">
-    for i, story in stories key i {
-      <li>
-        <p>
-          {story.text}
-          if story.moved is some(moved) {
-            " from {locale.date_time(moved.from)} to {locale.date_time(moved.to)}"
-          }
-        </p>
-        match story.verdict {
-          some(:not_there) => <p class="muted">"It wasn't there."</p>
-          some(:not_counted) => <p class="muted">"That sweep doesn't count for it."</p>
-          none => {}
-        }
-        if not story.note.is_blank() { <p class="description muted">"“{story.note}”"</p> }
-        <small class="muted">{locale.date_time(story.at)}</small>
-      </li>
-    }
-  </ol>
 }
 
 view OwnerCard(owner: Owner) {

@@ -30,6 +30,7 @@ pub view Shell(children: view()) in Layout {
           <DeskLink alerts={@alerts} aria-current={current_if("desk")}/>
         }
         <a href="/items" aria-current={current_if("items")}><Icon name={icons.tags}/>"Items"</a>
+        <a href="/shelf" aria-current={current_if("shelf")}><Icon name={icons.archive}/>"Shelf"</a>
         if @me.is_clerk {
           <a href="/places" aria-current={current_if("places")}>
             <Icon name={icons.map_pin}/>"Places"

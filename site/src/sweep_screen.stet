@@ -10,6 +10,7 @@ import ../../src/sweeps
 import ./claim_button { ClaimButton }
 import ./find_dialog { FindDialog }
 import ./labels { Ago, RunningLongBadge }
+import ./log_dialog { LogButton }
 import ./pictures { PlacePicture }
 import ./shell { Shell }
 import ./sweep_lines { SettledLine, ToFindLine }
@@ -29,6 +30,7 @@ view SweepScreen(id: Text) at "/sweeps/{id}" in Shell {
       <p>"Claimed by {@sweep.searcher} " <Ago at={@sweep.started_at}/></p>
     </hgroup>
     <RunningLongBadge sweep={@sweep}/>
+    <LogButton place_id={@sweep.place.id}/>
     if @page.may_take_back { <TakeBackButton sweep={@sweep}/> }
   </header>
   <div class="stack sweep">
@@ -57,6 +59,7 @@ view SweepScreen(id: Text) at "/sweeps/{id}" in Shell {
       <p class="muted">
         "Found something that isn't on your list? "
         <a href="/items?filter=stage:searching,stage:exhausted">"Look it up"</a>
+        ", or log it for the shelf."
       </p>
       <FinishForm id={id} unfound={@to_find.size}/>
     }

@@ -1,0 +1,75 @@
+// Every thing that has been handed in, in a table whose search and order are kept in the address.
+import locale
+import extra/data_table { Column, DataTable, Query }
+import ../../src/shelf
+import ../../src/summaries { ThingSummary }
+import ./log_dialog { LogButton }
+import ./pictures { ItemPicture }
+import ./shell { Shell }
+
+view ShelfScreen(
+  edit search: Text = "",
+  edit filter: Text = "",
+  edit sort: Text = "",
+  edit page: Int = 1,
+  edit page_size: Int = 25,
+) at "/shelf" in Shell {
+  live query = Query {
+    search: @search,
+    filter: @filter,
+    sort: @sort,
+    page: @page,
+    page_size: @page_size,
+  }
+
+  live found = await Server.shelf.page(Query {
+    search: @search,
+    filter: @filter,
+    sort: @sort,
+    page: @page,
+    page_size: @page_size,
+  })
+
+  live table = data_table.table(
+    @found.rows,
+    it => "{it.tag}",
+    columns(),
+    @query,
+    default_sort: "-found_at",
+    server_total: @found.total,
+    is_loading: @found.query != @query,
+    on.query: (@search, @filter, @sort, @page, @page_size) = value.parts(),
+  )
+
+  <title>"Shelf"</title>
+  <header>
+    <hgroup><h1>"Shelf"</h1><p>"Things that have been handed in, whoever they belong to."</p></hgroup>
+    <LogButton class="primary"/>
+  </header>
+  <DataTable table={@table} label="Things" empty="Nothing has been handed in.">
+    view cell(thing, field) { <Cell thing={thing} field={field}/> }
+  </DataTable>
+}
+
+fn columns() -> List<Column> {
+  [
+    data_table.column("name", "Thing", cell_class: "wrap"),
+    data_table.column("tag", "Tag"),
+    data_table.column("place", "Found in", cell_class: "wrap"),
+    data_table.column("found_at", "Found at"),
+  ]
+}
+
+view Cell(thing: ThingSummary, field: Str) {
+  match field {
+    "name" => {
+      <span class="named">
+        <ItemPicture kind={thing.kind}/>
+        <a class="row-link" href="/shelf/{thing.tag}">{thing.name}</a>
+      </span>
+    }
+    "tag" => "H{thing.tag}"
+    "place" => "{thing.place}"
+    else => "{locale.date_time(thing.found_at)}"
+  }
+}
