@@ -6,11 +6,11 @@ import server/private_rows { Private }
 import ./hunt { Hunt }
 import ./hunts
 import ./item { Item, Owner, SavedOwner }
-import ./place { Place }
+import ./place { Note, Place }
 import ./roles { Role }
 import ./state { State }
 import ./sweep { Sweep }
-import ./thing { Thing }
+import ./thing { SavedNote, Thing }
 
 pub fn is_clerk(user: User) -> Bool { user.role >= Role.clerk.rank() }
 
@@ -62,4 +62,15 @@ pub fn owner(db: State, user: User, number: Int) -> Owner? {
   if not is_clerk(user) { return none }
   stored = try db.owners.get(number)
   stored.read(private_rows.read_as(desk))?.owner
+}
+
+pub fn note_for_clerks(take text: Note) -> Private<SavedNote> { Private(desk, SavedNote { text }) }
+
+// The only way to see the note on a line of a thing's history.
+pub fn note(db: State, user: User, tag: Int, position: Int) -> Note? {
+  claim if roles.with_rank(user.role) is :attendant { result is none }
+
+  if not is_clerk(user) { return none }
+  stored = try db.notes.get((tag, position))
+  stored.read(private_rows.read_as(desk))?.text
 }

@@ -98,7 +98,7 @@ fn tells_of_edit(before: State, revision: Revision, was: Report, report: Report)
 }
 
 // Another rule makes sure that the place exists.
-fn is_called(db: State, place_id: Str, name: Str) -> Bool {
+pub fn is_called(db: State, place_id: Str, name: Str) -> Bool {
   place = db.places.get(place_id) else return true
   place.details.name == name
 }

@@ -21,10 +21,11 @@ import ./register
 import ./repair
 import ./reports
 import ./routes
+import ./shelf
 import ./state { database }
 
-// Only access.owner can look at a guest's saved details.
-claim never uses private_rows.read_as except [access.owner]
+// Only these can look at a guest's saved details, or at a clerk's note about a thing.
+claim never uses private_rows.read_as except [access.owner, access.note]
 
 // Before you add to these, make sure that it can't copy them into something that attendants see.
 claim never uses access.owner except [
@@ -34,6 +35,8 @@ claim never uses access.owner except [
   reports.entry,
   reports.update,
 ]
+
+claim never uses access.note except [shelf.one]
 
 // Nothing else can get round the rules.
 claim never uses state.State.mark_as_repair except [repair.run]

@@ -1,5 +1,5 @@
 // A small resort for scenes to start from.
-import calls { Seen }
+import calls { Edit, Seen }
 import server/scenarios { TestClient }
 import ../share/kinds { ItemKind }
 import ./account { joined }
@@ -13,7 +13,8 @@ import ./places
 import ./sweeps
 import ./board
 import ./shelf
-import ./things { NewThing }
+import ./thing { Details, Removal }
+import ./things { NewThing, ThingStanding }
 
 // Cleo is the clerk, and Ann and Bo are attendants. The rest are the ids of places.
 pub data Resort {
@@ -79,4 +80,20 @@ pub fn Resort.hand_in(
 // The lines of a thing's history, as Ann reads them.
 pub fn Resort.thing_history(self, tag: Int) -> List<Text> {
   @ann.send(Server.shelf.one(tag)).history.map(story => copy story.text)
+}
+
+// A thing as Cleo sees it now, for a decision about it.
+pub fn Resort.seen_thing(self, tag: Int) -> Seen<ThingStanding> {
+  Seen.of(@cleo.send(Server.shelf.one(tag)).standing)
+}
+
+pub fn Resort.edit_thing(self, tag: Int, alter: fn(edit Details)) {
+  was = @cleo.send(Server.things.details(tag))
+  var edited = copy was
+  alter(edit edited)
+  _ = @cleo.send(Server.things.update(tag, Edit.of(was, edited)))
+}
+
+pub fn Resort.take_off(self, tag: Int, removal: Removal, note: Str = "") {
+  @cleo.send(Server.things.take_off(@seen_thing(tag), removal, note))
 }

@@ -22,6 +22,7 @@ pub State is saved_state.Stored {
       sweeps: _,
       things: _,
       thing_events: _,
+      notes: _,
       repairs: _,
     } = after
 
@@ -180,6 +181,12 @@ pub State is saved_state.Stored {
       thing_rules.history_is_true(before, after, tx.now),
     )
     proved require kept_thing_truth
+
+    kept_notes = tx.keeps_rule(
+      "a note is only written as a thing is taken off, and never changes",
+      thing_rules.notes_are_fixed(before, after),
+    )
+    proved require kept_notes
   }
 
   // These hold for all the rows, so a new release also tests them before it starts.

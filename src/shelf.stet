@@ -7,12 +7,14 @@ import ./history { Story }
 import ./state { State }
 import ./summaries { PlaceSummary, ThingSummary }
 import ./thing_history
+import ./things { ThingStanding }
 
-// Every thing that has ever been logged, to search and sort a page at a time.
+// Every thing that has ever been logged, to search and sort a page at a time. Whatever the order,
+// those on the shelf come first.
 export query page(_: User, db: State, query: Query) -> ServerPage<ThingSummary> {
-  words = query.search_words()
+  (words, stages) = (query.search_words(), query.filter_values("stage"))
   var found = db.things.all().to_list().map(((tag, thing)) => summaries.thing(db, tag, thing))
-  found.retain(it => has_words(it, words))
+  found.retain(it => (stages.is_empty() or stages.has(it.stage.name)) and has_words(it, words))
 
   order = query.order("-found_at")
   match order.field {
@@ -23,6 +25,7 @@ export query page(_: User, db: State, query: Query) -> ServerPage<ThingSummary> 
   }
 
   if order.is_descending { found.reverse() }
+  found.sort_by(it => it.stage is not :on_shelf)
   query.page_of(found)
 }
 
@@ -37,11 +40,12 @@ fn has_words(it: ThingSummary, words: [Text]) -> Bool {
 // Where a thing can have been found, in order of name.
 export query places(_: User, db: State) -> List<PlaceSummary> { summaries.all_places(db) }
 
-pub data ThingPage { thing: ThingSummary, history: List<Story> }
+pub data ThingPage { thing: ThingSummary, standing: ThingStanding, history: List<Story> }
 
-export query one(_: User, db: State, tag: Int) -> ThingPage {
+export query one(user: User, db: State, tag: Int) -> ThingPage {
   ThingPage {
     thing: summaries.thing(db, tag, access.thing(db, tag)),
-    history: thing_history.of(db, tag),
+    standing: things.standing(db, tag),
+    history: thing_history.of(db, user, tag),
   }
 }

@@ -15,7 +15,7 @@ import ./roles { Role }
 import ./signature { person_key }
 import ./sweep { Sweep }
 import ./sweep_rules
-import ./thing { Thing, ThingEvent }
+import ./thing { SavedNote, Thing, ThingEvent }
 import ./thing_rules
 
 pub type UserName = Text
@@ -35,6 +35,7 @@ pub type State {
   pub sweeps: store.Table<Text, Sweep, store.InMemory, SweepIndexes> = store.Table(),  // by id
   pub things: store.Table<Int, Thing> = store.Table(),  // by tag, where 1 is H1
   pub thing_events: store.Table<(Int, Int), ThingEvent> = store.Table(),  // by that, and in order
+  pub notes: store.Table<(Int, Int), Private<SavedNote>> = store.Table(),  // by their events' keys
   repairs: Int = 0,
 }
 

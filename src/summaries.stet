@@ -2,7 +2,7 @@
 // it, so nothing about an owner belongs here.
 import fields
 import ../share/kinds { ItemKind, PlaceKind }
-import ../share/stage { Stage }
+import ../share/stage { Stage, ThingStage }
 import ./hunt { Hunt }
 import ./hunts
 import ./item { Find }
@@ -56,6 +56,7 @@ pub data ThingSummary {
   description: Text,
   place: Text,
   found_at: Moment,
+  stage: ThingStage,
 }
 
 pub ThingSummary is fields.Fields
@@ -69,6 +70,16 @@ pub fn thing(db: State, tag: Int, saved: Thing) -> ThingSummary {
     description: details.description,
     place: place(db, details.place_id).name,
     found_at: details.found_at,
+    stage: thing_stage(saved),
+  }
+}
+
+fn thing_stage(saved: Thing) -> ThingStage {
+  match saved.status {
+    :on_shelf => :on_shelf
+    :taken_off(:given_back) => :given_back
+    :taken_off(:disposed_of) => :disposed_of
+    :taken_off(:mistake) => :mistake
   }
 }
 

@@ -1,6 +1,7 @@
 // Something that has been handed in, whether or not anyone has reported it missing.
 import ../share/kinds { ItemKind }
 import ./place { Note }
+import ./revision { TimeMove }
 import ./signature { Signature }
 
 pub type ThingName = Text
@@ -15,17 +16,34 @@ pub data Details {
   found_at: Moment,
 }
 
-pub data Thing { details: Details }
+pub fn Details.looks_like(self, other: Details) -> Bool {
+  @name == other.name and @kind == other.kind and @description == other.description
+}
+
+pub type Removal = given_back | disposed_of | mistake
+
+pub type Whereabouts = on_shelf | taken_off(Removal)
+
+pub data Thing { details: Details, status: Whereabouts = :on_shelf }
+
+pub fn Thing.is_on_shelf(self) -> Bool { @status is :on_shelf }
+
+// The names that the two places had then.
+pub data PlaceMove { from: Text, to: Text }
+
+// What an edit changed.
+pub data Amendment { is_reworded: Bool = false, place: PlaceMove? = none, found_at: TimeMove? = none }
 
 // What was done to a thing. Attendants read this and nobody can alter it, so it mustn't hold the
 // thing's wording, which may name a guest.
-pub type Deed = logged(place_id: Text)
+pub type Deed = logged(place_id: Text) | edited(Amendment) | taken_off(Removal) | put_back
 
 pub fn Deed.place_id(self) -> Text? {
-  match self {
-    :logged(place_id) => place_id
-  }
+  if self is :logged(place_id) { place_id } else { none }
 }
 
 // One line of a thing's history.
 pub data ThingEvent { what: Deed, user_id: Text, at: Moment, signature: Signature }
+
+// What a clerk wrote on taking a thing off the shelf. It may say whose the thing is.
+pub data SavedNote { text: Note }

@@ -1,10 +1,11 @@
 // Each thing's history, which says where it came from and where it went.
-import server/backend { Tx }
+import server/backend { Tx, User }
+import ./access
 import ./history { Story }
 import ./signature { Signature }
 import ./signatures
 import ./state { State }
-import ./thing { Deed, Thing, ThingEvent }
+import ./thing { Amendment, Deed, Thing, ThingEvent }
 
 // Saves a new or changed thing, along with who did it and what they did.
 pub fn save(edit db: State, tx: Tx, tag: Int, take thing: Thing, take what: Deed) {
@@ -15,24 +16,45 @@ pub fn save(edit db: State, tx: Tx, tag: Int, take thing: Thing, take what: Deed
   db.thing_events.insert((tag, position), event)
 }
 
-// The newest is first.
-pub fn of(db: State, tag: Int) -> List<Story> {
+// The newest is first. Only a clerk gets the notes.
+pub fn of(db: State, user: User, tag: Int) -> List<Story> {
   // Nothing that was done is left out.
   claim every position: Int {
-    if db.thing_events.row((tag, position)) is some(event) { result.has(story(event)) }
+    if db.thing_events.row((tag, position)) is some(event) {
+      result.has(story(event, access.note(db, user, tag, position) else ""))
+    }
   }
 
-  db.thing_events.all().under(tag).values().map(event => story(event)).reversed()
+  events = db.thing_events.all().under(tag).to_list()
+  events.map(((key, event)) => story(event, access.note(db, user, tag, key.1) else "")).reversed()
 }
 
-// A line depends on its event alone, which the rules keep from changing.
-fn story(event: ThingEvent) -> Story {
+// A line depends on its event and its note alone, which the rules keep from changing.
+fn story(event: ThingEvent, note: Str) -> Story {
   claim result.text.starts_with(event.signature.person)
 
   Signature { person, place } = event.signature
   deed: Text = match event.what {
     :logged(_) => "logged it as found in {place}"
+    :edited(amendment) => amendment_deeds(amendment)
+    :taken_off(:given_back) => "gave it back to its owner"
+    :taken_off(:disposed_of) => "disposed of it"
+    :taken_off(:mistake) => "said that it was logged by mistake"
+    :put_back => "put it back on the shelf"
   }
 
-  Story { at: event.at, text: "{person} {deed}" }
+  moved = if event.what is :edited(amendment) { amendment.found_at } else { none }
+  Story { at: event.at, text: "{person} {deed}", moved, note }
+}
+
+fn amendment_deeds(amendment: Amendment) -> Text {
+  var deeds = List<Text>()
+  if amendment.is_reworded { deeds.push("changed its name, kind or description") }
+  if amendment.place is some(moved) {
+    deeds.push("changed where it was found from {moved.from} to {moved.to}")
+  }
+
+  // This comes last, since its times follow it.
+  if amendment.found_at is not none { deeds.push("changed when it was found") }
+  deeds.join("; ")
 }

@@ -1,6 +1,8 @@
 // How a change may treat things, and record that. rules.stet names each of these.
+import ./history_rules
+import ./revision { TimeMove }
 import ./state { State }
-import ./thing { Thing, ThingEvent }
+import ./thing { Amendment, Details, Thing, ThingEvent }
 
 pub fn things_are_kept(before: State, after: State, is_clerk: Bool) -> Bool {
   after.things.all_changes(before.things, (_, old_thing, new_thing) => {
@@ -42,5 +44,40 @@ pub fn history_is_true(before: State, after: State, now: Moment) -> Bool {
 }
 
 fn describes(before: State, event: ThingEvent, tag: Int, thing: Thing) -> Bool {
-  not before.things.has(tag) and event.what == :logged(thing.details.place_id)
+  was = before.things.get(tag)
+    else return thing.is_on_shelf() and event.what == :logged(thing.details.place_id)
+
+  if thing.details != was.details and event.what is not :edited(_) { return false }
+  match (event.what, was.status) {
+    (:edited(amendment), :on_shelf) =>
+      thing.is_on_shelf() and tells_of_edit(before, amendment, was.details, thing.details)
+    (:taken_off(removal), :on_shelf) => thing.status == :taken_off(removal)
+    (:put_back, :taken_off(_)) => thing.is_on_shelf()
+    else => false
+  }
+}
+
+// Whether something was changed, and the amendment has each difference and no others.
+fn tells_of_edit(before: State, amendment: Amendment, was: Details, details: Details) -> Bool {
+  is_worded_alike =
+    details.name == was.name and details.kind == was.kind and details.description == was.description
+  time = TimeMove { from: was.found_at, to: details.found_at }
+  details != was
+    and amendment.is_reworded != is_worded_alike
+    and amendment.found_at == (if time.from == time.to { none } else { some(time) })
+    and match amendment.place {
+      none => details.place_id == was.place_id
+      some(moved) => details.place_id != was.place_id
+        and history_rules.is_called(before, was.place_id, moved.from)
+        and history_rules.is_called(before, details.place_id, moved.to)
+    }
+}
+
+// A note is part of a line in the history, though it's saved apart from it.
+pub fn notes_are_fixed(before: State, after: State) -> Bool {
+  after.notes.all_changes(before.notes, (key, old_note, _) => {
+    old_note is none
+      and not before.thing_events.has(key)
+      and after.thing_events.get(key)?.what is some(:taken_off(_))
+  })
 }

@@ -1,7 +1,8 @@
 // These break each of the shelf's rules on purpose, as state.tests does with the rest.
+import ./access
 import ./signature { Signature }
 import ./state { broken_rule, now, sample_state }
-import ./thing { Deed, Details }
+import ./thing { Deed, PlaceMove, Whereabouts }
 
 pub fn hat(place_id: Str = "pool", found_at: Moment = now - 1h) -> Thing {
   Thing { details: Details { name: "Hat", place_id, found_at } }
@@ -81,4 +82,62 @@ test "whoever logs a thing keeps the name that they did it under" {
   unsigned.signers.remove("bo")
   expect broken_rule("bo", from: unsigned, db => save(edit db, "bo", 1, hat(), :logged("pool")))
     == "a name that has signed something stays its signer's"
+}
+
+test "a thing's event can't tell of something else, and only a thing on the shelf is edited" {
+  moved = Amendment { place: PlaceMove { from: "pool", to: "spa" } }
+  time = TimeMove { from: now - 1h, to: now }
+  (given, disposed) = (Whereabouts.taken_off(:given_back), Whereabouts.taken_off(:disposed_of))
+  cap = Thing { details: Details { ..hat().details, name: "Cap" } }
+  cases: List<(Whereabouts, Thing, Deed, Bool)> = [
+    (:on_shelf, hat("spa"), :edited(moved), true),
+    (:on_shelf, hat("spa"), :edited(Amendment {}), false),
+    (
+      :on_shelf,
+      hat("spa"),
+      :edited(Amendment { place: PlaceMove { from: "gym", to: "spa" } }),
+      false,
+    ),
+    (:on_shelf, hat("spa"), :edited(Amendment { ..moved, is_reworded: true }), false),
+    (:on_shelf, hat("spa"), :edited(Amendment { ..moved, found_at: time }), false),
+    (:on_shelf, hat(found_at: now), :edited(Amendment { found_at: time }), true),
+    (:on_shelf, cap, :edited(Amendment { is_reworded: true }), true),
+    (:on_shelf, cap, :edited(Amendment {}), false),
+    (:on_shelf, hat(), :edited(Amendment {}), false),
+    (given, Thing { ..hat("spa"), status: given }, :edited(moved), false),
+    (:on_shelf, Thing { ..hat(), status: given }, :taken_off(:given_back), true),
+    (:on_shelf, Thing { ..hat(), status: disposed }, :taken_off(:given_back), false),
+    (:on_shelf, Thing { ..cap, status: given }, :taken_off(:given_back), false),
+    (given, hat(), :put_back, true),
+    (:on_shelf, hat(), :put_back, false),
+    (:on_shelf, hat(), :logged("pool"), false),
+  ]
+
+  (status, thing, what, is_true) = cases[each(0..cases.size)]
+  var sample = with_hat()
+  sample.things.put(1, Thing { ..hat(), status })
+  expect broken_rule("cleo", from: sample, db => save(edit db, "cleo", 1, thing, what))
+    == if is_true { none } else { some("a thing's history says what was really done") }
+}
+
+fn give_back(edit db: State) {
+  save(
+    edit db,
+    "cleo",
+    1,
+    Thing { ..hat(), status: :taken_off(:given_back) },
+    :taken_off(:given_back),
+  )
+  db.notes.put((1, 1), access.note_for_clerks("Okafor"))
+}
+
+test "a note is only written as a thing is taken off, and never changes" {
+  rule = "a note is only written as a thing is taken off, and never changes"
+  expect broken_rule("cleo", from: with_hat(), db => give_back(edit db)) is none
+
+  var given = with_hat()
+  give_back(edit given)
+  expect broken_rule("cleo", from: copy given, db => db.notes.remove((1, 1))) == rule
+  lind = access.note_for_clerks("Lind")
+  expect broken_rule("cleo", from: given, db => db.notes.put((1, each(0, 1, 2)), lind)) == rule
 }
