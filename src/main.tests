@@ -37,7 +37,7 @@ test "an attendant isn't offered the clerk's screens, and is refused if they go 
     tab = joined("ann").open_tab("/")
     expect tab.texts(css("nav a")) == ["Board", "Items", "Shelf"]
       and not tab.is_visible("Report an item")
-    tab.visit(each("/desk", "/report", "/items/1/edit", "/places", "/people"))
+    tab.visit(each("/desk", "/report", "/items/1/edit", "/shelf/1/edit", "/places", "/people"))
     expect tab.is_visible("You don't have permission to do that.")
   })
 }

@@ -21,10 +21,13 @@ pub fn signatures_are_real(before: State, after: State) -> Bool {
     sweep.signature == signatures.current(before, sweep.searcher_id, sweep.place_id)
   })
 
-  deeds_are_signed = after.thing_events.all_changes(before.thing_events, (_, old_event, new_event) => {
-    (none, some(event)) = (old_event, new_event) else return true
-    event.signature == signatures.current(before, event.user_id, event.what.place_id())
-  })
+  deeds_are_signed = after.thing_events.all_changes(
+    before.thing_events,
+    (_, old_event, new_event) => {
+      (none, some(event)) = (old_event, new_event) else return true
+      event.signature == signatures.current(before, event.user_id, event.what.place_id())
+    },
+  )
 
   events_are_signed and finds_are_signed and sweeps_are_signed and deeds_are_signed
 }

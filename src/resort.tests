@@ -66,7 +66,8 @@ pub fn Resort.waiting_places(self) -> List<Text> {
   @ann.send(Server.board.current()).ranked.map(ranked => copy ranked.place.name)
 }
 
-// Has Ann log a thing, and returns its tag. It's a hat from the pool deck, unless it's said not to be.
+// Has Ann log a thing, and returns its tag. It's a hat from the pool deck, unless it's said not to
+// be.
 pub fn Resort.hand_in(
   self,
   name: Str = "Hat",

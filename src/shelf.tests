@@ -1,6 +1,10 @@
+import calls { Edit }
 import test_tabs { BrowserTab, css }
 import server/scenarios { wait }
+import ./account
 import ./main { play }
+import ./place { PlaceDetails }
+import ./places
 import ./resort { open_resort }
 import ./sweeps
 import ./things { NewThing }
@@ -75,5 +79,76 @@ test "the latest found is first, and anyone can search by name, looks, place or 
     expect search(tab, "H1") == ["Straw hat"] and search(tab, "11") == ["Sock"]
     tab.visit("/shelf?sort=-name")
     expect names(tab).first() == "Straw hat" and names(tab).last() == "Café key"
+  })
+}
+
+pub fn take_off(tab: BrowserTab, reason: Str, note: Str = "") {
+  tab.click("Take off the shelf")
+  tab.click(reason)
+  tab.type("A note, which only clerks see", note)
+  tab.click("Take it off")
+}
+
+test "only clerks see who was given a thing, and its history outlasts the names in it" {
+  play(() => {
+    resort = open_resort()
+    _ = resort.hand_in()
+    cleo = resort.cleo.open_tab("/shelf/1")
+    take_off(cleo, "It was given to its owner", "Mrs Okafor, room 214")
+    expect cleo.is_visible("“Mrs Okafor, room 214”") and cleo.count(css("dialog")) == 0
+
+    ann = resort.ann.open_tab("/shelf/1")
+    expect ann.texts(css(".stage")) == ["Given to its owner"] and ann.count(css("main button")) == 0
+    ann.visit("/shelf")
+    expect names(ann) == ["Hat"] and not ann.received_text().contains("Okafor")
+    expect search(ann, each("Okafor", "214")).is_empty()
+
+    cleo.click("Put it back")
+    lines: List<Text> = [
+      "Cleo put it back on the shelf",
+      "Cleo gave it back to its owner",
+      "Ann logged it as found in Pool deck",
+    ]
+    expect resort.thing_history(1) == lines
+    _ = resort.ann.send(Server.account.rename(Edit.of("Ann", "Annie")))
+    renaming = Edit.of(PlaceDetails { name: "Pool deck" }, PlaceDetails { name: "Lido" })
+    _ = resort.cleo.send(Server.places.update(resort.pool, renaming))
+    expect resort.thing_history(1) == lines
+  })
+}
+
+test "whatever the table's order, the things on the shelf come first" {
+  play(() => {
+    resort = open_resort()
+    for name in ["Book", "Key", "Doll", "Hat"] { _ = resort.hand_in(name) }
+    resort.take_off(1, :mistake)
+    resort.take_off(4, :disposed_of)
+    tab = resort.ann.open_tab("/shelf")
+    expect names(tab) == ["Doll", "Key", "Hat", "Book"]
+    expect tab.texts(css("tbody .stage"))
+      == ["On the shelf", "On the shelf", "Disposed of", "Logged by mistake"]
+    tab.visit("/shelf?sort=tag")
+    expect names(tab) == ["Key", "Doll", "Book", "Hat"]
+    tab.visit("/shelf?filter=stage:disposed_of")
+    expect names(tab) == ["Hat"]
+  })
+}
+
+test "a clerk's edit only moves the time if they change it, though its field has no seconds" {
+  play(() => {
+    resort = open_resort()
+    wait(30s)
+    _ = resort.hand_in("Hta")
+    tab = resort.cleo.open_tab("/shelf/1/edit")
+    tab.type("Thing", "Hat")
+    tab.click("Save")
+    tab.click("Edit")
+    tab.type("Found at", "2027-03-01T07:30")
+    tab.click("Save")
+    expect tab.has_text(css("h1"), "Hat")
+      and tab.texts(css(".history p"))[..2] == [
+        "Cleo changed when it was found from Mar 1, 2027, 9:00 AM to Mar 1, 2027, 7:30 AM",
+        "Cleo changed its name, kind or description",
+      ]
   })
 }

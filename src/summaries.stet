@@ -1,5 +1,5 @@
-// What the page is told about a place, an item, a thing or a sweep. Anyone who is signed in may see all of
-// it, so nothing about an owner belongs here.
+// What the page is told about a place, an item, a thing or a sweep. Anyone who is signed in may see
+// all of it, so nothing about an owner belongs here.
 import fields
 import ../share/kinds { ItemKind, PlaceKind }
 import ../share/stage { Stage, ThingStage }

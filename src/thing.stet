@@ -32,7 +32,11 @@ pub fn Thing.is_on_shelf(self) -> Bool { @status is :on_shelf }
 pub data PlaceMove { from: Text, to: Text }
 
 // What an edit changed.
-pub data Amendment { is_reworded: Bool = false, place: PlaceMove? = none, found_at: TimeMove? = none }
+pub data Amendment {
+  is_reworded: Bool = false,
+  place: PlaceMove? = none,
+  found_at: TimeMove? = none,
+}
 
 // What was done to a thing. Attendants read this and nobody can alter it, so it mustn't hold the
 // thing's wording, which may name a guest.

@@ -1,9 +1,13 @@
 // Small labels that several screens use.
 import widgets/relative_time { RelativeTime }
-import ../../share/stage { Stage }
+import ../../share/stage { Stage, ThingStage }
 import ../../src/summaries { FindSummary, ItemSummary, SweepSummary }
 
 pub view StageBadge(stage: Stage) {
+  <span class="badge stage {stage.tone}">{stage.label}</span>
+}
+
+pub view ThingBadge(stage: ThingStage) {
   <span class="badge stage {stage.tone}">{stage.label}</span>
 }
 

@@ -15,7 +15,9 @@ pub view LogButton(place_id: Str = "", ...button) {
   <button type="button" on.click={@is_open = true} ...>
     <Icon name={icons.plus}/>"Log a thing"
   </button>
-  if @is_open { <LogDialog place_id={place_id} on.close={@is_open = false}/> }
+  if @is_open {
+    <LogDialog place_id={place_id} on.close={@is_open = false}/>
+  }
 }
 
 view LogDialog(place_id: Str, on.close) {
@@ -39,7 +41,9 @@ view LogDialog(place_id: Str, on.close) {
         kind={edit @draft.kind}
         description={edit @draft.description}
       />
-      if @places is some(places) { <PlaceField place_id={edit @draft.place_id} places={places}/> }
+      if @places is some(places) {
+        <PlaceField place_id={edit @draft.place_id} places={places}/>
+      }
       <div>
         <Field label="Found at" type="datetime-local" value={edit @draft.found_at}/>
         <small class="muted">"Leave this blank if it was just now."</small>

@@ -1,8 +1,10 @@
 // Every thing that has been handed in, in a table whose search and order are kept in the address.
 import locale
-import extra/data_table { Column, DataTable, Query }
+import extra/data_table { Column, DataTable, FilterOption, Query }
+import ../../share/stage { ThingStage }
 import ../../src/shelf
 import ../../src/summaries { ThingSummary }
+import ./labels { ThingBadge }
 import ./log_dialog { LogButton }
 import ./pictures { ItemPicture }
 import ./shell { Shell }
@@ -43,7 +45,9 @@ view ShelfScreen(
 
   <title>"Shelf"</title>
   <header>
-    <hgroup><h1>"Shelf"</h1><p>"Things that have been handed in, whoever they belong to."</p></hgroup>
+    <hgroup>
+      <h1>"Shelf"</h1><p>"Things that have been handed in, whoever they belong to."</p>
+    </hgroup>
     <LogButton class="primary"/>
   </header>
   <DataTable table={@table} label="Things" empty="Nothing has been handed in.">
@@ -52,9 +56,11 @@ view ShelfScreen(
 }
 
 fn columns() -> List<Column> {
+  stages = ThingStage.all.map(stage => FilterOption { value: stage.name, label: stage.label })
   [
     data_table.column("name", "Thing", cell_class: "wrap"),
     data_table.column("tag", "Tag"),
+    data_table.column("stage", "Status", sortable: false, options: stages, cell_class: "card-top"),
     data_table.column("place", "Found in", cell_class: "wrap"),
     data_table.column("found_at", "Found at"),
   ]
@@ -69,6 +75,7 @@ view Cell(thing: ThingSummary, field: Str) {
       </span>
     }
     "tag" => "H{thing.tag}"
+    "stage" => <ThingBadge stage={thing.stage}/>
     "place" => "{thing.place}"
     else => "{locale.date_time(thing.found_at)}"
   }
