@@ -6,10 +6,16 @@ import ./history { Story }
 import ./hunts
 import ./item { Owner }
 import ./meaning
+import ./roles
 import ./state { State }
-import ./summaries { FindSummary, ItemSummary, LikelyPlace, PlaceSummary }
+import ./suggestions { Signs, Suggestion }
+import ./summaries { FindSummary, ItemSummary, LikelyPlace, PlaceSummary, ThingSummary }
+import ./things { ThingStanding }
 
-// `owner` is none for an attendant. `all_places` are those that a find can be reported in.
+pub data SuggestedThing { thing: ThingSummary, standing: ThingStanding, signs: Signs }
+
+// An attendant gets no `owner` and no `suggestions`. `all_places` are those that a find can be
+// reported in.
 pub data ItemPage {
   item: ItemSummary,
   standing: Standing,
@@ -17,6 +23,7 @@ pub data ItemPage {
   find: FindSummary?,
   history: List<Story>,
   owner: Owner?,
+  suggestions: List<SuggestedThing>,
   all_places: List<PlaceSummary>,
 }
 
@@ -37,7 +44,15 @@ export query one(user: User, db: State, number: Int) -> ItemPage {
     }
   }
 
+  claim if succeeds {
+    every tag: Int {
+      result.suggestions.any(it => it.thing.tag == tag)
+        == (roles.with_rank(user.role) is not :attendant and meaning.is_suggested(db, number, tag))
+    }
+  }
+
   hunt = access.hunt(db, number)
+  suggested = if access.is_clerk(user) { suggestions.for_report(db, number) } else { [] }
   ItemPage {
     item: summaries.item(hunt),
     standing: decisions.standing(db, hunt),
@@ -45,6 +60,16 @@ export query one(user: User, db: State, number: Int) -> ItemPage {
     find: hunt.item.find().map(find => summaries.find(db, find)),
     history: history.of(db, hunt),
     owner: access.owner(db, user, number),
+    suggestions: suggested.map(it => suggested_thing(db, it)),
     all_places: summaries.all_places(db),
+  }
+}
+
+fn suggested_thing(db: State, suggestion: Suggestion) -> SuggestedThing {
+  tag = suggestion.tag
+  SuggestedThing {
+    thing: summaries.thing(db, tag, db.things.get(tag) else panic("things are never deleted")),
+    standing: things.standing(db, tag),
+    signs: suggestion.signs,
   }
 }

@@ -2,6 +2,7 @@
 // in these, so don't call a Hunt or an index from here, or one slip would change both.
 import ./item { Item }
 import ./state { State }
+import ./words
 
 pub spec fn is_missing(db: State, number: Int) -> Bool { db.items.row(number)?.status == :missing }
 
@@ -55,4 +56,31 @@ pub spec fn is_on_list(db: State, number: Int, sweep_id: Str) -> Bool {
     and sweep.list.has(number)
     and item.status is :missing
     and not item.set_aside.has(sweep_id)
+}
+
+// Whether the report was closed as not found at most 30 days before this time, or at any time
+// after.
+spec fn was_given_up_lately(db: State, number: Int, found_at: Moment) -> Bool {
+  any position: Int {
+    db.events.row((number, position)) is some(event)
+      and event.what == :closed(:not_found)
+      and found_at <= event.at + 24h * 30
+  }
+}
+
+spec fn at_least_two(a: Bool, b: Bool, c: Bool) -> Bool { (a and b) or (a and c) or (b and c) }
+
+// Whether this thing is suggested for this report.
+pub spec fn is_suggested(db: State, number: Int, tag: Int) -> Bool {
+  db.items.row(number) is some(item)
+    and db.things.row(tag) is some(thing)
+    and thing.status is :on_shelf
+    and (item.status is :missing
+      or (item.status is :not_found and was_given_up_lately(db, number, thing.details.found_at)))
+    and thing.details.found_at >= item.report.last_seen - 24h
+    and at_least_two(
+      thing.details.kind == item.report.kind,
+      words.of(item.report.name).any(word => words.of(thing.details.name).has(word)),
+      item.report.place_ids.has(thing.details.place_id),
+    )
 }

@@ -3,9 +3,14 @@ import text_search
 import extra/data_table { Query, ServerPage }
 import server/backend { User }
 import ./access
+import ./decisions { Standing }
 import ./history { Story }
+import ./hunts
+import ./meaning
+import ./roles
 import ./state { State }
-import ./summaries { PlaceSummary, ThingSummary }
+import ./suggestions { Signs, Suggestion }
+import ./summaries { ItemSummary, PlaceSummary, ThingSummary }
 import ./thing_history
 import ./things { ThingStanding }
 
@@ -40,12 +45,41 @@ fn has_words(it: ThingSummary, words: [Text]) -> Bool {
 // Where a thing can have been found, in order of name.
 export query places(_: User, db: State) -> List<PlaceSummary> { summaries.all_places(db) }
 
-pub data ThingPage { thing: ThingSummary, standing: ThingStanding, history: List<Story> }
+pub data SuggestedReport { item: ItemSummary, standing: Standing, signs: Signs }
+
+// An attendant gets no `suggestions`.
+pub data ThingPage {
+  thing: ThingSummary,
+  standing: ThingStanding,
+  history: List<Story>,
+  suggestions: List<SuggestedReport>,
+}
 
 export query one(user: User, db: State, tag: Int) -> ThingPage {
+  claim succeeds == (db.things.row(tag) is not none)
+  claim if succeeds {
+    every number: Int {
+      result.suggestions.any(it => it.item.number == number)
+        == (roles.with_rank(user.role) is not :attendant and meaning.is_suggested(db, number, tag))
+    }
+  }
+
+  thing = access.thing(db, tag)
+  suggested = if access.is_clerk(user) { suggestions.for_thing(db, tag) } else { [] }
   ThingPage {
-    thing: summaries.thing(db, tag, access.thing(db, tag)),
+    thing: summaries.thing(db, tag, thing),
     standing: things.standing(db, tag),
     history: thing_history.of(db, user, tag),
+    suggestions: suggested.map(it => suggested_report(db, it)),
+  }
+}
+
+fn suggested_report(db: State, suggestion: Suggestion) -> SuggestedReport {
+  number = suggestion.number
+  hunt = hunts.of(db, number, db.items.get(number) else panic("reports are never deleted"))
+  SuggestedReport {
+    item: summaries.item(hunt),
+    standing: decisions.standing(db, hunt),
+    signs: suggestion.signs,
   }
 }

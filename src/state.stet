@@ -33,8 +33,9 @@ pub type State {
   // by that, and then in order
   pub events: store.Table<(Int, Int), Event, store.InMemory, EventIndexes> = store.Table(),
   pub sweeps: store.Table<Text, Sweep, store.InMemory, SweepIndexes> = store.Table(),  // by id
-  pub things: store.Table<Int, Thing> = store.Table(),  // by tag, where 1 is H1
-  pub thing_events: store.Table<(Int, Int), ThingEvent> = store.Table(),  // by that, and in order
+  // by tag, where 1 is H1
+  pub things: store.Table<Int, Thing, store.InMemory, ThingIndexes> = store.Table(),
+  pub thing_events: store.Table<(Int, Int), ThingEvent> = store.Table(),   // by that, and in order
   pub notes: store.Table<(Int, Int), Private<SavedNote>> = store.Table(),  // by their events' keys
   repairs: Int = 0,
 }
@@ -66,6 +67,7 @@ pub PlaceIndexes is store.Indexes<Text, Place> {
 
 pub data ItemIndexes {
   missing: store.Index<Bool>,
+  unfound: store.Index<Bool>,  // missing, or closed as not found
   awaiting_owner: store.Index<Bool>,
   found_on: store.Index<Text>,  // the sweep that found it
 }
@@ -73,6 +75,7 @@ pub data ItemIndexes {
 pub ItemIndexes is store.Indexes<Int, Item> {
   fn add_keys(edit self, _number: Int, item: Item) {
     @missing.add(item.is_missing())
+    if item.status is :missing | :not_found { @unfound.add(true) }
     if item.status is :found(_) { @awaiting_owner.add(true) }
     if item.find()?.sweep_id is some(id) { @found_on.add(id) }
   }
@@ -80,11 +83,21 @@ pub ItemIndexes is store.Indexes<Int, Item> {
 
 pub data EventIndexes {
   undone_late: store.Index<(Int, Text)>,  // the item's number and the sweep's id
+  gave_up: store.Index<Int>,              // the item's number, if this closed it as not found
 }
 
 pub EventIndexes is store.Indexes<(Int, Int), Event> {
   fn add_keys(edit self, key: (Int, Int), event: Event) {
     if event.what is :find_undone_late(sweep_id) { @undone_late.add((key.0, sweep_id)) }
+    if event.what is :closed(:not_found) { @gave_up.add(key.0) }
+  }
+}
+
+pub data ThingIndexes { on_shelf: store.Index<Bool> }
+
+pub ThingIndexes is store.Indexes<Int, Thing> {
+  fn add_keys(edit self, _tag: Int, thing: Thing) {
+    if thing.is_on_shelf() { @on_shelf.add(true) }
   }
 }
 

@@ -13,6 +13,7 @@ import ./history_list { History }
 import ./labels { Ago, FindText, StageBadge, UrgentBadge }
 import ./pictures { ItemPicture, PlacePicture }
 import ./shell { Shell }
+import ./suggestion_lists { SuggestedThings }
 
 view ItemScreen(number: Int) at "/items/{number}" in Shell {
   live me = await Server.account.me()
@@ -52,6 +53,7 @@ view ItemScreen(number: Int) at "/items/{number}" in Shell {
   }
   <div class="with-aside">
     <div class="stack">
+      if not @page.suggestions.is_empty() { <SuggestedThings suggestions={@page.suggestions}/> }
       <h2>"Likely places" <small class="muted">"{@tried} of {@page.places.size} tried"</small></h2>
       <ul class="list likely-places">
         for likely in @page.places key likely.place.id {

@@ -10,6 +10,7 @@ import ./labels { ThingBadge }
 import ./layout { Field }
 import ./pictures { ItemPicture }
 import ./shell { Shell }
+import ./suggestion_lists { SuggestedReports }
 import ./thing_buttons { ThingButtons }
 import ./thing_fields { LooksFields, PlaceField }
 
@@ -31,6 +32,7 @@ view ThingScreen(tag: Int) at "/shelf/{tag}" in Shell {
   </header>
   if not @thing.description.is_blank() { <p class="description">{@thing.description}</p> }
   <div class="stack thing">
+    if not @page.suggestions.is_empty() { <SuggestedReports suggestions={@page.suggestions}/> }
     <History stories={@page.history}/>
   </div>
 }

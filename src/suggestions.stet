@@ -1,0 +1,119 @@
+// Works out which things on the shelf may be which reported items. No suggestion is saved, so none
+// can outlast the rows that it follows from.
+import ../share/kinds { ItemKind }
+import ./meaning
+import ./state { State }
+import ./words
+
+const longest_after_giving_up = 720h  // 30 days
+const longest_before_last_seen = 24h
+
+// What's compared of a report, and of a thing. The desk holds all of both at once, so keep them
+// small.
+data Lost {
+  number: Int,
+  kind: ItemKind,
+  words: List<Text>,
+  place_ids: List<Text>,
+  last_seen: Moment,
+  given_up_at: Moment?,
+}
+
+data Shelved { tag: Int, kind: ItemKind, words: List<Text>, place_id: Text, found_at: Moment }
+
+// It's none unless the item is missing, or was closed as not found.
+fn lost(db: State, number: Int) -> Lost? {
+  item = try db.items.get(number)
+  if item.status is not :missing | :not_found { return none }
+  report = item.report
+  Lost {
+    number,
+    kind: report.kind,
+    words: words.of(report.name),
+    place_ids: report.place_ids,
+    last_seen: report.last_seen,
+    given_up_at: if item.is_missing() { none } else { try last_given_up(db, number) },
+  }
+}
+
+fn last_given_up(db: State, number: Int) -> Moment? {
+  db.events.all_with_key(it => it.gave_up, number).values().map(event => event.at).max()
+}
+
+// It's none unless the thing is on the shelf.
+fn shelved(db: State, tag: Int) -> Shelved? {
+  thing = try db.things.get(tag)
+  if not thing.is_on_shelf() { return none }
+  details = thing.details
+  Shelved {
+    tag,
+    kind: details.kind,
+    words: words.of(details.name),
+    place_id: details.place_id,
+    found_at: details.found_at,
+  }
+}
+
+fn all_lost(db: State) -> List<Lost> {
+  db.items.all_with_key(it => it.unfound, true).keys().filter_map(number => lost(db, number))
+}
+
+fn all_shelved(db: State) -> List<Shelved> {
+  db.things.all_with_key(it => it.on_shelf, true).keys().filter_map(tag => shelved(db, tag))
+}
+
+fn is_in_time(item: Lost, thing: Shelved) -> Bool {
+  thing.found_at >= item.last_seen - longest_before_last_seen
+    and (item.given_up_at is not some(at) or thing.found_at <= at + longest_after_giving_up)
+}
+
+// The three signs that a thing may be an item.
+pub data Signs { is_same_kind: Bool, shares_a_word: Bool, is_likely_place: Bool }
+
+fn Signs.count(self) -> Int {
+  Int(@is_same_kind) + Int(@shares_a_word) + Int(@is_likely_place)
+}
+
+fn signs(item: Lost, thing: Shelved) -> Signs {
+  Signs {
+    is_same_kind: item.kind == thing.kind,
+    shares_a_word: item.words.any(word => thing.words.has(word)),
+    is_likely_place: item.place_ids.has(thing.place_id),
+  }
+}
+
+fn is_suggested(item: Lost, thing: Shelved) -> Bool {
+  is_in_time(item, thing) and signs(item, thing).count() >= 2
+}
+
+pub data Suggestion { number: Int, tag: Int, signs: Signs }
+
+fn suggestion(item: Lost, thing: Shelved) -> Suggestion {
+  Suggestion { number: item.number, tag: thing.tag, signs: signs(item, thing) }
+}
+
+// Those with all three signs come first, and then the latest found.
+pub fn for_report(db: State, number: Int) -> List<Suggestion> {
+  claim every tag: Int {
+    result.any(it => it.tag == tag) == meaning.is_suggested(db, number, tag)
+  }
+
+  item = lost(db, number) else return []
+  all_shelved(db)
+    .filter(thing => is_suggested(item, thing))
+    .sorted_by(thing => (-signs(item, thing).count(), -thing.found_at.ms()))
+    .map(thing => suggestion(item, thing))
+}
+
+// Those with all three signs come first, and then the oldest.
+pub fn for_thing(db: State, tag: Int) -> List<Suggestion> {
+  claim every number: Int {
+    result.any(it => it.number == number) == meaning.is_suggested(db, number, tag)
+  }
+
+  thing = shelved(db, tag) else return []
+  all_lost(db)
+    .filter(item => is_suggested(item, thing))
+    .sorted_by(item => -signs(item, thing).count())
+    .map(item => suggestion(item, thing))
+}

@@ -1,0 +1,120 @@
+import test_tabs { BrowserTab, css }
+import server/scenarios { wait }
+import ./account { signed_in }
+import ./board
+import ./decisions
+import ./finds
+import ./items
+import ./main { play }
+import ./place { PlaceDetails }
+import ./places
+import ./resort { Resort }
+import ./shelf
+import ./sun_hat { at_noon, lose_sun_hat, march, numbers_for, tags_for, try_both }
+import ./things
+
+with scenarios, test_tabs
+
+pub fn shown(tab: BrowserTab) -> List<Text> { tab.texts(css(".suggestions strong")) }
+
+test "a clerk who records a report is shown the thing at once, and an attendant never is" {
+  play(() => {
+    resort = at_noon()
+    tab = resort.cleo.open_tab("/report")
+    tab.type("Item", "Straw sun hat")
+    tab.type("Kind", "Clothing")
+    tab.type("Last seen", "2027-03-10T09:00")
+    for place in ["Pool deck", "Spa"] { tab.click(place) }
+    tab.type("Owner", "Mr Lind")
+    tab.click("Start the search")
+    expect shown(tab) == ["H1 Hat"]
+    expect tab.texts(css(".suggestions .chips li")) == ["Same kind", "Similar name", "Likely place"]
+    tab.click("H1 Hat")
+    expect shown(tab) == ["#1 Straw sun hat"]
+
+    ranked = resort.ann.send(Server.board.current()).ranked
+    expect ranked.map(it => "{it.place.name} {it.searches}") == ["Pool deck 1", "Spa 1"]
+    expect shown(resort.ann.open_tab(each("/items/1", "/shelf/1"))).is_empty()
+    expect resort.ann.send(Server.items.one(1)).suggestions.is_empty()
+    expect resort.ann.send(Server.shelf.one(1)).suggestions.is_empty()
+  })
+}
+
+// H1 to H6, which are each near the edge of being suggested for the sun hat.
+pub fn fill_shelf(resort: Resort) {
+  lobby = resort.cleo.send(Server.places.add(PlaceDetails { name: "Lobby" }))
+  _ = resort.hand_in("Blue HAT", :clothing, copy lobby, march(10, "11:00"))
+  _ = resort.hand_in("Scarf", :clothing, resort.spa, march(10, "10:00"))
+  _ = resort.hand_in("Sun-hat", :clothing, resort.spa, march(9, "09:00"))
+  _ = resort.hand_in("Sun-hat", :clothing, resort.spa, march(9, "08:59"))
+  _ = resort.hand_in("Hats", :clothing, copy lobby, march(10, "11:00"))
+  _ = resort.hand_in("Sun cream", :medicine, lobby, march(10, "11:00"))
+}
+
+test "a thing needs two signs, and those with three come first, and then the latest found" {
+  play(() => {
+    resort = at_noon(with_hat: false)
+    fill_shelf(resort)
+    tab = resort.cleo.open_tab("/items/{lose_sun_hat(resort)}")
+    expect shown(tab) == ["H3 Sun-hat", "H1 Blue HAT", "H2 Scarf"]
+    expect List.filled_by(6, i => numbers_for(resort, i + 1).size) == [1, 1, 1, 0, 0, 0]
+
+    _ = resort.hand_in("Sun cream", :medicine, resort.pool, march(10, "10:00"))
+    expect tags_for(resort, 1) == [3, 1, 2, 7]
+  })
+}
+
+test "among reports, those with three signs come first, and then the oldest" {
+  play(() => {
+    resort = at_noon()
+    for name in ["Scarf", "Red hat", "Glove", "Blue hat"] { _ = lose_sun_hat(resort, name) }
+    expect numbers_for(resort, 1) == [2, 4, 1, 3]
+  })
+}
+
+test "nothing is suggested for an item that's found or withdrawn, or from off the shelf" {
+  play(() => {
+    resort = at_noon()
+    for _ in 1..=3 { _ = lose_sun_hat(resort) }
+    resort.ann.send(Server.finds.report(1, resort.spa, ""))
+    resort.cleo.send(Server.decisions.close(resort.seen(2), :withdrawn))
+    expect numbers_for(resort, 1) == [3] and tags_for(resort, each(1, 2)).is_empty()
+
+    resort.take_off(1, :given_back, "Mrs Okafor, room 214")
+    expect numbers_for(resort, 1).is_empty() and tags_for(resort, lose_sun_hat(resort)).is_empty()
+    resort.cleo.send(Server.things.put_back(resort.seen_thing(1)))
+    expect tags_for(resort, 4) == [1]
+  })
+}
+
+// Closes the report as not found, and returns just when that was.
+pub fn give_up(resort: Resort, number: Int) -> Moment {
+  resort.cleo.send(Server.decisions.close(resort.seen(number), :not_found))
+  resort.cleo.send(Server.items.one(number)).history[0].at
+}
+
+// Lets more time pass than a session lasts, and signs Cleo and Ann in again.
+pub fn a_month_later(resort: Resort) -> Resort {
+  wait(24h * 31)
+  Resort { ..resort, cleo: signed_in("Cleo"), ann: signed_in("Ann") }
+}
+
+test "a report gets suggestions up to 30 days after it was last closed as not found" {
+  play(() => {
+    var resort = at_noon(with_hat: false)
+    hat = lose_sun_hat(resort)
+    try_both(resort)
+    _ = give_up(resort, hat)
+    wait(1h)
+    resort.cleo.send(Server.decisions.reopen(resort.seen(hat)))
+    closed_at = give_up(resort, hat)
+
+    resort = a_month_later(resort)
+    for after in [-1m, 720h, 720h + 1ms, 720h + 1m] {
+      _ = resort.hand_in(found_at: closed_at + after)
+    }
+
+    expect tags_for(resort, hat) == [2, 1]
+    expect numbers_for(resort, 2) == [hat] and numbers_for(resort, 3).is_empty()
+  })
+}
