@@ -19,7 +19,8 @@ pub fn save(edit db: State, tx: Tx, number: Int, take item: Item, take what: Hap
   record(edit db, tx, number, what)
 }
 
-fn record(edit db: State, tx: Tx, number: Int, take what: Happening) {
+// For what's decided about an item without changing it.
+pub fn record(edit db: State, tx: Tx, number: Int, take what: Happening) {
   position = db.events.count_under(number)
   signature = signatures.sign(edit db, tx.user_id, what.place_id())
   db.events.insert((number, position), Event { what, user_id: tx.user_id, at: tx.now, signature })
@@ -114,6 +115,7 @@ fn event_story(db: State, event: Event) -> Story {
     :closed(:not_found) => "closed the report as not found"
     :closed(:withdrawn) => "withdrew the report"
     :reopened => "reopened the report"
+    :ruled_out(tags) => "ruled out {tags.map(tag => "H{tag}").join(", ")}"
   }
 
   note = if event.what is :found(find) { find.spot } else { "" }

@@ -82,6 +82,7 @@ fn describes(before: State, event: Event, number: Int, item: Item) -> Bool {
     (:closed(:not_found), :missing) => item.status is :not_found
     (:closed(:withdrawn), :missing) => item.status is :withdrawn
     (:reopened, _) => was.is_closed() and not item.is_closed()
+    (:ruled_out(_), _) => item == was
     else => false
   }
 }

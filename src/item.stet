@@ -83,6 +83,7 @@ pub type Happening =
   | another_look(place_id: Text?)
   | closed(Closing)
   | reopened
+  | ruled_out(tags: List<Int>)
 
 pub fn Happening.place_id(self) -> Text? {
   match self {
@@ -90,7 +91,13 @@ pub fn Happening.place_id(self) -> Text? {
     :another_look(place_id) => place_id
     :reported | :edited(_) | :revised(_) | :closed(_) | :reopened => none
     :find_undone | :find_undone_late(_) | :find_rejected => none
+    :ruled_out(_) => none
   }
+}
+
+// The tags of the things that this ruled out for the report.
+pub fn Happening.ruled_out_tags(self) -> List<Int> {
+  if self is :ruled_out(tags) { tags } else { [] }
 }
 
 // One line of an item's history.

@@ -75,6 +75,7 @@ pub spec fn is_suggested(db: State, number: Int, tag: Int) -> Bool {
   db.items.row(number) is some(item)
     and db.things.row(tag) is some(thing)
     and thing.status is :on_shelf
+    and db.rulings.row((number, tag)) is none
     and (item.status is :missing
       or (item.status is :not_found and was_given_up_lately(db, number, thing.details.found_at)))
     and thing.details.found_at >= item.report.last_seen - 24h

@@ -7,6 +7,7 @@ import ./hunt { Hunt }
 import ./item { Item, Owner, Report }
 import ./meaning
 import ./revision { AddedPlace, DroppedPlace, Revision, TimeMove }
+import ./rulings
 import ./state { State }
 import ./summaries
 
@@ -69,6 +70,7 @@ export mutation update(
   item = if revision.wording is :changed { hunt.starting_over(none) } else { copy hunt.item }
   history.save(edit db, tx, number, Item { ..item, report: edited.report }, :revised(revision))
   db.owners.put(number, access.for_clerks(edited.owner))
+  if revision.wording is :changed { rulings.lift_for_report(edit db, number) }
   edited
 }
 

@@ -1,5 +1,5 @@
 // A small resort for scenes to start from.
-import calls { Edit, Seen }
+import calls { Edit, ExportCall, Seen }
 import server/scenarios { TestClient }
 import ../share/kinds { ItemKind }
 import ./account { joined }
@@ -12,6 +12,7 @@ import ./reports { Entry }
 import ./places
 import ./sweeps
 import ./board
+import ./rulings
 import ./shelf
 import ./thing { Details, Removal }
 import ./things { NewThing, ThingStanding }
@@ -98,3 +99,13 @@ pub fn Resort.edit_thing(self, tag: Int, alter: fn(edit Details)) {
 pub fn Resort.take_off(self, tag: Int, removal: Removal, note: Str = "") {
   @cleo.send(Server.things.take_off(@seen_thing(tag), removal, note))
 }
+
+// The call that rules out these things for these reports, as they all stand now.
+pub fn Resort.ruling_out(self, numbers: [Int], tags: [Int]) -> ExportCall<()> {
+  Server.rulings.rule_out(
+    Seen.of(numbers.map(number => @seen(number).value)),
+    Seen.of(tags.map(tag => @seen_thing(tag).value)),
+  )
+}
+
+pub fn Resort.rule_out(self, number: Int, tag: Int) { @cleo.send(@ruling_out([number], [tag])) }

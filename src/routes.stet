@@ -13,6 +13,7 @@ import ./places
 import ./register
 import ./reports
 import ./reset
+import ./rulings
 import ./shelf
 import ./state { database }
 import ./sweep_lists
@@ -39,6 +40,7 @@ pub fn add(edit router: backend.Router) {
   register.add_routes(edit router)
   reports.add_routes(edit router)
   reset.add_routes(edit router)
+  rulings.add_routes(edit router)
   shelf.add_routes(edit router)
   sweep_lists.add_routes(edit router)
   sweeps.add_routes(edit router)

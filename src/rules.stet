@@ -23,6 +23,7 @@ pub State is saved_state.Stored {
       things: _,
       thing_events: _,
       notes: _,
+      rulings: _,
       repairs: _,
     } = after
 
@@ -187,6 +188,18 @@ pub State is saved_state.Stored {
       thing_rules.notes_are_fixed(before, after),
     )
     proved require kept_notes
+
+    kept_rulings = tx.keeps_rule(
+      "only a clerk rules a pair out, and both histories say so",
+      pair_rules.rulings_are_recorded(before, after, is_clerk),
+    )
+    proved require kept_rulings
+
+    kept_ruled_out = tx.keeps_rule(
+      "a pair stays ruled out just until its thing is edited or its search starts over",
+      pair_rules.rulings_last_until_an_edit(before, after),
+    )
+    proved require kept_ruled_out
   }
 
   // These hold for all the rows, so a new release also tests them before it starts.

@@ -11,11 +11,12 @@ import ./place { alike_key, name_key, Place }
 import ./history_rules
 import ./item_rules
 import ./name_rules
+import ./pair_rules
 import ./roles { Role }
 import ./signature { person_key }
 import ./sweep { Sweep }
 import ./sweep_rules
-import ./thing { SavedNote, Thing, ThingEvent }
+import ./thing { Ruling, SavedNote, Thing, ThingEvent }
 import ./thing_rules
 
 pub type UserName = Text
@@ -37,6 +38,8 @@ pub type State {
   pub things: store.Table<Int, Thing, store.InMemory, ThingIndexes> = store.Table(),
   pub thing_events: store.Table<(Int, Int), ThingEvent> = store.Table(),   // by that, and in order
   pub notes: store.Table<(Int, Int), Private<SavedNote>> = store.Table(),  // by their events' keys
+  // The pairs that are ruled out now, by the item's number and the thing's tag.
+  pub rulings: store.Table<(Int, Int), Ruling, store.InMemory, RulingIndexes> = store.Table(),
   repairs: Int = 0,
 }
 
@@ -99,6 +102,12 @@ pub ThingIndexes is store.Indexes<Int, Thing> {
   fn add_keys(edit self, _tag: Int, thing: Thing) {
     if thing.is_on_shelf() { @on_shelf.add(true) }
   }
+}
+
+pub data RulingIndexes { tag: store.Index<Int> }
+
+pub RulingIndexes is store.Indexes<(Int, Int), Ruling> {
+  fn add_keys(edit self, key: (Int, Int), _ruling: Ruling) { @tag.add(key.1) }
 }
 
 pub data SweepIndexes {

@@ -23,7 +23,7 @@ pub fn sample_state() -> State {
   sample
 }
 
-fn event_by(user_id: Str, what: Happening = :reported) -> Event {
+pub fn event_by(user_id: Str, what: Happening = :reported) -> Event {
   signature = Signature { person: user_id, place: what.place_id() else "" }
   Event { what, user_id, at: now, signature }
 }

@@ -82,14 +82,25 @@ fn signs(item: Lost, thing: Shelved) -> Signs {
   }
 }
 
-fn is_suggested(item: Lost, thing: Shelved) -> Bool {
-  is_in_time(item, thing) and signs(item, thing).count() >= 2
+fn is_suggested(db: State, item: Lost, thing: Shelved) -> Bool {
+  is_in_time(item, thing)
+    and signs(item, thing).count() >= 2
+    and not db.rulings.has((item.number, thing.tag))
 }
 
 pub data Suggestion { number: Int, tag: Int, signs: Signs }
 
 fn suggestion(item: Lost, thing: Shelved) -> Suggestion {
   Suggestion { number: item.number, tag: thing.tag, signs: signs(item, thing) }
+}
+
+// Whether each of these things is suggested for each of these reports.
+pub fn has_each_pair(db: State, numbers: [Int], tags: [Int]) -> Bool {
+  things = tags.map(tag => shelved(db, tag))
+  numbers.all(number => {
+    item = lost(db, number) else return false
+    things.all(it => it is some(thing) and is_suggested(db, item, thing))
+  })
 }
 
 // Those with all three signs come first, and then the latest found.
@@ -100,7 +111,7 @@ pub fn for_report(db: State, number: Int) -> List<Suggestion> {
 
   item = lost(db, number) else return []
   all_shelved(db)
-    .filter(thing => is_suggested(item, thing))
+    .filter(thing => is_suggested(db, item, thing))
     .sorted_by(thing => (-signs(item, thing).count(), -thing.found_at.ms()))
     .map(thing => suggestion(item, thing))
 }
@@ -113,7 +124,7 @@ pub fn for_thing(db: State, tag: Int) -> List<Suggestion> {
 
   thing = shelved(db, tag) else return []
   all_lost(db)
-    .filter(item => is_suggested(item, thing))
+    .filter(item => is_suggested(db, item, thing))
     .sorted_by(item => -signs(item, thing).count())
     .map(item => suggestion(item, thing))
 }

@@ -1,4 +1,5 @@
 // The resort at noon on March 10, which is where the shelf's scenes start.
+import calls { Edit }
 import time
 import server/scenarios { wait }
 import ./item { Owner, Report }
@@ -45,4 +46,16 @@ pub fn numbers_for(resort: Resort, tag: Int) -> List<Int> {
 pub fn try_both(resort: Resort) {
   resort.sweep(resort.pool)
   resort.sweep(resort.spa)
+}
+
+// Has Cleo add to a report's description.
+pub fn reword(resort: Resort, number: Int, is_correction: Bool) {
+  was = resort.cleo.send(Server.reports.entry(number))
+  var edited = copy was
+  edited.report.description += "Wide brim. "
+  _ = resort.cleo.send(Server.reports.update(number, Edit.of(was, edited), is_correction))
+}
+
+pub fn latest_line(resort: Resort, number: Int) -> Text {
+  resort.ann.send(Server.items.one(number)).history[0].text
 }

@@ -40,10 +40,20 @@ pub data Amendment {
 
 // What was done to a thing. Attendants read this and nobody can alter it, so it mustn't hold the
 // thing's wording, which may name a guest.
-pub type Deed = logged(place_id: Text) | edited(Amendment) | taken_off(Removal) | put_back
+pub type Deed =
+  | logged(place_id: Text)
+  | edited(Amendment)
+  | taken_off(Removal)
+  | put_back
+  | ruled_out(numbers: List<Int>)
 
 pub fn Deed.place_id(self) -> Text? {
   if self is :logged(place_id) { place_id } else { none }
+}
+
+// The numbers of the reports that this ruled the thing out for.
+pub fn Deed.ruled_out_numbers(self) -> List<Int> {
+  if self is :ruled_out(numbers) { numbers } else { [] }
 }
 
 // One line of a thing's history.
@@ -51,3 +61,6 @@ pub data ThingEvent { what: Deed, user_id: Text, at: Moment, signature: Signatur
 
 // What a clerk wrote on taking a thing off the shelf. It may say whose the thing is.
 pub data SavedNote { text: Note }
+
+// That a thing isn't a reported item. Both histories say who decided that, and when.
+pub data Ruling {}

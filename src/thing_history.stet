@@ -10,6 +10,11 @@ import ./thing { Amendment, Deed, Thing, ThingEvent }
 // Saves a new or changed thing, along with who did it and what they did.
 pub fn save(edit db: State, tx: Tx, tag: Int, take thing: Thing, take what: Deed) {
   db.things.put(tag, thing)
+  record(edit db, tx, tag, what)
+}
+
+// For what's decided about a thing without changing it.
+pub fn record(edit db: State, tx: Tx, tag: Int, take what: Deed) {
   position = db.thing_events.count_under(tag)
   signature = signatures.sign(edit db, tx.user_id, what.place_id())
   event = ThingEvent { what, user_id: tx.user_id, at: tx.now, signature }
@@ -41,6 +46,7 @@ fn story(event: ThingEvent, note: Str) -> Story {
     :taken_off(:disposed_of) => "disposed of it"
     :taken_off(:mistake) => "said that it was logged by mistake"
     :put_back => "put it back on the shelf"
+    :ruled_out(numbers) => "ruled it out for {numbers.map(number => "#{number}").join(", ")}"
   }
 
   moved = if event.what is :edited(amendment) { amendment.found_at } else { none }

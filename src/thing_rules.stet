@@ -53,6 +53,7 @@ fn describes(before: State, event: ThingEvent, tag: Int, thing: Thing) -> Bool {
       thing.is_on_shelf() and tells_of_edit(before, amendment, was.details, thing.details)
     (:taken_off(removal), :on_shelf) => thing.status == :taken_off(removal)
     (:put_back, :taken_off(_)) => thing.is_on_shelf()
+    (:ruled_out(_), :on_shelf) => thing.is_on_shelf()
     else => false
   }
 }

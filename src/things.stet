@@ -5,6 +5,7 @@ import ../share/kinds { ItemKind }
 import ./access
 import ./place { Note }
 import ./revision { TimeMove }
+import ./rulings
 import ./state { State }
 import ./thing { Amendment, Details, PlaceMove, Removal, Thing, ThingName }
 import ./thing_history
@@ -46,6 +47,7 @@ export mutation update(
 
   amendment = amendment_of(db, thing.details, edited)
   thing_history.save(edit db, tx, tag, Thing { details: edited }, :edited(amendment))
+  rulings.lift_for_thing(edit db, tag)
   edited
 }
 

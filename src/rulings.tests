@@ -1,0 +1,76 @@
+import server/scenarios
+import ./main { play }
+import ./sun_hat { at_noon, latest_line, lose_sun_hat, numbers_for, reword, tags_for }
+
+with scenarios
+
+test "ruling out touches just the pairs that were chosen, and goes in both histories" {
+  play(() => {
+    resort = at_noon()
+    for _ in 1..=2 { _ = (resort.hand_in(), lose_sun_hat(resort)) }
+    resort.cleo.send(resort.ruling_out([1], [3, 1]))
+    expect tags_for(resort, 1) == [2] and tags_for(resort, 2) == [3, 2, 1]
+    expect latest_line(resort, 1) == "Cleo ruled out H3, H1"
+    expect resort.thing_history(each(1, 3))[0] == "Cleo ruled it out for #1"
+
+    resort.cleo.send(resort.ruling_out([1, 2], [2]))
+    expect numbers_for(resort, 2).is_empty() and latest_line(resort, 2) == "Cleo ruled out H2"
+    expect resort.thing_history(2)[0] == "Cleo ruled it out for #1, #2"
+  })
+}
+
+test "a pair stays ruled out until the search starts over, or the thing is edited" {
+  play(() => {
+    resort = at_noon()
+    _ = resort.hand_in()
+    (hat, other) = (lose_sun_hat(resort), lose_sun_hat(resort))
+    resort.cleo.send(resort.ruling_out([hat, other], [1, 2]))
+    reword(resort, hat, is_correction: true)
+    resort.cleo.send(Server.decisions.look_again(resort.seen(hat), none))
+    resort.edit_thing(1, _ => {})
+    resort.take_off(1, :mistake)
+    resort.cleo.send(Server.things.put_back(resort.seen_thing(1)))
+    expect tags_for(resort, hat).is_empty()
+
+    reword(resort, hat, is_correction: false)
+    expect tags_for(resort, hat) == [2, 1] and tags_for(resort, other).is_empty()
+    resort.edit_thing(1, it => { it.description = "Felt" })
+    expect tags_for(resort, other) == [1]
+  })
+}
+
+test "nothing is ruled out if its report or any of its things has changed since it was shown" {
+  play(() => {
+    resort = at_noon()
+    (hat, _) = (lose_sun_hat(resort), resort.hand_in())
+    as_shown = resort.ruling_out([hat], [1, 2])
+    if each(true, false) {
+      reword(resort, hat, is_correction: false)
+    } else {
+      resort.edit_thing(2, it => { it.name = "Straw sun hat" })
+    }
+
+    expect resort.cleo.send(as_shown) fails e and e.code == "changed_elsewhere"
+    expect tags_for(resort, hat) == [2, 1]
+  })
+}
+
+test "only a clerk rules out, and only suggestions, each once" {
+  play(() => {
+    resort = at_noon()
+    (hat, key) = (lose_sun_hat(resort), resort.hand_in("Key", :keys))
+    expect resort.ann.send(resort.ruling_out([hat], [1])) fails e and e.kind is :forbidden
+    choices: List<(List<Int>, List<Int>)> = [
+      ([hat], [1, key]),
+      ([hat], [1, 1]),
+      ([hat, hat], [1]),
+      ([hat], []),
+      ([], [1]),
+    ]
+    for (numbers, tags) in choices {
+      expect resort.cleo.send(resort.ruling_out(numbers, tags)) fails e and e.kind is :invalid
+    }
+
+    expect tags_for(resort, hat) == [1]
+  })
+}
