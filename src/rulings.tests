@@ -1,5 +1,8 @@
+import test_tabs
 import server/scenarios
+import server/scenarios { becomes_true, wait }
 import ./main { play }
+import ./suggestions { shown }
 import ./sun_hat { at_noon, latest_line, lose_sun_hat, numbers_for, reword, tags_for }
 
 with scenarios
@@ -72,5 +75,47 @@ test "only a clerk rules out, and only suggestions, each once" {
     }
 
     expect tags_for(resort, hat) == [1]
+  })
+}
+
+test "on a report's page, a clerk rules out one suggestion after another, and then the rest"
+    with test_tabs {
+  play(() => {
+    resort = at_noon()
+    for _ in 2..=4 { _ = resort.hand_in() }
+    tab = resort.cleo.open_tab("/items/{lose_sun_hat(resort)}")
+    tab.click("Rule out H3 for #1")
+    tab.click("Rule out H1 for #1")
+    expect shown(tab) == ["H4 Hat", "H2 Hat"]
+    tab.click("Rule out all")
+    expect shown(tab).is_empty() and tab.is_visible("Cleo ruled out H4, H2")
+  })
+}
+
+test "and likewise on a thing's page" with test_tabs {
+  play(() => {
+    resort = at_noon()
+    for _ in 1..=4 { _ = lose_sun_hat(resort, "Hat") }
+    tab = resort.cleo.open_tab("/shelf/1")
+    tab.click("Rule out H1 for #3")
+    tab.click("Rule out H1 for #1")
+    expect shown(tab) == ["#2 Hat", "#4 Hat"]
+    tab.click("Rule out all")
+    expect shown(tab).is_empty() and tab.is_visible("Cleo ruled it out for #2, #4")
+  })
+}
+
+test "a suggestion that appears as the clerk watches stops their next press of Rule out all"
+    with test_tabs {
+  play(() => {
+    resort = at_noon()
+    tab = resort.cleo.open_tab("/items/{lose_sun_hat(resort)}")
+    _ = resort.hand_in()
+    expect becomes_true(15s, () => shown(tab).size == 2)
+    tab.click("Rule out all")
+    expect tags_for(resort, 1) == [2, 1]
+    wait(5s)
+    tab.click("Rule out all")
+    expect tags_for(resort, 1).is_empty()
   })
 }

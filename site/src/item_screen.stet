@@ -53,7 +53,9 @@ view ItemScreen(number: Int) at "/items/{number}" in Shell {
   }
   <div class="with-aside">
     <div class="stack">
-      if not @page.suggestions.is_empty() { <SuggestedThings suggestions={@page.suggestions}/> }
+      if not @page.suggestions.is_empty() {
+        <SuggestedThings report={@page.standing} suggestions={@page.suggestions}/>
+      }
       <h2>"Likely places" <small class="muted">"{@tried} of {@page.places.size} tried"</small></h2>
       <ul class="list likely-places">
         for likely in @page.places key likely.place.id {

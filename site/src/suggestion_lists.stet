@@ -1,20 +1,29 @@
 // What a clerk is shown of the things that may be an item, and of the items that a thing may be.
+import calls
 import icons { Icon }
 import locale
 import ../../share/kinds { ItemKind }
+import ../../src/decisions { Standing }
 import ../../src/items { SuggestedThing }
+import ../../src/rulings
 import ../../src/shelf { SuggestedReport }
 import ../../src/suggestions { Signs }
+import ../../src/things { ThingStanding }
 import ./labels { StageBadge }
 import ./pictures { ItemPicture }
 
-pub view SuggestedThings(suggestions: [SuggestedThing]) {
-  <Suggestions title="It may be on the shelf">
+pub view SuggestedThings(report: Standing, suggestions: [SuggestedThing]) {
+  <Suggestions
+    title="It may be on the shelf"
+    reports={[report]}
+    things={suggestions.map(it => it.standing)}
+  >
     for it in suggestions key it.thing.tag {
-      <Card kind={it.thing.kind} description={it.thing.description} signs={it.signs}>
+      <Card kind={it.thing.kind} signs={it.signs} report={report} thing={it.standing}>
         <p>
           <a href="/shelf/{it.thing.tag}"><strong>"H{it.thing.tag} {it.thing.name}"</strong></a>
         </p>
+        if not it.thing.description.is_blank() { <p class="description">{it.thing.description}</p> }
         <small class="muted">
           "Found in {it.thing.place}, {locale.date_time(it.thing.found_at)}"
         </small>
@@ -23,38 +32,76 @@ pub view SuggestedThings(suggestions: [SuggestedThing]) {
   </Suggestions>
 }
 
-pub view SuggestedReports(suggestions: [SuggestedReport]) {
-  <Suggestions title="It may have been reported">
+pub view SuggestedReports(thing: ThingStanding, suggestions: [SuggestedReport]) {
+  <Suggestions
+    title="It may have been reported"
+    reports={suggestions.map(it => it.standing)}
+    things={[thing]}
+  >
     for it in suggestions key it.item.number {
-      <Card kind={it.item.kind} description={it.item.description} signs={it.signs}>
+      <Card kind={it.item.kind} signs={it.signs} report={it.standing} thing={thing}>
         <p class="row">
           <a href="/items/{it.item.number}"><strong>"#{it.item.number} {it.item.name}"</strong></a>
           <StageBadge stage={it.item.stage}/>
         </p>
+        if not it.item.description.is_blank() { <p class="description">{it.item.description}</p> }
         <small class="muted">"Last seen {locale.date_time(it.item.last_seen)}"</small>
       </Card>
     }
   </Suggestions>
 }
 
-view Suggestions(title: Str, children: view()) {
+view Suggestions(
+  title: Str,
+  reports: List<Standing>,
+  things: List<ThingStanding>,
+  children: view(),
+) {
   <div class="stack suggestions">
-    <h2>{title} <small class="muted"><Icon name={icons.lock}/>"Clerks only"</small></h2>
+    <div class="row">
+      <h2>{title} <small class="muted"><Icon name={icons.lock}/>"Clerks only"</small></h2>
+      <RuleOutButton class="ghost small end" reports={reports} things={things}>
+        "Rule out all"
+      </RuleOutButton>
+    </div>
     <ul class="item-cards">children()</ul>
   </div>
 }
 
-view Card(kind: ItemKind, description: Str, signs: Signs, children: view()) {
+view Card(kind: ItemKind, signs: Signs, report: Standing, thing: ThingStanding, children: view()) {
   <li class="card">
     <ItemPicture kind={kind}/>
     <div>
       children()
-      if not description.is_blank() { <p class="description">{description}</p> }
       <ul class="chips">
         if signs.is_same_kind { <li>"Same kind"</li> }
         if signs.shares_a_word { <li>"Similar name"</li> }
         if signs.is_likely_place { <li>"Likely place"</li> }
       </ul>
     </div>
+    <div class="row">
+      <RuleOutButton
+        class="ghost"
+        aria-label="Rule out H{thing.tag} for #{report.number}"
+        reports={[report]}
+        things={[thing]}
+      >
+        "Rule out"
+      </RuleOutButton>
+    </div>
   </li>
+}
+
+view RuleOutButton(
+  reports: List<Standing>,
+  things: List<ThingStanding>,
+  children: view(),
+  ...button,
+) {
+  live on_reports = calls.deciding_on(reports)
+  live on_things = calls.deciding_on(things)
+
+  <button on.click={await Server.rulings.rule_out(@on_reports.seen, @on_things.seen)} ...>
+    children()
+  </button>
 }

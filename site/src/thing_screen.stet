@@ -32,7 +32,9 @@ view ThingScreen(tag: Int) at "/shelf/{tag}" in Shell {
   </header>
   if not @thing.description.is_blank() { <p class="description">{@thing.description}</p> }
   <div class="stack thing">
-    if not @page.suggestions.is_empty() { <SuggestedReports suggestions={@page.suggestions}/> }
+    if not @page.suggestions.is_empty() {
+      <SuggestedReports thing={@page.standing} suggestions={@page.suggestions}/>
+    }
     <History stories={@page.history}/>
   </div>
 }
@@ -60,6 +62,9 @@ view EditThingScreen(tag: Int) at "/shelf/{tag}/edit" in Shell {
     />
     <PlaceField place_id={edit @draft.place_id} places={@places}/>
     <Field label="Found at" type="datetime-local" value={edit @draft.found_at} required/>
+    <p class="muted">
+      "Once it's changed, it can be suggested again for reports that it was ruled out for."
+    </p>
     <footer>
       <button type="button" on.click={router.push("/shelf/{tag}")}>"Cancel"</button>
       <button class="primary">"Save"</button>
