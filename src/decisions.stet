@@ -7,6 +7,7 @@ import ./history
 import ./hunt { Hunt }
 import ./item { Closing, Item }
 import ./state { State }
+import ./suggestions
 
 // An item as the clerk saw it. Their screen may be out of date, so the page passes this back, and a
 // decision is refused if anything has happened to the item since.
@@ -30,6 +31,7 @@ export mutation close(
   closing: Closing,
 ) {
   hunt = as_seen(db, seen)
+  if closing is :not_found and hunt.is_exhausted() { check_shelf(db, hunt.number) }
   closed = match (closing, hunt.item.status) {
     (:returned, :found(find)) => Item { ..hunt.item, status: :returned(find) }
     (:uncollected, :found(find)) => Item { ..hunt.item, status: :uncollected(find) }
@@ -42,6 +44,12 @@ export mutation close(
   }
 
   history.save(edit db, tx, hunt.number, closed, :closed(closing))
+}
+
+fn check_shelf(db: State, number: Int) {
+  if not suggestions.for_report(db, number).is_empty() {
+    fail calls.invalid("Something on the shelf may be it. Match that or rule it out first.")
+  }
 }
 
 // Puts a report back as it was before it was closed.

@@ -49,6 +49,11 @@ pub fn of(db: State, number: Int, take item: Item) -> Hunt {
   Hunt { number, item, visits: Map.of(ids, id => (copy id, visit(db, id))) }
 }
 
+// For a number that came from the store, and not from a caller.
+pub fn numbered(db: State, number: Int) -> Hunt {
+  of(db, number, db.items.get(number) else panic("reports are never deleted"))
+}
+
 fn visit(db: State, id: Str) -> Visit {
   db.sweeps.read(id, sweep => Visit {
     place_id: sweep.place_id,

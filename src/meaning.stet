@@ -85,3 +85,7 @@ pub spec fn is_suggested(db: State, number: Int, tag: Int) -> Bool {
       item.report.place_ids.has(thing.details.place_id),
     )
 }
+
+pub spec fn has_suggestion(db: State, number: Int) -> Bool {
+  any tag: Int { is_suggested(db, number, tag) }
+}

@@ -1,6 +1,7 @@
 // How a change may treat a report and a thing together. rules.stet names each of these.
 import ./item { Happening }
 import ./state { State }
+import ./suggestions
 import ./thing { Deed }
 
 // What this change added to the item's history, if anything.
@@ -58,4 +59,15 @@ pub fn rulings_last_until_an_edit(before: State, after: State) -> Bool {
   )
 
   none_ends_early and reports_lose_theirs and things_lose_theirs
+}
+
+// A guest isn't told "not found" while it may be on the shelf, and it isn't thrown away either.
+pub fn suggestions_come_first(before: State, after: State) -> Bool {
+  reports_wait = after.items.all_changes(before.items, (number, _, new_item) => {
+    new_item?.status != :not_found or suggestions.for_report(before, number).is_empty()
+  })
+
+  reports_wait and after.things.all_changes(before.things, (tag, _, new_thing) => {
+    new_thing?.status != :taken_off(:disposed_of) or suggestions.for_thing(before, tag).is_empty()
+  })
 }

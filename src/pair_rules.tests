@@ -1,7 +1,7 @@
 // These break each rule about a report and a thing on purpose, as state.tests does with the rest.
 import ./revision { Revision, Wording }
-import ./state { broken_rule, event_by }
-import ./thing { Amendment, PlaceMove, Ruling }
+import ./state { broken_rule, end_anns_sweep, event_by }
+import ./thing { Amendment, PlaceMove, Ruling, Thing }
 import ./thing_rules { hat, save, with_hat }
 
 fn record(edit db: State, user_id: Str, number: Int, what: Happening) {
@@ -56,4 +56,30 @@ test "a pair stays ruled out just until its thing is edited or its search starts
   expect broken_by_editing(false, db => rename(edit db, :changed)) == rule
   expect broken_by_editing(true, db => rename(edit db, :corrected)) == rule
   expect broken_by_editing(false, db => rename(edit db, :corrected)) is none
+}
+
+test "nothing is closed as not found, or disposed of, while it has a suggestion" {
+  var sample = with_hat()
+  end_anns_sweep(edit sample, :finished)
+  _ = sample.items.update(1, item => { item.report.place_ids = ["pool"] })
+  sample.rulings.put((2, 1), Ruling {})
+  is_ruled_out = each(true, false)
+  if is_ruled_out { sample.rulings.put((1, 1), Ruling {}) }
+
+  rule: Text? = if is_ruled_out {
+    none
+  } else {
+    "nothing is closed as not found, or disposed of, while it has a suggestion"
+  }
+
+  expect broken_rule("cleo", from: copy sample, db => {
+    _ = db.items.update(1, item => { item.status = :not_found })
+  }) == rule
+
+  disposed = Thing { ..hat(), status: :taken_off(:disposed_of) }
+  expect broken_rule(
+    "cleo",
+    from: sample,
+    db => save(edit db, "cleo", 1, disposed, :taken_off(:disposed_of)),
+  ) == rule
 }

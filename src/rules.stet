@@ -200,6 +200,12 @@ pub State is saved_state.Stored {
       pair_rules.rulings_last_until_an_edit(before, after),
     )
     proved require kept_ruled_out
+
+    kept_suggestions = tx.keeps_rule(
+      "nothing is closed as not found, or disposed of, while it has a suggestion",
+      pair_rules.suggestions_come_first(before, after),
+    )
+    proved require kept_suggestions
   }
 
   // These hold for all the rows, so a new release also tests them before it starts.

@@ -75,8 +75,7 @@ export query one(user: User, db: State, tag: Int) -> ThingPage {
 }
 
 fn suggested_report(db: State, suggestion: Suggestion) -> SuggestedReport {
-  number = suggestion.number
-  hunt = hunts.of(db, number, db.items.get(number) else panic("reports are never deleted"))
+  hunt = hunts.numbered(db, suggestion.number)
   SuggestedReport {
     item: summaries.item(hunt),
     standing: decisions.standing(db, hunt),

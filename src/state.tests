@@ -33,7 +33,7 @@ fn sweep_of(place_id: Str, searcher_id: Str, list: List<Int> = [1, 2]) -> Sweep 
   Sweep { place_id, searcher_id, started_at: now, list, signature }
 }
 
-fn end_anns_sweep(edit db: State, outcome: Outcome) {
+pub fn end_anns_sweep(edit db: State, outcome: Outcome) {
   _ = db.sweeps.update("anns", sweep => { sweep.end = End { outcome, at: now } })
 }
 

@@ -128,3 +128,15 @@ pub fn for_thing(db: State, tag: Int) -> List<Suggestion> {
     .sorted_by(item => -signs(item, thing).count())
     .map(item => suggestion(item, thing))
 }
+
+// The numbers of the reports that have any suggestion, oldest first.
+pub fn reports_with_any(db: State) -> List<Int> {
+  claim every number: Int { result.has(number) == meaning.has_suggestion(db, number) }
+  claim result.all_distinct(number => number)
+
+  things = all_shelved(db)
+  if things.is_empty() { return [] }
+  all_lost(db)
+    .filter(item => things.any(thing => is_suggested(db, item, thing)))
+    .map(item => item.number)
+}

@@ -1,16 +1,18 @@
+import tasks
 import test_tabs { BrowserTab, css }
-import server/scenarios { wait }
+import server/scenarios { becomes_true, wait }
 import ./account { signed_in }
 import ./board
 import ./decisions
+import ./desk
 import ./finds
 import ./items
 import ./main { play }
 import ./place { PlaceDetails }
 import ./places
 import ./resort { Resort }
-import ./shelf
-import ./sun_hat { at_noon, lose_sun_hat, march, numbers_for, tags_for, try_both }
+import ./shelf { take_off }
+import ./sun_hat { at_noon, lose_sun_hat, march, numbers_for, reword, tags_for, try_both }
 import ./things
 
 with scenarios, test_tabs
@@ -116,5 +118,97 @@ test "a report gets suggestions up to 30 days after it was last closed as not fo
 
     expect tags_for(resort, hat) == [2, 1]
     expect numbers_for(resort, 2) == [hat] and numbers_for(resort, 3).is_empty()
+  })
+}
+
+const check_the_shelf = "Something on the shelf may be it. Match that or rule it out first."
+
+test "a report isn't closed as not found until each suggestion is ruled out, even one not yet shown" {
+  play(() => {
+    resort = at_noon()
+    hat = lose_sun_hat(resort)
+    try_both(resort)
+    tab = resort.cleo.open_tab("/desk")
+    expect tab.texts(css("nav .waiting")) == ["1"]
+    expect tab.texts(css(".suggested strong, .exhausted strong, .exhausted .warning"))
+      == ["Straw sun hat", "Straw sun hat", "Check the shelf first, since it may be there."]
+    tab.click("Close Straw sun hat as not found")
+    expect tab.is_visible(check_the_shelf)
+
+    tab.click("See suggestions for Straw sun hat")
+    tab.set_network(:late_request(2s))
+    tab.click("Rule out all")
+    _ = resort.hand_in(found_at: march(10, "10:00"))
+    expect tags_for(resort, hat) == [1, 2]
+    wait(15s)
+    expect shown(tab) == ["H2 Hat"]
+    expect give_up(resort, hat) fails e and e.message == check_the_shelf
+
+    tab.set_network(:ok)
+    tab.click("Rule out all")
+    tab.click("Close Straw sun hat as not found")
+    expect tab.texts(css(".stage")) == ["Not found"] and tab.count(css("nav .waiting")) == 0
+  })
+}
+
+test "a thing isn't disposed of while it has a suggestion, though it can be given back" {
+  play(() => {
+    resort = at_noon()
+    hat = lose_sun_hat(resort)
+    resort.rule_out(hat, 1)
+    reword(resort, hat, is_correction: false)
+    tab = resort.cleo.open_tab("/shelf/1")
+    take_off(tab, "It was disposed of")
+    expect tab.is_visible("It may have been reported missing. Match it or rule that out first.")
+    resort.take_off(1, each(:given_back, :mistake))
+    resort.cleo.send(Server.things.put_back(resort.seen_thing(1)))
+    resort.rule_out(hat, 1)
+    resort.take_off(1, :disposed_of)
+  })
+}
+
+test "the clerk is told of a new suggestion, and a closed report's can be ruled out" {
+  play(() => {
+    resort = at_noon(with_hat: false)
+    hat = lose_sun_hat(resort)
+    try_both(resort)
+    _ = give_up(resort, hat)
+    _ = lose_sun_hat(resort, "Scarf")
+    tab = resort.cleo.open_tab("/desk")
+    _ = resort.hand_in("Hat", :other)
+    expect becomes_true(15s, () => tab.texts(css("nav .waiting")) == ["1"])
+    expect tab.is_visible("The shelf has a suggestion for Straw sun hat.")
+      and tab.count(css(".toast")) == 1
+    expect becomes_true(15s, () => tab.texts(css(".suggested .stage")) == ["Not found"])
+    expect resort.ann.send(Server.desk.alerts()).is_empty()
+
+    resort.rule_out(hat, 1)
+    expect becomes_true(15s, () => tab.count(css(".suggested, nav .waiting")) == 0)
+    resort.edit_thing(1, it => { it.kind = :clothing })
+    expect becomes_true(15s, () => tab.is_visible("The shelf has a suggestion for 2 reports."))
+    expect becomes_true(
+      15s,
+      () => tab.texts(css(".suggested strong")) == ["Straw sun hat", "Scarf"],
+    )
+  })
+}
+
+test "if a thing is logged as its report is closed, the desk lists the report either way" {
+  play(() => {
+    resort = at_noon(with_hat: false)
+    hat = lose_sun_hat(resort)
+    try_both(resort)
+    closing = Server.decisions.close(resort.seen(hat), :not_found)
+    simulate(only: [], () => {
+      _ = tasks.map_index(2, i => {
+        if i == 0 {
+          _ = resort.hand_in()
+        } else {
+          expect resort.cleo.post_call(closing).status() is 200 | 400
+        }
+      })
+
+      expect resort.cleo.send(Server.desk.current()).suggested.map(it => it.number) == [hat]
+    })
   })
 }

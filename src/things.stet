@@ -7,6 +7,7 @@ import ./place { Note }
 import ./revision { TimeMove }
 import ./rulings
 import ./state { State }
+import ./suggestions
 import ./thing { Amendment, Details, PlaceMove, Removal, Thing, ThingName }
 import ./thing_history
 
@@ -89,6 +90,9 @@ export mutation take_off(
 ) {
   (tag, thing) = (seen.value.tag, as_seen(db, seen))
   check_on_shelf(thing)
+  if removal is :disposed_of and not suggestions.for_thing(db, tag).is_empty() {
+    fail calls.invalid("It may have been reported missing. Match it or rule that out first.")
+  }
 
   db.notes.insert((tag, db.thing_events.count_under(tag)), access.note_for_clerks(note))
   thing_history.save(

@@ -15,6 +15,9 @@ pub view DeskLink(alerts: List<Alert>, ...a) {
       if not is_known { announce_one(alert) }
     }
 
+    // One thing can be suggested for many reports, so they share a notice.
+    had_one = Set.of(@known.filter(it => it.has_suggestion).map(it => it.number))
+    announce_suggestions(alerts.filter(it => it.has_suggestion and not had_one.has(it.number)))
     @known = alerts
   }
 
@@ -32,7 +35,13 @@ fn announce_one(alert: Alert) {
       kind: :warning,
       duration: 10s,
     )
-  } else {
+  } else if alert.stage is :found {
     toasts.show("{alert.name} has been found.", kind: :success, duration: 10s)
   }
+}
+
+fn announce_suggestions(alerts: [Alert]) {
+  if alerts.is_empty() { return }
+  whom: Text = if alerts is [only] { only.name } else { "{alerts.size} reports" }
+  toasts.show("The shelf has a suggestion for {whom}.", duration: 10s)
 }

@@ -3,9 +3,9 @@ import icons { Icon }
 import locale
 import ../../src/desk { DeskItem, LatestSweep }
 import ../../src/item { Owner }
-import ../../src/summaries { LikelyPlace }
+import ../../src/summaries { ItemSummary, LikelyPlace }
 import ./decision_buttons { DecisionButtons }
-import ./labels { Ago, FindText, UrgentBadge }
+import ./labels { Ago, FindText, StageBadge, UrgentBadge }
 import ./pictures { ItemPicture }
 import ./shell { Shell }
 
@@ -24,6 +24,7 @@ view DeskScreen() at "/desk" in Shell {
   </dl>
   <div class="with-aside">
     <div class="stack">
+      if not @now.suggested.is_empty() { <SuggestedList items={@now.suggested}/> }
       <hgroup>
         <h2>"Every likely place has been tried"</h2>
         <p>"Ask the owner where else they went, or tell them that it hasn't turned up."</p>
@@ -40,6 +41,32 @@ view DeskScreen() at "/desk" in Shell {
       </ul>
     </aside>
   </div>
+}
+
+view SuggestedList(items: [ItemSummary]) {
+  <hgroup><h2>"May be on the shelf"</h2><p>"Match each suggestion, or rule it out."</p></hgroup>
+  <ul class="item-cards suggested">
+    for item in items {
+      <li class="card">
+        <ItemPicture kind={item.kind}/>
+        <div>
+          <p class="row">
+            <strong>{item.name}</strong><StageBadge stage={item.stage}/><UrgentBadge item={item}/>
+          </p>
+          <small class="muted">"#{item.number} · Last seen " <Ago at={item.last_seen}/></small>
+        </div>
+        <div class="row">
+          <a
+            class="button"
+            href="/items/{item.number}"
+            aria-label="See suggestions for {item.name}"
+          >
+            "See suggestions"
+          </a>
+        </div>
+      </li>
+    }
+  </ul>
 }
 
 view DeskList(items: [DeskItem], empty: Str, ...div) {
@@ -69,6 +96,9 @@ view DeskCard(waiting: DeskItem) {
       </p>
       if waiting.find is none {
         for likely in waiting.places key likely.place.id { <SearcherNote likely={likely}/> }
+      }
+      if waiting.has_suggestion {
+        <p class="warning">"Check the shelf first, since it may be there."</p>
       }
       if waiting.owner is some(owner) {
         <small class="muted">"#{@item.number} · {how_to_reach(owner)}"</small>
