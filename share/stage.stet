@@ -13,6 +13,9 @@ pub table Stage | label: Str          | tone: Literal {
 // Where a thing that was handed in is now.
 pub table ThingStage | label: Str           | tone: Literal {
   on_shelf           | "On the shelf"       | "primary"
+  matched            | "Matched"            | "success"
+  returned           | "Returned"           | ""
+  uncollected        | "Never collected"    | ""
   given_back         | "Given to its owner" | ""
   disposed_of        | "Disposed of"        | ""
   mistake            | "Logged by mistake"  | ""

@@ -6,6 +6,7 @@ import ./access
 import ./history
 import ./hunt { Hunt }
 import ./item { Closing, Item }
+import ./matches
 import ./state { State }
 import ./suggestions
 
@@ -17,7 +18,7 @@ pub fn standing(db: State, hunt: Hunt) -> Standing {
   Standing { number: hunt.number, stage: hunt.stage(), events: db.events.count_under(hunt.number) }
 }
 
-fn as_seen(db: State, seen: Seen<Standing>) -> Hunt {
+pub fn as_seen(db: State, seen: Seen<Standing>) -> Hunt {
   hunt = access.hunt(db, seen.value.number)
   seen.check_unchanged(standing(db, hunt))
   hunt
@@ -44,6 +45,15 @@ export mutation close(
   }
 
   history.save(edit db, tx, hunt.number, closed, :closed(closing))
+  if hunt.item.tag() is some(tag) {
+    matches.follow(
+      edit db,
+      tx,
+      hunt.number,
+      tag,
+      if closing is :returned { :returned } else { :uncollected },
+    )
+  }
 }
 
 fn check_shelf(db: State, number: Int) {
@@ -62,16 +72,19 @@ export mutation reopen(_: Staff, edit db: State, edit tx: Tx, seen: Seen<Standin
   }
 
   history.save(edit db, tx, number, reopened, :reopened)
+  if item.tag() is some(tag) { matches.follow(edit db, tx, number, tag, :reopened) }
 }
 
 // For a find that turns out to be someone else's. Its finder stopped looking for the real one, so
-// their sweep mustn't count.
+// their sweep mustn't count. A thing that was matched goes back on the shelf.
 export mutation reject_find(_: Staff, edit db: State, edit tx: Tx, seen: Seen<Standing>) {
   hunt = as_seen(db, seen)
   :found(find) = hunt.item.status else fail calls.invalid("That item isn't waiting for its owner.")
   var item = Item { ..hunt.item, status: :missing }
   if find.sweep_id is some(id) { item.set_sweep_aside(id) }
-  history.save(edit db, tx, hunt.number, item, :find_rejected)
+  tag = find.tag else return history.save(edit db, tx, hunt.number, item, :find_rejected)
+  history.save(edit db, tx, hunt.number, item, :match_rejected(tag))
+  matches.follow(edit db, tx, hunt.number, tag, :wrong_item)
 }
 
 // Asks for a new search of one place, or of them all if `place_id` is none.

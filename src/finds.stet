@@ -50,5 +50,9 @@ fn own_sweep_in(db: State, searcher_id: Str, place_id: Str) -> Text? {
 fn why_not_missing(db: State, item: Item) -> Text {
   find = item.find() else return "That report has been closed. Take what you found to the desk."
   signed = signatures.on_find(db, find)
+  if find.tag is some(tag) {
+    return "{signed.person} already matched that to H{tag}. Take yours to the desk as well."
+  }
+
   "{signed.person} already found that in {signed.place}. Take yours to the desk as well."
 }

@@ -116,6 +116,9 @@ fn event_story(db: State, event: Event) -> Story {
     :closed(:withdrawn) => "withdrew the report"
     :reopened => "reopened the report"
     :ruled_out(tags) => "ruled out {tags.map(tag => "H{tag}").join(", ")}"
+    :matched(tag, false) => "matched it to H{tag}"
+    :matched(tag, true) => "reopened the report and matched it to H{tag}"
+    :match_rejected(tag) => "said that H{tag} was the wrong item, and ruled it out"
   }
 
   note = if event.what is :found(find) { find.spot } else { "" }

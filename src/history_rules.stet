@@ -68,7 +68,14 @@ fn describes(before: State, event: Event, number: Int, item: Item) -> Bool {
       }
     (:another_look(place_id), :missing) =>
       item.is_missing() and starts_over(before, number, was, item, place_id)
-    (:found(find), :missing) => item.status == :found(find) and find.at == event.at
+    (:found(find), :missing) =>
+      item.status == :found(find) and find.at == event.at and find.tag is none
+    (:matched(tag, reopens), :missing | :not_found) => item.status is :found(find)
+      and find.tag == tag
+      and find.at == event.at
+      and reopens == was.is_closed()
+    (:match_rejected(tag), :found(find)) => item.is_missing() and find.tag == tag
+    (:find_undone | :find_rejected, :found(find)) if find.tag is not none => false
     (:find_undone, :found(find)) =>
       item.is_missing() and find.finder_id == event.user_id and item.set_aside == was.set_aside
     (:find_undone_late(id), :found(find)) => item.is_missing()
@@ -81,7 +88,7 @@ fn describes(before: State, event: Event, number: Int, item: Item) -> Bool {
     (:closed(:uncollected), :found(find)) => item.status == :uncollected(find)
     (:closed(:not_found), :missing) => item.status is :not_found
     (:closed(:withdrawn), :missing) => item.status is :withdrawn
-    (:reopened, _) => was.is_closed() and not item.is_closed()
+    (:reopened, _) => was.is_closed() and not item.is_closed() and item.find() == was.find()
     (:ruled_out(_), _) => item == was
     else => false
   }

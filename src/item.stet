@@ -32,7 +32,7 @@ pub fn Report.places_not_in(self, other: Report) -> List<Text> {
 }
 
 // `sweep_id` is the finder's sweep, if they were searching that place. `spot` says just where it
-// was.
+// was. A find that has a `tag` is a clerk's match with that thing from the shelf.
 pub data Find {
   place_id: Text,
   spot: Note,
@@ -40,7 +40,8 @@ pub data Find {
   sweep_id: Text?,
   at: Moment,
   signature: Signature? = none,
-}
+  tag: Int? = none,
+} where tag is none or sweep_id is none
 
 // A report is `withdrawn` if its owner no longer needs a search, as when they find it themselves.
 pub type Status = missing | found(Find) | returned(Find) | uncollected(Find) | not_found | withdrawn
@@ -66,6 +67,9 @@ pub fn Item.find(self) -> Find? {
   }
 }
 
+// The tag of the thing that it's matched to.
+pub fn Item.tag(self) -> Int? { @find()?.tag }
+
 pub fn Item.set_sweep_aside(edit self, id: Str) {
   if not @set_aside.has(id) { @set_aside.push(id) }
 }
@@ -84,6 +88,8 @@ pub type Happening =
   | closed(Closing)
   | reopened
   | ruled_out(tags: List<Int>)
+  | matched(tag: Int, reopens: Bool)
+  | match_rejected(tag: Int)
 
 pub fn Happening.place_id(self) -> Text? {
   match self {
@@ -91,13 +97,17 @@ pub fn Happening.place_id(self) -> Text? {
     :another_look(place_id) => place_id
     :reported | :edited(_) | :revised(_) | :closed(_) | :reopened => none
     :find_undone | :find_undone_late(_) | :find_rejected => none
-    :ruled_out(_) => none
+    :ruled_out(_) | :matched(_, _) | :match_rejected(_) => none
   }
 }
 
 // The tags of the things that this ruled out for the report.
 pub fn Happening.ruled_out_tags(self) -> List<Int> {
-  if self is :ruled_out(tags) { tags } else { [] }
+  match self {
+    :ruled_out(tags) => tags
+    :match_rejected(tag) => [tag]
+    else => []
+  }
 }
 
 // One line of an item's history.

@@ -11,13 +11,16 @@ pub fn reports_are_kept(before: State, after: State, is_clerk: Bool) -> Bool {
   reports_stay and after.owners.all_changes(before.owners, (_, _, _) => is_clerk)
 }
 
-// All that can happen to a closed report is that it's put back as it was.
+// All that can happen to a closed report is that it's put back as it was. If it wasn't found, it
+// can be matched in the same step.
 pub fn closed_reports_only_reopen(before: State, after: State) -> Bool {
   items_stay = after.items.all_changes(before.items, (_, old_item, new_item) => {
     was = old_item else return true
     match was.status {
       :missing | :found(_) => true
       :returned(find) | :uncollected(find) => new_item == Item { ..was, status: :found(find) }
+      :not_found if new_item?.find() is some(find) => find.tag is not none
+        and new_item == Item { ..was, status: :found(find) }
       :not_found | :withdrawn => new_item == Item { ..was, status: :missing }
     }
   })
@@ -43,7 +46,9 @@ pub fn were_seen_by(before: State, after: State, now: Moment) -> Bool {
 pub fn finds_are_honest(before: State, after: State, user_id: Str) -> Bool {
   after.items.all_changes(before.items, (_, old_item, new_item) => {
     find = new_item?.find() else return true
-    old_item?.find() == find or (old_item?.status == :missing and find.finder_id == user_id)
+    was_missing =
+      old_item?.status == :missing or (old_item?.status == :not_found and find.tag is not none)
+    old_item?.find() == find or (was_missing and find.finder_id == user_id)
   })
 }
 

@@ -2,7 +2,7 @@
 import ./item { Happening }
 import ./state { State }
 import ./suggestions
-import ./thing { Deed }
+import ./thing { Deed, MatchStep }
 
 // What this change added to the item's history, if anything.
 fn new_happening(before: State, after: State, number: Int) -> Happening? {
@@ -70,4 +70,74 @@ pub fn suggestions_come_first(before: State, after: State) -> Bool {
   reports_wait and after.things.all_changes(before.things, (tag, _, new_thing) => {
     new_thing?.status != :taken_off(:disposed_of) or suggestions.for_thing(before, tag).is_empty()
   })
+}
+
+// A report names a thing just when that thing names the report. Each has room for only one.
+pub fn matches_agree(before: State, after: State) -> Bool {
+  reports_agree = after.items.all_changes(before.items, (number, old_item, new_item) => {
+    (was, now) = (old_item?.tag(), new_item?.tag())
+    was == now
+      or ((now is not some(tag) or after.things.get(tag)?.number() == number)
+        and (was is not some(old_tag) or after.things.get(old_tag)?.number() != number))
+  })
+
+  reports_agree and after.things.all_changes(before.things, (tag, old_thing, new_thing) => {
+    (was, now) = (old_thing?.number(), new_thing?.number())
+    was == now
+      or ((now is not some(number) or after.items.get(number)?.tag() == tag)
+        and (was is not some(old_number) or after.items.get(old_number)?.tag() != tag))
+  })
+}
+
+pub fn matches_are_from_the_shelf(before: State, after: State, is_clerk: Bool) -> Bool {
+  after.items.all_changes(before.items, (_, old_item, new_item) => {
+    find = new_item?.find() else return true
+    tag = find.tag else return true
+    old_item?.find() == find
+      or (is_clerk
+        and before.things.get(tag) is some(thing)
+        and thing.is_on_shelf()
+        and thing.details.place_id == find.place_id)
+  })
+}
+
+pub fn matched_things_stay(before: State, after: State) -> Bool {
+  after.things.all_changes(before.things, (tag, old_thing, new_thing) => {
+    number = old_thing?.number() else return true
+    new_thing?.status == :on_shelf
+      and after.items.get(number)?.status == :missing
+      and after.rulings.has((number, tag))
+  })
+}
+
+// Whatever happens to a report and its thing together is in both of their histories.
+pub fn matches_are_recorded(before: State, after: State) -> Bool {
+  things_follow = after.events.all_changes(before.events, ((number, _), _, new_event) => {
+    step = match_step(new_event?.what) else return true
+    tag = tag_in_change(before, after, number) else return true
+    new_deed(before, after, tag) == :with_report(number, step)
+  })
+
+  things_follow
+    and after.thing_events.all_changes(before.thing_events, ((tag, _), _, new_event) => {
+      some(:with_report(number, step)) = new_event?.what else return true
+      match_step(new_happening(before, after, number)) == step
+        and tag_in_change(before, after, number) == tag
+    })
+}
+
+// The thing that the item is matched to, or was until this change.
+fn tag_in_change(before: State, after: State, number: Int) -> Int? {
+  if after.items.get(number)?.tag() is some(tag) { tag } else { before.items.get(number)?.tag() }
+}
+
+fn match_step(what: Happening?) -> MatchStep? {
+  match try what {
+    :matched(_, _) => :matched
+    :match_rejected(_) => :wrong_item
+    :closed(:returned) => :returned
+    :closed(:uncollected) => :uncollected
+    :reopened => :reopened
+    else => none
+  }
 }

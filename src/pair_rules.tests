@@ -1,6 +1,7 @@
 // These break each rule about a report and a thing on purpose, as state.tests does with the rest.
+import ./item { Find, Status }
 import ./revision { Revision, Wording }
-import ./state { broken_rule, end_anns_sweep, event_by }
+import ./state { broken_rule, end_anns_sweep, event_by, found_by }
 import ./thing { Amendment, PlaceMove, Ruling, Thing }
 import ./thing_rules { hat, save, with_hat }
 
@@ -82,4 +83,110 @@ test "nothing is closed as not found, or disposed of, while it has a suggestion"
     from: sample,
     db => save(edit db, "cleo", 1, disposed, :taken_off(:disposed_of)),
   ) == rule
+}
+
+fn match_by(user_id: Str, tag: Int = 1, place_id: Str = "pool") -> Find {
+  :found(find) = found_by(user_id, place_id: place_id) else panic("that's a find")
+  Find { ..find, tag }
+}
+
+fn set_item(edit db: State, user_id: Str, number: Int, status: Status, what: Happening) {
+  _ = db.items.update(number, item => { (item.status, item.set_aside) = (status, ["anns"]) })
+  record(edit db, user_id, number, what)
+}
+
+fn match_h1(edit db: State, user_id: Str = "cleo", place_id: Str = "pool", reopens: Bool = false) {
+  set_item(edit db, user_id, 1, :found(match_by(user_id, place_id: place_id)), :matched(1, reopens))
+  save(edit db, user_id, 1, Thing { ..hat(), status: :matched(1) }, :with_report(1, :matched))
+}
+
+fn broken_after(from: State, make_edit: fn(edit State)) -> Text? {
+  broken_rule("cleo", from: copy from, adds_history: false, make_edit)
+}
+
+fn matched() -> State {
+  var sample = with_hat()
+  match_h1(edit sample)
+  sample
+}
+
+test "only a clerk matches a thing, and only from the shelf" {
+  rule = "only a clerk matches a thing, and only from the shelf"
+  expect broken_after(with_hat(), db => match_h1(edit db)) is none
+  expect broken_after(with_hat(), db => match_h1(edit db, place_id: "spa")) == rule
+  expect broken_after(
+    matched(),
+    db => set_item(edit db, "cleo", 2, :found(match_by("cleo")), :matched(1, false)),
+  ) == rule
+  expect broken_rule("ann", from: with_hat(), adds_history: false, db => {
+    set_item(edit db, "ann", 1, :found(match_by("ann")), :matched(1, false))
+  }) == rule
+}
+
+test "a report that wasn't found is only found again by a match, which says that it reopens it" {
+  var closed = with_hat()
+  set_item(edit closed, "cleo", 1, :not_found, :closed(:not_found))
+  expect broken_after(closed, db => match_h1(edit db, reopens: true)) is none
+  expect broken_after(closed, db => match_h1(edit db))
+    == "an item's history says what was really done"
+
+  rule = "a closed report can only be put back as it was"
+  expect broken_after(closed, db => set_item(edit db, "cleo", 1, found_by("cleo"), :reopened))
+    == rule
+  set_item(edit closed, "cleo", 1, :withdrawn, :closed(:withdrawn))
+  expect broken_after(closed, db => match_h1(edit db, reopens: true)) == rule
+}
+
+test "a match only ends as the wrong item, with the thing on the shelf and ruled out" {
+  expect broken_after(matched(), db => {
+    set_item(edit db, "cleo", 1, :missing, :match_rejected(1))
+    save(edit db, "cleo", 1, hat(), :with_report(1, :wrong_item))
+    db.rulings.put((1, 1), Ruling {})
+  }) is none
+
+  expect broken_after(
+    matched(),
+    db => set_item(edit db, "cleo", 1, :missing, each(:find_undone, :find_rejected)),
+  ) == "an item's history says what was really done"
+
+  // The pair had been ruled out before it was matched, so only the report is left behind.
+  var sample = matched()
+  sample.rulings.put((1, 1), Ruling {})
+  expect broken_after(sample, db => save(edit db, "cleo", 1, hat(), :with_report(1, :wrong_item)))
+    == "a matched thing only leaves with its report, or back to the shelf and ruled out"
+}
+
+test "what's done to a report and its thing is in both histories" {
+  thing = Thing { ..hat(), status: :matched(1) }
+  cases: List<(Bool, MatchStep?)> = [
+    (true, :returned), (true, :uncollected), (true, none), (false, :returned),
+  ]
+  i = each(0..cases.size)
+  (closes_report, step) = cases[i]
+  expect broken_after(matched(), db => {
+    if closes_report {
+      set_item(edit db, "cleo", 1, :returned(match_by("cleo")), :closed(:returned))
+    }
+
+    if step is some(it) { save(edit db, "cleo", 1, thing, :with_report(1, it)) }
+  })
+    == if i == 0 {
+      none
+    } else {
+      some("what's done to a report and its thing is in both histories")
+    }
+}
+
+// The rules above stop each of these first, so this asks the invariant as a start would.
+test "a thing is matched to one report at most, and a report to one thing" {
+  expect matches_agree(State(), matched())
+  var db = matched()
+  match each(1, 2, 3, 4) {
+    1 => set_item(edit db, "cleo", 2, :found(match_by("cleo")), :matched(1, false))
+    2 => db.things.put(2, Thing { ..hat(), status: :matched(1) })
+    3 => db.things.put(1, hat())
+    else => set_item(edit db, "cleo", 1, :missing, :match_rejected(1))
+  }
+
+  expect not matches_agree(State(), db) and not matches_agree(matched(), db)
 }

@@ -12,6 +12,7 @@ import ./reports { Entry }
 import ./places
 import ./sweeps
 import ./board
+import ./matches
 import ./rulings
 import ./shelf
 import ./thing { Details, Removal }
@@ -109,3 +110,8 @@ pub fn Resort.ruling_out(self, numbers: [Int], tags: [Int]) -> ExportCall<()> {
 }
 
 pub fn Resort.rule_out(self, number: Int, tag: Int) { @cleo.send(@ruling_out([number], [tag])) }
+
+// The call that matches this thing to this report, as they both stand now.
+pub fn Resort.matching(self, number: Int, tag: Int) -> ExportCall<()> {
+  Server.matches.make(@seen(number), @seen_thing(tag))
+}

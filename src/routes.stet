@@ -8,6 +8,7 @@ import ./decisions
 import ./desk
 import ./finds
 import ./items
+import ./matches
 import ./people
 import ./places
 import ./register
@@ -35,6 +36,7 @@ pub fn add(edit router: backend.Router) {
   desk.add_routes(edit router)
   finds.add_routes(edit router)
   items.add_routes(edit router)
+  matches.add_routes(edit router)
   people.add_routes(edit router)
   places.add_routes(edit router)
   register.add_routes(edit router)

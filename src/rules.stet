@@ -206,6 +206,24 @@ pub State is saved_state.Stored {
       pair_rules.suggestions_come_first(before, after),
     )
     proved require kept_suggestions
+
+    kept_matching = tx.keeps_rule(
+      "only a clerk matches a thing, and only from the shelf",
+      pair_rules.matches_are_from_the_shelf(before, after, is_clerk),
+    )
+    proved require kept_matching
+
+    kept_matched = tx.keeps_rule(
+      "a matched thing only leaves with its report, or back to the shelf and ruled out",
+      pair_rules.matched_things_stay(before, after),
+    )
+    proved require kept_matched
+
+    kept_match_history = tx.keeps_rule(
+      "what's done to a report and its thing is in both histories",
+      pair_rules.matches_are_recorded(before, after),
+    )
+    proved require kept_match_history
   }
 
   // These hold for all the rows, so a new release also tests them before it starts.
@@ -233,5 +251,11 @@ pub State is saved_state.Stored {
       thing_rules.places_are_real(before, after),
     )
     proved require kept_found_places
+
+    kept_one_match = checks.keeps_rule(
+      "a thing is matched to one report at most, and a report to one thing",
+      pair_rules.matches_agree(before, after),
+    )
+    proved require kept_one_match
   }
 }

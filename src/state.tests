@@ -178,7 +178,7 @@ test "each place has one searcher at a time, and each searcher one place" {
     == "each searcher has one place at a time"
 }
 
-fn found_by(
+pub fn found_by(
   finder_id: Str,
   sweep_id: Text? = none,
   place_id: Str = "spa",

@@ -49,6 +49,7 @@ pub fn item(hunt: Hunt) -> ItemSummary {
   }
 }
 
+// `number` is that of the report that it's matched to.
 pub data ThingSummary {
   key tag: Int,
   name: Text,
@@ -57,6 +58,7 @@ pub data ThingSummary {
   place: Text,
   found_at: Moment,
   stage: ThingStage,
+  number: Int?,
 }
 
 pub ThingSummary is fields.Fields
@@ -70,16 +72,22 @@ pub fn thing(db: State, tag: Int, saved: Thing) -> ThingSummary {
     description: details.description,
     place: place(db, details.place_id).name,
     found_at: details.found_at,
-    stage: thing_stage(saved),
+    stage: thing_stage(db, saved),
+    number: saved.number(),
   }
 }
 
-fn thing_stage(saved: Thing) -> ThingStage {
+fn thing_stage(db: State, saved: Thing) -> ThingStage {
   match saved.status {
     :on_shelf => :on_shelf
     :taken_off(:given_back) => :given_back
     :taken_off(:disposed_of) => :disposed_of
     :taken_off(:mistake) => :mistake
+    :matched(number) => match db.items.get(number)?.status {
+      some(:returned(_)) => :returned
+      some(:uncollected(_)) => :uncollected
+      else => :matched
+    }
   }
 }
 
@@ -103,13 +111,19 @@ pub fn sweep(db: State, id: Str, saved: Sweep) -> SweepSummary {
   }
 }
 
-pub data FindSummary { place: Text, spot: Text, finder: Text, at: Moment }
+pub data FindSummary { place: Text, spot: Text, finder: Text, at: Moment, tag: Int? }
 
 pub fn find(db: State, saved: Find) -> FindSummary {
   claim if saved.signature is some(it) { result.finder == it.person and result.place == it.place }
 
   signed = signatures.on_find(db, saved)
-  FindSummary { place: signed.place, spot: saved.spot, finder: signed.person, at: saved.at }
+  FindSummary {
+    place: signed.place,
+    spot: saved.spot,
+    finder: signed.person,
+    at: saved.at,
+    tag: saved.tag,
+  }
 }
 
 // `left_out` is for a place where someone is on a sweep that won't count for the item.

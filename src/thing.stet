@@ -22,11 +22,20 @@ pub fn Details.looks_like(self, other: Details) -> Bool {
 
 pub type Removal = given_back | disposed_of | mistake
 
-pub type Whereabouts = on_shelf | taken_off(Removal)
+// A thing that's `matched` goes wherever its report does, so only that says whether it's closed.
+pub type Whereabouts = on_shelf | taken_off(Removal) | matched(number: Int)
 
 pub data Thing { details: Details, status: Whereabouts = :on_shelf }
 
 pub fn Thing.is_on_shelf(self) -> Bool { @status is :on_shelf }
+
+// The number of the report that it's matched to.
+pub fn Thing.number(self) -> Int? {
+  if @status is :matched(number) { number } else { none }
+}
+
+// What can happen to a thing and a report together.
+pub type MatchStep = matched | wrong_item | returned | uncollected | reopened
 
 // The names that the two places had then.
 pub data PlaceMove { from: Text, to: Text }
@@ -46,6 +55,7 @@ pub type Deed =
   | taken_off(Removal)
   | put_back
   | ruled_out(numbers: List<Int>)
+  | with_report(number: Int, step: MatchStep)
 
 pub fn Deed.place_id(self) -> Text? {
   if self is :logged(place_id) { place_id } else { none }
@@ -53,7 +63,11 @@ pub fn Deed.place_id(self) -> Text? {
 
 // The numbers of the reports that this ruled the thing out for.
 pub fn Deed.ruled_out_numbers(self) -> List<Int> {
-  if self is :ruled_out(numbers) { numbers } else { [] }
+  match self {
+    :ruled_out(numbers) => numbers
+    :with_report(number, :wrong_item) => [number]
+    else => []
+  }
 }
 
 // One line of a thing's history.

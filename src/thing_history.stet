@@ -47,6 +47,12 @@ fn story(event: ThingEvent, note: Str) -> Story {
     :taken_off(:mistake) => "said that it was logged by mistake"
     :put_back => "put it back on the shelf"
     :ruled_out(numbers) => "ruled it out for {numbers.map(number => "#{number}").join(", ")}"
+    :with_report(number, :matched) => "matched it to #{number}"
+    :with_report(number, :wrong_item) =>
+      "put it back on the shelf as the wrong item, and ruled it out for #{number}"
+    :with_report(number, :returned) => "returned it to the owner of #{number}"
+    :with_report(number, :uncollected) => "closed it with #{number}, since nobody collected it"
+    :with_report(number, :reopened) => "reopened it with #{number}"
   }
 
   moved = if event.what is :edited(amendment) { amendment.found_at } else { none }

@@ -54,6 +54,10 @@ fn describes(before: State, event: ThingEvent, tag: Int, thing: Thing) -> Bool {
     (:taken_off(removal), :on_shelf) => thing.status == :taken_off(removal)
     (:put_back, :taken_off(_)) => thing.is_on_shelf()
     (:ruled_out(_), :on_shelf) => thing.is_on_shelf()
+    (:with_report(number, :matched), :on_shelf) => thing.number() == number
+    (:with_report(number, :wrong_item), :matched(its)) => its == number and thing.is_on_shelf()
+    (:with_report(number, :returned | :uncollected | :reopened), :matched(its)) =>
+      its == number and thing == was
     else => false
   }
 }

@@ -73,7 +73,7 @@ pub fn standing(db: State, tag: Int) -> ThingStanding {
   ThingStanding { tag, events: db.thing_events.count_under(tag) }
 }
 
-fn as_seen(db: State, seen: Seen<ThingStanding>) -> Thing {
+pub fn as_seen(db: State, seen: Seen<ThingStanding>) -> Thing {
   thing = access.thing(db, seen.value.tag)
   seen.check_unchanged(standing(db, seen.value.tag))
   thing
@@ -110,7 +110,7 @@ export mutation put_back(_: Staff, edit db: State, edit tx: Tx, seen: Seen<Thing
   thing_history.save(edit db, tx, seen.value.tag, Thing { ..thing, status: :on_shelf }, :put_back)
 }
 
-fn check_on_shelf(thing: Thing) {
+pub fn check_on_shelf(thing: Thing) {
   if not thing.is_on_shelf() { fail calls.invalid("That thing is no longer on the shelf.") }
 }
 

@@ -16,6 +16,7 @@ pub view ThingButtons(thing: ThingSummary, standing: ThingStanding) {
         <a class="button" href="/shelf/{thing.tag}/edit"><Icon name={icons.pencil}/>"Edit"</a>
         <button on.click={@is_taking_off = true}>"Take off the shelf"</button>
       }
+      :matched | :returned | :uncollected => {}  // These are decided with the report.
       :given_back | :disposed_of | :mistake => {
         <button on.click={await Server.things.put_back(@decision.seen)}>"Put it back"</button>
       }
