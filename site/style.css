@@ -251,6 +251,8 @@ aside h2 { font-size: 1rem }
 /* The shelf */
 .thing { max-width: 46rem; margin-top: 1.5rem }
 .suggestions .chips { margin-top: 0.25rem }
+a.tag { font-weight: 600 }
+.matching [role=listbox] { max-height: 14rem; overflow-y: auto }
 
 /* Tables */
 .named, .tried { display: inline-flex; align-items: center; gap: 0.625rem }

@@ -1,5 +1,6 @@
 import tasks
-import server/scenarios { kill, start }
+import test_tabs { css }
+import server/scenarios { becomes_true, kill, start, wait }
 import ../share/stage { Stage, ThingStage }
 import ./desk
 import ./finds
@@ -8,7 +9,7 @@ import ./main { play }
 import ./people { invited }
 import ./resort { Resort }
 import ./shelf
-import ./suggestions { a_month_later, give_up }
+import ./suggestions { a_month_later, fill_shelf, give_up, shown }
 import ./sun_hat { at_noon, latest_line, lose_sun_hat, numbers_for, tags_for, try_both }
 import ./sweep_lists
 import ./sweeps
@@ -145,5 +146,62 @@ test "a report that's withdrawn, found or returned can't be matched" {
     resort.cleo.send(Server.decisions.close(resort.seen(3), :returned))
     expect resort.cleo.send(resort.matching(each(1, 2, 3), 1)) fails e
       and e.message == "Only a report that's missing or closed as not found can be matched."
+  })
+}
+
+test "a clerk matches a suggestion from either page, and the desk shows its tag" with test_tabs {
+  play(() => {
+    resort = at_noon()
+    _ = lose_sun_hat(resort)
+    tab = resort.cleo.open_tab(each("/items/1", "/shelf/1"))
+    tab.click("Match H1 to #1")
+    expect shown(tab).is_empty() and tab.texts(css("nav .waiting")) == ["1"]
+    tab.visit("/shelf/1")
+    expect tab.texts(css(".stage, .match")) == ["Matched", "Matched to report #1"]
+    expect tab.count(css("main button")) == 0
+
+    tab.visit("/desk")
+    expect tab.texts(css(".found .outcome")) == ["H1, from Pool deck, matched by Cleo now"]
+    tab.click("More for Straw sun hat")
+    tab.click("It's the wrong item")
+    tab.click("Keep searching")
+    expect tab.count(css("dialog")) == 0 and stages(resort, 1, 1) == (:searching, :on_shelf)
+  })
+}
+
+test "a clerk searches the shelf for a thing that isn't suggested, and matches that"
+    with test_tabs {
+  play(() => {
+    resort = at_noon(with_hat: false)
+    fill_shelf(resort)
+    resort.take_off(4, :mistake)
+    tab = resort.cleo.open_tab("/items/{lose_sun_hat(resort)}")
+    tab.click("Match a thing")
+    tab.type("Search the shelf", "hat")
+    wait(2s)
+    expect tab.texts(css("[role=option]"))
+      == ["H5 Hats · Lobby", "H1 Blue HAT · Lobby", "H3 Sun-hat · Spa"]
+    tab.click("H5 Hats · Lobby")
+    tab.click("Match H5 to #1")
+    expect tab.count(css("dialog")) == 0 and waiting(resort) == [(1, some(5))]
+    expect not tab.is_visible("Match a thing")
+  })
+}
+
+test "a match is made once if its reply is lost, and not at all from a screen that's behind"
+    with test_tabs {
+  play(() => {
+    resort = at_noon()
+    tab = resort.cleo.open_tab("/items/{lose_sun_hat(resort)}")
+    tab.set_network(:late_request(2s))
+    tab.click("Match H1 to #1")
+    resort.edit_thing(1, it => { it.name = "Bobble hat" })
+    wait(15s)
+    expect shown(tab) == ["H1 Bobble hat"] and waiting(resort).is_empty()
+
+    tab.set_network(:lost_reply(1))
+    tab.click("Match H1 to #1")
+    expect becomes_true(30s, () => tab.texts(css(".stage")) == ["Found"])
+    expect resort.thing_history(1).count(line => line == "Cleo matched it to #1") == 1
   })
 }

@@ -11,6 +11,7 @@ import ./decision_buttons { DecisionButtons }
 import ./find_dialog { FindDialog }
 import ./history_list { History }
 import ./labels { Ago, FindText, StageBadge, UrgentBadge }
+import ./matching { MatchDialog }
 import ./pictures { ItemPicture, PlacePicture }
 import ./shell { Shell }
 import ./suggestion_lists { SuggestedThings }
@@ -22,6 +23,7 @@ view ItemScreen(number: Int) at "/items/{number}" in Shell {
   live tried = @page.places.count(likely => likely.progress is :tried(_) | :found_here)
   live is_missing = @item.stage is :searching | :exhausted
   var is_reporting_find = false
+  var is_matching = false
 
   <title>"#{number} {@item.name}"</title>
   <header class="titled">
@@ -37,6 +39,11 @@ view ItemScreen(number: Int) at "/items/{number}" in Shell {
         </button>
       }
       if @me.is_clerk {
+        if @is_missing or @item.stage is :not_found {
+          <button on.click={@is_matching = true}>
+            <Icon name={icons.archive}/>"Match a thing"
+          </button>
+        }
         if @is_missing or @item.stage is :found {
           <a class="button" href="/items/{number}/edit"><Icon name={icons.pencil}/>"Edit"</a>
         }
@@ -46,6 +53,9 @@ view ItemScreen(number: Int) at "/items/{number}" in Shell {
   </header>
   if @is_reporting_find {
     <FindDialog item={@item} places={@page.all_places} on.close={@is_reporting_find = false}/>
+  }
+  if @is_matching {
+    <MatchDialog report={@page.standing} name={@item.name} on.close={@is_matching = false}/>
   }
   if not @item.description.is_blank() { <p class="description">{@item.description}</p> }
   if @page.find is some(find) {

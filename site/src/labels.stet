@@ -1,7 +1,8 @@
 // Small labels that several screens use.
+import locale
 import widgets/relative_time { RelativeTime }
 import ../../share/stage { Stage, ThingStage }
-import ../../src/summaries { FindSummary, ItemSummary, SweepSummary }
+import ../../src/summaries { FindSummary, ItemSummary, SweepSummary, ThingSummary }
 
 pub view StageBadge(stage: Stage) {
   <span class="badge stage {stage.tone}">{stage.label}</span>
@@ -21,9 +22,20 @@ pub view UrgentBadge(item: ItemSummary) {
 pub view Ago(at: Moment) { <RelativeTime at={at} is_past={true}/> }
 
 pub view FindText(find: FindSummary) {
-  "Found by {find.finder} in {find.place} "
+  if find.tag is some(tag) {
+    <a class="tag" href="/shelf/{tag}">"H{tag}"</a>
+    ", from {find.place}, matched by {find.finder} "
+  } else {
+    "Found by {find.finder} in {find.place} "
+  }
   <Ago at={find.at}/>
   if not find.spot.is_blank() { ": “{find.spot}”" }
+}
+
+pub view ThingLines(thing: ThingSummary) {
+  <p><a href="/shelf/{thing.tag}"><strong>"H{thing.tag} {thing.name}"</strong></a></p>
+  if not thing.description.is_blank() { <p class="description">{thing.description}</p> }
+  <small class="muted">"Found in {thing.place}, {locale.date_time(thing.found_at)}"</small>
 }
 
 // After this long, a searcher may have forgotten that they hold the place.

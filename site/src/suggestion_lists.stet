@@ -9,7 +9,8 @@ import ../../src/rulings
 import ../../src/shelf { SuggestedReport }
 import ../../src/suggestions { Signs }
 import ../../src/things { ThingStanding }
-import ./labels { StageBadge }
+import ./labels { StageBadge, ThingLines }
+import ./matching { MatchButton }
 import ./pictures { ItemPicture }
 
 pub view SuggestedThings(report: Standing, suggestions: [SuggestedThing]) {
@@ -20,13 +21,7 @@ pub view SuggestedThings(report: Standing, suggestions: [SuggestedThing]) {
   >
     for it in suggestions key it.thing.tag {
       <Card kind={it.thing.kind} signs={it.signs} report={report} thing={it.standing}>
-        <p>
-          <a href="/shelf/{it.thing.tag}"><strong>"H{it.thing.tag} {it.thing.name}"</strong></a>
-        </p>
-        if not it.thing.description.is_blank() { <p class="description">{it.thing.description}</p> }
-        <small class="muted">
-          "Found in {it.thing.place}, {locale.date_time(it.thing.found_at)}"
-        </small>
+        <ThingLines thing={it.thing}/>
       </Card>
     }
   </Suggestions>
@@ -88,6 +83,7 @@ view Card(kind: ItemKind, signs: Signs, report: Standing, thing: ThingStanding, 
       >
         "Rule out"
       </RuleOutButton>
+      <MatchButton report={report} thing={thing}/>
     </div>
   </li>
 }

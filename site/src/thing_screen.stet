@@ -31,9 +31,23 @@ view ThingScreen(tag: Int) at "/shelf/{tag}" in Shell {
     if @me.is_clerk { <ThingButtons thing={@thing} standing={@page.standing}/> }
   </header>
   if not @thing.description.is_blank() { <p class="description">{@thing.description}</p> }
+  if @thing.number is some(number) {
+    <p class="alert success match">
+      <span>"Matched to " <a href="/items/{number}">"report #{number}"</a></span>
+    </p>
+  }
   <div class="stack thing">
     if not @page.suggestions.is_empty() {
       <SuggestedReports thing={@page.standing} suggestions={@page.suggestions}/>
+    }
+    if @me.is_clerk and @thing.stage is :on_shelf {
+      <p class="muted">
+        "To match it to a report that isn't suggested, "
+        <a href="/items?filter=stage:searching,stage:exhausted,stage:not_found">
+          "open that report"
+        </a>
+        "."
+      </p>
     }
     <History stories={@page.history}/>
   </div>
