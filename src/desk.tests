@@ -72,6 +72,7 @@ test "a clerk turns down one find and returns the next" {
     tab.click("More for Hat")
     tab.click("It's the wrong item")
     tab.click("Keep searching")
+    tab.click("Cancel")  // the offer to log it
     expect figures(tab) == ["1", "0", "0"]
 
     resort.bo.send(Server.finds.report(hat, resort.pool, ""))

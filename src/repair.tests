@@ -23,7 +23,7 @@ test "a name that was reserved before look-alikes counted is reserved again, jus
 test "so is one that has only been used to log a thing" {
   var db = State()
   db.thing_events.insert((1, 0), ThingEvent {
-    what: :logged("pool"),
+    what: :logged("pool", none),
     user_id: "vera",
     at: Moment.epoch(),
     signature: Signature { person: "Вера" },

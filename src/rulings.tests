@@ -1,9 +1,12 @@
-import test_tabs
-import server/scenarios
+import test_tabs { BrowserTab, css }
 import server/scenarios { becomes_true, wait }
+import ./finds
 import ./main { play }
+import ./shelf
+import ./things { NewThing }
 import ./suggestions { shown }
 import ./sun_hat { at_noon, latest_line, lose_sun_hat, numbers_for, reword, tags_for }
+import ./items
 
 with scenarios
 
@@ -117,5 +120,64 @@ test "a suggestion that appears as the clerk watches stops their next press of R
     wait(5s)
     tab.click("Rule out all")
     expect tags_for(resort, 1).is_empty()
+  })
+}
+
+fn turn_down(tab: BrowserTab) {
+  tab.click("More for Straw sun hat")
+  tab.click("It's the wrong item")
+  tab.click("Keep searching")
+}
+
+test "a find that's turned down can be logged, already ruled out for that report alone"
+    with test_tabs {
+  play(() => {
+    resort = at_noon()
+    (hat, other) = (lose_sun_hat(resort), lose_sun_hat(resort, "Red hat"))
+    resort.bo.send(Server.finds.report(hat, resort.spa, ""))
+    found_at = resort.cleo.send(Server.items.one(hat)).find?.at
+    wait(1h)
+    tab = resort.cleo.open_tab(each("/desk", "/items/1"))
+    turn_down(tab)
+    expect tab.is_visible("Put it on the shelf?")
+    tab.type("Thing", "Hat")
+    tab.click("Log it")
+    expect tab.is_visible("Tag it H2, and put it on the shelf.") and tab.count(css("dialog")) == 0
+
+    thing = resort.ann.send(Server.shelf.one(2)).thing
+    expect thing.place == "Spa" and thing.kind is :clothing and thing.found_at == found_at
+    expect tags_for(resort, hat) == [1] and tags_for(resort, other) == [2, 1]
+    expect resort.thing_history(2) == ["Cleo logged it as found in Spa, and ruled it out for #1"]
+    expect latest_line(resort, hat) == "Cleo ruled out H2"
+  })
+}
+
+test "if the report changes while the offer is open, the clerk has to press again" with test_tabs {
+  play(() => {
+    resort = at_noon(with_hat: false)
+    hat = lose_sun_hat(resort)
+    resort.bo.send(Server.finds.report(hat, resort.spa, ""))
+    tab = resort.cleo.open_tab("/desk")
+    turn_down(tab)
+    tab.type("Thing", "Hat")
+    reword(resort, hat, is_correction: false)
+    wait(15s)
+    tab.click("Log it")
+    expect resort.ann.send(Server.shelf.one(1)) fails e and e.kind is :not_found
+    wait(5s)
+    tab.click("Log it")
+    expect tab.count(css("dialog")) == 0 and latest_line(resort, hat) == "Cleo ruled out H1"
+  })
+}
+
+test "an attendant can't log a thing as ruled out, and nor can a screen that's behind" {
+  play(() => {
+    resort = at_noon(with_hat: false)
+    hat = lose_sun_hat(resort)
+    logging =
+      Server.things.log_wrong_find(resort.seen(hat), NewThing { name: "Hat", place_id: resort.spa })
+    expect resort.ann.send(logging) fails e and e.kind is :forbidden
+    reword(resort, hat, is_correction: false)
+    expect resort.cleo.send(logging) fails e and e.code == "changed_elsewhere"
   })
 }

@@ -111,13 +111,21 @@ pub fn sweep(db: State, id: Str, saved: Sweep) -> SweepSummary {
   }
 }
 
-pub data FindSummary { place: Text, spot: Text, finder: Text, at: Moment, tag: Int? }
+pub data FindSummary {
+  place_id: Text,
+  place: Text,
+  spot: Text,
+  finder: Text,
+  at: Moment,
+  tag: Int?,
+}
 
 pub fn find(db: State, saved: Find) -> FindSummary {
   claim if saved.signature is some(it) { result.finder == it.person and result.place == it.place }
 
   signed = signatures.on_find(db, saved)
   FindSummary {
+    place_id: saved.place_id,
     place: signed.place,
     spot: saved.spot,
     finder: signed.person,

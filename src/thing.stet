@@ -50,7 +50,7 @@ pub data Amendment {
 // What was done to a thing. Attendants read this and nobody can alter it, so it mustn't hold the
 // thing's wording, which may name a guest.
 pub type Deed =
-  | logged(place_id: Text)
+  | logged(place_id: Text, ruled_out_for: Int?)
   | edited(Amendment)
   | taken_off(Removal)
   | put_back
@@ -58,14 +58,14 @@ pub type Deed =
   | with_report(number: Int, step: MatchStep)
 
 pub fn Deed.place_id(self) -> Text? {
-  if self is :logged(place_id) { place_id } else { none }
+  if self is :logged(place_id, _) { place_id } else { none }
 }
 
 // The numbers of the reports that this ruled the thing out for.
 pub fn Deed.ruled_out_numbers(self) -> List<Int> {
   match self {
     :ruled_out(numbers) => numbers
-    :with_report(number, :wrong_item) => [number]
+    :logged(_, some(number)) | :with_report(number, :wrong_item) => [number]
     else => []
   }
 }

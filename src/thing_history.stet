@@ -40,7 +40,8 @@ fn story(event: ThingEvent, note: Str) -> Story {
 
   Signature { person, place } = event.signature
   deed: Text = match event.what {
-    :logged(_) => "logged it as found in {place}"
+    :logged(_, none) => "logged it as found in {place}"
+    :logged(_, some(number)) => "logged it as found in {place}, and ruled it out for #{number}"
     :edited(amendment) => amendment_deeds(amendment)
     :taken_off(:given_back) => "gave it back to its owner"
     :taken_off(:disposed_of) => "disposed of it"

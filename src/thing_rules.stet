@@ -45,7 +45,9 @@ pub fn history_is_true(before: State, after: State, now: Moment) -> Bool {
 
 fn describes(before: State, event: ThingEvent, tag: Int, thing: Thing) -> Bool {
   was = before.things.get(tag)
-    else return thing.is_on_shelf() and event.what == :logged(thing.details.place_id)
+    else return thing.is_on_shelf()
+      and event.what is :logged(_, _)
+      and event.what.place_id() == thing.details.place_id
 
   if thing.details != was.details and event.what is not :edited(_) { return false }
   match (event.what, was.status) {

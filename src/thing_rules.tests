@@ -11,7 +11,7 @@ pub fn hat(place_id: Str = "pool", found_at: Moment = now - 1h) -> Thing {
 // The usual sample, with H1 on the shelf.
 pub fn with_hat() -> State {
   var sample = sample_state()
-  save(edit sample, "ann", 1, hat(), :logged("pool"))
+  save(edit sample, "ann", 1, hat(), :logged("pool", none))
   sample
 }
 
@@ -32,16 +32,20 @@ fn broken_by_saving(user_id: Str, tag: Int, thing: Thing, what: Deed) -> Text? {
 
 test "only a clerk changes a thing, and none is deleted" {
   rule = "only a clerk changes a thing, and none is deleted"
-  expect broken_by_saving("bo", 2, hat("spa"), :logged("spa")) is none
-  expect broken_by_saving("ann", 1, hat("spa"), :logged("spa")) == rule
+  expect broken_by_saving("bo", 2, hat("spa"), :logged("spa", none)) is none
+  expect broken_by_saving("ann", 1, hat("spa"), :logged("spa", none)) == rule
   expect broken_rule("cleo", from: with_hat(), db => db.things.remove(1)) == rule
 }
 
 test "nothing was found in the future, or outside the resort" {
-  expect broken_by_saving("bo", 2, hat(found_at: now), :logged("pool")) is none
-  expect broken_by_saving("bo", 2, hat(found_at: now + 1ms), :logged("pool"))
+  expect broken_by_saving("bo", 2, hat(found_at: now), :logged("pool", none)) is none
+  expect broken_by_saving("bo", 2, hat(found_at: now + 1ms), :logged("pool", none))
     == "nothing was found in the future"
-  event = ThingEvent { ..deed_by("bo", :logged("attic")), signature: Signature { person: "bo" } }
+  event = ThingEvent {
+    ..deed_by("bo", :logged("attic", none)),
+    signature: Signature { person: "bo" },
+  }
+
   expect broken_rule("bo", db => {
     db.things.put(1, hat("attic"))
     db.thing_events.put((1, 0), event)
@@ -52,20 +56,20 @@ test "each change to a thing is added to its history" {
   rule = "each change to a thing is added to its history"
   expect broken_rule("cleo", from: with_hat(), db => db.things.put(each(1, 2), hat("spa"))) == rule
   expect broken_rule("cleo", from: with_hat(), db => db.thing_events.remove((1, 0))) == rule
-  rewritten = deed_by("cleo", :logged("pool"))
+  rewritten = deed_by("cleo", :logged("pool", none))
   expect broken_rule("cleo", from: with_hat(), db => db.thing_events.put((1, 0), rewritten)) == rule
-  expect broken_rule("cleo", db => save(edit db, "bo", 1, hat(), :logged("pool"))) == rule
+  expect broken_rule("cleo", db => save(edit db, "bo", 1, hat(), :logged("pool", none))) == rule
 }
 
 test "a thing's event is in its place, at the real time, under the real names" {
   (untrue, unsigned) =
     ("a thing's history says what was really done", "what's done is signed with the real names")
-  logged = deed_by("bo", :logged("pool"))
+  logged = deed_by("bo", :logged("pool", none))
   cases: List<(Int, ThingEvent, Text?)> = [
     (0, logged, none),
     (1, logged, untrue),
     (0, ThingEvent { ..logged, at: now - 1h }, untrue),
-    (0, deed_by("bo", :logged("spa")), untrue),
+    (0, deed_by("bo", :logged("spa", none)), untrue),
     (0, ThingEvent { ..logged, signature: Signature { person: "ann", place: "pool" } }, unsigned),
     (0, ThingEvent { ..logged, signature: Signature { person: "bo", place: "spa" } }, unsigned),
   ]
@@ -80,8 +84,11 @@ test "a thing's event is in its place, at the real time, under the real names" {
 test "whoever logs a thing keeps the name that they did it under" {
   var unsigned = sample_state()
   unsigned.signers.remove("bo")
-  expect broken_rule("bo", from: unsigned, db => save(edit db, "bo", 1, hat(), :logged("pool")))
-    == "a name that has signed something stays its signer's"
+  expect broken_rule(
+    "bo",
+    from: unsigned,
+    db => save(edit db, "bo", 1, hat(), :logged("pool", none)),
+  ) == "a name that has signed something stays its signer's"
 }
 
 test "a thing's event can't tell of something else, and only a thing on the shelf is edited" {
@@ -110,7 +117,7 @@ test "a thing's event can't tell of something else, and only a thing on the shel
     (:on_shelf, Thing { ..cap, status: given }, :taken_off(:given_back), false),
     (given, hat(), :put_back, true),
     (:on_shelf, hat(), :put_back, false),
-    (:on_shelf, hat(), :logged("pool"), false),
+    (:on_shelf, hat(), :logged("pool", none), false),
   ]
 
   (status, thing, what, is_true) = cases[each(0..cases.size)]

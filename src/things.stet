@@ -3,12 +3,14 @@ import calls { Edit, Seen }
 import server/backend { Staff, Tx }
 import ../share/kinds { ItemKind }
 import ./access
+import ./decisions { Standing }
+import ./history
 import ./place { Note }
 import ./revision { TimeMove }
 import ./rulings
 import ./state { State }
 import ./suggestions
-import ./thing { Amendment, Details, PlaceMove, Removal, Thing, ThingName }
+import ./thing { Amendment, Details, PlaceMove, Removal, Ruling, Thing, ThingName }
 import ./thing_history
 
 // `found_at` is none for something that has just been found, since a phone's clock may be wrong.
@@ -22,12 +24,31 @@ pub data NewThing {
 
 // Returns the thing's tag.
 export mutation log(edit db: State, edit tx: Tx, new: NewThing) -> Int {
+  add(edit db, tx, new, none)
+}
+
+// For a find that a clerk has turned down. It's ruled out for that report from the start.
+export mutation log_wrong_find(
+  _: Staff,
+  edit db: State,
+  edit tx: Tx,
+  seen: Seen<Standing>,
+  new: NewThing,
+) -> Int {
+  number = decisions.as_seen(db, seen).number
+  tag = add(edit db, tx, new, number)
+  db.rulings.put((number, tag), Ruling {})
+  history.record(edit db, tx, number, :ruled_out([tag]))
+  tag
+}
+
+fn add(edit db: State, tx: Tx, new: NewThing, ruled_out_for: Int?) -> Int {
   NewThing { name, kind, description, place_id, found_at } = new
   details = Details { name, kind, description, place_id, found_at: found_at else tx.now }
   check_details(db, details, tx.now)
   tag = db.things.size() + 1
   if db.things.has(tag) { panic("things are never deleted") }
-  thing_history.save(edit db, tx, tag, Thing { details }, :logged(place_id))
+  thing_history.save(edit db, tx, tag, Thing { details }, :logged(place_id, ruled_out_for))
   tag
 }
 

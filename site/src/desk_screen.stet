@@ -114,7 +114,7 @@ view DeskCard(waiting: DeskItem) {
           "Add places"
         </a>
       }
-      <DecisionButtons standing={waiting.standing} name={@item.name}/>
+      <DecisionButtons standing={waiting.standing} item={@item} find={waiting.find}/>
     </div>
   </li>
 }

@@ -47,7 +47,7 @@ view ItemScreen(number: Int) at "/items/{number}" in Shell {
         if @is_missing or @item.stage is :found {
           <a class="button" href="/items/{number}/edit"><Icon name={icons.pencil}/>"Edit"</a>
         }
-        <DecisionButtons standing={@page.standing} name={@item.name}/>
+        <DecisionButtons standing={@page.standing} item={@item} find={@page.find}/>
       }
     </div>
   </header>

@@ -7,6 +7,7 @@ import ../../src/desk
 import ../../src/sweep_lists
 import ./desk_link { DeskLink }
 import ./layout { Layout }
+import ./log_dialog { LogOffer }
 
 pub view Shell(children: view()) in Layout {
   live me = await Server.account.me()
@@ -58,6 +59,7 @@ pub view Shell(children: view()) in Layout {
     </header>
     <main class="flow">children()</main>
   </div>
+  if @me.is_clerk { <LogOffer/> }
 }
 
 fn current_if(section: Str) -> Literal? {
