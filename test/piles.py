@@ -64,6 +64,44 @@ def swapped_places(client, place):
     return 1
 
 
+def suggested_things(client, place):
+    open_reports(client, 500, [place])
+    for _ in range(3000):
+        client.hand_in(place, description=LONGEST_NOTE)
+    page = client.timed("items/one", number=2)
+    things = [it["standing"] for it in page["suggestions"]]
+    client.timed("rulings/rule_out", seen_reports=[page["standing"]], seen_things=things)
+    assert len(client.timed("desk/current")["suggested"]) == 499
+    assert client.timed("shelf/page", query={"search": "hat"})["total"] == 3000
+
+    was = client.call("reports/entry", number=2)
+    now = was | {"report": was["report"] | {"name": "Straw hat"}}
+    client.timed("reports/update", number=2, change={"was": was, "now": now}, is_correction=False)
+    assert len(client.call("items/one", number=2)["suggestions"]) == 3000
+    return 500
+
+
+def ruled_out_pairs(client, place):
+    reports = [client.standing(number) for number in open_reports(client, 500, [place])]
+    for _ in range(30):
+        things = [{"tag": client.hand_in(place), "events": 1} for _ in range(10)]
+        client.call("rulings/rule_out", seen_reports=reports, seen_things=things)
+        reports = [it | {"events": it["events"] + 1} for it in reports]
+    assert client.timed("desk/alerts") == []
+    return 500
+
+
+def wrong_matches(client, place):
+    number, tag = open_reports(client, 1, [place])[0], client.hand_in(place)
+    for _ in range(150):
+        client.call("matches/make", seen_report=client.standing(number), seen_thing=client.thing_standing(tag))
+        client.call("decisions/reject_find", seen=client.standing(number))
+        client.call("things/take_off", seen=client.thing_standing(tag), removal="mistake", note=LONGEST_NOTE)
+        client.call("things/put_back", seen=client.thing_standing(tag))
+    assert len(client.timed("shelf/one", tag=tag)["history"]) == 601
+    return 1
+
+
 def check_screens(client, place, searches):
     """`place` is the only one that still has open searches, and is each item's last hope."""
     assert [it["searches"] for it in client.timed("board/current")["ranked"]] == [searches]
@@ -78,7 +116,10 @@ def check_screens(client, place, searches):
     assert client.timed("register/page", query={})["total"] == searches
 
 
-for pile_up in [long_lists, unfinished_sweeps, finished_sweeps, second_looks, undone_finds, swapped_places]:
+SEARCH_PILES = [long_lists, unfinished_sweeps, finished_sweeps, second_looks, undone_finds, swapped_places]
+SHELF_PILES = [suggested_things, ruled_out_pairs, wrong_matches]
+
+for pile_up in SEARCH_PILES + SHELF_PILES:
     print(f"With {pile_up.__name__}:")
     with new_server() as boss:
         pool = boss.call("places/add", details={"name": "Pool deck"})

@@ -3,7 +3,7 @@
 from support.built_server import new_server
 
 PLACES, CLOSED_ITEMS, OPEN_ITEMS, ITEMS_A_DAY = 30, 5000, 500, 20
-LEFT_SWEEPS = 150
+LEFT_SWEEPS, THINGS = 150, 1000
 
 
 def fill(client, places):
@@ -34,7 +34,25 @@ def check(client, places):
     assert page["total"] == CLOSED_ITEMS + OPEN_ITEMS
 
 
+def check_shelf(client, places):
+    """Every report is recent enough to be compared with every thing, and only the last is suggested."""
+    for n in range(THINGS):
+        client.hand_in(places[n % PLACES], f"Blue woolen sock {n}", "clothing")
+    assert len(client.timed("desk/alerts")) == OPEN_ITEMS
+    hat = client.hand_in(places[0])
+    assert len(client.timed("desk/alerts")) == CLOSED_ITEMS + OPEN_ITEMS
+    assert len(client.timed("desk/current")["suggested"]) == CLOSED_ITEMS + OPEN_ITEMS
+    assert client.timed("shelf/page", query={"search": "sock", "sort": "name"})["total"] == THINGS
+    page = client.timed("shelf/one", tag=hat)
+    reports = [it["standing"] for it in page["suggestions"]]
+    client.timed("rulings/rule_out", seen_reports=reports, seen_things=[page["standing"]])
+    assert len(client.timed("desk/alerts")) == OPEN_ITEMS
+    standing = client.timed("shelf/one", tag=hat)["standing"]
+    client.timed("things/take_off", seen=standing, removal="disposed_of", note="")
+
+
 with new_server() as boss:
     place_ids = boss.add_places(PLACES)
     fill(boss, place_ids)
     check(boss, place_ids)
+    check_shelf(boss, place_ids)

@@ -55,3 +55,10 @@ with tempfile.TemporaryDirectory() as folder:
         ann.call("sweeps/finish", id=ann.call("sweep_lists/mine"), note="")
         boss.call("decisions/reopen", seen=boss.standing(2))
         assert [it["number"] for it in boss.call("desk/alerts")] == [5, 1, 2]
+
+        # The shelf starts empty, and its things are suggested for the old reports.
+        assert ann.call("shelf/page", query={})["total"] == 0
+        report = boss.call("reports/entry", number=5)["report"]
+        tag = ann.hand_in(report["place_ids"][0], report["name"], report["kind"])
+        assert [it["thing"]["tag"] for it in boss.call("items/one", number=5)["suggestions"]] == [tag]
+        boss.call("matches/make", seen_report=boss.standing(5), seen_thing=boss.thing_standing(tag))

@@ -47,11 +47,18 @@ class Client:
         report = {"name": "Sun hat", "last_seen": "2020-01-01T00:00:00Z", "place_ids": place_ids}
         return self.call("reports/add", entry={"report": report, "owner": {"name": "A guest"}})
 
+    def hand_in(self, place_id, name="Hat", kind="other", description=""):
+        new = {"name": name, "kind": kind, "description": description, "place_id": place_id}
+        return self.call("things/log", new=new)
+
     def start(self, place_id):
         return self.call("sweeps/start", place_id=place_id)
 
     def standing(self, number):
         return self.call("items/one", number=number)["standing"]
+
+    def thing_standing(self, tag):
+        return self.call("shelf/one", tag=tag)["standing"]
 
 
 @contextlib.contextmanager
