@@ -16,7 +16,7 @@ import ./sweep_lists
 import ./sweeps
 
 // `tried` has the time that each place's sweep began. `stage` is never :exhausted.
-data Thing {
+data Lost {
   likely: List<Text>,
   stage: Stage = :searching,
   tried: Map<Text, Moment> = Map(),
@@ -24,9 +24,9 @@ data Thing {
 }
 
 // A find that can still be undone. `was_looking` is false if an undo can't put it back on the list.
-data OwnFind { thing: Int, at: Moment, was_looking: Bool }
+data OwnFind { item: Int, at: Moment, was_looking: Bool }
 
-// `looking` holds indexes of things.
+// `looking` holds indexes of items.
 data Searcher {
   sweep_id: Text,
   place: Text,
@@ -40,24 +40,24 @@ data World {
   resort: Resort,
   crew: List<TestClient>,
   places: List<Text>,
-  things: List<Thing> = [],
+  items: List<Lost> = [],
   searchers: Map<Int, Searcher> = Map(),
 }
 
-fn Thing.has_tried(self, place: Str) -> Bool { @tried.get(place) is some(began) and began >= @seen }
+fn Lost.has_tried(self, place: Str) -> Bool { @tried.get(place) is some(began) and began >= @seen }
 
-fn Thing.needs(self, place: Str) -> Bool {
+fn Lost.needs(self, place: Str) -> Bool {
   @stage is :searching and @likely.has(place) and not @has_tried(place)
 }
 
-fn Thing.is_exhausted(self) -> Bool {
+fn Lost.is_exhausted(self) -> Bool {
   @stage is :searching and not @likely.any(place => @needs(place))
 }
 
 fn World.needy(self, place: Str) -> List<Int> {
   var needy = List<Int>()
-  for i, thing in @things {
-    if thing.needs(place) { needy.push(i) }
+  for i, item in @items {
+    if item.needs(place) { needy.push(i) }
   }
 
   needy
@@ -75,13 +75,13 @@ fn attempt(client: TestClient, call: ExportCall<()>, is_allowed: Bool) -> Bool {
 fn World.stop_looking_for(edit self, i: Int) {
   for _, edit searcher in @searchers {
     searcher.looking.retain(it => it != i)
-    searcher.found.retain(it => it.thing != i)
+    searcher.found.retain(it => it.item != i)
   }
 }
 
 fn World.lose(edit self, likely: List<Text>) {
   _ = @resort.lose("Thing", likely)
-  @things.push(Thing { likely, seen: Clock.now() - 1h })
+  @items.push(Lost { likely, seen: Clock.now() - 1h })
 }
 
 fn World.claim_place(edit self, who: Int, place: Str) {
@@ -103,52 +103,48 @@ fn World.end_sweep(edit self, who: Int, is_finished: Bool) {
   }
 
   @crew[who].send(Server.sweeps.finish(searcher.sweep_id, ""))
-  for i in searcher.looking { @things[i].tried[searcher.place] = searcher.began }
+  for i in searcher.looking { @items[i].tried[searcher.place] = searcher.began }
 }
 
 fn World.find(edit self, who: Int, i: Int) {
   place = copy (@searchers.get(who)?.place else @places[0])
-  if not attempt(
-    @crew[who],
-    Server.finds.report(i + 1, place, ""),
-    @things[i].stage is :searching,
-  ) {
+  if not attempt(@crew[who], Server.finds.report(i + 1, place, ""), @items[i].stage is :searching) {
     return
   }
 
   was_looking = @searchers.get(who) is some(own) and own.looking.has(i)
   @stop_looking_for(i)
-  @things[i].stage = :found
+  @items[i].stage = :found
   if edit @searchers.get(who) is some(finder) {
-    finder.found.push(OwnFind { thing: i, at: Clock.now(), was_looking })
+    finder.found.push(OwnFind { item: i, at: Clock.now(), was_looking })
   }
 }
 
 fn World.undo_last_find(edit self, who: Int, pause: Duration) {
   edit searcher = @searchers.get(who) else return
-  OwnFind { thing: i, at, was_looking } = searcher.found.pop() else return
+  OwnFind { item: i, at, was_looking } = searcher.found.pop() else return
   wait(pause)
-  if not attempt(@crew[who], Server.finds.undo(i + 1), @things[i].stage is :found) { return }
+  if not attempt(@crew[who], Server.finds.undo(i + 1), @items[i].stage is :found) { return }
   if was_looking and Clock.now() - at <= 2m { searcher.looking.push(i) }
-  @things[i].stage = :searching
+  @items[i].stage = :searching
 }
 
 fn World.reject_find(edit self, i: Int) {
-  if not attempt(@resort.cleo, Server.decisions.reject_find(@seen(i)), @things[i].stage is :found) {
+  if not attempt(@resort.cleo, Server.decisions.reject_find(@seen(i)), @items[i].stage is :found) {
     return
   }
 
   @stop_looking_for(i)
-  @things[i].stage = :searching
+  @items[i].stage = :searching
 }
 
 // A report that's closed as not found or withdrawn is reopened, and any other is closed if it can
 // be.
 fn World.close_or_reopen(edit self, i: Int, gives_up: Bool) {
-  (cleo, seen, thing) = (copy @resort.cleo, @seen(i), copy @things[i])
-  if thing.stage is :withdrawn | :not_found {
+  (cleo, seen, item) = (copy @resort.cleo, @seen(i), copy @items[i])
+  if item.stage is :withdrawn | :not_found {
     cleo.send(Server.decisions.reopen(seen))
-    @things[i].stage = :searching
+    @items[i].stage = :searching
     return
   }
 
@@ -156,22 +152,22 @@ fn World.close_or_reopen(edit self, i: Int, gives_up: Bool) {
   if not attempt(
     cleo,
     closing,
-    if gives_up { thing.is_exhausted() } else { thing.stage is :searching },
+    if gives_up { item.is_exhausted() } else { item.stage is :searching },
   ) {
     return
   }
 
   @stop_looking_for(i)
-  @things[i].stage = if gives_up { :not_found } else { :withdrawn }
+  @items[i].stage = if gives_up { :not_found } else { :withdrawn }
 }
 
 fn World.look_again(edit self, i: Int, place: Str) {
-  is_allowed = @things[i].stage is :searching and @things[i].likely.has(place)
+  is_allowed = @items[i].stage is :searching and @items[i].likely.has(place)
   if not attempt(@resort.cleo, Server.decisions.look_again(@seen(i), Text(place)), is_allowed) {
     return
   }
 
-  _ = @things[i].tried.swap_remove(place)
+  _ = @items[i].tried.swap_remove(place)
   for _, edit searcher in @searchers {
     if searcher.place == place { searcher.looking.retain(it => it != i) }
   }
@@ -186,7 +182,7 @@ fn World.edit_report(
   was_just_seen: Bool,
   rewording: Rewording,
 ) {
-  if @things[i].stage is :withdrawn | :not_found { return }
+  if @items[i].stage is :withdrawn | :not_found { return }
   was = @resort.cleo.send(Server.reports.entry(i + 1))
   var edited = copy was
   edited.report.place_ids = likely
@@ -199,23 +195,23 @@ fn World.edit_report(
     Server.reports.update(i + 1, Edit.of(was, edited), rewording is not :changed)
   )
   expect @resort.ann.send(Server.items.one(i + 1)).history[0].text
-    == @line_for_edit(@things[i], likely, was_just_seen, rewording)
+    == @line_for_edit(@items[i], likely, was_just_seen, rewording)
 
-  @things[i].likely = likely
-  @things[i].seen = edited.report.last_seen
+  @items[i].likely = likely
+  @items[i].seen = edited.report.last_seen
   if rewording is not :changed { return }
-  @things[i].tried.clear()
+  @items[i].tried.clear()
   for _, edit searcher in @searchers {
     searcher.looking.retain(it => it != i)
     for edit find in searcher.found {
-      if find.thing == i { find.was_looking = false }
+      if find.item == i { find.was_looking = false }
     }
   }
 }
 
 fn World.line_for_edit(
   self,
-  thing: Thing,
+  item: Lost,
   likely: [Text],
   was_just_seen: Bool,
   rewording: Rewording,
@@ -223,7 +219,7 @@ fn World.line_for_edit(
   var added = List<Text>(), dropped = List<Text>(), rest = List<Text>()
   for i, name in ["Pool deck", "Spa", "Beach"] {
     place = @places[i]
-    match (thing.likely.has(place), likely.has(place), thing.has_tried(place)) {
+    match (item.likely.has(place), likely.has(place), item.has_tried(place)) {
       (false, true, _) => added.push("added {name}")
       (true, false, true) => dropped.push("dropped {name}, which had been tried")
       (true, false, false) => dropped.push("dropped {name} untried")
@@ -261,7 +257,7 @@ fn World.check_screens(self) {
   }
 
   told = @resort.cleo.send(Server.desk.current()).exhausted.map(it => it.item.number - 1)
-  for i, thing in @things { expect told.has(i) == thing.is_exhausted() }
+  for i, item in @items { expect told.has(i) == item.is_exhausted() }
 }
 
 test "the board, the lists and the desk agree with a plain model" with scenarios {
@@ -281,8 +277,8 @@ test "the board, the lists and the desk agree with a plain model" with scenarios
       (who, place, coin) = (rng.below(3), copy world.places[rng.below(3)], rng.below(2) == 0)
       likely = world.places.filter(it => it == place or rng.below(2) == 0)
 
-      // Steps keep to the newest few things, so that each goes through a lot.
-      i = max(0, world.things.size - 1 - rng.below(3))
+      // Steps keep to the newest few items, so that each goes through a lot.
+      i = max(0, world.items.size - 1 - rng.below(3))
       match rng.below(20) {
         0 => world.lose(likely)
         1..=6 => world.claim_place(who, place)
