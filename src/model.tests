@@ -3,6 +3,7 @@
 import calls { Edit, ExportCall, Seen }
 import random
 import server/scenarios { TestClient, wait }
+import ../share/kinds { ItemKind }
 import ../share/stage { Stage }
 import ./board
 import ./decisions { Standing }
@@ -11,16 +12,41 @@ import ./finds
 import ./items
 import ./main { play }
 import ./reports
-import ./resort { open_resort, Resort }
+import ./resort { entry_for, open_resort, Resort }
+import ./shelf
 import ./sweep_lists
 import ./sweeps
+import ./thing { Removal }
+import ./things
 
 // `tried` has the time that each place's sweep began. `stage` is never :exhausted.
 data Lost {
+  looks: Looks,
   likely: List<Text>,
   stage: Stage = :searching,
   tried: Map<Text, Moment> = Map(),
   seen: Moment,
+  closed_at: Moment? = none,
+}
+
+// Each name has its words written out, so that the model doesn't split any text.
+data Looks { name: Text, words: List<Text>, kind: ItemKind }
+
+const all_looks: List<Looks> = [
+  Looks { name: "Sun hat", words: ["sun", "hat"], kind: :clothing },
+  Looks { name: "My HAT", words: ["hat"], kind: :other },
+  Looks { name: "My hats", words: ["hats"], kind: :clothing },
+  Looks { name: "Sun-cream", words: ["sun", "cream"], kind: :medicine },
+]
+
+// `matched_to` and `ruled_out` hold indexes of items.
+data Shelved {
+  looks: Looks,
+  place: Text,
+  found_at: Moment,
+  is_taken_off: Bool = false,
+  matched_to: Int? = none,
+  ruled_out: List<Int> = [],
 }
 
 // A find that can still be undone. `was_looking` is false if an undo can't put it back on the list.
@@ -41,6 +67,7 @@ data World {
   crew: List<TestClient>,
   places: List<Text>,
   items: List<Lost> = [],
+  shelf: List<Shelved> = [],
   searchers: Map<Int, Searcher> = Map(),
 }
 
@@ -80,8 +107,11 @@ fn World.stop_looking_for(edit self, i: Int) {
 }
 
 fn World.lose(edit self, likely: List<Text>) {
-  _ = @resort.lose("Thing", likely)
-  @items.push(Lost { likely, seen: Clock.now() - 1h })
+  looks = all_looks[@items.size % all_looks.size]
+  var entry = entry_for(looks.name, likely)
+  entry.report.kind = looks.kind
+  _ = @resort.cleo.send(Server.reports.add(entry))
+  @items.push(Lost { looks, likely, seen: Clock.now() - 1h })
 }
 
 fn World.claim_place(edit self, who: Int, place: Str) {
@@ -136,6 +166,12 @@ fn World.reject_find(edit self, i: Int) {
 
   @stop_looking_for(i)
   @items[i].stage = :searching
+  for edit thing in @shelf {
+    if thing.matched_to == i {
+      thing.matched_to = none
+      thing.ruled_out.push(i)
+    }
+  }
 }
 
 // A report that's closed as not found or withdrawn is reopened, and any other is closed if it can
@@ -152,13 +188,18 @@ fn World.close_or_reopen(edit self, i: Int, gives_up: Bool) {
   if not attempt(
     cleo,
     closing,
-    if gives_up { item.is_exhausted() } else { item.stage is :searching },
+    if gives_up {
+      item.is_exhausted() and @suggested_for(i).is_empty()
+    } else {
+      item.stage is :searching
+    },
   ) {
     return
   }
 
   @stop_looking_for(i)
   @items[i].stage = if gives_up { :not_found } else { :withdrawn }
+  @items[i].closed_at = Clock.now()
 }
 
 fn World.look_again(edit self, i: Int, place: Str) {
@@ -182,7 +223,7 @@ fn World.edit_report(
   was_just_seen: Bool,
   rewording: Rewording,
 ) {
-  if @items[i].stage is :withdrawn | :not_found { return }
+  if @items[i].stage is :withdrawn | :not_found | :returned { return }
   was = @resort.cleo.send(Server.reports.entry(i + 1))
   var edited = copy was
   edited.report.place_ids = likely
@@ -201,6 +242,7 @@ fn World.edit_report(
   @items[i].seen = edited.report.last_seen
   if rewording is not :changed { return }
   @items[i].tried.clear()
+  for edit thing in @shelf { thing.ruled_out.retain(it => it != i) }
   for _, edit searcher in @searchers {
     searcher.looking.retain(it => it != i)
     for edit find in searcher.found {
@@ -240,6 +282,110 @@ fn World.line_for_edit(
   if said.is_empty() { "Cleo edited the report" } else { "Cleo {said.join("; ")}" }
 }
 
+fn Shelved.is_on_shelf(self) -> Bool { not @is_taken_off and @matched_to is none }
+
+// How many signs there are that thing t is item i, or 0 if it isn't suggested.
+fn World.signs(self, i: Int, t: Int) -> Int {
+  (item, thing) = (@items[i], @shelf[t])
+  is_wanted = item.stage is :searching
+    or (item.stage is :not_found and item.closed_at is some(at) and thing.found_at - at <= 24h * 30)
+  if not is_wanted or not thing.is_on_shelf() or thing.ruled_out.has(i) { return 0 }
+  if item.seen - thing.found_at > 24h { return 0 }
+
+  var signs = 0
+  if item.looks.kind == thing.looks.kind { signs += 1 }
+  if thing.looks.words.any(word => item.looks.words.has(word)) { signs += 1 }
+  if item.likely.has(thing.place) { signs += 1 }
+  if signs < 2 { 0 } else { signs }
+}
+
+fn World.suggested_for(self, i: Int) -> List<Int> {
+  latest_first = List.filled_by(@shelf.size, t => t).sorted_by(t => @shelf[t].found_at).reversed()
+  latest_first.filter(t => @signs(i, t) == 3) + latest_first.filter(t => @signs(i, t) == 2)
+}
+
+fn World.reports_for(self, t: Int) -> List<Int> {
+  oldest_first = List.filled_by(@items.size, i => i)
+  oldest_first.filter(i => @signs(i, t) == 3) + oldest_first.filter(i => @signs(i, t) == 2)
+}
+
+fn World.hand_in(edit self, looks: Looks, place: Str, ago: Duration) {
+  found_at = Clock.now() - ago
+  _ = @resort.hand_in(looks.name, looks.kind, Text(place), found_at)
+  @shelf.push(Shelved { looks, place, found_at })
+}
+
+fn World.move_thing(edit self, t: Int, place: Str) {
+  was = @resort.cleo.send(Server.things.details(t + 1))
+  var edited = copy was
+  edited.place_id = place
+  status = @resort.cleo.post_call(Server.things.update(t + 1, Edit.of(was, edited))).status()
+  expect status == if @shelf[t].is_on_shelf() { 200 } else { 400 }
+  if status != 200 or place == @shelf[t].place { return }
+  @shelf[t].place = place
+  @shelf[t].ruled_out.clear()
+}
+
+fn World.take_off_or_put_back(edit self, t: Int, removal: Removal) {
+  seen = @resort.seen_thing(t + 1)
+  if @shelf[t].is_taken_off {
+    @resort.cleo.send(Server.things.put_back(seen))
+    @shelf[t].is_taken_off = false
+    return
+  }
+
+  is_allowed =
+    @shelf[t].is_on_shelf() and (removal is not :disposed_of or @reports_for(t).is_empty())
+  @shelf[t].is_taken_off =
+    attempt(@resort.cleo, Server.things.take_off(seen, removal, ""), is_allowed)
+}
+
+fn World.rule_out(edit self, i: Int, chosen: List<Int>) {
+  is_allowed = not chosen.is_empty() and chosen.all(t => @signs(i, t) > 0)
+  if attempt(@resort.cleo, @resort.ruling_out([i + 1], chosen.map(t => t + 1)), is_allowed) {
+    for t in chosen { @shelf[t].ruled_out.push(i) }
+  }
+}
+
+fn World.match_up(edit self, i: Int, t: Int) {
+  is_allowed = @shelf[t].is_on_shelf() and @items[i].stage is :searching | :not_found
+  if not attempt(@resort.cleo, @resort.matching(i + 1, t + 1), is_allowed) { return }
+  @stop_looking_for(i)
+  @items[i].stage = :found
+  @shelf[t].matched_to = i
+}
+
+fn World.return_or_reopen(edit self, i: Int) {
+  if @items[i].stage is :returned {
+    @resort.cleo.send(Server.decisions.reopen(@seen(i)))
+    @items[i].stage = :found
+  } else if attempt(
+    @resort.cleo,
+    Server.decisions.close(@seen(i), :returned),
+    @items[i].stage is :found,
+  ) {
+    @items[i].stage = :returned
+  }
+}
+
+fn World.check_shelf(self, i: Int, t: Int) {
+  shown = @resort.cleo.send(Server.items.one(i + 1)).suggestions
+  expect shown.map(it => it.thing.tag - 1) == @suggested_for(i)
+
+  page = @resort.cleo.send(Server.shelf.one(t + 1))
+  expect page.suggestions.map(it => it.item.number - 1) == @reports_for(t)
+  expect page.thing.number == @shelf[t].matched_to.map(it => it + 1)
+  expect (page.thing.stage is :on_shelf) == @shelf[t].is_on_shelf()
+  expect (page.thing.stage is :returned)
+    == (@shelf[t].matched_to is some(its) and @items[its].stage is :returned)
+
+  all = List.filled_by(@items.size, it => it)
+  suggested = all.filter(it => not @suggested_for(it).is_empty())
+  expect @resort.cleo.send(Server.desk.current()).suggested.map(it => it.number - 1) == suggested
+  expect @resort.cleo.send(Server.desk.alerts()).size
+    == all.count(it => suggested.has(it) or @items[it].is_exhausted() or @items[it].stage is :found)
+}
+
 fn World.check_screens(self) {
   ranked = @resort.ann.send(Server.board.current()).ranked
   counts = ranked.map(it => it.searches)
@@ -260,40 +406,86 @@ fn World.check_screens(self) {
   for i, item in @items { expect told.has(i) == item.is_exhausted() }
 }
 
+fn new_world() -> World {
+  resort = open_resort()
+  var world = World {
+    resort,
+    crew: [resort.ann, resort.bo, resort.cleo],
+    places: [resort.pool, resort.spa, resort.beach],
+  }
+
+  world.lose(copy world.places)
+  world
+}
+
+// Steps keep to the newest few items and things, so that each goes through a lot.
+fn recent(edit rng: random.Rng, count: Int) -> Int { max(0, count - 1 - rng.below(3)) }
+
+fn World.take_search_step(edit self, edit rng: random.Rng) {
+  (who, place, coin) = (rng.below(3), copy @places[rng.below(3)], rng.below(2) == 0)
+  likely = @places.filter(it => it == place or rng.below(2) == 0)
+  i = recent(edit rng, @items.size)
+  match rng.below(20) {
+    0 => @lose(likely)
+    1..=6 => @claim_place(who, place)
+    7..=9 => @end_sweep(who, is_finished: true)
+    10 => @end_sweep(who, is_finished: false)
+    11 => @find(who, i)
+    12 | 13 => @undo_last_find(who, pause: if coin { 1m } else { 3m })
+    14 => @reject_find(i)
+    15 | 16 => @close_or_reopen(i, gives_up: coin)
+    17 => @look_again(i, place)
+    else => @edit_report(i, likely, was_just_seen: coin, rewording: Rewording.all[rng.below(3)])
+  }
+}
+
+fn World.take_shelf_step(edit self, edit rng: random.Rng, i: Int, t: Int) {
+  place = copy @places[rng.below(3)]
+  match rng.below(12) {
+    0 => @hand_in(
+      all_looks[rng.below(all_looks.size)],
+      place,
+      [1s, 2h, 24h + 30m, 26h][rng.below(4)],
+    )
+    1 => @move_thing(t, place)
+    2 | 3 => @take_off_or_put_back(t, Removal.all[rng.below(3)])
+    4 => @rule_out(i, [t])
+    5 => @rule_out(i, @suggested_for(i))
+    6 => @match_up(i, t)
+    7 | 8 => @reject_find(i)
+    9 => @return_or_reopen(i)
+    else => @close_or_reopen(i, gives_up: true)
+  }
+}
+
 test "the board, the lists and the desk agree with a plain model" with scenarios {
   set_time_limit(3m)
   play(() => {
-    var rng = random.new(each(1, 2, 3, 4, 5, 6, 7, 8))
-    resort = open_resort()
-    var world = World {
-      resort,
-      crew: [resort.ann, resort.bo, resort.cleo],
-      places: [resort.pool, resort.spa, resort.beach],
-    }
-
-    world.lose(copy world.places)
+    var rng = random.new(each(1, 2, 3, 4, 5, 6, 7, 8)), world = new_world()
     for _ in 0..250 {
       wait(1s)
-      (who, place, coin) = (rng.below(3), copy world.places[rng.below(3)], rng.below(2) == 0)
-      likely = world.places.filter(it => it == place or rng.below(2) == 0)
+      world.take_search_step(edit rng)
+      world.check_screens()
+    }
+  })
+}
 
-      // Steps keep to the newest few items, so that each goes through a lot.
-      i = max(0, world.items.size - 1 - rng.below(3))
-      match rng.below(20) {
-        0 => world.lose(likely)
-        1..=6 => world.claim_place(who, place)
-        7..=9 => world.end_sweep(who, is_finished: true)
-        10 => world.end_sweep(who, is_finished: false)
-        11 => world.find(who, i)
-        12 | 13 => world.undo_last_find(who, pause: if coin { 1m } else { 3m })
-        14 => world.reject_find(i)
-        15 | 16 => world.close_or_reopen(i, gives_up: coin)
-        17 => world.look_again(i, place)
-        else =>
-          world.edit_report(i, likely, was_just_seen: coin, rewording: Rewording.all[rng.below(3)])
+test "so do the shelf and its suggestions, while the searches go on" with scenarios {
+  set_time_limit(3m)
+  play(() => {
+    var rng = random.new(each(1, 2, 3, 4, 5, 6)), world = new_world()
+    world.hand_in(all_looks[0], copy world.places[0], ago: 2h)
+    for _ in 0..300 {
+      wait(1s)
+      (i, t) = (recent(edit rng, world.items.size), recent(edit rng, world.shelf.size))
+      if rng.below(2) == 0 {
+        world.take_search_step(edit rng)
+      } else {
+        world.take_shelf_step(edit rng, i, t)
       }
 
       world.check_screens()
+      world.check_shelf(i, t)
     }
   })
 }
