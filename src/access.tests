@@ -2,7 +2,7 @@ import calls { Edit, Seen }
 import server/access_test { Customer }
 import server/scenarios { Reply, TestClient, anonymous, wait }
 import server/two_worlds
-import ../share/stage { Stage }
+import ../share/stage { Stage, ThingStage }
 import ./account { joined, signed_in }
 import ./decisions { Standing }
 import ./main { play }
@@ -13,7 +13,12 @@ import ./reports { Entry }
 import ./resort { entry_for, open_resort, Resort }
 import ./places
 import ./finds
+import ./sun_hat { reword }
 import ./sweeps
+import ./things { NewThing, ThingStanding }
+import ./shelf
+import ./matches
+import ./rulings
 
 // This fails if a user can see or change what's another's, or use what's only for staff. It finds
 // each export by itself.
@@ -88,7 +93,7 @@ test "nor does anything that's said of an item later in its life" with scenarios
       }),
     )
     take_items_through_every_stage(resort)
-    try_decisions([resort.ann, anonymous()])
+    try_decisions([resort.ann, resort.bo, anonymous()])
   })
 }
 
@@ -151,10 +156,65 @@ fn take_items_through_every_stage(resort: Resort) {
   }
 }
 
+test "nothing that an attendant reads or does tells them whose a thing is" with scenarios {
+  set_time_limit(5m)
+  two_worlds.run(play, worlds => {
+    resort = open_resort()
+    for _ in 1..=6 { _ = resort.hand_in() }
+    _ = worlds.secretly_either(
+      owner: resort.cleo,
+      outsiders: [resort.ann, anonymous()],
+      () => name_owners(resort, "Mrs Okafor, room 214"),
+      () => name_owners(resort, "Mr Lind"),
+    )
+    take_things_through_every_stage(resort)
+    try_decisions([resort.ann, anonymous()])
+  })
+}
+
+// Items 1 to 3 are this guest's hats, and so is H6, which has been given back.
+fn name_owners(resort: Resort, guest: Str) -> Reply {
+  for _ in 1..=3 {
+    entry = Entry { ..entry_for("Hat", [resort.pool]), owner: Owner { name: guest } }
+    _ = resort.cleo.send(Server.reports.add(entry))
+  }
+
+  resort.cleo.post_call(Server.things.take_off(resort.seen_thing(6), :given_back, guest))
+}
+
+// This leaves a thing at each stage, and each kind of line in some history.
+fn take_things_through_every_stage(resort: Resort) {
+  cleo = resort.cleo
+  resort.edit_thing(1, it => { it.description = "Straw" })
+  reword(resort, 3, is_correction: false)
+  cleo.send(resort.ruling_out([1, 2], [4, 5]))
+  cleo.send(resort.matching(1, 2))
+  cleo.send(Server.decisions.reject_find(resort.seen(1)))
+  for n in 1..=3 { cleo.send(resort.matching(n, n)) }
+  for n in 1..=2 { cleo.send(Server.decisions.close(resort.seen(n), :returned)) }
+  cleo.send(Server.decisions.reopen(resort.seen(1)))
+  cleo.send(Server.decisions.close(resort.seen(3), :uncollected))
+  resort.take_off(4, :disposed_of)
+  resort.take_off(5, :mistake)
+  wrong_find = NewThing { name: "Cap", place_id: resort.spa }
+  _ = cleo.send(Server.things.log_wrong_find(resort.seen(1), wrong_find))
+  resort.take_off(7, :mistake)
+  cleo.send(Server.things.put_back(resort.seen_thing(7)))
+  stages = List.filled_by(7, i => resort.ann.send(Server.shelf.one(i + 1)).thing.stage)
+  expect ThingStage.all.all(stage => stages.has(stage))
+}
+
 // two_worlds can't make up a Seen, so the scenes send these calls themselves.
 fn try_decisions(outsiders: [TestClient]) {
   seen = Seen.of(Standing { number: 1, stage: :searching, events: 1 })
+  thing = Seen.of(ThingStanding { tag: 1, events: 1 })
+  hat = NewThing { name: "Hat", place_id: "pool" }
   for outsider in outsiders {
+    _ = outsider.post_call(Server.things.log_wrong_find(seen, hat))
+    _ = outsider.post_call(Server.things.take_off(thing, :given_back, ""))
+    _ = outsider.post_call(Server.things.put_back(thing))
+    _ = outsider.post_call(Server.matches.make(seen, thing))
+    _ = outsider.post_call(Server.rulings.rule_out(Seen.of([seen.value]), Seen.of([thing.value])))
     _ = outsider.post_call(Server.decisions.close(seen, :withdrawn))
     _ = outsider.post_call(Server.decisions.reopen(seen))
     _ = outsider.post_call(Server.decisions.reject_find(seen))
@@ -178,6 +238,8 @@ fn set_up_users(name: Str) -> Customer {
   pool = clerk.send(Server.places.add(PlaceDetails { name: "{name} pool" }))
   hat = clerk.send(Server.reports.add(entry_for("{name} hat", [pool])))
   _ = clerk.send(Server.reports.entry(hat))
+  tag = user.send(Server.things.log(NewThing { name: "{name} key", place_id: pool }))
+  _ = clerk.send(Server.things.details(tag))
   Customer {
     people: [user],
     staff: [copy admin, copy clerk],  // They may see every user's data.
@@ -185,6 +247,7 @@ fn set_up_users(name: Str) -> Customer {
       "/_calls/decisions/* /_calls/desk/current",
       "/_calls/people/* /_calls/reports/* /_calls/sweeps/take_back",
       "/_calls/places/*",
+      "/_calls/matches/* /_calls/rulings/* /_calls/things/* except /_calls/things/log",
     ],
     refused: [(signed_out, "/_calls/account/me"), (clerk, only_for_managers)],
     leavers: [(leaver, admin.new_call(Server.people.set_disabled(leaver_id, true)))],
