@@ -7,7 +7,9 @@ import ./people { invited }
 import ./place { PlaceDetails }
 import ./places
 import ./reports { Entry }
+import ./shelf
 import ./sweeps
+import ./things { NewThing }
 
 // Maya is searching the pool deck, Tomas is at the beach, and Priya is free.
 pub data Morning { clerk: TestClient, maya: TestClient, priya: TestClient, mayas_sweep: Text }
@@ -67,6 +69,25 @@ pub fn busy_morning() -> Morning {
   wait(12m)
   _ = lose(clerk, "Rental car key", :keys, "Black fob with a yellow tag.", [pool, terrace, lobby])
   Morning { clerk, maya, priya, mayas_sweep }
+}
+
+// The same morning, with a few things handed in. Two of them are suggested for item 3.
+pub fn busy_shelf() -> Morning {
+  morning = busy_morning()
+  places = morning.maya.send(Server.shelf.places())
+  handed_in: List<(Text, ItemKind, Text, Text)> = [
+    ("Sun hat", :clothing, "Straw, with a dark ribbon.", "Lobby"),
+    ("Baseball cap", :clothing, "", "North beach"),
+    ("Reading glasses", :glasses, "Red frames.", "Airport shuttle"),
+    ("Room key", :keys, "", "Spa"),
+  ]
+
+  for (name, kind, description, place) in handed_in {
+    place_id = places.first_where(it => it.name == place)?.id else panic("that's a place")
+    _ = morning.priya.send(Server.things.log(NewThing { name, kind, description, place_id }))
+  }
+
+  morning
 }
 
 fn add_place(clerk: TestClient, name: Str, kind: PlaceKind, tips: Str) -> Text {

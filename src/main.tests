@@ -2,7 +2,7 @@
 import test_tabs { css, open_tab }
 import server/scenarios { anonymous }
 import ./account { joined }
-import ./busy_morning { busy_morning }
+import ./busy_morning { busy_morning, busy_shelf }
 import ./sweeps
 
 // Starts the server and runs a scene. Put any settings that the server needs here, as in "LIMIT=5".
@@ -28,6 +28,18 @@ test "on a busy morning, the board and the desk add up" with scenarios, test_tab
     expect tab.texts(css(".last-swept")) == ["Last swept 1 hour ago", "Last swept 1 hour ago"]
     tab.visit("/desk")
     expect tab.texts(css(".stats dd")) == ["5", "1", "1"]
+  })
+}
+
+test "things on the shelf add to the desk, and leave the board as it was"
+    with scenarios, test_tabs {
+  play(() => {
+    tab = busy_shelf().clerk.open_tab("/")
+    expect tab.texts(css(".searches strong")) == ["5", "2", "1", "1"]
+    tab.visit("/desk")
+    expect tab.texts(css(".suggested strong")) == ["Straw sun hat", "Rental car key"]
+    expect tab.texts(css(".stats dd")) == ["5", "1", "1"]
+      and tab.texts(css("nav .waiting")) == ["4"]
   })
 }
 

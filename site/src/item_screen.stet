@@ -40,9 +40,7 @@ view ItemScreen(number: Int) at "/items/{number}" in Shell {
       }
       if @me.is_clerk {
         if @is_missing or @item.stage is :not_found {
-          <button on.click={@is_matching = true}>
-            <Icon name={icons.archive}/>"Match a thing"
-          </button>
+          <button on.click={@is_matching = true}>"Match a thing"</button>
         }
         if @is_missing or @item.stage is :found {
           <a class="button" href="/items/{number}/edit"><Icon name={icons.pencil}/>"Edit"</a>
