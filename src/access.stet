@@ -66,11 +66,15 @@ pub fn owner(db: State, user: User, number: Int) -> Owner? {
 
 pub fn note_for_clerks(take text: Note) -> Private<SavedNote> { Private(desk, SavedNote { text }) }
 
-// The only way to see the note on a line of a thing's history.
-pub fn note(db: State, user: User, tag: Int, position: Int) -> Note? {
-  claim if roles.with_rank(user.role) is :attendant { result is none }
+// The only way to see the notes in a thing's history. They're by the positions of their lines.
+pub fn notes(db: State, user: User, tag: Int) -> Map<Int, Text> {
+  claim if roles.with_rank(user.role) is :attendant { identical(result, Map<Int, Text>()) }
 
-  if not is_clerk(user) { return none }
-  stored = try db.notes.get((tag, position))
-  stored.read(private_rows.read_as(desk))?.text
+  var found = Map<Int, Text>()
+  if not is_clerk(user) { return found }
+  for (key, stored) in db.notes.all().under(tag).to_list() {
+    if stored.read(private_rows.read_as(desk)) is some(note) { found[key.1] = note.text }
+  }
+
+  found
 }

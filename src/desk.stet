@@ -105,13 +105,25 @@ export query alerts(user: User, db: State) -> List<Alert> {
 
   if not access.is_clerk(user) { return [] }
 
-  waiting = hunts.exhausted(db, hunts.open(db)) + hunts.awaiting_owner(db)
-  (counted, suggested) = (waiting.map(hunt => hunt.number), suggestions.reports_with_any(db))
-  others = suggested.filter(number => not counted.has(number))
-  (waiting + others.map(number => hunts.numbered(db, number))).map(hunt => Alert {
+  suggested = suggestions.reports_with_any(db)
+  waiting = (hunts.exhausted(db, hunts.open(db)) + hunts.awaiting_owner(db)).map(
+    hunt => alert(hunt, suggested)
+  )
+  others = suggested.filter(number => not waiting.any(it => it.number == number))
+  more = others.map(number => alert(hunts.numbered(db, number), suggested))
+
+  // No report is counted twice, within either list or across them.
+  prove waiting.all_distinct(it => it.number)
+  prove more.all_distinct(it => it.number)
+  prove every it in more { not waiting.any(other => other.number == it.number) }
+  waiting + more
+}
+
+fn alert(hunt: Hunt, suggested: [Int]) -> Alert {
+  Alert {
     number: hunt.number,
     name: hunt.item.report.name,
     stage: hunt.stage(),
     has_suggestion: suggested.has(hunt.number),
-  })
+  }
 }

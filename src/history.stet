@@ -19,11 +19,28 @@ pub fn save(edit db: State, tx: Tx, number: Int, take item: Item, take what: Hap
   record(edit db, tx, number, what)
 }
 
-// For what's decided about an item without changing it.
-pub fn record(edit db: State, tx: Tx, number: Int, take what: Happening) {
+fn record(edit db: State, tx: Tx, number: Int, take what: Happening) {
   position = db.events.count_under(number)
   signature = signatures.sign(edit db, tx.user_id, what.place_id())
   db.events.insert((number, position), Event { what, user_id: tx.user_id, at: tx.now, signature })
+}
+
+// Adds the same line to each of these items' histories, for a decision that doesn't change them.
+pub fn record_each(edit db: State, tx: Tx, numbers: [Int], take what: Happening) {
+  signature = signatures.sign(edit db, tx.user_id, what.place_id())
+  event = Event { what, user_id: tx.user_id, at: tx.now, signature }
+  keys = numbers.map(number => (number, db.events.count_under(number)))
+  for done, key in keys {
+    invariant every other: (Int, Int) {
+      if keys[..done].has(other) {
+        db.events.row(other) == event and (old db).events.row(other) is none
+      } else {
+        identical(db.events.row(other), (old db).events.row(other))
+      }
+    }
+
+    db.events.insert(key, event)
+  }
 }
 
 // What a finished sweep means for the item today. Another look or a wrong find can change that.

@@ -51,6 +51,8 @@ pub fn of(db: State, number: Int, take item: Item) -> Hunt {
 
 // For a number that came from the store, and not from a caller.
 pub fn numbered(db: State, number: Int) -> Hunt {
+  claim result.number == number and is_whole(db, result)
+
   of(db, number, db.items.get(number) else panic("reports are never deleted"))
 }
 

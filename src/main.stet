@@ -25,7 +25,7 @@ import ./shelf
 import ./state { database }
 
 // Only these can look at a guest's saved details, or at a clerk's note about a thing.
-claim never uses private_rows.read_as except [access.owner, access.note]
+claim never uses private_rows.read_as except [access.owner, access.notes]
 
 // Before you add to these, make sure that it can't copy them into something that attendants see.
 claim never uses access.owner except [
@@ -36,7 +36,7 @@ claim never uses access.owner except [
   reports.update,
 ]
 
-claim never uses access.note except [shelf.one]
+claim never uses access.notes except [shelf.one]
 
 // Nothing else can get round the rules.
 claim never uses state.State.mark_as_repair except [repair.run]

@@ -60,7 +60,7 @@ pub spec fn is_on_list(db: State, number: Int, sweep_id: Str) -> Bool {
 
 // Whether the report was closed as not found at most 30 days before this time, or at any time
 // after.
-spec fn was_given_up_lately(db: State, number: Int, found_at: Moment) -> Bool {
+pub spec fn was_given_up_lately(db: State, number: Int, found_at: Moment) -> Bool {
   any position: Int {
     db.events.row((number, position)) is some(event)
       and event.what == :closed(:not_found)
@@ -72,6 +72,8 @@ spec fn at_least_two(a: Bool, b: Bool, c: Bool) -> Bool { (a and b) or (a and c)
 
 // Whether this thing is suggested for this report.
 pub spec fn is_suggested(db: State, number: Int, tag: Int) -> Bool {
+  opaque
+
   db.items.row(number) is some(item)
     and db.things.row(tag) is some(thing)
     and thing.status is :on_shelf

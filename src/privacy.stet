@@ -80,3 +80,9 @@ pub fn for_thing_page(edit db: State, trial: Trial, tag: Int) -> ProofOnly<Bool>
 
   hides_owner(edit db, trial, state => shelf.one(trial.user, state, tag))
 }
+
+pub fn for_shelf_places(edit db: State, trial: Trial) -> ProofOnly<Bool> fails nothing {
+  claim result
+
+  hides_owner(edit db, trial, state => shelf.places(trial.user, state))
+}

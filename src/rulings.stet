@@ -4,6 +4,7 @@ import server/backend { Staff, Tx }
 import ./access
 import ./decisions { Standing }
 import ./history
+import ./meaning
 import ./state { State }
 import ./suggestions
 import ./thing { Ruling }
@@ -19,6 +20,15 @@ export mutation rule_out(
   seen_reports: Seen<List<Standing>>,
   seen_things: Seen<List<ThingStanding>>,
 ) {
+  // No other pair is ruled out.
+  claim if succeeds {
+    every pair: (Int, Int) {
+      db.rulings.row(pair) == (old db).rulings.row(pair)
+        or (seen_reports.value.any(it => it.number == pair.0)
+          and seen_things.value.any(it => it.tag == pair.1))
+    }
+  }
+
   (numbers, tags) = (seen_reports.value.map(it => it.number), seen_things.value.map(it => it.tag))
   check_choice(numbers)
   check_choice(tags)
@@ -30,12 +40,33 @@ export mutation rule_out(
     fail calls.invalid("Only a suggestion can be ruled out.")
   }
 
-  for number in numbers {
-    for tag in tags { db.rulings.put((number, tag), Ruling {}) }
+  // The histories' rules need each report to exist, and each thing to be on the shelf.
+  prove every number in numbers { meaning.is_suggested(db, number, tags[0]) }
+  prove every number in numbers { db.items.row(number) is not none }
+  prove every tag in tags { meaning.is_suggested(db, numbers[0], tag) }
+  prove every tag in tags { db.things.row(tag)?.status == :on_shelf }
+  add(edit db, pairs_of(numbers, tags))
+  history.record_each(edit db, tx, numbers, :ruled_out(tags))
+  thing_history.record_each(edit db, tx, tags, :ruled_out(numbers))
+}
+
+fn pairs_of(numbers: [Int], tags: [Int]) -> List<(Int, Int)> {
+  claim every pair: (Int, Int) {
+    result.has(pair) == (numbers.has(pair.0) and tags.has(pair.1))
   }
 
-  for number in numbers { history.record(edit db, tx, number, :ruled_out(tags)) }
-  for tag in tags { thing_history.record(edit db, tx, tag, :ruled_out(numbers)) }
+  numbers.flat_map(number => tags.map(tag => (number, tag)))
+}
+
+fn add(edit db: State, pairs: [(Int, Int)]) {
+  for done, pair in pairs {
+    invariant every key: (Int, Int) {
+      db.rulings.row(key)
+        == if pairs[..done].has(key) { some(Ruling {}) } else { (old db).rulings.row(key) }
+    }
+
+    db.rulings.put(pair, Ruling {})
+  }
 }
 
 fn check_choice(chosen: [Int]) {
@@ -49,5 +80,19 @@ pub fn lift_for_report(edit db: State, number: Int) { _ = db.rulings.remove_rang
 
 // For a thing that has been edited.
 pub fn lift_for_thing(edit db: State, tag: Int) {
-  for key in db.rulings.all_with_key(it => it.tag, tag).keys() { db.rulings.remove(key) }
+  claim every key: (Int, Int) {
+    db.rulings.row(key) == if key.1 == tag { none } else { (old db).rulings.row(key) }
+  }
+
+  claim db.rulings.count_by(it => it.tag, tag) == 0
+
+  keys = db.rulings.all_with_key(it => it.tag, tag).keys()
+  for done, key in keys {
+    invariant every other: (Int, Int) {
+      db.rulings.row(other)
+        == if keys[..done].has(other) { none } else { (old db).rulings.row(other) }
+    }
+
+    db.rulings.remove(key)
+  }
 }

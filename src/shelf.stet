@@ -64,12 +64,16 @@ export query one(user: User, db: State, tag: Int) -> ThingPage {
     }
   }
 
+  claim if succeeds {
+    result.history == thing_history.of(db, tag, access.notes(db, user, tag))
+  }
+
   thing = access.thing(db, tag)
   suggested = if access.is_clerk(user) { suggestions.for_thing(db, tag) } else { [] }
   ThingPage {
     thing: summaries.thing(db, tag, thing),
     standing: things.standing(db, tag),
-    history: thing_history.of(db, user, tag),
+    history: thing_history.of(db, tag, access.notes(db, user, tag)),
     suggestions: suggested.map(it => suggested_report(db, it)),
   }
 }

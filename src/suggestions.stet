@@ -21,8 +21,43 @@ data Lost {
 
 data Shelved { tag: Int, kind: ItemKind, words: List<Text>, place_id: Text, found_at: Moment }
 
+// Whether one of those says what the saved rows do.
+spec fn is_true_to_report(db: State, it: Lost) -> Bool {
+  opaque
+
+  db.items.row(it.number) is some(item)
+    and it.kind == item.report.kind
+    and it.words == words.of(item.report.name)
+    and it.place_ids == item.report.place_ids
+    and it.last_seen == item.report.last_seen
+    and match it.given_up_at {
+      none => item.status is :missing
+      some(at) => item.status is :not_found and every found_at: Moment {
+        meaning.was_given_up_lately(db, it.number, found_at)
+          == (found_at <= at + longest_after_giving_up)
+      }
+    }
+}
+
+spec fn is_true_to_thing(db: State, it: Shelved) -> Bool {
+  opaque
+
+  db.things.row(it.tag) is some(thing)
+    and thing.status is :on_shelf
+    and it.kind == thing.details.kind
+    and it.words == words.of(thing.details.name)
+    and it.place_id == thing.details.place_id
+    and it.found_at == thing.details.found_at
+}
+
 // It's none unless the item is missing, or was closed as not found.
 fn lost(db: State, number: Int) -> Lost? {
+  claim if result is some(it) {
+    it.number == number and is_true_to_report(db, it)
+  } else {
+    every tag: Int { not meaning.is_suggested(db, number, tag) }
+  }
+
   item = try db.items.get(number)
   if item.status is not :missing | :not_found { return none }
   report = item.report
@@ -37,11 +72,22 @@ fn lost(db: State, number: Int) -> Lost? {
 }
 
 fn last_given_up(db: State, number: Int) -> Moment? {
+  claim every found_at: Moment {
+    meaning.was_given_up_lately(db, number, found_at)
+      == (result is some(at) and found_at <= at + longest_after_giving_up)
+  }
+
   db.events.all_with_key(it => it.gave_up, number).values().map(event => event.at).max()
 }
 
 // It's none unless the thing is on the shelf.
 fn shelved(db: State, tag: Int) -> Shelved? {
+  claim if result is some(it) {
+    it.tag == tag and is_true_to_thing(db, it)
+  } else {
+    every number: Int { not meaning.is_suggested(db, number, tag) }
+  }
+
   thing = try db.things.get(tag)
   if not thing.is_on_shelf() { return none }
   details = thing.details
@@ -55,10 +101,25 @@ fn shelved(db: State, tag: Int) -> Shelved? {
 }
 
 fn all_lost(db: State) -> List<Lost> {
+  claim every it in result { is_true_to_report(db, it) }
+  claim result.all_distinct(it => it.number)
+  claim every number: Int, tag: Int {
+    if meaning.is_suggested(db, number, tag) {
+      any it in result { it.number == number }
+    }
+  }
+
   db.items.all_with_key(it => it.unfound, true).keys().filter_map(number => lost(db, number))
 }
 
 fn all_shelved(db: State) -> List<Shelved> {
+  claim every it in result { is_true_to_thing(db, it) }
+  claim every number: Int, tag: Int {
+    if meaning.is_suggested(db, number, tag) {
+      any it in result { it.tag == tag }
+    }
+  }
+
   db.things.all_with_key(it => it.on_shelf, true).keys().filter_map(tag => shelved(db, tag))
 }
 
@@ -83,6 +144,10 @@ fn signs(item: Lost, thing: Shelved) -> Signs {
 }
 
 fn is_suggested(db: State, item: Lost, thing: Shelved) -> Bool {
+  claim if is_true_to_report(db, item) and is_true_to_thing(db, thing) {
+    result == meaning.is_suggested(db, item.number, thing.tag)
+  }
+
   is_in_time(item, thing)
     and signs(item, thing).count() >= 2
     and not db.rulings.has((item.number, thing.tag))
@@ -96,6 +161,12 @@ fn suggestion(item: Lost, thing: Shelved) -> Suggestion {
 
 // Whether each of these things is suggested for each of these reports.
 pub fn has_each_pair(db: State, numbers: [Int], tags: [Int]) -> Bool {
+  claim if result {
+    every number in numbers {
+      every tag in tags { meaning.is_suggested(db, number, tag) }
+    }
+  }
+
   things = tags.map(tag => shelved(db, tag))
   numbers.all(number => {
     item = lost(db, number) else return false

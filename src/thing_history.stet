@@ -1,6 +1,5 @@
 // Each thing's history, which says where it came from and where it went.
-import server/backend { Tx, User }
-import ./access
+import server/backend { Tx }
 import ./history { Story }
 import ./signature { Signature }
 import ./signatures
@@ -10,28 +9,41 @@ import ./thing { Amendment, Deed, Thing, ThingEvent }
 // Saves a new or changed thing, along with who did it and what they did.
 pub fn save(edit db: State, tx: Tx, tag: Int, take thing: Thing, take what: Deed) {
   db.things.put(tag, thing)
-  record(edit db, tx, tag, what)
-}
-
-// For what's decided about a thing without changing it.
-pub fn record(edit db: State, tx: Tx, tag: Int, take what: Deed) {
   position = db.thing_events.count_under(tag)
   signature = signatures.sign(edit db, tx.user_id, what.place_id())
   event = ThingEvent { what, user_id: tx.user_id, at: tx.now, signature }
   db.thing_events.insert((tag, position), event)
 }
 
-// The newest is first. Only a clerk gets the notes.
-pub fn of(db: State, user: User, tag: Int) -> List<Story> {
+// Adds the same line to each of these things' histories, for a decision that doesn't change them.
+pub fn record_each(edit db: State, tx: Tx, tags: [Int], take what: Deed) {
+  signature = signatures.sign(edit db, tx.user_id, what.place_id())
+  event = ThingEvent { what, user_id: tx.user_id, at: tx.now, signature }
+  keys = tags.map(tag => (tag, db.thing_events.count_under(tag)))
+  for done, key in keys {
+    invariant every other: (Int, Int) {
+      if keys[..done].has(other) {
+        db.thing_events.row(other) == event and (old db).thing_events.row(other) is none
+      } else {
+        identical(db.thing_events.row(other), (old db).thing_events.row(other))
+      }
+    }
+
+    db.thing_events.insert(key, event)
+  }
+}
+
+// The newest is first. `notes` are those that the reader may see, by the positions of their lines.
+pub fn of(db: State, tag: Int, notes: Map<Int, Text>) -> List<Story> {
   // Nothing that was done is left out.
   claim every position: Int {
     if db.thing_events.row((tag, position)) is some(event) {
-      result.has(story(event, access.note(db, user, tag, position) else ""))
+      result.has(story(event, notes.get(position) else ""))
     }
   }
 
   events = db.thing_events.all().under(tag).to_list()
-  events.map(((key, event)) => story(event, access.note(db, user, tag, key.1) else "")).reversed()
+  events.map(((key, event)) => story(event, notes.get(key.1) else "")).reversed()
 }
 
 // A line depends on its event and its note alone, which the rules keep from changing.

@@ -38,7 +38,7 @@ export mutation log_wrong_find(
   number = decisions.as_seen(db, seen).number
   tag = add(edit db, tx, new, number)
   db.rulings.put((number, tag), Ruling {})
-  history.record(edit db, tx, number, :ruled_out([tag]))
+  history.record_each(edit db, tx, [number], :ruled_out([tag]))
   tag
 }
 
