@@ -4,7 +4,7 @@
 The owner hasn't settled these. Each says what the app does until they decide otherwise.
 
 - **May attendants read that a pair was ruled out?** They do, since everyone reads the same history. So they can tell afterward that a pair was suggested, though never that one is suggested now.
-- **Is a thing suggested for a report that was closed as not found after the thing was found?** It is, however much later. That can only happen if the thing was logged, edited or put back since, as when the paper book is copied in, and it's just when a guest was wrongly told "not found".
+- **Is a thing suggested for a report that was closed as not found after the thing was found?** It is, however much later. That happens when the thing is logged, edited or put back afterward, as when the paper book is copied in, and it's just when a guest was wrongly told "not found".
 
 ## Rules that must always hold
 
