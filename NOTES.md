@@ -3,14 +3,13 @@
 ## Open questions
 The owner hasn't settled these. Each says what the app does until they decide otherwise.
 
-- **May attendants read that a pair was ruled out?** They do, since everyone reads the same history. So they can tell afterward that a pair was suggested, though never that one is suggested now.
-- **Is a thing suggested for a report that was closed as not found after the thing was found?** It is, however much later. That happens when the thing is logged, edited or put back afterward, as when the paper book is copied in, and it's just when a guest was wrongly told "not found".
+- **May a sweep be handed to a colleague who is already searching somewhere?** It can't, since each searcher has one place at a time. They're still in the picker, which gives only names, and the refusal says where they are.
 
 ## Rules that must always hold
 
 ### Who may do what
 - Nobody sees anything without being invited and signing in.
-- An **attendant** sees the board and the items, claims a place, reports finds, and finishes or leaves their own sweep. They also see the shelf, and log things.
+- An **attendant** sees the board and the items, claims a place, reports finds, and finishes, leaves or hands over their own sweep. They also see the shelf, and log things.
 - A **clerk** can do that too. Only a clerk records, edits, closes or reopens a report, asks for another look, keeps the list of places, or takes a place back from someone. Clerks invite attendants and disable them.
 - Only a clerk sees suggestions, rules them out or matches a thing, or edits a thing, takes it off the shelf or puts it back.
 - A **manager** can do all that a clerk can, and gives out roles.
@@ -25,6 +24,11 @@ The owner hasn't settled these. Each says what the app does until they decide ot
 - A sweep counts only once its searcher has finished it. One that's left or taken back counts for nothing.
 - A sweep that began before an item was last seen doesn't count for that item.
 - Nobody starts or finishes a sweep in someone else's name, and a sweep that has ended never changes.
+- A sweep's searcher is whoever holds it now. Only they can hand it over, finish it or leave it.
+- A sweep is only handed to a colleague, which is anyone else who has joined and isn't disabled. An attendant learns their names, and never their email addresses.
+- A sweep that's handed over is still one sweep, with the list and the beginning that it had. It counts as a whole, or not at all.
+- A find stays in its finder's name, and can't be undone once its sweep has been handed over, even if that's handed back.
+- A history names everyone who held a sweep. Each handover is a line for every item that was on the list when the place was claimed, and the line for the sweep's end names whoever held it then.
 
 ### Items
 - Finding an item takes it off every other place's list.
@@ -38,7 +42,7 @@ The owner hasn't settled these. Each says what the app does until they decide ot
 - No likely place leaves a report without the history saying so, and whether it had been tried.
 - A history never changes a line, quotes an item's name or description, or tells an attendant whose an item is.
 - A closed report can't be edited, and reopening it puts it back as it was. Matching a thing to one that was closed as not found reopens it and finds its item in one step.
-- Nobody takes a name that someone else has, or has done anything under, whatever its capitals, spacing or punctuation, or its Greek and Cyrillic look-alikes.
+- Nobody takes a name that someone else has, or has done anything or been handed a sweep under, whatever its capitals, spacing or punctuation, or its Greek and Cyrillic look-alikes.
 
 ### The shelf
 - Every thing was found in one of the resort's places, and not in the future. It can only be edited while it's on the shelf.
@@ -61,12 +65,15 @@ The owner hasn't settled these. Each says what the app does until they decide ot
 ## Other rules that a user would notice
 - Ties on the board go to the place with more urgent items, then to the one whose oldest report has waited longest, and then by name. Urgency does no more than that.
 - A place with nothing to look for can't be claimed.
-- A claim never lapses. A sweep is marked as running long after an hour, and a clerk can take the place back.
+- A claim never lapses. A sweep is marked as running long an hour after it was claimed or last handed over, and a clerk can take the place back. The board lists the sweeps under way by that same time, with the earliest first.
+- A colleague isn't asked before they're handed a sweep. Their notice shows on whichever screen they have open. It also shows whenever they open the app while they hold that sweep, unless they open it at their list.
+- A handover's note may be blank. Everyone can read it, in the histories and on the sweep's page, which has only the latest.
+- Outside a history, a sweep that was handed over goes by its last searcher, as in "Searched by Bo". It keeps the name that they had when they were handed it.
 - The clerk is told in the app, by a count in the menu, a notice and a list at the desk. No mail is sent for it.
 - Anyone can report a missing item found in any place, whether or not it's on their list.
 - A searcher's note goes to the desk whether they finish the sweep or leave it.
 - A search of the items for a tag, such as #12, matches that whole tag. Plain digits match any part of one.
-- A finder can undo a find until their sweep ends. After that only a clerk can reopen the search.
+- A finder can undo a find until their sweep ends or is handed over. After that only a clerk can reopen the search.
 - After a late undo the item is missing again, but stays off the finder's list. That list and the item's history both say why. An undo that an earlier release recorded is a slip, however late it was.
 - When a find turns out to be the wrong item, the sweep that made it doesn't count for that item. Earlier sweeps still do.
 - A clerk can ask for another look in one place or in all of them. Sweeps so far, including one that's under way, then stop counting for that item.
@@ -91,6 +98,8 @@ The owner hasn't settled these. Each says what the app does until they decide ot
 - A thing's history says whether an edit changed its name, kind or description, and gives the old and new place and time. A save that changes nothing isn't an edit.
 - The note on taking a thing off the shelf may be blank. A thing that has a suggestion can still be given to its owner, or marked as logged by mistake.
 - Suggestions with all three signs come first, and then the latest found or the oldest report. Things that were found at the same moment are in order of tag.
+- A thing that was found before its report was closed as not found is suggested for it, however much later it's logged, edited or put back.
+- Attendants read the same histories as clerks, so they can tell afterward that a pair was ruled out, though never that one is suggested now.
 - Asking for another look, putting a thing back and reopening a report all leave a pair ruled out. A clerk can still match it.
 - The desk lists each report that has a suggestion, and a notice says when one is added. A report that has also run out of places is in both lists, and counts once in the menu.
 - A thing that isn't suggested is matched from the report's page. A match's place is where the thing was found, and its time is when it was matched.
