@@ -250,7 +250,8 @@ aside h2 { font-size: 1rem }
 
 /* The shelf */
 .thing { max-width: 46rem; margin-top: 1.5rem }
-.suggestions h2 { flex: 1; text-wrap: wrap }
+.suggestions h2 { flex: 1 }
+.suggestions h2 > small { display: inline-block }
 .suggestions .chips { margin-top: 0.25rem }
 a.tag { font-weight: 600 }
 .matching [role=listbox] { max-height: 14rem; overflow-y: auto }
