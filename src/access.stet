@@ -2,6 +2,7 @@
 // them all. What's only for clerks is in an export that takes `Staff`.
 import calls
 import server/backend { User }
+import server/members { Member }
 import server/private_rows { Private }
 import ./hunt { Hunt }
 import ./hunts
@@ -39,6 +40,11 @@ pub fn own_sweep(db: State, user_id: Str, id: Str) -> Sweep {
   saved = sweep(db, id)
   if saved.searcher_id != user_id { fail calls.forbidden("That isn't your sweep.") }
   saved
+}
+
+// Whether this user may hand a sweep to that member.
+pub fn is_colleague(user_id: Str, member: Member) -> Bool {
+  member.id != user_id and not member.invited and not member.disabled
 }
 
 pub fn may_undo_find(db: State, user_id: Str, found: Item) -> Bool {

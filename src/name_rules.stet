@@ -2,8 +2,9 @@
 import ./signature { person_key }
 import ./signatures
 import ./state { State }
+import ./sweep { Handover }
 
-// Each new event, find and sweep has the real names of its person and its place.
+// Each new event, find, sweep and handover has the real names of its person and its place.
 pub fn signatures_are_real(before: State, after: State) -> Bool {
   events_are_signed = after.events.all_changes(before.events, (_, old_event, new_event) => {
     (none, some(event)) = (old_event, new_event) else return true
@@ -17,8 +18,16 @@ pub fn signatures_are_real(before: State, after: State) -> Bool {
   })
 
   sweeps_are_signed = after.sweeps.all_changes(before.sweeps, (_, old_sweep, new_sweep) => {
-    (none, some(sweep)) = (old_sweep, new_sweep) else return true
-    sweep.signature == signatures.current(before, sweep.searcher_id, sweep.place_id)
+    sweep = new_sweep else return true
+    old_sweep?.searcher_id == sweep.searcher_id
+      or sweep.signature == signatures.current(before, sweep.searcher_id, sweep.place_id)
+  })
+
+  handovers_are_signed = after.handovers.all_changes(before.handovers, ((id, _), _, row) => {
+    (some(Handover { giver, taker, .. }), some(sweep)) = (row, after.sweeps.get(id))
+      else return true
+    giver.signature == signatures.current(before, giver.id, sweep.place_id)
+      and taker.signature == signatures.current(before, taker.id, sweep.place_id)
   })
 
   deeds_are_signed = after.thing_events.all_changes(
@@ -29,7 +38,7 @@ pub fn signatures_are_real(before: State, after: State) -> Bool {
     },
   )
 
-  events_are_signed and finds_are_signed and sweeps_are_signed and deeds_are_signed
+  events_are_signed and finds_are_signed and sweeps_are_signed and handovers_are_signed and deeds_are_signed
 }
 
 pub fn names_arent_shared(before: State, after: State) -> Bool {
@@ -41,15 +50,28 @@ pub fn names_arent_shared(before: State, after: State) -> Bool {
   })
 }
 
-// A find comes with an event, so it needs no test of its own.
+// A change only reserves its caller's name, and that of someone whom it gives a sweep. A find comes
+// with an event, so it needs no test of its own.
 pub fn signers_are_remembered(before: State, after: State, user_id: Str) -> Bool {
-  own_key = person_key(before.names.get(user_id) else "")
   only_own_is_added = after.signers.all_changes(before.signers, (key, old_id, new_id) => {
-    old_id is none and new_id == user_id and key == own_key
+    (none, some(id)) = (old_id, new_id) else return false
+    takes_a_sweep = before.sweeps.count_by(it => it.underway_by, id) == 0
+      and after.sweeps.count_by(it => it.underway_by, id) > 0
+    key == key_of(before, id) and (id == user_id or takes_a_sweep)
   })
 
   signs_nothing = after.events.all_changes(before.events, (_, was, _) => was is not none)
     and after.sweeps.all_changes(before.sweeps, (_, was, _) => was is not none)
     and after.thing_events.all_changes(before.thing_events, (_, was, _) => was is not none)
-  only_own_is_added and (signs_nothing or after.signers.has(own_key))
+  both_parties_are_added = after.handovers.all_changes(before.handovers, (_, _, row) => {
+    handover = row else return true
+    after.signers.has(key_of(before, handover.giver.id))
+      and after.signers.has(key_of(before, handover.taker.id))
+  })
+
+  only_own_is_added
+    and both_parties_are_added
+    and (signs_nothing or after.signers.has(key_of(before, user_id)))
 }
+
+fn key_of(db: State, user_id: Str) -> Text { person_key(db.names.get(user_id) else "") }

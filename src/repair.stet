@@ -16,6 +16,7 @@ pub fn run() {
     sign_sweeps(edit db)
     sign_finds(edit db)
     reserve_shelf_names(edit db)
+    reserve_handover_names(edit db)
   })
 }
 
@@ -24,6 +25,8 @@ fn is_up_to_date(db: State) -> Bool {
   db.events.all().all(row => is_reserved(db, row.value().signature))
     and db.sweeps.all().all(row => is_reserved(db, row.value().signature))
     and db.thing_events.all().all(row => is_reserved(db, row.value().signature))
+    and db.handovers.all().all(row => is_reserved(db, row.value().giver.signature))
+    and db.handovers.all().all(row => is_reserved(db, row.value().taker.signature))
 }
 
 fn is_reserved(db: State, signature: Signature?) -> Bool {
@@ -76,6 +79,14 @@ fn sign_finds(edit db: State) {
 // A thing's events have always been signed.
 fn reserve_shelf_names(edit db: State) {
   for event in db.thing_events.all().values() { reserve(edit db, event.signature, event.user_id) }
+}
+
+// So have handovers.
+fn reserve_handover_names(edit db: State) {
+  for (giver, taker) in db.handovers.all().map(row => (row.value().giver, row.value().taker)) {
+    reserve(edit db, giver.signature, giver.id)
+    reserve(edit db, taker.signature, taker.id)
+  }
 }
 
 fn signed(db: State, find: Find) -> Find {

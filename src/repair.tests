@@ -1,4 +1,5 @@
 import ./names
+import ./sweep { Handover, Party }
 import ./thing { ThingEvent }
 
 test "a name that was reserved before look-alikes counted is reserved again, just once" {
@@ -32,5 +33,18 @@ test "so is one that has only been used to log a thing" {
   expect not is_up_to_date(db)
 
   reserve_shelf_names(edit db)
+  expect is_up_to_date(db) and not names.is_free_for(db, "ann", "Вера")
+}
+
+test "and one that has only given a sweep, or taken one" {
+  vera = Party { id: "vera", signature: Signature { person: "Вера" } }
+  bo = Party { id: "bo", signature: Signature { person: "Bo" } }
+  (giver, taker) = each((vera, bo), (bo, vera))
+  var db = State()
+  db.signers.insert("bo", "bo")
+  db.handovers.insert(("spa", 1), Handover { giver, taker, at: Moment.epoch(), note: "" })
+  expect not is_up_to_date(db)
+
+  reserve_handover_names(edit db)
   expect is_up_to_date(db) and not names.is_free_for(db, "ann", "Вера")
 }

@@ -7,6 +7,7 @@ import ./board
 import ./decisions
 import ./desk
 import ./finds
+import ./handovers
 import ./items
 import ./matches
 import ./people
@@ -35,6 +36,7 @@ pub fn add(edit router: backend.Router) {
   decisions.add_routes(edit router)
   desk.add_routes(edit router)
   finds.add_routes(edit router)
+  handovers.add_routes(edit router)
   items.add_routes(edit router)
   matches.add_routes(edit router)
   people.add_routes(edit router)

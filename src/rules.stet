@@ -20,6 +20,7 @@ pub State is saved_state.Stored {
       owners: _,
       events: _,
       sweeps: _,
+      handovers: _,
       things: _,
       thing_events: _,
       notes: _,
@@ -125,7 +126,7 @@ pub State is saved_state.Stored {
 
     kept_lists = tx.keeps_rule(
       "a sweep's list never changes, and it ends only once",
-      sweep_rules.only_ends_are_added(before, after, tx.now),
+      sweep_rules.only_end_or_change_hands(before, after, tx.now),
     )
     proved require kept_lists
 
@@ -134,6 +135,18 @@ pub State is saved_state.Stored {
       sweep_rules.ends_are_allowed(before, after, tx.user_id, is_clerk),
     )
     proved require kept_ends
+
+    kept_handovers = tx.keeps_rule(
+      "only its searcher hands a sweep over, and to someone else",
+      sweep_rules.handovers_are_allowed(before, after, tx.user_id),
+    )
+    proved require kept_handovers
+
+    kept_holders = tx.keeps_rule(
+      "each handover is recorded as it happened, and never changes",
+      sweep_rules.handovers_are_recorded(before, after, tx.now),
+    )
+    proved require kept_holders
 
     kept_signatures = tx.keeps_rule(
       "what's done is signed with the real names",

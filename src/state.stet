@@ -14,7 +14,7 @@ import ./name_rules
 import ./pair_rules
 import ./roles { Role }
 import ./signature { person_key }
-import ./sweep { Sweep }
+import ./sweep { Handover, Sweep }
 import ./sweep_rules
 import ./thing { Ruling, SavedNote, Thing, ThingEvent }
 import ./thing_rules
@@ -34,6 +34,8 @@ pub type State {
   // by that, and then in order
   pub events: store.Table<(Int, Int), Event, store.InMemory, EventIndexes> = store.Table(),
   pub sweeps: store.Table<Text, Sweep, store.InMemory, SweepIndexes> = store.Table(),  // by id
+  // by that, and then in order from 1
+  pub handovers: store.Table<(Text, Int), Handover> = store.Table(),
   // by tag, where 1 is H1
   pub things: store.Table<Int, Thing, store.InMemory, ThingIndexes> = store.Table(),
   pub thing_events: store.Table<(Int, Int), ThingEvent> = store.Table(),   // by that, and in order

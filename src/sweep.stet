@@ -1,4 +1,4 @@
-// One person's search of one place.
+// One search of one place, which its searcher may hand to a colleague partway through.
 import ./place { Note }
 import ./signature { Signature }
 
@@ -7,7 +7,8 @@ pub type Outcome = finished | left | taken_back
 
 pub data End { outcome: Outcome, at: Moment, note: Note = "" }
 
-// `list` has the numbers of the items that the searcher received on claiming the place.
+// `list` has the numbers of the items that came with the claim. The searcher and the signature are
+// those of whoever holds it now, or held it at its end.
 pub data Sweep {
   place_id: Text,
   searcher_id: Text,
@@ -15,7 +16,13 @@ pub data Sweep {
   list: List<Int>,
   end: End? = none,
   signature: Signature? = none,
+  handovers: Int = 0,  // how many there have been
 }
+
+// Someone who gave or took a sweep, and the names that they and its place had then.
+pub data Party { id: Text, signature: Signature }
+
+pub data Handover { giver: Party, taker: Party, at: Moment, note: Note }
 
 pub fn Sweep.is_underway(self) -> Bool { @end is none }
 

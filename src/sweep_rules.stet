@@ -10,17 +10,52 @@ pub fn starts_are_honest(before: State, after: State, user_id: Str, now: Moment)
       and sweep.is_underway()
       and sweep.searcher_id == user_id
       and sweep.started_at == now
+      and sweep.handovers == 0
       and sweep.list == hunts.list_for(before, sweep.place_id)
   })
 }
 
-pub fn only_ends_are_added(before: State, after: State, now: Moment) -> Bool {
+pub fn only_end_or_change_hands(before: State, after: State, now: Moment) -> Bool {
   after.sweeps.all_changes(before.sweeps, (_, old_sweep, new_sweep) => {
     was = old_sweep else return true
+    sweep = new_sweep else return false
     was.is_underway()
-      and new_sweep is some(sweep)
-      and sweep == Sweep { ..was, end: sweep.end }
-      and sweep.end?.at == now
+      and if sweep.end is some(end) {
+        sweep == Sweep { ..was, end } and end.at == now
+      } else {
+        sweep == Sweep {
+          ..was,
+          searcher_id: sweep.searcher_id,
+          signature: sweep.signature,
+          handovers: sweep.handovers,
+        }
+      }
+  })
+}
+
+pub fn handovers_are_allowed(before: State, after: State, user_id: Str) -> Bool {
+  after.sweeps.all_changes(before.sweeps, (_, old_sweep, new_sweep) => {
+    (some(was), some(sweep)) = (old_sweep, new_sweep) else return true
+    not sweep.is_underway() or (was.searcher_id == user_id and sweep.searcher_id != user_id)
+  })
+}
+
+// A sweep changes hands just when its next handover is saved, which says who had it and who has it.
+pub fn handovers_are_recorded(before: State, after: State, now: Moment) -> Bool {
+  none_is_left_out = after.sweeps.all_changes(before.sweeps, (id, old_sweep, new_sweep) => {
+    (some(_), some(sweep)) = (old_sweep, new_sweep) else return true
+    key = (copy id, sweep.handovers)
+    not sweep.is_underway() or (after.handovers.has(key) and not before.handovers.has(key))
+  })
+
+  none_is_left_out and after.handovers.all_changes(before.handovers, ((id, number), was, row) => {
+    (none, some(handover)) = (was, row) else return false
+    (some(given), some(taken)) = (before.sweeps.get(id), after.sweeps.get(id)) else return false
+    number == given.handovers + 1
+      and number == taken.handovers
+      and handover.giver.id == given.searcher_id
+      and handover.taker.id == taken.searcher_id
+      and handover.at == now
   })
 }
 

@@ -61,8 +61,12 @@ pub fn take_back_from(edit db: State, searcher_id: Str, now: Moment) {
 }
 
 fn end(edit db: State, id: Str, sweep: Sweep, take ending: End) {
-  if sweep.end is some(earlier) { fail calls.invalid(already_ended(earlier.outcome)) }
+  check_is_underway(sweep)
   db.sweeps.put(id, Sweep { ..sweep, end: ending })
+}
+
+pub fn check_is_underway(sweep: Sweep) {
+  if sweep.end is some(earlier) { fail calls.invalid(already_ended(earlier.outcome)) }
 }
 
 table already_ended(outcome: Outcome) -> Str {

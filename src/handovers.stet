@@ -1,0 +1,37 @@
+// Handing a sweep to a colleague, who carries on with the same list.
+import calls
+import server/backend { Tx }
+import ./access
+import ./account
+import ./hunts
+import ./place { Note }
+import ./signatures
+import ./state { State }
+import ./sweep { Handover, Party, Sweep }
+import ./sweeps
+
+// The sweep keeps its `started_at`, since part of the place was searched that early.
+export mutation make(edit db: State, edit tx: Tx, id: Text, colleague_id: Text, note: Note) {
+  sweep = access.own_sweep(db, tx.user_id, id)
+  sweeps.check_is_underway(sweep)
+  check_can_take(db, tx, colleague_id)
+
+  giver = Party { id: tx.user_id, signature: signatures.sign(edit db, tx.user_id, sweep.place_id) }
+  signature = signatures.sign(edit db, colleague_id, sweep.place_id)
+  taker = Party { id: colleague_id, signature }
+  handovers = sweep.handovers + 1
+  db.handovers.insert((id, handovers), Handover { giver, taker, at: tx.now, note })
+  db.sweeps.put(id, Sweep { ..sweep, searcher_id: colleague_id, signature, handovers })
+}
+
+fn check_can_take(db: State, tx: Tx, colleague_id: Str) {
+  is_colleague = tx.members.get(colleague_id) is some(it) and access.is_colleague(tx.user_id, it)
+  if not is_colleague {
+    fail calls.invalid("Choose someone else who has joined and isn't disabled.")
+  }
+
+  if hunts.sweep_by(db, colleague_id) is some((_, theirs)) {
+    place = access.place(db, theirs.place_id).details.name
+    fail calls.invalid("{account.name_of(db, colleague_id)} is already searching {place}.")
+  }
+}

@@ -1,0 +1,171 @@
+import calls { Edit }
+import tasks
+import server/scenarios
+import ./main { play }
+import ./people { id_of }
+import ./reports
+import ./shift_change { ann_in_the_spa, hat, list_of, ring, wait_until }
+
+with scenarios
+
+test "a handover takes effect at once, and the two searchers' work counts as one search" {
+  play(() => {
+    shift = ann_in_the_spa()
+    (resort, id) = (shift.resort, shift.id)
+    wait_until("09:20")
+    resort.ann.send(shift.handing_to("Bo"))
+    expect shift.searchers() == ["Bo in Spa"] and shift.exhausted().is_empty()
+    expect list_of(resort.ann) is none and list_of(resort.bo) == id
+    for call in [Server.sweeps.finish(id, ""), Server.sweeps.leave(id), shift.handing_to("Cy")] {
+      expect resort.ann.send(call) fails e and e.message == "That isn't your sweep."
+    }
+
+    _ = resort.lose("Key", [resort.pool])
+    _ = resort.ann.send(Server.sweeps.start(resort.pool))
+    resort.bo.send(Server.sweeps.finish(id, ""))
+    expect shift.exhausted() == [hat, ring]
+  })
+}
+
+test "a handover adds nothing to the list, and doesn't make the sweep begin any later" {
+  play(() => {
+    shift = ann_in_the_spa()
+    resort = shift.resort
+    wait_until("09:10")
+    _ = resort.lose("Key", [resort.spa])
+    was = resort.cleo.send(Server.reports.entry(hat))
+    var seen_since = copy was
+    seen_since.report.last_seen = Clock.now() - 5m
+    _ = resort.cleo.send(Server.reports.update(hat, Edit.of(was, seen_since), false))
+
+    resort.ann.send(shift.handing_to("Bo"))
+    resort.bo.send(Server.sweeps.finish(shift.id, ""))
+    expect shift.exhausted() == [ring] and shift.open_searches() == [("Spa", 2)]
+  })
+}
+
+test "only its searcher hands a sweep over, to a colleague, and with a note that fits" {
+  play(() => {
+    shift = ann_in_the_spa()
+    resort = shift.resort
+    resort.cleo.send(Server.people.invite("Dee", "dee@example.com", :attendant))
+    resort.cleo.send(Server.people.set_disabled(id_of(resort.cleo, "Cy"), true))
+    to_nobody = Server.handovers.make(shift.id, "nobody", "")
+    for call in ["Ann", "Cy", "Dee"].map(name => shift.handing_to(name)) + [to_nobody] {
+      expect resort.ann.send(call) fails e
+        and e.message == "Choose someone else who has joined and isn't disabled."
+    }
+
+    too_long = "\{\"id\":\"{shift.id}\",\"colleague_id\":\"{id_of(resort.cleo, "Bo")}\",\"note\":\"{"é".repeat(501)}\"}"
+    reply = resort.ann.post("/_calls/handovers/make", too_long)
+    expect reply.status() == 400 and reply.contains("Keep this to 500 characters.")
+    for other in [copy resort.bo, copy resort.cleo] {
+      for name in ["Ann", "Bo", "Cleo"] {
+        expect other.send(shift.handing_to(name)) fails e and e.kind is :forbidden
+      }
+    }
+
+    expect shift.searchers() == ["Ann in Spa"]
+    resort.ann.send(shift.handing_to("Cleo", "é".repeat(500)))
+    expect shift.searchers() == ["Cleo in Spa"]
+  })
+}
+
+test "a sweep that has ended can't be handed over" {
+  play(() => {
+    shift = ann_in_the_spa()
+    (ann, cleo, id) = (shift.resort.ann, shift.resort.cleo, shift.id)
+    (who, ending, why) = each(
+      (ann, Server.sweeps.finish(id, ""), "That sweep has already been finished."),
+      (ann, Server.sweeps.leave(id), "That sweep has already been left unfinished."),
+      (
+        cleo,
+        Server.sweeps.take_back(id),
+        "A clerk has taken that place back, so the sweep can't count.",
+      ),
+    )
+    who.send(ending)
+    expect ann.send(shift.handing_to("Bo")) fails e and e.message == why
+  })
+}
+
+test "a colleague who is searching somewhere else can't be handed a second place" {
+  play(() => {
+    shift = ann_in_the_spa()
+    resort = shift.resort
+    _ = resort.lose("Key", [resort.pool])
+    pool = resort.bo.send(Server.sweeps.start(resort.pool))
+    expect resort.ann.send(shift.handing_to("Bo")) fails e
+      and e.message == "Bo is already searching Pool deck."
+
+    resort.bo.send(Server.sweeps.leave(pool))
+    resort.ann.send(shift.handing_to("Bo"))
+    expect resort.bo.send(Server.sweeps.start(resort.pool)) fails e
+      and e.message.starts_with("You're already searching Spa.")
+    expect shift.cy.send(Server.sweeps.start(resort.spa)) fails e
+      and e.message == "Bo is already searching Spa."
+  })
+}
+
+test "disabling someone only frees a place that they hold now" {
+  play(() => {
+    shift = ann_in_the_spa()
+    cleo = shift.resort.cleo
+    shift.resort.ann.send(shift.handing_to("Bo"))
+    cleo.send(Server.people.set_disabled(id_of(cleo, "Ann"), true))
+    expect shift.searchers() == ["Bo in Spa"]
+    cleo.send(Server.people.set_disabled(id_of(cleo, "Bo"), true))
+    expect shift.searchers().is_empty() and shift.open_searches() == [("Spa", 2)]
+  })
+}
+
+test "a name stays with someone who was only ever handed a sweep under it" {
+  play(() => {
+    shift = ann_in_the_spa()
+    shift.resort.ann.send(shift.handing_to("Bo"))
+    _ = shift.resort.bo.send(Server.account.rename(Edit.of("Bo", "Robert")))
+    expect shift.cy.send(Server.account.rename(Edit.of("Cy", "Bo"))) fails e and e.kind is :invalid
+  })
+}
+
+test "if the place is taken back or the colleague disabled as it's handed over, nobody is left holding it" {
+  play(() => {
+    shift = ann_in_the_spa()
+    (resort, is_taken_back) = (shift.resort, each(true, false))
+    disabling = Server.people.set_disabled(id_of(resort.cleo, "Bo"), true)
+    attempts = [
+      resort.ann.new_call(shift.handing_to("Bo")),
+      resort.cleo.new_call(
+        if is_taken_back { Server.sweeps.take_back(shift.id) } else { disabling }
+      ),
+    ]
+    simulate(only: [], () => {
+      accepted = tasks.map_index(2, i => attempts[i].send().status() == 200)
+      expect accepted[1] and shift.exhausted().is_empty()
+      if is_taken_back { expect list_of(resort.bo) is none }
+      if is_taken_back or accepted[0] {
+        expect shift.searchers().is_empty() and shift.open_searches() == [("Spa", 2)]
+      } else {
+        expect shift.searchers() == ["Ann in Spa"]
+      }
+    })
+  })
+}
+
+test "of two handovers to one colleague and their own claim, all at once, just one is accepted" {
+  play(() => {
+    shift = ann_in_the_spa()
+    resort = shift.resort
+    _ = resort.lose("Key", [resort.pool, resort.beach])
+    pool = shift.cy.send(Server.sweeps.start(resort.pool))
+    attempts = [
+      resort.ann.new_call(shift.handing_to("Bo")),
+      shift.cy.new_call(Server.handovers.make(pool, id_of(resort.cleo, "Bo"), "")),
+      resort.bo.new_call(Server.sweeps.start(resort.beach)),
+    ]
+    simulate(only: [], () => {
+      expect tasks.map_index(3, i => attempts[i].send().status()).sorted() == [200, 400, 400]
+      expect shift.searchers().count(it => it.starts_with("Bo ")) == 1
+    })
+  })
+}
