@@ -47,10 +47,12 @@ pub fn is_colleague(user_id: Str, member: Member) -> Bool {
   member.id != user_id and not member.invited and not member.disabled
 }
 
+// A handover settles the finds so far, even if the sweep comes back to their finder.
 pub fn may_undo_find(db: State, user_id: Str, found: Item) -> Bool {
   :found(find) = found.status else return false
   sweep_id = find.sweep_id else return false
-  find.finder_id == user_id and db.sweeps.get(sweep_id) is some(own) and own.is_underway()
+  own = db.sweeps.get(sweep_id) else return false
+  find.finder_id == user_id and own.is_underway() and own.handovers == find.handovers
 }
 
 // Guests' details belong to the desk as a whole, and not to the clerk who took them down.

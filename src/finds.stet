@@ -8,6 +8,7 @@ import ./item { Find, Happening, Item }
 import ./place { Note }
 import ./signatures
 import ./state { State }
+import ./sweep { Sweep }
 
 // The item needn't be on the finder's list, since things turn up where nobody expected them.
 export mutation report(edit db: State, edit tx: Tx, number: Int, place_id: Text, spot: Note) {
@@ -15,9 +16,18 @@ export mutation report(edit db: State, edit tx: Tx, number: Int, place_id: Text,
   _ = access.place(db, place_id)
   if not hunt.item.is_missing() { fail calls.invalid(why_not_missing(db, hunt.item)) }
 
-  sweep_id = own_sweep_in(db, tx.user_id, place_id)
+  own = own_sweep_in(db, tx.user_id, place_id)
   signature = signatures.sign(edit db, tx.user_id, place_id)
-  find = Find { place_id, spot, finder_id: tx.user_id, sweep_id, at: tx.now, signature }
+  find = Find {
+    place_id,
+    spot,
+    finder_id: tx.user_id,
+    sweep_id: own?.0,
+    at: tx.now,
+    signature,
+    handovers: own?.1.handovers else 0,
+  }
+
   history.save(edit db, tx, number, hunt.called_off(:found(find)), :found(find))
 }
 
@@ -42,9 +52,9 @@ export mutation undo(edit db: State, edit tx: Tx, number: Int) {
   history.save(edit db, tx, number, Item { ..item, status: :missing }, what)
 }
 
-fn own_sweep_in(db: State, searcher_id: Str, place_id: Str) -> Text? {
+fn own_sweep_in(db: State, searcher_id: Str, place_id: Str) -> (Text, Sweep)? {
   (id, sweep) = try hunts.sweep_by(db, searcher_id)
-  if sweep.place_id == place_id { id } else { none }
+  if sweep.place_id == place_id { (id, sweep) } else { none }
 }
 
 fn why_not_missing(db: State, item: Item) -> Text {

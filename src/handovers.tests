@@ -1,12 +1,17 @@
 import calls { Edit }
 import tasks
+import test_tabs { css }
 import server/scenarios
+import ./decisions
+import ./desk
+import ./finds
 import ./main { play }
 import ./people { id_of }
 import ./reports
 import ./shift_change { ann_in_the_spa, hat, list_of, ring, wait_until }
+import ./sweep_lists { settled, to_find }
 
-with scenarios
+with scenarios, test_tabs
 
 test "a handover takes effect at once, and the two searchers' work counts as one search" {
   play(() => {
@@ -41,6 +46,45 @@ test "a handover adds nothing to the list, and doesn't make the sweep begin any 
     resort.ann.send(shift.handing_to("Bo"))
     resort.bo.send(Server.sweeps.finish(shift.id, ""))
     expect shift.exhausted() == [ring] and shift.open_searches() == [("Spa", 2)]
+  })
+}
+
+test "a find stays in its finder's name and can't be undone, though the colleague can undo theirs" {
+  play(() => {
+    shift = ann_in_the_spa()
+    resort = shift.resort
+    wait_until("09:10")
+    resort.ann.send(Server.finds.report(ring, resort.spa, ""))
+    wait_until("09:11")
+    resort.ann.send(shift.handing_to("Bo"))
+    for who in [copy resort.ann, copy resort.bo] {
+      expect who.send(Server.finds.undo(ring)) fails e and e.kind is :forbidden
+      expect not who.open_tab("/sweeps/{shift.id}").is_visible("Undo finding Ring")
+    }
+
+    expect resort.cleo.open_tab("/desk").screen().contains("Found by Ann in Spa")
+    bo = resort.bo.open_tab("/sweeps/{shift.id}")
+    expect to_find(bo) == ["Hat"] and settled(bo) == ["Ring", "Found here"]
+    for button in ["Found Hat", "Report found", "Undo finding Hat", "Finish sweep"] {
+      bo.click(button)
+    }
+
+    expect shift.exhausted() == [hat]
+  })
+}
+
+test "getting the sweep back doesn't let its finder undo a find, but a clerk can still turn it down" {
+  play(() => {
+    shift = ann_in_the_spa()
+    resort = shift.resort
+    resort.ann.send(Server.finds.report(ring, resort.spa, ""))
+    resort.ann.send(shift.handing_to("Bo"))
+    resort.bo.send(shift.handing_to("Ann"))
+    expect resort.ann.send(Server.finds.undo(ring)) fails e and e.kind is :forbidden
+
+    resort.cleo.send(Server.decisions.reject_find(resort.seen(ring)))
+    resort.ann.send(Server.sweeps.finish(shift.id, ""))
+    expect shift.exhausted() == [hat] and shift.open_searches() == [("Spa", 1)]
   })
 }
 

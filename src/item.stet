@@ -32,7 +32,8 @@ pub fn Report.places_not_in(self, other: Report) -> List<Text> {
 }
 
 // `sweep_id` is the finder's sweep, if they were searching that place. `spot` says just where it
-// was. A find that has a `tag` is a clerk's match with that thing from the shelf.
+// was. A find that has a `tag` is a clerk's match with that thing from the shelf. `handovers` is how
+// many its sweep had had by then.
 pub data Find {
   place_id: Text,
   spot: Note,
@@ -41,6 +42,7 @@ pub data Find {
   at: Moment,
   signature: Signature? = none,
   tag: Int? = none,
+  handovers: Int = 0,
 } where tag is none or sweep_id is none
 
 // A report is `withdrawn` if its owner no longer needs a search, as when they find it themselves.

@@ -61,7 +61,8 @@ pub fn finds_name_own_sweep(before: State, after: State) -> Bool {
       or (before.sweeps.get(id) is some(sweep)
         and sweep.is_underway()
         and sweep.searcher_id == find.finder_id
-        and sweep.place_id == find.place_id)
+        and sweep.place_id == find.place_id
+        and sweep.handovers == find.handovers)
   })
 }
 
@@ -75,6 +76,18 @@ pub fn only_finds_or_undoes(before: State, after: State, user_id: Str) -> Bool {
         and before.sweeps.get(id)?.is_underway() == true
       (old_status, new_status) => old_status == new_status
     }
+  })
+}
+
+// Once its sweep has been handed over, a find stands unless a clerk says that it's the wrong item.
+pub fn handovers_settle_finds(before: State, after: State, is_clerk: Bool) -> Bool {
+  after.items.all_changes(before.items, (number, old_item, new_item) => {
+    find = old_item?.find() else return true
+    sweep = before.sweeps.get(find.sweep_id else return true) else return true
+    what = after.events.get((number, before.events.count_under(number)))?.what
+    sweep.handovers == find.handovers
+      or new_item?.find() == find
+      or (is_clerk and what == :find_rejected)
   })
 }
 

@@ -148,6 +148,12 @@ pub State is saved_state.Stored {
     )
     proved require kept_holders
 
+    kept_settled_finds = tx.keeps_rule(
+      "a find can't be undone once its sweep has been handed over",
+      item_rules.handovers_settle_finds(before, after, is_clerk),
+    )
+    proved require kept_settled_finds
+
     kept_signatures = tx.keeps_rule(
       "what's done is signed with the real names",
       name_rules.signatures_are_real(before, after),

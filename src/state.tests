@@ -188,7 +188,7 @@ pub fn found_by(
   :found(Find { place_id, spot: "", finder_id, sweep_id, at, signature })
 }
 
-fn set_status(edit db: State, status: Status, set_aside: List<Text> = ["anns"]) {
+pub fn set_status(edit db: State, status: Status, set_aside: List<Text> = ["anns"]) {
   db.items.put(1, Item { ..item_called("Hat"), status, set_aside })
 }
 

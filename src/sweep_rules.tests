@@ -1,6 +1,7 @@
 // These break each rule about handovers on purpose, as state.tests does the others.
+import ./item { Find }
 import ./signature { Signature }
-import ./state { broken_rule, end_anns_sweep, now, sample_state }
+import ./state { broken_rule, end_anns_sweep, found_by, now, sample_state, set_status }
 import ./sweep { End, Handover, Outcome, Party }
 
 fn party(id: Str) -> Party {
@@ -115,4 +116,28 @@ test "a handover can't give someone a second place" {
 
   expect broken_rule("ann", from: sample, db => hand_over(edit db))
     == "each searcher has one place at a time"
+}
+
+test "a find can't be undone once its sweep has been handed over" {
+  finder = each("ann", "cleo")
+  var sample = sample_state()
+  _ = sample.sweeps.update("anns", it => { it.searcher_id = finder })
+  set_status(edit sample, found_by(finder, "anns", "pool"), [])
+  expect broken_rule(finder, from: copy sample, db => set_status(edit db, :missing, [])) is none
+
+  hand_over(edit sample)
+  if each(true, false) { hand_over(edit sample, to: finder) }
+  expect broken_rule(finder, from: sample, db => set_status(edit db, :missing, []))
+    == "a find can't be undone once its sweep has been handed over"
+}
+
+test "a find says how many handovers came before it" {
+  :found(find) = found_by("bo", "anns", "pool") else panic("that's a find")
+  handovers = each(0, 1, 2)
+  broken = broken_rule("bo", from: handed_to_bo(), db => {
+    set_status(edit db, :found(Find { ..find, handovers }), [])
+  })
+
+  rule = "a find only belongs to its finder's sweep of that place"
+  expect broken == if handovers == 1 { none } else { some(rule) }
 }
