@@ -1,12 +1,14 @@
 import calls { Edit }
 import tasks
 import test_tabs { css }
-import server/scenarios
+import server/scenarios { kill, start }
 import ./decisions
 import ./desk
 import ./finds
 import ./main { play }
 import ./people { id_of }
+import ./place { PlaceDetails }
+import ./places
 import ./reports
 import ./shift_change { ann_in_the_spa, hat, list_of, ring, wait_until }
 import ./sweep_lists { settled, to_find }
@@ -18,7 +20,7 @@ test "a handover takes effect at once, and the two searchers' work counts as one
     shift = ann_in_the_spa()
     (resort, id) = (shift.resort, shift.id)
     wait_until("09:20")
-    resort.ann.send(shift.handing_to("Bo"))
+    resort.ann.send(shift.handing_to("Bo", "Lockers are done"))
     expect shift.searchers() == ["Bo in Spa"] and shift.exhausted().is_empty()
     expect list_of(resort.ann) is none and list_of(resort.bo) == id
     for call in [Server.sweeps.finish(id, ""), Server.sweeps.leave(id), shift.handing_to("Cy")] {
@@ -29,6 +31,15 @@ test "a handover takes effect at once, and the two searchers' work counts as one
     _ = resort.ann.send(Server.sweeps.start(resort.pool))
     resort.bo.send(Server.sweeps.finish(id, ""))
     expect shift.exhausted() == [hat, ring]
+    for number in [hat, ring] {
+      expect shift.cy.open_tab("/items/{number}").texts(css(".history p")) == [
+        "Bo finished a sweep of Spa",
+        "It wasn't there.",
+        "Ann handed a sweep of Spa to Bo",
+        "“Lockers are done”",
+        "Cleo took the report",
+      ]
+    }
   })
 }
 
@@ -37,7 +48,7 @@ test "a handover adds nothing to the list, and doesn't make the sweep begin any 
     shift = ann_in_the_spa()
     resort = shift.resort
     wait_until("09:10")
-    _ = resort.lose("Key", [resort.spa])
+    key = resort.lose("Key", [resort.spa])
     was = resort.cleo.send(Server.reports.entry(hat))
     var seen_since = copy was
     seen_since.report.last_seen = Clock.now() - 5m
@@ -46,6 +57,7 @@ test "a handover adds nothing to the list, and doesn't make the sweep begin any 
     resort.ann.send(shift.handing_to("Bo"))
     resort.bo.send(Server.sweeps.finish(shift.id, ""))
     expect shift.exhausted() == [ring] and shift.open_searches() == [("Spa", 2)]
+    expect shift.history(key) == ["Cleo took the report"]
   })
 }
 
@@ -70,6 +82,12 @@ test "a find stays in its finder's name and can't be undone, though the colleagu
     }
 
     expect shift.exhausted() == [hat]
+    expect shift.history(ring) == [
+      "Bo finished a sweep of Spa",
+      "Ann handed a sweep of Spa to Bo",
+      "Ann found it in Spa",
+      "Cleo took the report",
+    ]
   })
 }
 
@@ -85,6 +103,59 @@ test "getting the sweep back doesn't let its finder undo a find, but a clerk can
     resort.cleo.send(Server.decisions.reject_find(resort.seen(ring)))
     resort.ann.send(Server.sweeps.finish(shift.id, ""))
     expect shift.exhausted() == [hat] and shift.open_searches() == [("Spa", 1)]
+  })
+}
+
+test "a history has each handover in order, through a restart and whoever is renamed" {
+  play(() => {
+    shift = ann_in_the_spa()
+    resort = shift.resort
+    resort.ann.send(shift.handing_to("Bo"))
+    resort.bo.send(shift.handing_to("Cy", "Just the sauna left"))
+    shift.cy.send(shift.handing_to("Ann"))
+    kill()
+    start([])
+    resort.ann.send(Server.sweeps.finish(shift.id, ""))
+    expect shift.exhausted() == [hat, ring]
+
+    lines: List<Text> = [
+      "Ann finished a sweep of Spa",
+      "Cy handed a sweep of Spa to Ann",
+      "Bo handed a sweep of Spa to Cy: Just the sauna left",
+      "Ann handed a sweep of Spa to Bo",
+      "Cleo took the report",
+    ]
+    expect shift.history(hat) == lines and shift.history(ring) == lines
+    _ = resort.bo.send(Server.account.rename(Edit.of("Bo", "Robert")))
+    renaming = Edit.of(PlaceDetails { name: "Spa" }, PlaceDetails { name: "Baths" })
+    _ = resort.cleo.send(Server.places.update(resort.spa, renaming))
+    expect shift.history(hat) == lines and shift.history(ring) == lines
+  })
+}
+
+test "if the colleague leaves the sweep, none of it counts, and the history says that it was theirs" {
+  play(() => {
+    shift = ann_in_the_spa()
+    shift.resort.ann.send(shift.handing_to("Bo"))
+    so_far = shift.history(hat)
+    expect so_far == ["Ann handed a sweep of Spa to Bo", "Cleo took the report"]
+    shift.resort.bo.send(Server.sweeps.leave(shift.id, "Called away"))
+    expect shift.open_searches() == [("Spa", 2)]
+    expect shift.history(hat)[0] == "Bo's sweep of Spa wasn't finished: Called away"
+    expect shift.history(hat)[1..] == so_far
+  })
+}
+
+test "a handover and its lines are saved together and just once, whatever crashes" {
+  play(() => {
+    shift = ann_in_the_spa()
+    (same_call, handing) =
+      (shift.resort.ann.with_header("idempotency-key", "spa"), shift.handing_to("Bo"))
+    _ = simulate(() => same_call.post_call(handing))
+    expect (shift.searchers() == ["Bo in Spa"]) == (shift.history(hat).size == 2)
+
+    same_call.send(handing)
+    expect shift.history(hat) == ["Ann handed a sweep of Spa to Bo", "Cleo took the report"]
   })
 }
 
@@ -110,6 +181,7 @@ test "only its searcher hands a sweep over, to a colleague, and with a note that
     }
 
     expect shift.searchers() == ["Ann in Spa"]
+    for number in [hat, ring] { expect shift.history(number) == ["Cleo took the report"] }
     resort.ann.send(shift.handing_to("Cleo", "é".repeat(500)))
     expect shift.searchers() == ["Cleo in Spa"]
   })

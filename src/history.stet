@@ -6,7 +6,7 @@ import ./revision { Revision, TimeMove }
 import ./signature { Signature }
 import ./signatures
 import ./state { State }
-import ./sweep { End, Sweep }
+import ./sweep { End, Handover, Sweep }
 
 pub fn add(edit db: State, tx: Tx, number: Int, take item: Item) {
   db.items.insert(number, item)
@@ -56,7 +56,8 @@ pub data Story {
   verdict: Verdict? = none,
 }
 
-// The item's events, and the sweeps that have ended with it on their lists. The newest is first.
+// The item's events, and each handover and end of the sweeps that had it on their lists. The newest
+// is first.
 pub fn of(db: State, hunt: Hunt) -> List<Story> {
   // Nothing that was done is left out.
   claim every position: Int {
@@ -69,11 +70,20 @@ pub fn of(db: State, hunt: Hunt) -> List<Story> {
     }
   }
 
+  claim every id: Text, position: Int {
+    if db.sweeps.row(id) is some(sweep)
+        and sweep.list.has(hunt.number)
+        and db.handovers.row((id, position)) is some(handover) {
+      result.has(handover_story(handover))
+    }
+  }
+
   var stories = db.events.all().under(hunt.number).values().map(event => event_story(db, event))
-  spec event_stories = stories
   ids = db.sweeps.all_with_key(it => it.listed, hunt.number).keys()
+  stories += ids.flat_map(id => db.handovers.all().under(id).values().map(handover_story))
+  spec earlier_stories = stories
   for done, id in ids {
-    invariant every story in event_stories { stories.has(story) }
+    invariant every story in earlier_stories { stories.has(story) }
     invariant every i in 0..done {
       if db.sweeps.row(ids[i]) is some(it) and it.end is some(end) {
         stories.has(sweep_story(db, hunt, ids[i], it, end))
@@ -166,6 +176,17 @@ fn revision_deeds(revision: Revision) -> Text {
   // This comes last, since its times follow it.
   if revision.last_seen is not none { deeds.push("moved “last seen”") }
   if deeds.is_empty() { "edited the report" } else { deeds.join("; ") }
+}
+
+// This depends on the saved handover alone, which the rules keep from changing.
+fn handover_story(handover: Handover) -> Story {
+  claim result.text.starts_with(handover.giver.signature.person)
+  claim result.text.ends_with(handover.taker.signature.person)
+  claim result.note == handover.note
+
+  Signature { person, place } = handover.giver.signature
+  text = "{person} handed a sweep of {place} to {handover.taker.signature.person}"
+  Story { at: handover.at, text, note: handover.note }
 }
 
 fn sweep_story(db: State, hunt: Hunt, id: Str, sweep: Sweep, end: End) -> Story {

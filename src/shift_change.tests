@@ -5,6 +5,7 @@ import ./account { joined }
 import ./board
 import ./desk
 import ./handovers
+import ./items
 import ./people { id_of }
 import ./resort { open_resort, Resort }
 import ./sun_hat { march }
@@ -46,6 +47,12 @@ pub fn Shift.open_searches(self) -> List<(Text, Int)> {
 // The items that have had every place tried.
 pub fn Shift.exhausted(self) -> List<Int> {
   @resort.cleo.send(Server.desk.current()).exhausted.map(it => it.item.number)
+}
+
+// The lines of an item's history and their notes, newest first.
+pub fn Shift.history(self, number: Int) -> List<Text> {
+  stories = @resort.cleo.send(Server.items.one(number)).history
+  stories.map(it => if it.note.is_empty() { copy it.text } else { "{it.text}: {it.note}" })
 }
 
 pub fn list_of(person: TestClient) -> Text? { person.send(Server.sweep_lists.mine()) }
