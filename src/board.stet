@@ -97,14 +97,14 @@ fn ranked_place(db: State, prospect: Prospect, open: [Hunt]) -> RankedPlace {
   }
 }
 
-// The sweep that has gone on longest comes first.
+// The sweep that its searcher has held longest comes first.
 fn underway(db: State, user_id: Str, open: [Hunt]) -> List<Underway> {
-  sweeps =
-    db.sweeps.all_by(it => it.underway_in).to_list().sorted_by(((_, sweep)) => sweep.started_at)
-  sweeps.map(((id, sweep)) => Underway {
+  rows = db.sweeps.all_by(it => it.underway_in).to_list().map(((id, sweep)) => Underway {
     sweep: summaries.sweep(db, id, sweep),
     is_mine: sweep.searcher_id == user_id,
     to_find: open.count(hunt => hunt.is_on_list(id)),
     later: open.count(hunt => hunt.awaits_sweep_of(sweep.place_id)),
   })
+
+  rows.sorted_by(it => it.sweep.held_since)
 }

@@ -43,6 +43,57 @@ test "a handover takes effect at once, and the two searchers' work counts as one
   })
 }
 
+test "the colleague's list says who handed it over last, with their note" {
+  play(() => {
+    shift = ann_in_the_spa()
+    wait_until("09:20")
+    shift.resort.ann.send(shift.handing_to("Bo", "Lockers are done"))
+    wait_until("09:25")
+    bo = shift.resort.bo.open_tab("/items")
+    bo.click("My list")
+    expect to_find(bo) == ["Hat", "Ring"]
+    expect bo.texts(css("hgroup p")) == ["Handed to Bo by Ann 5 minutes ago"]
+    expect bo.texts(css(".handover-note")) == ["Ann: “Lockers are done”"]
+
+    shift.resort.bo.send(shift.handing_to("Cy", " "))
+    cy = shift.cy.open_tab("/sweeps/{shift.id}")
+    expect cy.has_text(css("hgroup p"), "Handed to Cy by Bo")
+      and cy.count(css(".handover-note")) == 0
+  })
+}
+
+test "the board times a sweep from its handover, and a clerk can still take it back" {
+  play(() => {
+    shift = ann_in_the_spa()
+    resort = shift.resort
+    wait_until("09:45")
+    _ = resort.lose("Key", [resort.pool])
+    pool = shift.cy.send(Server.sweeps.start(resort.pool))
+    wait_until("09:50")
+    resort.ann.send(shift.handing_to("Bo"))
+    wait_until("10:30")
+    cleo = resort.cleo.open_tab("/")
+    expect cleo.texts(css(".underway small:not(.counts)"))
+      == ["Cy, started 45 minutes ago", "Bo, took over 40 minutes ago"]
+    expect not cleo.is_visible("Running long")
+
+    shift.cy.send(Server.sweeps.finish(pool, ""))
+    wait_until("10:49")
+    expect not cleo.is_visible("Running long")
+    wait_until("10:51")
+    expect cleo.is_visible("Running long")
+    for target in ["Spa", "Take back", "Take it back"] { cleo.click(target) }
+    expect shift.open_searches() == [("Spa", 2)]
+    for number in [hat, ring] {
+      expect shift.history(number) == [
+        "Bo's sweep of Spa wasn't finished",
+        "Ann handed a sweep of Spa to Bo",
+        "Cleo took the report",
+      ]
+    }
+  })
+}
+
 test "a handover adds nothing to the list, and doesn't make the sweep begin any later" {
   play(() => {
     shift = ann_in_the_spa()

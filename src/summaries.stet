@@ -91,24 +91,36 @@ fn thing_stage(db: State, saved: Thing) -> ThingStage {
   }
 }
 
+// `held_since` is when its searcher claimed it, or was handed it.
 pub data SweepSummary {
   key id: Text,
   place: PlaceSummary,
   searcher: Text,
-  started_at: Moment,
+  held_since: Moment,
+  was_handed_over: Bool,
   end: End?,
 }
 
 pub fn sweep(db: State, id: Str, saved: Sweep) -> SweepSummary {
   claim if saved.signature is some(signed) { result.searcher == signed.person }
 
+  handed_over_at = db.handovers.read((id, saved.handovers), latest => latest.at)
   SweepSummary {
     id,
     place: place(db, saved.place_id),
     searcher: signatures.on_sweep(db, saved).person,
-    started_at: saved.started_at,
+    held_since: handed_over_at else saved.started_at,
+    was_handed_over: handed_over_at is not none,
     end: saved.end,
   }
+}
+
+pub data HandoverSummary { giver: Text, note: Text }
+
+// How the sweep came to its searcher, unless they claimed it.
+pub fn latest_handover(db: State, id: Str, saved: Sweep) -> HandoverSummary? {
+  handover = try db.handovers.get((id, saved.handovers))
+  HandoverSummary { giver: handover.giver.signature.person, note: handover.note }
 }
 
 pub data FindSummary {

@@ -5,7 +5,7 @@ import ./hunt { Hunt }
 import ./hunts
 import ./meaning
 import ./state { State }
-import ./summaries { ItemSummary, SweepSummary }
+import ./summaries { HandoverSummary, ItemSummary, SweepSummary }
 import ./sweep { Sweep }
 
 // What has become of an item on the list.
@@ -21,6 +21,7 @@ pub data Line { item: ItemSummary, mark: Mark }
 // `later` counts the searches in this place that still need a sweep of their own.
 pub data SweepPage {
   sweep: SweepSummary,
+  handover: HandoverSummary?,
   tips: Text,
   lines: List<Line>,
   later: Int,
@@ -49,6 +50,7 @@ export query one(user: User, db: State, id: Text) -> SweepPage {
   is_mine = sweep.searcher_id == user.id
   SweepPage {
     sweep: summaries.sweep(db, id, sweep),
+    handover: summaries.latest_handover(db, id, sweep),
     tips: access.place(db, sweep.place_id).details.tips,
     lines: lines.sorted_by(line => not line.item.is_urgent),
     later,

@@ -116,7 +116,11 @@ view UnderwayRow(underway: Underway) {
     <Avatar name={@sweep.searcher}/>
     <div>
       <a href="/sweeps/{@sweep.id}"><strong>{@sweep.place.name}</strong></a>
-      <small>"{@sweep.searcher}, started " <Ago at={@sweep.started_at}/></small>
+      <small>
+        "{@sweep.searcher}, "
+        if @sweep.was_handed_over { "took over " } else { "started " }
+        <Ago at={@sweep.held_since}/>
+      </small>
       <small class="counts">
         "{underway.to_find} on the list"
         if underway.later > 0 { ", {underway.later} for the next sweep" }

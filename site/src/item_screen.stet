@@ -95,7 +95,7 @@ view LikelyPlaceRow(likely: LikelyPlace, standing: Standing, may_repeat: Bool) {
           :being_searched(sweep) => "{sweep.searcher} is searching now"
           :tried(sweep) => {
             "Searched by {sweep.searcher} "
-            <Ago at={sweep.end?.at else sweep.started_at}/>
+            <Ago at={sweep.end?.at else sweep.held_since}/>
           }
         }
       </small>

@@ -51,7 +51,7 @@ pub view RunningLongBadge(sweep: SweepSummary) {
     }
   }
 
-  if sweep.end is none and @now - sweep.started_at >= long_sweep {
+  if sweep.end is none and @now - sweep.held_since >= long_sweep {
     <span class="badge warning">"Running long"</span>
   }
 }

@@ -27,13 +27,23 @@ view SweepScreen(id: Text) at "/sweeps/{id}" in Shell {
     <PlacePicture kind={@sweep.place.kind}/>
     <hgroup>
       <h1>{@sweep.place.name}</h1>
-      <p>"Claimed by {@sweep.searcher} " <Ago at={@sweep.started_at}/></p>
+      <p>
+        if @page.handover is some(handover) {
+          "Handed to {@sweep.searcher} by {handover.giver} "
+        } else {
+          "Claimed by {@sweep.searcher} "
+        }
+        <Ago at={@sweep.held_since}/>
+      </p>
     </hgroup>
     <RunningLongBadge sweep={@sweep}/>
     <LogButton place_id={@sweep.place.id}/>
     if @page.may_take_back { <TakeBackButton sweep={@sweep}/> }
   </header>
   <div class="stack sweep">
+    if @page.handover is some(handover) and not handover.note.is_blank() {
+      <p class="alert description handover-note">"{handover.giver}: “{handover.note}”"</p>
+    }
     if @sweep.end is some(end) {
       <Ending page={@page} end={end}/>
     } else {
