@@ -1,14 +1,23 @@
 // Handing a sweep to a colleague, who carries on with the same list.
 import calls
-import server/backend { Tx }
+import server/backend { Tx, User }
 import ./access
 import ./account
 import ./hunts
-import ./place { Note }
+import ./place { name_key, Note }
 import ./signatures
-import ./state { State }
+import ./state { database, State }
 import ./sweep { Handover, Party, Sweep }
 import ./sweeps
+
+pub data Colleague { key id: Text, name: Text }
+
+// In order of name. Attendants see this, and a member's own `name` is their email address.
+export query colleagues(user: User) -> List<Colleague> {
+  others = database.members().list().items.filter(member => access.is_colleague(user.id, member))
+  named = others.map(it => Colleague { id: it.id, name: account.name_of(database.state(), it.id) })
+  named.sorted_by(colleague => name_key(colleague.name))
+}
 
 // The sweep keeps its `started_at`, since part of the place was searched that early.
 export mutation make(edit db: State, edit tx: Tx, id: Text, colleague_id: Text, note: Note) {

@@ -1,7 +1,7 @@
 import calls { Edit }
 import tasks
-import test_tabs { css }
-import server/scenarios { kill, start }
+import test_tabs { BrowserTab, css }
+import server/scenarios { becomes_true, kill, start, wait }
 import ./decisions
 import ./desk
 import ./finds
@@ -10,7 +10,7 @@ import ./people { id_of }
 import ./place { PlaceDetails }
 import ./places
 import ./reports
-import ./shift_change { ann_in_the_spa, hat, list_of, ring, wait_until }
+import ./shift_change { ann_in_the_spa, hat, list_of, ring, Shift, wait_until }
 import ./sweep_lists { settled, to_find }
 
 with scenarios, test_tabs
@@ -334,5 +334,70 @@ test "of two handovers to one colleague and their own claim, all at once, just o
       expect tasks.map_index(3, i => attempts[i].send().status()).sorted() == [200, 400, 400]
       expect shift.searchers().count(it => it.starts_with("Bo ")) == 1
     })
+  })
+}
+
+// Opens Ann's list, and fills in the form that hands it to Bo.
+fn about_to_hand_over(shift: Shift, note: Str = "Lockers are done") -> BrowserTab {
+  tab = shift.resort.ann.open_tab("/sweeps/{shift.id}")
+  tab.click("Hand over")
+  tab.type("Colleague", "Bo")
+  tab.type("A note for them, if you have one", note)
+  tab
+}
+
+test "a searcher hands over from their list, just once whatever the network does" {
+  play(() => {
+    shift = ann_in_the_spa()
+    ann = about_to_hand_over(shift)
+    ann.set_network(
+      each(:ok, :lost_request(1), :lost_reply(1), :repeat(5s)),
+      only: "handovers/make",
+    )
+    ann.click("Hand it over")
+    expect becomes_true(45s, () => ann.is_visible("You've handed over Spa."))
+    wait(45s)
+    expect ann.address() == "/" and not ann.is_visible("My list")
+    expect shift.history(hat)
+      == ["Ann handed a sweep of Spa to Bo: Lockers are done", "Cleo took the report"]
+
+    ann.visit("/sweeps/{shift.id}")
+    expect ann.texts(css("main button")) == ["Log a thing"]
+  })
+}
+
+test "the picker has just the names of the others who have joined and aren't disabled" {
+  play(() => {
+    shift = ann_in_the_spa()
+    (ann, cleo) = (shift.resort.ann, shift.resort.cleo)
+    cleo.send(Server.people.invite("Dee", "dee@example.com", :attendant))
+    cleo.send(Server.people.set_disabled(id_of(cleo, "Cy"), true))
+    tab = about_to_hand_over(shift)
+    expect tab.texts(css("option")) == ["Choose a colleague", "Bo", "Cleo", "Manager"]
+    expect not ann.post_call(Server.handovers.colleagues()).contains("@")
+  })
+}
+
+test "a handover that's refused says why, and keeps the note" {
+  play(() => {
+    shift = ann_in_the_spa()
+    resort = shift.resort
+    _ = resort.lose("Key", [resort.pool])
+    ann = about_to_hand_over(shift, note: "a".repeat(501))
+    ann.click("Hand it over")
+    expect ann.is_visible("Keep this to 500 characters.")
+
+    ann.type("A note for them, if you have one", "Lockers are done")
+    _ = resort.bo.send(Server.sweeps.start(resort.pool))
+    ann.click("Hand it over")
+    expect ann.is_visible("Bo is already searching Pool deck.")
+
+    resort.cleo.send(Server.sweeps.take_back(shift.id))
+    wait(15s)
+    ann.click("Hand it over")
+    expect ann.is_visible("A clerk has taken that place back, so the sweep can't count.")
+    expect ann.value("A note for them, if you have one") == "Lockers are done"
+    ann.click("Cancel")
+    expect not ann.is_visible("Hand over")
   })
 }

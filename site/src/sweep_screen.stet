@@ -9,6 +9,7 @@ import ../../src/sweep_lists { SweepPage }
 import ../../src/sweeps
 import ./claim_button { ClaimButton }
 import ./find_dialog { FindDialog }
+import ./handover_dialog { HandoverDialog }
 import ./labels { Ago, RunningLongBadge }
 import ./log_dialog { LogButton }
 import ./pictures { PlacePicture }
@@ -21,6 +22,7 @@ view SweepScreen(id: Text) at "/sweeps/{id}" in Shell {
   live to_find = @page.lines.filter(line => line.mark is :to_find)
   live settled = @page.lines.filter(line => line.mark is not :to_find)
   var finding: ItemSummary? = none
+  var is_handing_over = false
 
   <title>"Sweep of {@sweep.place.name}"</title>
   <header class="titled">
@@ -38,6 +40,9 @@ view SweepScreen(id: Text) at "/sweeps/{id}" in Shell {
     </hgroup>
     <RunningLongBadge sweep={@sweep}/>
     <LogButton place_id={@sweep.place.id}/>
+    if @sweep.end is none and @page.is_mine {
+      <button on.click={@is_handing_over = true}><Icon name={icons.handshake}/>"Hand over"</button>
+    }
     if @page.may_take_back { <TakeBackButton sweep={@sweep}/> }
   </header>
   <div class="stack sweep">
@@ -77,6 +82,7 @@ view SweepScreen(id: Text) at "/sweeps/{id}" in Shell {
   if @finding is some(item) {
     <FindDialog item={item} places={[@sweep.place]} on.close={@finding = none}/>
   }
+  if @is_handing_over { <HandoverDialog sweep={@sweep} on.close={@is_handing_over = false}/> }
 }
 
 view FinishForm(id: Str, unfound: Int) {
