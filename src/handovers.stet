@@ -7,6 +7,7 @@ import ./hunts
 import ./place { name_key, Note }
 import ./signatures
 import ./state { database, State }
+import ./summaries
 import ./sweep { Handover, Party, Sweep }
 import ./sweeps
 
@@ -17,6 +18,21 @@ export query colleagues(user: User) -> List<Colleague> {
   others = database.members().list().items.filter(member => access.is_colleague(user.id, member))
   named = others.map(it => Colleague { id: it.id, name: account.name_of(database.state(), it.id) })
   named.sorted_by(colleague => name_key(colleague.name))
+}
+
+// `handovers` tells this one from an earlier handover of the same sweep.
+pub data Notice { sweep_id: Text, handovers: Int, giver: Text, place: Text }
+
+// The handover that gave the caller the sweep that they hold, if one did.
+export query to_me(user: User, db: State) -> Notice? {
+  (id, sweep) = try hunts.sweep_by(db, user.id)
+  handover = try summaries.latest_handover(db, id, sweep)
+  Notice {
+    sweep_id: id,
+    handovers: sweep.handovers,
+    giver: handover.giver,
+    place: summaries.place(db, sweep.place_id).name,
+  }
 }
 
 // The sweep keeps its `started_at`, since part of the place was searched that early.

@@ -3,7 +3,6 @@ import tasks
 import test_tabs { BrowserTab, css }
 import server/scenarios { becomes_true, kill, start, wait }
 import ./decisions
-import ./desk
 import ./finds
 import ./main { play }
 import ./people { id_of }
@@ -399,5 +398,48 @@ test "a handover that's refused says why, and keeps the note" {
     expect ann.value("A note for them, if you have one") == "Lockers are done"
     ann.click("Cancel")
     expect not ann.is_visible("Hand over")
+  })
+}
+
+fn notices(tab: BrowserTab) -> Int { tab.count(css(".toast")) }
+
+test "only the colleague gets a notice, and just once, on whichever screen they have open" {
+  play(() => {
+    shift = ann_in_the_spa()
+    resort = shift.resort
+    address: Text = each("/", "/shelf", "/sweeps/{shift.id}")
+    (ann, bo, cy) = (resort.ann.open_tab("/"), resort.bo.open_tab(address), shift.cy.open_tab("/"))
+    resort.ann.send(shift.handing_to("Bo"))
+    expect becomes_true(15s, () => bo.is_visible("Ann handed you a sweep of Spa."))
+    expect notices(bo) == 1 and notices(ann) == 0 and notices(cy) == 0
+
+    wait(30s)
+    bo.click("My list")
+    renaming = Edit.of(PlaceDetails { name: "Spa" }, PlaceDetails { name: "Baths" })
+    _ = resort.cleo.send(Server.places.update(resort.spa, renaming))
+    expect becomes_true(15s, () => bo.texts(css("h1")) == ["Baths"])
+    expect notices(bo) == 0 and to_find(bo) == ["Hat", "Ring"]
+  })
+}
+
+test "a colleague who was away gets the notice when they're back, even for a sweep that they had" {
+  play(() => {
+    shift = ann_in_the_spa()
+    resort = shift.resort
+    resort.ann.send(shift.handing_to("Bo"))
+    wait(10m)
+    bo = resort.bo.open_tab("/")
+    notice = "Ann handed you a sweep of Spa."
+    expect bo.is_visible(notice)
+
+    bo.set_network(:offline)
+    resort.bo.send(shift.handing_to("Ann"))
+    resort.ann.send(shift.handing_to("Bo"))
+    wait(15s)
+    expect not bo.is_visible(notice)
+    bo.set_network(:ok)
+    expect becomes_true(45s, () => bo.is_visible(notice))
+    bo.click("Open it")
+    expect to_find(bo) == ["Hat", "Ring"]
   })
 }

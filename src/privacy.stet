@@ -5,6 +5,7 @@ import server/backend { User }
 import ./access
 import ./board
 import ./desk
+import ./handovers
 import ./item { Owner }
 import ./items
 import ./place { Note }
@@ -67,6 +68,12 @@ pub fn for_sweep_page(edit db: State, trial: Trial, id: Text) -> ProofOnly<Bool>
   claim result
 
   hides_owner(edit db, trial, state => sweep_lists.one(trial.user, state, id))
+}
+
+pub fn for_handover_notice(edit db: State, trial: Trial) -> ProofOnly<Bool> fails nothing {
+  claim result
+
+  hides_owner(edit db, trial, state => handovers.to_me(trial.user, state))
 }
 
 pub fn for_shelf(edit db: State, trial: Trial, query: Query) -> ProofOnly<Bool> fails nothing {

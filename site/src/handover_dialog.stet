@@ -38,6 +38,7 @@ pub view HandoverDialog(sweep: SweepSummary, on.close) {
           "A note for them, if you have one"
           <textarea name="note" placeholder="Done up to the kayak hut"></textarea>
         </label>
+        <small class="muted">"It also goes in the history of each item on the list."</small>
       </div>
       <footer>
         <button type="button" on.click={on.close()}>"Cancel"</button>

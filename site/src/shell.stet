@@ -4,14 +4,17 @@ import icons { Icon }
 import router
 import ../../src/account
 import ../../src/desk
+import ../../src/handovers
 import ../../src/sweep_lists
 import ./desk_link { DeskLink }
 import ./layout { Layout }
 import ./log_dialog { LogOffer }
+import ./my_list_link { MyListLink }
 
 pub view Shell(children: view()) in Layout {
   live me = await Server.account.me()
   live my_sweep = await Server.sweep_lists.mine()
+  live notice = await Server.handovers.to_me()
   live alerts = await Server.desk.alerts()
 
   // Keeps each screen up to date with what everyone else is doing.
@@ -22,11 +25,7 @@ pub view Shell(children: view()) in Layout {
       <a class="brand" href="/"><Icon name={icons.scan_search}/>"One Sweep"</a>
       <nav>
         <a href="/" aria-current={current_if("")}><Icon name={icons.list_ordered}/>"Board"</a>
-        if @my_sweep is some(id) {
-          <a href="/sweeps/{id}" aria-current={if router.segments().last() == id { "page" }}>
-            <Icon name={icons.clipboard_list}/>"My list"
-          </a>
-        }
+        if @my_sweep is some(id) { <MyListLink id={id} notice={@notice}/> }
         if @me.is_clerk {
           <DeskLink alerts={@alerts} aria-current={current_if("desk")}/>
         }
