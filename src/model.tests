@@ -9,8 +9,10 @@ import ./board
 import ./decisions { Standing }
 import ./desk
 import ./finds
+import ./handovers
 import ./items
 import ./main { play }
+import ./people { id_of }
 import ./reports
 import ./resort { entry_for, open_resort, Resort }
 import ./shelf
@@ -52,14 +54,20 @@ data Shelved {
 // A find that can still be undone. `was_looking` is false if an undo can't put it back on the list.
 data OwnFind { item: Int, at: Moment, was_looking: Bool }
 
-// `looking` holds indexes of items.
+// `received` and `looking` hold indexes of items. `settled` has the finder and the item of each
+// find that was made before a handover.
 data Searcher {
   sweep_id: Text,
   place: Text,
   began: Moment,
+  received: List<Int>,
   looking: List<Int>,
   found: List<OwnFind> = [],
+  settled: List<(Int, Int)> = [],
 }
+
+const crew_names: List<Text> = ["Ann", "Bo", "Cleo"]
+const place_names: List<Text> = ["Pool deck", "Spa", "Beach"]
 
 // `searchers` are by their index in `crew`.
 data World {
@@ -103,6 +111,7 @@ fn World.stop_looking_for(edit self, i: Int) {
   for _, edit searcher in @searchers {
     searcher.looking.retain(it => it != i)
     searcher.found.retain(it => it.item != i)
+    searcher.settled.retain(it => it.1 != i)
   }
 }
 
@@ -123,7 +132,7 @@ fn World.claim_place(edit self, who: Int, place: Str) {
   }
 
   sweep_id = @crew[who].send(Server.sweeps.start(place))
-  @searchers[who] = Searcher { sweep_id, place, began: Clock.now(), looking }
+  @searchers[who] = Searcher { sweep_id, place, began: Clock.now(), received: looking, looking }
 }
 
 fn World.end_sweep(edit self, who: Int, is_finished: Bool) {
@@ -134,6 +143,29 @@ fn World.end_sweep(edit self, who: Int, is_finished: Bool) {
 
   @crew[who].send(Server.sweeps.finish(searcher.sweep_id, ""))
   for i in searcher.looking { @items[i].tried[searcher.place] = searcher.began }
+}
+
+// `who` tries to hand over the sweep that `holder` has.
+fn World.hand_over(edit self, who: Int, holder: Int, to: Int) {
+  var searcher = copy (@searchers.get(holder) else return)
+  call = Server.handovers.make(searcher.sweep_id, id_of(@resort.cleo, crew_names[to]), "")
+  if not attempt(@crew[who], call, who == holder and not @searchers.has(to)) { return }
+
+  place = place_names[@places.find(searcher.place) else panic("that's a place")]
+  line = "{crew_names[who]} handed a sweep of {place} to {crew_names[to]}"
+  for i in 0..@items.size {
+    latest = @crew[to].send(Server.items.one(i + 1)).history[0]
+    expect (latest.text == line and Clock.now() - latest.at < 1s) == searcher.received.has(i)
+  }
+
+  searcher.settled += searcher.found.map(it => (who, it.item))
+  searcher.found.clear()
+  for (finder, i) in searcher.settled {
+    for person in [finder, to] { _ = attempt(@crew[person], Server.finds.undo(i + 1), false) }
+  }
+
+  _ = @searchers.swap_remove(who)
+  @searchers[to] = searcher
 }
 
 fn World.find(edit self, who: Int, i: Int) {
@@ -259,7 +291,7 @@ fn World.line_for_edit(
   rewording: Rewording,
 ) -> Text {
   var added = List<Text>(), dropped = List<Text>(), rest = List<Text>()
-  for i, name in ["Pool deck", "Spa", "Beach"] {
+  for i, name in place_names {
     place = @places[i]
     match (item.likely.has(place), likely.has(place), item.has_tried(place)) {
       (false, true, _) => added.push("added {name}")
@@ -396,6 +428,10 @@ fn World.check_screens(self) {
     expect shown == if is_held { 0 } else { @needy(place).size }
   }
 
+  for who, person in @crew {
+    expect person.send(Server.sweep_lists.mine()) == @searchers.get(who)?.sweep_id
+  }
+
   for who, searcher in @searchers {
     lines = @crew[who].send(Server.sweep_lists.one(searcher.sweep_id)).lines
     expect lines.filter(it => it.mark is :to_find).map(it => it.item.number - 1)
@@ -425,7 +461,7 @@ fn World.take_search_step(edit self, edit rng: random.Rng) {
   (who, place, coin) = (rng.below(3), copy @places[rng.below(3)], rng.below(2) == 0)
   likely = @places.filter(it => it == place or rng.below(2) == 0)
   i = recent(edit rng, @items.size)
-  match rng.below(20) {
+  match rng.below(24) {
     0 => @lose(likely)
     1..=6 => @claim_place(who, place)
     7..=9 => @end_sweep(who, is_finished: true)
@@ -435,6 +471,8 @@ fn World.take_search_step(edit self, edit rng: random.Rng) {
     14 => @reject_find(i)
     15 | 16 => @close_or_reopen(i, gives_up: coin)
     17 => @look_again(i, place)
+    18..=20 => @hand_over(who, holder: who, to: rng.below(3))
+    21 => @hand_over(who, holder: rng.below(3), to: rng.below(3))
     else => @edit_report(i, likely, was_just_seen: coin, rewording: Rewording.all[rng.below(3)])
   }
 }
@@ -462,7 +500,7 @@ test "the board, the lists and the desk agree with a plain model" with scenarios
   set_time_limit(3m)
   play(() => {
     var rng = random.new(each(1, 2, 3, 4, 5, 6, 7, 8)), world = new_world()
-    for _ in 0..250 {
+    for _ in 0..300 {
       wait(1s)
       world.take_search_step(edit rng)
       world.check_screens()
