@@ -7,12 +7,13 @@ import ./account { joined, signed_in }
 import ./decisions { Standing }
 import ./main { play }
 import ./item { Owner }
-import ./people { invited }
+import ./people { id_of, invited }
 import ./place { PlaceDetails }
 import ./reports { Entry }
 import ./resort { entry_for, open_resort, Resort }
 import ./places
 import ./finds
+import ./handovers
 import ./sun_hat { reword }
 import ./sweeps
 import ./things { NewThing, ThingStanding }
@@ -109,7 +110,7 @@ fn report_items(resort: Resort, owner_of: fn(Int) -> Owner) -> Reply {
 }
 
 // This leaves an item at each stage, and each kind of line in some history. Ann ends in the middle
-// of a sweep, with a find that she can still undo.
+// of a sweep that Bo handed her, with a find that she can still undo.
 fn take_items_through_every_stage(resort: Resort) {
   (cleo, ann, bo) = (resort.cleo, resort.ann, resort.bo)
   was = cleo.send(Server.reports.entry(7))
@@ -144,7 +145,8 @@ fn take_items_through_every_stage(resort: Resort) {
   cleo.send(Server.decisions.look_again(resort.seen(7), resort.pool))
   cleo.send(Server.decisions.look_again(resort.seen(7), none))
 
-  _ = ann.send(Server.sweeps.start(resort.spa))
+  spa = bo.send(Server.sweeps.start(resort.spa))
+  bo.send(Server.handovers.make(spa, id_of(cleo, "Ann"), "The lockers are done"))
   ann.send(Server.finds.report(8, resort.spa, "In the sauna"))
   bo.send(Server.finds.report(9, resort.beach, ""))
   stages = List.filled_by(9, i => resort.seen(i + 1).value.stage)
