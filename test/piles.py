@@ -51,6 +51,22 @@ def undone_finds(client, place):
     return 500
 
 
+def handed_over_sweeps(client, place):
+    ann = client.invite("Ann")
+    to_ann, to_manager = client.colleague("Ann"), ann.colleague("Manager")
+    open_reports(client, 3000, [place])
+    sweep = client.start(place)
+    for _ in range(500):
+        client.call("handovers/make", id=sweep, colleague_id=to_ann, note=LONGEST_NOTE)
+        ann.call("handovers/make", id=sweep, colleague_id=to_manager, note=LONGEST_NOTE)
+    client.timed("handovers/make", id=sweep, colleague_id=to_ann, note=LONGEST_NOTE)
+    assert ann.timed("handovers/to_me")["giver"] == "Manager"
+    assert ann.timed("sweep_lists/one", id=sweep)["handover"]["note"] == LONGEST_NOTE
+    assert len(ann.timed("items/one", number=3000)["history"]) == 1002
+    ann.call("sweeps/leave", id=sweep)
+    return 3000
+
+
 def swapped_places(client, place):
     halves = [
         [client.call("places/add", details={"name": f"{LONGEST_NOTE[:56]} {half}{n:02}"}) for n in range(50)]
@@ -116,7 +132,7 @@ def check_screens(client, place, searches):
     assert client.timed("register/page", query={})["total"] == searches
 
 
-SEARCH_PILES = [long_lists, unfinished_sweeps, finished_sweeps, second_looks, undone_finds, swapped_places]
+SEARCH_PILES = [long_lists, unfinished_sweeps, finished_sweeps, second_looks, undone_finds, handed_over_sweeps, swapped_places]
 SHELF_PILES = [suggested_things, ruled_out_pairs, wrong_matches]
 
 for pile_up in SEARCH_PILES + SHELF_PILES:

@@ -33,9 +33,13 @@ def rename_everything(boss):
         boss.call("places/update", id=place["id"], change=change)
 
 
-with tempfile.TemporaryDirectory() as folder:
+def unpack_into(folder):
     with tarfile.open(pathlib.Path(__file__).parent / "support/first_release.tar.gz") as data:
         data.extractall(folder)
+
+
+with tempfile.TemporaryDirectory() as folder:
+    unpack_into(folder)
     with server_in(folder) as boss:
         at_first = record(boss)
         rename_everything(boss)
@@ -62,3 +66,16 @@ with tempfile.TemporaryDirectory() as folder:
         tag = ann.hand_in(report["place_ids"][0], report["name"], report["kind"])
         assert [it["thing"]["tag"] for it in boss.call("items/one", number=5)["suggestions"]] == [tag]
         boss.call("matches/make", seen_report=boss.standing(5), seen_thing=boss.thing_standing(tag))
+
+# The sweep that was under way can be handed over, which settles the find that it had made.
+with tempfile.TemporaryDirectory() as folder:
+    unpack_into(folder)
+    with server_in(folder) as boss:
+        ann, bo = Client("ann@example.com"), Client("bo@example.com")
+        sweep, was = ann.call("sweep_lists/mine"), boss.call("items/one", number=4)["history"]
+        ann.call("handovers/make", id=sweep, colleague_id=ann.colleague("Bo"), note="")
+        assert [it.send("finds/undo", number=4)[0] for it in [ann, bo]] == [403, 403]
+        bo.call("sweeps/finish", id=sweep, note="")
+        history = boss.call("items/one", number=4)["history"]
+        assert [it["text"] for it in history[:2]] == ["Bo finished a sweep of Spa", "Ann handed a sweep of Spa to Bo"]
+        assert history[2:] == was

@@ -3,6 +3,8 @@ import contextlib
 import http.client
 import json
 import os
+import pathlib
+import re
 import subprocess
 import tempfile
 import time
@@ -13,7 +15,8 @@ SLOWEST_SECONDS = 2
 
 
 class Client:
-    def __init__(self, email):
+    def __init__(self, email, log=None):
+        self.log = log
         self.connection = http.client.HTTPConnection("127.0.0.1", PORT, timeout=30)
         self.headers = {"content-type": "application/json", "origin": f"http://127.0.0.1:{PORT}"}
         self.call("account/sign_in", email=email, password=PASSWORD)
@@ -40,6 +43,20 @@ class Client:
         assert seconds < SLOWEST_SECONDS, f"{export} is too slow"
         return value
 
+    def invite(self, name):
+        """Returns a new attendant's client. Their invitation is printed in the server's log."""
+        email, seen = f"{name.lower()}@example.com", self.log.stat().st_size
+        self.call("people/invite", name=name, email=email, role="attendant")
+        for _ in range(300):
+            if link := re.search(rb"/reset#([\w.-]+)", self.log.read_bytes()[seen:]):
+                self.call("reset/set_password", code=link[1].decode(), password=PASSWORD)
+                return Client(email)
+            time.sleep(0.1)
+        raise TimeoutError("No invitation was sent.")
+
+    def colleague(self, name):
+        return next(it["id"] for it in self.call("handovers/colleagues") if it["name"] == name)
+
     def add_places(self, count):
         return [self.call("places/add", details={"name": f"Place {n}"}) for n in range(count)]
 
@@ -64,12 +81,12 @@ class Client:
 @contextlib.contextmanager
 def server_in(folder):
     """Starts a server on this folder's data, and gives its manager's client."""
-    settings = {"ADMIN_EMAIL": MANAGER, "ADMIN_PASSWORD": PASSWORD}
-    server = subprocess.Popen(
-        [os.environ["PROGRAM"]], cwd=folder, env=os.environ | settings, stderr=subprocess.DEVNULL
-    )
+    settings = {"ADMIN_EMAIL": MANAGER, "ADMIN_PASSWORD": PASSWORD, "SMTP": "log"}
+    log = pathlib.Path(folder) / "server.log"
+    with log.open("wb") as output:
+        server = subprocess.Popen([os.environ["PROGRAM"]], cwd=folder, env=os.environ | settings, stderr=output)
     try:
-        yield wait_for_manager()
+        yield wait_for_manager(log)
     finally:
         server.terminate()
         server.wait()
@@ -81,10 +98,10 @@ def new_server():
         yield manager
 
 
-def wait_for_manager():
+def wait_for_manager(log):
     for _ in range(300):
         try:
-            return Client(MANAGER)
+            return Client(MANAGER, log)
         except ConnectionError:
             time.sleep(0.1)
     raise TimeoutError("The server didn't start.")
