@@ -37,6 +37,11 @@ export query to_me(user: User, db: State) -> Notice? {
 
 // The sweep keeps its `started_at`, since part of the place was searched that early.
 export mutation make(edit db: State, edit tx: Tx, id: Text, colleague_id: Text, note: Note) {
+  // No place is left with someone who can't sign in to finish it.
+  claim if succeeds {
+    (old tx).members.get(colleague_id) is some(it) and not it.invited and not it.disabled
+  }
+
   sweep = access.own_sweep(db, tx.user_id, id)
   sweeps.check_is_underway(sweep)
   check_can_take(db, tx, colleague_id)

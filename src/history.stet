@@ -78,24 +78,55 @@ pub fn of(db: State, hunt: Hunt) -> List<Story> {
     }
   }
 
-  var stories = db.events.all().under(hunt.number).values().map(event => event_story(db, event))
   ids = db.sweeps.all_with_key(it => it.listed, hunt.number).keys()
-  stories += ids.flat_map(id => db.handovers.all().under(id).values().map(handover_story))
-  spec earlier_stories = stories
-  for done, id in ids {
-    invariant every story in earlier_stories { stories.has(story) }
-    invariant every i in 0..done {
-      if db.sweeps.row(ids[i]) is some(it) and it.end is some(end) {
-        stories.has(sweep_story(db, hunt, ids[i], it, end))
-      }
-    }
+  stories = event_stories(db, hunt.number) + handover_stories(db, ids) + end_stories(db, hunt, ids)
+  newest_first(stories)
+}
 
-    if db.sweeps.get(id) is some(sweep) and sweep.end is some(end) {
-      stories.push(sweep_story(db, hunt, id, sweep, end))
+fn newest_first(stories: [Story]) -> List<Story> {
+  claim every story in stories { result.has(story) }
+
+  stories.sorted_by(story => story.at).reversed()
+}
+
+fn event_stories(db: State, number: Int) -> List<Story> {
+  claim every position: Int {
+    if db.events.row((number, position)) is some(event) { result.has(event_story(db, event)) }
+  }
+
+  db.events.all().under(number).values().map(event => event_story(db, event))
+}
+
+fn handover_stories(db: State, sweep_ids: [Text]) -> List<Story> {
+  claim every id in sweep_ids { has_handovers(result, db, id) }
+
+  var stories = List<Story>()
+  for done, id in sweep_ids {
+    invariant every i in 0..done { has_handovers(stories, db, sweep_ids[i]) }
+
+    stories += db.handovers.all().under(id).values().map(handover_story)
+  }
+
+  stories
+}
+
+spec fn has_handovers(stories: [Story], db: State, sweep_id: Str) -> Bool {
+  every position: Int {
+    if db.handovers.row((sweep_id, position)) is some(it) { stories.has(handover_story(it)) }
+  }
+}
+
+fn end_stories(db: State, hunt: Hunt, sweep_ids: [Text]) -> List<Story> {
+  claim every id in sweep_ids {
+    if db.sweeps.row(id) is some(sweep) and sweep.end is some(end) {
+      result.has(sweep_story(db, hunt, id, sweep, end))
     }
   }
 
-  stories.sorted_by(story => story.at).reversed()
+  sweep_ids.filter_map(id => {
+    sweep = try db.sweeps.get(id)
+    some(sweep_story(db, hunt, id, sweep, try sweep.end))
+  })
 }
 
 // A signed event's line depends on that event alone, which the rules keep from changing.

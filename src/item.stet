@@ -32,8 +32,8 @@ pub fn Report.places_not_in(self, other: Report) -> List<Text> {
 }
 
 // `sweep_id` is the finder's sweep, if they were searching that place. `spot` says just where it
-// was. A find that has a `tag` is a clerk's match with that thing from the shelf. `handovers` is how
-// many its sweep had had by then.
+// was. A find that has a `tag` is a clerk's match with that thing from the shelf. `handovers` is
+// how many its sweep had had by then.
 pub data Find {
   place_id: Text,
   spot: Note,

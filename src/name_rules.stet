@@ -24,8 +24,8 @@ pub fn signatures_are_real(before: State, after: State) -> Bool {
   })
 
   handovers_are_signed = after.handovers.all_changes(before.handovers, ((id, _), _, row) => {
-    (some(Handover { giver, taker, .. }), some(sweep)) = (row, after.sweeps.get(id))
-      else return true
+    (some(Handover { giver, taker, .. }), some(sweep)) =
+      (row, after.sweeps.get(id)) else return true
     giver.signature == signatures.current(before, giver.id, sweep.place_id)
       and taker.signature == signatures.current(before, taker.id, sweep.place_id)
   })
@@ -38,7 +38,11 @@ pub fn signatures_are_real(before: State, after: State) -> Bool {
     },
   )
 
-  events_are_signed and finds_are_signed and sweeps_are_signed and handovers_are_signed and deeds_are_signed
+  events_are_signed
+    and finds_are_signed
+    and sweeps_are_signed
+    and handovers_are_signed
+    and deeds_are_signed
 }
 
 pub fn names_arent_shared(before: State, after: State) -> Bool {

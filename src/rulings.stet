@@ -47,7 +47,21 @@ export mutation rule_out(
   prove every tag in tags { db.things.row(tag)?.status == :on_shelf }
   add(edit db, pairs_of(numbers, tags))
   history.record_each(edit db, tx, numbers, :ruled_out(tags))
+  spec reports = numbers
   thing_history.record_each(edit db, tx, tags, :ruled_out(numbers))
+
+  // Each pair is now ruled out, and is in the next line of both of its histories.
+  prove every number in reports {
+    every tag in tags { db.rulings.row((number, tag)) is not none }
+  }
+
+  prove every number in reports {
+    db.events.row((number, (old db).events.count_under(number)))?.what == :ruled_out(tags)
+  }
+
+  prove every tag in tags {
+    db.thing_events.row((tag, (old db).thing_events.count_under(tag)))?.what == :ruled_out(reports)
+  }
 }
 
 fn pairs_of(numbers: [Int], tags: [Int]) -> List<(Int, Int)> {

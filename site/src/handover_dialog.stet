@@ -20,7 +20,9 @@ pub view HandoverDialog(sweep: SweepSummary, on.close) {
     >
       <hgroup>
         <h2>"Hand over {sweep.place.name}"</h2>
-        <p>"Your colleague carries on with this list. Your finds are kept, and can no longer be undone."</p>
+        <p>
+          "Your colleague carries on with this list. Your finds are kept, and can no longer be undone."
+        </p>
       </hgroup>
       <div>
         <label>

@@ -82,7 +82,9 @@ view SweepScreen(id: Text) at "/sweeps/{id}" in Shell {
   if @finding is some(item) {
     <FindDialog item={item} places={[@sweep.place]} on.close={@finding = none}/>
   }
-  if @is_handing_over { <HandoverDialog sweep={@sweep} on.close={@is_handing_over = false}/> }
+  if @is_handing_over {
+    <HandoverDialog sweep={@sweep} on.close={@is_handing_over = false}/>
+  }
 }
 
 view FinishForm(id: Str, unfound: Int) {
