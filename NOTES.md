@@ -84,7 +84,7 @@ The owner hasn't settled these. Each says what the app does until they decide ot
 - Before a withdrawn report is reopened, the page warns that its earlier sweeps will still count, and that something lost again needs a new report. The clerk can go ahead or cancel. Other closed reports reopen at once.
 - A history lists each sweep that has ended, and says beside a finished one whether it counts for the item today.
 - Guests' details are kept for good, even after a report is closed.
-- There's no limit on one person's calls. Each sweep is kept, in its searcher's name, and a clerk can disable someone who piles them up.
+- There's no limit on one person's calls. Each sweep and each handover is kept, with who made it, and a clerk can disable someone who piles them up.
 - No two people share a name, so a second Maria adds an initial, even if the first has left. Any who already shared one keep it. README.md gives the limit on look-alikes.
 - People choose their own name, and can change it or go back to an old one. A name needs a letter or a digit, and can't have the invisible marks that change the direction of text.
 - A manager who is added by ADMIN_EMAIL is called Manager, or else Manager 2 and so on.

@@ -1,6 +1,6 @@
 # One Sweep
 
-A resort's search board for lost property, written in Stet. A clerk records what's missing and where its owner went. An attendant claims a place and gets one list of everything to look for there. The board ranks places by the searches that a sweep would advance, and the clerk is told when every likely place for an item has been tried. Things that are handed in go on a shelf, and the clerk is shown which reports they may belong to. NOTES.md has the rules in full, and the open questions.
+A resort's search board for lost property, written in Stet. A clerk records what's missing and where its owner went. An attendant claims a place and gets one list of everything to look for there, and can hand that sweep to a colleague partway through. The board ranks places by the searches that a sweep would advance, and the clerk is told when every likely place for an item has been tried. Things that are handed in go on a shelf, and the clerk is shown which reports they may belong to. NOTES.md has the rules in full, and the open questions.
 
 ## Starting it
 
@@ -30,10 +30,11 @@ Every proof takes the word of Stet's store and its sign-in, and none covers the 
 ### Changes
 These hold for every mutation, including any that's added later (src/rules.stet). Each is also checked as a change is saved. They don't say that a valid call is accepted, and they take rows from an earlier release as they are. One change is let off most of them: as the server starts, src/repair.stet adds names to any rows that have none, which is only tested.
 - Each place has one searcher at a time, and each searcher one place.
-- Whoever claims a place gets exactly the missing items that still need a search there. That list never changes, and a sweep ends only once.
-- Only its searcher finishes a sweep. Only a clerk takes one back, writes, closes or reopens a report, asks for another look, changes the places, or sets someone else's name.
+- Whoever claims a place gets exactly the missing items that still need a search there. That list never changes, nor the time that the sweep began, and a sweep ends only once.
+- Only whoever holds a sweep now hands it over, finishes it or leaves it. Only a clerk takes one back, writes, closes or reopens a report, asks for another look, changes the places, or sets someone else's name.
+- A sweep changes hands just when a handover is saved, which says who gave it, who took it and when, and can't be altered.
 - A report only names places that exist, and nothing was last seen in the future.
-- Only a missing item can be found, or by a clerk's match one that was closed as not found, and only in its finder's own name. An attendant can only undo their own find, while its sweep goes on.
+- Only a missing item can be found, or by a clerk's match one that was closed as not found, and only in its finder's own name. An attendant can only undo their own find, while its sweep goes on. Once that has been handed over, a find stands unless a clerk says that it's the wrong item.
 - If an item is found or closed during a sweep, that sweep never counts for it should it be missing again. The exception is a find that its finder undoes within two minutes, while their sweep goes on. That sets no sweep aside, and brings none back.
 - Another look sets aside just the item's sweeps of the place that its event names, or of every place. A finished sweep is only ever set aside by that, by an edit, or for making a wrong find.
 - No report is closed as not found while a likely place is untried. A closed report and its owner's details can't be edited, and reopening puts it back as it was. A match that reopens one changes nothing in it but the find.
@@ -45,8 +46,8 @@ These hold for every mutation, including any that's added later (src/rules.stet)
 - A matched thing doesn't change, except to go back on the shelf, with its item missing and the pair ruled out. Matching, turning down, closing and reopening add an event to both histories.
 - No report is closed as not found, and no thing is disposed of, while it has a suggestion.
 - Only a clerk rules a pair out, and both histories then say so. It stays ruled out just until the thing is edited, or an edit of the report starts its search over. Ruling out touches no pair that the clerk didn't send.
-- Each event, find and sweep is saved with the names that its person and its place had then.
-- Nobody takes a name that someone else has, or has signed anything with. Which spellings count as one name is only tested, and some that look alike still count as two (see above).
+- Each event, find, sweep and handover is saved with the names that its people and its place had then. A sweep takes its new searcher's when it's handed over.
+- Nobody takes a name that someone else has, or has signed anything with, or was handed a sweep under. Which spellings count as one name is only tested, and some that look alike still count as two (see above).
 
 ### Replies
 These are about what the queries return for any saved rows. src/meaning.stet defines their words from the rows alone. A place has been *tried* for an item when a sweep of it was finished, had the item on its list, began no earlier than the item was last seen, and hasn't been set aside for it. A thing is *suggested* for a report by the rule in NOTES.md. Splitting a name into words is only tested.
@@ -55,28 +56,29 @@ These are about what the queries return for any saved rows. src/meaning.stet def
 - A report's page and a thing's page have just the pairs that are suggested for a clerk, and none for an attendant. Their order is only tested.
 - A sweep's page asks for an item just when the sweep is under way, the item was on its list and is still missing, and the sweep hasn't been set aside for it. So a find takes it off every list.
 - An item's page says "every place tried" just when that's so, and never calls a place searched that hasn't been tried.
-- An item's or a thing's history has a line for each event, and an item's for each sweep that has ended. A line begins with the name that was saved, and nothing that happens later changes it. Whether a sweep still counts is shown beside its line, and can change.
+- An item's or a thing's history has a line for each event, and an item's for each handover and each end of a sweep that had it on the list. A line begins with the name that was saved, and a handover's ends with the colleague's and has the note. Nothing that happens later changes it. Whether a sweep still counts is shown beside its line, and can change.
+- A handover is only accepted for someone who has joined and isn't disabled. Who is in the picker is only tested.
 - A new item is saved with just the report that was entered, and nothing about its owner. An edit of its name or description leaves no place tried, unless it's a small correction, and no other edit sets a sweep aside.
 
 ### Guests' details
-- Changing an item's owner, or a clerk's note about a thing, makes no difference to an attendant's board, alerts, item pages, sweep pages, table of items, shelf or thing pages, or to a refusal of one (src/privacy.stet). That doesn't cover how long a reply takes, or a query that's added later.
+- Changing an item's owner, or a clerk's note about a thing, makes no difference to an attendant's board, alerts, item pages, sweep pages, notice of a handover, table of items, shelf or thing pages, or to a refusal of one (src/privacy.stet). That doesn't cover how long a reply takes, the picker of colleagues, or a query that's added later.
 - Saved details can only be read through one function, which needs a signed-in clerk. It's only called by the desk, an item's page, the table of items, and reading or editing a report. Notes have another such function, which is only called by a thing's page.
 
 ## What's only tested
-- All that the page shows, including the desk's notices, the warning before a withdrawn report is reopened, the offer to log a wrong find, why an item is off a list, and the wording of each line in a history.
+- All that the page shows, including the desk's notices and a colleague's, when a sweep is running long, the warning before a withdrawn report is reopened, the offer to log a wrong find, why an item is off a list, and the wording of each line in a history.
 - The rest of each reply, such as how the board breaks ties, its sweeps under way, its previews, the desk's other figures, and searching and sorting the items and the shelf.
-- That valid calls are accepted, that a decision from a screen that's behind is refused, and that finds, sweeps, things and decisions are saved as they were asked for. src/model.tests compares most of that with a plain model, over random runs.
+- That valid calls are accepted, that a decision from a screen that's behind is refused, and that finds, sweeps, handovers, things and decisions are saved as they were asked for. src/model.tests compares most of that with a plain model, over random runs.
 - That an edit's line never quotes the item's name or description, and that a thing's history never quotes the thing's.
-- That nothing else tells an attendant whose an item or a thing is, such as a mutation's reply. src/access.tests compares all that they're sent for two sets of owners, with an item and a thing at every stage. Attendants do see whatever is typed into the name or description of either, and which report a thing is matched to.
-- That someone who isn't signed in learns nothing, who may invite, disable or promote whom, and that disabling someone frees their place.
-- Signing in, races, lost replies and crashes. test/seasons.py times the built server with 5,500 reports, 500 of them open, and 1,000 things on the shelf, and test/piles.py with long lists, hundreds of sweeps of each item, hundreds of edits and thousands of suggestions. test/upgrade.py starts it on data from the first release.
+- That nothing else tells an attendant whose an item or a thing is, such as a mutation's reply. src/access.tests compares all that they're sent for two sets of owners, with an item and a thing at every stage. Attendants do see whatever is typed into the name or description of either or a handover's note, and which report a thing is matched to.
+- That someone who isn't signed in learns nothing, that an attendant learns nobody's email address, who may invite, disable or promote whom, and that disabling someone frees their place.
+- Signing in, races, lost replies and crashes. test/seasons.py times the built server with 5,500 reports, 500 of them open, and 1,000 things on the shelf, and test/piles.py with long lists, hundreds of sweeps of each item, hundreds of edits, a thousand handovers and thousands of suggestions. test/upgrade.py starts it on data from the first release.
 
 That no two places have the same name, whatever its capitals, is checked by the store at each change. Refusing one that only looks the same, such as Poolside beside Pool side, is only tested.
 
 ## Reading the code
 The server is in src/. Start with item.stet, sweep.stet and thing.stet for what's saved, hunt.stet for what counts as a search, suggestions.stet for what's suggested, meaning.stet for the words that the claims use, and rules.stet. The page is in site/, with a file for each screen. `busy_morning()` and `busy_shelf()`, in src/busy_morning.tests, fill a simulated resort for taking screenshots with `stet eval src/main.stet`.
 
-The page uses Stet's look, data tables, dialogs, menus, combobox, toasts, icons, avatars and relative times. It leaves out two parts that might have fit. An item's places are checkboxes and not a MultiSelect, since a clerk reads them all out to jog the guest's memory. There are no uploads, since neither a report nor a thing has a photo. The ranking, the suggestions and the other short lists are cards and not tables, since their order is fixed.
+The page uses Stet's look, data tables, dialogs, menus, combobox, toasts, icons, avatars and relative times. It leaves out three parts that might have fit. An item's places are checkboxes and not a MultiSelect, since a clerk reads them all out to jog the guest's memory. The picker of colleagues is a plain select and not a SearchableSelect, since a list of the staff is short enough to scroll through, and a phone then needs no keyboard. There are no uploads, since neither a report nor a thing has a photo. The ranking, the suggestions and the other short lists are cards and not tables, since their order is fixed.
 
 ## Putting it online
 Stet's pages are experimental.
