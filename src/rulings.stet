@@ -50,17 +50,31 @@ export mutation rule_out(
   spec reports = numbers
   thing_history.record_each(edit db, tx, tags, :ruled_out(numbers))
 
-  // Each pair is now ruled out, and is in the next line of both of its histories.
-  prove every number in reports {
-    every tag in tags { db.rulings.row((number, tag)) is not none }
+  // The new rulings and the new lines of both histories are about just the same pairs.
+  prove every pair: (Int, Int) {
+    if reports.has(pair.0) and tags.has(pair.1) {
+      db.rulings.row(pair) is not none
+    } else {
+      db.rulings.row(pair) == (old db).rulings.row(pair)
+    }
   }
 
   prove every number in reports {
     db.events.row((number, (old db).events.count_under(number)))?.what == :ruled_out(tags)
   }
 
+  prove every key: (Int, Int) {
+    identical(db.events.row(key), (old db).events.row(key))
+      or (reports.has(key.0) and db.events.row(key)?.what == :ruled_out(tags))
+  }
+
   prove every tag in tags {
     db.thing_events.row((tag, (old db).thing_events.count_under(tag)))?.what == :ruled_out(reports)
+  }
+
+  prove every key: (Int, Int) {
+    identical(db.thing_events.row(key), (old db).thing_events.row(key))
+      or (tags.has(key.0) and db.thing_events.row(key)?.what == :ruled_out(reports))
   }
 }
 
