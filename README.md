@@ -12,7 +12,7 @@ Open http://127.0.0.1:8081 and sign in as that manager. List the resort's places
     stet accept                                                # after a saved type changes
 
 ## Names that look alike
-People choose their own names, and no two may share one. Names count as the same if they differ only in capitals, spacing, punctuation, invisible marks, or Greek and Cyrillic letters that look Latin. No other look-alike is caught, so "CIeo", with a capital I, is accepted beside Cleo, and so are twins from other alphabets.
+People choose their own names, and no two may share one. Names count as the same if they differ only in capitals, spacing, punctuation, invisible marks, or Greek and Cyrillic letters that look Latin. Some of those letters are missed today, such as the Greek ν in "Eνa", which is a bug in REVIEWS.md. No other look-alike is caught, so "CIeo", with a capital I, is accepted beside Cleo, and so are twins from other alphabets.
 
 ## What suggestions can miss
 A thing is suggested for a report when it was found at about the right time, and has two of three signs: the same kind, a word in common, and a likely place. So no suggestion doesn't mean that it isn't on the shelf. Before telling a guest "not found", search the shelf too, since any thing there can be matched from the report's page. The rule misses:
@@ -25,51 +25,79 @@ A thing is suggested for a report when it was found at about the right time, and
 It also suggests too much. "The" and "blue" are words, and two things of kind Something else are of the same kind.
 
 ## What's proved
-Every proof takes the word of Stet's store and its sign-in, and none covers the page, or a request's limits on time and memory.
+Every proof takes the word of Stet's store and its sign-in. None covers the page, or a request's limits on time and memory. They say what can't happen, so it's only tested that a valid change is accepted.
 
-### Changes
-These hold for every mutation, including any that's added later (src/rules.stet). Each is also checked as a change is saved. They don't say that a valid call is accepted, and they take rows from an earlier release as they are. One change is let off most of them: as the server starts, src/repair.stet adds names to any rows that have none, which is only tested.
+These words are used below, and src/meaning.stet defines *tried* and *suggested* from the saved rows alone.
+- A sweep is *set aside* for an item when it's marked as not counting for that item.
+- A place has been *tried* for an item when a sweep of it was finished, had the item on its list, began no earlier than the item was last seen, and hasn't been set aside for it.
+- A thing is *suggested* for a report by the rule in NOTES.md. Splitting a name into words is only tested.
+- An *event* is the saved record behind a line of a history.
+
+### Every change
+These hold for every change to the saved data, including any kind that's added later (src/rules.stet). Each is also checked as a change is saved. They take rows from an earlier release as they are. One change is let off most of them, and is only tested: as the server starts, src/repair.stet adds names to any rows that have none.
+
+**Sweeps**
 - Each place has one searcher at a time, and each searcher one place.
 - Whoever claims a place gets exactly the missing items that still need a search there. That list never changes, nor the time that the sweep began, and a sweep ends only once.
-- Only whoever holds a sweep now hands it over, finishes it or leaves it. Only a clerk takes one back, writes, closes or reopens a report, asks for another look, changes the places, or sets someone else's name.
-- A sweep changes hands just when a handover is saved, which says who gave it, who took it and when, and can't be altered.
+- Only whoever holds a sweep now hands it over, finishes it or leaves it. Only a clerk takes one back.
+- Each time that a sweep changes hands, a handover is saved, and at no other time. It says who gave it, who took it and when, and can't be altered.
+- If an item is found or closed during a sweep, and is later missing again, that sweep never counts for it. There's one exception: a finder's own sweep can still count if they undo the find within two minutes. No undo brings back a sweep that was set aside.
+- Asking for another look sets aside just the item's sweeps of that place, or of every place. Otherwise a finished sweep is only set aside by an edit of the report, or for making a wrong find.
+
+**Reports and finds**
+- Only a clerk writes, closes or reopens a report, asks for another look, or changes the list of places.
 - A report only names places that exist, and nothing was last seen in the future.
-- Only a missing item can be found, or by a clerk's match one that was closed as not found, and only in its finder's own name. An attendant can only undo their own find, while its sweep goes on. Once that has been handed over, a find stands unless a clerk says that it's the wrong item.
-- If an item is found or closed during a sweep, that sweep never counts for it should it be missing again. The exception is a find that its finder undoes within two minutes, while their sweep goes on. That sets no sweep aside, and brings none back.
-- Another look sets aside just the item's sweeps of the place that its event names, or of every place. A finished sweep is only ever set aside by that, by an edit, or for making a wrong find.
-- No report is closed as not found while a likely place is untried. A closed report and its owner's details can't be edited, and reopening puts it back as it was. A match that reopens one changes nothing in it but the find.
+- A find is always in its finder's own name. Only a missing item can be found, though a clerk can also match one that was closed as not found.
+- An attendant can only undo their own find, and only until its sweep ends or is handed over. A find from before a handover stands, unless a clerk says that it's the wrong item.
+- No report is closed as not found while a likely place is untried. A clerk can still drop that place from the report first.
+- A closed report and its owner's details can't be edited, and reopening puts it back as it was. A match that reopens one only adds the find.
 - No report is deleted, nor its owner's details. Each change to either adds an event, which says what was done, by whom and when, and can't be altered.
-- An edit's event has just the places that were added and dropped, by their names then, and whether each dropped one had been tried, other than by a sweep that found the item. It has both times if "last seen" moved, and says whether a change of wording kept the sweeps. Putting all that into words is only tested.
-- No thing is deleted, and only a clerk changes one. It's only edited while it's on the shelf, and was found in a place that exists, and not in the future.
-- Each change to a thing adds an event, which says what was done, by whom and when, and can't be altered. Nor can a clerk's note. An edit's event has both places and both times if those changed, and says whether the name, kind or description did.
-- A thing is matched to at most one report, and a report to at most one thing. Only a clerk matches one, and only from the shelf. A match is part of no sweep, and can't be undone.
-- A matched thing doesn't change, except to go back on the shelf, with its item missing and the pair ruled out. Matching, turning down, closing and reopening add an event to both histories.
-- No report is closed as not found, and no thing is disposed of, while it has a suggestion.
-- Only a clerk rules a pair out, and both histories then say so. It stays ruled out just until the thing is edited, or an edit of the report starts its search over. Ruling out touches no pair that the clerk didn't send.
-- Each event, find, sweep and handover is saved with the names that its people and its place had then. A sweep takes its new searcher's when it's handed over.
-- Nobody takes a name that someone else has, or has signed anything with, or was handed a sweep under. Which spellings count as one name is only tested, and some that look alike still count as two (see above).
+- An edit's event has just the places that were added and dropped, by their names then. It says whether each dropped one had been tried, not counting a sweep that found the item. It has both times if "last seen" moved, and says whether a change of wording kept the sweeps.
+
+**The shelf**
+- No thing is deleted, and only a clerk changes one. It's only edited while it's on the shelf. It was found in a place that exists, and not in the future.
+- Each change to a thing adds an event, which says what was done, by whom and when. Neither that nor a clerk's note can be altered. An edit's event has both places and both times if those changed, and says whether the name, kind or description did.
+- A thing is matched to at most one report, and a report to at most one thing. Only a clerk matches one, and only from the shelf. A match is part of no sweep.
+- A match only ends when a clerk says that it's the wrong item. The thing then goes back on the shelf, the item is missing, and the pair is ruled out. Until then the thing doesn't change.
+- Matching, turning a match down, and closing or reopening a matched report each add an event to both histories.
+- No report is closed as not found, and no thing is disposed of, while it has a suggestion. A report has none while a find of it is waiting at the desk, even a wrong one, so it protects no thing then.
+- Only a clerk rules a pair out, and both histories then say so. It stays ruled out just until the thing is edited, or an edit of the report starts its search over.
+
+**Names**
+- Each event, find and handover is saved with the names that its people and its place had then. A sweep, and so the line for its end, has the names from when it was claimed or last handed over.
+- Only a clerk sets someone else's name.
+- Nobody takes a name that someone else has, has done anything under, or was handed a sweep under. Which spellings count as one name is only tested, and some that look alike still count as two (see above).
+
+### Particular changes
+Each of these is proved of the call that does that job today. A call that's added later isn't held to them.
+- A handover is only accepted for someone who has joined and isn't disabled.
+- A new item is saved with just the report that was entered, and nothing about its owner.
+- An edit of an item's name or description leaves no place tried, unless it's a small correction. No other edit sets a sweep aside.
+- Ruling out touches no pair that the clerk didn't send.
 
 ### Replies
-These are about what the queries return for any saved rows. src/meaning.stet defines their words from the rows alone. A place has been *tried* for an item when a sweep of it was finished, had the item on its list, began no earlier than the item was last seen, and hasn't been set aside for it. A thing is *suggested* for a report by the rule in NOTES.md. Splitting a name into words is only tested.
+These are about what the server sends to the page, whatever rows are saved.
 - The board ranks just the free places that have an open search, each once, with the right count and the most first. It never shows one of those as clear.
-- The desk and a clerk's alerts have just the missing items whose likely places have all been tried, the found ones that are waiting, and the reports that have a suggestion. Each is in a list only once, and has only one alert. Until a missing item is there, some place still has an open search for it.
-- A report's page and a thing's page have just the pairs that are suggested for a clerk, and none for an attendant. Their order is only tested.
+- The desk and a clerk's alerts have just the missing items whose likely places have all been tried, the found ones that are waiting, and the reports that have a suggestion. No report is twice in one list, or has two alerts.
+- No missing item is forgotten. Either the desk lists it as having had every place tried, or some place still has an open search for it.
+- A clerk gets just the right suggestions on a report's page and a thing's page, and an attendant gets none. Their order is only tested.
 - A sweep's page asks for an item just when the sweep is under way, the item was on its list and is still missing, and the sweep hasn't been set aside for it. So a find takes it off every list.
 - An item's page says "every place tried" just when that's so, and never calls a place searched that hasn't been tried.
-- An item's or a thing's history has a line for each event, and an item's for each handover and each end of a sweep that had it on the list. A line begins with the name that was saved, and a handover's ends with the colleague's and has the note. Nothing that happens later changes it. Whether a sweep still counts is shown beside its line, and can change.
-- A handover is only accepted for someone who has joined and isn't disabled. Who is in the picker is only tested.
-- A new item is saved with just the report that was entered, and nothing about its owner. An edit of its name or description leaves no place tried, unless it's a small correction, and no other edit sets a sweep aside.
+- A history leaves nothing out. It has a line for each event, and an item's also has one for each handover and each end of a sweep that had it on the list. It's only tested that the lines are in order, and that there are no others.
+- A line begins with the name that was saved. A handover's line ends with the colleague's name, and has the note. The rest of the wording is only tested.
+- Nothing that happens later changes a line. Whether a sweep still counts is shown beside its line, and that can change.
 
 ### Guests' details
-- Changing an item's owner, or a clerk's note about a thing, makes no difference to an attendant's board, alerts, item pages, sweep pages, notice of a handover, table of items, shelf or thing pages, or to a refusal of one (src/privacy.stet). That doesn't cover how long a reply takes, the picker of colleagues, or a query that's added later.
-- Saved details can only be read through one function, which needs a signed-in clerk. It's only called by the desk, an item's page, the table of items, and reading or editing a report. Notes have another such function, which is only called by a thing's page.
+- An owner's saved details, and a clerk's note about a thing, make no difference to what an attendant is sent (src/privacy.stet). That covers the board, alerts, item pages, sweep pages, notice of a handover, table of items, shelf and thing pages, and a refusal of any of them. It doesn't cover how long a reply takes, the picker of colleagues, or a query that's added later.
+- Those details can only be read through one function, which needs a signed-in clerk. It's only called by the desk, an item's page, the table of items, and reading or editing a report. Notes have another such function, which is only called by a thing's page.
+- Neither proof covers a copy of those details that's saved somewhere else. It's only tested that editing a report makes no such copy. And attendants see whatever is typed into the name or description of an item or a thing, a find's "Where exactly?", a sweep's note for the desk or a handover's note. The last three can never be removed.
 
 ## What's only tested
 - All that the page shows, including the desk's notices and a colleague's, when a sweep is running long, the warning before a withdrawn report is reopened, the offer to log a wrong find, why an item is off a list, and the wording of each line in a history.
-- The rest of each reply, such as how the board breaks ties, its sweeps under way, its previews, the desk's other figures, and searching and sorting the items and the shelf.
+- The rest of each reply, such as how the board breaks ties, its sweeps under way, its previews, the desk's other figures, who is in the picker of colleagues, and searching and sorting the items and the shelf.
 - That valid calls are accepted, that a decision from a screen that's behind is refused, and that finds, sweeps, handovers, things and decisions are saved as they were asked for. src/model.tests compares most of that with a plain model, over random runs.
 - That an edit's line never quotes the item's name or description, and that a thing's history never quotes the thing's.
-- That nothing else tells an attendant whose an item or a thing is, such as a mutation's reply. src/access.tests compares all that they're sent for two sets of owners, with an item and a thing at every stage. Attendants do see whatever is typed into the name or description of either or a handover's note, and which report a thing is matched to.
+- That nothing else tells an attendant whose an item or a thing is, such as a mutation's reply. src/access.tests compares all that they're sent for two sets of owners, with an item and a thing at every stage. Attendants do see which report a thing is matched to.
 - That someone who isn't signed in learns nothing, that an attendant learns nobody's email address, who may invite, disable or promote whom, and that disabling someone frees their place.
 - Signing in, races, lost replies and crashes. test/seasons.py times the built server with 5,500 reports, 500 of them open, and 1,000 things on the shelf, and test/piles.py with long lists, hundreds of sweeps of each item, hundreds of edits, a thousand handovers and thousands of suggestions. test/upgrade.py starts it on data from the first release.
 
