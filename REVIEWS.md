@@ -33,3 +33,49 @@ I saw each of these. They follow the rules as written, or are gaps that README.m
 - **"Take Gym back from Ann?" can take it from Bo.** If Ann hands over while that question is open, it still names her, and accepting it ends Bo's sweep. The ticket's case 7 allows that, but the clerk isn't told that someone new is searching.
 - **A sweep's last line has the names from when its holder got it.** Ann claimed the Spa, and both were then renamed. The history read "Anna found it in Wellness", and after that "Ann finished a sweep of Spa", as if there were two people and two places.
 - **"CIeo", with a capital I, is accepted beside Cleo,** as README.md says. That now matters more, since the picker for a handover has only names to go by.
+
+## 2027-01-09, a second review, of fdd5515
+
+The program is the same as above, so that review's bugs and questions still stand.
+
+### What I tried
+I read the server and the page, and used the built program by HTTP and in Chromium, where the first review hadn't.
+- **Upgrades:** I built four earlier releases, filled each with random work, killed it, and started today's on its data. I also took one set of data through all five. No report, owner, history line or ranking changed, and none of 10,311 random changes got a 500. The last release refused today's data, as README.md says.
+- **Data files:** each one cut short, emptied, removed or with a bit flipped, a linked folder, a missing one, and two servers on one. Each time it kept every report or refused to start, except with a journal that was cut short after a kill. It then starts without the later reports and says so in its log, which is the store's way.
+- **Mail,** through a local relay: refused, deferred, a kill while one was waiting, 150 invitations in a row, and several forms of SITE_URL. Every invitation that the relay would take arrived, though the one across the kill took five minutes.
+- **Accounts:** invitations that were repeated, withdrawn or disabled, two managers demoting each other at once 200 times, and an ADMIN_EMAIL that's already someone's. I also demoted and disabled a clerk with a page open, and pressed Back after signing out.
+- **The page:** a find made offline and then a reload, canceled edits, a row that moves under a click, the hour that repeats when clocks go back, and long text at four widths. I also tried Turkish, Arabic and Hebrew.
+- **Size:** with 30,300 reports, 6,000 sweeps and 2,000 things, the two tables, the board, the desk and the alerts each took 0.12 s or less.
+
+I didn't try out/backup, mail over TLS, or a browser other than Chromium.
+
+### Bugs
+**1. A Turkish capital hides a suggestion, so the thing can be thrown away.**
+- *Input:* Cleo reports "İpek eşarp" (a silk scarf, with U+0130), of kind Clothing, whose likely place is the Gym. Ann logs "Mavi ipek şal", of kind Clothing, found just now on the Pool deck, and finishes a sweep of the Gym.
+- *Right answer:* the thing is suggested, since the kinds are the same and "İpek" is "ipek" with a capital. README.md says that words only have to be "spelled alike, apart from capitals". Closing the report as not found and disposing of the thing are then both refused, as they were for "Silk scarf" and "silk shawl".
+- *What it did:* there was no suggestion, and both were accepted. "BİLEZİK" also shared no word with "bilezik", nor "KIRMIZI" with "kırmızı", though a search of the shelf found each.
+- *Names too:* "ALİ" was accepted beside Ali, "IŞIK" beside Işık, and a place "KIR BAHÇESİ" beside "Kır Bahçesi". NOTES.md rules those out, whatever their capitals.
+
+**2. The desk shows a guest's phone number backward if their name is in Arabic or Hebrew.**
+- *Input:* a report's owner is "محمد العلي", with the contact "+971 50 123 4567" and no room. Bo finds the item, and Cleo opens the desk to let the owner know.
+- *Right answer:* the number reads as it was entered, as it does on the item's page, and on the desk when there's a room.
+- *What it did:* a picture of the desk's card reads "4567 123 50 971+". With "דנה לוי", "054 765 4321" read "4321 765 054", and with "ليلى", "050-123-4567" read "4567-123-050". Nothing shows that those two are wrong, so a clerk would dial them. The page's text is in the right order, so this only shows on screen.
+
+**3. An invisible mark lets two places have the same name.**
+- *Input:* there's a place called Spa. A clerk adds another, whose name is U+202E followed by "apS". This would have to be done on purpose.
+- *Right answer:* it's refused. NOTES.md says that no two places have the same name, whatever their invisible marks, and a person's name can't have that mark.
+- *What it did:* it was accepted, and the Places screen showed two rows that both read "Spa". "Spa" followed by the blank U+2800 was accepted too, and so was a name of only U+3164, which is invisible.
+
+**4. A link in a place's tips pushes a searcher's screen off their phone.**
+- *Input:* the Beach's "Where things turn up" is `Map: https://intranet.resort.example/housekeeping/maps/beach_north_2027.pdf`. Ann claims it, in Chromium as a phone of 390 by 800.
+- *Right answer:* the link wraps, as one in an item's description does.
+- *What it did:* the page became 500 wide. The link was cut off, the menu was below the bottom of the screen, and the dialog for a find ran off its right edge. Its buttons were still in view.
+
+### For the owner to decide
+I saw each of these, and no rule forbids them.
+- **Someone who is disabled can come back by an invitation that they sent.** Mia, a manager, invited another address as a manager, and was then disabled. The link still worked, and the new account read a guest's details and disabled the manager who had disabled her. A clerk's invitation lasts in the same way. People shows it as "Invited", but not by whom. Should disabling someone end their invitations?
+- **A clerk can enable an attendant whom a manager disabled.** NOTES.md only says that clerks invite and disable them.
+- **A find is never compared with other reports.** Two guests each reported a "Black iPhone" in the Spa. Ann found one, reported it for the first, and finished. The second was closed as not found with no warning, while that phone was at the desk. The first was then closed as never collected, which doesn't put the phone on the shelf, so it's never suggested for anyone.
+- **A new report is emptied if the clerk leaves it for a moment,** as she has to if the guest names a place that isn't listed yet. Nothing asked before she went to Places. On her return a notice quoted the text, but the time, the ticked places and "Urgent" were gone.
+- **An invitation that bounces looks like one that was sent.** The relay refused the address, but the invitation was accepted as usual. Only the server's log says that it was given up.
+- **"Match a thing" doesn't stop for an edit that's made while it's open.** Another clerk changed the description to "silver, not gold", behind the dialog. Cleo then picked a thing, and it was matched at the first press.
