@@ -13,6 +13,7 @@ The owner hasn't settled these. Each says what the app does until they decide ot
 - A **clerk** can do that too. Only a clerk records, edits, closes or reopens a report, asks for another look, keeps the list of places, or takes a place back from someone. Clerks invite attendants and disable them.
 - Only a clerk sees suggestions, rules them out or matches a thing, or edits a thing, takes it off the shelf or puts it back.
 - A **manager** can do all that a clerk can, and gives out roles.
+- No invitation works after its sender is disabled or demoted, even if they're then enabled or promoted. It belongs to whoever sent its latest link. README.md gives the exception for older ones.
 - An attendant never learns whose an item or a thing is, or how to reach them. So only clerks see the note that's left when a thing is taken off the shelf.
 
 ### Sweeps
@@ -90,6 +91,7 @@ The owner hasn't settled these. Each says what the app does until they decide ot
 - A manager who is added by ADMIN_EMAIL is called Manager, or else Manager 2 and so on.
 - Removing a place from a report doesn't take the item off a list that someone already holds.
 - Disabling someone frees the place that they were searching.
+- An invitation that's withdrawn with its sender leaves People, and frees its address and its name. Nobody is told. A new link that the invitee asks for doesn't change whose it is.
 - A retired place can't be added to a report, but stays on the board while an item still needs it.
 - No two places have the same name, whatever their capitals, spacing, invisible marks or Greek and Cyrillic look-alikes. Punctuation counts. Any that were already alike keep their names.
 - What the first release recorded had no names saved with it, so it keeps those that people and places have when a later release first starts.

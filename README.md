@@ -11,6 +11,9 @@ Open http://127.0.0.1:8081 and sign in as that manager. List the resort's places
     stet prove --thorough && stet test --thorough --scripts    # all the checks
     stet accept                                                # after a saved type changes
 
+## Invitations
+Disabling or demoting someone withdraws every invitation of theirs that hasn't been accepted, and those who have joined stay. Invitations from before this rule was added stand, whatever becomes of their senders, since nobody's name was saved with them. So after upgrading, look through People for anyone who is marked Invited, and withdraw any that you don't know. One that's sent again belongs to whoever sent it.
+
 ## Names that look alike
 People choose their own names, and no two may share one. Names count as the same if they differ only in capitals, spacing, punctuation, invisible marks, or Greek and Cyrillic letters that look Latin. Some of those letters are missed today, such as the Greek ν in "Eνa", which is a bug in REVIEWS.md. No other look-alike is caught, so "CIeo", with a capital I, is accepted beside Cleo, and so are twins from other alphabets.
 

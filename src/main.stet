@@ -10,10 +10,13 @@ import server/compression
 import server/config
 import server/earlier_pages
 import server/http
+import server/members
+import server/password_reset
 import server/private_rows
 import server/saved_state
 import ./access
 import ./desk
+import ./invitations
 import ./items
 import ./people
 import ./privacy
@@ -37,6 +40,11 @@ claim never uses access.owner except [
 ]
 
 claim never uses access.notes except [shelf.one]
+
+// Only these invite, disable or demote anyone, so that no invitation outlasts its sender.
+claim never uses password_reset.invite except [invitations.send]
+claim never uses members.disable except [people.set_disabled]
+claim never uses members.set_role except [invitations.send, people.set_role]
 
 // Nothing else can get round the rules.
 claim never uses state.State.mark_as_repair except [repair.run]

@@ -15,6 +15,7 @@ pub State is saved_state.Stored {
     State {
       names,
       signers: _,
+      inviters: _,
       places,
       items: _,
       owners: _,

@@ -27,6 +27,8 @@ pub type State {
   pub names: store.Table<Text, UserName, store.InMemory, NameIndexes> = store.Table(),
   // The user id of whoever first signed anything with a name, by its `person_key`.
   pub signers: store.Table<Text, Text> = store.Table(),
+  // The user id of whoever last invited someone, by the invitee's. Earlier releases saved none.
+  pub inviters: store.Table<Text, Text, store.InMemory, InviterIndexes> = store.Table(),
   pub places: store.Table<Text, Place, store.InMemory, PlaceIndexes> = store.Table(),  // by id
   // by number, from 1
   pub items: store.Table<Int, Item, store.InMemory, ItemIndexes> = store.Table(),
@@ -57,6 +59,12 @@ pub data NameIndexes { alike: store.Index<Text> }
 pub NameIndexes is store.Indexes<Text, UserName> {
   // This isn't unique, since an earlier release let people share a name, and they'd stop a start.
   fn add_keys(edit self, _id: Text, name: UserName) { @alike.add(person_key(name)) }
+}
+
+pub data InviterIndexes { sender: store.Index<Text> }
+
+pub InviterIndexes is store.Indexes<Text, Text> {
+  fn add_keys(edit self, _invitee_id: Text, sender_id: Text) { @sender.add(sender_id) }
 }
 
 pub data PlaceIndexes { name: store.Index<Text>, alike: store.Index<Text> }
