@@ -1,9 +1,7 @@
 # Notes
 
 ## Open questions
-The owner hasn't settled these. Each says what the app does until they decide otherwise.
-
-- **May a sweep be handed to a colleague who is already searching somewhere?** It can't, since each searcher has one place at a time. They're still in the picker, which gives only names, and the refusal says where they are.
+There are none.
 
 ## Rules that must always hold
 
@@ -67,6 +65,7 @@ The owner hasn't settled these. Each says what the app does until they decide ot
 - Ties on the board go to the place with more urgent items, then to the one whose oldest report has waited longest, and then by name. Urgency does no more than that.
 - A place with nothing to look for can't be claimed.
 - A claim never lapses. A sweep is marked as running long an hour after it was claimed or last handed over, and a clerk can take the place back. The board lists the sweeps under way by that same time, with the earliest first.
+- A sweep can't be handed to a colleague who is already searching. They're still in the picker, which gives only names, and the refusal says where they are.
 - A colleague isn't asked before they're handed a sweep. Their notice shows on whichever screen they have open. In case they had none open, it also shows whenever they open or reload the app while they hold that sweep.
 - A handover's note may be blank. Everyone can read it, in the histories and on the sweep's page, which has only the latest. A note that was typed for the desk isn't saved by a handover, and the page says so.
 - Outside a history, a sweep that was handed over goes by its last searcher, as in "Searched by Bo". It keeps the name that they had when they were handed it.
