@@ -1,0 +1,82 @@
+// A thing isn't thrown away while a find or a match, which may be wrong, hides its suggestion.
+import tasks
+import test_tabs
+import server/scenarios
+import ./decisions
+import ./finds
+import ./item { Owner, Report }
+import ./main { play }
+import ./place { PlaceDetails }
+import ./places
+import ./reports { Entry }
+import ./resort { Resort }
+import ./shelf { take_off }
+import ./sun_hat { at_noon, march, numbers_for, tags_for }
+import ./things
+
+with scenarios
+
+const held_for_1 = "It may belong to #1, if what's waiting at the desk is the wrong item. Keep it until that's settled."
+
+fn lose_ring(resort: Resort) -> Int {
+  report = Report {
+    name: "Gold ring",
+    kind: :jewelry,
+    last_seen: march(10, "08:00"),
+    place_ids: [resort.spa],
+  }
+
+  resort.cleo.send(Server.reports.add(Entry { report, owner: Owner { name: "Mr Lind" } }))
+}
+
+// #1 is a gold ring that may be in the spa, and each of the things is one from the lobby.
+fn with_rings(count: Int) -> Resort {
+  resort = at_noon(with_hat: false)
+  lobby = resort.cleo.send(Server.places.add(PlaceDetails { name: "Lobby" }))
+  _ = lose_ring(resort)
+  for _ in 1..=count {
+    _ = resort.hand_in("Gold ring", :jewelry, copy lobby, march(10, "09:00"))
+  }
+
+  resort
+}
+
+test "a ring is kept while Ann's find waits at the desk, and suggested again if that's wrong"
+    with test_tabs {
+  play(() => {
+    resort = with_rings(1)
+    resort.ann.send(Server.finds.report(1, resort.spa, ""))
+    expect tags_for(resort, 1).is_empty() and numbers_for(resort, 1).is_empty()
+    tab = resort.cleo.open_tab("/shelf/1")
+    take_off(tab, "It was disposed of")
+    expect tab.is_visible(held_for_1)
+
+    resort.cleo.send(Server.decisions.reject_find(resort.seen(1)))
+    expect tags_for(resort, 1) == [1]
+  })
+}
+
+test "it can be disposed of once her find is returned or never collected" {
+  play(() => {
+    resort = with_rings(1)
+    resort.ann.send(Server.finds.report(1, resort.spa, ""))
+    resort.cleo.send(Server.decisions.close(resort.seen(1), each(:returned, :uncollected)))
+    resort.take_off(1, :disposed_of)
+
+    resort.cleo.send(Server.things.put_back(resort.seen_thing(1)))
+    resort.cleo.send(Server.decisions.reopen(resort.seen(1)))
+    expect resort.take_off(1, :disposed_of) fails e and e.message == held_for_1
+  })
+}
+
+test "a match at the desk only keeps the things that would be suggested, and only from disposal" {
+  play(() => {
+    resort = with_rings(4)
+    _ = resort.hand_in("Towel", :other, resort.spa, march(10, "09:00"))
+    resort.rule_out(1, 3)
+    resort.cleo.send(resort.matching(1, 1))
+    expect resort.take_off(2, :disposed_of) fails e and e.message == held_for_1
+    for tag in [3, 5] { resort.take_off(tag, :disposed_of) }
+    resort.take_off(4, each(:given_back, :mistake))
+  })
+}
