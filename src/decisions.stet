@@ -7,6 +7,7 @@ import ./history
 import ./hunt { Hunt }
 import ./item { Closing, Item }
 import ./matches
+import ./meaning
 import ./state { State }
 import ./suggestions
 
@@ -78,6 +79,15 @@ export mutation reopen(_: Staff, edit db: State, edit tx: Tx, seen: Seen<Standin
 // For a find that turns out to be someone else's. Its finder stopped looking for the real one, so
 // their sweep mustn't count. A thing that was matched goes back on the shelf.
 export mutation reject_find(_: Staff, edit db: State, edit tx: Tx, seen: Seen<Standing>) {
+  // Whatever is then suggested was held until now, so it can't have been thrown away.
+  claim if succeeds {
+    every tag: Int {
+      if meaning.is_suggested(db, seen.value.number, tag) {
+        meaning.is_held(old db, seen.value.number, tag)
+      }
+    }
+  }
+
   hunt = as_seen(db, seen)
   :found(find) = hunt.item.status else fail calls.invalid("That item isn't waiting for its owner.")
   var item = Item { ..hunt.item, status: :missing }

@@ -2,6 +2,7 @@
 // in these, so don't call a Hunt or an index from here, or one slip would change both.
 import ./item { Item }
 import ./state { State }
+import ./thing { Thing }
 import ./words
 
 pub spec fn is_missing(db: State, number: Int) -> Bool { db.items.row(number)?.status == :missing }
@@ -70,6 +71,16 @@ pub spec fn was_given_up_lately(db: State, number: Int, found_at: Moment) -> Boo
 
 spec fn at_least_two(a: Bool, b: Bool, c: Bool) -> Bool { (a and b) or (a and c) or (b and c) }
 
+// Whether the thing was found in time, and has enough signs of being the item.
+spec fn fits(item: Item, thing: Thing) -> Bool {
+  thing.details.found_at >= item.report.last_seen - 24h
+    and at_least_two(
+      thing.details.kind == item.report.kind,
+      words.of(item.report.name).any(word => words.of(thing.details.name).has(word)),
+      item.report.place_ids.has(thing.details.place_id),
+    )
+}
+
 // Whether this thing is suggested for this report.
 pub spec fn is_suggested(db: State, number: Int, tag: Int) -> Bool {
   opaque
@@ -80,12 +91,20 @@ pub spec fn is_suggested(db: State, number: Int, tag: Int) -> Bool {
     and db.rulings.row((number, tag)) is none
     and (item.status is :missing
       or (item.status is :not_found and was_given_up_lately(db, number, thing.details.found_at)))
-    and thing.details.found_at >= item.report.last_seen - 24h
-    and at_least_two(
-      thing.details.kind == item.report.kind,
-      words.of(item.report.name).any(word => words.of(thing.details.name).has(word)),
-      item.report.place_ids.has(thing.details.place_id),
-    )
+    and fits(item, thing)
+}
+
+// Whether this thing would be suggested for this report, but for a find or a match that's waiting
+// at the desk.
+pub spec fn is_held(db: State, number: Int, tag: Int) -> Bool {
+  opaque
+
+  db.items.row(number) is some(item)
+    and db.things.row(tag) is some(thing)
+    and thing.status is :on_shelf
+    and db.rulings.row((number, tag)) is none
+    and item.status is :found(_)
+    and fits(item, thing)
 }
 
 pub spec fn has_suggestion(db: State, number: Int) -> Bool {

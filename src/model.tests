@@ -341,6 +341,16 @@ fn World.reports_for(self, t: Int) -> List<Int> {
   oldest_first.filter(i => @signs(i, t) == 3) + oldest_first.filter(i => @signs(i, t) == 2)
 }
 
+// Whether thing t would be suggested if every find at the desk were turned down.
+fn World.may_be_wanted(self, t: Int) -> Bool {
+  var later = copy self
+  for edit item in later.items {
+    if item.stage is :found { item.stage = :searching }
+  }
+
+  not later.reports_for(t).is_empty()
+}
+
 fn World.hand_in(edit self, looks: Looks, place: Str, ago: Duration) {
   found_at = Clock.now() - ago
   _ = @resort.hand_in(looks.name, looks.kind, Text(place), found_at)
@@ -366,8 +376,7 @@ fn World.take_off_or_put_back(edit self, t: Int, removal: Removal) {
     return
   }
 
-  is_allowed =
-    @shelf[t].is_on_shelf() and (removal is not :disposed_of or @reports_for(t).is_empty())
+  is_allowed = @shelf[t].is_on_shelf() and (removal is not :disposed_of or not @may_be_wanted(t))
   @shelf[t].is_taken_off =
     attempt(@resort.cleo, Server.things.take_off(seen, removal, ""), is_allowed)
 }

@@ -72,6 +72,13 @@ pub fn suggestions_come_first(before: State, after: State) -> Bool {
   })
 }
 
+// Nor is it thrown away while a find, which may be wrong, is all that stops it being suggested.
+pub fn held_things_are_kept(before: State, after: State) -> Bool {
+  after.things.all_changes(before.things, (tag, _, new_thing) => {
+    new_thing?.status != :taken_off(:disposed_of) or suggestions.held_for(before, tag).is_empty()
+  })
+}
+
 // A report names a thing just when that thing names the report. Each has room for only one.
 pub fn matches_agree(before: State, after: State) -> Bool {
   reports_agree = after.items.all_changes(before.items, (number, old_item, new_item) => {

@@ -85,6 +85,26 @@ test "nothing is closed as not found, or disposed of, while it has a suggestion"
   ) == rule
 }
 
+test "nothing is disposed of that would be suggested if a find were turned down" {
+  :found(find) = found_by("ann") else panic("that's a find")
+  (status, is_ruled_out): (Status, Bool) =
+    (each(:found(find), :returned(find), :uncollected(find)), each(true, false))
+  var sample = with_hat()
+  _ = sample.items.update(1, item => { item.status = status })
+  sample.rulings.put((2, 1), Ruling {})
+  if is_ruled_out { sample.rulings.put((1, 1), Ruling {}) }
+
+  rule: Text? = if status is :found(_) and not is_ruled_out {
+    "nothing is disposed of that would be suggested if a find were turned down"
+  } else {
+    none
+  }
+
+  disposed = Thing { ..hat(), status: :taken_off(:disposed_of) }
+  expect broken_after(sample, db => save(edit db, "cleo", 1, disposed, :taken_off(:disposed_of)))
+    == rule
+}
+
 fn match_by(user_id: Str, tag: Int = 1, place_id: Str = "pool") -> Find {
   :found(find) = found_by(user_id, place_id: place_id) else panic("that's a find")
   Find { ..find, tag }

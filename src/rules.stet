@@ -227,6 +227,12 @@ pub State is saved_state.Stored {
     )
     proved require kept_suggestions
 
+    kept_held_things = tx.keeps_rule(
+      "nothing is disposed of that would be suggested if a find were turned down",
+      pair_rules.held_things_are_kept(before, after),
+    )
+    proved require kept_held_things
+
     kept_matching = tx.keeps_rule(
       "only a clerk matches a thing, and only from the shelf",
       pair_rules.matches_are_from_the_shelf(before, after, is_clerk),

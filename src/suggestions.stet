@@ -1,6 +1,7 @@
 // Works out which things on the shelf may be which reported items. No suggestion is saved, so none
 // can outlast the rows that it follows from.
 import ../share/kinds { ItemKind }
+import ./item { Report }
 import ./meaning
 import ./state { State }
 import ./words
@@ -60,14 +61,18 @@ fn lost(db: State, number: Int) -> Lost? {
 
   item = try db.items.get(number)
   if item.status is not :missing | :not_found { return none }
-  report = item.report
+  given_up_at: Moment? = if item.is_missing() { none } else { try last_given_up(db, number) }
+  lost_of(number, item.report, given_up_at)
+}
+
+fn lost_of(number: Int, report: Report, given_up_at: Moment?) -> Lost {
   Lost {
     number,
     kind: report.kind,
     words: words.of(report.name),
     place_ids: report.place_ids,
     last_seen: report.last_seen,
-    given_up_at: if item.is_missing() { none } else { try last_given_up(db, number) },
+    given_up_at,
   }
 }
 
@@ -85,7 +90,9 @@ fn shelved(db: State, tag: Int) -> Shelved? {
   claim if result is some(it) {
     it.tag == tag and is_true_to_thing(db, it)
   } else {
-    every number: Int { not meaning.is_suggested(db, number, tag) }
+    every number: Int {
+      not meaning.is_suggested(db, number, tag) and not meaning.is_held(db, number, tag)
+    }
   }
 
   thing = try db.things.get(tag)
@@ -198,6 +205,24 @@ pub fn for_thing(db: State, tag: Int) -> List<Suggestion> {
     .filter(item => is_suggested(db, item, thing))
     .sorted_by(item => -signs(item, thing).count())
     .map(item => suggestion(item, thing))
+}
+
+// The numbers of the reports that this thing would be suggested for if their finds were turned
+// down, oldest first.
+pub fn held_for(db: State, tag: Int) -> List<Int> {
+  claim every number: Int { result.has(number) == meaning.is_held(db, number, tag) }
+
+  thing = shelved(db, tag) else return []
+  numbers = db.items.all_with_key(it => it.awaiting_owner, true).keys()
+  numbers.filter(number => is_held(db, number, thing))
+}
+
+fn is_held(db: State, number: Int, thing: Shelved) -> Bool {
+  claim if meaning.awaits_owner(db, number) and is_true_to_thing(db, thing) {
+    result == meaning.is_held(db, number, thing.tag)
+  }
+
+  db.items.get(number) is some(item) and is_suggested(db, lost_of(number, item.report, none), thing)
 }
 
 // The numbers of the reports that have any suggestion, oldest first.
