@@ -52,6 +52,7 @@ There are none.
   - At least two of these are true: their kinds are the same, their names share a word, and the thing was found in one of the likely places.
 - Suggestions change no list, sweep or ranking.
 - Nobody closes a report as not found, or disposes of a thing, while it has a suggestion.
+- Nor is a thing disposed of while it would be suggested if a find or a match at the desk were turned down. That ends when the report is marked returned or never collected.
 - A pair stays ruled out until the thing is edited, or an edit of the report starts its search over.
 - A thing is matched to at most one report, and a report to at most one thing.
 - Only a thing on the shelf is matched, and only to a report that's missing or closed as not found. A match is a find in the clerk's name. It's part of no sweep, and nobody can undo it.
@@ -97,7 +98,8 @@ There are none.
 - A thing whose time is left blank was found now, by the server's clock. It can be logged in a retired place.
 - The shelf's table has the things on the shelf first, however it's sorted, and then the latest found. A search covers names, descriptions and places, and not clerks' notes. A tag such as H12 matches whole, and plain digits match any part of one.
 - A thing's history says whether an edit changed its name, kind or description, and gives the old and new place and time. A save that changes nothing isn't an edit.
-- The note on taking a thing off the shelf may be blank. A thing that has a suggestion can still be given to its owner, or marked as logged by mistake.
+- The note on taking a thing off the shelf may be blank. A thing that can't be disposed of can still be given to its owner, or marked as logged by mistake.
+- A thing that's kept because of a find at the desk isn't shown as a suggestion, and can't be ruled out for that report. The refusal to dispose of it gives the number of each such report.
 - Suggestions with all three signs come first, and then the latest found or the oldest report. Things that were found at the same moment are in order of tag.
 - A thing that was found before its report was closed as not found is suggested for it, however much later it's logged, edited or put back.
 - Attendants read the same histories as clerks, so they can tell afterward that a pair was ruled out, though never that one is suggested now.

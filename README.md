@@ -22,7 +22,7 @@ A thing is suggested for a report when it was found at about the right time, and
 - **Other words for the same thing.** Words have to be whole and spelled alike, apart from capitals, so "Hats", "Sunhat" and "Cap" share none with "Sun hat", nor "Cafe" with "Café". Words of one or two characters don't count, such as "ID". A name in a script without spaces is one long word. Descriptions aren't compared at all.
 - **A thing with only one sign,** such as a hat that was logged as Something else and had been carried to the lobby.
 - **A wrong or late time.** That's a thing found more than 24 hours before the owner says that they last saw it, or more than 30 days after its report was closed as not found.
-- **A report that isn't looking,** because it's withdrawn, returned or never collected, or has another find waiting at the desk.
+- **A report that isn't looking,** because it's withdrawn, returned or never collected, or has another find waiting at the desk. In that last case the thing can't be disposed of until the find is settled.
 - **A pair that was ruled out by mistake,** until the thing is edited or an edit starts the search over.
 
 It also suggests too much. "The" and "blue" are words, and two things of kind Something else are of the same kind.
@@ -63,7 +63,8 @@ These hold for every change to the saved data, including any kind that's added l
 - A thing is matched to at most one report, and a report to at most one thing. Only a clerk matches one, and only from the shelf. A match is part of no sweep.
 - A match only ends when a clerk says that it's the wrong item. The thing then goes back on the shelf, the item is missing, and the pair is ruled out. Until then the thing doesn't change.
 - Matching, turning a match down, and closing or reopening a matched report each add an event to both histories.
-- No report is closed as not found, and no thing is disposed of, while it has a suggestion. A report has none while a find of it is waiting at the desk, even a wrong one, so it protects no thing then.
+- No report is closed as not found, and no thing is disposed of, while it has a suggestion.
+- No thing is disposed of while it would be suggested for a report but for a find or a match that's waiting at the desk.
 - Only a clerk rules a pair out, and both histories then say so. It stays ruled out just until the thing is edited, or an edit of the report starts its search over.
 
 **Names**
@@ -76,6 +77,7 @@ Each of these is proved of the call that does that job today. A call that's adde
 - A handover is only accepted for someone who has joined and isn't disabled.
 - A new item is saved with just the report that was entered, and nothing about its owner.
 - An edit of an item's name or description leaves no place tried, unless it's a small correction. No other edit sets a sweep aside.
+- When a clerk turns down a find or a match, each thing that's then suggested for that report was one that couldn't be disposed of just before.
 - Ruling out touches no pair that the clerk didn't send.
 
 ### Replies

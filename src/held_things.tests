@@ -80,3 +80,30 @@ test "a match at the desk only keeps the things that would be suggested, and onl
     resort.take_off(4, each(:given_back, :mistake))
   })
 }
+
+test "the refusal names each report that the thing is kept for" {
+  play(() => {
+    resort = with_rings(1)
+    for _ in 2..=3 { _ = lose_ring(resort) }
+    for number in [3, 1] { resort.ann.send(Server.finds.report(number, resort.spa, "")) }
+    expect resort.take_off(1, :disposed_of) fails e
+      and e.message.starts_with("It may belong to #1 or #3, if")
+  })
+}
+
+test "a thing can't be disposed of in the moment that a find is reported or turned down" {
+  play(() => {
+    resort = with_rings(1)
+    var step = resort.ann.new_call(Server.finds.report(1, resort.spa, ""))
+    if each(false, true) {
+      expect step.send().status() == 200
+      step = resort.cleo.new_call(Server.decisions.reject_find(resort.seen(1)))
+    }
+
+    disposal = Server.things.take_off(resort.seen_thing(1), :disposed_of, "")
+    attempts = [step, resort.cleo.new_call(disposal)]
+    simulate(only: [], () => {
+      expect tasks.map_index(2, i => attempts[i].send().status()) == [200, 400]
+    })
+  })
+}

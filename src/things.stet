@@ -111,9 +111,7 @@ export mutation take_off(
 ) {
   (tag, thing) = (seen.value.tag, as_seen(db, seen))
   check_on_shelf(thing)
-  if removal is :disposed_of and not suggestions.for_thing(db, tag).is_empty() {
-    fail calls.invalid("It may have been reported missing. Match it or rule that out first.")
-  }
+  if removal is :disposed_of { check_is_unwanted(db, tag) }
 
   db.notes.insert((tag, db.thing_events.count_under(tag)), access.note_for_clerks(note))
   thing_history.save(
@@ -123,6 +121,20 @@ export mutation take_off(
     Thing { ..thing, status: :taken_off(removal) },
     :taken_off(removal),
   )
+}
+
+fn check_is_unwanted(db: State, tag: Int) {
+  held_for = suggestions.held_for(db, tag)
+  if not held_for.is_empty() {
+    reports = held_for.map(number => "#{number}").join(" or ")
+    fail calls.invalid(
+      "It may belong to {reports}, if what's waiting at the desk is the wrong item. Keep it until that's settled."
+    )
+  }
+
+  if not suggestions.for_thing(db, tag).is_empty() {
+    fail calls.invalid("It may have been reported missing. Match it or rule that out first.")
+  }
 }
 
 export mutation put_back(_: Staff, edit db: State, edit tx: Tx, seen: Seen<ThingStanding>) {

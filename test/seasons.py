@@ -51,8 +51,19 @@ def check_shelf(client, places):
     client.timed("things/take_off", seen=standing, removal="disposed_of", note="")
 
 
+def check_held_thing(client, places):
+    """Every open report gets a find, and each of those may be the wrong hat."""
+    hat = client.hand_in(places[0])
+    for number in range(CLOSED_ITEMS + 1, CLOSED_ITEMS + OPEN_ITEMS + 1):
+        client.call("finds/report", number=number, place_id=places[0], spot="")
+    status, refusal = client.send("things/take_off", seen=client.thing_standing(hat), removal="disposed_of", note="")
+    assert status == 400 and str(refusal).count("#") == OPEN_ITEMS, refusal
+    client.timed("things/take_off", seen=client.thing_standing(1), removal="disposed_of", note="")
+
+
 with new_server() as boss:
     place_ids = boss.add_places(PLACES)
     fill(boss, place_ids)
     check(boss, place_ids)
     check_shelf(boss, place_ids)
+    check_held_thing(boss, place_ids)
