@@ -37,6 +37,7 @@ There are none.
 - The clerk is told that every likely place has been tried just when each of them has a sweep that counts.
 - No report is closed as "not found" while a likely place is still untried.
 - Every item has at least one likely place, and wasn't last seen in the future.
+- A guest's contact reads on screen as it was entered. Beside a Hebrew or Arabic name, a contact, room, tag or time reads as it does beside a Latin one.
 - No report is ever deleted, nor its owner's details, and nobody can erase or alter the record of who did what to it. Its lines keep the names that people and places had at the time.
 - No likely place leaves a report without the history saying so, and whether it had been tried.
 - A history never changes a line, quotes an item's name or description, or tells an attendant whose an item is.
@@ -84,6 +85,7 @@ There are none.
 - A found item stays at the desk until a clerk marks it returned, never collected or the wrong item.
 - Before a withdrawn report is reopened, the page warns that its earlier sweeps will still count, and that something lost again needs a new report. The clerk can go ahead or cancel. Other closed reports reopen at once.
 - A history lists each sweep that has ended, and says beside a finished one whether it counts for the item today.
+- The numbers in a contact or a room are drawn from left to right in the order that they were typed, even if it has Hebrew or Arabic words, Arabic digits or direction marks. Notes, descriptions and a form's fields are drawn as the browser likes.
 - Guests' details are kept for good, even after a report is closed.
 - There's no limit on one person's calls. Each sweep and each handover is kept, with who made it, and a clerk can disable someone who piles them up.
 - No two people share a name, so a second Maria adds an initial, even if the first has left. Any who already shared one keep it. README.md gives the limit on look-alikes.

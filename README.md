@@ -99,6 +99,7 @@ These are about what the server sends to the page, whatever rows are saved.
 
 ## What's only tested
 - All that the page shows, including the desk's notices and a colleague's, when a sweep is running long, the warning before a withdrawn report is reopened, the offer to log a wrong find, why an item is off a list, and the wording of each line in a history.
+- That contacts, rooms, tags and times are drawn in order beside Hebrew and Arabic names. test/reading_order.py measures each character in Chromium. It leaves out forms, and Stet's own notices that quote what was typed in one.
 - The rest of each reply, such as how the board breaks ties, its sweeps under way, its previews, the desk's other figures, who is in the picker of colleagues, and searching and sorting the items and the shelf.
 - That valid calls are accepted, that a decision from a screen that's behind is refused, and that finds, sweeps, handovers, things and decisions are saved as they were asked for. src/model.tests compares most of that with a plain model, over random runs.
 - That an edit's line never quotes the item's name or description, and that a thing's history never quotes the thing's.

@@ -1,10 +1,8 @@
 // People's names. They tell each other apart by these, so no two people may go by the same one.
 import calls
+import ../share/direction { is_direction_mark }
 import ./signature { person_key }
 import ./state { State, UserName }
-
-const direction_marks =
-  "\u{61c}\u{200e}\u{200f}\u{202a}\u{202b}\u{202c}\u{202d}\u{202e}\u{2066}\u{2067}\u{2068}\u{2069}"
 
 // Whether nobody else has this name, or has ever done anything under it.
 pub fn is_free_for(db: State, user_id: Str, name: Str) -> Bool {
@@ -20,9 +18,7 @@ pub fn set(edit db: State, user_id: Str, name: UserName) {
   if person_key(name).is_empty() { fail calls.invalid("A name needs a letter or a digit.") }
 
   // These can make letters show in another order, so they could spell anyone's name.
-  if name.chars.any(c => direction_marks.chars.has(c)) {
-    fail calls.invalid("A name can't be written backward.")
-  }
+  if name.chars.any(is_direction_mark) { fail calls.invalid("A name can't be written backward.") }
 
   if not is_free_for(db, user_id, name) {
     fail calls.invalid("Someone else goes by that name, or used to. Add an initial or a surname.")

@@ -4,6 +4,7 @@ import locale
 import ../../src/desk { DeskItem, LatestSweep }
 import ../../src/item { Owner }
 import ../../src/summaries { ItemSummary, LikelyPlace }
+import ./as_typed { AsTyped }
 import ./decision_buttons { DecisionButtons }
 import ./labels { Ago, FindText, StageBadge, UrgentBadge }
 import ./pictures { ItemPicture }
@@ -101,7 +102,7 @@ view DeskCard(waiting: DeskItem) {
         <p class="warning">"Check the shelf first, since it may be there."</p>
       }
       if waiting.owner is some(owner) {
-        <small class="muted">"#{@item.number} · {how_to_reach(owner)}"</small>
+        <small class="muted">"#{@item.number} · " <HowToReach owner={owner}/></small>
       }
     </div>
     <div class="row">
@@ -122,14 +123,16 @@ view DeskCard(waiting: DeskItem) {
 // A note such as "The sauna was locked" may be a reason to look again.
 view SearcherNote(likely: LikelyPlace) {
   if likely.progress is :tried(sweep) and sweep.end is some(end) and not end.note.is_blank() {
-    <p class="searcher-note">"{sweep.searcher}, in {likely.place.name}: “{end.note}”"</p>
+    <p class="searcher-note">
+      <bdi>{sweep.searcher}</bdi> ", in " <bdi>{likely.place.name}</bdi> ": “{end.note}”"
+    </p>
   }
 }
 
-fn how_to_reach(owner: Owner) -> Text {
-  room: Text = if owner.room.is_blank() { "" } else { "Room {owner.room}" }
-  parts: List<Text> = [owner.name, room, owner.contact]
-  parts.filter(part => not part.is_blank()).join(" · ")
+view HowToReach(owner: Owner) {
+  <bdi>{owner.name}</bdi>
+  if not owner.room.is_blank() { " · Room " <AsTyped text={owner.room}/> }
+  if not owner.contact.is_blank() { " · " <AsTyped text={owner.contact}/> }
 }
 
 view LatestSweepRow(latest: LatestSweep) {
@@ -138,7 +141,7 @@ view LatestSweepRow(latest: LatestSweep) {
   <li>
     <div>
       <a href="/sweeps/{latest.sweep.id}"><strong>{latest.sweep.place.name}</strong></a>
-      <small>"{latest.sweep.searcher}, " <Ago at={end.at}/></small>
+      <small><bdi>{latest.sweep.searcher}</bdi> ", " <Ago at={end.at}/></small>
       <small class="counts">
         "{latest.listed} on the list, {latest.found} found"
         if end.outcome is not :finished { ", unfinished" }

@@ -7,6 +7,7 @@ import ../../src/decisions { Standing }
 import ../../src/item { Owner }
 import ../../src/items
 import ../../src/summaries { LikelyPlace }
+import ./as_typed { AsTyped }
 import ./decision_buttons { DecisionButtons }
 import ./find_dialog { FindDialog }
 import ./history_list { History }
@@ -94,7 +95,7 @@ view LikelyPlaceRow(likely: LikelyPlace, standing: Standing, may_repeat: Bool) {
           :left_out(sweep) => "Needs the next sweep, since {sweep.searcher}'s doesn't cover it"
           :being_searched(sweep) => "{sweep.searcher} is searching now"
           :tried(sweep) => {
-            "Searched by {sweep.searcher} "
+            "Searched by " <bdi>{sweep.searcher}</bdi> " "
             <Ago at={sweep.end?.at else sweep.held_since}/>
           }
         }
@@ -126,15 +127,13 @@ view OwnerCard(owner: Owner) {
   <aside class="card stack owner">
     <h2>"Owner" <small class="muted"><Icon name={icons.lock}/>"Clerks only"</small></h2>
     <dl>
-      for (label, text) in [
-        ("Name", owner.name),
-        ("Room", owner.room),
-        ("Contact", owner.contact),
-        ("Notes", owner.notes),
-      ]
-          key label {
-        if not text.is_blank() { <div><dt>{label}</dt><dd>{text}</dd></div> }
+      <div><dt>"Name"</dt><dd>{owner.name}</dd></div>
+      for (label, text) in [("Room", owner.room), ("Contact", owner.contact)] key label {
+        if not text.is_blank() {
+          <div><dt>{label}</dt><dd><AsTyped text={text}/></dd></div>
+        }
       }
+      if not owner.notes.is_blank() { <div><dt>"Notes"</dt><dd>{owner.notes}</dd></div> }
     </dl>
   </aside>
 }

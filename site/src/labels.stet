@@ -24,18 +24,20 @@ pub view Ago(at: Moment) { <RelativeTime at={at} is_past={true}/> }
 pub view FindText(find: FindSummary) {
   if find.tag is some(tag) {
     <a class="tag" href="/shelf/{tag}">"H{tag}"</a>
-    ", from {find.place}, matched by {find.finder} "
+    ", from " <bdi>{find.place}</bdi> ", matched by " <bdi>{find.finder}</bdi> " "
   } else {
-    "Found by {find.finder} in {find.place} "
+    "Found by " <bdi>{find.finder}</bdi> " in " <bdi>{find.place}</bdi> " "
   }
   <Ago at={find.at}/>
   if not find.spot.is_blank() { ": “{find.spot}”" }
 }
 
 pub view ThingLines(thing: ThingSummary) {
-  <p><a href="/shelf/{thing.tag}"><strong>"H{thing.tag} {thing.name}"</strong></a></p>
+  <p><a href="/shelf/{thing.tag}"><strong>"H{thing.tag} " <bdi>{thing.name}</bdi></strong></a></p>
   if not thing.description.is_blank() { <p class="description">{thing.description}</p> }
-  <small class="muted">"Found in {thing.place}, {locale.date_time(thing.found_at)}"</small>
+  <small class="muted">
+    "Found in " <bdi>{thing.place}</bdi> ", {locale.date_time(thing.found_at)}"
+  </small>
 }
 
 // After this long, a searcher may have forgotten that they hold the place.

@@ -46,7 +46,9 @@ pub view MatchDialog(report: Standing, name: Str, on.close) {
         on.input={@search = value}
         on.pick={@chosen = value.tag}
       >
-        view row(thing) { "H{thing.tag} {thing.name} · {thing.place}" }
+        view row(thing) {
+          <span>"H{thing.tag} " <bdi>{thing.name}</bdi> " · " <bdi>{thing.place}</bdi></span>
+        }
       </Combobox>
       if @chosen is some(tag) {
         <Chosen key={tag} report={report} tag={tag} on.done={on.close()}/>

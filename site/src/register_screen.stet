@@ -5,6 +5,7 @@ import extra/data_table { Column, DataTable, FilterOption, Query }
 import ../../share/stage { Stage }
 import ../../src/account
 import ../../src/register { Listing }
+import ./as_typed { AsTyped }
 import ./labels { StageBadge, UrgentBadge }
 import ./pictures { ItemPicture }
 import ./shell { Shell }
@@ -93,8 +94,10 @@ view Cell(listing: Listing, field: Str) {
     }
     "last_seen" => "{locale.date_time(@item.last_seen)}"
     else => {
-      {listing.owner}
-      if not listing.room.is_blank() { <span class="muted">" · {listing.room}"</span> }
+      <bdi>{listing.owner}</bdi>
+      if not listing.room.is_blank() {
+        <span class="muted">" · " <AsTyped text={listing.room}/></span>
+      }
     }
   }
 }

@@ -36,7 +36,9 @@ pub view SuggestedReports(thing: ThingStanding, suggestions: [SuggestedReport]) 
     for it in suggestions key it.item.number {
       <Card kind={it.item.kind} signs={it.signs} report={it.standing} thing={thing}>
         <p class="row">
-          <a href="/items/{it.item.number}"><strong>"#{it.item.number} {it.item.name}"</strong></a>
+          <a href="/items/{it.item.number}">
+            <strong>"#{it.item.number} " <bdi>{it.item.name}</bdi></strong>
+          </a>
           <StageBadge stage={it.item.stage}/>
         </p>
         if not it.item.description.is_blank() { <p class="description">{it.item.description}</p> }

@@ -31,9 +31,9 @@ view SweepScreen(id: Text) at "/sweeps/{id}" in Shell {
       <h1>{@sweep.place.name}</h1>
       <p>
         if @page.handover is some(handover) {
-          "Handed to {@sweep.searcher} by {handover.giver} "
+          "Handed to " <bdi>{@sweep.searcher}</bdi> " by " <bdi>{handover.giver}</bdi> " "
         } else {
-          "Claimed by {@sweep.searcher} "
+          "Claimed by " <bdi>{@sweep.searcher}</bdi> " "
         }
         <Ago at={@sweep.held_since}/>
       </p>
@@ -47,7 +47,9 @@ view SweepScreen(id: Text) at "/sweeps/{id}" in Shell {
   </header>
   <div class="stack sweep">
     if @page.handover is some(handover) and not handover.note.is_blank() {
-      <p class="alert description handover-note">"{handover.giver}: “{handover.note}”"</p>
+      <p class="alert description handover-note">
+        <span><bdi>{handover.giver}</bdi> ": “{handover.note}”"</span>
+      </p>
     }
     if @sweep.end is some(end) {
       <Ending page={@page} end={end}/>

@@ -25,7 +25,9 @@ view ThingScreen(tag: Int) at "/shelf/{tag}" in Shell {
     <hgroup>
       <h1>{@thing.name} <ThingBadge stage={@thing.stage}/></h1>
       <p>
-        "H{tag} · {@thing.kind.label} · Found in {@thing.place}, {locale.date_time(@thing.found_at)}"
+        "H{tag} · {@thing.kind.label} · Found in "
+        <bdi>{@thing.place}</bdi>
+        ", {locale.date_time(@thing.found_at)}"
       </p>
     </hgroup>
     if @me.is_clerk { <ThingButtons thing={@thing} standing={@page.standing}/> }
