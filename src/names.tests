@@ -151,3 +151,16 @@ test "names that only sound alike are different" {
     expect set(edit db, name, name) succeeds
   }
 }
+
+test "Bo can't be ALİ beside Ali, or IŞIK beside Işık" {
+  play(() => {
+    resort = open_resort()
+    rename(resort.ann, "Ali")
+    rename(resort.cleo, "Işık")
+    for name in ["ALİ", "IŞIK"] {
+      expect rename(resort.bo, name) fails e and e.message == taken
+    }
+
+    rename(resort.ann, "ALİ")
+  })
+}

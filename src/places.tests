@@ -102,3 +102,12 @@ test "twins from an earlier release keep their names, and nothing joins them" {
   check_name_is_free(db, "Poolside", "Poolside")
   expect check_name_is_free(db, "new", "Pools ide") fails _
 }
+
+test "KIR BAHÇESİ can't be added beside Kır Bahçesi" {
+  play(() => {
+    clerk = signed_in("admin")
+    _ = clerk.send(Server.places.add(PlaceDetails { name: "Kır Bahçesi" }))
+    expect clerk.send(Server.places.add(PlaceDetails { name: "KIR BAHÇESİ" })) fails e
+      and e.message == "There's already a place called Kır Bahçesi."
+  })
+}

@@ -10,7 +10,8 @@ import ./items
 import ./main { play }
 import ./place { PlaceDetails }
 import ./places
-import ./resort { Resort }
+import ./reports
+import ./resort { entry_for, Resort }
 import ./shelf { take_off }
 import ./sun_hat { at_noon, lose_sun_hat, march, numbers_for, reword, tags_for, try_both }
 import ./things
@@ -210,5 +211,23 @@ test "if a thing is logged as its report is closed, the desk lists the report ei
 
       expect resort.cleo.send(Server.desk.current()).suggested.map(it => it.number) == [hat]
     })
+  })
+}
+
+test "a shawl of ipek is suggested for a scarf of İpek, so neither is given up" {
+  play(() => {
+    resort = at_noon(with_hat: false)
+    gym = resort.cleo.send(Server.places.add(PlaceDetails { name: "Gym" }))
+    var entry = entry_for("İpek eşarp", [gym])
+    entry.report.kind = :clothing
+    scarf = resort.cleo.send(Server.reports.add(entry))
+    shawl = resort.hand_in("Mavi ipek şal")
+    resort.sweep(gym)
+
+    tab = resort.cleo.open_tab("/items/{scarf}")
+    expect shown(tab) == ["H1 Mavi ipek şal"]
+    expect tab.texts(css(".suggestions .chips li")) == ["Same kind", "Similar name"]
+    expect give_up(resort, scarf) fails e and e.message == check_the_shelf
+    expect resort.take_off(shawl, :disposed_of) fails e and e.kind is :invalid
   })
 }
