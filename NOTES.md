@@ -88,6 +88,7 @@ There are none.
 - The numbers in a contact or a room are drawn from left to right in the order that they were typed, even if it has Hebrew or Arabic words, Arabic digits or direction marks. Notes, descriptions and a form's fields are drawn as the browser likes.
 - Guests' details are kept for good, even after a report is closed.
 - There's no limit on one person's calls. Each sweep and each handover is kept, with who made it, and a clerk can disable someone who piles them up.
+- I, İ, ı and i count as one letter in the words of a suggestion, and in the names of people and places. Two people whose names already differed only in those each keep their own spelling. If they've signed with it, they can go back to it while nobody else has the name.
 - No two people share a name, so a second Maria adds an initial, even if the first has left. Any who already shared one keep it. README.md gives the limit on look-alikes.
 - People choose their own name, and can change it or go back to an old one. A name needs a letter or a digit, and can't have the invisible marks that change the direction of text.
 - A manager who is added by ADMIN_EMAIL is called Manager, or else Manager 2 and so on.

@@ -15,11 +15,11 @@ Open http://127.0.0.1:8081 and sign in as that manager. List the resort's places
 Disabling or demoting someone withdraws every invitation of theirs that hasn't been accepted, and those who have joined stay. Invitations from before this rule was added stand, whatever becomes of their senders, since nobody's name was saved with them. So after upgrading, look through People for anyone who is marked Invited, and withdraw any that you don't know. One that's sent again belongs to whoever sent it.
 
 ## Names that look alike
-People choose their own names, and no two may share one. Names count as the same if they differ only in capitals, spacing, punctuation, invisible marks, or Greek and Cyrillic letters that look Latin. Some of those letters are missed today, such as the Greek ν in "Eνa", which is a bug in REVIEWS.md. No other look-alike is caught, so "CIeo", with a capital I, is accepted beside Cleo, and so are twins from other alphabets.
+People choose their own names, and no two may share one. Names count as the same if they differ only in capitals, spacing, punctuation, invisible marks, or Greek and Cyrillic letters that look Latin. I, İ, ı and i count as one letter, in the names of places too, so "ALİ" is refused beside Ali. Some of those letters are missed today, such as the Greek ν in "Eνa", which is a bug in REVIEWS.md. No other look-alike is caught, so "CIeo", with a capital I, is accepted beside Cleo, and so are twins from other alphabets.
 
 ## What suggestions can miss
 A thing is suggested for a report when it was found at about the right time, and has two of three signs: the same kind, a word in common, and a likely place. So no suggestion doesn't mean that it isn't on the shelf. Before telling a guest "not found", search the shelf too, since any thing there can be matched from the report's page. The rule misses:
-- **Other words for the same thing.** Words have to be whole and spelled alike, apart from capitals, so "Hats", "Sunhat" and "Cap" share none with "Sun hat", nor "Cafe" with "Café". Words of one or two characters don't count, such as "ID". A name in a script without spaces is one long word. Descriptions aren't compared at all.
+- **Other words for the same thing.** Words have to be whole and spelled alike, apart from capitals, so "Hats", "Sunhat" and "Cap" share none with "Sun hat", nor "Cafe" with "Café", nor "sal" with "şal". I, İ, ı and i count as one letter, so "KIRMIZI" is "kırmızı". Words of one or two characters don't count, such as "ID". A name in a script without spaces is one long word. Descriptions aren't compared at all.
 - **A thing with only one sign,** such as a hat that was logged as Something else and had been carried to the lobby.
 - **A wrong or late time.** That's a thing found more than 24 hours before the owner says that they last saw it, or more than 30 days after its report was closed as not found.
 - **A report that isn't looking,** because it's withdrawn, returned or never collected, or has another find waiting at the desk. In that last case the thing can't be disposed of until the find is settled.
@@ -107,7 +107,7 @@ These are about what the server sends to the page, whatever rows are saved.
 - That someone who isn't signed in learns nothing, that an attendant learns nobody's email address, who may invite, disable or promote whom, and that disabling someone frees their place.
 - Signing in, races, lost replies and crashes. test/seasons.py times the built server with 5,500 reports, 500 of them open, and 1,000 things on the shelf, and test/piles.py with long lists, hundreds of sweeps of each item, hundreds of edits, a thousand handovers and thousands of suggestions. test/upgrade.py starts it on data from the first release.
 
-That no two places have the same name, whatever its capitals, is checked by the store at each change. Refusing one that only looks the same, such as Poolside beside Pool side, is only tested.
+That no two places have the same name, whatever its capitals, is checked by the store at each change. That leaves out Turkish capitals. Refusing those, or a name that only looks the same, such as Poolside beside Pool side, is only tested.
 
 ## Reading the code
 The server is in src/. Start with item.stet, sweep.stet and thing.stet for what's saved, hunt.stet for what counts as a search, suggestions.stet for what's suggested, meaning.stet for the words that the claims use, and rules.stet. The page is in site/, with a file for each screen. `busy_morning()` and `busy_shelf()`, in src/busy_morning.tests, fill a simulated resort for taking screenshots with `stet eval src/main.stet`.

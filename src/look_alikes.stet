@@ -1,4 +1,4 @@
-// Letters from different alphabets that a reader can't tell apart.
+// Letters that a reader takes for one another.
 import unicode
 
 // Returns a name in lower case, with a Latin letter for each Cyrillic or Greek one that looks like
@@ -7,6 +7,15 @@ pub fn as_it_looks(name: Str) -> Text {
   var latin = ""
   for c in unicode.nfd(unicode.name_key(unicode.nfkc(name))).chars { latin.push_char(twin(c)) }
   unicode.nfc(latin)
+}
+
+// Turkish pairs i with İ and ı with I, and other languages pair i with I, so all four count as one.
+// This writes İ and ı as i, even where the dot is a mark of its own, and joins accents to letters.
+pub fn with_one_i(text: Str) -> Text {
+  if not text.chars.any(c => c is 'İ' | 'ı' | '\u{307}') { return unicode.nfc(text) }
+
+  plain = text.replace("İ", "i").replace("ı", "i")
+  unicode.nfc(plain.replace("I\u{307}", "i").replace("i\u{307}", "i"))
 }
 
 // Capitals don't count in a name, so a letter is also here if only its capital looks Latin.

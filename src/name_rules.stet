@@ -1,5 +1,5 @@
 // How a change may treat the names that people read. rules.stet names each of these.
-import ./signature { person_key }
+import ./signature { person_key, spelling_key }
 import ./signatures
 import ./state { State }
 import ./sweep { Handover }
@@ -47,10 +47,12 @@ pub fn signatures_are_real(before: State, after: State) -> Bool {
 
 pub fn names_arent_shared(before: State, after: State) -> Bool {
   after.names.all_changes(before.names, (id, old_name, new_name) => {
-    key = person_key(new_name else return true)
-    if old_name is some(was) and person_key(was) == key { return true }
+    name = new_name else return true
+    (key, spelling) = (person_key(name), spelling_key(name))
+    if old_name is some(was) and spelling_key(was) == spelling { return true }
+    signers = before.signers.all_with_key(it => it.alike, key).values()
     after.names.count_by(it => it.alike, key) <= 1
-      and (before.signers.get(key) is none or before.signers.get(key) == id)
+      and (before.signers.get(spelling) == id or signers.all(signer => signer == id))
   })
 }
 
@@ -78,4 +80,4 @@ pub fn signers_are_remembered(before: State, after: State, user_id: Str) -> Bool
     and (signs_nothing or after.signers.has(key_of(before, user_id)))
 }
 
-fn key_of(db: State, user_id: Str) -> Text { person_key(db.names.get(user_id) else "") }
+fn key_of(db: State, user_id: Str) -> Text { spelling_key(db.names.get(user_id) else "") }

@@ -1,16 +1,19 @@
 // People's names. They tell each other apart by these, so no two people may go by the same one.
 import calls
 import ../share/direction { is_direction_mark }
-import ./signature { person_key }
+import ./signature { person_key, spelling_key }
 import ./state { State, UserName }
 
-// Whether nobody else has this name, or has ever done anything under it.
+// Whether nobody else has this name, or has ever done anything under it. Of two who already shared
+// it, each can keep their own spelling.
 pub fn is_free_for(db: State, user_id: Str, name: Str) -> Bool {
-  key = person_key(name)
-  is_own = db.names.get(user_id) is some(own) and person_key(own) == key
-  is_own
-    or (db.names.count_by(it => it.alike, key) == 0
-      and (db.signers.get(key) else user_id) == user_id)
+  (key, spelling, own) = (person_key(name), spelling_key(name), db.names.get(user_id))
+  if own is some(it) and spelling_key(it) == spelling { return true }
+
+  has_it = own is some(it) and person_key(it) == key
+  db.names.count_by(it => it.alike, key) == Int(has_it)
+    and (db.signers.get(spelling) == user_id
+      or db.signers.all_with_key(it => it.alike, key).values().all(id => id == user_id))
 }
 
 // Gives someone a name, or refuses the call.

@@ -9,6 +9,7 @@ import ./items
 import ./main { play }
 import ./people
 import ./resort { open_resort }
+import ./signatures
 import ./sweeps
 
 with scenarios
@@ -163,4 +164,31 @@ test "Bo can't be ALİ beside Ali, or IŞIK beside Işık" {
 
     rename(resort.ann, "ALİ")
   })
+}
+
+// An earlier release let Ann be Işık and Bo be IŞIK.
+fn with_twins() -> State {
+  var db = State()
+  for (id, name) in [("ann", "Işık"), ("bo", "IŞIK")] { db.names.put(id, name) }
+  db
+}
+
+test "two who already have one name keep their own spellings, and can't take each other's" {
+  db = with_twins()
+  expect is_free_for(db, "ann", "Işık") and is_free_for(db, "bo", "IŞIK")
+  expect not is_free_for(db, "ann", "IŞIK") and not is_free_for(db, "bo", "Işık")
+}
+
+test "once both have signed, each spelling stays reserved for its own signer" {
+  var db = with_twins()
+  for id in ["ann", "bo"] { _ = signatures.sign(edit db, id, none) }
+  set(edit db, "ann", "Ann")
+  expect not is_free_for(db, "ann", "Işık")
+  set(edit db, "bo", "Bo")
+
+  takers = ["Işık", "IŞIK", "İŞİK"].map(name => {
+    ["ann", "bo", "cleo"].filter(id => is_free_for(db, id, name)).join(" ")
+  })
+
+  expect takers == ["ann", "bo", ""]
 }

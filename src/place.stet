@@ -1,7 +1,7 @@
 // A place where things get lost, such as the pool deck.
 import unicode
 import ../share/kinds { PlaceKind }
-import ./look_alikes { as_it_looks }
+import ./look_alikes { as_it_looks, with_one_i }
 
 // A form shows the message that follows each `where`.
 pub type PlaceName = Text
@@ -21,7 +21,7 @@ pub fn name_key(name: Str) -> Text { unicode.words(unicode.name_key(name)).join(
 
 // Names have the same key if they differ only in capitals, spacing, invisible marks or look-alike
 // letters. Punctuation counts, since Floor -1 isn't Floor 1.
-pub fn alike_key(name: Str) -> Text { unicode.split_where(as_it_looks(name), is_unseen).join("") }
+pub fn alike_key(name: Str) -> Text { with_one_i(unicode.split_where(as_it_looks(name), is_unseen).join("")) }
 
 fn is_unseen(c: Char) -> Bool { c.is_space() or unicode.is_default_ignorable(c) }
 

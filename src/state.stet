@@ -10,6 +10,7 @@ import ./item { Event, Item, SavedOwner }
 import ./place { alike_key, name_key, Place }
 import ./history_rules
 import ./item_rules
+import ./look_alikes { with_one_i }
 import ./name_rules
 import ./pair_rules
 import ./roles { Role }
@@ -25,8 +26,8 @@ pub type UserName = Text
 pub type State {
   // By user id. Show these to others, and not email addresses.
   pub names: store.Table<Text, UserName, store.InMemory, NameIndexes> = store.Table(),
-  // The user id of whoever first signed anything with a name, by its `person_key`.
-  pub signers: store.Table<Text, Text> = store.Table(),
+  // The user id of whoever first signed anything with a name, by its `spelling_key`.
+  pub signers: store.Table<Text, Text, store.InMemory, SignerIndexes> = store.Table(),
   // The user id of whoever last invited someone, by the invitee's. Earlier releases saved none.
   pub inviters: store.Table<Text, Text, store.InMemory, InviterIndexes> = store.Table(),
   pub places: store.Table<Text, Place, store.InMemory, PlaceIndexes> = store.Table(),  // by id
@@ -59,6 +60,12 @@ pub data NameIndexes { alike: store.Index<Text> }
 pub NameIndexes is store.Indexes<Text, UserName> {
   // This isn't unique, since an earlier release let people share a name, and they'd stop a start.
   fn add_keys(edit self, _id: Text, name: UserName) { @alike.add(person_key(name)) }
+}
+
+pub data SignerIndexes { alike: store.Index<Text> }  // by `person_key`
+
+pub SignerIndexes is store.Indexes<Text, Text> {
+  fn add_keys(edit self, spelling: Text, _id: Text) { @alike.add(with_one_i(spelling)) }
 }
 
 pub data InviterIndexes { sender: store.Index<Text> }

@@ -369,6 +369,16 @@ test "nobody takes a name that someone else has, or has signed with" {
   expect broken_rule(each("ann", "cleo"), from: sample, db => db.names.put("ann", taken)) == rule
 }
 
+test "nor the same name with another kind of i" {
+  rule = "nobody takes a name that someone else has, or has signed with"
+  var sample = sample_state()
+  sample.names.put("bo", "Ali")
+  sample.signers.put("işık", "bo")
+  taken = each("ALİ", "IŞIK")
+  expect broken_rule("bo", from: copy sample, db => db.names.put("bo", taken)) is none
+  expect broken_rule("ann", from: sample, db => db.names.put("ann", taken)) == rule
+}
+
 test "a name that has signed something stays its signer's" {
   rule = "a name that has signed something stays its signer's"
   expect broken_rule("cleo", db => db.signers.remove("bo")) == rule

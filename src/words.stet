@@ -1,11 +1,12 @@
 // The words in the name of an item or a thing.
 import unicode
+import ./look_alikes { with_one_i }
 
 const shortest_word = 3
 
 // Each whole run of three or more letters or digits, in a form that ignores its capitals.
 pub fn of(name: Str) -> List<Text> {
-  composed = unicode.nfc(name)
+  composed = with_one_i(name)
   runs = unicode.split_where(composed, is_between_words)
   runs.filter(run => run.char_count() >= shortest_word).map(run => unicode.name_key(run))
 }
@@ -23,4 +24,5 @@ test of {
   "ШЛЯПА टोपी"              => ["шляпа", "टोपी"]
   "\u{1f576}\u{fe0f}Shades" => ["shades"]
   "ID"                      => []
+  "Ki\u{307} İKİ"           => ["iki"]
 }
