@@ -192,3 +192,20 @@ test "once both have signed, each spelling stays reserved for its own signer" {
 
   expect takers == ["ann", "bo", ""]
 }
+
+pub const mixed =
+  "A word in a name can't mix Latin letters with Greek or Cyrillic ones, since some look alike."
+
+test "nobody takes a name with a Greek or Cyrillic letter among Latin ones, or is invited under it" {
+  play(() => {
+    resort = open_resort()
+    for name in ["\u{3f9}leo", "\u{3f9}\u{200b}leo", "E\u{3bd}a", "L\u{3c5}is", "\u{474}ic"] {
+      expect rename(resort.bo, name) fails e and e.message == mixed
+      inviting = Server.people.invite(name, "new@example.com", :attendant)
+      expect resort.cleo.send(inviting) fails e and e.message == mixed
+    }
+
+    expect resort.cleo.send(Server.people.list()).size == 4
+    for name in ["Ελένη", "Ольга K"] { rename(resort.bo, name) }
+  })
+}

@@ -2,6 +2,7 @@ import test_tabs { css }
 import server/scenarios
 import ./account { joined, signed_in }
 import ./main { play }
+import ./names { mixed }
 
 with scenarios
 
@@ -109,5 +110,20 @@ test "KIR BAHÇESİ can't be added beside Kır Bahçesi" {
     _ = clerk.send(Server.places.add(PlaceDetails { name: "Kır Bahçesi" }))
     expect clerk.send(Server.places.add(PlaceDetails { name: "KIR BAHÇESİ" })) fails e
       and e.message == "There's already a place called Kır Bahçesi."
+  })
+}
+
+test "no place is given a name with a Greek letter among Latin ones" with test_tabs {
+  play(() => {
+    clerk = signed_in("admin")
+    marina = PlaceDetails { name: "Ресторан Marina" }
+    id = clerk.send(Server.places.add(marina))
+    renaming = Server.places.update(id, Edit.of(marina, PlaceDetails { name: "\u{3f9}ourt 1" }))
+    expect clerk.send(renaming) fails e and e.message == mixed
+
+    tab = clerk.open_tab("/places")
+    tab.type("Name", "\u{3f9}ourt 1")
+    tab.click("Add place")
+    expect tab.is_visible(mixed) and tab.texts(css(".places strong")) == ["Ресторан Marina"]
   })
 }
