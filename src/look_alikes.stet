@@ -18,6 +18,18 @@ pub fn with_one_i(text: Str) -> Text {
   unicode.nfc(plain.replace("I\u{307}", "i").replace("i\u{307}", "i"))
 }
 
+// Whether any one word has Latin letters along with Greek or Cyrillic ones. Only a space,
+// punctuation or a symbol ends a word, so an invisible mark doesn't.
+pub fn mixes_alphabets(name: Str) -> Bool {
+  words = unicode.split_where(name, c => c.is_space() or unicode.is_punctuation_or_symbol(c))
+  words.any(word => {
+    // A styled letter, such as a mathematical bold one, only has an alphabet in its plain form.
+    letters = "{word}{unicode.nfkc(word)}".chars.list().filter(unicode.is_letter)
+    letters.any(c => unicode.script(c) is :latin)
+      and letters.any(c => unicode.script(c) is :greek | :cyrillic)
+  })
+}
+
 // Capitals don't count in a name, so a letter is also here if only its capital looks Latin.
 table twin(c: Char) -> Char {
   'а' or 'α'        => 'a'

@@ -1,4 +1,5 @@
 // How a change may treat the names that people read. rules.stet names each of these.
+import ./look_alikes { mixes_alphabets }
 import ./signature { person_key, spelling_key }
 import ./signatures
 import ./state { State }
@@ -54,6 +55,15 @@ pub fn names_arent_shared(before: State, after: State) -> Bool {
     after.names.count_by(it => it.alike, key) <= 1
       and (before.signers.get(spelling) == id or signers.all(signer => signer == id))
   })
+}
+
+pub fn new_names_dont_mix(before: State, after: State) -> Bool {
+  after.names.all_new_values(before.names, name => name, name => not mixes_alphabets(name))
+    and after.places.all_new_values(
+      before.places,
+      place => place.details.name,
+      name => not mixes_alphabets(name),
+    )
 }
 
 // A change only reserves its caller's name, and that of someone whom it gives a sweep. A find comes

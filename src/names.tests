@@ -209,3 +209,38 @@ test "nobody takes a name with a Greek or Cyrillic letter among Latin ones, or i
     for name in ["Ελένη", "Ольга K"] { rename(resort.bo, name) }
   })
 }
+
+fn chars_with(property: Str) -> List<Char> {
+  ranges = unicode.property_ranges(property) else panic("Unicode has that property")
+  var found = List<Char>()
+  for i in 0..ranges.size by 2 {
+    for code in ranges[i]..=ranges[i + 1] { found.push(Char(code)) }
+  }
+
+  found
+}
+
+fn refusal_of(name: UserName) -> Text? {
+  var db = State()
+  set(edit db, "ann", name) catch e { return Text(e.message) }
+  none
+}
+
+test "no Greek or Cyrillic letter can share a word with a Latin one, though it can have its own" {
+  for c in (chars_with("Greek") + chars_with("Cyrillic")).filter(unicode.is_letter) {
+    for name in ["{c}leo", "Cl{c}o", "Bo Cle{c}", "{c}2b", "{c}\u{ff4c}", "{c}\u{1d5c5}"] {
+      expect refusal_of(name) == mixed
+    }
+
+    for name in ["Cleo {c}", "{c}-Cleo", "Вера{c}"] { expect refusal_of(name) is none }
+  }
+
+  for c in chars_with("Latin").filter(unicode.is_letter) {
+    expect refusal_of("Вер{c}") == mixed and refusal_of("Вера {c}") is none
+  }
+}
+
+test "nothing that's invisible ends a word, and nor does an accent" {
+  marks = chars_with(each("Default_Ignorable_Code_Point", "Cf", "Cc", "Mn"))
+  for c in marks.filter(it => not it.is_space()) { expect refusal_of("\u{3f9}{c}leo") is not none }
+}

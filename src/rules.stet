@@ -173,6 +173,12 @@ pub State is saved_state.Stored {
     )
     proved require kept_names
 
+    kept_alphabets = tx.keeps_rule(
+      "no word in a new name mixes Latin letters with Greek or Cyrillic ones",
+      name_rules.new_names_dont_mix(before, after),
+    )
+    proved require kept_alphabets
+
     kept_truth = tx.keeps_rule(
       "an item's history says what was really done",
       history_rules.is_true(before, after, tx.now),

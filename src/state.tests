@@ -379,6 +379,18 @@ test "nor the same name with another kind of i" {
   expect broken_rule("ann", from: sample, db => db.names.put("ann", taken)) == rule
 }
 
+test "no word in a new name mixes Latin letters with Greek or Cyrillic ones" {
+  rule = "no word in a new name mixes Latin letters with Greek or Cyrillic ones"
+  court = place_called("\u{3f9}ourt")
+  expect broken_rule("ann", db => db.names.put("ann", "\u{3f9}leo")) == rule
+  expect broken_rule("cleo", db => db.places.put(each("spa", "new"), court)) == rule
+
+  var sample = sample_state()
+  sample.places.put("spa", court)
+  retired = Place { ..court, is_retired: true }
+  expect broken_rule("cleo", from: sample, db => db.places.put("spa", retired)) is none
+}
+
 test "a name that has signed something stays its signer's" {
   rule = "a name that has signed something stays its signer's"
   expect broken_rule("cleo", db => db.signers.remove("bo")) == rule
