@@ -42,7 +42,8 @@ There are none.
 - No likely place leaves a report without the history saying so, and whether it had been tried.
 - A history never changes a line, quotes an item's name or description, or tells an attendant whose an item is.
 - A closed report can't be edited, and reopening it puts it back as it was. Matching a thing to one that was closed as not found reopens it and finds its item in one step.
-- Nobody takes a name that someone else has, or has done anything or been handed a sweep under, whatever its capitals, spacing or punctuation, or its Greek and Cyrillic look-alikes.
+- Nobody takes a name that someone else has, or has done anything or been handed a sweep under, whatever its capitals, spacing or punctuation. Only some look-alike letters count as the same, and README.md gives that limit.
+- No word in a new name for a person or a place mixes Latin letters with Greek or Cyrillic ones. An invisible mark doesn't end a word.
 
 ### The shelf
 - Every thing was found in one of the resort's places, and not in the future. It can only be edited while it's on the shelf.
@@ -89,14 +90,15 @@ There are none.
 - Guests' details are kept for good, even after a report is closed.
 - There's no limit on one person's calls. Each sweep and each handover is kept, with who made it, and a clerk can disable someone who piles them up.
 - I, İ, ı and i count as one letter in the words of a suggestion, and in the names of people and places. Two people whose names already differed only in those each keep their own spelling. If they've signed with it, they can go back to it while nobody else has the name.
-- No two people share a name, so a second Maria adds an initial, even if the first has left. Any who already shared one keep it. README.md gives the limit on look-alikes.
+- No two people share a name, so a second Maria adds an initial, even if the first has left. Any who already shared one keep it.
 - People choose their own name, and can change it or go back to an old one. A name needs a letter or a digit, and can't have the invisible marks that change the direction of text.
+- In a name, only a space, punctuation or a symbol ends a word, so "SPA-центр" is accepted. A person or a place that already has a name with a mixed word keeps it, but can't go back to it after a change.
 - A manager who is added by ADMIN_EMAIL is called Manager, or else Manager 2 and so on.
 - Removing a place from a report doesn't take the item off a list that someone already holds.
 - Disabling someone frees the place that they were searching.
 - An invitation that's withdrawn with its sender leaves People, and frees its address and its name. Nobody is told. A new link that the invitee asks for doesn't change whose it is.
 - A retired place can't be added to a report, but stays on the board while an item still needs it.
-- No two places have the same name, whatever their capitals, spacing, invisible marks or Greek and Cyrillic look-alikes. Punctuation counts. Any that were already alike keep their names.
+- No two places have the same name, whatever their capitals, spacing or invisible marks, or the look-alike letters that README.md describes. Punctuation counts. Any that were already alike keep their names.
 - What the first release recorded had no names saved with it, so it keeps those that people and places have when a later release first starts.
 - A thing whose time is left blank was found now, by the server's clock. It can be logged in a retired place.
 - The shelf's table has the things on the shelf first, however it's sorted, and then the latest found. A search covers names, descriptions and places, and not clerks' notes. A tag such as H12 matches whole, and plain digits match any part of one.

@@ -15,7 +15,16 @@ Open http://127.0.0.1:8081 and sign in as that manager. List the resort's places
 Disabling or demoting someone withdraws every invitation of theirs that hasn't been accepted, and those who have joined stay. Invitations from before this rule was added stand, whatever becomes of their senders, since nobody's name was saved with them. So after upgrading, look through People for anyone who is marked Invited, and withdraw any that you don't know. One that's sent again belongs to whoever sent it.
 
 ## Names that look alike
-People choose their own names, and no two may share one. Names count as the same if they differ only in capitals, spacing, punctuation, invisible marks, or Greek and Cyrillic letters that look Latin. I, İ, ı and i count as one letter, in the names of places too, so "ALİ" is refused beside Ali. Some of those letters are missed today, such as the Greek ν in "Eνa", which is a bug in REVIEWS.md. No other look-alike is caught, so "CIeo", with a capital I, is accepted beside Cleo, and so are twins from other alphabets.
+People choose their own names, and no two may share one. Nor may two places. There are two checks on a new name:
+- **It isn't taken.** Names count as the same if they differ only in capitals, spacing, invisible marks, or a short list of Greek and Cyrillic letters that look Latin. For people, punctuation doesn't count either. I, İ, ı and i count as one letter, so "ALİ" is refused beside Ali, and "KIR BAHÇESİ" beside "Kır Bahçesi".
+- **No word in it mixes Latin letters with Greek or Cyrillic ones.** So "Eνa", with a Greek ν, is refused whoever is on the staff, and "Ольга K" is accepted.
+
+Someone who tries can still pass as a colleague, or make a place's twin. These get through:
+- A word that's wholly in Greek or Cyrillic and has a look-alike that isn't on the list, such as "Ѵіс" beside Vic. Punctuation or a space, however thin, can make one such letter a word of its own.
+- Look-alikes among Latin letters and digits, such as "CIeo", with a capital I, beside Cleo, and those from any other alphabet.
+- For a place, a blank symbol such as U+2800, or a mark that has its name drawn backward.
+
+Names that were saved before a check was added stay as they are.
 
 ## What suggestions can miss
 A thing is suggested for a report when it was found at about the right time, and has two of three signs: the same kind, a word in common, and a likely place. So no suggestion doesn't mean that it isn't on the shelf. Before telling a guest "not found", search the shelf too, since any thing there can be matched from the report's page. The rule misses:
@@ -70,7 +79,8 @@ These hold for every change to the saved data, including any kind that's added l
 **Names**
 - Each event, find and handover is saved with the names that its people and its place had then. A sweep, and so the line for its end, has the names from when it was claimed or last handed over.
 - Only a clerk sets someone else's name.
-- Nobody takes a name that someone else has, has done anything under, or was handed a sweep under. Which spellings count as one name is only tested, and some that look alike still count as two (see above).
+- Nobody takes a name that someone else has, has done anything under, or was handed a sweep under. Two people who already shared one can each keep their own spelling, or go back to it if they've signed with it. Which spellings count as one name is only tested, and some that look alike still count as two (see above).
+- No new name for a person or a place has a word that mixes Latin letters with Greek or Cyrillic ones. Splitting it into words and telling the alphabets apart are only tested.
 
 ### Particular changes
 Each of these is proved of the call that does that job today. A call that's added later isn't held to them.

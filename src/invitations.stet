@@ -23,6 +23,10 @@ pub fn withdraw(staff: Staff, edit db: State, edit tx: Tx, invitee_id: Str) {
 // For someone who is disabled or demoted, and could otherwise come back by a link of their own.
 pub fn withdraw_all_from(staff: Staff, edit db: State, edit tx: Tx, sender_id: Str) {
   for id in db.inviters.all_with_key(it => it.sender, sender_id).keys() {
+    invariant every other: Text {
+      db.names.row(other) is none or db.names.row(other) == (old db).names.row(other)
+    }
+
     if tx.members.get(id)?.invited == true { withdraw(staff, edit db, edit tx, id) }
   }
 }

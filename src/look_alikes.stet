@@ -18,16 +18,29 @@ pub fn with_one_i(text: Str) -> Text {
   unicode.nfc(plain.replace("I\u{307}", "i").replace("i\u{307}", "i"))
 }
 
-// Whether any one word has Latin letters along with Greek or Cyrillic ones. Only a space,
-// punctuation or a symbol ends a word, so an invisible mark doesn't.
+pub const mixed_word_refusal =
+  "A word in a name can't mix Latin letters with Greek or Cyrillic ones, since some look alike."
+
+// Whether any one word has Latin letters along with Greek or Cyrillic ones.
 pub fn mixes_alphabets(name: Str) -> Bool {
-  words = unicode.split_where(name, c => c.is_space() or unicode.is_punctuation_or_symbol(c))
-  words.any(word => {
-    // A styled letter, such as a mathematical bold one, only has an alphabet in its plain form.
-    letters = "{word}{unicode.nfkc(word)}".chars.list().filter(unicode.is_letter)
-    letters.any(c => unicode.script(c) is :latin)
-      and letters.any(c => unicode.script(c) is :greek | :cyrillic)
-  })
+  for word in unicode.split_where(name, ends_a_word) {
+    if is_mixed(word) { return true }
+  }
+
+  false
+}
+
+// An invisible mark is none of these.
+fn ends_a_word(c: Char) -> Bool { c.is_space() or unicode.is_punctuation_or_symbol(c) }
+
+fn is_mixed(word: Str) -> Bool {
+  // A styled letter, such as a mathematical bold one, only has an alphabet in its plain form.
+  forms = "{word}{unicode.nfkc(word)}"
+  has_letter_of(forms, :latin) and (has_letter_of(forms, :greek) or has_letter_of(forms, :cyrillic))
+}
+
+fn has_letter_of(text: Str, alphabet: unicode.Script) -> Bool {
+  text.chars.any(c => unicode.is_letter(c) and unicode.script(c) == alphabet)
 }
 
 // Capitals don't count in a name, so a letter is also here if only its capital looks Latin.

@@ -1,6 +1,7 @@
 // People's names. They tell each other apart by these, so no two people may go by the same one.
 import calls
 import ../share/direction { is_direction_mark }
+import ./look_alikes { mixed_word_refusal, mixes_alphabets }
 import ./signature { person_key, spelling_key }
 import ./state { State, UserName }
 
@@ -27,6 +28,11 @@ pub fn set(edit db: State, user_id: Str, name: UserName) {
     fail calls.invalid("Someone else goes by that name, or used to. Add an initial or a surname.")
   }
 
+  // A name from an earlier release can be kept.
+  if db.names.get(user_id) != name and mixes_alphabets(name) {
+    fail calls.invalid(mixed_word_refusal)
+  }
+
   db.names.put(user_id, name)
 }
 
@@ -38,5 +44,5 @@ pub fn set_for_new_manager(edit db: State, user_id: Str) {
     name = "Manager {number}"
   }
 
-  db.names.put(user_id, name)
+  set(edit db, user_id, name) catch _ { panic("that name is free, and in plain letters") }
 }

@@ -244,3 +244,13 @@ test "nothing that's invisible ends a word, and nor does an accent" {
   marks = chars_with(each("Default_Ignorable_Code_Point", "Cf", "Cc", "Mn"))
   for c in marks.filter(it => not it.is_space()) { expect refusal_of("\u{3f9}{c}leo") is not none }
 }
+
+test "a mixed name from an earlier release can be kept, but not taken up again" {
+  var db = State()
+  db.names.put("ann", "\u{3f9}leo")
+  _ = signatures.sign(edit db, "ann", none)
+  set(edit db, "ann", "\u{3f9}leo")
+  expect set(edit db, "ann", "\u{3f9}LEO") fails _
+  set(edit db, "ann", "Ann")
+  expect set(edit db, "ann", "\u{3f9}leo") fails _
+}

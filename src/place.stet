@@ -21,7 +21,9 @@ pub fn name_key(name: Str) -> Text { unicode.words(unicode.name_key(name)).join(
 
 // Names have the same key if they differ only in capitals, spacing, invisible marks or look-alike
 // letters. Punctuation counts, since Floor -1 isn't Floor 1.
-pub fn alike_key(name: Str) -> Text { with_one_i(unicode.split_where(as_it_looks(name), is_unseen).join("")) }
+pub fn alike_key(name: Str) -> Text {
+  with_one_i(unicode.split_where(as_it_looks(name), is_unseen).join(""))
+}
 
 fn is_unseen(c: Char) -> Bool { c.is_space() or unicode.is_default_ignorable(c) }
 

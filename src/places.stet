@@ -2,6 +2,7 @@
 import calls { Edit }
 import server/backend { Staff, Tx }
 import ./access
+import ./look_alikes { mixed_word_refusal, mixes_alphabets }
 import ./place { alike_key, Place, PlaceDetails }
 import ./state { State }
 
@@ -17,7 +18,7 @@ export query list(_: Staff, db: State) -> List<ListedPlace> {
 
 export mutation add(_: Staff, edit db: State, edit tx: Tx, details: PlaceDetails) -> Text {
   id = tx.new_id()
-  check_name_is_free(db, id, details.name)
+  check_name(db, id, details.name)
   db.places.insert(id, Place { details })
   id
 }
@@ -30,7 +31,7 @@ export mutation update(
 ) -> PlaceDetails {
   var place = access.place(db, id)
   place.details = change.over(place.details)
-  check_name_is_free(db, id, place.details.name)
+  check_name(db, id, place.details.name)
   db.places.put(id, place)
   place.details
 }
@@ -39,8 +40,12 @@ export mutation set_retired(_: Staff, edit db: State, id: Text, is_retired: Bool
   db.places.put(id, Place { ..access.place(db, id), is_retired })
 }
 
-fn check_name_is_free(db: State, id: Str, name: Str) {
-  // Twins from an earlier release can still be edited.
+fn check_name(db: State, id: Str, name: Str) {
+  claim if succeeds {
+    db.places.row(id)?.details.name == name or not mixes_alphabets(name)
+  }
+
+  // A place from an earlier release can still be edited, even if its name would be refused today.
   if db.places.get(id)?.details.name == name { return }
 
   for (other_id, other) in db.places.all_with_key(it => it.alike, alike_key(name)).to_list() {
@@ -48,4 +53,6 @@ fn check_name_is_free(db: State, id: Str, name: Str) {
       fail calls.invalid("There's already a place called {other.details.name}.", field: "name")
     }
   }
+
+  if mixes_alphabets(name) { fail calls.invalid(mixed_word_refusal, field: "name") }
 }

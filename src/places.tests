@@ -100,8 +100,8 @@ test "twins from an earlier release keep their names, and nothing joins them" {
     db.places.insert(name, Place { details: PlaceDetails { name } })
   }
 
-  check_name_is_free(db, "Poolside", "Poolside")
-  expect check_name_is_free(db, "new", "Pools ide") fails _
+  check_name(db, "Poolside", "Poolside")
+  expect check_name(db, "new", "Pools ide") fails _
 }
 
 test "KIR BAHÇESİ can't be added beside Kır Bahçesi" {
