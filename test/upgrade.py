@@ -1,9 +1,12 @@
 #!/usr/bin/env python3
-"""Starts the built server on data from the first release, which saved no names with its rows.
+"""Starts the built server on data that earlier releases saved.
 
-In that data Vera left a sweep of the pool deck, and Bo found items 1 to 4 there. The manager closed
-2 and 3, turned down 4, and asked for another look for it in the spa. Ann is searching the spa, and
-has found 4 there. Item 5 is still missing.
+The first release saved no names with its rows. In its data Vera left a sweep of the pool deck, and
+Bo found items 1 to 4 there. The manager closed 2 and 3, turned down 4, and asked for another look
+for it in the spa. Ann is searching the spa, and has found 4 there. Item 5 is still missing.
+
+The other data has names that would be refused today, and an invitation from Mia to Dee with no
+sender saved. Ali, ALİ and Ann have each finished a sweep, and Ann was called Işık then.
 """
 import pathlib
 import tarfile
@@ -33,8 +36,8 @@ def rename_everything(boss):
         boss.call("places/update", id=place["id"], change=change)
 
 
-def unpack_into(folder):
-    with tarfile.open(pathlib.Path(__file__).parent / "support/first_release.tar.gz") as data:
+def unpack_into(folder, name="first_release"):
+    with tarfile.open(pathlib.Path(__file__).parent / f"support/{name}.tar.gz") as data:
         data.extractall(folder)
 
 
@@ -79,3 +82,31 @@ with tempfile.TemporaryDirectory() as folder:
         history = boss.call("items/one", number=4)["history"]
         assert [it["text"] for it in history[:2]] == ["Bo finished a sweep of Spa", "Ann handed a sweep of Spa to Bo"]
         assert history[2:] == was
+
+# Names that would be refused today are kept, and so is an invitation whose sender wasn't saved.
+with tempfile.TemporaryDirectory() as folder:
+    unpack_into(folder, "look_alikes")
+    with server_in(folder) as boss:
+        assert [it["name"] for it in boss.call("people/list")] == ["Max", "Mia", "Ann", "Bo", "Ali", "ALİ", "Dee"]
+        assert [it["text"] for it in boss.call("items/one", number=1)["history"]] == [
+            "ALİ finished a sweep of KIR BAHÇESİ",
+            "Ali finished a sweep of Kır Bahçesi",
+            "Işık finished a sweep of \u03f9ourt 1",
+            "Max took the report",
+        ]
+
+        places = boss.call("places/list")
+        assert {it["details"]["name"] for it in places} == {"\u03f9ourt 1", "Kır Bahçesi", "KIR BAHÇESİ"}
+        for place in places:
+            change = {"was": place["details"], "now": place["details"] | {"tips": "By the gate"}}
+            boss.call("places/update", id=place["id"], change=change)
+
+        ann, bo, ali, twin = [Client(f"{name}@example.com") for name in ["ann", "bo", "ali", "twin"]]
+        assert [rename(bo, name) for name in ["Işık", "IŞIK"]] == [400, 400]
+        assert [rename(ann, name) for name in ["IŞIK", "Işık"]] == [200, 200]
+        assert [rename(twin, "Ali"), rename(ali, "Ali B"), rename(twin, "Ali")] == [400, 200, 400]
+        assert [rename(twin, "Ali K"), rename(ali, "ALİ"), rename(ali, "Ali")] == [200, 400, 200]
+
+        # Her link expired a week after this data was made, so it can't be tried.
+        boss.call("people/set_disabled", id=boss.colleague("Mia"), is_disabled=True)
+        assert [it["name"] for it in boss.call("people/list") if it["is_invited"]] == ["Dee"]
