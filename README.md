@@ -12,7 +12,7 @@ Open http://127.0.0.1:8081 and sign in as that manager. List the resort's places
     stet accept                                                # after a saved type changes
 
 ## Invitations
-Disabling or demoting someone withdraws every invitation of theirs that hasn't been accepted, and those who have joined stay. Invitations from before this rule was added stand, whatever becomes of their senders, since nobody's name was saved with them. So after upgrading, look through People for anyone who is marked Invited, and withdraw any that you don't know. One that's sent again belongs to whoever sent it.
+Disabling or demoting someone withdraws every invitation of theirs that hasn't been accepted, and those who have joined stay. Invitations from before this rule was added stand, whatever becomes of their senders, since who sent them wasn't saved. So after upgrading, look through People for anyone who is marked Invited, and withdraw any that you don't know. One that's sent again belongs to whoever sent it.
 
 ## Names that look alike
 People choose their own names, and no two may share one. Nor may two places. There are two checks on a new name:
@@ -79,7 +79,7 @@ These hold for every change to the saved data, including any kind that's added l
 **Names**
 - Each event, find and handover is saved with the names that its people and its place had then. A sweep, and so the line for its end, has the names from when it was claimed or last handed over.
 - Only a clerk sets someone else's name.
-- Nobody takes a name that someone else has, has done anything under, or was handed a sweep under. Two people who already shared one can each keep their own spelling, or go back to it if they've signed with it. Which spellings count as one name is only tested, and some that look alike still count as two (see above).
+- Nobody takes a name that someone else has, has done anything under, or was handed a sweep under. The exception is a name that two people already shared: each can keep it, and whoever first signed with a spelling of it can go back to that. Which spellings count as one name is only tested, and some that look alike still count as two (see above).
 - No new name for a person or a place has a word that mixes Latin letters with Greek or Cyrillic ones. Splitting it into words and telling the alphabets apart are only tested.
 
 ### Particular changes
@@ -115,7 +115,8 @@ These are about what the server sends to the page, whatever rows are saved.
 - That an edit's line never quotes the item's name or description, and that a thing's history never quotes the thing's.
 - That nothing else tells an attendant whose an item or a thing is, such as a mutation's reply. src/access.tests compares all that they're sent for two sets of owners, with an item and a thing at every stage. Attendants do see which report a thing is matched to.
 - That someone who isn't signed in learns nothing, that an attendant learns nobody's email address, who may invite, disable or promote whom, and that disabling someone frees their place.
-- Signing in, races, lost replies and crashes. test/seasons.py times the built server with 5,500 reports, 500 of them open, and 1,000 things on the shelf, and test/piles.py with long lists, hundreds of sweeps of each item, hundreds of edits, a thousand handovers and thousands of suggestions. test/upgrade.py starts it on data from the first release.
+- That disabling or demoting someone withdraws their invitations. src/invitations.tests compares that with a plain model. The compiler does check that no other code invites, disables or gives a role.
+- Signing in, races, lost replies and crashes. test/seasons.py times the built server with 5,500 reports, 500 of them open, and 1,000 things on the shelf, and test/piles.py with long lists, hundreds of sweeps of each item, hundreds of edits, a thousand handovers and thousands of suggestions. test/upgrade.py starts it on data from the first release, and on a later one's with names that would be refused today.
 
 That no two places have the same name, whatever its capitals, is checked by the store at each change. That leaves out Turkish capitals. Refusing those, or a name that only looks the same, such as Poolside beside Pool side, is only tested.
 
