@@ -194,3 +194,16 @@ test "a link that an invitee asks for again is still their inviter's" {
     expect not works(second)
   })
 }
+
+test "an invitation is withdrawn even if its invitee has since been promoted or disabled" {
+  play(() => {
+    ((max, _), (cleo, cleo_id)) = (invited("Max", :manager), invited("Cleo", :clerk))
+    dees = invite(cleo, "Dee")
+    dee_id = id_of(max, "Dee")
+    max.send(
+      each(Server.people.set_role(dee_id, :manager), Server.people.set_disabled(dee_id, true))
+    )
+    max.send(Server.people.set_disabled(cleo_id, true))
+    expect not works(dees) and listed(max) == ["Manager", "Max", "Cleo"]
+  })
+}
