@@ -28,11 +28,9 @@ pub fn set(edit db: State, user_id: Str, name: UserName) {
     fail calls.invalid("Someone else goes by that name, or used to. Add an initial or a surname.")
   }
 
-  // A name from an earlier release can be kept.
-  if db.names.get(user_id) != name and mixes_alphabets(name) {
-    fail calls.invalid(mixed_word_refusal)
-  }
-
+  // A mixed name from an earlier release can be kept.
+  if db.names.get(user_id) == name { return }
+  if mixes_alphabets(name) { fail calls.invalid(mixed_word_refusal) }
   db.names.put(user_id, name)
 }
 
