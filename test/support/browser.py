@@ -73,11 +73,12 @@ class Browser:
 
     def visit(self, path):
         self.ask("Page.navigate", url=SITE + path)
-        self.wait_for("main h1")
+        # The server's first draw is thrown away if the reader's language differs, so wait for the page's own.
+        self.wait_for("body:not(:has(#first-draw)) main h1")
 
     def wait_for(self, selector):
         for _ in range(600):
-            if self.evaluate(f"document.querySelector({json.dumps(selector)}) !== null"):
+            if self.evaluate(f"document.readyState == 'complete' && !!document.querySelector({json.dumps(selector)})"):
                 return
             time.sleep(0.05)
         raise TimeoutError(f"The page never showed {selector}.")
