@@ -10,11 +10,10 @@ import ./item { Owner }
 import ./people { id_of, invited }
 import ./place { PlaceDetails }
 import ./reports { Entry }
-import ./resort { entry_for, open_resort, Resort }
+import ./scenes/resort { entry_for, open_resort, Resort }
 import ./places
 import ./finds
 import ./handovers
-import ./sun_hat { reword }
 import ./sweeps
 import ./things { NewThing, ThingStanding }
 import ./shelf
@@ -188,7 +187,7 @@ fn name_owners(resort: Resort, guest: Str) -> Reply {
 fn take_things_through_every_stage(resort: Resort) {
   cleo = resort.cleo
   resort.edit_thing(1, it => { it.description = "Straw" })
-  reword(resort, 3, is_correction: false)
+  resort.reword(3, is_correction: false)
   cleo.send(resort.ruling_out([1, 2], [4, 5]))
   cleo.send(resort.matching(1, 2))
   cleo.send(Server.decisions.reject_find(resort.seen(1)))

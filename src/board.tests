@@ -3,7 +3,7 @@ import test_tabs { BrowserTab, css }
 import server/scenarios { becomes_true, wait }
 import ./account { signed_in }
 import ./main { play }
-import ./resort { open_resort }
+import ./scenes/resort { open_resort }
 import ./sweeps
 import ./places
 import ./items

@@ -3,16 +3,10 @@ import server/scenarios { wait }
 import ./finds
 import ./items
 import ./main { play }
-import ./resort { open_resort, Resort }
+import ./scenes/resort { open_resort, Resort }
 import ./sweeps
 
 with scenarios
-
-fn stage(resort: Resort, number: Int) -> Stage { resort.seen(number).value.stage }
-
-fn close_as(resort: Resort, number: Int, closing: Closing) {
-  resort.cleo.send(Server.decisions.close(resort.seen(number), closing))
-}
 
 test "a report is only closed as not found once every likely place has been tried" {
   play(() => {
@@ -20,14 +14,14 @@ test "a report is only closed as not found once every likely place has been trie
     hat = resort.lose("Hat", [resort.pool, resort.spa])
     resort.sweep(resort.pool)
     spa = resort.bo.send(Server.sweeps.start(resort.spa))
-    expect close_as(resort, hat, :not_found) fails e
+    expect resort.close(hat, :not_found) fails e
       and e.message == "Some of its likely places haven't been tried yet."
     resort.bo.send(Server.sweeps.finish(spa, ""))
-    close_as(resort, hat, :not_found)
+    resort.close(hat, :not_found)
     expect resort.ann.send(Server.finds.report(hat, resort.pool, "")) fails e
       and e.message == "That report has been closed. Take what you found to the desk."
     resort.cleo.send(Server.decisions.reopen(resort.seen(hat)))
-    expect stage(resort, hat) is :exhausted
+    expect resort.stage(hat) is :exhausted
   })
 }
 
@@ -36,15 +30,14 @@ test "only what has been found is returned, and reopening puts it back at the de
     resort = open_resort()
     (hat, closing) =
       (resort.lose("Hat", [resort.pool]), each(Closing.returned, Closing.uncollected))
-    expect close_as(resort, hat, closing) fails e
+    expect resort.close(hat, closing) fails e
       and e.message == "That item isn't waiting for its owner."
     resort.ann.send(Server.finds.report(hat, resort.pool, ""))
-    expect close_as(resort, hat, :withdrawn) fails e
-      and e.message == "That item is no longer missing."
-    close_as(resort, hat, closing)
-    expect stage(resort, hat).name == closing.name
+    expect resort.close(hat, :withdrawn) fails e and e.message == "That item is no longer missing."
+    resort.close(hat, closing)
+    expect resort.stage(hat).name == closing.name
     resort.cleo.send(Server.decisions.reopen(resort.seen(hat)))
-    expect stage(resort, hat) is :found
+    expect resort.stage(hat) is :found
   })
 }
 
@@ -68,7 +61,7 @@ test "a sweep that was under way when a report was withdrawn doesn't count once 
     resort = open_resort()
     hat = resort.lose("Hat", [resort.pool])
     pool = resort.bo.send(Server.sweeps.start(resort.pool))
-    close_as(resort, hat, :withdrawn)
+    resort.close(hat, :withdrawn)
     resort.bo.send(Server.sweeps.finish(pool, ""))
     resort.cleo.send(Server.decisions.reopen(resort.seen(hat)))
     expect resort.waiting_places() == ["Pool deck"]
@@ -81,7 +74,7 @@ test "another look covers one place or all, and leaves other items alone" {
     (hat, key) = (resort.lose("Hat", [resort.pool, resort.spa]), resort.lose("Key", [resort.pool]))
     for place in [copy resort.pool, copy resort.spa] { resort.sweep(place) }
     resort.cleo.send(Server.decisions.look_again(resort.seen(hat), resort.pool))
-    expect resort.waiting_places() == ["Pool deck"] and stage(resort, key) is :exhausted
+    expect resort.waiting_places() == ["Pool deck"] and resort.stage(key) is :exhausted
     resort.cleo.send(Server.decisions.look_again(resort.seen(hat), none))
     expect resort.waiting_places() == ["Pool deck", "Spa"]
     expect resort.cleo.send(Server.decisions.look_again(resort.seen(hat), resort.beach)) fails e
@@ -126,7 +119,7 @@ test "a clerk is warned before reopening a withdrawn report, and may cancel or g
     resort = open_resort()
     hat = resort.lose("Hat", [resort.pool])
     resort.sweep(resort.pool)
-    close_as(resort, hat, :withdrawn)
+    resort.close(hat, :withdrawn)
     history = resort.cleo.send(Server.items.one(hat)).history
     tab = resort.cleo.open_tab("/items/{hat}")
     tab.click("Reopen Hat")
@@ -157,18 +150,18 @@ test "however a report was closed, reopening puts it back, and only asks first i
       resort.ann.send(Server.finds.report(hat, resort.spa, ""))
     }
 
-    was = stage(resort, hat)
-    close_as(resort, hat, closing)
+    was = resort.stage(hat)
+    resort.close(hat, closing)
 
     tab = resort.cleo.open_tab("/items/{hat}")
     tab.click("Reopen Hat")
     expect tab.is_visible(reopening_warning) == (closing is :withdrawn)
     if closing is :withdrawn {
-      expect stage(resort, hat) is :withdrawn
+      expect resort.stage(hat) is :withdrawn
       tab.click("Reopen it")
     }
 
-    expect stage(resort, hat) == was
+    expect resort.stage(hat) == was
   })
 }
 
@@ -177,13 +170,13 @@ test "a screen that's behind can't reopen a withdrawn report without the warning
     resort = open_resort()
     hat = resort.lose("Hat", [resort.pool])
     resort.sweep(resort.pool)
-    close_as(resort, hat, :not_found)
+    resort.close(hat, :not_found)
     tab = resort.cleo.open_tab("/items/{hat}")
     tab.set_network(:late_request(2s))
     tab.click("Reopen Hat")
     resort.cleo.send(Server.decisions.reopen(resort.seen(hat)))
-    close_as(resort, hat, :withdrawn)
+    resort.close(hat, :withdrawn)
     wait(15s)
-    expect stage(resort, hat) is :withdrawn and tab.texts(css(".stage")) == ["Withdrawn"]
+    expect resort.stage(hat) is :withdrawn and tab.texts(css(".stage")) == ["Withdrawn"]
   })
 }

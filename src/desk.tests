@@ -2,7 +2,7 @@ import test_tabs { BrowserTab, css }
 import server/scenarios { becomes_true, wait }
 import ./finds
 import ./main { play }
-import ./resort { open_resort }
+import ./scenes/resort { open_resort }
 import ./sweeps
 
 with scenarios, test_tabs

@@ -4,12 +4,11 @@ import server/saved_state { fake_tx }
 import server/scenarios { TestClient, wait }
 import ./board
 import ./decisions
-import ./desk
 import ./item { Report }
 import ./items
 import ./main { play }
 import ./place { Place, PlaceDetails }
-import ./resort { open_resort, Resort }
+import ./scenes/resort { open_resort, Resort }
 import ./sweep_lists
 import ./sweeps
 
@@ -70,33 +69,28 @@ fn find_and_undo(resort: Resort, number: Int, delay: Duration) {
   resort.ann.send(Server.finds.undo(number))
 }
 
-// The names of the items that the desk lists as having had every place tried.
-fn exhausted(resort: Resort) -> List<Text> {
-  resort.cleo.send(Server.desk.current()).exhausted.map(it => copy it.item.name)
-}
-
 test "a sweep still counts if a find is undone within two minutes" {
   play(() => {
     resort = open_resort()
-    (hat, _) = (resort.lose("Hat", [resort.pool]), resort.lose("Book", [resort.pool]))
+    (hat, book) = (resort.lose("Hat", [resort.pool]), resort.lose("Book", [resort.pool]))
     pool = resort.ann.send(Server.sweeps.start(resort.pool))
     find_and_undo(resort, hat, 2m - 50ms)
     expect to_find(resort.ann, pool) == ["Hat", "Book"]
     resort.ann.send(Server.sweeps.finish(pool, ""))
-    expect exhausted(resort) == ["Hat", "Book"]
+    expect resort.exhausted() == [hat, book]
   })
 }
 
 test "after a later undo, the sweep counts for the other items alone" with test_tabs {
   play(() => {
     resort = open_resort()
-    (hat, _) = (resort.lose("Hat", [resort.pool]), resort.lose("Book", [resort.pool]))
+    (hat, book) = (resort.lose("Hat", [resort.pool]), resort.lose("Book", [resort.pool]))
     pool = resort.ann.send(Server.sweeps.start(resort.pool))
     find_and_undo(resort, hat, 2m + 1s)
     expect to_find(resort.ann, pool) == ["Book"]
 
     resort.ann.send(Server.sweeps.finish(pool, ""))
-    expect exhausted(resort) == ["Book"]
+    expect resort.exhausted() == [book]
     expect resort.ann.send(Server.board.current()).ranked.map(it => (it.place.name, it.searches))
       == [("Pool deck", 1)]
     expect resort.cleo.open_tab("/items/{hat}").texts(css(".history p")) == [
@@ -141,7 +135,7 @@ test "each undo is timed from its own find, and a quick one doesn't make up for 
     }
 
     resort.ann.send(Server.sweeps.finish(pool, ""))
-    expect exhausted(resort).has("Hat") == counts
+    expect resort.exhausted().has(hat) == counts
   })
 }
 

@@ -9,8 +9,10 @@ import ./people { id_of }
 import ./place { PlaceDetails }
 import ./places
 import ./reports
-import ./shift_change { ann_in_the_spa, hat, list_of, ring, Shift, wait_until }
+import ./scenes/shift_change { ann_in_the_spa, hat, ring, Shift }
 import ./sweep_lists { settled, to_find }
+import ./scenes/clock { wait_until }
+import ./scenes/resort { sweep_of }
 
 with scenarios, test_tabs
 
@@ -20,8 +22,8 @@ test "a handover takes effect at once, and the two searchers' work counts as one
     (resort, id) = (shift.resort, shift.id)
     wait_until("09:20")
     resort.ann.send(shift.handing_to("Bo", "Lockers are done"))
-    expect shift.searchers() == ["Bo in Spa"] and shift.exhausted().is_empty()
-    expect list_of(resort.ann) is none and list_of(resort.bo) == id
+    expect resort.searchers() == ["Bo in Spa"] and resort.exhausted().is_empty()
+    expect sweep_of(resort.ann) is none and sweep_of(resort.bo) == id
     for call in [Server.sweeps.finish(id, ""), Server.sweeps.leave(id), shift.handing_to("Cy")] {
       expect resort.ann.send(call) fails e and e.message == "That isn't your sweep."
     }
@@ -29,7 +31,7 @@ test "a handover takes effect at once, and the two searchers' work counts as one
     _ = resort.lose("Key", [resort.pool])
     _ = resort.ann.send(Server.sweeps.start(resort.pool))
     resort.bo.send(Server.sweeps.finish(id, ""))
-    expect shift.exhausted() == [hat, ring]
+    expect resort.exhausted() == [hat, ring]
     for number in [hat, ring] {
       expect shift.cy.open_tab("/items/{number}").texts(css(".history p")) == [
         "Bo finished a sweep of Spa",
@@ -82,9 +84,9 @@ test "the board times a sweep from its handover, and a clerk can still take it b
     wait_until("10:51")
     expect cleo.is_visible("Running long")
     for target in ["Spa", "Take back", "Take it back"] { cleo.click(target) }
-    expect shift.open_searches() == [("Spa", 2)]
+    expect resort.open_searches() == [("Spa", 2)]
     for number in [hat, ring] {
-      expect shift.history(number) == [
+      expect resort.history(number) == [
         "Bo's sweep of Spa wasn't finished",
         "Ann handed a sweep of Spa to Bo",
         "Cleo took the report",
@@ -106,8 +108,8 @@ test "a handover adds nothing to the list, and doesn't make the sweep begin any 
 
     resort.ann.send(shift.handing_to("Bo"))
     resort.bo.send(Server.sweeps.finish(shift.id, ""))
-    expect shift.exhausted() == [ring] and shift.open_searches() == [("Spa", 2)]
-    expect shift.history(key) == ["Cleo took the report"]
+    expect resort.exhausted() == [ring] and resort.open_searches() == [("Spa", 2)]
+    expect resort.history(key) == ["Cleo took the report"]
   })
 }
 
@@ -131,8 +133,8 @@ test "a find stays in its finder's name and can't be undone, though the colleagu
       bo.click(button)
     }
 
-    expect shift.exhausted() == [hat]
-    expect shift.history(ring) == [
+    expect resort.exhausted() == [hat]
+    expect resort.history(ring) == [
       "Bo finished a sweep of Spa",
       "Ann handed a sweep of Spa to Bo",
       "Ann found it in Spa",
@@ -152,7 +154,7 @@ test "getting the sweep back doesn't let its finder undo a find, but a clerk can
 
     resort.cleo.send(Server.decisions.reject_find(resort.seen(ring)))
     resort.ann.send(Server.sweeps.finish(shift.id, ""))
-    expect shift.exhausted() == [hat] and shift.open_searches() == [("Spa", 1)]
+    expect resort.exhausted() == [hat] and resort.open_searches() == [("Spa", 1)]
   })
 }
 
@@ -166,7 +168,7 @@ test "a history has each handover in order, through a restart and whoever is ren
     kill()
     start([])
     resort.ann.send(Server.sweeps.finish(shift.id, ""))
-    expect shift.exhausted() == [hat, ring]
+    expect resort.exhausted() == [hat, ring]
 
     lines: List<Text> = [
       "Ann finished a sweep of Spa",
@@ -175,11 +177,11 @@ test "a history has each handover in order, through a restart and whoever is ren
       "Ann handed a sweep of Spa to Bo",
       "Cleo took the report",
     ]
-    expect shift.history(hat) == lines and shift.history(ring) == lines
+    expect resort.history(hat) == lines and resort.history(ring) == lines
     _ = resort.bo.send(Server.account.rename(Edit.of("Bo", "Robert")))
     renaming = Edit.of(PlaceDetails { name: "Spa" }, PlaceDetails { name: "Baths" })
     _ = resort.cleo.send(Server.places.update(resort.spa, renaming))
-    expect shift.history(hat) == lines and shift.history(ring) == lines
+    expect resort.history(hat) == lines and resort.history(ring) == lines
   })
 }
 
@@ -187,12 +189,12 @@ test "if the colleague leaves the sweep, none of it counts, and the history says
   play(() => {
     shift = ann_in_the_spa()
     shift.resort.ann.send(shift.handing_to("Bo"))
-    so_far = shift.history(hat)
+    so_far = shift.resort.history(hat)
     expect so_far == ["Ann handed a sweep of Spa to Bo", "Cleo took the report"]
     shift.resort.bo.send(Server.sweeps.leave(shift.id, "Called away"))
-    expect shift.open_searches() == [("Spa", 2)]
-    expect shift.history(hat)[0] == "Bo's sweep of Spa wasn't finished: Called away"
-    expect shift.history(hat)[1..] == so_far
+    expect shift.resort.open_searches() == [("Spa", 2)]
+    expect shift.resort.history(hat)[0] == "Bo's sweep of Spa wasn't finished: Called away"
+    expect shift.resort.history(hat)[1..] == so_far
   })
 }
 
@@ -202,10 +204,10 @@ test "a handover and its lines are saved together and just once, whatever crashe
     (same_call, handing) =
       (shift.resort.ann.with_header("idempotency-key", "spa"), shift.handing_to("Bo"))
     _ = simulate(() => same_call.post_call(handing))
-    expect (shift.searchers() == ["Bo in Spa"]) == (shift.history(hat).size == 2)
+    expect (shift.resort.searchers() == ["Bo in Spa"]) == (shift.resort.history(hat).size == 2)
 
     same_call.send(handing)
-    expect shift.history(hat) == ["Ann handed a sweep of Spa to Bo", "Cleo took the report"]
+    expect shift.resort.history(hat) == ["Ann handed a sweep of Spa to Bo", "Cleo took the report"]
   })
 }
 
@@ -230,10 +232,10 @@ test "only its searcher hands a sweep over, to a colleague, and with a note that
       }
     }
 
-    expect shift.searchers() == ["Ann in Spa"]
-    for number in [hat, ring] { expect shift.history(number) == ["Cleo took the report"] }
+    expect resort.searchers() == ["Ann in Spa"]
+    for number in [hat, ring] { expect resort.history(number) == ["Cleo took the report"] }
     resort.ann.send(shift.handing_to("Cleo", "é".repeat(500)))
-    expect shift.searchers() == ["Cleo in Spa"]
+    expect resort.searchers() == ["Cleo in Spa"]
   })
 }
 
@@ -279,9 +281,9 @@ test "disabling someone only frees a place that they hold now" {
     cleo = shift.resort.cleo
     shift.resort.ann.send(shift.handing_to("Bo"))
     cleo.send(Server.people.set_disabled(id_of(cleo, "Ann"), true))
-    expect shift.searchers() == ["Bo in Spa"]
+    expect shift.resort.searchers() == ["Bo in Spa"]
     cleo.send(Server.people.set_disabled(id_of(cleo, "Bo"), true))
-    expect shift.searchers().is_empty() and shift.open_searches() == [("Spa", 2)]
+    expect shift.resort.searchers().is_empty() and shift.resort.open_searches() == [("Spa", 2)]
   })
 }
 
@@ -307,12 +309,12 @@ test "if the place is taken back or the colleague disabled as it's handed over, 
     ]
     simulate(only: [], () => {
       accepted = tasks.map_index(2, i => attempts[i].send().status() == 200)
-      expect accepted[1] and shift.exhausted().is_empty()
-      if is_taken_back { expect list_of(resort.bo) is none }
+      expect accepted[1] and resort.exhausted().is_empty()
+      if is_taken_back { expect sweep_of(resort.bo) is none }
       if is_taken_back or accepted[0] {
-        expect shift.searchers().is_empty() and shift.open_searches() == [("Spa", 2)]
+        expect resort.searchers().is_empty() and resort.open_searches() == [("Spa", 2)]
       } else {
-        expect shift.searchers() == ["Ann in Spa"]
+        expect resort.searchers() == ["Ann in Spa"]
       }
     })
   })
@@ -331,7 +333,7 @@ test "of two handovers to one colleague and their own claim, all at once, just o
     ]
     simulate(only: [], () => {
       expect tasks.map_index(3, i => attempts[i].send().status()).sorted() == [200, 400, 400]
-      expect shift.searchers().count(it => it.starts_with("Bo ")) == 1
+      expect resort.searchers().count(it => it.starts_with("Bo ")) == 1
     })
   })
 }
@@ -357,7 +359,7 @@ test "a searcher hands over from their list, just once whatever the network does
     expect becomes_true(45s, () => ann.is_visible("You've handed over Spa."))
     wait(45s)
     expect ann.address() == "/" and not ann.is_visible("My list")
-    expect shift.history(hat)
+    expect shift.resort.history(hat)
       == ["Ann handed a sweep of Spa to Bo: Lockers are done", "Cleo took the report"]
 
     ann.visit("/sweeps/{shift.id}")

@@ -9,10 +9,11 @@ import ./main { play }
 import ./place { PlaceDetails }
 import ./places
 import ./reports { Entry }
-import ./resort { Resort }
+import ./scenes/resort { Resort }
 import ./shelf { take_off }
-import ./sun_hat { at_noon, march, numbers_for, tags_for }
+import ./scenes/sun_hat { at_noon }
 import ./things
+import ./scenes/clock { march }
 
 with scenarios
 
@@ -46,13 +47,13 @@ test "a ring is kept while Ann's find waits at the desk, and suggested again if 
   play(() => {
     resort = with_rings(1)
     resort.ann.send(Server.finds.report(1, resort.spa, ""))
-    expect tags_for(resort, 1).is_empty() and numbers_for(resort, 1).is_empty()
+    expect resort.tags_for(1).is_empty() and resort.numbers_for(1).is_empty()
     tab = resort.cleo.open_tab("/shelf/1")
     take_off(tab, "It was disposed of")
     expect tab.is_visible(held_for_1)
 
     resort.cleo.send(Server.decisions.reject_find(resort.seen(1)))
-    expect tags_for(resort, 1) == [1]
+    expect resort.tags_for(1) == [1]
   })
 }
 

@@ -8,7 +8,7 @@ import ./items
 import ./main { play }
 import ./place { Place, PlaceDetails }
 import ./places
-import ./resort { open_resort }
+import ./scenes/resort { open_resort }
 import ./sweeps
 
 with scenarios, test_tabs

@@ -1,7 +1,7 @@
 import test_tabs { css }
 import server/scenarios { wait }
 import ./main { play }
-import ./resort { open_resort }
+import ./scenes/resort { open_resort }
 import ./sweeps
 import ./finds
 

@@ -2,7 +2,7 @@
 import test_tabs { css, open_tab }
 import server/scenarios { anonymous }
 import ./account { joined }
-import ./busy_morning { busy_morning, busy_shelf }
+import ./scenes/busy_morning { busy_morning, busy_shelf }
 import ./sweeps
 
 // Starts the server and runs a scene. Put any settings that the server needs here, as in "LIMIT=5".

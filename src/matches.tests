@@ -7,10 +7,10 @@ import ./finds
 import ./item { Closing }
 import ./main { play }
 import ./people { invited }
-import ./resort { Resort }
+import ./scenes/resort { Resort }
 import ./shelf
-import ./suggestions { a_month_later, fill_shelf, give_up, shown }
-import ./sun_hat { at_noon, latest_line, lose_sun_hat, numbers_for, tags_for, try_both }
+import ./suggestions { shown }
+import ./scenes/sun_hat { at_noon, fill_shelf, lose_sun_hat, try_both }
 import ./sweep_lists
 import ./sweeps
 
@@ -34,15 +34,15 @@ test "a match takes the item off every list, and the wrong item goes back on the
     resort.cleo.send(resort.matching(hat, 1))
     expect resort.bo.send(Server.sweep_lists.one(spa)).lines[0].mark is :taken_off(_)
     expect waiting(resort) == [(hat, some(1))] and stages(resort, hat, 1) == (:found, :matched)
-    expect latest_line(resort, hat) == "Cleo matched it to H1"
+    expect resort.latest_line(hat) == "Cleo matched it to H1"
     expect resort.thing_history(1)[0] == "Cleo matched it to #1"
 
     resort.cleo.send(Server.decisions.reject_find(resort.seen(hat)))
-    expect latest_line(resort, hat) == "Cleo said that H1 was the wrong item, and ruled it out"
+    expect resort.latest_line(hat) == "Cleo said that H1 was the wrong item, and ruled it out"
     expect resort.thing_history(1)[0]
       == "Cleo put it back on the shelf as the wrong item, and ruled it out for #1"
     resort.bo.send(Server.sweeps.finish(spa, ""))
-    expect stages(resort, hat, 1) == (:searching, :on_shelf) and tags_for(resort, hat).is_empty()
+    expect stages(resort, hat, 1) == (:searching, :on_shelf) and resort.tags_for(hat).is_empty()
     expect resort.waiting_places() == ["Spa"]
 
     resort.cleo.send(resort.matching(hat, 1))
@@ -81,7 +81,7 @@ test "of two clerks who match one thing at once, or one report, the second is re
       expect replies.count(reply => reply.contains("changed_elsewhere")) == 1
       [(number, some(tag))] = waiting(resort) else panic("just one should be matched")
       expect stages(resort, 3 - number, tag) == (:searching, :matched)
-      expect tags_for(resort, 3 - number) == if is_one_thing { [] } else { [3 - tag] }
+      expect resort.tags_for(3 - number) == if is_one_thing { [] } else { [3 - tag] }
     })
   })
 }
@@ -116,7 +116,7 @@ fn expect_out_of_reach(resort: Resort, other_report: Int) {
   expect resort.cleo.send(resort.matching(other_report, 1)) fails e and e.message == gone
   expect resort.cleo.send(Server.things.put_back(resort.seen_thing(1))) fails e
     and e.kind is :invalid
-  expect numbers_for(resort, 1).is_empty()
+  expect resort.numbers_for(1).is_empty()
 }
 
 test "matching reopens a report that wasn't found, and the wrong item leaves it missing" {
@@ -124,16 +124,16 @@ test "matching reopens a report that wasn't found, and the wrong item leaves it 
     var resort = at_noon(with_hat: false)
     hat = lose_sun_hat(resort)
     try_both(resort)
-    closed_at = give_up(resort, hat)
-    resort = a_month_later(resort)
+    closed_at = resort.give_up(hat)
+    resort = resort.a_month_later()
     for after in [720h, 720h + 1m] { _ = resort.hand_in(found_at: closed_at + after) }
-    expect tags_for(resort, hat) == [1]
+    expect resort.tags_for(hat) == [1]
     expect resort.cleo.send(Server.desk.current()).suggested.map(it => it.number) == [hat]
 
     resort.cleo.send(resort.matching(hat, 1))
-    expect latest_line(resort, hat) == "Cleo reopened the report and matched it to H1"
+    expect resort.latest_line(hat) == "Cleo reopened the report and matched it to H1"
     resort.cleo.send(Server.decisions.reject_find(resort.seen(hat)))
-    expect stages(resort, hat, 1) == (:exhausted, :on_shelf) and tags_for(resort, hat) == [2]
+    expect stages(resort, hat, 1) == (:exhausted, :on_shelf) and resort.tags_for(hat) == [2]
   })
 }
 

@@ -14,7 +14,7 @@ import ./items
 import ./main { play }
 import ./people { id_of }
 import ./reports
-import ./resort { entry_for, open_resort, Resort }
+import ./scenes/resort { entry_for, open_resort, Resort }
 import ./shelf
 import ./sweep_lists
 import ./sweeps

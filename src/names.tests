@@ -8,7 +8,7 @@ import ./finds
 import ./items
 import ./main { play }
 import ./people
-import ./resort { open_resort }
+import ./scenes/resort { open_resort }
 import ./signatures
 import ./sweeps
 

@@ -3,7 +3,7 @@ import server/scenarios { wait }
 import ./finds
 import ./item { Owner }
 import ./main { play }
-import ./resort { entry_for, open_resort }
+import ./scenes/resort { entry_for, open_resort }
 import ./reports
 
 with scenarios, test_tabs

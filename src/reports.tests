@@ -2,7 +2,7 @@ import calls { Seen }
 import test_tabs { css }
 import server/scenarios { becomes_true, kill, start, wait }
 import ./main { play }
-import ./resort { entry_for, open_resort }
+import ./scenes/resort { entry_for, open_resort }
 import ./places
 import ./sweeps
 import ./items

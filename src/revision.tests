@@ -9,18 +9,10 @@ import ./main { play }
 import ./place { PlaceDetails }
 import ./places
 import ./reports { Entry }
-import ./resort { entry_for, open_resort, Resort }
+import ./scenes/resort { entry_for, open_resort, Resort }
 import ./sweeps
 
 with scenarios, test_tabs
-
-// Has Cleo edit a report.
-fn revise(resort: Resort, number: Int, is_correction: Bool = false, make_edit: fn(edit Entry)) {
-  was = resort.cleo.send(Server.reports.entry(number))
-  var edited = copy was
-  make_edit(edit edited)
-  _ = resort.cleo.send(Server.reports.update(number, Edit.of(was, edited), is_correction))
-}
 
 // The lines of the history on an item's page, newest first.
 fn lines(tab: BrowserTab) -> List<Text> { tab.texts(css(".history p:first-child")) }
@@ -32,7 +24,7 @@ test "an edit's line names the places that were added and dropped, and never cha
     lobby = resort.cleo.send(Server.places.add(PlaceDetails { name: "Lobby" }))
     hat = resort.lose("Hat", [resort.pool, resort.spa, gym])
     resort.sweep(gym)
-    revise(resort, hat, entry => { entry.report.place_ids = [resort.pool, lobby] })
+    resort.edit_report(hat, entry => { entry.report.place_ids = [resort.pool, lobby] })
     history: List<Text> = [
       "Cleo added Lobby; dropped Spa untried; dropped Gym, which had been tried",
       "Ann finished a sweep of Gym",
@@ -78,7 +70,7 @@ test "those times are by the reader's clock" {
   play(() => {
     resort = open_resort()
     hat = resort.lose("Hat", [resort.spa])
-    revise(resort, hat, entry => { entry.report.last_seen -= 4h })
+    resort.edit_report(hat, entry => { entry.report.last_seen -= 4h })
     tab = open_blank_tab()
     tab.set_time_zone("America/Jamaica")
     tab.visit("/items/{hat}")
@@ -121,7 +113,7 @@ test "a dropped place is tried or untried as it was before the rest of that edit
     resort.sweep(resort.pool)
     _ = resort.bo.send(Server.sweeps.start(resort.spa))
     wait(1h)
-    revise(resort, hat, entry => {
+    resort.edit_report(hat, entry => {
       entry.report.name = "Cap"
       entry.report.last_seen = time.parse("2027-03-01T09:30:00Z") else panic("that's a time")
       entry.report.place_ids = [resort.beach]
@@ -140,7 +132,7 @@ test "putting the same places in another order, or changing the kind, is just an
   play(() => {
     resort = open_resort()
     hat = resort.lose("Hat", [resort.pool, resort.spa])
-    revise(resort, hat, is_correction: each(true, false), entry => {
+    resort.edit_report(hat, is_correction: each(true, false), entry => {
       entry.report.place_ids.reverse()
       entry.report.kind = :clothing
     })
@@ -158,7 +150,7 @@ test "while a find waits at the desk, earlier sweeps are still tries, but the fi
     spa = resort.bo.send(Server.sweeps.start(resort.spa))
     resort.bo.send(Server.finds.report(hat, resort.spa, ""))
     resort.bo.send(Server.sweeps.finish(spa, ""))
-    revise(resort, hat, entry => { entry.report.place_ids = [gym] })
+    resort.edit_report(hat, entry => { entry.report.place_ids = [gym] })
     expect lines(resort.ann.open_tab("/items/{hat}"))[0]
       == "Cleo dropped Pool deck, which had been tried; dropped Spa untried; dropped Beach untried"
   })

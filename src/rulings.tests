@@ -5,7 +5,7 @@ import ./main { play }
 import ./shelf
 import ./things { NewThing }
 import ./suggestions { shown }
-import ./sun_hat { at_noon, latest_line, lose_sun_hat, numbers_for, reword, tags_for }
+import ./scenes/sun_hat { at_noon, lose_sun_hat }
 import ./items
 
 with scenarios
@@ -15,12 +15,12 @@ test "ruling out touches just the pairs that were chosen, and goes in both histo
     resort = at_noon()
     for _ in 1..=2 { _ = (resort.hand_in(), lose_sun_hat(resort)) }
     resort.cleo.send(resort.ruling_out([1], [3, 1]))
-    expect tags_for(resort, 1) == [2] and tags_for(resort, 2) == [3, 2, 1]
-    expect latest_line(resort, 1) == "Cleo ruled out H3, H1"
+    expect resort.tags_for(1) == [2] and resort.tags_for(2) == [3, 2, 1]
+    expect resort.latest_line(1) == "Cleo ruled out H3, H1"
     expect resort.thing_history(each(1, 3))[0] == "Cleo ruled it out for #1"
 
     resort.cleo.send(resort.ruling_out([1, 2], [2]))
-    expect numbers_for(resort, 2).is_empty() and latest_line(resort, 2) == "Cleo ruled out H2"
+    expect resort.numbers_for(2).is_empty() and resort.latest_line(2) == "Cleo ruled out H2"
     expect resort.thing_history(2)[0] == "Cleo ruled it out for #1, #2"
   })
 }
@@ -31,17 +31,17 @@ test "a pair stays ruled out until the search starts over, or the thing is edite
     _ = resort.hand_in()
     (hat, other) = (lose_sun_hat(resort), lose_sun_hat(resort))
     resort.cleo.send(resort.ruling_out([hat, other], [1, 2]))
-    reword(resort, hat, is_correction: true)
+    resort.reword(hat, is_correction: true)
     resort.cleo.send(Server.decisions.look_again(resort.seen(hat), none))
     resort.edit_thing(1, _ => {})
     resort.take_off(1, :mistake)
     resort.cleo.send(Server.things.put_back(resort.seen_thing(1)))
-    expect tags_for(resort, hat).is_empty()
+    expect resort.tags_for(hat).is_empty()
 
-    reword(resort, hat, is_correction: false)
-    expect tags_for(resort, hat) == [2, 1] and tags_for(resort, other).is_empty()
+    resort.reword(hat, is_correction: false)
+    expect resort.tags_for(hat) == [2, 1] and resort.tags_for(other).is_empty()
     resort.edit_thing(1, it => { it.description = "Felt" })
-    expect tags_for(resort, other) == [1]
+    expect resort.tags_for(other) == [1]
   })
 }
 
@@ -51,13 +51,13 @@ test "nothing is ruled out if its report or any of its things has changed since 
     (hat, _) = (lose_sun_hat(resort), resort.hand_in())
     as_shown = resort.ruling_out([hat], [1, 2])
     if each(true, false) {
-      reword(resort, hat, is_correction: false)
+      resort.reword(hat, is_correction: false)
     } else {
       resort.edit_thing(2, it => { it.name = "Straw sun hat" })
     }
 
     expect resort.cleo.send(as_shown) fails e and e.code == "changed_elsewhere"
-    expect tags_for(resort, hat) == [2, 1]
+    expect resort.tags_for(hat) == [2, 1]
   })
 }
 
@@ -77,7 +77,7 @@ test "only a clerk rules out, and only suggestions, each once" {
       expect resort.cleo.send(resort.ruling_out(numbers, tags)) fails e and e.kind is :invalid
     }
 
-    expect tags_for(resort, hat) == [1]
+    expect resort.tags_for(hat) == [1]
   })
 }
 
@@ -116,10 +116,10 @@ test "a suggestion that appears as the clerk watches stops their next press of R
     _ = resort.hand_in()
     expect becomes_true(15s, () => shown(tab).size == 2)
     tab.click("Rule out all")
-    expect tags_for(resort, 1) == [2, 1]
+    expect resort.tags_for(1) == [2, 1]
     wait(5s)
     tab.click("Rule out all")
-    expect tags_for(resort, 1).is_empty()
+    expect resort.tags_for(1).is_empty()
   })
 }
 
@@ -146,9 +146,9 @@ test "a find that's turned down can be logged, already ruled out for that report
 
     thing = resort.ann.send(Server.shelf.one(2)).thing
     expect thing.place == "Spa" and thing.kind is :clothing and thing.found_at == found_at
-    expect tags_for(resort, hat) == [1] and tags_for(resort, other) == [2, 1]
+    expect resort.tags_for(hat) == [1] and resort.tags_for(other) == [2, 1]
     expect resort.thing_history(2) == ["Cleo logged it as found in Spa, and ruled it out for #1"]
-    expect latest_line(resort, hat) == "Cleo ruled out H2"
+    expect resort.latest_line(hat) == "Cleo ruled out H2"
   })
 }
 
@@ -160,13 +160,13 @@ test "if the report changes while the offer is open, the clerk has to press agai
     tab = resort.cleo.open_tab("/desk")
     turn_down(tab)
     tab.type("Thing", "Hat")
-    reword(resort, hat, is_correction: false)
+    resort.reword(hat, is_correction: false)
     wait(15s)
     tab.click("Log it")
     expect resort.ann.send(Server.shelf.one(1)) fails e and e.kind is :not_found
     wait(5s)
     tab.click("Log it")
-    expect tab.count(css("dialog")) == 0 and latest_line(resort, hat) == "Cleo ruled out H1"
+    expect tab.count(css("dialog")) == 0 and resort.latest_line(hat) == "Cleo ruled out H1"
   })
 }
 
@@ -177,7 +177,7 @@ test "an attendant can't log a thing as ruled out, and nor can a screen that's b
     logging =
       Server.things.log_wrong_find(resort.seen(hat), NewThing { name: "Hat", place_id: resort.spa })
     expect resort.ann.send(logging) fails e and e.kind is :forbidden
-    reword(resort, hat, is_correction: false)
+    resort.reword(hat, is_correction: false)
     expect resort.cleo.send(logging) fails e and e.code == "changed_elsewhere"
   })
 }

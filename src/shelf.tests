@@ -5,7 +5,7 @@ import ./account
 import ./main { play }
 import ./place { PlaceDetails }
 import ./places
-import ./resort { open_resort }
+import ./scenes/resort { open_resort }
 import ./sweeps
 import ./things { NewThing }
 

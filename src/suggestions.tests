@@ -1,7 +1,6 @@
 import tasks
 import test_tabs { BrowserTab, css }
 import server/scenarios { becomes_true, wait }
-import ./account { signed_in }
 import ./board
 import ./decisions
 import ./desk
@@ -11,10 +10,11 @@ import ./main { play }
 import ./place { PlaceDetails }
 import ./places
 import ./reports
-import ./resort { entry_for, Resort }
+import ./scenes/resort { entry_for, Resort }
 import ./shelf { take_off }
-import ./sun_hat { at_noon, lose_sun_hat, march, numbers_for, reword, tags_for, try_both }
+import ./scenes/sun_hat { at_noon, fill_shelf, lose_sun_hat, try_both }
 import ./things
+import ./scenes/clock { march }
 
 with scenarios, test_tabs
 
@@ -43,27 +43,16 @@ test "a clerk who records a report is shown the thing at once, and an attendant 
   })
 }
 
-// H1 to H6, which are each near the edge of being suggested for the sun hat.
-pub fn fill_shelf(resort: Resort) {
-  lobby = resort.cleo.send(Server.places.add(PlaceDetails { name: "Lobby" }))
-  _ = resort.hand_in("Blue HAT", :clothing, copy lobby, march(10, "11:00"))
-  _ = resort.hand_in("Scarf", :clothing, resort.spa, march(10, "10:00"))
-  _ = resort.hand_in("Sun-hat", :clothing, resort.spa, march(9, "09:00"))
-  _ = resort.hand_in("Sun-hat", :clothing, resort.spa, march(9, "08:59"))
-  _ = resort.hand_in("Hats", :clothing, copy lobby, march(10, "11:00"))
-  _ = resort.hand_in("Sun cream", :medicine, lobby, march(10, "11:00"))
-}
-
 test "a thing needs two signs, and those with three come first, and then the latest found" {
   play(() => {
     resort = at_noon(with_hat: false)
     fill_shelf(resort)
     tab = resort.cleo.open_tab("/items/{lose_sun_hat(resort)}")
     expect shown(tab) == ["H3 Sun-hat", "H1 Blue HAT", "H2 Scarf"]
-    expect List.filled_by(6, i => numbers_for(resort, i + 1).size) == [1, 1, 1, 0, 0, 0]
+    expect List.filled_by(6, i => resort.numbers_for(i + 1).size) == [1, 1, 1, 0, 0, 0]
 
     _ = resort.hand_in("Sun cream", :medicine, resort.pool, march(10, "10:00"))
-    expect tags_for(resort, 1) == [3, 1, 2, 7]
+    expect resort.tags_for(1) == [3, 1, 2, 7]
   })
 }
 
@@ -71,7 +60,7 @@ test "among reports, those with three signs come first, and then the oldest" {
   play(() => {
     resort = at_noon()
     for name in ["Scarf", "Red hat", "Glove", "Blue hat"] { _ = lose_sun_hat(resort, name) }
-    expect numbers_for(resort, 1) == [2, 4, 1, 3]
+    expect resort.numbers_for(1) == [2, 4, 1, 3]
   })
 }
 
@@ -81,25 +70,13 @@ test "nothing is suggested for an item that's found or withdrawn, or from off th
     for _ in 1..=3 { _ = lose_sun_hat(resort) }
     resort.ann.send(Server.finds.report(1, resort.spa, ""))
     resort.cleo.send(Server.decisions.close(resort.seen(2), :withdrawn))
-    expect numbers_for(resort, 1) == [3] and tags_for(resort, each(1, 2)).is_empty()
+    expect resort.numbers_for(1) == [3] and resort.tags_for(each(1, 2)).is_empty()
 
     resort.take_off(1, :given_back, "Mrs Okafor, room 214")
-    expect numbers_for(resort, 1).is_empty() and tags_for(resort, lose_sun_hat(resort)).is_empty()
+    expect resort.numbers_for(1).is_empty() and resort.tags_for(lose_sun_hat(resort)).is_empty()
     resort.cleo.send(Server.things.put_back(resort.seen_thing(1)))
-    expect tags_for(resort, 4) == [1]
+    expect resort.tags_for(4) == [1]
   })
-}
-
-// Closes the report as not found, and returns just when that was.
-pub fn give_up(resort: Resort, number: Int) -> Moment {
-  resort.cleo.send(Server.decisions.close(resort.seen(number), :not_found))
-  resort.cleo.send(Server.items.one(number)).history[0].at
-}
-
-// Lets more time pass than a session lasts, and signs Cleo and Ann in again.
-pub fn a_month_later(resort: Resort) -> Resort {
-  wait(24h * 31)
-  Resort { ..resort, cleo: signed_in("Cleo"), ann: signed_in("Ann") }
 }
 
 test "a report gets suggestions up to 30 days after it was last closed as not found" {
@@ -107,18 +84,18 @@ test "a report gets suggestions up to 30 days after it was last closed as not fo
     var resort = at_noon(with_hat: false)
     hat = lose_sun_hat(resort)
     try_both(resort)
-    _ = give_up(resort, hat)
+    _ = resort.give_up(hat)
     wait(1h)
     resort.cleo.send(Server.decisions.reopen(resort.seen(hat)))
-    closed_at = give_up(resort, hat)
+    closed_at = resort.give_up(hat)
 
-    resort = a_month_later(resort)
+    resort = resort.a_month_later()
     for after in [-1m, 720h, 720h + 1ms, 720h + 1m] {
       _ = resort.hand_in(found_at: closed_at + after)
     }
 
-    expect tags_for(resort, hat) == [2, 1]
-    expect numbers_for(resort, 2) == [hat] and numbers_for(resort, 3).is_empty()
+    expect resort.tags_for(hat) == [2, 1]
+    expect resort.numbers_for(2) == [hat] and resort.numbers_for(3).is_empty()
   })
 }
 
@@ -140,10 +117,10 @@ test "a report isn't closed as not found until each suggestion is ruled out, eve
     tab.set_network(:late_request(2s))
     tab.click("Rule out all")
     _ = resort.hand_in(found_at: march(10, "10:00"))
-    expect tags_for(resort, hat) == [1, 2]
+    expect resort.tags_for(hat) == [1, 2]
     wait(15s)
     expect shown(tab) == ["H2 Hat"]
-    expect give_up(resort, hat) fails e and e.message == check_the_shelf
+    expect resort.give_up(hat) fails e and e.message == check_the_shelf
 
     tab.set_network(:ok)
     tab.click("Rule out all")
@@ -157,7 +134,7 @@ test "a thing isn't disposed of while it has a suggestion, though it can be give
     resort = at_noon()
     hat = lose_sun_hat(resort)
     resort.rule_out(hat, 1)
-    reword(resort, hat, is_correction: false)
+    resort.reword(hat, is_correction: false)
     tab = resort.cleo.open_tab("/shelf/1")
     take_off(tab, "It was disposed of")
     expect tab.is_visible("It may have been reported missing. Match it or rule that out first.")
@@ -173,7 +150,7 @@ test "the clerk is told of a new suggestion, and a closed report's can be ruled 
     resort = at_noon(with_hat: false)
     hat = lose_sun_hat(resort)
     try_both(resort)
-    _ = give_up(resort, hat)
+    _ = resort.give_up(hat)
     _ = lose_sun_hat(resort, "Scarf")
     tab = resort.cleo.open_tab("/desk")
     _ = resort.hand_in("Hat", :other)
@@ -227,7 +204,7 @@ test "a shawl of ipek is suggested for a scarf of İpek, so neither is given up"
     tab = resort.cleo.open_tab("/items/{scarf}")
     expect shown(tab) == ["H1 Mavi ipek şal"]
     expect tab.texts(css(".suggestions .chips li")) == ["Same kind", "Similar name"]
-    expect give_up(resort, scarf) fails e and e.message == check_the_shelf
+    expect resort.give_up(scarf) fails e and e.message == check_the_shelf
     expect resort.take_off(shawl, :disposed_of) fails e and e.kind is :invalid
   })
 }

@@ -1,7 +1,7 @@
 import test_tabs { BrowserTab, css }
 import server/scenarios { becomes_true, wait }
 import ./main { play }
-import ./resort { open_resort }
+import ./scenes/resort { open_resort }
 import ./sweeps
 import ./finds
 import ./decisions

@@ -4,7 +4,7 @@ import ./account { joined, signed_in }
 import ./finds
 import ./main { play }
 import ./people { invited }
-import ./resort { entry_for, open_resort }
+import ./scenes/resort { entry_for, open_resort }
 import ./reports
 import ./sweep_lists
 

@@ -3,7 +3,7 @@ import tasks
 import server/scenarios
 import ./account
 import ./main { play }
-import ./resort { open_resort }
+import ./scenes/resort { open_resort }
 import ./shelf
 
 with scenarios

@@ -1,15 +1,14 @@
 // A realistic morning, for taking pictures of the screens with `stet eval`.
 import server/scenarios { TestClient, wait }
-import ../share/kinds { ItemKind, PlaceKind }
-import ./finds
-import ./item { Owner, Report }
-import ./people { invited }
-import ./place { PlaceDetails }
-import ./places
-import ./reports { Entry }
-import ./shelf
-import ./sweeps
-import ./things { NewThing }
+import ../../share/kinds { ItemKind, PlaceKind }
+import ../finds
+import ../item { Owner, Report }
+import ../people { invited }
+import ../reports { Entry }
+import ../shelf
+import ../sweeps
+import ../things { NewThing }
+import ./resort { add_place }
 
 // Maya is searching the pool deck, Tomas is at the beach, and Priya is free.
 pub data Morning { clerk: TestClient, maya: TestClient, priya: TestClient, mayas_sweep: Text }
@@ -88,10 +87,6 @@ pub fn busy_shelf() -> Morning {
   }
 
   morning
-}
-
-fn add_place(clerk: TestClient, name: Str, kind: PlaceKind, tips: Str) -> Text {
-  clerk.send(Server.places.add(PlaceDetails { name, kind, tips }))
 }
 
 fn lose(
