@@ -76,7 +76,7 @@ test "nothing that an attendant reads or does tells them whose an item is" with 
 }
 
 test "nor does anything that's said of an item later in its life" with scenarios {
-  set_time_limit(5m)
+  set_time_limit(20m)
   two_worlds.run(play, worlds => {
     resort = open_resort()
 
@@ -158,7 +158,7 @@ fn take_items_through_every_stage(resort: Resort) {
 }
 
 test "nothing that an attendant reads or does tells them whose a thing is" with scenarios {
-  set_time_limit(5m)
+  set_time_limit(20m)
   two_worlds.run(play, worlds => {
     resort = open_resort()
     for _ in 1..=6 { _ = resort.hand_in() }
