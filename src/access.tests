@@ -8,10 +8,8 @@ import ./decisions { Standing }
 import ./main { play }
 import ./item { Owner }
 import ./people { id_of, invited }
-import ./place { PlaceDetails }
 import ./reports { Entry }
-import ./scenes/resort { entry_for, open_resort, Resort }
-import ./places
+import ./scenes/resort { add_place, entry_for, open_resort, Resort }
 import ./finds
 import ./handovers
 import ./sweeps
@@ -112,18 +110,13 @@ fn report_items(resort: Resort, owner_of: fn(Int) -> Owner) -> Reply {
 // of a sweep that Bo handed her, with a find that she can still undo.
 fn take_items_through_every_stage(resort: Resort) {
   (cleo, ann, bo) = (resort.cleo, resort.ann, resort.bo)
-  was = cleo.send(Server.reports.entry(7))
-  var renamed = copy was
-  renamed.report.name = "Cap"
-  _ = cleo.send(Server.reports.update(7, Edit.of(was, renamed), false))
-  var moved = copy renamed
-  moved.owner.room += "b"
-  _ = cleo.send(Server.reports.update(7, Edit.of(renamed, moved), false))
-  var corrected = copy moved
-  corrected.report.description = "Straw"
-  corrected.report.last_seen -= 1h
-  corrected.report.place_ids = [resort.pool, resort.beach]
-  _ = cleo.send(Server.reports.update(7, Edit.of(moved, corrected), true))
+  resort.edit_report(7, entry => { entry.report.name = "Cap" })
+  resort.edit_report(7, entry => { entry.owner.room += "b" })
+  resort.edit_report(7, is_correction: true, entry => {
+    entry.report.description = "Straw"
+    entry.report.last_seen -= 1h
+    entry.report.place_ids = [resort.pool, resort.beach]
+  })
 
   bo.send(Server.sweeps.leave(bo.send(Server.sweeps.start(resort.pool))))
   pool = bo.send(Server.sweeps.start(resort.pool))
@@ -134,13 +127,13 @@ fn take_items_through_every_stage(resort: Resort) {
   bo.send(Server.finds.undo(7))
   bo.send(Server.sweeps.finish(pool, "Very busy"))
 
-  cleo.send(Server.decisions.close(resort.seen(1), :returned))
-  cleo.send(Server.decisions.close(resort.seen(2), :uncollected))
+  resort.close(1, :returned)
+  resort.close(2, :uncollected)
   cleo.send(Server.decisions.reject_find(resort.seen(3)))
-  cleo.send(Server.decisions.close(resort.seen(5), :not_found))
-  cleo.send(Server.decisions.close(resort.seen(6), :withdrawn))
+  resort.close(5, :not_found)
+  resort.close(6, :withdrawn)
   cleo.send(Server.decisions.reopen(resort.seen(6)))
-  cleo.send(Server.decisions.close(resort.seen(6), :withdrawn))
+  resort.close(6, :withdrawn)
   cleo.send(Server.decisions.look_again(resort.seen(7), resort.pool))
   cleo.send(Server.decisions.look_again(resort.seen(7), none))
 
@@ -192,9 +185,9 @@ fn take_things_through_every_stage(resort: Resort) {
   cleo.send(resort.matching(1, 2))
   cleo.send(Server.decisions.reject_find(resort.seen(1)))
   for n in 1..=3 { cleo.send(resort.matching(n, n)) }
-  for n in 1..=2 { cleo.send(Server.decisions.close(resort.seen(n), :returned)) }
+  for n in 1..=2 { resort.close(n, :returned) }
   cleo.send(Server.decisions.reopen(resort.seen(1)))
-  cleo.send(Server.decisions.close(resort.seen(3), :uncollected))
+  resort.close(3, :uncollected)
   resort.take_off(4, :disposed_of)
   resort.take_off(5, :mistake)
   wrong_find = NewThing { name: "Cap", place_id: resort.spa }
@@ -236,7 +229,7 @@ fn set_up_users(name: Str) -> Customer {
   expect signed_out.post("/_calls/sign_out", "").status() == 204
   ((clerk, _), (leaver, leaver_id)) =
     (invited("clerk-{name}", :clerk), invited("left-{name}", :clerk))
-  pool = clerk.send(Server.places.add(PlaceDetails { name: "{name} pool" }))
+  pool = add_place(clerk, "{name} pool")
   hat = clerk.send(Server.reports.add(entry_for("{name} hat", [pool])))
   _ = clerk.send(Server.reports.entry(hat))
   tag = user.send(Server.things.log(NewThing { name: "{name} key", place_id: pool }))

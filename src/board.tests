@@ -6,7 +6,6 @@ import ./main { play }
 import ./scenes/resort { open_resort }
 import ./sweeps
 import ./places
-import ./items
 import ./decisions
 
 with scenarios, test_tabs
@@ -129,8 +128,7 @@ test "a sweep's count leaves out an item that has been taken off its list" {
     resort = open_resort()
     for name in ["Hat", "Key"] { _ = resort.lose(name, [resort.pool]) }
     _ = resort.bo.send(Server.sweeps.start(resort.pool))
-    seen = Seen.of(resort.cleo.send(Server.items.one(1)).standing)
-    resort.cleo.send(Server.decisions.look_again(seen, none))
+    resort.cleo.send(Server.decisions.look_again(resort.seen(1), none))
     expect resort.ann.open_tab("/").texts(css(".underway .counts"))
       == ["1 on the list, 1 for the next sweep"]
   })

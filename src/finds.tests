@@ -215,7 +215,7 @@ test "whatever others do, only its finder closes a find's dialog, and they get a
       :another_look => cleo.send(Server.decisions.look_again(resort.seen(hat), none))
       :taken_back => cleo.send(Server.sweeps.take_back(sweep))
       :found | :found_wrongly => resort.bo.send(Server.finds.report(hat, resort.spa, ""))
-      :withdrawn => cleo.send(Server.decisions.close(resort.seen(hat), :withdrawn))
+      :withdrawn => resort.close(hat, :withdrawn)
     }
 
     wait(15s)

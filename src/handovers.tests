@@ -6,9 +6,6 @@ import ./decisions
 import ./finds
 import ./main { play }
 import ./people { id_of }
-import ./place { PlaceDetails }
-import ./places
-import ./reports
 import ./scenes/shift_change { ann_in_the_spa, hat, ring, Shift }
 import ./sweep_lists { settled, to_find }
 import ./scenes/clock { wait_until }
@@ -101,10 +98,7 @@ test "a handover adds nothing to the list, and doesn't make the sweep begin any 
     resort = shift.resort
     wait_until("09:10")
     key = resort.lose("Key", [resort.spa])
-    was = resort.cleo.send(Server.reports.entry(hat))
-    var seen_since = copy was
-    seen_since.report.last_seen = Clock.now() - 5m
-    _ = resort.cleo.send(Server.reports.update(hat, Edit.of(was, seen_since), false))
+    resort.edit_report(hat, entry => { entry.report.last_seen = Clock.now() - 5m })
 
     resort.ann.send(shift.handing_to("Bo"))
     resort.bo.send(Server.sweeps.finish(shift.id, ""))
@@ -179,8 +173,7 @@ test "a history has each handover in order, through a restart and whoever is ren
     ]
     expect resort.history(hat) == lines and resort.history(ring) == lines
     _ = resort.bo.send(Server.account.rename(Edit.of("Bo", "Robert")))
-    renaming = Edit.of(PlaceDetails { name: "Spa" }, PlaceDetails { name: "Baths" })
-    _ = resort.cleo.send(Server.places.update(resort.spa, renaming))
+    resort.edit_place(resort.spa, it => { it.name = "Baths" })
     expect resort.history(hat) == lines and resort.history(ring) == lines
   })
 }
@@ -417,8 +410,7 @@ test "only the colleague gets a notice, and just once, on whichever screen they 
 
     wait(30s)
     bo.click("My list")
-    renaming = Edit.of(PlaceDetails { name: "Spa" }, PlaceDetails { name: "Baths" })
-    _ = resort.cleo.send(Server.places.update(resort.spa, renaming))
+    resort.edit_place(resort.spa, it => { it.name = "Baths" })
     expect becomes_true(15s, () => bo.texts(css("h1")) == ["Baths"])
     expect notices(bo) == 0 and to_find(bo) == ["Hat", "Ring"]
   })

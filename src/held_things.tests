@@ -4,12 +4,8 @@ import test_tabs
 import server/scenarios
 import ./decisions
 import ./finds
-import ./item { Owner, Report }
 import ./main { play }
-import ./place { PlaceDetails }
-import ./places
-import ./reports { Entry }
-import ./scenes/resort { Resort }
+import ./scenes/resort { add_place, Resort }
 import ./shelf { take_off }
 import ./scenes/sun_hat { at_noon }
 import ./things
@@ -20,20 +16,13 @@ with scenarios
 const held_for_1 = "It may belong to #1, if what's waiting at the desk is the wrong item. Keep it until that's settled."
 
 fn lose_ring(resort: Resort) -> Int {
-  report = Report {
-    name: "Gold ring",
-    kind: :jewelry,
-    last_seen: march(10, "08:00"),
-    place_ids: [resort.spa],
-  }
-
-  resort.cleo.send(Server.reports.add(Entry { report, owner: Owner { name: "Mr Lind" } }))
+  resort.lose("Gold ring", [resort.spa], kind: :jewelry, last_seen: march(10, "08:00"))
 }
 
 // #1 is a gold ring that may be in the spa, and each of the things is one from the lobby.
 fn with_rings(count: Int) -> Resort {
   resort = at_noon(with_hat: false)
-  lobby = resort.cleo.send(Server.places.add(PlaceDetails { name: "Lobby" }))
+  lobby = add_place(resort.cleo, "Lobby")
   _ = lose_ring(resort)
   for _ in 1..=count {
     _ = resort.hand_in("Gold ring", :jewelry, copy lobby, march(10, "09:00"))
@@ -61,7 +50,7 @@ test "it can be disposed of once her find is returned or never collected" {
   play(() => {
     resort = with_rings(1)
     resort.ann.send(Server.finds.report(1, resort.spa, ""))
-    resort.cleo.send(Server.decisions.close(resort.seen(1), each(:returned, :uncollected)))
+    resort.close(1, each(:returned, :uncollected))
     resort.take_off(1, :disposed_of)
 
     resort.cleo.send(Server.things.put_back(resort.seen_thing(1)))

@@ -7,7 +7,6 @@ import ./finds
 import ./items
 import ./main { play }
 import ./place { Place, PlaceDetails }
-import ./places
 import ./scenes/resort { open_resort }
 import ./sweeps
 
@@ -80,12 +79,10 @@ test "renaming a person or a place changes nothing that's said of what they did"
 
     _ = resort.ann.send(Server.account.rename(Edit.of("Ann", "Di")))
     _ = resort.cleo.send(Server.account.rename(Edit.of("Cleo", "Ed")))
-    for (id, was, name) in [(resort.pool, "Pool deck", "Gym"), (resort.spa, "Spa", "Pool deck")] {
-      renaming = Edit.of(PlaceDetails { name: was }, PlaceDetails { name })
-      _ = resort.cleo.send(Server.places.update(id, renaming))
-    }
+    resort.edit_place(resort.pool, it => { it.name = "Gym" })
+    resort.edit_place(resort.spa, it => { it.name = "Pool deck" })
 
-    resort.cleo.send(Server.decisions.close(resort.seen(hat), :returned))
+    resort.close(hat, :returned)
     tab = resort.bo.open_tab("/items/{hat}")
     expect tab.texts(css(".history p")) == [
       "Ed returned it to its owner",

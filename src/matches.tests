@@ -97,7 +97,7 @@ test "a matched thing only leaves with its report, and comes back with it after 
       (Closing.returned, "Cleo returned it to the owner of #1"),
       (Closing.uncollected, "Cleo closed it with #1, since nobody collected it"),
     )
-    resort.cleo.send(Server.decisions.close(resort.seen(hat), closing))
+    resort.close(hat, closing)
     expect stages(resort, hat, 1).1.name == closing.name
     expect_out_of_reach(resort, other)
 
@@ -141,9 +141,9 @@ test "a report that's withdrawn, found or returned can't be matched" {
   play(() => {
     resort = at_noon()
     for _ in 1..=3 { _ = lose_sun_hat(resort) }
-    resort.cleo.send(Server.decisions.close(resort.seen(1), :withdrawn))
+    resort.close(1, :withdrawn)
     for number in 2..=3 { resort.ann.send(Server.finds.report(number, resort.spa, "")) }
-    resort.cleo.send(Server.decisions.close(resort.seen(3), :returned))
+    resort.close(3, :returned)
     expect resort.cleo.send(resort.matching(each(1, 2, 3), 1)) fails e
       and e.message == "Only a report that's missing or closed as not found can be matched."
   })

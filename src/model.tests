@@ -13,7 +13,6 @@ import ./handovers
 import ./items
 import ./main { play }
 import ./people { id_of }
-import ./reports
 import ./scenes/resort { entry_for, open_resort, Resort }
 import ./shelf
 import ./sweep_lists
@@ -117,9 +116,7 @@ fn World.stop_looking_for(edit self, i: Int) {
 
 fn World.lose(edit self, likely: List<Text>) {
   looks = all_looks[@items.size % all_looks.size]
-  var entry = entry_for(looks.name, likely)
-  entry.report.kind = looks.kind
-  _ = @resort.cleo.send(Server.reports.add(entry))
+  _ = @resort.lose(looks.name, likely, kind: looks.kind)
   @items.push(Lost { looks, likely, seen: Clock.now() - 1h })
 }
 
@@ -256,22 +253,20 @@ fn World.edit_report(
   rewording: Rewording,
 ) {
   if @items[i].stage is :withdrawn | :not_found | :returned { return }
-  was = @resort.cleo.send(Server.reports.entry(i + 1))
-  var edited = copy was
-  edited.report.place_ids = likely
-  edited.owner.notes += "s"  // so that there's always something to save
-  if rewording is not :untouched { edited.report.description += "s" }
 
   // The server's time is in whole milliseconds, so the test's own can be just ahead of it.
-  if was_just_seen { edited.report.last_seen = Clock.now() - 1ms }
-  _ = @resort.cleo.send(
-    Server.reports.update(i + 1, Edit.of(was, edited), rewording is not :changed)
-  )
-  expect @resort.ann.send(Server.items.one(i + 1)).history[0].text
-    == @line_for_edit(@items[i], likely, was_just_seen, rewording)
+  just_now = Clock.now() - 1ms
+  @resort.edit_report(i + 1, is_correction: rewording is not :changed, entry => {
+    entry.report.place_ids = likely
+    entry.owner.notes += "s"  // so that there's always something to save
+    if rewording is not :untouched { entry.report.description += "s" }
+    if was_just_seen { entry.report.last_seen = just_now }
+  })
+
+  expect @resort.latest_line(i + 1) == @line_for_edit(@items[i], likely, was_just_seen, rewording)
 
   @items[i].likely = likely
-  @items[i].seen = edited.report.last_seen
+  if was_just_seen { @items[i].seen = just_now }
   if rewording is not :changed { return }
   @items[i].tried.clear()
   for edit thing in @shelf { thing.ruled_out.retain(it => it != i) }
@@ -447,7 +442,7 @@ fn World.check_screens(self) {
       == searcher.looking.sorted()
   }
 
-  told = @resort.cleo.send(Server.desk.current()).exhausted.map(it => it.item.number - 1)
+  told = @resort.exhausted().map(number => number - 1)
   for i, item in @items { expect told.has(i) == item.is_exhausted() }
 }
 

@@ -3,6 +3,7 @@ import server/scenarios
 import ./account { joined, signed_in }
 import ./main { play }
 import ./names { mixed }
+import ./scenes/resort { add_place }
 
 with scenarios
 
@@ -25,7 +26,7 @@ test "a clerk adds places, which are listed by name" with test_tabs {
 test "a clerk renames a place, but not to another's name, and retires it" with test_tabs {
   play(() => {
     clerk = signed_in("admin")
-    for name in ["Gym", "Spa"] { _ = clerk.send(Server.places.add(PlaceDetails { name })) }
+    for name in ["Gym", "Spa"] { _ = add_place(clerk, name) }
     tab = clerk.open_tab("/places")
     tab.click("Edit Gym")
     tab.type(css("dialog input"), "spa")
@@ -55,7 +56,7 @@ test "an attendant can't add, edit or retire a place" {
 test "Poolside can't be added beside Pool side" {
   play(() => {
     clerk = signed_in("admin")
-    _ = clerk.send(Server.places.add(PlaceDetails { name: "Pool side" }))
+    _ = add_place(clerk, "Pool side")
     expect clerk.send(Server.places.add(PlaceDetails { name: "Poolside" })) fails e
       and e.message == "There's already a place called Pool side."
   })
@@ -77,7 +78,7 @@ test "no space or invisible mark, anywhere in a name, makes a new place" {
     clerk = signed_in("admin")
     gym = PlaceDetails { name: "Gym" }
     gym_id = clerk.send(Server.places.add(gym))
-    _ = clerk.send(Server.places.add(PlaceDetails { name: "Bar 12" }))
+    _ = add_place(clerk, "Bar 12")
     refusal = "There's already a place called Bar 12."
     for filler in fillers {
       for at in 0..=5 {
@@ -89,7 +90,7 @@ test "no space or invisible mark, anywhere in a name, makes a new place" {
     }
 
     // Punctuation can tell real places apart, and a place's own name can be respaced.
-    for name in ["Bar 1.2", "Bar -12"] { _ = clerk.send(Server.places.add(PlaceDetails { name })) }
+    for name in ["Bar 1.2", "Bar -12"] { _ = add_place(clerk, name) }
     _ = clerk.send(Server.places.update(gym_id, Edit.of(gym, PlaceDetails { name: "G Y M" })))
   })
 }
@@ -107,7 +108,7 @@ test "twins from an earlier release keep their names, and nothing joins them" {
 test "KIR BAHÇESİ can't be added beside Kır Bahçesi" {
   play(() => {
     clerk = signed_in("admin")
-    _ = clerk.send(Server.places.add(PlaceDetails { name: "Kır Bahçesi" }))
+    _ = add_place(clerk, "Kır Bahçesi")
     expect clerk.send(Server.places.add(PlaceDetails { name: "KIR BAHÇESİ" })) fails e
       and e.message == "There's already a place called Kır Bahçesi."
   })

@@ -5,8 +5,6 @@ import ./main { play }
 import ./scenes/resort { entry_for, open_resort }
 import ./places
 import ./sweeps
-import ./items
-import ./decisions
 
 with scenarios
 
@@ -120,9 +118,7 @@ test "if the owner saw it after a sweep began, that place needs another, but not
     resort.bo.send(Server.sweeps.finish(pool, ""))
     resort.sweep(resort.spa)
 
-    was = resort.cleo.send(Server.reports.entry(hat))
-    later = Entry { ..was, report: Report { ..was.report, last_seen: seen_again } }
-    _ = resort.cleo.send(Server.reports.update(hat, Edit.of(was, later), false))
+    resort.edit_report(hat, entry => { entry.report.last_seen = seen_again })
     expect resort.waiting_places() == ["Pool deck"]
   })
 }
@@ -140,8 +136,7 @@ test "an edit is refused if it's from an attendant, from an old form, or of a cl
     expect resort.cleo.send(Server.reports.update(hat, Edit.of(was, moss), false)) fails e
       and e.code == "changed_elsewhere"
 
-    seen = Seen.of(resort.cleo.send(Server.items.one(hat)).standing)
-    resort.cleo.send(Server.decisions.close(seen, :withdrawn))
+    resort.close(hat, :withdrawn)
     expect resort.cleo.send(Server.reports.update(hat, Edit.of(lind, moss), false)) fails e
       and e.message == "That report is closed. Reopen it to edit it."
   })

@@ -1,16 +1,14 @@
 import calls { Edit }
 import test_tabs { BrowserTab, css, open_blank_tab }
-import time
 import server/scenarios { kill, start, wait }
 import ./account { join_by_form }
 import ./decisions
 import ./finds
 import ./main { play }
-import ./place { PlaceDetails }
-import ./places
 import ./reports { Entry }
-import ./scenes/resort { entry_for, open_resort, Resort }
+import ./scenes/resort { add_place, entry_for, open_resort, Resort }
 import ./sweeps
+import ./scenes/clock { march }
 
 with scenarios, test_tabs
 
@@ -20,8 +18,8 @@ fn lines(tab: BrowserTab) -> List<Text> { tab.texts(css(".history p:first-child"
 test "an edit's line names the places that were added and dropped, and never changes" {
   play(() => {
     resort = open_resort()
-    gym = resort.cleo.send(Server.places.add(PlaceDetails { name: "Gym" }))
-    lobby = resort.cleo.send(Server.places.add(PlaceDetails { name: "Lobby" }))
+    gym = add_place(resort.cleo, "Gym")
+    lobby = add_place(resort.cleo, "Lobby")
     hat = resort.lose("Hat", [resort.pool, resort.spa, gym])
     resort.sweep(gym)
     resort.edit_report(hat, entry => { entry.report.place_ids = [resort.pool, lobby] })
@@ -33,8 +31,7 @@ test "an edit's line names the places that were added and dropped, and never cha
 
     expect lines(resort.ann.open_tab("/items/{hat}")) == history
 
-    renaming = Edit.of(PlaceDetails { name: "Spa" }, PlaceDetails { name: "Wellness" })
-    _ = resort.cleo.send(Server.places.update(resort.spa, renaming))
+    resort.edit_place(resort.spa, it => { it.name = "Wellness" })
     resort.cleo.send(Server.decisions.look_again(resort.seen(hat), none))
     kill()
     start([])
@@ -45,9 +42,7 @@ test "an edit's line names the places that were added and dropped, and never cha
 test "each move of last seen has a line with both times" {
   play(() => {
     resort = open_resort()
-    var entry = entry_for("Hat", [resort.spa])
-    entry.report.last_seen = time.parse("2027-03-01T09:00:00Z") else panic("that's a time")
-    hat = resort.cleo.send(Server.reports.add(entry))
+    hat = resort.lose("Hat", [resort.spa], last_seen: march(1, "09:00"))
     wait(1h)
     resort.sweep(resort.spa)
     wait(2h)
@@ -115,7 +110,7 @@ test "a dropped place is tried or untried as it was before the rest of that edit
     wait(1h)
     resort.edit_report(hat, entry => {
       entry.report.name = "Cap"
-      entry.report.last_seen = time.parse("2027-03-01T09:30:00Z") else panic("that's a time")
+      entry.report.last_seen = march(1, "09:30")
       entry.report.place_ids = [resort.beach]
     })
 
@@ -144,7 +139,7 @@ test "putting the same places in another order, or changing the kind, is just an
 test "while a find waits at the desk, earlier sweeps are still tries, but the finder's isn't one" {
   play(() => {
     resort = open_resort()
-    gym = resort.cleo.send(Server.places.add(PlaceDetails { name: "Gym" }))
+    gym = add_place(resort.cleo, "Gym")
     hat = resort.lose("Hat", [resort.pool, resort.spa, resort.beach, gym])
     resort.sweep(resort.pool)
     spa = resort.bo.send(Server.sweeps.start(resort.spa))

@@ -3,8 +3,6 @@ import test_tabs { BrowserTab, css }
 import server/scenarios { wait }
 import ./account
 import ./main { play }
-import ./place { PlaceDetails }
-import ./places
 import ./scenes/resort { open_resort }
 import ./sweeps
 import ./things { NewThing }
@@ -111,8 +109,7 @@ test "only clerks see who was given a thing, and its history outlasts the names 
     ]
     expect resort.thing_history(1) == lines
     _ = resort.ann.send(Server.account.rename(Edit.of("Ann", "Annie")))
-    renaming = Edit.of(PlaceDetails { name: "Pool deck" }, PlaceDetails { name: "Lido" })
-    _ = resort.cleo.send(Server.places.update(resort.pool, renaming))
+    resort.edit_place(resort.pool, it => { it.name = "Lido" })
     expect resort.thing_history(1) == lines
   })
 }

@@ -7,10 +7,7 @@ import ./desk
 import ./finds
 import ./items
 import ./main { play }
-import ./place { PlaceDetails }
-import ./places
-import ./reports
-import ./scenes/resort { entry_for, Resort }
+import ./scenes/resort { add_place, entry_for, Resort }
 import ./shelf { take_off }
 import ./scenes/sun_hat { at_noon, fill_shelf, lose_sun_hat, try_both }
 import ./things
@@ -69,7 +66,7 @@ test "nothing is suggested for an item that's found or withdrawn, or from off th
     resort = at_noon()
     for _ in 1..=3 { _ = lose_sun_hat(resort) }
     resort.ann.send(Server.finds.report(1, resort.spa, ""))
-    resort.cleo.send(Server.decisions.close(resort.seen(2), :withdrawn))
+    resort.close(2, :withdrawn)
     expect resort.numbers_for(1) == [3] and resort.tags_for(each(1, 2)).is_empty()
 
     resort.take_off(1, :given_back, "Mrs Okafor, room 214")
@@ -194,10 +191,8 @@ test "if a thing is logged as its report is closed, the desk lists the report ei
 test "a shawl of ipek is suggested for a scarf of İpek, so neither is given up" {
   play(() => {
     resort = at_noon(with_hat: false)
-    gym = resort.cleo.send(Server.places.add(PlaceDetails { name: "Gym" }))
-    var entry = entry_for("İpek eşarp", [gym])
-    entry.report.kind = :clothing
-    scarf = resort.cleo.send(Server.reports.add(entry))
+    gym = add_place(resort.cleo, "Gym")
+    scarf = resort.lose("İpek eşarp", [gym], kind: :clothing)
     shawl = resort.hand_in("Mavi ipek şal")
     resort.sweep(gym)
 

@@ -56,6 +56,13 @@ pub fn add_place(clerk: TestClient, name: Str, kind: PlaceKind = :other, tips: S
   clerk.send(Server.places.add(PlaceDetails { name, kind, tips }))
 }
 
+pub fn Resort.edit_place(self, id: Str, alter: fn(edit PlaceDetails)) {
+  listed = @cleo.send(Server.places.list()).first_where(it => it.id == id) else panic("not listed")
+  var edited = copy listed.details
+  alter(edit edited)
+  _ = @cleo.send(Server.places.update(id, Edit.of(listed.details, edited)))
+}
+
 // Reports
 
 // An entry for something that was last seen an hour ago, unless another time is given.

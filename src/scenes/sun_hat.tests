@@ -1,12 +1,7 @@
 // The resort at noon on March 10, which is where the shelf's scenes start.
-import calls { Edit }
 import server/scenarios { wait }
-import ../item { Owner, Report }
-import ../reports { Entry }
-import ./resort { open_resort, Resort }
+import ./resort { add_place, open_resort, Resort }
 import ./clock { march, wait_until }
-import ../place { PlaceDetails }
-import ../places
 
 // H1 is a hat, unless `with_hat` is false. It was found on the pool deck at 10:00.
 pub fn at_noon(with_hat: Bool = true) -> Resort {
@@ -18,14 +13,7 @@ pub fn at_noon(with_hat: Bool = true) -> Resort {
 
 // Has Cleo record a sun hat that was last seen at 09:00, and may be on the pool deck or in the spa.
 pub fn lose_sun_hat(resort: Resort, name: Str = "Straw sun hat") -> Int {
-  report = Report {
-    name,
-    kind: :clothing,
-    last_seen: march(10, "09:00"),
-    place_ids: [resort.pool, resort.spa],
-  }
-
-  resort.cleo.send(Server.reports.add(Entry { report, owner: Owner { name: "Mr Lind" } }))
+  resort.lose(name, [resort.pool, resort.spa], kind: :clothing, last_seen: march(10, "09:00"))
 }
 
 // Has Ann search both of the sun hat's places.
@@ -36,7 +24,7 @@ pub fn try_both(resort: Resort) {
 
 // H1 to H6, which are each near the edge of being suggested for the sun hat.
 pub fn fill_shelf(resort: Resort) {
-  lobby = resort.cleo.send(Server.places.add(PlaceDetails { name: "Lobby" }))
+  lobby = add_place(resort.cleo, "Lobby")
   _ = resort.hand_in("Blue HAT", :clothing, copy lobby, march(10, "11:00"))
   _ = resort.hand_in("Scarf", :clothing, resort.spa, march(10, "10:00"))
   _ = resort.hand_in("Sun-hat", :clothing, resort.spa, march(9, "09:00"))
