@@ -7,9 +7,9 @@ import ./finds
 import ./main { play }
 import ./people { id_of }
 import ./scenes/shift_change { ann_in_the_spa, hat, ring, Shift }
-import ./sweep_lists { settled, to_find }
 import ./scenes/clock { wait_until }
 import ./scenes/resort { sweep_of }
+import ./scenes/screens { settled, to_find }
 
 with scenarios, test_tabs
 

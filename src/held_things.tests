@@ -6,10 +6,10 @@ import ./decisions
 import ./finds
 import ./main { play }
 import ./scenes/resort { add_place, Resort }
-import ./shelf { take_off }
 import ./scenes/sun_hat { at_noon }
 import ./things
 import ./scenes/clock { march }
+import ./scenes/screens { take_off }
 
 with scenarios
 

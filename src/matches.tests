@@ -9,10 +9,10 @@ import ./main { play }
 import ./people { invited }
 import ./scenes/resort { Resort }
 import ./shelf
-import ./suggestions { shown }
 import ./scenes/sun_hat { at_noon, fill_shelf, lose_sun_hat, try_both }
 import ./sweep_lists
 import ./sweeps
+import ./scenes/screens { suggested }
 
 with scenarios
 
@@ -155,7 +155,7 @@ test "a clerk matches a suggestion from either page, and the desk shows its tag"
     _ = lose_sun_hat(resort)
     tab = resort.cleo.open_tab(each("/items/1", "/shelf/1"))
     tab.click("Match H1 to #1")
-    expect shown(tab).is_empty() and tab.texts(css("nav .waiting")) == ["1"]
+    expect suggested(tab).is_empty() and tab.texts(css("nav .waiting")) == ["1"]
     tab.visit("/shelf/1")
     expect tab.texts(css(".stage, .match")) == ["Matched", "Matched to report #1"]
     expect tab.count(css("main button")) == 0
@@ -197,7 +197,7 @@ test "a match is made once if its reply is lost, and not at all from a screen th
     tab.click("Match H1 to #1")
     resort.edit_thing(1, it => { it.name = "Bobble hat" })
     wait(15s)
-    expect shown(tab) == ["H1 Bobble hat"] and waiting(resort).is_empty()
+    expect suggested(tab) == ["H1 Bobble hat"] and waiting(resort).is_empty()
 
     tab.set_network(:lost_reply(1))
     tab.click("Match H1 to #1")

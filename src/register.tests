@@ -5,10 +5,9 @@ import ./item { Owner }
 import ./main { play }
 import ./scenes/resort { entry_for, open_resort }
 import ./reports
+import ./scenes/screens { names, search }
 
 with scenarios, test_tabs
-
-fn names(tab: BrowserTab) -> List<Text> { tab.texts(css("tbody .row-link")) }
 
 test "the table shows each item's progress, and can be sorted and filtered" {
   play(() => {
@@ -42,12 +41,6 @@ test "anyone can search by name or tag, but only a clerk by owner" {
       and cleo.has_text(css("tbody"), "Mrs Okafor · 214")
     expect search(ann, each("okafor", "214")).is_empty()
   })
-}
-
-fn search(tab: BrowserTab, words: Str) -> List<Text> {
-  tab.type(css("input[type=search]"), words)
-  wait(2s)
-  names(tab)
 }
 
 test "the second page starts where the first one ends" {

@@ -9,11 +9,9 @@ import ./reports { Entry }
 import ./scenes/resort { add_place, entry_for, open_resort, Resort }
 import ./sweeps
 import ./scenes/clock { march }
+import ./scenes/screens { history_lines }
 
 with scenarios, test_tabs
-
-// The lines of the history on an item's page, newest first.
-fn lines(tab: BrowserTab) -> List<Text> { tab.texts(css(".history p:first-child")) }
 
 test "an edit's line names the places that were added and dropped, and never changes" {
   play(() => {
@@ -29,13 +27,13 @@ test "an edit's line names the places that were added and dropped, and never cha
       "Cleo took the report",
     ]
 
-    expect lines(resort.ann.open_tab("/items/{hat}")) == history
+    expect history_lines(resort.ann.open_tab("/items/{hat}")) == history
 
     resort.edit_place(resort.spa, it => { it.name = "Wellness" })
     resort.cleo.send(Server.decisions.look_again(resort.seen(hat), none))
     kill()
     start([])
-    expect lines(resort.bo.open_tab("/items/{hat}"))[1..] == history
+    expect history_lines(resort.bo.open_tab("/items/{hat}"))[1..] == history
   })
 }
 
@@ -54,7 +52,7 @@ test "each move of last seen has a line with both times" {
       expect tab.texts(css(".stage")) == [stage]
     }
 
-    expect lines(tab)[..2] == [
+    expect history_lines(tab)[..2] == [
       "Cleo moved “last seen” from Mar 1, 2027, 11:00 AM to Mar 1, 2027, 9:00 AM",
       "Cleo moved “last seen” from Mar 1, 2027, 9:00 AM to Mar 1, 2027, 11:00 AM",
     ]
@@ -70,7 +68,7 @@ test "those times are by the reader's clock" {
     tab.set_time_zone("America/Jamaica")
     tab.visit("/items/{hat}")
     join_by_form(tab, "Di")
-    expect lines(tab)[0]
+    expect history_lines(tab)[0]
       == "Cleo moved “last seen” from Mar 1, 2027, 3:00 AM to Feb 28, 2027, 11:00 PM"
   })
 }
@@ -87,7 +85,7 @@ test "a correction's line says that the sweeps were kept, and not what was corre
     cleo.type("What it looks like", "Straw")
     cleo.click("It's a small correction, so keep the searches so far")
     cleo.click("Save")
-    expect lines(cleo)[0]
+    expect history_lines(cleo)[0]
       == "Cleo made a small correction to the name or description, so the sweeps so far were kept"
 
     ann = resort.ann.open_tab("/")
@@ -97,7 +95,7 @@ test "a correction's line says that the sweeps were kept, and not what was corre
     cleo.click("Edit")
     cleo.type("Room", "301")
     cleo.click("Save")
-    expect lines(cleo)[0] == "Cleo edited the report"
+    expect history_lines(cleo)[0] == "Cleo edited the report"
   })
 }
 
@@ -114,7 +112,7 @@ test "a dropped place is tried or untried as it was before the rest of that edit
       entry.report.place_ids = [resort.beach]
     })
 
-    expect lines(resort.ann.open_tab("/items/{hat}"))[0].split_text("; ").list() == [
+    expect history_lines(resort.ann.open_tab("/items/{hat}"))[0].split_text("; ").list() == [
       "Cleo dropped Pool deck, which had been tried",
       "dropped Spa untried",
       "changed what to look for, so every place needed a new search",
@@ -132,7 +130,7 @@ test "putting the same places in another order, or changing the kind, is just an
       entry.report.kind = :clothing
     })
 
-    expect lines(resort.ann.open_tab("/items/{hat}"))[0] == "Cleo edited the report"
+    expect history_lines(resort.ann.open_tab("/items/{hat}"))[0] == "Cleo edited the report"
   })
 }
 
@@ -146,7 +144,7 @@ test "while a find waits at the desk, earlier sweeps are still tries, but the fi
     resort.bo.send(Server.finds.report(hat, resort.spa, ""))
     resort.bo.send(Server.sweeps.finish(spa, ""))
     resort.edit_report(hat, entry => { entry.report.place_ids = [gym] })
-    expect lines(resort.ann.open_tab("/items/{hat}"))[0]
+    expect history_lines(resort.ann.open_tab("/items/{hat}"))[0]
       == "Cleo dropped Pool deck, which had been tried; dropped Spa untried; dropped Beach untried"
   })
 }

@@ -4,9 +4,9 @@ import ./finds
 import ./main { play }
 import ./shelf
 import ./things { NewThing }
-import ./suggestions { shown }
 import ./scenes/sun_hat { at_noon, lose_sun_hat }
 import ./items
+import ./scenes/screens { suggested }
 
 with scenarios
 
@@ -89,9 +89,9 @@ test "on a report's page, a clerk rules out one suggestion after another, and th
     tab = resort.cleo.open_tab("/items/{lose_sun_hat(resort)}")
     tab.click("Rule out H3 for #1")
     tab.click("Rule out H1 for #1")
-    expect shown(tab) == ["H4 Hat", "H2 Hat"]
+    expect suggested(tab) == ["H4 Hat", "H2 Hat"]
     tab.click("Rule out all")
-    expect shown(tab).is_empty() and tab.is_visible("Cleo ruled out H4, H2")
+    expect suggested(tab).is_empty() and tab.is_visible("Cleo ruled out H4, H2")
   })
 }
 
@@ -102,9 +102,9 @@ test "and likewise on a thing's page" with test_tabs {
     tab = resort.cleo.open_tab("/shelf/1")
     tab.click("Rule out H1 for #3")
     tab.click("Rule out H1 for #1")
-    expect shown(tab) == ["#2 Hat", "#4 Hat"]
+    expect suggested(tab) == ["#2 Hat", "#4 Hat"]
     tab.click("Rule out all")
-    expect shown(tab).is_empty() and tab.is_visible("Cleo ruled it out for #2, #4")
+    expect suggested(tab).is_empty() and tab.is_visible("Cleo ruled it out for #2, #4")
   })
 }
 
@@ -114,7 +114,7 @@ test "a suggestion that appears as the clerk watches stops their next press of R
     resort = at_noon()
     tab = resort.cleo.open_tab("/items/{lose_sun_hat(resort)}")
     _ = resort.hand_in()
-    expect becomes_true(15s, () => shown(tab).size == 2)
+    expect becomes_true(15s, () => suggested(tab).size == 2)
     tab.click("Rule out all")
     expect resort.tags_for(1) == [2, 1]
     wait(5s)

@@ -6,16 +6,9 @@ import ./main { play }
 import ./scenes/resort { open_resort }
 import ./sweeps
 import ./things { NewThing }
+import ./scenes/screens { names, search, take_off }
 
 with scenarios, test_tabs
-
-fn names(tab: BrowserTab) -> List<Text> { tab.texts(css("tbody .row-link")) }
-
-pub fn search(tab: BrowserTab, words: Str) -> List<Text> {
-  tab.type(css("input[type=search]"), words)
-  wait(2s)
-  names(tab)
-}
 
 test "an attendant logs a thing from the shelf, once it has a name and a time that has come" {
   play(() => {
@@ -78,13 +71,6 @@ test "the latest found is first, and anyone can search by name, looks, place or 
     tab.visit("/shelf?sort=-name")
     expect names(tab).first() == "Straw hat" and names(tab).last() == "Café key"
   })
-}
-
-pub fn take_off(tab: BrowserTab, reason: Str, note: Str = "") {
-  tab.click("Take off the shelf")
-  tab.click(reason)
-  tab.type("A note, which only clerks see", note)
-  tab.click("Take it off")
 }
 
 test "only clerks see who was given a thing, and its history outlasts the names in it" {

@@ -8,14 +8,13 @@ import ./finds
 import ./items
 import ./main { play }
 import ./scenes/resort { add_place, entry_for, Resort }
-import ./shelf { take_off }
 import ./scenes/sun_hat { at_noon, fill_shelf, lose_sun_hat, try_both }
 import ./things
 import ./scenes/clock { march }
+import ./scenes/screens { suggested, take_off }
+import ./shelf
 
 with scenarios, test_tabs
-
-pub fn shown(tab: BrowserTab) -> List<Text> { tab.texts(css(".suggestions strong")) }
 
 test "a clerk who records a report is shown the thing at once, and an attendant never is" {
   play(() => {
@@ -27,14 +26,14 @@ test "a clerk who records a report is shown the thing at once, and an attendant 
     for place in ["Pool deck", "Spa"] { tab.click(place) }
     tab.type("Owner", "Mr Lind")
     tab.click("Start the search")
-    expect shown(tab) == ["H1 Hat"]
+    expect suggested(tab) == ["H1 Hat"]
     expect tab.texts(css(".suggestions .chips li")) == ["Same kind", "Similar name", "Likely place"]
     tab.click("H1 Hat")
-    expect shown(tab) == ["#1 Straw sun hat"]
+    expect suggested(tab) == ["#1 Straw sun hat"]
 
     ranked = resort.ann.send(Server.board.current()).ranked
     expect ranked.map(it => "{it.place.name} {it.searches}") == ["Pool deck 1", "Spa 1"]
-    expect shown(resort.ann.open_tab(each("/items/1", "/shelf/1"))).is_empty()
+    expect suggested(resort.ann.open_tab(each("/items/1", "/shelf/1"))).is_empty()
     expect resort.ann.send(Server.items.one(1)).suggestions.is_empty()
     expect resort.ann.send(Server.shelf.one(1)).suggestions.is_empty()
   })
@@ -45,7 +44,7 @@ test "a thing needs two signs, and those with three come first, and then the lat
     resort = at_noon(with_hat: false)
     fill_shelf(resort)
     tab = resort.cleo.open_tab("/items/{lose_sun_hat(resort)}")
-    expect shown(tab) == ["H3 Sun-hat", "H1 Blue HAT", "H2 Scarf"]
+    expect suggested(tab) == ["H3 Sun-hat", "H1 Blue HAT", "H2 Scarf"]
     expect List.filled_by(6, i => resort.numbers_for(i + 1).size) == [1, 1, 1, 0, 0, 0]
 
     _ = resort.hand_in("Sun cream", :medicine, resort.pool, march(10, "10:00"))
@@ -116,7 +115,7 @@ test "a report isn't closed as not found until each suggestion is ruled out, eve
     _ = resort.hand_in(found_at: march(10, "10:00"))
     expect resort.tags_for(hat) == [1, 2]
     wait(15s)
-    expect shown(tab) == ["H2 Hat"]
+    expect suggested(tab) == ["H2 Hat"]
     expect resort.give_up(hat) fails e and e.message == check_the_shelf
 
     tab.set_network(:ok)
@@ -197,7 +196,7 @@ test "a shawl of ipek is suggested for a scarf of İpek, so neither is given up"
     resort.sweep(gym)
 
     tab = resort.cleo.open_tab("/items/{scarf}")
-    expect shown(tab) == ["H1 Mavi ipek şal"]
+    expect suggested(tab) == ["H1 Mavi ipek şal"]
     expect tab.texts(css(".suggestions .chips li")) == ["Same kind", "Similar name"]
     expect resort.give_up(scarf) fails e and e.message == check_the_shelf
     expect resort.take_off(shawl, :disposed_of) fails e and e.kind is :invalid

@@ -5,13 +5,9 @@ import ./scenes/resort { open_resort }
 import ./sweeps
 import ./finds
 import ./decisions
+import ./scenes/screens { settled, to_find }
 
 with scenarios, test_tabs
-
-pub fn to_find(tab: BrowserTab) -> List<Text> { tab.texts(css(".to-find strong")) }
-
-// Each line that's no longer to be looked for, as its name and then what became of it.
-pub fn settled(tab: BrowserTab) -> List<Text> { tab.texts(css(".settled a, .settled small")) }
 
 test "a searcher gets one list, which a later report doesn't join" {
   play(() => {
