@@ -36,13 +36,8 @@ def rename_everything(boss):
         boss.call("places/update", id=place["id"], change=change)
 
 
-def unpack_into(folder, name="first_release"):
-    with tarfile.open(pathlib.Path(__file__).parent / f"support/{name}.tar.gz") as data:
-        data.extractall(folder)
-
-
-with tempfile.TemporaryDirectory() as folder:
-    unpack_into(folder)
+def check_old_rows_keep_their_names(folder):
+    """The first start saves their names, so no rename or restart changes the record."""
     with server_in(folder) as boss:
         at_first = record(boss)
         rename_everything(boss)
@@ -56,23 +51,25 @@ with tempfile.TemporaryDirectory() as folder:
         for name in ["Manager", "Bo", "Вера"]:
             assert rename(ann, name) == 400, f"Ann took the name {name}"
         assert rename(bo, "Bo") == 200
+        check_old_rows_can_be_worked_on(boss, ann)
 
-        # The old rows can still be worked on.
-        ann.call("finds/undo", number=4)
-        ann.call("sweeps/finish", id=ann.call("sweep_lists/mine"), note="")
-        boss.call("decisions/reopen", seen=boss.standing(2))
-        assert [it["number"] for it in boss.call("desk/alerts")] == [5, 1, 2]
 
-        # The shelf starts empty, and its things are suggested for the old reports.
-        assert ann.call("shelf/page", query={})["total"] == 0
-        report = boss.call("reports/entry", number=5)["report"]
-        tag = ann.hand_in(report["place_ids"][0], report["name"], report["kind"])
-        assert [it["thing"]["tag"] for it in boss.call("items/one", number=5)["suggestions"]] == [tag]
-        boss.call("matches/make", seen_report=boss.standing(5), seen_thing=boss.thing_standing(tag))
+def check_old_rows_can_be_worked_on(boss, ann):
+    ann.call("finds/undo", number=4)
+    ann.call("sweeps/finish", id=ann.call("sweep_lists/mine"), note="")
+    boss.call("decisions/reopen", seen=boss.standing(2))
+    assert [it["number"] for it in boss.call("desk/alerts")] == [5, 1, 2]
 
-# The sweep that was under way can be handed over, which settles the find that it had made.
-with tempfile.TemporaryDirectory() as folder:
-    unpack_into(folder)
+    # The shelf starts empty, and its things are suggested for the old reports.
+    assert ann.call("shelf/page", query={})["total"] == 0
+    report = boss.call("reports/entry", number=5)["report"]
+    tag = ann.hand_in(report["place_ids"][0], report["name"], report["kind"])
+    assert [it["thing"]["tag"] for it in boss.call("items/one", number=5)["suggestions"]] == [tag]
+    boss.call("matches/make", seen_report=boss.standing(5), seen_thing=boss.thing_standing(tag))
+
+
+def check_old_sweep_can_be_handed_over(folder):
+    """The sweep that was under way can be handed over, which settles the find that it had made."""
     with server_in(folder) as boss:
         ann, bo = Client("ann@example.com"), Client("bo@example.com")
         sweep, was = ann.call("sweep_lists/mine"), boss.call("items/one", number=4)["history"]
@@ -83,9 +80,9 @@ with tempfile.TemporaryDirectory() as folder:
         assert [it["text"] for it in history[:2]] == ["Bo finished a sweep of Spa", "Ann handed a sweep of Spa to Bo"]
         assert history[2:] == was
 
-# Names that would be refused today are kept, and so is an invitation whose sender wasn't saved.
-with tempfile.TemporaryDirectory() as folder:
-    unpack_into(folder, "look_alikes")
+
+def check_old_names_and_invitation_stand(folder):
+    """Names that would be refused today are kept, and so is an invitation whose sender wasn't saved."""
     with server_in(folder) as boss:
         assert [it["name"] for it in boss.call("people/list")] == ["Max", "Mia", "Ann", "Bo", "Ali", "ALİ", "Dee"]
         assert [it["text"] for it in boss.call("items/one", number=1)["history"]] == [
@@ -110,3 +107,14 @@ with tempfile.TemporaryDirectory() as folder:
         # Her link expired a week after this data was made, so it can't be tried.
         boss.call("people/set_disabled", id=boss.colleague("Mia"), is_disabled=True)
         assert [it["name"] for it in boss.call("people/list") if it["is_invited"]] == ["Dee"]
+
+
+for check, saved in [
+    (check_old_rows_keep_their_names, "first_release"),
+    (check_old_sweep_can_be_handed_over, "first_release"),
+    (check_old_names_and_invitation_stand, "look_alikes"),
+]:
+    with tempfile.TemporaryDirectory() as data_folder:
+        with tarfile.open(pathlib.Path(__file__).parent / f"support/{saved}.tar.gz") as archive:
+            archive.extractall(data_folder)
+        check(data_folder)
