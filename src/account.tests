@@ -1,10 +1,14 @@
 // Scenes get their users from `joined`, `signed_in` and `join_by_form`, and from people.tests.
-import test_tabs { BrowserTab, open_tab }
+import test_tabs { BrowserTab, css, open_tab }
 import server/scenarios {
   Checkpoint, Reply, TestClient, anonymous, as_user, becomes_true, checkpoint, last_as_reply,
 }
 import ./main { play }
-import ./people { invited }
+import ./people { id_of, invited }
+import ./scenes/resort { open_resort }
+import ./scenes/clock { march }
+import ./item { Report }
+import ./reports
 
 // `Server.FILE.NAME(…)` makes the call that the page would. A client's `send` sends it and returns
 // the result, or fails as it would on the page. `post_call` returns the whole reply.
@@ -88,5 +92,33 @@ test "the first manager gives themselves a name" with scenarios, test_tabs {
     tab.type("Your name on the board", "Ines")
     tab.click("Change name")
     expect manager.send(Server.account.me()).name == "Ines"
+  })
+}
+
+test "a report that's being typed outlasts the end of its clerk's session"
+    with scenarios, test_tabs {
+  play(() => {
+    (resort, manager) = (open_resort(), signed_in("admin"))
+    tab = resort.cleo.open_tab("/report")
+    typed = [("Item", "Red scarf"), ("Owner", "Mr Lind"), ("Last seen", "2027-03-01T08:00")]
+    for (field, text) in typed { tab.type(field, text) }
+    tab.click("Spa")
+
+    for is_disabled in [true, false] {
+      manager.send(Server.people.set_disabled(id_of(manager, "Cleo"), is_disabled))
+    }
+
+    expect becomes_true(45s, () => tab.is_visible("Your session has ended."))
+    expect tab.count(css(".signed-out form.report")) == 1 and not tab.is_visible("Start the search")
+
+    sign_in_by_form(tab, "cleo", "a-password")
+    for (field, text) in typed { expect tab.value(field) == text }
+    expect tab.is_checked("Spa")
+    tab.click("Start the search")
+    expect tab.address() == "/items/1"
+    entry = manager.send(Server.reports.entry(1))
+    expect entry.report
+      == Report { name: "Red scarf", last_seen: march(1, "08:00"), place_ids: [resort.spa] }
+    expect entry.owner.name == "Mr Lind"
   })
 }

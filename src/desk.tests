@@ -2,8 +2,9 @@ import test_tabs { BrowserTab, css }
 import server/scenarios { becomes_true, wait }
 import ./finds
 import ./main { play }
-import ./scenes/resort { open_resort }
+import ./scenes/resort { add_place, open_resort }
 import ./sweeps
+import ./scenes/screens { history_lines }
 
 with scenarios, test_tabs
 
@@ -128,5 +129,37 @@ test "the earliest find is first at the desk, and a returned item isn't there" {
     tab = resort.cleo.open_tab("/desk")
     tab.click("Return Doll")
     expect tab.texts(css(".found strong")) == ["Key", "Book", "Hat"]
+  })
+}
+
+test "a find that nobody collects leaves the desk, and its page says so" {
+  play(() => {
+    resort = open_resort()
+    ring = resort.lose("Gold wedding ring", [resort.spa])
+    resort.ann.send(Server.finds.report(ring, resort.spa, ""))
+    tab = resort.cleo.open_tab("/desk")
+    tab.click("More for Gold wedding ring")
+    tab.click("Nobody collected it")
+    expect tab.is_visible("The report on Gold wedding ring is closed.")
+    expect tab.is_visible("Nothing is waiting to be collected.") and figures(tab) == ["0", "0", "0"]
+
+    tab.visit("/items/{ring}")
+    expect tab.texts(css(".stage")) == ["Never collected"]
+    expect history_lines(tab)[0] == "Cleo closed the report, since nobody collected it"
+  })
+}
+
+test "the desk lists just the latest eight sweeps, with the newest first" {
+  play(() => {
+    resort = open_resort()
+    rooms = List.filled_by(9, i => add_place(resort.cleo, "Room {i + 1}"))
+    _ = resort.lose("Hat", copy rooms)
+    for room in rooms {
+      resort.sweep(room)
+      wait(1m)
+    }
+
+    expect resort.cleo.open_tab("/desk").texts(css(".latest strong"))
+      == ["Room 9", "Room 8", "Room 7", "Room 6", "Room 5", "Room 4", "Room 3", "Room 2"]
   })
 }

@@ -1,4 +1,4 @@
-import test_tabs { open_tab }
+import test_tabs { css, open_tab }
 import server/scenarios { TestClient, anonymous, checkpoint }
 import ./account { mailed_code, signed_in }
 import ./main { play }
@@ -60,5 +60,21 @@ test "a manager can disable another, even the first, but not themselves" with sc
     ann.send(Server.people.set_disabled(id_of(ann, "admin"), true))
     expect first.send(Server.people.list()) fails e and e.kind is :signed_out
     expect ann.send(Server.people.set_disabled(ann_id, true)) fails e and e.kind is :forbidden
+  })
+}
+
+test "a clerk withdraws an invitation, and its invitee leaves the list" with scenarios, test_tabs {
+  play(() => {
+    tab = invited("Cleo", :clerk).0.open_tab("/people")
+    tab.click("Invite someone")
+    tab.type("Their name", "Dee")
+    tab.type("Their email", "dee@example.com")
+    tab.click("Invite")
+    expect tab.has_text(css("tbody tr", showing: "Dee"), "Invited")
+      and tab.count(css("tbody tr")) == 3
+
+    tab.click("Change dee@example.com")
+    tab.click("Withdraw the invitation")
+    expect not tab.has_text(css("tbody"), "Dee") and tab.count(css("tbody tr")) == 2
   })
 }

@@ -4,6 +4,7 @@ import ./account { joined, signed_in }
 import ./main { play }
 import ./names { mixed }
 import ./scenes/resort { add_place }
+import ./people { invited }
 
 with scenarios
 
@@ -126,5 +127,16 @@ test "no place is given a name with a Greek letter among Latin ones" with test_t
     tab.type("Name", "\u{3f9}ourt 1")
     tab.click("Add place")
     expect tab.is_visible(mixed) and tab.texts(css(".places strong")) == ["Ресторан Marina"]
+  })
+}
+
+test "an edit is refused if another clerk has changed the place since it was read" {
+  play(() => {
+    (cleo, dev) = (invited("Cleo", :clerk).0, invited("Dev", :clerk).0)
+    (id, spa) = (add_place(cleo, "Spa"), PlaceDetails { name: "Spa" })
+    _ = dev.send(Server.places.update(id, Edit.of(spa, PlaceDetails { name: "Baths" })))
+    to_sauna = Server.places.update(id, Edit.of(spa, PlaceDetails { name: "Sauna" }))
+    expect cleo.send(to_sauna) fails e and e.code == "changed_elsewhere"
+    expect cleo.send(Server.places.list()).map(it => copy it.details.name) == ["Baths"]
   })
 }

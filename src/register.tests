@@ -5,7 +5,7 @@ import ./item { Owner }
 import ./main { play }
 import ./scenes/resort { entry_for, open_resort }
 import ./reports
-import ./scenes/screens { names, search }
+import ./scenes/screens { names, search, tags }
 
 with scenarios, test_tabs
 
@@ -98,4 +98,16 @@ test "a tag matches its own item and no other" (number: u16, tag: u16) {
   other = each(Int(tag), Int(number) / 10, Int(number) * 10)
   expect has_words(shirt, ["#{number}", "shirt"]) and has_words(shirt, ["#70000"])
   expect has_words(shirt, ["#{other}"]) == (other == number or "70000".starts_with("{other}"))
+}
+
+test "plain digits match any part of a tag, but with a # they match it whole" {
+  play(() => {
+    resort = open_resort()
+    for _ in 1..=12 { _ = resort.lose("Sock", [resort.pool]) }
+    tab = resort.ann.open_tab("/items")
+    _ = search(tab, "2")
+    expect tags(tab) == ["#12", "#2"]
+    _ = search(tab, "#2")
+    expect tags(tab) == ["#2"]
+  })
 }

@@ -1,12 +1,16 @@
 import calls { Edit }
 import test_tabs { BrowserTab, css }
 import server/scenarios { wait }
-import ./account
+import ./account { joined }
 import ./main { play }
-import ./scenes/resort { open_resort }
+import ./scenes/resort { add_place, entry_for, open_resort }
 import ./sweeps
 import ./things { NewThing }
-import ./scenes/screens { names, search, take_off }
+import ./scenes/screens { names, search, suggested, tags, take_off }
+import ./scenes/clock { march, wait_until }
+import ./people { invited }
+import ./places
+import ./reports
 
 with scenarios, test_tabs
 
@@ -133,5 +137,28 @@ test "a clerk's edit only moves the time if they change it, though its field has
         "Cleo changed when it was found from Mar 1, 2027, 9:00 AM to Mar 1, 2027, 7:30 AM",
         "Cleo changed its name, kind or description",
       ]
+  })
+}
+
+test "things sort by place whatever its capitals, and those found together are suggested by tag" {
+  play(() => {
+    wait_until("11:00")
+    (cleo, ann) = (invited("Cleo", :clerk).0, joined("Ann"))
+    [spa, beach, gym, lobby] = ["Spa", "beach", "Gym", "Lobby"].map(name => add_place(cleo, name))
+      else panic("that's four places")
+    cleo.send(Server.places.set_retired(gym, true))
+    for place_id in [spa, beach, gym] {
+      hat = NewThing { name: "Hat", kind: :clothing, place_id, found_at: march(1, "10:00") }
+      _ = ann.send(Server.things.log(hat))
+    }
+
+    tab = cleo.open_tab("/shelf?sort=place")
+    expect tags(tab) == ["H2", "H3", "H1"]
+    tab.visit("/shelf?sort=-place")
+    expect tags(tab) == ["H1", "H3", "H2"]
+
+    entry = entry_for("Hat", [lobby], kind: :clothing, last_seen: march(1, "09:00"))
+    tab.visit("/items/{cleo.send(Server.reports.add(entry))}")
+    expect suggested(tab) == ["H1 Hat", "H2 Hat", "H3 Hat"]
   })
 }

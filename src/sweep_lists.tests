@@ -227,3 +227,29 @@ test "a searcher whose screen is behind learns that the item was found, or the p
     )
   })
 }
+
+test "tips show until a sweep ends, and an item is only urgent while its report is open" {
+  play(() => {
+    resort = open_resort()
+    resort.edit_place(resort.pool, it => { it.tips = "Under the loungers" })
+    inhaler = resort.lose("Blue inhaler", [resort.pool], is_urgent: true)
+    ann = resort.ann.open_tab("/")
+    ann.click("Claim Pool deck")
+    expect ann.is_visible("Under the loungers")
+    expect ann.texts(css(".to-find strong, .to-find .badge")) == ["Blue inhaler", "Urgent"]
+
+    resort.close(inhaler, :withdrawn)
+    expect becomes_true(
+      15s,
+      () => settled(ann) == ["Blue inhaler", "Off the list. The report was closed."],
+    )
+    cleo = resort.cleo.open_tab("/items/{inhaler}")
+    expect cleo.texts(css("h1 .badge")) == ["Withdrawn"]
+
+    ann.click("Finish sweep")
+    expect ann.has_text(css(".ending"), "Sweep finished")
+      and not ann.is_visible("Under the loungers")
+    for button in ["Reopen Blue inhaler", "Reopen it"] { cleo.click(button) }
+    expect cleo.texts(css("h1 .badge")) == ["Searching", "Urgent"]
+  })
+}

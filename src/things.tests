@@ -5,6 +5,7 @@ import ./account
 import ./main { play }
 import ./scenes/resort { open_resort }
 import ./shelf
+import ./people { invited }
 
 with scenarios
 
@@ -111,5 +112,19 @@ test "an attendant can't edit a thing, take it off or put it back" {
     for call in [Server.things.take_off(hat, :disposed_of, ""), Server.things.put_back(hat)] {
       expect resort.ann.send(call) fails e and e.kind is :forbidden
     }
+  })
+}
+
+test "an edit is refused if another clerk has changed the thing since it was read" {
+  play(() => {
+    (resort, dev) = (open_resort(), invited("Dev", :clerk).0)
+    hat = resort.hand_in()
+    was = resort.cleo.send(Server.things.details(hat))
+    _ = dev.send(Server.things.update(hat, Edit.of(was, Details { ..was, name: "Cap" })))
+    to_beret = Server.things.update(hat, Edit.of(was, Details { ..was, name: "Beret" }))
+    expect resort.cleo.send(to_beret) fails e and e.code == "changed_elsewhere"
+    expect resort.ann.send(Server.shelf.one(hat)).thing.name == "Cap"
+    expect resort.thing_history(hat)
+      == ["Dev changed its name, kind or description", "Ann logged it as found in Pool deck"]
   })
 }

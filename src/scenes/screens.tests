@@ -12,6 +12,9 @@ pub fn search(tab: BrowserTab, words: Str) -> List<Text> {
   names(tab)
 }
 
+// The tags in either table.
+pub fn tags(tab: BrowserTab) -> List<Text> { tab.texts(css("tbody tr > :nth-child(2)")) }
+
 // What's still to be looked for on a sweep's page.
 pub fn to_find(tab: BrowserTab) -> List<Text> { tab.texts(css(".to-find strong")) }
 
