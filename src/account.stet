@@ -1,10 +1,7 @@
-// Joining, signing in, and a user's own account.
+// Signing in, and a user's own account.
 import calls { Edit }
-import error
 import server/backend { Password, Session, Tx, User }
-import ../share/joining { anyone_may_join }
 import ./access
-import ./account_mail
 import ./names
 import ./roles { Role }
 import ./state { database, State }
@@ -36,12 +33,9 @@ export mutation rename(edit db: State, edit tx: Tx, change: Edit<UserName>) -> U
   name
 }
 
-// The page calls this twice: the first call mails a code, and the second brings it. Without that, a
-// stranger could take someone's address, and be given their records by staff who go by it. The
-// function that's passed last runs in the transaction that adds the user. It can refuse them or
-// save rows.
+// Everyone is invited, so the page never calls this. It only tells a stranger why they can't join.
 export mutation join(
-  edit session: Session,
+  edit _: Session,
   name: UserName,
   email: Text,
   password: Password,
@@ -49,11 +43,9 @@ export mutation join(
 ) by anyone {
   safe to repeat
 
-  if not anyone_may_join { fail calls.forbidden("You need an invitation to join.") }
-  account_mail.check_can_send()
-  backend.sign_up_with_code(edit session, email, password, code, database, (draft, user) => {
-    names.set(edit draft.state, user.id, name) catch _ { fail error.conflict(code: "bad_name") }
-  })
+  // A call with a field that isn't named here would be refused for that instead.
+  _ = (name, email, password, code)
+  fail calls.forbidden("You need an invitation to join.")
 }
 
 export mutation sign_in(edit session: Session, email: Text, password: Password) by anyone {

@@ -1,7 +1,7 @@
 import calls { Edit }
 import test_tabs { BrowserTab, css, open_blank_tab }
 import server/scenarios { kill, start, wait }
-import ./account { join_by_form }
+import ./account { sign_in_by_form }
 import ./decisions
 import ./finds
 import ./main { play }
@@ -67,7 +67,7 @@ test "those times are by the reader's clock" {
     tab = open_blank_tab()
     tab.set_time_zone("America/Jamaica")
     tab.visit("/items/{hat}")
-    join_by_form(tab, "Di")
+    sign_in_by_form(tab, "Bo", "a-password")
     expect history_lines(tab)[0]
       == "Cleo moved “last seen” from Mar 1, 2027, 3:00 AM to Feb 28, 2027, 11:00 PM"
   })

@@ -50,7 +50,6 @@ pub fn add(edit router: backend.Router) {
   sweeps.add_routes(edit router)
   things.add_routes(edit router)
   backend.add_sign_out(edit router, database)
-  router.background(() => account_mail.send_codes(database))
   router.background(() => account_mail.send_links(database))
 }
 
