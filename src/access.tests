@@ -27,9 +27,8 @@ test "each route keeps users apart" with scenarios {
   ])
 }
 
-// The test above lets a `:shared` route send anything. This one plays a scene twice, changing only
-// a secret, and fails if any route then sends an outsider something different. Copy it for each
-// thing that your app hides, such as a private title or a bid.
+// The test above lets a `:shared` route send anything. Each of the rest plays a scene twice,
+// changing only a secret, and fails if any route then sends an outsider something different.
 test "only clerks can tell what an attendant's email address is" with scenarios {
   set_time_limit(5m)
   two_worlds.run(play, worlds => {
@@ -216,14 +215,13 @@ fn try_decisions(outsiders: [TestClient]) {
   }
 }
 
-// List what a lower role may use after `except`, so that a route that's added later is refused too.
+// What a clerk may use comes after `except`, so a route that's added later has to refuse them.
 const only_for_managers = """
   /_calls/people/* except /_calls/people/list /_calls/people/invite /_calls/people/withdraw
   /_calls/people/set_disabled
   """
 
-// This is called for each of two users, on one server. If the test can't make an export work, it
-// prints a line to add here, and a release waits for that.
+// The first test calls this for each of two attendants, on one server.
 fn set_up_users(name: Str) -> Customer {
   (user, signed_out, admin) = (joined(name), joined("old-{name}"), signed_in("admin"))
   expect signed_out.post("/_calls/sign_out", "").status() == 204

@@ -5,7 +5,7 @@ import ./account { joined }
 import ./scenes/busy_morning { busy_morning, busy_shelf }
 import ./sweeps
 
-// Starts the server and runs a scene. Put any settings that the server needs here, as in "LIMIT=5".
+// Starts the server, with a first manager and a mail relay, and runs a scene.
 pub fn play(scene: fn()) {
   settings: [Str] = [
     "ADMIN_EMAIL=admin@example.com",

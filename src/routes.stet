@@ -22,7 +22,7 @@ import ./sweep_lists
 import ./sweeps
 import ./things
 
-// To keep one user from filling the server, add `calls_per_tenant` (`stet doc OVERLOAD`).
+// Everyone who can sign in works at the resort, so there's no limit on one person's calls.
 pub fn config() -> http.Config {
   http.Config {
     logged_params: ["id"],  // The log shows each mutation's id, so it mustn't be a secret.
