@@ -1,22 +1,22 @@
-import calls { Edit, Seen }
+import calls { Seen }
 import server/access_test { Customer }
 import server/scenarios { Reply, TestClient, anonymous, wait }
 import server/two_worlds
 import ../share/stage { Stage, ThingStage }
-import ./account { joined, signed_in }
 import ./decisions { Standing }
-import ./main { play }
-import ./item { Owner }
-import ./people { id_of, invited }
-import ./reports { Entry }
-import ./scenes/resort { add_place, entry_for, open_resort, Resort }
 import ./finds
 import ./handovers
+import ./item { Owner }
+import ./main { play }
+import ./matches
+import ./people
+import ./reports { Entry }
+import ./rulings
+import ./scenes/resort { add_place, entry_for, open_resort, Resort }
+import ./scenes/staff { id_of, joined, joined_with_id, signed_in }
+import ./shelf
 import ./sweeps
 import ./things { NewThing, ThingStanding }
-import ./shelf
-import ./matches
-import ./rulings
 
 // This fails if a user can see or change what's another's, or use what's only for staff. It finds
 // each export by itself.
@@ -32,7 +32,7 @@ test "each route keeps users apart" with scenarios {
 test "only clerks can tell what an attendant's email address is" with scenarios {
   set_time_limit(5m)
   two_worlds.run(play, worlds => {
-    (admin, (bo, _)) = (signed_in("admin"), invited("bo"))
+    (admin, bo) = (signed_in("admin"), joined("bo"))
     _ = worlds.secretly_either(
       owner: admin,
       outsiders: [bo, anonymous()],
@@ -225,8 +225,8 @@ const only_for_managers = """
 fn set_up_users(name: Str) -> Customer {
   (user, signed_out, admin) = (joined(name), joined("old-{name}"), signed_in("admin"))
   expect signed_out.post("/_calls/sign_out", "").status() == 204
-  ((clerk, _), (leaver, leaver_id)) =
-    (invited("clerk-{name}", :clerk), invited("left-{name}", :clerk))
+  clerk = joined("clerk-{name}", :clerk)
+  (leaver, leaver_id) = joined_with_id("left-{name}", :clerk)
   pool = add_place(clerk, "{name} pool")
   hat = clerk.send(Server.reports.add(entry_for("{name} hat", [pool])))
   _ = clerk.send(Server.reports.entry(hat))

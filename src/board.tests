@@ -1,12 +1,12 @@
-import calls { Seen }
+import calls
 import test_tabs { BrowserTab, css }
 import server/scenarios { becomes_true, wait }
-import ./account { signed_in }
-import ./main { play }
-import ./scenes/resort { open_resort }
-import ./sweeps
-import ./places
 import ./decisions
+import ./main { play }
+import ./places
+import ./scenes/resort { open_resort }
+import ./scenes/staff { signed_in }
+import ./sweeps
 
 with scenarios, test_tabs
 

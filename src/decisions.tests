@@ -3,7 +3,7 @@ import server/scenarios { wait }
 import ./finds
 import ./items
 import ./main { play }
-import ./scenes/resort { open_resort, Resort }
+import ./scenes/resort { open_resort }
 import ./sweeps
 
 with scenarios

@@ -3,8 +3,8 @@ import server/scenarios { becomes_true, wait }
 import ./finds
 import ./main { play }
 import ./scenes/resort { add_place, open_resort }
-import ./sweeps
 import ./scenes/screens { history_lines }
+import ./sweeps
 
 with scenarios, test_tabs
 

@@ -1,15 +1,16 @@
-import calls { Edit }
+import calls
 import tasks
 import test_tabs { BrowserTab, css }
 import server/scenarios { becomes_true, kill, start, wait }
 import ./decisions
 import ./finds
 import ./main { play }
-import ./people { id_of }
-import ./scenes/shift_change { ann_in_the_spa, hat, ring, Shift }
+import ./people
 import ./scenes/clock { wait_until }
 import ./scenes/resort { sweep_of }
 import ./scenes/screens { settled, to_find }
+import ./scenes/shift_change { ann_in_the_spa, hat, ring, Shift }
+import ./scenes/staff { id_of, inviting, rename }
 
 with scenarios, test_tabs
 
@@ -172,7 +173,7 @@ test "a history has each handover in order, through a restart and whoever is ren
       "Cleo took the report",
     ]
     expect resort.history(hat) == lines and resort.history(ring) == lines
-    _ = resort.bo.send(Server.account.rename(Edit.of("Bo", "Robert")))
+    rename(resort.bo, "Robert")
     resort.edit_place(resort.spa, it => { it.name = "Baths" })
     expect resort.history(hat) == lines and resort.history(ring) == lines
   })
@@ -208,7 +209,7 @@ test "only its searcher hands a sweep over, to a colleague, and with a note that
   play(() => {
     shift = ann_in_the_spa()
     resort = shift.resort
-    resort.cleo.send(Server.people.invite("Dee", "dee@example.com", :attendant))
+    resort.cleo.send(inviting("Dee"))
     resort.cleo.send(Server.people.set_disabled(id_of(resort.cleo, "Cy"), true))
     to_nobody = Server.handovers.make(shift.id, "nobody", "")
     for call in ["Ann", "Cy", "Dee"].map(name => shift.handing_to(name)) + [to_nobody] {
@@ -284,8 +285,8 @@ test "a name stays with someone who was only ever handed a sweep under it" {
   play(() => {
     shift = ann_in_the_spa()
     shift.resort.ann.send(shift.handing_to("Bo"))
-    _ = shift.resort.bo.send(Server.account.rename(Edit.of("Bo", "Robert")))
-    expect shift.cy.send(Server.account.rename(Edit.of("Cy", "Bo"))) fails e and e.kind is :invalid
+    rename(shift.resort.bo, "Robert")
+    expect rename(shift.cy, "Bo") fails e and e.kind is :invalid
   })
 }
 
@@ -364,7 +365,7 @@ test "the picker has just the names of the others who have joined and aren't dis
   play(() => {
     shift = ann_in_the_spa()
     (ann, cleo) = (shift.resort.ann, shift.resort.cleo)
-    cleo.send(Server.people.invite("Dee", "dee@example.com", :attendant))
+    cleo.send(inviting("Dee"))
     cleo.send(Server.people.set_disabled(id_of(cleo, "Cy"), true))
     tab = about_to_hand_over(shift)
     expect tab.texts(css("option")) == ["Choose a colleague", "Bo", "Cleo", "Manager"]

@@ -5,11 +5,11 @@ import server/scenarios
 import ./decisions
 import ./finds
 import ./main { play }
+import ./scenes/clock { march }
 import ./scenes/resort { add_place, Resort }
+import ./scenes/screens { take_off }
 import ./scenes/sun_hat { at_noon }
 import ./things
-import ./scenes/clock { march }
-import ./scenes/screens { take_off }
 
 with scenarios
 

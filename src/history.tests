@@ -1,13 +1,13 @@
-import calls { Edit }
+import calls
 import test_tabs { css }
 import server/scenarios { wait }
-import ./account
 import ./decisions
 import ./finds
 import ./items
 import ./main { play }
 import ./place { Place, PlaceDetails }
 import ./scenes/resort { open_resort }
+import ./scenes/staff { rename }
 import ./sweeps
 
 with scenarios, test_tabs
@@ -77,8 +77,8 @@ test "renaming a person or a place changes nothing that's said of what they did"
     resort.cleo.send(Server.decisions.look_again(resort.seen(hat), resort.spa))
     resort.ann.send(Server.finds.report(hat, resort.spa, ""))
 
-    _ = resort.ann.send(Server.account.rename(Edit.of("Ann", "Di")))
-    _ = resort.cleo.send(Server.account.rename(Edit.of("Cleo", "Ed")))
+    rename(resort.ann, "Di")
+    rename(resort.cleo, "Ed")
     resort.edit_place(resort.pool, it => { it.name = "Gym" })
     resort.edit_place(resort.spa, it => { it.name = "Pool deck" })
 

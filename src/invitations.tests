@@ -1,25 +1,15 @@
-import calls { ExportCall }
+import calls
 import random
 import tasks
 import server/scenarios { TestClient, anonymous, checkpoint, kill, start, wait }
-import ./account { mailed_code, signed_in }
+import ./account
 import ./main { play }
-import ./people { id_of, invited }
+import ./people
 import ./reset
 import ./roles { Role }
+import ./scenes/staff { id_of, invite, inviting, joined, joined_with_id, mailed_code, signed_in }
 
 with scenarios
-
-fn inviting(name: Str, role: Role) -> ExportCall<()> {
-  Server.people.invite(name, "{name.lower_ascii()}@example.com", role)
-}
-
-// Returns the code in the link that's mailed to them.
-fn invite(sender: TestClient, name: Str, role: Role = :attendant) -> Text {
-  since = checkpoint()
-  sender.send(inviting(name, role))
-  mailed_code(name, since)
-}
 
 // Whether the link lets its holder join.
 fn works(code: Str) -> Bool {
@@ -37,8 +27,8 @@ fn listed(staff: TestClient) -> List<Text> {
 
 test "disabling Mia withdraws the invitations that are still hers, for good" {
   play(() => {
-    ((max, _), (mia, mia_id)) = (invited("Max", :manager), invited("Mia", :manager))
-    cleo = invited("Cleo", :clerk).0
+    (max, (mia, mia_id)) = (joined("Max", :manager), joined_with_id("Mia", :manager))
+    cleo = joined("Cleo", :clerk)
     (dees, elis, _) = (invite(mia, "Dee", :manager), invite(mia, "Eli"), invite(mia, "Fay"))
     expect works(elis)
     fays = invite(cleo, "Fay")
@@ -58,8 +48,8 @@ test "disabling Mia withdraws the invitations that are still hers, for good" {
 
 test "demoting someone withdraws their invitations, and promoting them doesn't" {
   play(() => {
-    ((max, _), (mia, mia_id)) = (invited("Max", :manager), invited("Mia", :manager))
-    (cleo, cleo_id) = invited("Cleo", :clerk)
+    (max, (mia, mia_id)) = (joined("Max", :manager), joined_with_id("Mia", :manager))
+    (cleo, cleo_id) = joined_with_id("Cleo", :clerk)
     (dees, elis) = (invite(mia, "Dee", :manager), invite(cleo, "Eli"))
     max.send(Server.people.set_role(mia_id, :clerk))
     expect not works(dees)
@@ -70,7 +60,7 @@ test "demoting someone withdraws their invitations, and promoting them doesn't" 
 
 test "if Cleo is disabled as Fay uses her link, Fay has either joined or gone" {
   play(() => {
-    ((max, _), (cleo, cleo_id)) = (invited("Max", :manager), invited("Cleo", :manager))
+    (max, (cleo, cleo_id)) = (joined("Max", :manager), joined_with_id("Cleo", :manager))
     fays = invite(cleo, "Fay")
     simulate(only: [], () => {
       has_joined = tasks.map_index(2, i => {
@@ -153,7 +143,7 @@ test "a link works just if it's the latest, and its sender hasn't since been dis
     var office = Office {
       admin: signed_in("admin"),
       senders: staff_names.map(name => {
-        (client, id) = invited(name, :manager)
+        (client, id) = joined_with_id(name, :manager)
         Sender { name, id, client, role: :manager }
       }),
     }
@@ -170,7 +160,7 @@ test "a link works just if it's the latest, and its sender hasn't since been dis
 
 test "an invitation that's sent as its sender is disabled or demoted is refused or withdrawn" {
   play(() => {
-    ((max, _), (mia, mia_id)) = (invited("Max", :manager), invited("Mia", :manager))
+    (max, (mia, mia_id)) = (joined("Max", :manager), joined_with_id("Mia", :manager))
     removing =
       each(Server.people.set_disabled(mia_id, true), Server.people.set_role(mia_id, :clerk))
     attempts = [max.new_call(removing), mia.new_call(inviting("Dee", :manager))]
@@ -184,7 +174,7 @@ test "an invitation that's sent as its sender is disabled or demoted is refused 
 
 test "a link that an invitee asks for again is still their inviter's" {
   play(() => {
-    ((max, _), (mia, mia_id)) = (invited("Max", :manager), invited("Mia", :manager))
+    (max, (mia, mia_id)) = (joined("Max", :manager), joined_with_id("Mia", :manager))
     _ = invite(mia, "Dee", :manager)
     wait(11m)
     since = checkpoint()
@@ -197,7 +187,7 @@ test "a link that an invitee asks for again is still their inviter's" {
 
 test "an invitation is withdrawn even if its invitee has since been promoted or disabled" {
   play(() => {
-    ((max, _), (cleo, cleo_id)) = (invited("Max", :manager), invited("Cleo", :clerk))
+    (max, (cleo, cleo_id)) = (joined("Max", :manager), joined_with_id("Cleo", :clerk))
     dees = invite(cleo, "Dee")
     dee_id = id_of(max, "Dee")
     max.send(

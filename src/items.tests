@@ -1,9 +1,9 @@
 import test_tabs { css }
 import server/scenarios { wait }
+import ./finds
 import ./main { play }
 import ./scenes/resort { open_resort }
 import ./sweeps
-import ./finds
 
 with scenarios
 

@@ -1,8 +1,8 @@
 // Scenes run the real main on a simulated network, disk and clock.
 import test_tabs { css, open_tab }
 import server/scenarios { anonymous }
-import ./account { joined }
 import ./scenes/busy_morning { busy_morning, busy_shelf }
+import ./scenes/staff { joined }
 import ./sweeps
 
 // Starts the server, with a first manager and a mail relay, and runs a scene.

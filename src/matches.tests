@@ -6,13 +6,13 @@ import ./desk
 import ./finds
 import ./item { Closing }
 import ./main { play }
-import ./people { invited }
 import ./scenes/resort { Resort }
-import ./shelf
+import ./scenes/screens { suggested }
+import ./scenes/staff { joined }
 import ./scenes/sun_hat { at_noon, fill_shelf, lose_sun_hat, try_both }
+import ./shelf
 import ./sweep_lists
 import ./sweeps
-import ./scenes/screens { suggested }
 
 with scenarios
 
@@ -70,7 +70,7 @@ test "a match is no part of the clerk's own sweep of that place, and nobody can 
 test "of two clerks who match one thing at once, or one report, the second is refused" {
   play(() => {
     resort = at_noon()
-    clerks = [copy resort.cleo, invited("Dev", :clerk).0]
+    clerks = [copy resort.cleo, joined("Dev", :clerk)]
     for _ in 1..=2 { _ = lose_sun_hat(resort) }
     is_one_thing = each(true, false)
     other = if is_one_thing { resort.matching(2, 1) } else { resort.matching(1, resort.hand_in()) }

@@ -12,8 +12,8 @@ import ./finds
 import ./handovers
 import ./items
 import ./main { play }
-import ./people { id_of }
-import ./scenes/resort { entry_for, open_resort, Resort }
+import ./scenes/resort { open_resort, Resort }
+import ./scenes/staff { id_of }
 import ./shelf
 import ./sweep_lists
 import ./sweeps

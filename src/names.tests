@@ -2,23 +2,20 @@ import calls { Edit }
 import tasks
 import test_tabs
 import unicode
-import server/scenarios { TestClient, kill, start }
-import ./account { signed_in }
+import server/scenarios
+import ./account
 import ./finds
 import ./items
 import ./main { play }
 import ./people
 import ./scenes/resort { open_resort }
+import ./scenes/staff { rename, signed_in }
 import ./signatures
 import ./sweeps
 
 with scenarios
 
 const taken = "Someone else goes by that name, or used to. Add an initial or a surname."
-
-fn rename(client: TestClient, name: UserName) {
-  _ = client.send(Server.account.rename(Edit.of(client.send(Server.account.me()).name, name)))
-}
 
 test "Ann can't pass as Bo, either before she finds something or afterward" with test_tabs {
   play(() => {

@@ -1,24 +1,9 @@
-import test_tabs { css, open_tab }
-import server/scenarios { TestClient, anonymous, checkpoint }
-import ./account { mailed_code, signed_in }
+import test_tabs { css }
+import server/scenarios { anonymous, checkpoint }
 import ./main { play }
 import ./people
 import ./reset
-import ./roles { Role }
-
-// Returns someone whom the manager has invited, and their account's id.
-pub fn invited(name: Str, role: Role = :attendant) -> (TestClient, Text) {
-  (admin, since) = (signed_in("admin"), checkpoint())
-  admin.send(Server.people.invite(name, "{name.lower_ascii()}@example.com", role))
-  anonymous().send(Server.reset.set_password(mailed_code(name, since), "a-password"))
-  (signed_in(name), id_of(admin, name))
-}
-
-pub fn id_of(staff: TestClient, name: Str) -> Text {
-  everyone = staff.send(Server.people.list())
-  copy (everyone.first_where(it => it.email == "{name.lower_ascii()}@example.com")
-    else panic("not listed")).id
-}
+import ./scenes/staff { id_of, joined, joined_with_id, mailed_code, signed_in }
 
 test "a manager invites someone as a clerk, demotes them, and disables them"
     with scenarios, test_tabs {
@@ -45,7 +30,7 @@ test "a manager invites someone as a clerk, demotes them, and disables them"
 
 test "a clerk can't give a role, or change their equals or a manager" with scenarios {
   play(() => {
-    ((ann, _), _) = (invited("ann", :clerk), invited("bo", :clerk))
+    (ann, _) = (joined("ann", :clerk), joined("bo", :clerk))
     inviting = Server.people.invite("cy", "cy@example.com", :clerk)
     expect ann.send(inviting) fails e and e.kind is :forbidden
     for person in ann.send(Server.people.list()) {
@@ -56,7 +41,7 @@ test "a clerk can't give a role, or change their equals or a manager" with scena
 
 test "a manager can disable another, even the first, but not themselves" with scenarios {
   play(() => {
-    ((ann, ann_id), first) = (invited("ann", :manager), signed_in("admin"))
+    ((ann, ann_id), first) = (joined_with_id("ann", :manager), signed_in("admin"))
     ann.send(Server.people.set_disabled(id_of(ann, "admin"), true))
     expect first.send(Server.people.list()) fails e and e.kind is :signed_out
     expect ann.send(Server.people.set_disabled(ann_id, true)) fails e and e.kind is :forbidden
@@ -65,7 +50,7 @@ test "a manager can disable another, even the first, but not themselves" with sc
 
 test "a clerk withdraws an invitation, and its invitee leaves the list" with scenarios, test_tabs {
   play(() => {
-    tab = invited("Cleo", :clerk).0.open_tab("/people")
+    tab = joined("Cleo", :clerk).open_tab("/people")
     tab.click("Invite someone")
     tab.type("Their name", "Dee")
     tab.type("Their email", "dee@example.com")

@@ -1,10 +1,9 @@
 import test_tabs { css }
 import server/scenarios
-import ./account { joined, signed_in }
 import ./main { play }
 import ./names { mixed }
 import ./scenes/resort { add_place }
-import ./people { invited }
+import ./scenes/staff { joined, signed_in }
 
 with scenarios
 
@@ -132,7 +131,7 @@ test "no place is given a name with a Greek letter among Latin ones" with test_t
 
 test "an edit is refused if another clerk has changed the place since it was read" {
   play(() => {
-    (cleo, dev) = (invited("Cleo", :clerk).0, invited("Dev", :clerk).0)
+    (cleo, dev) = (joined("Cleo", :clerk), joined("Dev", :clerk))
     (id, spa) = (add_place(cleo, "Spa"), PlaceDetails { name: "Spa" })
     _ = dev.send(Server.places.update(id, Edit.of(spa, PlaceDetails { name: "Baths" })))
     to_sauna = Server.places.update(id, Edit.of(spa, PlaceDetails { name: "Sauna" }))

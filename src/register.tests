@@ -1,10 +1,10 @@
-import test_tabs { BrowserTab, css }
-import server/scenarios { wait }
+import test_tabs { css }
+import server/scenarios
 import ./finds
 import ./item { Owner }
 import ./main { play }
-import ./scenes/resort { entry_for, open_resort }
 import ./reports
+import ./scenes/resort { entry_for, open_resort }
 import ./scenes/screens { names, search, tags }
 
 with scenarios, test_tabs

@@ -1,9 +1,9 @@
-import calls { Seen }
+import calls
 import test_tabs { css }
 import server/scenarios { becomes_true, kill, start, wait }
 import ./main { play }
-import ./scenes/resort { entry_for, open_resort }
 import ./places
+import ./scenes/resort { entry_for, open_resort }
 import ./sweeps
 
 with scenarios

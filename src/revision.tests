@@ -1,15 +1,14 @@
 import calls { Edit }
-import test_tabs { BrowserTab, css, open_blank_tab }
+import test_tabs { css, open_blank_tab }
 import server/scenarios { kill, start, wait }
-import ./account { sign_in_by_form }
 import ./decisions
 import ./finds
 import ./main { play }
-import ./reports { Entry }
-import ./scenes/resort { add_place, entry_for, open_resort, Resort }
-import ./sweeps
+import ./reports
 import ./scenes/clock { march }
-import ./scenes/screens { history_lines }
+import ./scenes/resort { add_place, entry_for, open_resort }
+import ./scenes/screens { history_lines, sign_in_by_form }
+import ./sweeps
 
 with scenarios, test_tabs
 

@@ -1,12 +1,12 @@
 import test_tabs { BrowserTab, css }
 import server/scenarios { becomes_true, wait }
 import ./finds
+import ./items
 import ./main { play }
+import ./scenes/screens { suggested }
+import ./scenes/sun_hat { at_noon, lose_sun_hat }
 import ./shelf
 import ./things { NewThing }
-import ./scenes/sun_hat { at_noon, lose_sun_hat }
-import ./items
-import ./scenes/screens { suggested }
 
 with scenarios
 

@@ -1,16 +1,15 @@
 import calls { Edit }
-import test_tabs { BrowserTab, css }
+import test_tabs { css }
 import server/scenarios { wait }
-import ./account { joined }
 import ./main { play }
-import ./scenes/resort { add_place, entry_for, open_resort }
-import ./sweeps
-import ./things { NewThing }
-import ./scenes/screens { names, search, suggested, tags, take_off }
-import ./scenes/clock { march, wait_until }
-import ./people { invited }
 import ./places
 import ./reports
+import ./scenes/clock { march, wait_until }
+import ./scenes/resort { add_place, entry_for, open_resort }
+import ./scenes/screens { names, search, suggested, tags, take_off }
+import ./scenes/staff { joined, rename }
+import ./sweeps
+import ./things { NewThing }
 
 with scenarios, test_tabs
 
@@ -98,7 +97,7 @@ test "only clerks see who was given a thing, and its history outlasts the names 
       "Ann logged it as found in Pool deck",
     ]
     expect resort.thing_history(1) == lines
-    _ = resort.ann.send(Server.account.rename(Edit.of("Ann", "Annie")))
+    rename(resort.ann, "Annie")
     resort.edit_place(resort.pool, it => { it.name = "Lido" })
     expect resort.thing_history(1) == lines
   })
@@ -143,7 +142,7 @@ test "a clerk's edit only moves the time if they change it, though its field has
 test "things sort by place whatever its capitals, and those found together are suggested by tag" {
   play(() => {
     wait_until("11:00")
-    (cleo, ann) = (invited("Cleo", :clerk).0, joined("Ann"))
+    (cleo, ann) = (joined("Cleo", :clerk), joined("Ann"))
     [spa, beach, gym, lobby] = ["Spa", "beach", "Gym", "Lobby"].map(name => add_place(cleo, name))
       else panic("that's four places")
     cleo.send(Server.places.set_retired(gym, true))

@@ -1,5 +1,5 @@
 import tasks
-import test_tabs { BrowserTab, css }
+import test_tabs { css }
 import server/scenarios { becomes_true, wait }
 import ./board
 import ./decisions
@@ -7,12 +7,12 @@ import ./desk
 import ./finds
 import ./items
 import ./main { play }
-import ./scenes/resort { add_place, entry_for, Resort }
-import ./scenes/sun_hat { at_noon, fill_shelf, lose_sun_hat, try_both }
-import ./things
 import ./scenes/clock { march }
+import ./scenes/resort { add_place }
 import ./scenes/screens { suggested, take_off }
+import ./scenes/sun_hat { at_noon, fill_shelf, lose_sun_hat, try_both }
 import ./shelf
+import ./things
 
 with scenarios, test_tabs
 

@@ -1,11 +1,11 @@
-import test_tabs { BrowserTab, css }
+import test_tabs { css }
 import server/scenarios { becomes_true, wait }
+import ./decisions
+import ./finds
 import ./main { play }
 import ./scenes/resort { open_resort }
-import ./sweeps
-import ./finds
-import ./decisions
 import ./scenes/screens { settled, to_find }
+import ./sweeps
 
 with scenarios, test_tabs
 

@@ -1,11 +1,11 @@
 import tasks
 import server/scenarios { TestClient, kill, start }
-import ./account { joined, signed_in }
 import ./finds
 import ./main { play }
-import ./people { invited }
-import ./scenes/resort { entry_for, open_resort }
+import ./people
 import ./reports
+import ./scenes/resort { entry_for, open_resort }
+import ./scenes/staff { joined, joined_with_id, signed_in }
 import ./sweep_lists
 
 with scenarios
@@ -78,7 +78,7 @@ test "only its searcher finishes or leaves a sweep, and only a clerk takes one b
 
 test "disabling someone frees their place" {
   play(() => {
-    (resort, (di, di_id)) = (open_resort(), invited("Di"))
+    (resort, (di, di_id)) = (open_resort(), joined_with_id("Di"))
     _ = resort.lose("Hat", [resort.pool])
     _ = claim_of(di, resort.pool)
     resort.cleo.send(Server.people.set_disabled(di_id, true))
@@ -88,7 +88,7 @@ test "disabling someone frees their place" {
 
 test "someone who was disabled can't use their old sweep, even if they're let back in" {
   play(() => {
-    (resort, (di, di_id)) = (open_resort(), invited("Di"))
+    (resort, (di, di_id)) = (open_resort(), joined_with_id("Di"))
     (hat, key) = (resort.lose("Hat", [resort.pool]), resort.lose("Key", [resort.pool]))
     id = claim_of(di, resort.pool)
     di.send(Server.finds.report(hat, resort.pool, ""))

@@ -1,11 +1,10 @@
 import calls { Edit }
 import tasks
 import server/scenarios
-import ./account
 import ./main { play }
 import ./scenes/resort { open_resort }
+import ./scenes/staff { joined, rename }
 import ./shelf
-import ./people { invited }
 
 with scenarios
 
@@ -44,9 +43,8 @@ test "a name that has only logged a thing is still its signer's for good" {
   play(() => {
     resort = open_resort()
     _ = resort.hand_in()
-    _ = resort.ann.send(Server.account.rename(Edit.of("Ann", "Annie")))
-    expect resort.bo.send(Server.account.rename(Edit.of("Bo", "Ann"))) fails e
-      and e.kind is :invalid
+    rename(resort.ann, "Annie")
+    expect rename(resort.bo, "Ann") fails e and e.kind is :invalid
   })
 }
 
@@ -117,7 +115,7 @@ test "an attendant can't edit a thing, take it off or put it back" {
 
 test "an edit is refused if another clerk has changed the thing since it was read" {
   play(() => {
-    (resort, dev) = (open_resort(), invited("Dev", :clerk).0)
+    (resort, dev) = (open_resort(), joined("Dev", :clerk))
     hat = resort.hand_in()
     was = resort.cleo.send(Server.things.details(hat))
     _ = dev.send(Server.things.update(hat, Edit.of(was, Details { ..was, name: "Cap" })))

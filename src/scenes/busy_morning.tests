@@ -1,21 +1,21 @@
 // A realistic morning, for taking pictures of the screens with `stet eval`.
 import server/scenarios { TestClient, wait }
-import ../../share/kinds { ItemKind, PlaceKind }
+import ../../share/kinds { ItemKind }
 import ../finds
 import ../item { Owner, Report }
-import ../people { invited }
 import ../reports { Entry }
 import ../shelf
 import ../sweeps
 import ../things { NewThing }
 import ./resort { add_place }
+import ./staff { joined }
 
 // Maya is searching the pool deck, Tomas is at the beach, and Priya is free.
 pub data Morning { clerk: TestClient, maya: TestClient, priya: TestClient, mayas_sweep: Text }
 
 pub fn busy_morning() -> Morning {
-  clerk = invited("Cleo", :clerk).0
-  (maya, tomas, priya) = (invited("Maya").0, invited("Tomas").0, invited("Priya").0)
+  clerk = joined("Cleo", :clerk)
+  (maya, tomas, priya) = (joined("Maya"), joined("Tomas"), joined("Priya"))
   pool = add_place(
     clerk,
     "Pool deck",

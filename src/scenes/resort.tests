@@ -3,14 +3,12 @@ import calls { Edit, ExportCall, Seen }
 import server/scenarios { TestClient, wait }
 import ../../share/kinds { ItemKind, PlaceKind }
 import ../../share/stage { Stage }
-import ../account { joined, signed_in }
 import ../board
 import ../decisions { Standing }
 import ../desk
 import ../item { Closing, Owner, Report }
 import ../items
 import ../matches
-import ../people { invited }
 import ../place { PlaceDetails }
 import ../places
 import ../reports { Entry }
@@ -20,6 +18,7 @@ import ../sweep_lists
 import ../sweeps
 import ../thing { Details, Removal }
 import ../things { NewThing, ThingStanding }
+import ./staff { joined, signed_in }
 
 // Cleo is the clerk, and Ann and Bo are attendants. The rest are the ids of places.
 pub data Resort {
@@ -32,7 +31,7 @@ pub data Resort {
 }
 
 pub fn open_resort() -> Resort {
-  cleo = invited("Cleo", :clerk).0
+  cleo = joined("Cleo", :clerk)
   Resort {
     cleo,
     ann: joined("Ann"),

@@ -2,6 +2,12 @@
 import test_tabs { BrowserTab, css }
 import server/scenarios { wait }
 
+pub fn sign_in_by_form(tab: BrowserTab, name: Str, password: Str) {
+  tab.type("Email", "{name}@example.com")
+  tab.type("Password", password)
+  tab.click("Sign in")
+}
+
 // The names in the table of items, or the shelf's.
 pub fn names(tab: BrowserTab) -> List<Text> { tab.texts(css("tbody .row-link")) }
 

@@ -1,12 +1,11 @@
 // Ann's sweep of the spa, which is where the scenes about handovers start.
 import calls { ExportCall }
-import server/scenarios { TestClient, wait }
-import ../account { joined }
+import server/scenarios { TestClient }
 import ../handovers
-import ../people { id_of }
-import ./resort { open_resort, Resort }
 import ../sweeps
 import ./clock { wait_until }
+import ./resort { open_resort, Resort }
+import ./staff { id_of, joined }
 
 pub const hat = 1
 pub const ring = 2

@@ -1,7 +1,7 @@
 // The resort at noon on March 10, which is where the shelf's scenes start.
-import server/scenarios { wait }
-import ./resort { add_place, open_resort, Resort }
+import server/scenarios
 import ./clock { march, wait_until }
+import ./resort { add_place, open_resort, Resort }
 
 // H1 is a hat, unless `with_hat` is false. It was found on the pool deck at 10:00.
 pub fn at_noon(with_hat: Bool = true) -> Resort {
