@@ -7,7 +7,7 @@ import ./finds
 import ./main { play }
 import ./people
 import ./scenes/clock { wait_until }
-import ./scenes/resort { sweep_of }
+import ./scenes/resort { held_sweep }
 import ./scenes/screens { settled, to_find }
 import ./scenes/shift_change { ann_in_the_spa, hat, ring, Shift }
 import ./scenes/staff { id_of, inviting, rename }
@@ -21,7 +21,7 @@ test "a handover takes effect at once, and the two searchers' work counts as one
     wait_until("09:20")
     resort.ann.send(shift.handing_to("Bo", "Lockers are done"))
     expect resort.searchers() == ["Bo in Spa"] and resort.exhausted().is_empty()
-    expect sweep_of(resort.ann) is none and sweep_of(resort.bo) == id
+    expect held_sweep(resort.ann) is none and held_sweep(resort.bo) == id
     for call in [Server.sweeps.finish(id, ""), Server.sweeps.leave(id), shift.handing_to("Cy")] {
       expect resort.ann.send(call) fails e and e.message == "That isn't your sweep."
     }
@@ -304,7 +304,7 @@ test "if the place is taken back or the colleague disabled as it's handed over, 
     simulate(only: [], () => {
       accepted = tasks.map_index(2, i => attempts[i].send().status() == 200)
       expect accepted[1] and resort.exhausted().is_empty()
-      if is_taken_back { expect sweep_of(resort.bo) is none }
+      if is_taken_back { expect held_sweep(resort.bo) is none }
       if is_taken_back or accepted[0] {
         expect resort.searchers().is_empty() and resort.open_searches() == [("Spa", 2)]
       } else {

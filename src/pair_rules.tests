@@ -1,9 +1,8 @@
-// These break each rule about a report and a thing on purpose, as state.tests does with the rest.
+// Breaks each rule in pair_rules.stet on purpose.
 import ./item { Find, Status }
 import ./revision { Revision, Wording }
-import ./state { broken_rule, end_anns_sweep, event_by, found_by }
+import ./rule_samples { broken_rule, end_anns_sweep, event_by, found_by, hat, save, with_hat }
 import ./thing { Amendment, PlaceMove, Ruling, Thing }
-import ./thing_rules { hat, save, with_hat }
 
 fn record(edit db: State, user_id: Str, number: Int, what: Happening) {
   db.events.put((number, db.events.count_under(number)), event_by(user_id, what))

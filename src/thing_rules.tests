@@ -1,29 +1,8 @@
-// These break each of the shelf's rules on purpose, as state.tests does with the rest.
+// Breaks each rule in thing_rules.stet on purpose.
 import ./access
+import ./rule_samples { broken_rule, deed_by, hat, now, save, with_hat }
 import ./signature { Signature }
-import ./state { broken_rule, now, sample_state }
 import ./thing { Deed, PlaceMove, Whereabouts }
-
-pub fn hat(place_id: Str = "pool", found_at: Moment = now - 1h) -> Thing {
-  Thing { details: Details { name: "Hat", place_id, found_at } }
-}
-
-// The usual sample, with H1 on the shelf.
-pub fn with_hat() -> State {
-  var sample = sample_state()
-  save(edit sample, "ann", 1, hat(), :logged("pool", none))
-  sample
-}
-
-fn deed_by(user_id: Str, what: Deed) -> ThingEvent {
-  signature = Signature { person: user_id, place: what.place_id() else "" }
-  ThingEvent { what, user_id, at: now, signature }
-}
-
-pub fn save(edit db: State, user_id: Str, tag: Int, thing: Thing, what: Deed) {
-  db.things.put(tag, thing)
-  db.thing_events.put((tag, db.thing_events.count_under(tag)), deed_by(user_id, what))
-}
 
 // Returns the rule that stops someone from saving H1 or H2 like this, if one does.
 fn broken_by_saving(user_id: Str, tag: Int, thing: Thing, what: Deed) -> Text? {
@@ -79,16 +58,6 @@ test "a thing's event is in its place, at the real time, under the real names" {
     db.things.put(1, hat())
     db.thing_events.put((1, position), event)
   }) == rule
-}
-
-test "whoever logs a thing keeps the name that they did it under" {
-  var unsigned = sample_state()
-  unsigned.signers.remove("bo")
-  expect broken_rule(
-    "bo",
-    from: unsigned,
-    db => save(edit db, "bo", 1, hat(), :logged("pool", none)),
-  ) == "a name that has signed something stays its signer's"
 }
 
 test "a thing's event can't tell of something else, and only a thing on the shelf is edited" {

@@ -149,7 +149,7 @@ pub fn Resort.sweep(self, place_id: Str) {
 }
 
 // The id of the sweep that this person holds.
-pub fn sweep_of(person: TestClient) -> Text? { person.send(Server.sweep_lists.mine()) }
+pub fn held_sweep(person: TestClient) -> Text? { person.send(Server.sweep_lists.mine()) }
 
 // The names of the places that are ranked on the board.
 pub fn Resort.waiting_places(self) -> List<Text> {
