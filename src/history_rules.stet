@@ -4,7 +4,7 @@ import ./item { Event, Item, Report }
 import ./revision { Revision, TimeMove }
 import ./state { State }
 
-pub fn only_grows(before: State, after: State, user_id: Str) -> Bool {
+pub fn item_history_only_grows(before: State, after: State, user_id: Str) -> Bool {
   is_recorded = after.items.all_changes(before.items, (number, _, _) => {
     after.events.count_under(number) > before.events.count_under(number)
   })
@@ -37,7 +37,7 @@ pub fn dropped_places_are_recorded(before: State, after: State) -> Bool {
 }
 
 // A new event comes next in its item's history, has the real time, and says what was done.
-pub fn is_true(before: State, after: State, now: Moment) -> Bool {
+pub fn item_history_is_true(before: State, after: State, now: Moment) -> Bool {
   after.events.all_changes(before.events, ((number, position), _, new_event) => {
     event = new_event else return true
     item = after.items.get(number) else return false

@@ -31,7 +31,7 @@ pub fn closed_reports_only_reopen(before: State, after: State) -> Bool {
 }
 
 // A search in a place that doesn't exist would be on no board, and could never run out.
-pub fn places_are_real(before: State, after: State) -> Bool {
+pub fn likely_places_are_real(before: State, after: State) -> Bool {
   after.items.all_new_values(
     before.items,
     item => item.report.place_ids,
@@ -39,7 +39,7 @@ pub fn places_are_real(before: State, after: State) -> Bool {
   )
 }
 
-pub fn were_seen_by(before: State, after: State, now: Moment) -> Bool {
+pub fn last_seen_is_past(before: State, after: State, now: Moment) -> Bool {
   after.items.all_new_values(before.items, item => item.report.last_seen, at => at <= now)
 }
 
@@ -66,9 +66,14 @@ pub fn finds_name_own_sweep(before: State, after: State) -> Bool {
   })
 }
 
-// A find can be undone by its finder, until their sweep ends.
-pub fn only_finds_or_undoes(before: State, after: State, user_id: Str) -> Bool {
-  after.items.all_changes(before.items, (_, old_item, new_item) => {
+// Anyone else can only report a find, or undo their own until their sweep ends.
+pub fn only_clerks_close_reports(
+  before: State,
+  after: State,
+  user_id: Str,
+  is_clerk: Bool,
+) -> Bool {
+  is_clerk or after.items.all_changes(before.items, (_, old_item, new_item) => {
     match (old_item?.status, new_item?.status) {
       (some(:missing), some(:found(_))) => true
       (some(:found(find)), some(:missing)) => find.finder_id == user_id
@@ -93,8 +98,8 @@ pub fn handovers_settle_finds(before: State, after: State, is_clerk: Bool) -> Bo
 
 // Setting a sweep aside is how another look is asked for. A find does it too, but only to the
 // sweeps that it interrupts, and a late undo only to the sweep that made the find.
-pub fn asks_for_no_other_look(before: State, after: State, now: Moment) -> Bool {
-  after.items.all_changes(before.items, (_, old_item, new_item) => {
+pub fn only_clerks_ask_for_looks(before: State, after: State, now: Moment, is_clerk: Bool) -> Bool {
+  is_clerk or after.items.all_changes(before.items, (_, old_item, new_item) => {
     (some(was), some(item)) = (old_item, new_item) else return true
     is_find = was.is_missing() and item.status is :found(_)
     is_late_undo = item.is_missing() and was.find() is some(find) and now - find.at > 2m
@@ -108,7 +113,7 @@ pub fn asks_for_no_other_look(before: State, after: State, now: Moment) -> Bool 
 
 // When an item stops being missing, everyone else's sweep that's under way is set aside for it, and
 // a sweep that has been set aside stays that way.
-pub fn gaps_are_remembered(before: State, after: State) -> Bool {
+pub fn interrupted_sweeps_dont_count(before: State, after: State) -> Bool {
   after.items.all_changes(before.items, (number, old_item, new_item) => {
     (some(was), some(item)) = (old_item, new_item) else return true
     if not was.set_aside.all(id => item.set_aside.has(id)) { return false }
@@ -134,7 +139,7 @@ pub fn wrong_finds_dont_count(before: State, after: State, now: Moment) -> Bool 
   })
 }
 
-pub fn gives_up_last(before: State, after: State) -> Bool {
+pub fn not_found_comes_last(before: State, after: State) -> Bool {
   after.items.all_changes(before.items, (number, old_item, new_item) => {
     if new_item?.status != :not_found { return true }
     old_item is some(was)

@@ -1,9 +1,18 @@
-// How a change may treat the names that people read. rules.stet names each of these.
+// How a change may treat places, and the names that people read. rules.stet names each of these.
 import ./look_alikes { mixes_alphabets }
 import ./signature { person_key, spelling_key }
 import ./signatures
 import ./state { State }
 import ./sweep { Handover }
+
+// Old sweeps and finds refer to a place, so it has to stay.
+pub fn places_are_kept(before: State, after: State, is_clerk: Bool) -> Bool {
+  after.places.all_changes(before.places, (_, _, place) => is_clerk and place is not none)
+}
+
+pub fn only_clerks_name_others(before: State, after: State, user_id: Str, is_clerk: Bool) -> Bool {
+  is_clerk or after.names.all_changes(before.names, (id, _, _) => id == user_id)
+}
 
 // Each new event, find, sweep and handover has the real names of its person and its place.
 pub fn signatures_are_real(before: State, after: State) -> Bool {

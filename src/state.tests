@@ -11,5 +11,8 @@ test "a repair skips the rules, but the change after it doesn't" {
   repaired.mark_as_repair()
   rule = "only a clerk can set someone else's name"
   expect broken_rule("bo", from: copy repaired, db => db.names.put("ann", "Ann")) == rule
-  expect broken_rule("bo", from: repaired, db => { db = State() }) == rule
+
+  // Wiping everything resets the count of repairs, and is refused by the very first rule.
+  expect broken_rule("bo", from: repaired, db => { db = State() })
+    == "only a clerk writes a report, and none is deleted"
 }

@@ -3,7 +3,7 @@ import ./hunts
 import ./state { State }
 import ./sweep { Sweep }
 
-pub fn starts_are_honest(before: State, after: State, user_id: Str, now: Moment) -> Bool {
+pub fn lists_start_complete(before: State, after: State, user_id: Str, now: Moment) -> Bool {
   after.sweeps.all_changes(before.sweeps, (_, old_sweep, new_sweep) => {
     if old_sweep is not none { return true }
     new_sweep is some(sweep)
@@ -15,7 +15,7 @@ pub fn starts_are_honest(before: State, after: State, user_id: Str, now: Moment)
   })
 }
 
-pub fn only_end_or_change_hands(before: State, after: State, now: Moment) -> Bool {
+pub fn sweeps_only_end_or_change_hands(before: State, after: State, now: Moment) -> Bool {
   after.sweeps.all_changes(before.sweeps, (_, old_sweep, new_sweep) => {
     was = old_sweep else return true
     sweep = new_sweep else return false
@@ -71,7 +71,7 @@ pub fn ends_are_allowed(before: State, after: State, user_id: Str, is_clerk: Boo
   )
 }
 
-pub fn one_in_each_place(before: State, after: State) -> Bool {
+pub fn one_searcher_per_place(before: State, after: State) -> Bool {
   after.sweeps.all_new_values(
     before.sweeps,
     sweep => (sweep.is_underway(), sweep.place_id),
@@ -79,7 +79,7 @@ pub fn one_in_each_place(before: State, after: State) -> Bool {
   )
 }
 
-pub fn one_for_each_searcher(before: State, after: State) -> Bool {
+pub fn one_place_per_searcher(before: State, after: State) -> Bool {
   after.sweeps.all_new_values(
     before.sweeps,
     sweep => (sweep.is_underway(), sweep.searcher_id),

@@ -10,11 +10,11 @@ pub fn things_are_kept(before: State, after: State, is_clerk: Bool) -> Bool {
   })
 }
 
-pub fn were_found_by(before: State, after: State, now: Moment) -> Bool {
+pub fn found_at_is_past(before: State, after: State, now: Moment) -> Bool {
   after.things.all_new_values(before.things, thing => thing.details.found_at, at => at <= now)
 }
 
-pub fn places_are_real(before: State, after: State) -> Bool {
+pub fn found_places_are_real(before: State, after: State) -> Bool {
   after.things.all_new_values(
     before.things,
     thing => thing.details.place_id,
@@ -22,7 +22,7 @@ pub fn places_are_real(before: State, after: State) -> Bool {
   )
 }
 
-pub fn history_only_grows(before: State, after: State, user_id: Str) -> Bool {
+pub fn thing_history_only_grows(before: State, after: State, user_id: Str) -> Bool {
   is_recorded = after.things.all_changes(before.things, (tag, _, _) => {
     after.thing_events.count_under(tag) > before.thing_events.count_under(tag)
   })
@@ -33,7 +33,7 @@ pub fn history_only_grows(before: State, after: State, user_id: Str) -> Bool {
 }
 
 // A new event comes next in its thing's history, has the real time, and says what was done.
-pub fn history_is_true(before: State, after: State, now: Moment) -> Bool {
+pub fn thing_history_is_true(before: State, after: State, now: Moment) -> Bool {
   after.thing_events.all_changes(before.thing_events, ((tag, position), _, new_event) => {
     event = new_event else return true
     thing = after.things.get(tag) else return false
