@@ -1,8 +1,13 @@
 // How a change has to be recorded. rules.stet names each of these, and runs it after every change.
 import ./hunts
-import ./item { Event, Item, Report }
+import ./item { Event, Happening, Item, Report }
 import ./revision { Revision, TimeMove }
 import ./state { State }
+
+// What this change added to the item's history, if anything.
+pub fn new_happening(before: State, after: State, number: Int) -> Happening? {
+  after.events.get((number, before.events.count_under(number)))?.what
+}
 
 pub fn item_history_only_grows(before: State, after: State, user_id: Str) -> Bool {
   is_recorded = after.items.all_changes(before.items, (number, _, _) => {
@@ -28,8 +33,7 @@ pub fn dropped_places_are_recorded(before: State, after: State) -> Bool {
     (some(was), some(item)) = (old_item, new_item) else return true
     gone = was.report.places_not_in(item.report)
     if gone.is_empty() { return true }
-    event = after.events.get((number, before.events.count_under(number))) else return false
-    :revised(revision) = event.what else return false
+    some(:revised(revision)) = new_happening(before, after, number) else return false
     hunt = hunts.of(before, number, was)
     revision.dropped.map(it => (copy it.id, it.was_tried))
       == gone.map(id => (copy id, hunt.has_tried_in_vain(id)))

@@ -1,4 +1,5 @@
 // How a change may treat items. rules.stet names each of these, and runs it after every change.
+import ./history_rules { new_happening }
 import ./hunts
 import ./item { Item }
 import ./state { State }
@@ -89,10 +90,9 @@ pub fn handovers_settle_finds(before: State, after: State, is_clerk: Bool) -> Bo
   after.items.all_changes(before.items, (number, old_item, new_item) => {
     find = old_item?.find() else return true
     sweep = before.sweeps.get(find.sweep_id else return true) else return true
-    what = after.events.get((number, before.events.count_under(number)))?.what
     sweep.handovers == find.handovers
       or new_item?.find() == find
-      or (is_clerk and what == :find_rejected)
+      or (is_clerk and new_happening(before, after, number) == :find_rejected)
   })
 }
 

@@ -1,17 +1,10 @@
 // How a change may treat a report and a thing together. rules.stet names each of these.
+import ./history_rules { new_happening }
 import ./item { Happening }
 import ./state { State }
 import ./suggestions
-import ./thing { Deed, MatchStep }
-
-// What this change added to the item's history, if anything.
-fn new_happening(before: State, after: State, number: Int) -> Happening? {
-  after.events.get((number, before.events.count_under(number)))?.what
-}
-
-fn new_deed(before: State, after: State, tag: Int) -> Deed? {
-  after.thing_events.get((tag, before.thing_events.count_under(tag)))?.what
-}
+import ./thing { MatchStep }
+import ./thing_rules { new_deed }
 
 fn starts_over(what: Happening?) -> Bool {
   what is some(:revised(revision)) and revision.wording is :changed

@@ -2,7 +2,7 @@
 import ./item { Find, Status }
 import ./revision { Revision, Wording }
 import ./rule_samples { broken_rule, end_anns_sweep, event_by, found_by, hat, save, with_hat }
-import ./thing { Amendment, PlaceMove, Ruling, Thing }
+import ./thing { Amendment, Deed, PlaceMove, Ruling, Thing }
 
 fn record(edit db: State, user_id: Str, number: Int, what: Happening) {
   db.events.put((number, db.events.count_under(number)), event_by(user_id, what))

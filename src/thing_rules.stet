@@ -2,7 +2,7 @@
 import ./history_rules
 import ./revision { TimeMove }
 import ./state { State }
-import ./thing { Amendment, Details, Thing, ThingEvent }
+import ./thing { Amendment, Deed, Details, Thing, ThingEvent }
 
 pub fn things_are_kept(before: State, after: State, is_clerk: Bool) -> Bool {
   after.things.all_changes(before.things, (_, old_thing, new_thing) => {
@@ -20,6 +20,11 @@ pub fn found_places_are_real(before: State, after: State) -> Bool {
     thing => thing.details.place_id,
     id => after.places.has(id),
   )
+}
+
+// What this change added to the thing's history, if anything.
+pub fn new_deed(before: State, after: State, tag: Int) -> Deed? {
+  after.thing_events.get((tag, before.thing_events.count_under(tag)))?.what
 }
 
 pub fn thing_history_only_grows(before: State, after: State, user_id: Str) -> Bool {
