@@ -3,7 +3,7 @@ import server/backend { User }
 import ./hunt { Hunt }
 import ./hunts
 import ./meaning
-import ./place { name_key }
+import ./name_keys { sort_key }
 import ./ranking { Prospect }
 import ./state { State }
 import ./summaries { ItemSummary, PlaceSummary, SweepSummary }
@@ -81,7 +81,7 @@ fn free_places(db: State) -> List<Text> {
   claim result.all_distinct(id => id)
 
   free_ids = db.places.all().keys().filter(id => hunts.sweep_in(db, id) is none)
-  free_ids.sorted_by(id => name_key(summaries.place(db, id).name))
+  free_ids.sorted_by(id => sort_key(summaries.place(db, id).name))
 }
 
 fn ranked_place(db: State, prospect: Prospect, open: [Hunt]) -> RankedPlace {

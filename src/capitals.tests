@@ -1,11 +1,12 @@
 // Capitals make no difference to a word, a person's name or a place's, in any language.
 import unicode
-import ./place { alike_key }
-import ./signature { person_key }
+import ./name_keys { same_person_key, same_place_key }
 import ./words
 
 fn are_the_same(a: Str, b: Str) -> Bool {
-  words.of(a) == words.of(b) and person_key(a) == person_key(b) and alike_key(a) == alike_key(b)
+  words.of(a) == words.of(b)
+    and same_person_key(a) == same_person_key(b)
+    and same_place_key(a) == same_place_key(b)
 }
 
 test "each letter in Unicode is the same as its capital and its small form" {
@@ -38,6 +39,6 @@ test "any mix of I, İ, ı and i is the same as any other" (picks: List<(u8, u8)
 test "other dots and accents still count" {
   for (a, b) in [("Zoż", "Zoz"), ("Lïa", "Lia"), ("Lîa", "Lia"), ("Ilan", "Llan")] {
     expect words.of(a) != words.of(b)
-    expect person_key(a) != person_key(b) and alike_key(a) != alike_key(b)
+    expect same_person_key(a) != same_person_key(b) and same_place_key(a) != same_place_key(b)
   }
 }

@@ -4,7 +4,8 @@ import server/backend { Tx, User }
 import ./access
 import ./account
 import ./hunts
-import ./place { name_key, Note }
+import ./name_keys { sort_key }
+import ./place { Note }
 import ./signatures
 import ./state { database, State }
 import ./summaries
@@ -17,7 +18,7 @@ pub data Colleague { key id: Text, name: Text }
 export query colleagues(user: User) -> List<Colleague> {
   others = database.members().list().items.filter(member => access.is_colleague(user.id, member))
   named = others.map(it => Colleague { id: it.id, name: account.name_of(database.state(), it.id) })
-  named.sorted_by(colleague => name_key(colleague.name))
+  named.sorted_by(colleague => sort_key(colleague.name))
 }
 
 // `handovers` tells this one from an earlier handover of the same sweep.

@@ -1,6 +1,6 @@
 // How a change may treat places, and the names that people read. rules.stet names each of these.
 import ./look_alikes { mixes_alphabets }
-import ./signature { person_key, spelling_key }
+import ./name_keys { same_person_key, same_spelling_key }
 import ./signatures
 import ./state { State }
 import ./sweep { Handover }
@@ -58,8 +58,8 @@ pub fn signatures_are_real(before: State, after: State) -> Bool {
 pub fn names_arent_shared(before: State, after: State) -> Bool {
   after.names.all_changes(before.names, (id, old_name, new_name) => {
     name = new_name else return true
-    (key, spelling) = (person_key(name), spelling_key(name))
-    if old_name is some(was) and spelling_key(was) == spelling { return true }
+    (key, spelling) = (same_person_key(name), same_spelling_key(name))
+    if old_name is some(was) and same_spelling_key(was) == spelling { return true }
     signers = before.signers.all_with_key(it => it.alike, key).values()
     after.names.count_by(it => it.alike, key) <= 1
       and (before.signers.get(spelling) == id or signers.all(signer => signer == id))
@@ -99,4 +99,4 @@ pub fn signers_are_remembered(before: State, after: State, user_id: Str) -> Bool
     and (signs_nothing or after.signers.has(key_of(before, user_id)))
 }
 
-fn key_of(db: State, user_id: Str) -> Text { spelling_key(db.names.get(user_id) else "") }
+fn key_of(db: State, user_id: Str) -> Text { same_spelling_key(db.names.get(user_id) else "") }

@@ -2,16 +2,16 @@
 import calls
 import ../share/direction { is_direction_mark }
 import ./look_alikes { mixed_word_refusal, mixes_alphabets }
-import ./signature { person_key, spelling_key }
+import ./name_keys { same_person_key, same_spelling_key }
 import ./state { State, UserName }
 
 // Whether nobody else has this name, or has ever done anything under it. Of two who already shared
 // it, each can keep their own spelling.
 pub fn is_free_for(db: State, user_id: Str, name: Str) -> Bool {
-  (key, spelling, own) = (person_key(name), spelling_key(name), db.names.get(user_id))
-  if own is some(it) and spelling_key(it) == spelling { return true }
+  (key, spelling, own) = (same_person_key(name), same_spelling_key(name), db.names.get(user_id))
+  if own is some(it) and same_spelling_key(it) == spelling { return true }
 
-  has_it = own is some(it) and person_key(it) == key
+  has_it = own is some(it) and same_person_key(it) == key
   db.names.count_by(it => it.alike, key) == Int(has_it)
     and (db.signers.get(spelling) == user_id
       or db.signers.all_with_key(it => it.alike, key).values().all(id => id == user_id))
@@ -19,7 +19,7 @@ pub fn is_free_for(db: State, user_id: Str, name: Str) -> Bool {
 
 // Gives someone a name, or refuses the call.
 pub fn set(edit db: State, user_id: Str, name: UserName) {
-  if person_key(name).is_empty() { fail calls.invalid("A name needs a letter or a digit.") }
+  if same_person_key(name).is_empty() { fail calls.invalid("A name needs a letter or a digit.") }
 
   // These can make letters show in another order, so they could spell anyone's name.
   if name.chars.any(is_direction_mark) { fail calls.invalid("A name can't be written backward.") }

@@ -3,7 +3,8 @@ import calls { Edit }
 import server/backend { Staff, Tx }
 import ./access
 import ./look_alikes { mixed_word_refusal, mixes_alphabets }
-import ./place { alike_key, Place, PlaceDetails }
+import ./name_keys { same_place_key }
+import ./place { Place, PlaceDetails }
 import ./state { State }
 
 pub data ListedPlace { key id: Text, details: PlaceDetails, is_retired: Bool }
@@ -48,7 +49,7 @@ fn check_name(db: State, id: Str, name: Str) {
   // A place from an earlier release can still be edited, even if its name would be refused today.
   if db.places.get(id)?.details.name == name { return }
 
-  for (other_id, other) in db.places.all_with_key(it => it.alike, alike_key(name)).to_list() {
+  for (other_id, other) in db.places.all_with_key(it => it.alike, same_place_key(name)).to_list() {
     if other_id != id {
       fail calls.invalid("There's already a place called {other.details.name}.", field: "name")
     }

@@ -1,13 +1,14 @@
 // Brings rows from earlier releases up to date, as the server starts.
 import server/rules
 import ./item { Event, Find }
-import ./signature { Signature, spelling_key }
+import ./name_keys { same_spelling_key }
+import ./signature { Signature }
 import ./signatures
 import ./state { database, State }
 import ./sweep { Sweep }
 
 // The first release saved no names with its rows, so they get today's, which then stay. And a
-// name has to be reserved again whenever `spelling_key` changes.
+// name has to be reserved again whenever `same_spelling_key` changes.
 pub fn run() {
   if is_up_to_date(database.state()) { return }
   database.change(rules.no_caller(), (db, _) => {
@@ -30,7 +31,7 @@ fn is_up_to_date(db: State) -> Bool {
 }
 
 fn is_reserved(db: State, signature: Signature?) -> Bool {
-  signature is some(it) and db.signers.has(spelling_key(it.person))
+  signature is some(it) and db.signers.has(same_spelling_key(it.person))
 }
 
 fn sign_events(edit db: State) {
@@ -95,6 +96,6 @@ fn signed(db: State, find: Find) -> Find {
 
 // A name that's in the record stays with whoever signed with it.
 fn reserve(edit db: State, signature: Signature, user_id: Str) {
-  key = spelling_key(signature.person)
+  key = same_spelling_key(signature.person)
   if not db.signers.has(key) { db.signers.put(key, user_id) }
 }

@@ -1,13 +1,14 @@
 // Signs each event, find and sweep as it's saved, and reads those names back.
 import ./item { Event, Find }
-import ./signature { Signature, spelling_key }
+import ./name_keys { same_spelling_key }
+import ./signature { Signature }
 import ./state { State }
 import ./sweep { Sweep }
 
 // Returns the signature for a new row. The name is then this person's for good, even if they take
 // another.
 pub fn sign(edit db: State, user_id: Str, place_id: Text?) -> Signature {
-  key = spelling_key(db.names.get(user_id) else "")
+  key = same_spelling_key(db.names.get(user_id) else "")
   if not db.signers.has(key) { db.signers.put(key, user_id) }
   current(db, user_id, place_id)
 }

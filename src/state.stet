@@ -6,15 +6,14 @@ import server/members
 import server/private_rows { Private }
 import server/saved_state
 import server/store
-import ./item { Event, Item, SavedOwner }
-import ./place { alike_key, name_key, Place }
 import ./history_rules
+import ./item { Event, Item, SavedOwner }
 import ./item_rules
-import ./look_alikes { with_one_i }
+import ./name_keys { person_key_from, same_person_key, same_place_key, sort_key }
 import ./name_rules
 import ./pair_rules
+import ./place { Place }
 import ./roles { Role }
-import ./signature { person_key }
 import ./sweep { Handover, Sweep }
 import ./sweep_rules
 import ./thing { Ruling, SavedNote, Thing, ThingEvent }
@@ -26,7 +25,7 @@ pub type UserName = Text
 pub type State {
   // By user id. Show these to others, and not email addresses.
   pub names: store.Table<Text, UserName, store.InMemory, NameIndexes> = store.Table(),
-  // The user id of whoever first signed anything with a name, by its `spelling_key`.
+  // The user id of whoever first signed anything with a name, by its `same_spelling_key`.
   pub signers: store.Table<Text, Text, store.InMemory, SignerIndexes> = store.Table(),
   // The user id of whoever last invited someone, by the invitee's. Earlier releases saved none.
   pub inviters: store.Table<Text, Text, store.InMemory, InviterIndexes> = store.Table(),
@@ -59,13 +58,13 @@ pub data NameIndexes { alike: store.Index<Text> }
 
 pub NameIndexes is store.Indexes<Text, UserName> {
   // This isn't unique, since an earlier release let people share a name, and they'd stop a start.
-  fn add_keys(edit self, _id: Text, name: UserName) { @alike.add(person_key(name)) }
+  fn add_keys(edit self, _id: Text, name: UserName) { @alike.add(same_person_key(name)) }
 }
 
-pub data SignerIndexes { alike: store.Index<Text> }  // by `person_key`
+pub data SignerIndexes { alike: store.Index<Text> }  // by `same_person_key`
 
 pub SignerIndexes is store.Indexes<Text, Text> {
-  fn add_keys(edit self, spelling: Text, _id: Text) { @alike.add(with_one_i(spelling)) }
+  fn add_keys(edit self, spelling: Text, _id: Text) { @alike.add(person_key_from(spelling)) }
 }
 
 pub data InviterIndexes { sender: store.Index<Text> }
@@ -77,11 +76,11 @@ pub InviterIndexes is store.Indexes<Text, Text> {
 pub data PlaceIndexes { name: store.Index<Text>, alike: store.Index<Text> }
 
 pub PlaceIndexes is store.Indexes<Text, Place> {
-  // Two places with one name could each have a searcher. `alike` isn't unique, since an earlier
-  // release let such twins in, and they'd stop a start.
+  // Two places with one name could each have a searcher, so the index that sorts them is unique.
+  // `alike` isn't, since an earlier release let such twins in, and they'd stop a start.
   fn add_keys(edit self, _id: Text, place: Place) {
-    @name.add_unique(name_key(place.details.name))
-    @alike.add(alike_key(place.details.name))
+    @name.add_unique(sort_key(place.details.name))
+    @alike.add(same_place_key(place.details.name))
   }
 }
 

@@ -6,7 +6,7 @@ import ../share/stage { Stage, ThingStage }
 import ./hunt { Hunt }
 import ./hunts
 import ./item { Find }
-import ./place { name_key }
+import ./name_keys { sort_key }
 import ./signatures
 import ./state { State }
 import ./sweep { End, Sweep }
@@ -163,7 +163,7 @@ pub fn likely_places(db: State, hunt: Hunt) -> List<LikelyPlace> {
     progress: progress(db, hunt, id),
   })
 
-  places.sorted_by(likely => name_key(likely.place.name))
+  places.sorted_by(likely => sort_key(likely.place.name))
 }
 
 fn progress(db: State, hunt: Hunt, place_id: Str) -> Progress {
