@@ -18,9 +18,6 @@ pub fn with_one_i(text: Str) -> Text {
   unicode.nfc(plain.replace("I\u{307}", "i").replace("i\u{307}", "i"))
 }
 
-pub const mixed_word_refusal =
-  "A word in a name can't mix Latin letters with Greek or Cyrillic ones, since some look alike."
-
 // Whether any one word has Latin letters along with Greek or Cyrillic ones.
 pub fn mixes_alphabets(name: Str) -> Bool {
   for word in unicode.split_where(name, ends_a_word) {

@@ -101,8 +101,8 @@ test "twins from an earlier release keep their names, and nothing joins them" {
     db.places.insert(name, Place { details: PlaceDetails { name } })
   }
 
-  check_name(db, "Poolside", "Poolside")
-  expect check_name(db, "new", "Pools ide") fails _
+  names.check_for_place(db, "Poolside", "Poolside")
+  expect names.check_for_place(db, "new", "Pools ide") fails _
 }
 
 test "KIR BAHÇESİ can't be added beside Kır Bahçesi" {

@@ -37,7 +37,7 @@ fn is_reserved(db: State, signature: Signature?) -> Bool {
 fn sign_events(edit db: State) {
   for (key, event) in db.events.all().to_list() {
     signature = signatures.on_event(db, event)
-    reserve(edit db, signature, event.user_id)
+    signatures.reserve(edit db, signature, event.user_id)
     what = if event.what is :found(find) { :found(signed(db, find)) } else { copy event.what }
     db.events.put(key, Event { ..event, what, signature })
   }
@@ -50,7 +50,7 @@ fn sign_sweeps(edit db: State) {
   for id in db.sweeps.all().keys() {
     sweep = db.sweeps.get(id) else panic("none has been removed")
     signature = signatures.on_sweep(db, sweep)
-    reserve(edit db, signature, sweep.searcher_id)
+    signatures.reserve(edit db, signature, sweep.searcher_id)
     db.sweeps.put(id, Sweep { ..sweep, signature })
   }
 }
@@ -79,23 +79,19 @@ fn sign_finds(edit db: State) {
 
 // A thing's events have always been signed.
 fn reserve_shelf_names(edit db: State) {
-  for event in db.thing_events.all().values() { reserve(edit db, event.signature, event.user_id) }
+  for event in db.thing_events.all().values() {
+    signatures.reserve(edit db, event.signature, event.user_id)
+  }
 }
 
 // So have handovers.
 fn reserve_handover_names(edit db: State) {
   for (giver, taker) in db.handovers.all().map(row => (row.value().giver, row.value().taker)) {
-    reserve(edit db, giver.signature, giver.id)
-    reserve(edit db, taker.signature, taker.id)
+    signatures.reserve(edit db, giver.signature, giver.id)
+    signatures.reserve(edit db, taker.signature, taker.id)
   }
 }
 
 fn signed(db: State, find: Find) -> Find {
   Find { ..find, signature: signatures.on_find(db, find) }
-}
-
-// A name that's in the record stays with whoever signed with it.
-fn reserve(edit db: State, signature: Signature, user_id: Str) {
-  key = same_spelling_key(signature.person)
-  if not db.signers.has(key) { db.signers.put(key, user_id) }
 }

@@ -8,9 +8,15 @@ import ./sweep { Sweep }
 // Returns the signature for a new row. The name is then this person's for good, even if they take
 // another.
 pub fn sign(edit db: State, user_id: Str, place_id: Text?) -> Signature {
-  key = same_spelling_key(db.names.get(user_id) else "")
+  signature = current(db, user_id, place_id)
+  reserve(edit db, signature, user_id)
+  signature
+}
+
+// A name that's in the record stays with whoever first signed with it.
+pub fn reserve(edit db: State, signature: Signature, user_id: Str) {
+  key = same_spelling_key(signature.person)
   if not db.signers.has(key) { db.signers.put(key, user_id) }
-  current(db, user_id, place_id)
 }
 
 // The names as they are now.
