@@ -79,11 +79,11 @@ export mutation reopen(_: Staff, edit db: State, edit tx: Tx, seen: Seen<Standin
 // For a find that turns out to be someone else's. Its finder stopped looking for the real one, so
 // their sweep mustn't count. A thing that was matched goes back on the shelf.
 export mutation reject_find(_: Staff, edit db: State, edit tx: Tx, seen: Seen<Standing>) {
-  // Whatever is then suggested was held until now, so it can't have been thrown away.
+  // Whatever is then suggested was only hidden by the find, so it can't have been thrown away.
   claim if succeeds {
     every tag: Int {
       if meaning.is_suggested(db, seen.value.number, tag) {
-        meaning.is_held(old db, seen.value.number, tag)
+        meaning.is_hidden_by_find(old db, seen.value.number, tag)
       }
     }
   }

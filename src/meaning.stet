@@ -96,7 +96,7 @@ pub spec fn is_suggested(db: State, number: Int, tag: Int) -> Bool {
 
 // Whether this thing would be suggested for this report, but for a find or a match that's waiting
 // at the desk.
-pub spec fn is_held(db: State, number: Int, tag: Int) -> Bool {
+pub spec fn is_hidden_by_find(db: State, number: Int, tag: Int) -> Bool {
   opaque
 
   db.items.row(number) is some(item)

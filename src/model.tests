@@ -427,9 +427,9 @@ fn World.check_screens(self) {
   counts = ranked.map(it => it.searches)
   expect counts == counts.sorted().reversed()
   for place in @places {
-    is_held = @searchers.any((_, it) => it.place == place)
+    is_hidden_by_find = @searchers.any((_, it) => it.place == place)
     shown = ranked.first_where(it => it.place.id == place)?.searches else 0
-    expect shown == if is_held { 0 } else { @needy(place).size }
+    expect shown == if is_hidden_by_find { 0 } else { @needy(place).size }
   }
 
   for who, person in @crew {

@@ -66,9 +66,10 @@ pub fn suggestions_come_first(before: State, after: State) -> Bool {
 }
 
 // Nor is it thrown away while a find, which may be wrong, is all that stops it being suggested.
-pub fn held_things_are_kept(before: State, after: State) -> Bool {
+pub fn hidden_suggestions_come_first(before: State, after: State) -> Bool {
   after.things.all_changes(before.things, (tag, _, new_thing) => {
-    new_thing?.status != :taken_off(:disposed_of) or suggestions.held_for(before, tag).is_empty()
+    new_thing?.status != :taken_off(:disposed_of)
+      or suggestions.hidden_by_finds(before, tag).is_empty()
   })
 }
 

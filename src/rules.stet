@@ -251,11 +251,11 @@ pub State is saved_state.Stored {
     )
     proved require suggestions_come_first
 
-    held_things_are_kept = tx.keeps_rule(
+    hidden_suggestions_come_first = tx.keeps_rule(
       "nothing is disposed of that would be suggested if a find were turned down",
-      pair_rules.held_things_are_kept(before, after),
+      pair_rules.hidden_suggestions_come_first(before, after),
     )
-    proved require held_things_are_kept
+    proved require hidden_suggestions_come_first
 
     matches_are_from_the_shelf = tx.keeps_rule(
       "only a clerk matches a thing, and only from the shelf",

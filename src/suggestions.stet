@@ -91,7 +91,7 @@ fn shelved(db: State, tag: Int) -> Shelved? {
     it.tag == tag and is_true_to_thing(db, it)
   } else {
     every number: Int {
-      not meaning.is_suggested(db, number, tag) and not meaning.is_held(db, number, tag)
+      not meaning.is_suggested(db, number, tag) and not meaning.is_hidden_by_find(db, number, tag)
     }
   }
 
@@ -209,17 +209,17 @@ pub fn for_thing(db: State, tag: Int) -> List<Suggestion> {
 
 // The numbers of the reports that this thing would be suggested for if their finds were turned
 // down, oldest first.
-pub fn held_for(db: State, tag: Int) -> List<Int> {
-  claim every number: Int { result.has(number) == meaning.is_held(db, number, tag) }
+pub fn hidden_by_finds(db: State, tag: Int) -> List<Int> {
+  claim every number: Int { result.has(number) == meaning.is_hidden_by_find(db, number, tag) }
 
   thing = shelved(db, tag) else return []
   numbers = db.items.all_with_key(it => it.awaiting_owner, true).keys()
-  numbers.filter(number => is_held(db, number, thing))
+  numbers.filter(number => is_hidden_by_find(db, number, thing))
 }
 
-fn is_held(db: State, number: Int, thing: Shelved) -> Bool {
+fn is_hidden_by_find(db: State, number: Int, thing: Shelved) -> Bool {
   claim if meaning.awaits_owner(db, number) and is_true_to_thing(db, thing) {
-    result == meaning.is_held(db, number, thing.tag)
+    result == meaning.is_hidden_by_find(db, number, thing.tag)
   }
 
   db.items.get(number) is some(item) and is_suggested(db, lost_of(number, item.report, none), thing)

@@ -124,9 +124,9 @@ export mutation take_off(
 }
 
 fn check_is_unwanted(db: State, tag: Int) {
-  held_for = suggestions.held_for(db, tag)
-  if not held_for.is_empty() {
-    reports = held_for.map(number => "#{number}").join(" or ")
+  numbers = suggestions.hidden_by_finds(db, tag)
+  if not numbers.is_empty() {
+    reports = numbers.map(number => "#{number}").join(" or ")
     fail calls.invalid(
       "It may belong to {reports}, if what's waiting at the desk is the wrong item. Keep it until that's settled."
     )

@@ -51,7 +51,7 @@ def check_shelf(client, places):
     client.timed("things/take_off", seen=standing, removal="disposed_of", note="")
 
 
-def check_held_thing(client, places):
+def check_hidden_suggestions(client, places):
     """Every open report gets a find, and each of those may be the wrong hat."""
     hat = client.hand_in(places[0])
     for number in range(CLOSED_ITEMS + 1, CLOSED_ITEMS + OPEN_ITEMS + 1):
@@ -66,4 +66,4 @@ with new_server() as boss:
     fill(boss, place_ids)
     check(boss, place_ids)
     check_shelf(boss, place_ids)
-    check_held_thing(boss, place_ids)
+    check_hidden_suggestions(boss, place_ids)

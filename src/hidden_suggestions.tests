@@ -13,7 +13,7 @@ import ./things
 
 with scenarios
 
-const held_for_1 = "It may belong to #1, if what's waiting at the desk is the wrong item. Keep it until that's settled."
+const kept_for_1 = "It may belong to #1, if what's waiting at the desk is the wrong item. Keep it until that's settled."
 
 fn lose_ring(resort: Resort) -> Int {
   resort.lose("Gold ring", [resort.spa], kind: :jewelry, last_seen: march(10, "08:00"))
@@ -39,7 +39,7 @@ test "a ring is kept while Ann's find waits at the desk, and suggested again if 
     expect resort.tags_for(1).is_empty() and resort.numbers_for(1).is_empty()
     tab = resort.cleo.open_tab("/shelf/1")
     take_off(tab, "It was disposed of")
-    expect tab.is_visible(held_for_1)
+    expect tab.is_visible(kept_for_1)
 
     resort.cleo.send(Server.decisions.reject_find(resort.seen(1)))
     expect resort.tags_for(1) == [1]
@@ -55,7 +55,7 @@ test "it can be disposed of once her find is returned or never collected" {
 
     resort.cleo.send(Server.things.put_back(resort.seen_thing(1)))
     resort.cleo.send(Server.decisions.reopen(resort.seen(1)))
-    expect resort.take_off(1, :disposed_of) fails e and e.message == held_for_1
+    expect resort.take_off(1, :disposed_of) fails e and e.message == kept_for_1
   })
 }
 
@@ -65,7 +65,7 @@ test "a match at the desk only keeps the things that would be suggested, and onl
     _ = resort.hand_in("Towel", :other, resort.spa, march(10, "09:00"))
     resort.rule_out(1, 3)
     resort.cleo.send(resort.matching(1, 1))
-    expect resort.take_off(2, :disposed_of) fails e and e.message == held_for_1
+    expect resort.take_off(2, :disposed_of) fails e and e.message == kept_for_1
     for tag in [3, 5] { resort.take_off(tag, :disposed_of) }
     resort.take_off(4, each(:given_back, :mistake))
   })
