@@ -36,46 +36,11 @@ export mutation rule_out(
     numbers.map(number => decisions.standing(db, access.hunt(db, number)))
   )
   seen_things.check_unchanged(tags.map(tag => things.standing(db, tag)))
-  if not suggestions.has_each_pair(db, numbers, tags) {
-    fail calls.invalid("Only a suggestion can be ruled out.")
-  }
+  check_are_suggested(db, numbers, tags)
 
-  // The histories' rules need each report to exist, and each thing to be on the shelf.
-  prove every number in numbers { meaning.is_suggested(db, number, tags[0]) }
-  prove every number in numbers { db.items.row(number) is not none }
-  prove every tag in tags { meaning.is_suggested(db, numbers[0], tag) }
-  prove every tag in tags { db.things.row(tag)?.status == :on_shelf }
   add(edit db, pairs_of(numbers, tags))
   history.record_each(edit db, tx, numbers, :ruled_out(tags))
-  spec reports = numbers
   thing_history.record_each(edit db, tx, tags, :ruled_out(numbers))
-
-  // The new rulings and the new lines of both histories are about just the same pairs.
-  prove every pair: (Int, Int) {
-    if reports.has(pair.0) and tags.has(pair.1) {
-      db.rulings.row(pair) is not none
-    } else {
-      db.rulings.row(pair) == (old db).rulings.row(pair)
-    }
-  }
-
-  prove every number in reports {
-    db.events.row((number, (old db).events.count_under(number)))?.what == :ruled_out(tags)
-  }
-
-  prove every key: (Int, Int) {
-    identical(db.events.row(key), (old db).events.row(key))
-      or (reports.has(key.0) and db.events.row(key)?.what == :ruled_out(tags))
-  }
-
-  prove every tag in tags {
-    db.thing_events.row((tag, (old db).thing_events.count_under(tag)))?.what == :ruled_out(reports)
-  }
-
-  prove every key: (Int, Int) {
-    identical(db.thing_events.row(key), (old db).thing_events.row(key))
-      or (tags.has(key.0) and db.thing_events.row(key)?.what == :ruled_out(reports))
-  }
 }
 
 fn pairs_of(numbers: [Int], tags: [Int]) -> List<(Int, Int)> {
@@ -101,6 +66,27 @@ fn check_choice(chosen: [Int]) {
   if chosen.is_empty() or Set.of(chosen).size < chosen.size {
     fail calls.invalid("Choose what to rule out, and each only once.")
   }
+}
+
+fn check_are_suggested(db: State, numbers: [Int], tags: [Int]) {
+  proved require not numbers.is_empty() and not tags.is_empty()
+
+  // The histories' rules need each report to exist, and each thing to be on the shelf.
+  claim if succeeds {
+    every number in numbers { db.items.row(number) is not none }
+  }
+
+  claim if succeeds {
+    every tag in tags { db.things.row(tag)?.status == :on_shelf }
+  }
+
+  if not suggestions.has_each_pair(db, numbers, tags) {
+    fail calls.invalid("Only a suggestion can be ruled out.")
+  }
+
+  // Each of them is in at least one suggestion.
+  prove every number in numbers { meaning.is_suggested(db, number, tags[0]) }
+  prove every tag in tags { meaning.is_suggested(db, numbers[0], tag) }
 }
 
 // For a report whose search has started over.

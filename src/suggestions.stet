@@ -11,19 +11,21 @@ const longest_before_last_seen = 24h
 
 // What's compared of a report, and of a thing. The desk holds all of both at once, so keep them
 // small.
-data Lost {
+data Reported {
   number: Int,
   kind: ItemKind,
   words: List<Text>,
   place_ids: List<Text>,
   last_seen: Moment,
-  given_up_at: Moment?,
 }
 
 data Shelved { tag: Int, kind: ItemKind, words: List<Text>, place_id: Text, found_at: Moment }
 
+// A report that can have suggestions. Its item is missing, unless it was given up as not found.
+data Lost { report: Reported, given_up_at: Moment? }
+
 // Whether one of those says what the saved rows do.
-spec fn is_true_to_report(db: State, it: Lost) -> Bool {
+spec fn is_true_to_report(db: State, it: Reported) -> Bool {
   opaque
 
   db.items.row(it.number) is some(item)
@@ -31,10 +33,17 @@ spec fn is_true_to_report(db: State, it: Lost) -> Bool {
     and it.words == words.of(item.report.name)
     and it.place_ids == item.report.place_ids
     and it.last_seen == item.report.last_seen
+}
+
+spec fn is_really_lost(db: State, it: Lost) -> Bool {
+  opaque
+
+  is_true_to_report(db, it.report)
+    and db.items.row(it.report.number) is some(item)
     and match it.given_up_at {
       none => item.status is :missing
       some(at) => item.status is :not_found and every found_at: Moment {
-        meaning.was_given_up_lately(db, it.number, found_at)
+        meaning.was_given_up_lately(db, it.report.number, found_at)
           == (found_at <= at + longest_after_giving_up)
       }
     }
@@ -54,7 +63,7 @@ spec fn is_true_to_thing(db: State, it: Shelved) -> Bool {
 // It's none unless the item is missing, or was closed as not found.
 fn lost(db: State, number: Int) -> Lost? {
   claim if result is some(it) {
-    it.number == number and is_true_to_report(db, it)
+    it.report.number == number and is_really_lost(db, it)
   } else {
     every tag: Int { not meaning.is_suggested(db, number, tag) }
   }
@@ -62,18 +71,12 @@ fn lost(db: State, number: Int) -> Lost? {
   item = try db.items.get(number)
   if item.status is not :missing | :not_found { return none }
   given_up_at: Moment? = if item.is_missing() { none } else { try last_given_up(db, number) }
-  lost_of(number, item.report, given_up_at)
+  Lost { report: reported(number, item.report), given_up_at }
 }
 
-fn lost_of(number: Int, report: Report, given_up_at: Moment?) -> Lost {
-  Lost {
-    number,
-    kind: report.kind,
-    words: words.of(report.name),
-    place_ids: report.place_ids,
-    last_seen: report.last_seen,
-    given_up_at,
-  }
+fn reported(number: Int, report: Report) -> Reported {
+  Report { name, kind, place_ids, last_seen, .. } = report
+  Reported { number, kind, words: words.of(name), place_ids, last_seen }
 }
 
 fn last_given_up(db: State, number: Int) -> Moment? {
@@ -108,15 +111,17 @@ fn shelved(db: State, tag: Int) -> Shelved? {
 }
 
 fn all_lost(db: State) -> List<Lost> {
-  claim every it in result { is_true_to_report(db, it) }
-  claim result.all_distinct(it => it.number)
+  claim every it in result { is_really_lost(db, it) }
+  claim result.all_distinct(it => it.report.number)
   claim every number: Int, tag: Int {
     if meaning.is_suggested(db, number, tag) {
-      any it in result { it.number == number }
+      any it in result { it.report.number == number }
     }
   }
 
-  db.items.all_with_key(it => it.unfound, true).keys().filter_map(number => lost(db, number))
+  numbers = db.items.all_with_key(it => it.unfound, true).keys()
+  prove numbers.all_distinct(number => number)
+  numbers.filter_map(number => lost(db, number))
 }
 
 fn all_shelved(db: State) -> List<Shelved> {
@@ -130,11 +135,6 @@ fn all_shelved(db: State) -> List<Shelved> {
   db.things.all_with_key(it => it.on_shelf, true).keys().filter_map(tag => shelved(db, tag))
 }
 
-fn is_in_time(item: Lost, thing: Shelved) -> Bool {
-  thing.found_at >= item.last_seen - longest_before_last_seen
-    and (item.given_up_at is not some(at) or thing.found_at <= at + longest_after_giving_up)
-}
-
 // The three signs that a thing may be an item.
 pub data Signs { is_same_kind: Bool, shares_a_word: Bool, is_likely_place: Bool }
 
@@ -142,28 +142,34 @@ fn Signs.count(self) -> Int {
   Int(@is_same_kind) + Int(@shares_a_word) + Int(@is_likely_place)
 }
 
-fn signs(item: Lost, thing: Shelved) -> Signs {
+fn signs(report: Reported, thing: Shelved) -> Signs {
   Signs {
-    is_same_kind: item.kind == thing.kind,
-    shares_a_word: item.words.any(word => thing.words.has(word)),
-    is_likely_place: item.place_ids.has(thing.place_id),
+    is_same_kind: report.kind == thing.kind,
+    shares_a_word: report.words.any(word => thing.words.has(word)),
+    is_likely_place: report.place_ids.has(thing.place_id),
   }
 }
 
+// Whether the thing may be the item, whatever has become of the report.
+fn may_be(db: State, report: Reported, thing: Shelved) -> Bool {
+  thing.found_at >= report.last_seen - longest_before_last_seen
+    and signs(report, thing).count() >= 2
+    and not db.rulings.has((report.number, thing.tag))
+}
+
 fn is_suggested(db: State, item: Lost, thing: Shelved) -> Bool {
-  claim if is_true_to_report(db, item) and is_true_to_thing(db, thing) {
-    result == meaning.is_suggested(db, item.number, thing.tag)
+  claim if is_really_lost(db, item) and is_true_to_thing(db, thing) {
+    result == meaning.is_suggested(db, item.report.number, thing.tag)
   }
 
-  is_in_time(item, thing)
-    and signs(item, thing).count() >= 2
-    and not db.rulings.has((item.number, thing.tag))
+  (item.given_up_at is not some(at) or thing.found_at <= at + longest_after_giving_up)
+    and may_be(db, item.report, thing)
 }
 
 pub data Suggestion { number: Int, tag: Int, signs: Signs }
 
 fn suggestion(item: Lost, thing: Shelved) -> Suggestion {
-  Suggestion { number: item.number, tag: thing.tag, signs: signs(item, thing) }
+  Suggestion { number: item.report.number, tag: thing.tag, signs: signs(item.report, thing) }
 }
 
 // Whether each of these things is suggested for each of these reports.
@@ -190,7 +196,7 @@ pub fn for_report(db: State, number: Int) -> List<Suggestion> {
   item = lost(db, number) else return []
   all_shelved(db)
     .filter(thing => is_suggested(db, item, thing))
-    .sorted_by(thing => (-signs(item, thing).count(), -thing.found_at.ms()))
+    .sorted_by(thing => (-signs(item.report, thing).count(), -thing.found_at.ms()))
     .map(thing => suggestion(item, thing))
 }
 
@@ -203,14 +209,16 @@ pub fn for_thing(db: State, tag: Int) -> List<Suggestion> {
   thing = shelved(db, tag) else return []
   all_lost(db)
     .filter(item => is_suggested(db, item, thing))
-    .sorted_by(item => -signs(item, thing).count())
+    .sorted_by(item => -signs(item.report, thing).count())
     .map(item => suggestion(item, thing))
 }
 
 // The numbers of the reports that this thing would be suggested for if their finds were turned
 // down, oldest first.
 pub fn hidden_by_finds(db: State, tag: Int) -> List<Int> {
-  claim every number: Int { result.has(number) == meaning.is_hidden_by_find(db, number, tag) }
+  claim every number: Int {
+    result.has(number) == meaning.is_hidden_by_find(db, number, tag)
+  }
 
   thing = shelved(db, tag) else return []
   numbers = db.items.all_with_key(it => it.awaiting_owner, true).keys()
@@ -222,7 +230,7 @@ fn is_hidden_by_find(db: State, number: Int, thing: Shelved) -> Bool {
     result == meaning.is_hidden_by_find(db, number, thing.tag)
   }
 
-  db.items.get(number) is some(item) and is_suggested(db, lost_of(number, item.report, none), thing)
+  db.items.get(number) is some(item) and may_be(db, reported(number, item.report), thing)
 }
 
 // The numbers of the reports that have any suggestion, oldest first.
@@ -234,5 +242,5 @@ pub fn reports_with_any(db: State) -> List<Int> {
   if things.is_empty() { return [] }
   all_lost(db)
     .filter(item => things.any(thing => is_suggested(db, item, thing)))
-    .map(item => item.number)
+    .map(item => item.report.number)
 }
