@@ -20,3 +20,19 @@ pub table ThingStage | label: Str           | tone: Literal {
   disposed_of        | "Disposed of"        | ""
   mistake            | "Logged by mistake"  | ""
 }
+
+// What a badge needs of either kind of stage.
+pub trait Badged {
+  label(self) -> Str
+  tone(self) -> Literal
+}
+
+pub Stage is Badged {
+  fn label(self) -> Str { @label }
+  fn tone(self) -> Literal { @tone }
+}
+
+pub ThingStage is Badged {
+  fn label(self) -> Str { @label }
+  fn tone(self) -> Literal { @tone }
+}

@@ -6,7 +6,7 @@ import ../../src/item { Owner }
 import ../../src/summaries { ItemSummary, LikelyPlace }
 import ./as_typed { AsTyped }
 import ./decision_buttons { DecisionButtons }
-import ./labels { Ago, FindText, StageBadge, UrgentBadge }
+import ./labels { Ago, FindText, NumberAndLastSeen, StageBadge, UrgentBadge }
 import ./pictures { ItemPicture }
 import ./shell { Shell }
 
@@ -54,7 +54,7 @@ view SuggestedList(items: [ItemSummary]) {
           <p class="row">
             <strong>{item.name}</strong><StageBadge stage={item.stage}/><UrgentBadge item={item}/>
           </p>
-          <small class="muted">"#{item.number} · Last seen " <Ago at={item.last_seen}/></small>
+          <NumberAndLastSeen item={item}/>
         </div>
         <div class="row">
           <a

@@ -1,15 +1,12 @@
 // Small labels that several screens use.
 import locale
 import widgets/relative_time { RelativeTime }
-import ../../share/stage { Stage, ThingStage }
+import ../../share/stage { Badged }
 import ../../src/summaries { FindSummary, ItemSummary, SweepSummary, ThingSummary }
 
-pub view StageBadge(stage: Stage) {
-  <span class="badge stage {stage.tone}">{stage.label}</span>
-}
-
-pub view ThingBadge(stage: ThingStage) {
-  <span class="badge stage {stage.tone}">{stage.label}</span>
+// An item's stage, or a thing's.
+pub view StageBadge<S: Badged>(stage: S) {
+  <span class="badge stage {stage.tone()}">{stage.label()}</span>
 }
 
 // Nothing is urgent once the report has been closed.
@@ -20,6 +17,10 @@ pub view UrgentBadge(item: ItemSummary) {
 }
 
 pub view Ago(at: Moment) { <RelativeTime at={at} is_past={true}/> }
+
+pub view NumberAndLastSeen(item: ItemSummary) {
+  <small class="muted">"#{item.number} · Last seen " <Ago at={item.last_seen}/></small>
+}
 
 pub view FindText(find: FindSummary) {
   if find.tag is some(tag) {

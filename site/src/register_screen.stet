@@ -1,7 +1,7 @@
 // Every item, in a table whose search, filter and order are kept in the address.
 import icons { Icon }
 import locale
-import extra/data_table { Column, DataTable, FilterOption, Query }
+import extra/data_table { Column, DataTable, FilterOption }
 import ../../share/stage { Stage }
 import ../../src/account
 import ../../src/register { Listing }
@@ -9,6 +9,7 @@ import ./as_typed { AsTyped }
 import ./labels { StageBadge, UrgentBadge }
 import ./pictures { ItemPicture }
 import ./shell { Shell }
+import ./table_query { query_of }
 
 view RegisterScreen(
   edit search: Text = "",
@@ -18,22 +19,8 @@ view RegisterScreen(
   edit page_size: Int = 25,
 ) at "/items" in Shell {
   live me = await Server.account.me()
-  live query = Query {
-    search: @search,
-    filter: @filter,
-    sort: @sort,
-    page: @page,
-    page_size: @page_size,
-  }
-
-  live found = await Server.register.page(Query {
-    search: @search,
-    filter: @filter,
-    sort: @sort,
-    page: @page,
-    page_size: @page_size,
-  })
-
+  live query = query_of(@search, @filter, @sort, @page, @page_size)
+  live found = await Server.register.page(query_of(@search, @filter, @sort, @page, @page_size))
   live table = data_table.table(
     @found.rows,
     it => "{it.item.number}",
@@ -93,11 +80,12 @@ view Cell(listing: Listing, field: Str) {
       </span>
     }
     "last_seen" => "{locale.date_time(@item.last_seen)}"
-    else => {
+    "owner" => {
       <bdi>{listing.owner}</bdi>
       if not listing.room.is_blank() {
         <span class="muted">" · " <AsTyped text={listing.room}/></span>
       }
     }
+    else => {}  // There are no other columns.
   }
 }

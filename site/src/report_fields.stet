@@ -1,8 +1,8 @@
 // The fields of the clerk's form for a missing item.
 import editing { Draft }
-import ../../share/kinds { ItemKind }
 import ../../src/item { Owner, Report }
 import ../../src/places { ListedPlace }
+import ./kind_field { KindField }
 import ./layout { Field }
 import ./pictures { PlaceIcon }
 
@@ -18,12 +18,7 @@ pub view ItemFields(edit report: Draft<Report>) {
         autocomplete="off"
         autofocus
       />
-      <label>
-        "Kind"
-        <select value={edit @report.kind}>
-          for kind in ItemKind.all { <option value={kind.name}>{kind.label}</option> }
-        </select>
-      </label>
+      <KindField kind={edit @report.kind}/>
     </div>
     <div>
       <label>

@@ -1,13 +1,14 @@
 // Every thing that has been handed in, in a table whose search and order are kept in the address.
 import locale
-import extra/data_table { Column, DataTable, FilterOption, Query }
+import extra/data_table { Column, DataTable, FilterOption }
 import ../../share/stage { ThingStage }
 import ../../src/shelf
 import ../../src/summaries { ThingSummary }
-import ./labels { ThingBadge }
+import ./labels { StageBadge }
 import ./log_dialog { LogButton }
 import ./pictures { ItemPicture }
 import ./shell { Shell }
+import ./table_query { query_of }
 
 view ShelfScreen(
   edit search: Text = "",
@@ -16,22 +17,8 @@ view ShelfScreen(
   edit page: Int = 1,
   edit page_size: Int = 25,
 ) at "/shelf" in Shell {
-  live query = Query {
-    search: @search,
-    filter: @filter,
-    sort: @sort,
-    page: @page,
-    page_size: @page_size,
-  }
-
-  live found = await Server.shelf.page(Query {
-    search: @search,
-    filter: @filter,
-    sort: @sort,
-    page: @page,
-    page_size: @page_size,
-  })
-
+  live query = query_of(@search, @filter, @sort, @page, @page_size)
+  live found = await Server.shelf.page(query_of(@search, @filter, @sort, @page, @page_size))
   live table = data_table.table(
     @found.rows,
     it => "{it.tag}",
@@ -75,8 +62,9 @@ view Cell(thing: ThingSummary, field: Str) {
       </span>
     }
     "tag" => "H{thing.tag}"
-    "stage" => <ThingBadge stage={thing.stage}/>
+    "stage" => <StageBadge stage={thing.stage}/>
     "place" => "{thing.place}"
-    else => "{locale.date_time(thing.found_at)}"
+    "found_at" => "{locale.date_time(thing.found_at)}"
+    else => {}  // There are no other columns.
   }
 }

@@ -2,7 +2,7 @@
 import ../../src/finds
 import ../../src/summaries { ItemSummary }
 import ../../src/sweep_lists { Line }
-import ./labels { Ago, UrgentBadge }
+import ./labels { NumberAndLastSeen, UrgentBadge }
 import ./pictures { ItemPicture }
 
 pub view ToFindLine(item: ItemSummary, is_mine: Bool, on.find) {
@@ -11,7 +11,7 @@ pub view ToFindLine(item: ItemSummary, is_mine: Bool, on.find) {
     <div>
       <p class="row"><strong>{item.name}</strong><UrgentBadge item={item}/></p>
       if not item.description.is_blank() { <p class="description">{item.description}</p> }
-      <small class="muted">"#{item.number} · Last seen " <Ago at={item.last_seen}/></small>
+      <NumberAndLastSeen item={item}/>
     </div>
     if is_mine {
       <button aria-label="Found {item.name}" on.click={on.find()}>"Found it"</button>

@@ -4,6 +4,7 @@ import ../../share/kinds { ItemKind }
 import ../../src/place { Note }
 import ../../src/summaries { PlaceSummary }
 import ../../src/thing { ThingName }
+import ./kind_field { KindField }
 import ./layout { Field }
 
 pub view LooksFields(
@@ -13,12 +14,7 @@ pub view LooksFields(
 ) {
   <div class="field-pair">
     <Field label="Thing" value={edit @name} placeholder="Sun hat" required autocomplete="off"/>
-    <label>
-      "Kind"
-      <select value={edit @kind}>
-        for choice in ItemKind.all { <option value={choice.name}>{choice.label}</option> }
-      </select>
-    </label>
+    <KindField kind={edit @kind}/>
   </div>
   <div>
     <label>

@@ -6,7 +6,7 @@ import ../../src/account
 import ../../src/shelf
 import ../../src/things
 import ./history_list { History }
-import ./labels { ThingBadge }
+import ./labels { StageBadge }
 import ./layout { Field }
 import ./pictures { ItemPicture }
 import ./shell { Shell }
@@ -23,7 +23,7 @@ view ThingScreen(tag: Int) at "/shelf/{tag}" in Shell {
   <header class="titled">
     <ItemPicture kind={@thing.kind}/>
     <hgroup>
-      <h1>{@thing.name} <ThingBadge stage={@thing.stage}/></h1>
+      <h1>{@thing.name} <StageBadge stage={@thing.stage}/></h1>
       <p>
         "H{tag} · {@thing.kind.label} · Found in "
         <bdi>{@thing.place}</bdi>
