@@ -2,6 +2,7 @@
 import test_tabs { css, open_tab }
 import server/scenarios { anonymous }
 import ./scenes/busy_morning { busy_morning, busy_shelf }
+import ./scenes/screens { sign_in_by_form, to_find }
 import ./scenes/staff { joined }
 import ./sweeps
 
@@ -16,6 +17,39 @@ pub fn play(scene: fn()) {
   ]
 
   scenarios.run(main, settings: settings, scene)
+}
+
+test "the first search in README.md goes as it says" with scenarios, test_tabs {
+  play(() => {
+    tab = open_tab("/")
+    sign_in_by_form(tab, "admin", "a-password")
+    expect tab.is_visible("The resort's places haven't been listed yet.")
+
+    tab.click("Add places")
+    tab.type("Name", "Pool deck")
+    tab.click("Add place")
+
+    for target in ["Board", "Report an item"] { tab.click(target) }
+    tab.type("Item", "Straw sun hat")
+    for target in ["An hour ago", "Pool deck"] { tab.click(target) }
+    tab.type("Owner", "Mrs Okafor")
+    tab.click("Start the search")
+    expect tab.texts(css(".stage")) == ["Searching"] and tab.is_visible("0 of 1 tried")
+
+    tab.click("Board")
+    expect tab.texts(css(".ranking .searches, .ranking h2")) == ["1 search", "Pool deck"]
+    tab.click("Claim Pool deck")
+    expect tab.is_visible("1 item to look for") and to_find(tab) == ["Straw sun hat"]
+    expect tab.texts(css(".to-find button")) == ["Found it"]
+
+    tab.click("Finish sweep")
+    expect tab.is_visible("Every likely place has been tried for Straw sun hat.")
+    expect tab.texts(css("nav .waiting")) == ["1"]
+
+    tab.click(css("nav a[href='/desk']"))
+    expect tab.texts(css(".exhausted .outcome")) == ["Not in Pool deck"]
+    expect tab.is_visible("Add places") and tab.is_visible("Close as not found")
+  })
 }
 
 test "on a busy morning, the board and the desk add up" with scenarios, test_tabs {
