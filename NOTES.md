@@ -6,7 +6,7 @@ There are none.
 ## Rules that must always hold
 
 ### Who may do what
-- Nobody sees anything without being invited and signing in. No invitation works after whoever sent its latest link is disabled or demoted, even if they're then enabled or promoted. README.md gives the exception for older ones.
+- Nobody sees anything without being invited and signing in. No invitation works after whoever sent its latest link is disabled or demoted, even if they're then enabled or promoted. README.md's limits give the exception for older ones.
 - An **attendant** sees the board, the items and the shelf. They claim a place, report finds, log things, and finish, leave or hand over their own sweep.
 - A **clerk** can do that too. Only a clerk records, edits, closes or reopens a report, asks for another look, keeps the list of places, or takes a place back. Only a clerk sees suggestions, rules them out, or matches, edits, takes off or puts back a thing. Clerks invite attendants and disable them.
 - A **manager** can do all that a clerk can, and gives out roles.
@@ -86,4 +86,4 @@ There are none.
 ### People and names
 - People can change their own name, or go back to an old one. A name needs a letter or a digit, and can't have the invisible marks that change the direction of text. A manager who is added by ADMIN_EMAIL is called Manager, or else Manager 2 and so on.
 - A name from an earlier release can be kept, even if it's shared or has a mixed word. Nobody can go back to a mixed one after a change. Two people whose names differed only in I, İ, ı and i each keep their own spelling, and if they've signed with it, they can go back to it while nobody else has the name.
-- An invitation that's withdrawn with its sender leaves People, and frees its address and its name. Nobody is told. A new link that the invitee asks for doesn't change whose it is.
+- An invitation that's withdrawn with its sender leaves People, and frees its address and its name. Nobody is told, and those who have joined stay. A new link that the invitee asks for doesn't change whose it is.
