@@ -120,8 +120,11 @@ fn all_lost(db: State) -> List<Lost> {
   }
 
   numbers = db.items.all_with_key(it => it.unfound, true).keys()
-  prove numbers.all_distinct(number => number)
-  numbers.filter_map(number => lost(db, number))
+  found = numbers.filter_map(number => lost(db, number))
+
+  // They stay in order of number, so none is there twice.
+  prove found.strictly_sorted((a, b) => a.report.number < b.report.number)
+  found
 }
 
 fn all_shelved(db: State) -> List<Shelved> {
